@@ -1,0 +1,20 @@
+// Words that share a prefix of any length, so that they differ before, at or after the inline part.
+test "words get the numbers that a plain list gives them" (drawn: List<(u8, u8)>) {
+  var names = Names.new(), plain = List<List<u8>>()
+  for (prefix, last) in drawn {
+    word = List.filled(prefix % 40, u8(0)) + [last % 3]
+    plain.push_unique(word)
+    number = names.number(word)
+    expect Int(number) == plain.find(word) and names.spelling(number) == word
+  }
+
+  expect names.size() == plain.size
+}
+
+test "numbers survive the table's growth" {
+  prefix = each("0x", "a_long_name_that_is_not_stored_inline_")
+  var names = Names.new()
+  for _ in 0..2 {
+    for i in 0..1000 { expect names.number("{prefix}{i}") == u32(i) }
+  }
+}
