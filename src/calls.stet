@@ -1,0 +1,67 @@
+// The call stack of the program that wrote the log.
+import ./events { Word, no_word }
+
+// One run of a function, known by the line of its `call`. So of two frames that are both running,
+// the deeper one is the greater.
+pub type Frame = distinct Int
+
+// What's outside every logged call. It never returns.
+pub const top_level = Frame(0)
+
+// A chain of function names. All the frames that have the same chain share one.
+pub type Stack = index of Calls.links
+
+type Link { caller: Stack, function: Word }
+type Running { frame: Frame, stack: Stack }
+
+pub type Calls { running: List<Running>, links: List<Link>, stacks: Map<Link, Stack> }
+
+const empty_stack = Stack(0)
+
+pub fn Calls.new() -> Calls {
+  Calls {
+    running: [Running { frame: top_level, stack: empty_stack }],
+    links: [Link { caller: empty_stack, function: no_word }],
+    stacks: Map(),
+  }
+}
+
+pub fn Calls.depth(self) -> Int { @running.size - 1 }
+pub fn Calls.frame(self) -> Frame { @running[@depth()].frame }
+pub fn Calls.stack(self) -> Stack { @running[@depth()].stack }
+
+pub fn Calls.enter(edit self, function: Word, line: Int) {
+  require Frame(line) > @frame()
+
+  link = Link { caller: @stack(), function }
+  stack = @stacks.get_or_insert(link, Stack(@links.size))
+  if Int(stack) == @links.size { @links.push(link) }
+  @running.push(Running { frame: Frame(line), stack })
+}
+
+pub fn Calls.leave(edit self) {
+  require @depth() > 0
+
+  @running.pop()
+}
+
+// Returns the frame itself if it's still running, and otherwise its nearest caller that is. A
+// running frame that began earlier was on the stack all the while, so it's one of the callers.
+pub fn Calls.nearest_running(self, frame: Frame) -> Frame {
+  if @frame() <= frame { return @frame() }
+  @running[@running.partition_point(running => running.frame <= frame) - 1].frame
+}
+
+// Returns the innermost function, or no_word at the top level.
+pub fn Calls.function(self, stack: Stack) -> Word { stack.function }
+
+// Returns the functions from the innermost outward, and at most `limit` of them.
+pub fn Calls.functions(self, stack: Stack, limit: Size) -> List<Word> {
+  var functions = List<Word>(), at = stack
+  while at != empty_stack and functions.size < limit {
+    functions.push(at.function)
+    at = at.caller
+  }
+
+  functions
+}
