@@ -23,10 +23,19 @@ pub table Kind | sign: Int {
 // `field` is where a reference was stored or dropped.
 pub data Call { kind: Kind, line: Int, stack: Stack, site: Word, field: Word = no_word }
 
-// A call that has no partner.
-pub data Blame { call: Call }
+// A call that has no partner. For an up, `origin` is the new or retain that made the reference,
+// which may have been stored and dropped many times since. For a down, it's the call itself.
+pub data Blame { call: Call, origin: Call }
 
-type Entry { call: Call }
+// A store and the drop that undoes it are two halves of one reference. Pairing a store with a drop
+// joins two such chains, and only the ends are kept. They point to each other by `twin`, until the
+// first end is paired with a new or a retain, which becomes the last end's `origin`.
+type Entry { call: Call, origin: Call, twin: Id<Entry> = 0 }
+
+// Stands for a reference that's stored, until it's dropped.
+pub type Ticket { entry: Id<Entry> }
+
+pub const no_ticket = Ticket { entry: 0 }
 
 // A frame's own calls are kept apart from those that the functions it called left unmatched.
 type Shelf = own_ups | own_downs | inner_ups | inner_downs
@@ -55,7 +64,7 @@ pub fn Ledger.new() -> Ledger {
   Ledger {
     accounts: [],
     levels: Pool.new(Level { frame: top_level }),
-    entries: Pool.new(Entry { call: filler }),
+    entries: Pool.new(Entry { call: filler, origin: filler }),
   }
 }
 
@@ -63,14 +72,34 @@ fn Ledger.account(self, object: Address) -> edit Account { @accounts[Int(object)
 
 // Records a call that the running function makes.
 pub fn Ledger.record(edit self, object: Address, call: Call, calls: Calls) {
+  @post(object, @entries.add(Entry { call, origin: call }), calls)
+}
+
+// Records a store.
+pub fn Ledger.deposit(edit self, object: Address, call: Call, calls: Calls) -> Ticket {
+  down = @entries.add(Entry { call, origin: call })
+  up = @entries.add(Entry { call, origin: call, twin: down })
+  @entries.at(down).twin = up
+  @post(object, down, calls)
+  Ticket { entry: up }
+}
+
+// Records the drop that undoes a store.
+pub fn Ledger.withdraw(edit self, object: Address, ticket: Ticket, call: Call, calls: Calls) {
+  @entries.at(ticket.entry).call = call
+  @post(object, ticket.entry, calls)
+}
+
+pub fn Ledger.deposited_by(self, ticket: Ticket) -> Call { @entries.at(ticket.entry).call }
+
+fn Ledger.post(edit self, object: Address, entry: Id<Entry>, calls: Calls) {
   if Int(object) >= @accounts.size { @accounts.grow_to(Int(object) + 1, Account {}) }
   @catch_up(object, calls)
   level = @level_for(object, calls.frame())
-  entry = @entries.add(Entry { call })
 
   // Calls pair up as brackets do. An up doesn't pair with an earlier down until the frame ends, or
   // an extra release would take the retain of a correct pair that follows it.
-  if call.kind.sign > 0 {
+  if @entries.at(entry).call.kind.sign > 0 {
     @entries.push(edit @levels.at(level).pile(:own_ups), entry)
   } else if @levels.at(level).pile(:own_ups).is_empty() {
     @entries.push(edit @levels.at(level).pile(:own_downs), entry)
@@ -81,7 +110,8 @@ pub fn Ledger.record(edit self, object: Address, call: Call, calls: Calls) {
   }
 }
 
-// Ends the object's account, and returns the calls that are left, in the log's order.
+// Ends the object's account, and returns the calls that are left, in the log's order. Its tickets
+// can't be withdrawn after this.
 pub fn Ledger.close(edit self, object: Address, calls: Calls) -> List<Blame> {
   @reconcile(object, calls)
   var blames = List<Blame>()
@@ -90,7 +120,7 @@ pub fn Ledger.close(edit self, object: Address, calls: Calls) -> List<Blame> {
     for shelf in Shelf.all {
       while not @levels.at(level).pile(shelf).is_empty() {
         entry = @entries.pop(edit @levels.at(level).pile(shelf))
-        blames.push(Blame { call: @entries.at(entry).call })
+        blames.push(Blame { call: @entries.at(entry).call, origin: @entries.at(entry).origin })
         @entries.remove(entry)
       }
     }
@@ -183,6 +213,14 @@ inline fn Ledger.cancel(
 }
 
 fn Ledger.pair(edit self, up: Id<Entry>, down: Id<Entry>) {
+  first = @entries.at(up).twin
+  last = @entries.at(down).twin
+  if not first.is_none() { @entries.at(first).twin = last }
+  if not last.is_none() {
+    @entries.at(last).twin = first
+    @entries.at(last).origin = @entries.at(up).origin
+  }
+
   @entries.remove(up)
   @entries.remove(down)
 }

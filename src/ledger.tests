@@ -1,24 +1,29 @@
 const object = Address(3)
 
-// Plays one object's history, in which + is a retain, - is a release, and parentheses are a call.
-// Returns the history with each call that has a partner replaced by a dot.
-fn unmatched(history: Str) -> Text {
-  var ledger = Ledger.new(), calls = Calls.new()
+// Plays one object's history, in which + is a retain, - is a release, s is a store, d drops the
+// oldest store, and parentheses are a call. The first symbol is line 1.
+fn blames(history: Str) -> List<Blame> {
+  var ledger = Ledger.new(), calls = Calls.new(), tickets = List<Ticket>()
   for at, symbol in history.bytes {
-    if symbol == '(' {
-      calls.enter(no_word, at + 1)
-    } else if symbol == ')' {
-      calls.leave()
-    } else {
-      kind: Kind = if symbol == '+' { :retain } else { :release }
-      ledger.record(object, Call { kind, line: at + 1, stack: calls.stack(), site: no_word }, calls)
+    call = Call { kind: :retain, line: at + 1, stack: calls.stack(), site: no_word }
+    match symbol {
+      '(' => calls.enter(no_word, call.line)
+      ')' => calls.leave()
+      '+' => ledger.record(object, call, calls)
+      '-' => ledger.record(object, Call { ..call, kind: :release }, calls)
+      's' => tickets.push(ledger.deposit(object, Call { ..call, kind: :store }, calls))
+      'd' => ledger.withdraw(object, tickets.remove(0), Call { ..call, kind: :drop }, calls)
+      else => panic("unknown symbol")
     }
   }
 
+  ledger.close(object, calls)
+}
+
+// Returns the history with each retain or release that has a partner replaced by a dot.
+fn unmatched(history: Str) -> Text {
   var shown = history.replace("+", ".").replace("-", ".").into_bytes()
-  for blame in ledger.close(object, calls) {
-    shown[blame.call.line - 1] = history[blame.call.line - 1]
-  }
+  for blame in blames(history) { shown[blame.call.line - 1] = history[blame.call.line - 1] }
 
   shown.into_text_lossy()
 }
@@ -58,4 +63,22 @@ test "what's left is exactly the gap" (steps: List<u8>) {
   gap = history.count("+") - history.count("-")
   left = unmatched(history)
   expect left.count("+") == max(gap, 0) and left.count("-") == max(-gap, 0)
+}
+
+fn lines_and_origins(history: Str) -> List<(Int, Int)> {
+  blames(history).map(blame => (blame.call.line, blame.origin.line))
+}
+
+test "a dropped reference is traced to the retain that made it" {
+  expect lines_and_origins("(+s)(+s)(d-)(d)") == [(14, 6)]
+  expect lines_and_origins("(s+)(d)") == [(6, 3)]
+  expect lines_and_origins("(+s)(ds)(ds)(d)") == [(14, 2)]
+}
+
+test "a store is blamed for its missing retain, and not the release that goes with its drop" {
+  expect lines_and_origins("(+s)(s)(d-)(d-)") == [(6, 6)]
+}
+
+test "a reference that's stored and dropped without being owned is harmless" {
+  expect blames("(s)(d)") == []
 }
