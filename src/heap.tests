@@ -1,0 +1,41 @@
+type Three = u8 where it < 3
+
+// `fill` stores into so many fields that the holder needs the index.
+type Step = store(Three, u8, Three) | fill(Three, Three) | remove_fields(Three)
+
+fn Heap.store(edit self, holder: Address, name: Word, target: Address) {
+  slot = @field(holder, name)
+  if @slot(slot).target != null { _ = @clear(slot) }
+  if target != null { @fill(slot, target, no_ticket) }
+}
+
+test "an object's references are those that a scan of every field finds" (steps: List<Step>) {
+  var heap = Heap.new(), plain = Map<(Address, Word), Address>()
+  for i in 1..3 { heap.create(Address(i), no_word, i) }
+  for step in steps {
+    match step {
+      :store(holder, name, target) => {
+        heap.store(Address(holder), Word(name % 12), Address(target))
+        plain[(Address(holder), Word(name % 12))] = Address(target)
+      }
+      :fill(holder, target) => for name in 0..few_fields + 2 {
+        heap.store(Address(holder), Word(name), Address(target))
+        plain[(Address(holder), Word(name))] = Address(target)
+      }
+      :remove_fields(holder) => {
+        var dropped = 0
+        heap.remove_fields(Address(holder), _ => { dropped += 1 })
+        expect dropped == plain.count((key, target) => key.0 == Address(holder) and target != null)
+        plain.retain((key, _) => key.0 != Address(holder))
+      }
+    }
+
+    for i in 1..3 {
+      expected = plain.filter((_, target) => target == Address(i)).keys()
+      found =
+        heap.references(Address(i)).map(slot => (heap.slot(slot).holder, heap.slot(slot).name))
+      expect found.sorted() == expected.sorted()
+      expect Int(heap.object(Address(i)).references) == expected.size
+    }
+  }
+}
