@@ -18,6 +18,7 @@ pub table Kind | sign: Int {
   drop         | 1
   release      | -1
   store        | -1
+  free         | 0
 }
 
 // `field` is where a reference was stored or dropped.
@@ -89,6 +90,9 @@ pub fn Ledger.withdraw(edit self, object: Address, ticket: Ticket, call: Call, c
   @entries.at(ticket.entry).call = call
   @post(object, ticket.entry, calls)
 }
+
+// Gives up a ticket whose account has been closed.
+pub fn Ledger.discard(edit self, ticket: Ticket) { @entries.remove(ticket.entry) }
 
 pub fn Ledger.deposited_by(self, ticket: Ticket) -> Call { @entries.at(ticket.entry).call }
 

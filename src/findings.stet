@@ -1,0 +1,35 @@
+// What a replay finds, before it's put into words.
+import ./events { Address, Word }
+import ./ledger { Blame, Call }
+
+// One object. Its address may be used again, but its `created_line` is its own.
+pub data Subject { address: Address, type_name: Word, created_line: Int }
+
+// An object whose count differed from its references when it was freed, or when the log ended.
+pub data Mismatch {
+  subject: Subject,
+  count: Int,
+  references: Int,
+  freed_line: Int?,
+  blames: List<Blame>,
+}
+
+pub type Holder = field(Subject, stored: Call) | root(stored: Call)
+
+// An object that was freed while something still referred to it.
+pub data EarlyFree { subject: Subject, free: Call, holders: List<Holder> }
+
+// A call on an object that had been freed.
+pub data StaleUse { subject: Subject, call: Call, freed_line: Int }
+
+pub data Findings {
+  mismatches: List<Mismatch> = [],
+  early_frees: List<EarlyFree> = [],
+  stale_uses: List<StaleUse> = [],
+  event_count: Int = 0,
+  object_count: Int = 0,
+}
+
+pub fn Findings.is_clean(self) -> Bool {
+  @mismatches.is_empty() and @early_frees.is_empty() and @stale_uses.is_empty()
+}

@@ -1,0 +1,176 @@
+// Applies events to the heap, the call stack and the ledger, and collects what's wrong.
+import ./calls { Calls }
+import ./events { Address, Event, Mistake, Word, no_word, null }
+import ./findings { EarlyFree, Findings, Holder, Mismatch, StaleUse, Subject }
+import ./heap { Heap, Slot }
+import ./ledger { Call, Kind, Ledger }
+
+// The ways in which a log, and not the program that wrote it, can be wrong.
+pub type BadLog =
+  | malformed(Mistake)
+  | never_created(Address)
+  | null_object
+  | still_alive(Address, created_line: Int)
+  | no_caller
+  | wrong_return(named: Word, running: Word)
+
+pub type Replay {
+  pub readonly line: Int,
+  pub readonly calls: Calls,
+  pub readonly findings: Findings,
+  heap: Heap,
+  ledger: Ledger,
+}
+
+pub fn Replay.new() -> Replay {
+  Replay {
+    line: 0,
+    calls: Calls.new(),
+    findings: Findings {},
+    heap: Heap.new(),
+    ledger: Ledger.new(),
+  }
+}
+
+// Takes the log's next line.
+pub fn Replay.apply(edit self, event: Event) {
+  @line += 1
+  match event {
+    :blank => return
+    :invalid(mistake) => fail BadLog.malformed(mistake)
+    :call(function) => @calls.enter(function, @line)
+    :leave(function) => @leave(function)
+    :new(object, type_name, site) => @create(object, type_name, @call(:new, site))
+    :retain(object, site) => @change_count(object, @call(:retain, site))
+    :release(object, site) => @change_count(object, @call(:release, site))
+    :store(holder, field, object, site) => {
+      store = @call(:store, site, field)
+      if @may_use(holder, store) { @store(holder, object, store) }
+    }
+    :root(name, object, site) => @store(null, object, @call(:store, site, name))
+    :free(object, site) => @free(object, @call(:free, site))
+    :caller_handover(_, _, _) | :owner_handover(_, _, _, _) | :checkpoint(_) => {
+      panic("handovers and checkpoints aren't replayed yet")
+    }
+  }
+
+  @findings.event_count += 1
+}
+
+// Judges the objects that are still alive. No event may follow.
+pub fn Replay.finish(edit self) {
+  for number in 0..@heap.address_limit() {
+    if @heap.object(Address(number)).is_alive() { @judge(Address(number), freed_line: none) }
+  }
+
+  @findings.mismatches.sort_by_int(mismatch => mismatch.subject.created_line)
+}
+
+fn Replay.call(self, kind: Kind, site: Word, field: Word = no_word) -> Call {
+  Call { kind, line: @line, stack: @calls.stack(), site, field }
+}
+
+fn Replay.subject(self, address: Address) -> Subject {
+  object = @heap.object(address)
+  Subject { address, type_name: object.type_name, created_line: object.created_line }
+}
+
+fn Replay.leave(edit self, named: Word) {
+  if @calls.depth() == 0 { fail BadLog.no_caller }
+  running = @calls.function(@calls.stack())
+  if named != no_word and named != running { fail BadLog.wrong_return(named, running) }
+  @calls.leave()
+}
+
+fn Replay.create(edit self, object: Address, type_name: Word, call: Call) {
+  if object == null { fail BadLog.null_object }
+  if @heap.object(object).is_alive() {
+    fail BadLog.still_alive(object, @heap.object(object).created_line)
+  }
+
+  @heap.create(object, type_name, @line)
+  @ledger.record(object, call, @calls)
+  @findings.object_count += 1
+}
+
+// Returns false, after noting the call, if the object has been freed.
+fn Replay.may_use(edit self, address: Address, call: Call) -> Bool {
+  object = @heap.object(address)
+  if object.is_alive() { return true }
+  if address == null { fail BadLog.null_object }
+  if object.created_line == 0 { fail BadLog.never_created(address) }
+  stale = StaleUse { subject: @subject(address), call, freed_line: object.freed_line }
+  @findings.stale_uses.push(stale)
+  false
+}
+
+fn Replay.change_count(edit self, object: Address, call: Call) {
+  if not @may_use(object, call) { return }
+  @heap.add_to_count(object, call.kind.sign)
+  @ledger.record(object, call, @calls)
+}
+
+fn Replay.store(edit self, holder: Address, object: Address, store: Call) {
+  slot = @heap.field(holder, store.field)
+  if @heap.slot(slot).target != null { record_drop(edit @ledger, @heap.clear(slot), store, @calls) }
+  if object != null and @may_use(object, store) {
+    @heap.fill(slot, object, @ledger.deposit(object, store, @calls))
+  }
+}
+
+fn record_drop(edit ledger: Ledger, was: Slot, cause: Call, calls: Calls) {
+  ledger.withdraw(was.target, was.ticket, Call { ..cause, kind: :drop, field: was.name }, calls)
+}
+
+fn Replay.free(edit self, object: Address, free: Call) {
+  if not @may_use(object, free) { return }
+  @heap.remove_fields(object, was => record_drop(edit @ledger, was, free, @calls))
+
+  // A destructor releases its fields without clearing them, so a child is freed while its dying
+  // parent still points to it. That's no fault.
+  var holders = List<Holder>()
+  for slot in @heap.references(object) {
+    if @is_dying(@heap.slot(slot).holder) {
+      record_drop(edit @ledger, @heap.clear(slot), free, @calls)
+    } else {
+      holders.push(@holder(@heap.slot(slot)))
+    }
+  }
+
+  @judge(object, freed_line: @line)
+  if not holders.is_empty() {
+    holders.reverse()
+    @findings.early_frees.push(EarlyFree { subject: @subject(object), free, holders })
+  }
+
+  // The pointers that dangle mustn't count for the next object at this address.
+  for slot in @heap.references(object) { @ledger.discard(@heap.clear(slot).ticket) }
+  @heap.mark_freed(object, @line)
+}
+
+fn Replay.is_dying(self, holder: Address) -> Bool {
+  holder != null and @heap.object(holder).count <= 0
+}
+
+fn Replay.holder(self, slot: Slot) -> Holder {
+  stored = @ledger.deposited_by(slot.ticket)
+  if slot.holder == null { :root(stored) } else { :field(@subject(slot.holder), stored) }
+}
+
+// Compares an object's count with its references for the last time.
+fn Replay.judge(edit self, address: Address, freed_line: Int?) {
+  count = @heap.object(address).count
+  references = Int(@heap.object(address).references)
+  blames = @ledger.close(address, @calls)
+
+  // The heap and the ledger keep their numbers apart, so this checks each against the other.
+  gap = count - references
+  if blames.size != gap.abs() or blames.any(blame => blame.call.kind.sign != gap.sign()) {
+    panic("the unmatched calls don't account for the gap")
+  }
+
+  if gap != 0 {
+    mismatch = Mismatch { subject: @subject(address), count, references, freed_line, blames }
+    @findings.mismatches.push(mismatch)
+  }
+}

@@ -1,0 +1,73 @@
+import ./logs { findings_of }
+
+// Returns the kind and the line of each call that's blamed.
+fn blamed(log: Str) -> List<(Kind, Int)> {
+  findings_of(log).mismatches.flat_map(m => m.blames.map(b => (b.call.kind, b.call.line)))
+}
+
+// Returns the line of each early free, and those of the stores that still held the object.
+fn early_frees(log: Str) -> List<(Int, List<Int>)> {
+  findings_of(log).early_frees.map(early => (early.free.line, early.holders.map(stored_line)))
+}
+
+fn stored_line(holder: Holder) -> Int {
+  match holder {
+    :field(_, call) | :root(call) => call.line
+  }
+}
+
+test "correct programs are clean" {
+  log = each(
+    "new a T; release a; free a; new a U; root g a",
+    "new a T; root g a; new b T; store a next b; store a next null; release b; free b",
+    "new a T; root g a; retain a; root g a; release a",
+    // A destructor that doesn't clear its fields, two levels deep.
+    "new a T; new b T; new c T; store a x b; store b x c; release a; release b; release c;"
+      + "free c; free b; free a",
+    // An object that points to itself without owning itself.
+    "new a T; store a me a; release a; free a",
+  )
+  expect findings_of(log).is_clean()
+}
+
+test "each kind of mistake is blamed" {
+  expect blamed("new a T") == [(:new, 1)]
+  expect blamed("new a T; free a") == [(:new, 1)]
+  expect blamed("new a T; root g a; retain a") == [(:retain, 3)]
+  expect blamed("new a T; root g a; release a") == [(:release, 3)]
+  expect blamed("new a T; root g a; root h a") == [(:store, 3)]
+  expect blamed("new a T; root g a; root g null") == [(:drop, 3)]
+  expect blamed("new a T; new b T; store a x b; release a; free a") == [(:drop, 5)]
+}
+
+test "what a leaked object holds isn't blamed" {
+  expect blamed("new list T; new item T; store list 0 item") == [(:new, 1)]
+}
+
+test "an early free names every holder" {
+  log = "new a T; root g a; new b T; store a x b; root h b; release b; free b"
+  expect early_frees(log) == [(7, [4, 5])]
+  expect blamed(log) == [(:store, 5), (:release, 6)]
+  expect early_frees("new a T; root g a; free a") == [(3, [2])]
+}
+
+test "a dangling pointer doesn't count for the next object at its address" {
+  log = "new a T; root g a; free a; new a T; root h a; root g null"
+  expect blamed(log) == [] and early_frees(log) == [(3, [2])]
+}
+
+test "a call on a freed object is noted" {
+  use = each("retain a", "release a", "free a", "root g a", "store a x null")
+  findings = findings_of("new a T; release a; free a; {use}")
+  expect findings.stale_uses.map(stale => (stale.call.line, stale.freed_line)) == [(4, 3)]
+  expect findings.mismatches.is_empty() and not findings.is_clean()
+}
+
+test "a log that makes no sense is refused" {
+  expect findings_of("retain a") fails BadLog.never_created(_)
+  expect findings_of("new a T; store a x b") fails BadLog.never_created(_)
+  expect findings_of(each("new null T", "retain 0x0", "store null x null")) fails BadLog.null_object
+  expect findings_of("new a T; new a T") fails BadLog.still_alive(_, 1)
+  expect findings_of("call f; return; return") fails BadLog.no_caller
+  expect findings_of("call f; call g; return f") fails BadLog.wrong_return(_, _)
+}
