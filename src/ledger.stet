@@ -28,6 +28,8 @@ pub data Call { kind: Kind, line: Int, stack: Stack, site: Word, field: Word = n
 // which may have been stored and dropped many times since. For a down, it's the call itself.
 pub data Blame { call: Call, origin: Call }
 
+pub fn Blame.of(call: Call) -> Blame { Blame { call, origin: call } }
+
 // A store and the drop that undoes it are two halves of one reference. Pairing a store with a drop
 // joins two such chains, and only the ends are kept. They point to each other by `twin`, until the
 // first end is paired with a new or a retain, which becomes the last end's `origin`.

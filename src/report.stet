@@ -1,0 +1,202 @@
+// Puts findings into words, with the calls grouped across objects.
+import ./calls { Calls, Stack }
+import ./events { Vocabulary, Word, no_word }
+import ./findings { EarlyFree, Findings, Holder, Mismatch, Subject }
+import ./ledger { Blame, Call, Kind }
+import ./replay { BadLog }
+
+const shown_functions = 8
+
+// How many types, stacks or origins a group lists before it sums up the rest.
+const shown_variants = 3
+
+// An unmatched call, or one on a freed object. `index` says which finding it came from.
+type Item { subject: Subject, blame: Blame, index: Int }
+
+// What it takes to turn numbers back into names.
+pub type Report { pub vocabulary: read Vocabulary, pub calls: read Calls }
+
+table wording(kind: Kind) -> (Str, Str) {
+  :new     => ("Missing release", "The object is created here, and never released.")
+  :retain  => ("Missing release", "This retain has no release.")
+  :drop    => ("Missing release", "A stored reference is dropped here without a release.")
+  :release => ("Extra release", "This release has no retain.")
+  :store   => ("Missing retain", "A reference is stored here without a retain.")
+  :free    => panic("a free needs no partner")
+}
+
+pub fn Report.early_free(self, early: EarlyFree) -> Text {
+  var text = "Freed while still referenced at line {early.free.line}: {@object(early.subject)}\n"
+  text.add("  Freed in {@place(early.free)}\n  Stack: {@stack(early.free.stack)}\n")
+  for holder in early.holders { text.add("  Held by {@holder(holder)}\n") }
+  text
+}
+
+fn Report.holder(self, holder: Holder) -> Text {
+  match holder {
+    :field(subject, stored) => {
+      "field {@name(stored.field)} of {@object(subject)}, stored in {@event(stored)}"
+    }
+    :root(stored) => "root {@name(stored.field)}, stored in {@event(stored)}"
+  }
+}
+
+// Returns everything but the early frees, which are printed as they happen.
+pub fn Report.conclusion(self, findings: Findings) -> Text {
+  @stale_uses(findings) + @unmatched_calls(findings) + summary(findings)
+}
+
+fn Report.stale_uses(self, findings: Findings) -> Text {
+  var items = List<Item>(), text = ""
+  for index, stale in findings.stale_uses {
+    items.push(Item { subject: stale.subject, blame: Blame.of(stale.call), index })
+  }
+
+  for group in @groups(items) {
+    stale = findings.stale_uses[group[0].index]
+    text.add("Use after free in {@place(stale.call)}\n")
+    text.add("  This {stale.call.kind.name} comes after the object was freed.\n")
+    text.add("{@details(group)}, which was freed at line {stale.freed_line}\n\n")
+  }
+
+  text
+}
+
+fn Report.unmatched_calls(self, findings: Findings) -> Text {
+  var items = List<Item>(), text = ""
+  for index, mismatch in findings.mismatches {
+    for blame in mismatch.blames { items.push(Item { subject: mismatch.subject, blame, index }) }
+  }
+
+  for group in @groups(items) {
+    call = group[0].blame.call
+    (title, explanation) = wording(call.kind)
+    text.add("{title} in {@place(call)}\n  {explanation}\n")
+    text.add("{@details(group)}, which {balance(findings.mismatches[group[0].index])}\n\n")
+  }
+
+  text
+}
+
+// Groups the calls that one line of source made. The largest group comes first, and each is in the
+// log's order.
+fn Report.groups(self, take items: List<Item>) -> List<List<Item>> {
+  items.sort_by_int(item => item.blame.call.line)
+  var groups = Map<(Kind, Word, Word), List<Item>>()
+  for item in items {
+    call = item.blame.call
+    groups.get_or_insert((call.kind, @calls.function(call.stack), call.site), []).push(item)
+  }
+
+  groups.into_list().map(((_, group)) => group).sorted_by(group => -group.size)
+}
+
+// Describes a group, and ends in the middle of a line about its first object.
+fn Report.details(self, group: [Item]) -> Text {
+  var seen = Set<Int>(), types = Map<Word, Int>(), stacks = Map<Stack, Int>()
+  var origins = Map<(Kind, Word, Word), Int>()
+  for item in group {
+    if seen.add(item.subject.created_line) { types.increment(item.subject.type_name) }
+    stacks.increment(item.blame.call.stack)
+    origin = item.blame.origin
+    if origin != item.blame.call {
+      origins.increment((origin.kind, @calls.function(origin.stack), origin.site))
+    }
+  }
+
+  type_list = commonest(types, name => @name(name), "of other types").join(", ")
+  var text = "  {group.size.with_noun("call")} on {seen.size.with_noun("object")}: {type_list}\n"
+  for line in commonest(stacks, stack => "from {@stack(stack)}", "from other stacks") {
+    text.add("  {line}\n")
+  }
+
+  for line in commonest(origins, origin => @origin(origin), "began elsewhere") {
+    text.add("  {line}\n")
+  }
+
+  text + "  First at line {group[0].blame.call.line}, on {@object(group[0].subject)}"
+}
+
+fn Report.origin(self, origin: (Kind, Word, Word)) -> Text {
+  (kind, function, site) = origin
+  "began with the {kind.name} in {@function_at(function, site)}"
+}
+
+// Describes the few commonest keys, each after its count, and then counts the rest.
+fn commonest<K: Key + Copy>(counts: Map<K, Int>, describe: fn(K) -> Text, rest: Str) -> List<Text> {
+  ranked = counts.entry_list().sorted_by(entry => -entry.value)
+  shown = ranked.first_items(shown_variants)
+  var parts = shown.map(entry => "{entry.value.with_commas()} {describe(entry.key)}")
+  if ranked.size > shown.size {
+    parts.push("{ranked[shown.size..].sum(entry => entry.value).with_commas()} {rest}")
+  }
+
+  parts
+}
+
+fn balance(mismatch: Mismatch) -> Text {
+  numbers = "count {mismatch.count.with_commas()} and {mismatch.references.with_noun("reference")}"
+  if mismatch.freed_line is some(line) { return "was freed at line {line} with {numbers}" }
+  "ends with {numbers}"
+}
+
+fn summary(findings: Findings) -> Text {
+  var parts = List<Text>()
+  if not findings.mismatches.is_empty() {
+    calls = findings.mismatches.sum(mismatch => mismatch.blames.size)
+    objects = findings.mismatches.size
+    parts.push("{calls.with_noun("unmatched call")} on {objects.with_noun("object")}")
+  }
+
+  if not findings.early_frees.is_empty() {
+    parts.push("{findings.early_frees.size.with_noun("object")} freed while referenced")
+  }
+
+  if not findings.stale_uses.is_empty() {
+    parts.push("{findings.stale_uses.size.with_noun("use")} after free")
+  }
+
+  verdict = if findings.is_clean() {
+    "every count matches its references"
+  } else {
+    parts.join(", ")
+  }
+
+  events = findings.event_count.with_noun("event")
+  "Replayed {events} on {findings.object_count.with_noun("object")}: {verdict}."
+}
+
+pub fn Report.bad_log(self, problem: BadLog) -> Text {
+  match problem {
+    :malformed(mistake) => "expected {mistake.expected}"
+    :never_created(address) => "{@vocabulary.address_text(address)} was never created by a new"
+    :null_object => "null isn't an object"
+    :still_alive(address, line) => {
+      "{@vocabulary.address_text(address)} was created at line {line}, and hasn't been freed"
+    }
+    :no_caller => "no function is running, so there's no caller"
+    :wrong_return(named, running) => "{@name(named)} returns, but {@name(running)} is running"
+  }
+}
+
+fn Report.name(self, word: Word) -> Text { @vocabulary.text(word) }
+
+fn Report.object(self, subject: Subject) -> Text {
+  "{@name(subject.type_name)} {@vocabulary.address_text(subject.address)}"
+}
+
+fn Report.event(self, call: Call) -> Text { "{@place(call)} at line {call.line}" }
+
+fn Report.place(self, call: Call) -> Text { @function_at(@calls.function(call.stack), call.site) }
+
+fn Report.function_at(self, function: Word, site: Word) -> Text {
+  name = if function == no_word { "the top level" } else { @name(function) }
+  if site == no_word { name } else { "{name} ({@name(site)})" }
+}
+
+fn Report.stack(self, stack: Stack) -> Text {
+  functions = @calls.functions(stack, shown_functions + 1)
+  if functions.is_empty() { return "the top level" }
+  shown = functions.first_items(shown_functions).map(function => @name(function)).join(" < ")
+  if functions.size > shown_functions { "{shown} < ..." } else { shown }
+}
