@@ -29,6 +29,8 @@ pub fn Calls.new() -> Calls {
 pub fn Calls.depth(self) -> Int { @running.size - 1 }
 pub fn Calls.frame(self) -> Frame { @running[@depth()].frame }
 pub fn Calls.stack(self) -> Stack { @running[@depth()].stack }
+pub fn Calls.caller_frame(self) -> Frame { @running[@depth() - 1].frame }
+pub fn Calls.caller_stack(self) -> Stack { @running[@depth() - 1].stack }
 
 pub fn Calls.enter(edit self, function: Word, line: Int) {
   require Frame(line) > @frame()

@@ -14,7 +14,11 @@ pub data Mismatch {
   blames: List<Blame>,
 }
 
-pub type Holder = field(Subject, stored: Call) | root(stored: Call)
+pub type Holder =
+  | field(Subject, stored: Call)
+  | root(stored: Call)
+  | owner(given: Call)
+  | function(received: Call)
 
 // An object that was freed while something still referred to it.
 pub data EarlyFree { subject: Subject, free: Call, holders: List<Holder> }

@@ -21,7 +21,7 @@ pub fn Object.is_alive(self) -> Bool { @created_line > 0 and @freed_line == 0 }
 
 // A place that can hold a reference.
 pub type Slot {
-  pub readonly holder: Address,  // The roots are the fields of null.
+  pub readonly holder: Address,  // This is null for a root, or for an owner outside the log.
   pub readonly name: Word,
   pub readonly target: Address = null,
   pub readonly ticket: Ticket = no_ticket,
@@ -42,6 +42,7 @@ pub type Heap {
   cells: List<Cell>,
   slots: Pool<Slot>,
   field_index: Map<(Address, Word), Id<Slot>>,  // This has only the holders with many fields.
+  holds: Map<(Address, Word), Pile<Slot>>,      // What each owner has been handed of each object.
 }
 
 pub fn Heap.new() -> Heap {
@@ -49,6 +50,7 @@ pub fn Heap.new() -> Heap {
     cells: [Cell {}],
     slots: Pool.new(Slot { holder: null, name: no_word }),
     field_index: Map(),
+    holds: Map(),
   }
 }
 
@@ -80,7 +82,7 @@ pub fn Heap.mark_freed(edit self, address: Address, line: Int) {
   @cell(address).object.freed_line = line
 }
 
-// Finds a field, or adds an empty one.
+// Finds a field, or adds an empty one. The roots are the fields of null.
 pub fn Heap.field(edit self, holder: Address, name: Word) -> Id<Slot> {
   if @find_field(holder, name) is some(found) { return found }
   added = @slots.add(Slot { holder, name })
@@ -149,6 +151,23 @@ pub fn Heap.clear(edit self, slot: Id<Slot>) -> Slot {
   @cell(was.target).object.references -= 1
   @slots.at(slot).target = null
   was
+}
+
+// Gives an owner outside the log one more reference to an object.
+pub fn Heap.add_hold(edit self, target: Address, owner: Word, ticket: Ticket) {
+  slot = @slots.add(Slot { holder: null, name: owner })
+  @slots.push(edit @holds.get_or_insert((target, owner), Pile.empty<Slot>()), slot)
+  @fill(slot, target, ticket)
+}
+
+// Takes back the owner's newest reference, if it has any.
+pub fn Heap.remove_hold(edit self, target: Address, owner: Word) -> Ticket? {
+  edit pile = try @holds.get((target, owner))
+  slot = @slots.pop(edit pile)
+  if pile.is_empty() { @holds.swap_remove((target, owner)) }
+  ticket = @clear(slot).ticket
+  @slots.remove(slot)
+  ticket
 }
 
 // Returns the slots that refer to an object, newest first.

@@ -11,28 +11,36 @@ import ./events { Address, Word, no_word }
 import ./pool { Id, Pile, Pool }
 
 // A reference that appears needs a retain, so it moves the gap as a release does. One that goes
-// away needs a release, so it moves the gap as a retain does.
+// away needs a release, so it moves the gap as a retain does. A handover is a give in one place
+// and a receive in another.
 pub table Kind | sign: Int {
   new          | 1
   retain       | 1
   drop         | 1
+  receive      | 1
   release      | -1
+  give         | -1
   store        | -1
   free         | 0
 }
 
-// `field` is where a reference was stored or dropped.
+// `field` is where a reference was stored or dropped, or the other party to a handover.
 pub data Call { kind: Kind, line: Int, stack: Stack, site: Word, field: Word = no_word }
 
 // A call that has no partner. For an up, `origin` is the new or retain that made the reference,
 // which may have been stored and dropped many times since. For a down, it's the call itself.
 pub data Blame { call: Call, origin: Call }
 
+// What's left in an account. `held` has the references that were handed to a frame that's still
+// running. They're real, so they aren't blamed.
+pub data Remainder { blames: List<Blame> = [], held: List<Call> = [] }
+
 pub fn Blame.of(call: Call) -> Blame { Blame { call, origin: call } }
 
-// A store and the drop that undoes it are two halves of one reference. Pairing a store with a drop
-// joins two such chains, and only the ends are kept. They point to each other by `twin`, until the
-// first end is paired with a new or a retain, which becomes the last end's `origin`.
+// A store and its drop, or a give and its receive, are two halves of one reference. Pairing a store
+// with a drop joins two such chains, and only the ends are kept. They point to each other by
+// `twin`, until the first end is paired with a new or a retain, which becomes the last end's
+// `origin`.
 type Entry { call: Call, origin: Call, twin: Id<Entry> = 0 }
 
 // Stands for a reference that's stored, until it's dropped.
@@ -40,21 +48,15 @@ pub type Ticket { entry: Id<Entry> }
 
 pub const no_ticket = Ticket { entry: 0 }
 
-// A frame's own calls are kept apart from those that the functions it called left unmatched.
-type Shelf = own_ups | own_downs | inner_ups | inner_downs
-
-// The order in which a frame's remaining calls are paired.
-const pairings: [(Shelf, Shelf); 4] = [
-  (:own_ups, :own_downs),
-  (:own_ups, :inner_downs),
-  (:inner_ups, :own_downs),
-  (:inner_ups, :inner_downs),
-]
+// A frame's own calls are kept apart from those that the functions it called left unmatched. The
+// references that it was handed are apart too, since it really holds them for as long as it runs.
+type Shelf = handed | own_ups | own_downs | inner_ups | inner_downs
 
 // One object's unmatched calls in one frame.
-type Level { frame: Frame, piles: [Pile<Entry>; 4] = [Pile.empty<Entry>(); 4] }
+type Level { frame: Frame, piles: [Pile<Entry>; 5] = [Pile.empty<Entry>(); 5] }
 
 fn Level.pile(self, shelf: Shelf) -> edit Pile<Entry> { @piles[Int(shelf)] }
+fn Level.has(self, shelf: Shelf) -> Bool { not @pile(shelf).is_empty() }
 fn Level.is_empty(self) -> Bool { @piles.all(pile => pile.is_empty()) }
 
 // The levels were all on the stack when the object was last used, and the deepest is on top.
@@ -75,22 +77,26 @@ fn Ledger.account(self, object: Address) -> edit Account { @accounts[Int(object)
 
 // Records a call that the running function makes.
 pub fn Ledger.record(edit self, object: Address, call: Call, calls: Calls) {
-  @post(object, @entries.add(Entry { call, origin: call }), calls)
+  @post(object, @entries.add(Entry { call, origin: call }), calls.frame(), calls)
 }
 
-// Records a store.
+// Records a store or a give, which the running function or its caller makes.
 pub fn Ledger.deposit(edit self, object: Address, call: Call, calls: Calls) -> Ticket {
   down = @entries.add(Entry { call, origin: call })
   up = @entries.add(Entry { call, origin: call, twin: down })
   @entries.at(down).twin = up
-  @post(object, down, calls)
+  @post(object, down, maker(call, calls), calls)
   Ticket { entry: up }
 }
 
-// Records the drop that undoes a store.
+// Records the drop or the receive that goes with a deposit.
 pub fn Ledger.withdraw(edit self, object: Address, ticket: Ticket, call: Call, calls: Calls) {
   @entries.at(ticket.entry).call = call
-  @post(object, ticket.entry, calls)
+  @post(object, ticket.entry, maker(call, calls), calls)
+}
+
+fn maker(call: Call, calls: Calls) -> Frame {
+  if call.stack == calls.stack() { calls.frame() } else { calls.caller_frame() }
 }
 
 // Gives up a ticket whose account has been closed.
@@ -98,64 +104,97 @@ pub fn Ledger.discard(edit self, ticket: Ticket) { @entries.remove(ticket.entry)
 
 pub fn Ledger.deposited_by(self, ticket: Ticket) -> Call { @entries.at(ticket.entry).call }
 
-fn Ledger.post(edit self, object: Address, entry: Id<Entry>, calls: Calls) {
+fn Ledger.post(edit self, object: Address, entry: Id<Entry>, frame: Frame, calls: Calls) {
   if Int(object) >= @accounts.size { @accounts.grow_to(Int(object) + 1, Account {}) }
   @catch_up(object, calls)
-  level = @level_for(object, calls.frame())
 
-  // Calls pair up as brackets do. An up doesn't pair with an earlier down until the frame ends, or
-  // an extra release would take the retain of a correct pair that follows it.
-  if @entries.at(entry).call.kind.sign > 0 {
-    @entries.push(edit @levels.at(level).pile(:own_ups), entry)
-  } else if @levels.at(level).pile(:own_ups).is_empty() {
-    @entries.push(edit @levels.at(level).pile(:own_downs), entry)
-  } else {
-    up = @entries.pop(edit @levels.at(level).pile(:own_ups))
-    @pair(up, entry)
-    if @levels.at(level).is_empty() { @remove_top_level(object) }
+  // The caller's level is below the running function's, if that has one.
+  top = @account(object).levels.top
+  is_covered = not top.is_none() and @levels.at(top).frame > frame
+  if is_covered { _ = @levels.pop(edit @accounts[Int(object)].levels) }
+  level = @level_for(object, frame)
+  @add_own(level, entry)
+  if @levels.at(level).is_empty() { @remove_top_level(object) }
+  if is_covered { @levels.push(edit @accounts[Int(object)].levels, top) }
+}
+
+// Calls pair up as brackets do. An up doesn't pair with an earlier down until the frame ends, or an
+// extra release would take the retain of a correct pair that follows it.
+fn Ledger.add_own(edit self, level: Id<Level>, entry: Id<Entry>) {
+  kind = @entries.at(entry).call.kind
+  if kind.sign > 0 {
+    shelf: Shelf = if kind == :receive { :handed } else { :own_ups }
+    @entries.push(edit @levels.at(level).pile(shelf), entry)
+    return
   }
+
+  is_handed_later = @top_line(level, :handed) > @top_line(level, :own_ups)
+  latest: Shelf = if is_handed_later { :handed } else { :own_ups }
+  if @levels.at(level).has(latest) {
+    up = @entries.pop(edit @levels.at(level).pile(latest))
+    @pair(up, entry)
+  } else {
+    @entries.push(edit @levels.at(level).pile(:own_downs), entry)
+  }
+}
+
+// An empty pile's top is the pool's filler, whose line is 0.
+fn Ledger.top_line(self, level: Id<Level>, shelf: Shelf) -> Int {
+  @entries.at(@levels.at(level).pile(shelf).top).call.line
 }
 
 // Ends the object's account, and returns the calls that are left, in the log's order. Its tickets
 // can't be withdrawn after this.
-pub fn Ledger.close(edit self, object: Address, calls: Calls) -> List<Blame> {
+pub fn Ledger.close(edit self, object: Address, calls: Calls) -> Remainder {
   @reconcile(object, calls)
-  var blames = List<Blame>()
+  var left = Remainder {}
   while not @account(object).levels.is_empty() {
     level = @account(object).levels.top
     for shelf in Shelf.all {
-      while not @levels.at(level).pile(shelf).is_empty() {
-        entry = @entries.pop(edit @levels.at(level).pile(shelf))
-        blames.push(Blame { call: @entries.at(entry).call, origin: @entries.at(entry).origin })
-        @entries.remove(entry)
+      while @levels.at(level).has(shelf) {
+        id = @entries.pop(edit @levels.at(level).pile(shelf))
+        entry = @entries.at(id)
+        if shelf == :handed {
+          left.held.push(entry.call)
+        } else {
+          left.blames.push(Blame { call: entry.call, origin: entry.origin })
+        }
+
+        @entries.remove(id)
       }
     }
 
     @remove_top_level(object)
   }
 
-  blames.sort_by_int(blame => blame.call.line)
-  blames
+  left.blames.sort_by_int(blame => blame.call.line)
+  left
 }
 
 // Pairs all that can be paired, in the frames that are still running too: first within each frame,
-// and then between frames, from the deepest outward.
+// and then between frames. What those frames were handed goes last, as they may still hold it.
 fn Ledger.reconcile(edit self, object: Address, calls: Calls) {
   @catch_up(object, calls)
   deepest = @account(object).levels.top
   var level = deepest
   while not level.is_none() {
-    @settle(level, level)
+    @settle(level, [:own_ups, :inner_ups], level)
     level = @levels.below(level)
   }
 
+  @settle_across(deepest, [:own_ups, :inner_ups])
+  @settle_across(deepest, [:handed])
+}
+
+// Pairs ups and downs in any of an account's levels, from the deepest outward.
+fn Ledger.settle_across(edit self, deepest: Id<Level>, shelves: [Shelf]) {
   var up = deepest, down = deepest
   while not up.is_none() and not down.is_none() {
-    @settle(up, down)
-    if @levels.at(up).pile(:own_ups).is_empty() and @levels.at(up).pile(:inner_ups).is_empty() {
-      up = @levels.below(up)
-    } else {
+    @settle(up, shelves, down)
+    if shelves.any(shelf => @levels.at(up).has(shelf)) {
       down = @levels.below(down)
+    } else {
+      up = @levels.below(up)
     }
   }
 }
@@ -167,9 +206,10 @@ fn Ledger.catch_up(edit self, object: Address, calls: Calls) {
     running = calls.nearest_running(@levels.at(level).frame)
     if running == @levels.at(level).frame { return }
 
-    @settle(level, level)
-    ups = @gather(level, :inner_ups, :own_ups)
-    downs = @gather(level, :inner_downs, :own_downs)
+    @cancel(level, :own_ups, level, :own_downs)
+    @settle(level, [:handed, :own_ups, :inner_ups], level)
+    ups = @gather(level, [:inner_ups, :own_ups, :handed])
+    downs = @gather(level, [:inner_downs, :own_downs])
     @remove_top_level(object)
     if not ups.is_empty() or not downs.is_empty() {
       @inherit(@level_for(object, running), ups, downs)
@@ -183,7 +223,7 @@ fn Ledger.inherit(edit self, level: Id<Level>, ups: Pile<Entry>, downs: Pile<Ent
 
   // As with a frame's own calls, only the downs that come after an up are paired with it now.
   var unmatched = downs
-  while not unmatched.is_empty() and not @levels.at(level).pile(:inner_ups).is_empty() {
+  while not unmatched.is_empty() and @levels.at(level).has(:inner_ups) {
     up = @entries.pop(edit @levels.at(level).pile(:inner_ups))
     down = @entries.pop(edit unmatched)
     @pair(up, down)
@@ -192,15 +232,19 @@ fn Ledger.inherit(edit self, level: Id<Level>, ups: Pile<Entry>, downs: Pile<Ent
   @entries.push_all(edit @levels.at(level).pile(:inner_downs), unmatched)
 }
 
-fn Ledger.gather(edit self, level: Id<Level>, lower: Shelf, upper: Shelf) -> Pile<Entry> {
-  var pile = @levels.at(level).pile(lower)
-  @entries.push_all(edit pile, @levels.at(level).pile(upper))
+// Joins some of a level's piles, with the last on top.
+inline fn Ledger.gather(edit self, level: Id<Level>, shelves: [Shelf]) -> Pile<Entry> {
+  var pile = Pile.empty<Entry>()
+  for shelf in shelves { @entries.push_all(edit pile, @levels.at(level).pile(shelf)) }
   pile
 }
 
-// Pairs the ups of one level with the downs of another, until it runs out of either.
-fn Ledger.settle(edit self, up_level: Id<Level>, down_level: Id<Level>) {
-  for (ups, downs) in pairings { @cancel(up_level, ups, down_level, downs) }
+// Pairs the ups on some shelves of one level with the downs of another, until either runs out.
+inline fn Ledger.settle(edit self, up_level: Id<Level>, shelves: [Shelf], down_level: Id<Level>) {
+  for ups in shelves {
+    @cancel(up_level, ups, down_level, :own_downs)
+    @cancel(up_level, ups, down_level, :inner_downs)
+  }
 }
 
 inline fn Ledger.cancel(
@@ -210,8 +254,7 @@ inline fn Ledger.cancel(
   down_level: Id<Level>,
   downs: Shelf,
 ) {
-  while not @levels.at(up_level).pile(ups).is_empty()
-      and not @levels.at(down_level).pile(downs).is_empty() {
+  while @levels.at(up_level).has(ups) and @levels.at(down_level).has(downs) {
     up = @entries.pop(edit @levels.at(up_level).pile(ups))
     down = @entries.pop(edit @levels.at(down_level).pile(downs))
     @pair(up, down)

@@ -17,7 +17,7 @@ fn blames(history: Str) -> List<Blame> {
     }
   }
 
-  ledger.close(object, calls)
+  ledger.close(object, calls).blames
 }
 
 // Returns the history with each retain or release that has a partner replaced by a dot.

@@ -114,3 +114,19 @@ test "a bad log is refused with its line" with scenarios {
     expect run_command("x") == refused("\"x\": no such file or folder")
   })
 }
+
+test "the receiver of a handover is blamed, and not the giver" with scenarios {
+  log = "call load; call make; new a T m.c:1; handover a to caller m.c:2; return; return"
+  with_tool(() => {
+    expect run_log(log) == found("""
+      Missing release in load
+        This function is handed a reference, and doesn't release it.
+        1 call on 1 object: 1 T
+        1 from load
+        1 began with the new in make (m.c:1)
+        First at line 4, on T a, which ends with count 1 and 0 references
+
+      Replayed 6 events on 1 object: 1 unmatched call on 1 object.
+      """)
+  })
+}

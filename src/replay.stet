@@ -1,9 +1,9 @@
 // Applies events to the heap, the call stack and the ledger, and collects what's wrong.
 import ./calls { Calls }
-import ./events { Address, Event, Mistake, Word, no_word, null }
+import ./events { Address, Direction, Event, Mistake, Word, no_word, null }
 import ./findings { EarlyFree, Findings, Holder, Mismatch, StaleUse, Subject }
 import ./heap { Heap, Slot }
-import ./ledger { Call, Kind, Ledger }
+import ./ledger { Call, Kind, Ledger, Remainder }
 
 // The ways in which a log, and not the program that wrote it, can be wrong.
 pub type BadLog =
@@ -49,9 +49,10 @@ pub fn Replay.apply(edit self, event: Event) {
     }
     :root(name, object, site) => @store(null, object, @call(:store, site, name))
     :free(object, site) => @free(object, @call(:free, site))
-    :caller_handover(_, _, _) | :owner_handover(_, _, _, _) | :checkpoint(_) => {
-      panic("handovers and checkpoints aren't replayed yet")
-    }
+    :caller_handover(object, direction, site) => @caller_handover(object, direction, site)
+    :owner_handover(object, :to, owner, site) => @give_to_owner(object, @call(:give, site, owner))
+    :owner_handover(object, :from, owner, site) => @take_back(object, @call(:receive, site, owner))
+    :checkpoint(_) => panic("checkpoints aren't replayed yet")
   }
 
   @findings.event_count += 1
@@ -60,7 +61,7 @@ pub fn Replay.apply(edit self, event: Event) {
 // Judges the objects that are still alive. No event may follow.
 pub fn Replay.finish(edit self) {
   for number in 0..@heap.address_limit() {
-    if @heap.object(Address(number)).is_alive() { @judge(Address(number), freed_line: none) }
+    if @heap.object(Address(number)).is_alive() { _ = @judge(Address(number), freed_line: none) }
   }
 
   @findings.mismatches.sort_by_int(mismatch => mismatch.subject.created_line)
@@ -122,6 +123,37 @@ fn record_drop(edit ledger: Ledger, was: Slot, cause: Call, calls: Calls) {
   ledger.withdraw(was.target, was.ticket, Call { ..cause, kind: :drop, field: was.name }, calls)
 }
 
+// Moves one reference between the running function and its caller.
+fn Replay.caller_handover(edit self, object: Address, direction: Direction, site: Word) {
+  if @calls.depth() == 0 { fail BadLog.no_caller }
+  (own_kind, callers_kind): (Kind, Kind) = match direction {
+    :to => (:give, :receive)
+    :from => (:receive, :give)
+  }
+
+  own = @call(own_kind, site, @calls.function(@calls.caller_stack()))
+  if not @may_use(object, own) { return }
+
+  // The site is in the running function, so the caller's half has none.
+  function = @calls.function(own.stack)
+  callers = Call { ..@call(callers_kind, no_word, function), stack: @calls.caller_stack() }
+  (give, receive) = if direction == :to { (own, callers) } else { (callers, own) }
+  ticket = @ledger.deposit(object, give, @calls)
+  @ledger.withdraw(object, ticket, receive, @calls)
+}
+
+fn Replay.give_to_owner(edit self, object: Address, give: Call) {
+  if not @may_use(object, give) { return }
+  @heap.add_hold(object, give.field, @ledger.deposit(object, give, @calls))
+}
+
+// An owner that has no reference hands nothing back, so the release that follows is blamed.
+fn Replay.take_back(edit self, object: Address, receive: Call) {
+  if not @may_use(object, receive) { return }
+  ticket = @heap.remove_hold(object, receive.field) else return
+  @ledger.withdraw(object, ticket, receive, @calls)
+}
+
 fn Replay.free(edit self, object: Address, free: Call) {
   if not @may_use(object, free) { return }
   @heap.remove_fields(object, was => record_drop(edit @ledger, was, free, @calls))
@@ -137,14 +169,24 @@ fn Replay.free(edit self, object: Address, free: Call) {
     }
   }
 
-  @judge(object, freed_line: @line)
+  holders.reverse()
+  for received in @judge(object, freed_line: @line) { holders.push(:function(received)) }
   if not holders.is_empty() {
-    holders.reverse()
     @findings.early_frees.push(EarlyFree { subject: @subject(object), free, holders })
   }
 
   // The pointers that dangle mustn't count for the next object at this address.
-  for slot in @heap.references(object) { @ledger.discard(@heap.clear(slot).ticket) }
+  for slot in @heap.references(object) {
+    was = @heap.slot(slot)
+    if @holder(was) is :owner(_) {
+      _ = @heap.remove_hold(object, was.name)
+    } else {
+      _ = @heap.clear(slot)
+    }
+
+    @ledger.discard(was.ticket)
+  }
+
   @heap.mark_freed(object, @line)
 }
 
@@ -154,14 +196,16 @@ fn Replay.is_dying(self, holder: Address) -> Bool {
 
 fn Replay.holder(self, slot: Slot) -> Holder {
   stored = @ledger.deposited_by(slot.ticket)
+  if stored.kind == :give { return :owner(stored) }
   if slot.holder == null { :root(stored) } else { :field(@subject(slot.holder), stored) }
 }
 
-// Compares an object's count with its references for the last time.
-fn Replay.judge(edit self, address: Address, freed_line: Int?) {
+// Compares an object's count with its references for the last time. Returns the handovers by which
+// running functions hold it.
+fn Replay.judge(edit self, address: Address, freed_line: Int?) -> List<Call> {
   count = @heap.object(address).count
-  references = Int(@heap.object(address).references)
-  blames = @ledger.close(address, @calls)
+  Remainder { blames, held } = @ledger.close(address, @calls)
+  references = Int(@heap.object(address).references) + held.size
 
   // The heap and the ledger keep their numbers apart, so this checks each against the other.
   gap = count - references
@@ -173,4 +217,6 @@ fn Replay.judge(edit self, address: Address, freed_line: Int?) {
     mismatch = Mismatch { subject: @subject(address), count, references, freed_line, blames }
     @findings.mismatches.push(mismatch)
   }
+
+  held
 }

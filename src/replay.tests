@@ -12,7 +12,7 @@ fn early_frees(log: Str) -> List<(Int, List<Int>)> {
 
 fn stored_line(holder: Holder) -> Int {
   match holder {
-    :field(_, call) | :root(call) => call.line
+    :field(_, call) | :root(call) | :owner(call) | :function(call) => call.line
   }
 }
 
@@ -70,4 +70,51 @@ test "a log that makes no sense is refused" {
   expect findings_of("new a T; new a T") fails BadLog.still_alive(_, 1)
   expect findings_of("call f; return; return") fails BadLog.no_caller
   expect findings_of("call f; call g; return f") fails BadLog.wrong_return(_, _)
+}
+
+const make = "call make; new a T; handover a to caller; return"
+
+test "a declared handover is never blamed" {
+  log = each(
+    make,
+    "call main; {make}",
+    "call outer; {make}; handover a to caller; return",
+    "call f; {make}; call put; handover a from caller; root g a; return; return",
+    "call f; {make}; call destroy; release a; free a; return; return",
+    "{make}; call lock; retain a; return; call unlock; release a; return",
+    "call f; new a T; retain a; handover a to pool; handover a to pool; return",
+    "new a T; handover a to pool; call done; handover a from pool; release a; free a; return",
+    "call f; new a T; handover a to pool; return; handover a from pool",
+  )
+  expect findings_of(log).is_clean()
+}
+
+test "a handover moves the blame to the function that's at fault" {
+  expect blamed("call f; {make}; call leak; retain a; return; release a; return") == [(:retain, 7)]
+  expect blamed("{make}; call leak; retain a; return") == [(:retain, 6)]
+  expect blamed("call f; {make}; return") == [(:receive, 4)]
+  expect blamed("new a T; call put; handover a from caller; return") == [(:receive, 3)]
+}
+
+test "handing over a borrowed reference is a missing retain" {
+  rooted = "new a T; root g a"
+  expect blamed("{rooted}; call get; handover a to caller; return; release a") == [(:give, 4)]
+  expect blamed("{rooted}; call put; handover a from caller; root h a; return") == [(:give, 4)]
+  expect blamed("{rooted}; handover a to pool") == [(:give, 3)]
+}
+
+test "an owner can't hand back more than it has" {
+  expect blamed("new a T; root g a; handover a from pool; release a") == [(:release, 4)]
+}
+
+test "whoever was handed an object is its holder" {
+  expect early_frees("new a T; handover a to pool; release a; free a") == [(4, [2])]
+  expect early_frees("{make}; free a") == [(5, [3])]
+
+  reused = "new a T; handover a to pool; free a; new a T; handover a from pool; root g a"
+  expect blamed(reused) == []
+}
+
+test "the top level has no caller to hand over to" {
+  expect findings_of("new a T; handover a {each("to", "from")} caller") fails BadLog.no_caller
 }

@@ -20,6 +20,8 @@ table wording(kind: Kind) -> (Str, Str) {
   :new     => ("Missing release", "The object is created here, and never released.")
   :retain  => ("Missing release", "This retain has no release.")
   :drop    => ("Missing release", "A stored reference is dropped here without a release.")
+  :receive => ("Missing release", "This function is handed a reference, and doesn't release it.")
+  :give    => ("Missing retain", "This function hands over a reference that it doesn't own.")
   :release => ("Extra release", "This release has no retain.")
   :store   => ("Missing retain", "A reference is stored here without a retain.")
   :free    => panic("a free needs no partner")
@@ -38,6 +40,8 @@ fn Report.holder(self, holder: Holder) -> Text {
       "field {@name(stored.field)} of {@object(subject)}, stored in {@event(stored)}"
     }
     :root(stored) => "root {@name(stored.field)}, stored in {@event(stored)}"
+    :owner(given) => "{@name(given.field)}, which was handed it in {@event(given)}"
+    :function(received) => "{@place(received)}, which was handed it at line {received.line}"
   }
 }
 
@@ -55,11 +59,15 @@ fn Report.stale_uses(self, findings: Findings) -> Text {
   for group in @groups(items) {
     stale = findings.stale_uses[group[0].index]
     text.add("Use after free in {@place(stale.call)}\n")
-    text.add("  This {stale.call.kind.name} comes after the object was freed.\n")
+    text.add("  This {event_name(stale.call.kind)} comes after the object was freed.\n")
     text.add("{@details(group)}, which was freed at line {stale.freed_line}\n\n")
   }
 
   text
+}
+
+fn event_name(kind: Kind) -> Str {
+  if kind is :give | :receive { "handover" } else { kind.name }
 }
 
 fn Report.unmatched_calls(self, findings: Findings) -> Text {
