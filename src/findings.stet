@@ -26,14 +26,28 @@ pub data EarlyFree { subject: Subject, free: Call, holders: List<Holder> }
 // A call on an object that had been freed.
 pub data StaleUse { subject: Subject, call: Call, freed_line: Int }
 
+// A call that made a count differ at a checkpoint, though its partner came afterward.
+pub data LateCall { subject: Subject, blame: Blame, partner: Call }
+
+pub data Checkpoint { line: Int, name: Word }
+
 pub data Findings {
   mismatches: List<Mismatch> = [],
   early_frees: List<EarlyFree> = [],
   stale_uses: List<StaleUse> = [],
+  late_calls: List<LateCall> = [],
+  checkpoints: List<Checkpoint> = [],
   event_count: Int = 0,
   object_count: Int = 0,
 }
 
 pub fn Findings.is_clean(self) -> Bool {
-  @mismatches.is_empty() and @early_frees.is_empty() and @stale_uses.is_empty()
+  @mismatches.is_empty()
+    and @early_frees.is_empty()
+    and @stale_uses.is_empty()
+    and @late_calls.is_empty()
+}
+
+pub fn Findings.checkpoint_after(self, line: Int) -> Checkpoint? {
+  @checkpoints.get(@checkpoints.partition_point(checkpoint => checkpoint.line < line))
 }

@@ -7,7 +7,7 @@
 // A return does no work here. An object's calls are only passed up when it's next used, and then
 // they go straight to the nearest frame that's still running.
 import ./calls { Calls, Frame, Stack, top_level }
-import ./events { Address, Word, no_word }
+import ./events { Address, Word, no_word, null }
 import ./pool { Id, Pile, Pool }
 
 // A reference that appears needs a retain, so it moves the gap as a release does. One that goes
@@ -41,7 +41,7 @@ pub fn Blame.of(call: Call) -> Blame { Blame { call, origin: call } }
 // with a drop joins two such chains, and only the ends are kept. They point to each other by
 // `twin`, until the first end is paired with a new or a retain, which becomes the last end's
 // `origin`.
-type Entry { call: Call, origin: Call, twin: Id<Entry> = 0 }
+type Entry { object: Address, call: Call, origin: Call, twin: Id<Entry> = 0 }
 
 // Stands for a reference that's stored, until it's dropped.
 pub type Ticket { entry: Id<Entry> }
@@ -60,16 +60,33 @@ fn Level.has(self, shelf: Shelf) -> Bool { not @pile(shelf).is_empty() }
 fn Level.is_empty(self) -> Bool { @piles.all(pile => pile.is_empty()) }
 
 // The levels were all on the stack when the object was last used, and the deepest is on top.
-type Account { levels: Pile<Level> = Pile.empty<Level>() }
+type Account {
+  levels: Pile<Level> = Pile.empty<Level>(),
+  ups: u32 = 0,
+  downs: u32 = 0,
+  is_changed: Bool = false,
+}
 
-pub type Ledger { accounts: List<Account>, levels: Pool<Level>, entries: Pool<Entry> }
+fn Account.can_pair(self) -> Bool { @ups > 0 and @downs > 0 }
+
+// A call that had no partner at a checkpoint, and got one afterward.
+pub data LatePair { object: Address, blame: Blame, partner: Call }
+
+pub type Ledger {
+  accounts: List<Account>,
+  levels: Pool<Level>,
+  entries: Pool<Entry>,
+  changed: List<Address> = [],  // The accounts that have changed since the last checkpoint.
+  checkpoint_line: Int = 0,
+  late_pairs: List<LatePair> = [],
+}
 
 pub fn Ledger.new() -> Ledger {
   filler = Call { kind: :new, line: 0, stack: Stack(0), site: no_word }
   Ledger {
     accounts: [],
     levels: Pool.new(Level { frame: top_level }),
-    entries: Pool.new(Entry { call: filler, origin: filler }),
+    entries: Pool.new(Entry { object: null, call: filler, origin: filler }),
   }
 }
 
@@ -77,13 +94,13 @@ fn Ledger.account(self, object: Address) -> edit Account { @accounts[Int(object)
 
 // Records a call that the running function makes.
 pub fn Ledger.record(edit self, object: Address, call: Call, calls: Calls) {
-  @post(object, @entries.add(Entry { call, origin: call }), calls.frame(), calls)
+  @post(object, @entries.add(Entry { object, call, origin: call }), calls.frame(), calls)
 }
 
 // Records a store or a give, which the running function or its caller makes.
 pub fn Ledger.deposit(edit self, object: Address, call: Call, calls: Calls) -> Ticket {
-  down = @entries.add(Entry { call, origin: call })
-  up = @entries.add(Entry { call, origin: call, twin: down })
+  down = @entries.add(Entry { object, call, origin: call })
+  up = @entries.add(Entry { object, call, origin: call, twin: down })
   @entries.at(down).twin = up
   @post(object, down, maker(call, calls), calls)
   Ticket { entry: up }
@@ -95,6 +112,7 @@ pub fn Ledger.withdraw(edit self, object: Address, ticket: Ticket, call: Call, c
   @post(object, ticket.entry, maker(call, calls), calls)
 }
 
+// A function's stack is never the same as its caller's.
 fn maker(call: Call, calls: Calls) -> Frame {
   if call.stack == calls.stack() { calls.frame() } else { calls.caller_frame() }
 }
@@ -107,6 +125,9 @@ pub fn Ledger.deposited_by(self, ticket: Ticket) -> Call { @entries.at(ticket.en
 fn Ledger.post(edit self, object: Address, entry: Id<Entry>, frame: Frame, calls: Calls) {
   if Int(object) >= @accounts.size { @accounts.grow_to(Int(object) + 1, Account {}) }
   @catch_up(object, calls)
+  edit account = @accounts[Int(object)]
+  if @entries.at(entry).call.kind.sign > 0 { account.ups += 1 } else { account.downs += 1 }
+  if not replace(edit account.is_changed, true) { @changed.push(object) }
 
   // The caller's level is below the running function's, if that has one.
   top = @account(object).levels.top
@@ -143,6 +164,22 @@ fn Ledger.top_line(self, level: Id<Level>, shelf: Shelf) -> Int {
   @entries.at(@levels.at(level).pile(shelf).top).call.line
 }
 
+// Leaves each account with only the calls that make up its gap, and passes that gap to `check`. The
+// accounts that haven't changed are like that already.
+pub fn Ledger.checkpoint(edit self, line: Int, calls: Calls, check: fn(Address, Int)) {
+  for i in 0..@changed.size {
+    object = @changed[i]
+    @reconcile(object, calls)
+    @account(object).is_changed = false
+    check(object, Int(@account(object).ups) - Int(@account(object).downs))
+  }
+
+  @changed.clear()
+  @checkpoint_line = line
+}
+
+pub fn Ledger.take_late_pairs(edit self) -> List<LatePair> { @late_pairs.take() }
+
 // Ends the object's account, and returns the calls that are left, in the log's order. Its tickets
 // can't be withdrawn after this.
 pub fn Ledger.close(edit self, object: Address, calls: Calls) -> Remainder {
@@ -167,6 +204,8 @@ pub fn Ledger.close(edit self, object: Address, calls: Calls) -> Remainder {
     @remove_top_level(object)
   }
 
+  @account(object).ups = 0
+  @account(object).downs = 0
   left.blames.sort_by_int(blame => blame.call.line)
   left
 }
@@ -175,21 +214,20 @@ pub fn Ledger.close(edit self, object: Address, calls: Calls) -> Remainder {
 // and then between frames. What those frames were handed goes last, as they may still hold it.
 fn Ledger.reconcile(edit self, object: Address, calls: Calls) {
   @catch_up(object, calls)
-  deepest = @account(object).levels.top
-  var level = deepest
-  while not level.is_none() {
+  var level = @account(object).levels.top
+  while not level.is_none() and @account(object).can_pair() {
     @settle(level, [:own_ups, :inner_ups], level)
     level = @levels.below(level)
   }
 
-  @settle_across(deepest, [:own_ups, :inner_ups])
-  @settle_across(deepest, [:handed])
+  @settle_across(object, [:own_ups, :inner_ups])
+  @settle_across(object, [:handed])
 }
 
 // Pairs ups and downs in any of an account's levels, from the deepest outward.
-fn Ledger.settle_across(edit self, deepest: Id<Level>, shelves: [Shelf]) {
-  var up = deepest, down = deepest
-  while not up.is_none() and not down.is_none() {
+fn Ledger.settle_across(edit self, object: Address, shelves: [Shelf]) {
+  var up = @account(object).levels.top, down = up
+  while not up.is_none() and not down.is_none() and @account(object).can_pair() {
     @settle(up, shelves, down)
     if shelves.any(shelf => @levels.at(up).has(shelf)) {
       down = @levels.below(down)
@@ -262,6 +300,9 @@ inline fn Ledger.cancel(
 }
 
 fn Ledger.pair(edit self, up: Id<Entry>, down: Id<Entry>) {
+  @note_if_late(up, partner: down)
+  @note_if_late(down, partner: up)
+
   first = @entries.at(up).twin
   last = @entries.at(down).twin
   if not first.is_none() { @entries.at(first).twin = last }
@@ -270,8 +311,22 @@ fn Ledger.pair(edit self, up: Id<Entry>, down: Id<Entry>) {
     @entries.at(last).origin = @entries.at(up).origin
   }
 
+  edit account = @accounts[Int(@entries.at(up).object)]
+  account.ups -= 1
+  account.downs -= 1
   @entries.remove(up)
   @entries.remove(down)
+}
+
+// A declared reference that's released in the end was held all along.
+inline fn Ledger.note_if_late(edit self, id: Id<Entry>, partner: Id<Entry>) {
+  if @entries.at(id).call.line > @checkpoint_line or @entries.at(id).call.kind == :receive {
+    return
+  }
+
+  entry = @entries.at(id)
+  blame = Blame { call: entry.call, origin: entry.origin }
+  @late_pairs.push(LatePair { object: entry.object, blame, partner: @entries.at(partner).call })
 }
 
 // Returns the top level, after adding one for the frame unless the top one is at least as deep.

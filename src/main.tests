@@ -130,3 +130,26 @@ test "the receiver of a handover is blamed, and not the giver" with scenarios {
       """)
   })
 }
+
+test "a checkpoint says when a mismatch was first seen" with scenarios {
+  with_tool(() => {
+    expect run_log("checkpoint; new a T a.c:1; new b T b.c:1; checkpoint loaded; root g a")
+      == found("""
+        Missing release in the top level (b.c:1)
+          The object is created here, and never released.
+          1 call on 1 object: 1 T
+          1 from the top level
+          First at line 3, on T b, which ends with count 1 and 0 references
+          First seen by the checkpoint loaded at line 4
+
+        Late partner in the top level (a.c:1)
+          This new is still unmatched at a checkpoint.
+          1 call on 1 object: 1 T
+          1 from the top level
+          First at line 2, on T a, and only matched in the top level at line 5
+          First seen by the checkpoint loaded at line 4
+
+        Replayed 5 events on 2 objects: 1 unmatched call on 1 object, 1 call matched only after a checkpoint.
+        """)
+  })
+}

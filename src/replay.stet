@@ -1,7 +1,7 @@
 // Applies events to the heap, the call stack and the ledger, and collects what's wrong.
 import ./calls { Calls }
 import ./events { Address, Direction, Event, Mistake, Word, no_word, null }
-import ./findings { EarlyFree, Findings, Holder, Mismatch, StaleUse, Subject }
+import ./findings { Checkpoint, EarlyFree, Findings, Holder, LateCall, Mismatch, StaleUse, Subject }
 import ./heap { Heap, Slot }
 import ./ledger { Call, Kind, Ledger, Remainder }
 
@@ -52,7 +52,7 @@ pub fn Replay.apply(edit self, event: Event) {
     :caller_handover(object, direction, site) => @caller_handover(object, direction, site)
     :owner_handover(object, :to, owner, site) => @give_to_owner(object, @call(:give, site, owner))
     :owner_handover(object, :from, owner, site) => @take_back(object, @call(:receive, site, owner))
-    :checkpoint(_) => panic("checkpoints aren't replayed yet")
+    :checkpoint(name) => @checkpoint(name)
   }
 
   @findings.event_count += 1
@@ -200,12 +200,28 @@ fn Replay.holder(self, slot: Slot) -> Holder {
   if slot.holder == null { :root(stored) } else { :field(@subject(slot.holder), stored) }
 }
 
+fn Replay.checkpoint(edit self, name: Word) {
+  @findings.checkpoints.push(Checkpoint { line: @line, name })
+  @ledger.checkpoint(@line, @calls, (address, gap) => {
+    object = @heap.object(address)
+    if object.is_alive() and gap != object.count - Int(object.references) {
+      panic("the unmatched calls don't account for the gap")
+    }
+  })
+}
+
 // Compares an object's count with its references for the last time. Returns the handovers by which
 // running functions hold it.
 fn Replay.judge(edit self, address: Address, freed_line: Int?) -> List<Call> {
   count = @heap.object(address).count
   Remainder { blames, held } = @ledger.close(address, @calls)
   references = Int(@heap.object(address).references) + held.size
+
+  // These are collected before an address can come to mean another object.
+  for late in @ledger.take_late_pairs() {
+    subject = @subject(late.object)
+    @findings.late_calls.push(LateCall { subject, blame: late.blame, partner: late.partner })
+  }
 
   // The heap and the ledger keep their numbers apart, so this checks each against the other.
   gap = count - references

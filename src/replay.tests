@@ -118,3 +118,29 @@ test "whoever was handed an object is its holder" {
 test "the top level has no caller to hand over to" {
   expect findings_of("new a T; handover a {each("to", "from")} caller") fails BadLog.no_caller
 }
+
+// Returns the line of each late call, and that of its partner.
+fn late(log: Str) -> List<(Int, Int)> {
+  findings_of(log).late_calls.map(call => (call.blame.call.line, call.partner.line))
+}
+
+test "a checkpoint finds a mismatch that's gone by the end" {
+  expect late("new a T; checkpoint; checkpoint; release a; free a") == [(1, 4)]
+  expect late("new a T; root g a; root h a; checkpoint; root h null") == [(3, 5)]
+  expect not findings_of("new a T; checkpoint; root g a").is_clean()
+}
+
+test "a checkpoint doesn't repeat a leak, or move its blame" {
+  log = "call f; new a T; root g a; call leak; retain a; return; checkpoint; retain a; release a"
+  expect blamed("{log}; checkpoint") == [(:retain, 5)] and late("{log}; checkpoint") == []
+}
+
+test "counts that match at a checkpoint are clean, however their calls are spread" {
+  log = each(
+    "call f; new a T; call g; root g a; checkpoint; return; return",
+    "new a T; root g a; root h a; call f; retain a; checkpoint",
+    "call f; {make}; checkpoint; release a; free a; return",
+    "new a T; handover a to pool; checkpoint; handover a from pool; checkpoint; release a",
+  )
+  expect findings_of(log).is_clean()
+}

@@ -47,7 +47,7 @@ fn Report.holder(self, holder: Holder) -> Text {
 
 // Returns everything but the early frees, which are printed as they happen.
 pub fn Report.conclusion(self, findings: Findings) -> Text {
-  @stale_uses(findings) + @unmatched_calls(findings) + summary(findings)
+  @stale_uses(findings) + @unmatched_calls(findings) + @late_calls(findings) + summary(findings)
 }
 
 fn Report.stale_uses(self, findings: Findings) -> Text {
@@ -80,10 +80,37 @@ fn Report.unmatched_calls(self, findings: Findings) -> Text {
     call = group[0].blame.call
     (title, explanation) = wording(call.kind)
     text.add("{title} in {@place(call)}\n  {explanation}\n")
-    text.add("{@details(group)}, which {balance(findings.mismatches[group[0].index])}\n\n")
+    text.add("{@details(group)}, which {balance(findings.mismatches[group[0].index])}\n")
+
+    // A function that's handed a reference isn't blamed at a checkpoint before it returns.
+    if call.kind != :receive { text.add(@first_seen(findings, call)) }
+    text.add("\n")
   }
 
   text
+}
+
+fn Report.late_calls(self, findings: Findings) -> Text {
+  var items = List<Item>(), text = ""
+  for index, late in findings.late_calls {
+    items.push(Item { subject: late.subject, blame: late.blame, index })
+  }
+
+  for group in @groups(items) {
+    late = findings.late_calls[group[0].index]
+    text.add("Late partner in {@place(late.blame.call)}\n")
+    text.add("  This {event_name(late.blame.call.kind)} is still unmatched at a checkpoint.\n")
+    text.add("{@details(group)}, and only matched in {@event(late.partner)}\n")
+    text.add("{@first_seen(findings, late.blame.call)}\n")
+  }
+
+  text
+}
+
+fn Report.first_seen(self, findings: Findings, call: Call) -> Text {
+  checkpoint = findings.checkpoint_after(call.line) else return ""
+  name = if checkpoint.name == no_word { "" } else { " {@name(checkpoint.name)}" }
+  "  First seen by the checkpoint{name} at line {checkpoint.line}\n"
 }
 
 // Groups the calls that one line of source made. The largest group comes first, and each is in the
@@ -162,6 +189,10 @@ fn summary(findings: Findings) -> Text {
 
   if not findings.stale_uses.is_empty() {
     parts.push("{findings.stale_uses.size.with_noun("use")} after free")
+  }
+
+  if not findings.late_calls.is_empty() {
+    parts.push("{findings.late_calls.size.with_noun("call")} matched only after a checkpoint")
   }
 
   verdict = if findings.is_clean() {
