@@ -1,0 +1,60 @@
+#!/bin/sh
+# Runs the built program, $PROGRAM, on logs of millions of events. It runs in an empty folder.
+set -eu
+
+# Replays standard input, and checks the exit code, the headings and the summary.
+expect_report() {
+  code=0
+  "$PROGRAM" > out || code=$?
+  [ "$code" = "$1" ] || { echo "expected exit code $1, but got $code"; exit 1; }
+  shift
+  printf '%s\n' "$@" > expected
+  grep '^[A-Z]' out | diff expected -
+}
+
+# Rows pass through a cache of 50,000. One row in 100,000 takes a path that forgets a release.
+awk -v rows=500000 -v size=50000 '
+function address(i) { return sprintf("0x7f3a%08x", 48 * i) }
+BEGIN {
+  print "call main\nnew 0x55d0c8a012a0 Cache cache.c:12\nroot cache 0x55d0c8a012a0 cache.c:13"
+  for (i = 0; i < rows; i++) {
+    row = address(i)
+    print "call load_row\ncall row_new\nnew " row " Row row.c:20"
+    print "handover " row " to caller row.c:24\nreturn\ncall row_check\nretain " row " row.c:41"
+    if (i % 100000 != 7) print "release " row " row.c:58"
+    print "return\ncall cache_put\nretain " row " cache.c:30"
+    print "store 0x55d0c8a012a0 " i % size " " row " cache.c:31"
+    if (i >= size) {
+      print "release " address(i - size) " cache.c:32"
+      if ((i - size) % 100000 != 7) print "free " address(i - size) " row.c:30"
+    }
+    print "return\nrelease " row " load.c:77\nreturn"
+    if (i % 100 == 99) print "checkpoint batch"
+  }
+}' > rows.log
+expect_report 1 'Missing release in row_check (row.c:41)' \
+  'Replayed 8,404,993 events on 500,001 objects: 5 unmatched calls on 5 objects.' < rows.log
+
+# Each of the other logs would take minutes if an event's cost grew with what came before it.
+
+# One object with a million holders, as an interpreter's None has. They let go oldest first.
+awk 'BEGIN {
+  print "new none None\nroot none none"
+  for (i = 0; i < 1000000; i++) print "new " i " Box\nretain none\nstore " i " value none"
+  for (i = 0; i < 1000000; i++) print "release " i "\nrelease none\nfree " i
+}' | expect_report 0 \
+  'Replayed 6,000,002 events on 1,000,001 objects: every count matches its references.'
+
+# A million leaks, with a checkpoint after each.
+awk 'BEGIN {
+  for (i = 0; i < 1000000; i++) print "call make\nnew " i " Row make.c:3\nreturn\ncheckpoint"
+}' | expect_report 1 'Missing release in make (make.c:3)' \
+  'Replayed 4,000,000 events on 1,000,000 objects: 1,000,000 unmatched calls on 1,000,000 objects.'
+
+# A recursion half a million deep, which leaks the same object in every frame.
+awk 'BEGIN {
+  print "new a Tree\nroot tree a"
+  for (i = 0; i < 500000; i++) print "call walk\nretain a walk.c:9"
+  for (i = 0; i < 500000; i++) print "retain a\nrelease a\nreturn\ncheckpoint"
+}' | expect_report 1 'Missing release in walk (walk.c:9)' \
+  'Replayed 3,000,002 events on 1 object: 500,000 unmatched calls on 1 object.'
