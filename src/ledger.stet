@@ -64,10 +64,9 @@ type Account {
   levels: Pile<Level> = Pile.empty<Level>(),
   ups: u32 = 0,
   downs: u32 = 0,
+  handed: u32 = 0,  // How many of the ups are on a `handed` shelf.
   is_changed: Bool = false,
 }
-
-fn Account.can_pair(self) -> Bool { @ups > 0 and @downs > 0 }
 
 // A call that had no partner at a checkpoint, and got one afterward.
 pub data LatePair { object: Address, blame: Blame, partner: Call }
@@ -145,6 +144,7 @@ fn Ledger.add_own(edit self, level: Id<Level>, entry: Id<Entry>) {
   kind = @entries.at(entry).call.kind
   if kind.sign > 0 {
     shelf: Shelf = if kind == :receive { :handed } else { :own_ups }
+    if shelf == :handed { @account(@entries.at(entry).object).handed += 1 }
     @entries.push(edit @levels.at(level).pile(shelf), entry)
     return
   }
@@ -152,11 +152,17 @@ fn Ledger.add_own(edit self, level: Id<Level>, entry: Id<Entry>) {
   is_handed_later = @top_line(level, :handed) > @top_line(level, :own_ups)
   latest: Shelf = if is_handed_later { :handed } else { :own_ups }
   if @levels.at(level).has(latest) {
-    up = @entries.pop(edit @levels.at(level).pile(latest))
+    up = @pop(level, latest)
     @pair(up, entry)
   } else {
     @entries.push(edit @levels.at(level).pile(:own_downs), entry)
   }
+}
+
+inline fn Ledger.pop(edit self, level: Id<Level>, shelf: Shelf) -> Id<Entry> {
+  entry = @entries.pop(edit @levels.at(level).pile(shelf))
+  if shelf == :handed { @account(@entries.at(entry).object).handed -= 1 }
+  entry
 }
 
 // An empty pile's top is the pool's filler, whose line is 0.
@@ -189,7 +195,7 @@ pub fn Ledger.close(edit self, object: Address, calls: Calls) -> Remainder {
     level = @account(object).levels.top
     for shelf in Shelf.all {
       while @levels.at(level).has(shelf) {
-        id = @entries.pop(edit @levels.at(level).pile(shelf))
+        id = @pop(level, shelf)
         entry = @entries.at(id)
         if shelf == :handed {
           left.held.push(entry.call)
@@ -210,24 +216,26 @@ pub fn Ledger.close(edit self, object: Address, calls: Calls) -> Remainder {
   left
 }
 
-// Pairs all that can be paired, in the frames that are still running too: first within each frame,
-// and then between frames. What those frames were handed goes last, as they may still hold it.
+// Pairs all that can be paired, in the frames that are still running too. What those frames were
+// handed goes last, as they may still hold it.
 fn Ledger.reconcile(edit self, object: Address, calls: Calls) {
   @catch_up(object, calls)
-  var level = @account(object).levels.top
-  while not level.is_none() and @account(object).can_pair() {
-    @settle(level, [:own_ups, :inner_ups], level)
-    level = @levels.below(level)
+  @settle_across(object, [:own_ups, :inner_ups], other_ups: @account(object).handed)
+  @settle_across(object, [:handed], other_ups: 0)
+  loop {
+    top = @account(object).levels.top
+    if top.is_none() or not @levels.at(top).is_empty() { return }
+    @remove_top_level(object)
   }
-
-  @settle_across(object, [:own_ups, :inner_ups])
-  @settle_across(object, [:handed])
 }
 
-// Pairs ups and downs in any of an account's levels, from the deepest outward.
-fn Ledger.settle_across(edit self, object: Address, shelves: [Shelf]) {
+// Pairs the ups on some shelves with any downs, first within a level and then between levels. It
+// works outward and stops as soon as either runs out, so that a deep stack costs nothing extra.
+fn Ledger.settle_across(edit self, object: Address, shelves: [Shelf], other_ups: u32) {
   var up = @account(object).levels.top, down = up
-  while not up.is_none() and not down.is_none() and @account(object).can_pair() {
+  while @account(object).ups > other_ups and @account(object).downs > 0 {
+    @settle(up, shelves, up)
+    @settle(down, shelves, down)
     @settle(up, shelves, down)
     if shelves.any(shelf => @levels.at(up).has(shelf)) {
       down = @levels.below(down)
@@ -246,6 +254,7 @@ fn Ledger.catch_up(edit self, object: Address, calls: Calls) {
 
     @cancel(level, :own_ups, level, :own_downs)
     @settle(level, [:handed, :own_ups, :inner_ups], level)
+    @account(object).handed -= @entries.count(@levels.at(level).pile(:handed))
     ups = @gather(level, [:inner_ups, :own_ups, :handed])
     downs = @gather(level, [:inner_downs, :own_downs])
     @remove_top_level(object)
@@ -262,7 +271,7 @@ fn Ledger.inherit(edit self, level: Id<Level>, ups: Pile<Entry>, downs: Pile<Ent
   // As with a frame's own calls, only the downs that come after an up are paired with it now.
   var unmatched = downs
   while not unmatched.is_empty() and @levels.at(level).has(:inner_ups) {
-    up = @entries.pop(edit @levels.at(level).pile(:inner_ups))
+    up = @pop(level, :inner_ups)
     down = @entries.pop(edit unmatched)
     @pair(up, down)
   }
@@ -293,8 +302,8 @@ inline fn Ledger.cancel(
   downs: Shelf,
 ) {
   while @levels.at(up_level).has(ups) and @levels.at(down_level).has(downs) {
-    up = @entries.pop(edit @levels.at(up_level).pile(ups))
-    down = @entries.pop(edit @levels.at(down_level).pile(downs))
+    up = @pop(up_level, ups)
+    down = @pop(down_level, downs)
     @pair(up, down)
   }
 }

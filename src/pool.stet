@@ -57,6 +57,17 @@ pub fn Pool.pop(self, edit pile: Pile<T>) -> Id<T> {
   id
 }
 
+// This visits every node of the pile.
+pub fn Pool.count(self, pile: Pile<T>) -> u32 {
+  var count: u32 = 0, id = pile.top
+  while not id.is_none() {
+    count += 1
+    id = @below(id)
+  }
+
+  count
+}
+
 // Puts all of `upper` on top of `pile`, in the same order.
 pub fn Pool.push_all(edit self, edit pile: Pile<T>, upper: Pile<T>) {
   if upper.is_empty() { return }

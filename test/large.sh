@@ -58,3 +58,10 @@ awk 'BEGIN {
   for (i = 0; i < 500000; i++) print "retain a\nrelease a\nreturn\ncheckpoint"
 }' | expect_report 1 'Missing release in walk (walk.c:9)' \
   'Replayed 3,000,002 events on 1 object: 500,000 unmatched calls on 1 object.'
+
+# Every frame of a deep recursion is handed the object, and the innermost one stores them all.
+awk 'BEGIN {
+  print "new a Tree\nroot tree a"
+  for (i = 0; i < 200000; i++) print "retain a\ncall walk\nhandover a from caller"
+  for (i = 0; i < 200000; i++) print "call keep\nroot " i " a\nreturn\ncheckpoint"
+}' | expect_report 0 'Replayed 1,400,002 events on 1 object: every count matches its references.'
