@@ -1,6 +1,6 @@
 // Helpers for tests that write a log on one line, with semicolons between the events.
 import ./events { Event, Vocabulary }
-import ./findings { Findings }
+import ./findings { Findings, Holder }
 import ./replay { Replay }
 
 pub fn lines(log: Str) -> Text { log.replace(";", "\n") + "\n" }
@@ -11,4 +11,10 @@ pub fn findings_of(log: Str) -> Findings {
   for event in events { replay.apply(event) }
   replay.finish()
   replay.findings
+}
+
+pub fn stored_line(holder: Holder) -> Int {
+  match holder {
+    :field(_, call) | :root(call) | :owner(call) | :function(call) => call.line
+  }
 }

@@ -1,4 +1,4 @@
-import ./logs { findings_of }
+import ./logs { findings_of, stored_line }
 
 // Returns the kind and the line of each call that's blamed.
 fn blamed(log: Str) -> List<(Kind, Int)> {
@@ -8,12 +8,6 @@ fn blamed(log: Str) -> List<(Kind, Int)> {
 // Returns the line of each early free, and those of the stores that still held the object.
 fn early_frees(log: Str) -> List<(Int, List<Int>)> {
   findings_of(log).early_frees.map(early => (early.free.line, early.holders.map(stored_line)))
-}
-
-fn stored_line(holder: Holder) -> Int {
-  match holder {
-    :field(_, call) | :root(call) | :owner(call) | :function(call) => call.line
-  }
 }
 
 test "correct programs are clean" {

@@ -1,0 +1,223 @@
+// Checks the replay against a plain model of the heap, on logs of arbitrary events. The model keeps
+// no totals and pairs no calls. It learns an object's references by looking at every slot.
+import random
+import ./findings { Findings }
+import ./ledger { Call }
+import ./logs { findings_of, stored_line }
+
+// With so few names, the steps keep running into each other.
+type Name = Int where 0 <= it < 3
+
+type Action =
+  | call
+  | leave
+  | retain
+  | release
+  | store
+  | root
+  | clear
+  | free
+  | to_caller
+  | from_caller
+  | to_owner
+  | from_owner
+  | checkpoint
+
+type Step { action: Action, object: Name, holder: Name, name: Name }
+
+type Place = field(holder: Int, name: Int) | root(Int) | owner(Int)
+type Reference { place: Place, target: Int, line: Int }
+
+// `moves` has the line of each call on the object, and which way it moved the gap. `receivers` has
+// the frame that got each handover.
+type Object {
+  created_line: Int,
+  count: Int = 1,
+  moves: List<(Int, Int)>,
+  receivers: List<Int> = [],
+}
+
+// What a trace of the heap learned about one object. Running functions may hold up to `declared`
+// more references than the slots do.
+type Trace { line: Int, object: Object, references: Int, declared: Int }
+
+type Model {
+  log: List<Text> = [],
+  frames: List<Int> = [0],
+  objects: Map<Int, Object> = Map(),
+  references: List<Reference> = [],
+  checkpoint_traces: List<Trace> = [],
+  last_traces: List<Trace> = [],
+  dangling: List<(Int, Int)> = [],  // The line of a free, and that of a store that it left behind.
+}
+
+fn Model.apply(edit self, step: Step) {
+  Step { action, object, holder, name } = step
+  if action is :leave | :to_caller | :from_caller and @frames.size == 1 { return }
+  @create_if_missing(object)
+  match action {
+    :call => {
+      @log.push("call f{name}")
+      @frames.push(@log.size)
+    }
+    :leave => {
+      @log.push("return")
+      @frames.pop()
+    }
+    :retain | :release => {
+      @log.push("{action.name} {object}")
+      change = if action == :retain { 1 } else { -1 }
+      @objects[object].count += change
+      @move(object, change)
+    }
+    :store => {
+      @create_if_missing(holder)
+      @log.push("store {holder} {name} {object}")
+      @drop_where(reference => reference.place == :field(holder, name))
+      @refer(:field(holder, name), object)
+    }
+    :root | :clear => {
+      @log.push(if action == :root { "root {name} {object}" } else { "root {name} null" })
+      @drop_where(reference => reference.place == :root(name))
+      if action == :root { @refer(:root(name), object) }
+    }
+    :free => @free(object)
+    :to_caller => @hand_over(object, "to", receiver: @frames[@frames.size - 2])
+    :from_caller => @hand_over(object, "from", receiver: @frames[@frames.size - 1])
+    :to_owner => {
+      @log.push("handover {object} to {name}")
+      @refer(:owner(name), object)
+    }
+    :from_owner => @take_back(object, name)
+    :checkpoint => {
+      @log.push("checkpoint")
+      for alive in @objects.keys() { @checkpoint_traces.push(@trace(alive)) }
+    }
+  }
+}
+
+fn Model.create_if_missing(edit self, object: Int) {
+  if @objects.has(object) { return }
+  @log.push("new {object} T")
+  @objects[object] = Object { created_line: @log.size, moves: [(@log.size, 1)] }
+}
+
+fn Model.move(edit self, object: Int, sign: Int) { @objects[object].moves.push((@log.size, sign)) }
+
+fn Model.refer(edit self, place: Place, target: Int) {
+  @references.push(Reference { place, target, line: @log.size })
+  @move(target, -1)
+}
+
+fn Model.drop_where(edit self, is_dropped: fn(Reference) -> Bool) {
+  for reference in @references.filter(is_dropped) { @move(reference.target, 1) }
+  @references.retain(reference => not is_dropped(reference))
+}
+
+fn Model.hand_over(edit self, object: Int, direction: Str, receiver: Int) {
+  @log.push("handover {object} {direction} caller")
+  @move(object, -1)
+  @move(object, 1)
+  @objects[object].receivers.push(receiver)
+}
+
+fn Model.take_back(edit self, object: Int, owner: Int) {
+  @log.push("handover {object} from {owner}")
+  at = @references.find_last_where(r => r.place == :owner(owner) and r.target == object) else return
+  _ = @references.remove(at)
+  @move(object, 1)
+  @objects[object].receivers.push(@frames[@frames.size - 1])
+}
+
+fn Model.free(edit self, object: Int) {
+  @log.push("free {object}")
+  dying = @objects.filter((_, other) => other.count <= 0).keys()
+  @drop_where(reference => {
+    :field(holder, _) = reference.place else return false
+    holder == object or (reference.target == object and dying.has(holder))
+  })
+
+  @last_traces.push(@trace(object))
+  for reference in @references {
+    if reference.target == object { @dangling.push((@log.size, reference.line)) }
+  }
+
+  @references.retain(reference => reference.target != object)
+  @objects.swap_remove(object)
+}
+
+fn Model.trace(self, object: Int) -> Trace {
+  Trace {
+    line: @log.size,
+    object: @objects[object],
+    references: @references.count(reference => reference.target == object),
+    declared: @objects[object].receivers.count(frame => @frames.has(frame)),
+  }
+}
+
+// Adds up the calls, after checking that the object really had each, and that none is used twice.
+fn Trace.total(self, calls: [Call]) -> Int {
+  moves = calls.map(call => (call.line, call.kind.sign))
+  for move in moves {
+    expect moves.count(m => m == move) <= @object.moves.count(m => m == move)
+  }
+
+  moves.sum(((_, sign)) => sign)
+}
+
+fn Trace.expect_last_verdict(self, findings: Findings) {
+  found = findings.mismatches.filter(m => m.subject.created_line == @object.created_line)
+  [mismatch] = found else {
+    expect found.is_empty() and 0 <= @object.count - @references <= @declared
+    return
+  }
+
+  gap = mismatch.count - mismatch.references
+  expect mismatch.count == @object.count
+  expect 0 <= mismatch.references - @references <= if gap > 0 { @declared } else { 0 }
+  expect gap != 0 and mismatch.blames.size == gap.abs()
+  expect @total(mismatch.blames.map(blame => blame.call)) == gap
+}
+
+// Whatever made a gap at a checkpoint is reported, as either unmatched or matched late. A declared
+// reference can fill the gap too, if it's released in the end.
+fn Trace.expect_checkpoint_verdict(self, findings: Findings) {
+  unmatched = findings.mismatches
+    .filter(mismatch => mismatch.subject.created_line == @object.created_line)
+    .flat_map(mismatch => mismatch.blames.map(blame => blame.call))
+  matched_later = findings.late_calls
+    .filter(late => late.subject.created_line == @object.created_line and late.partner.line > @line)
+    .map(late => late.blame.call)
+  open = (unmatched + matched_later).filter(call => call.line < @line)
+  expect 0 <= @object.count - @references - @total(open) <= @object.receivers.size
+}
+
+fn expect_agreement(steps: [Step]) {
+  var model = Model {}
+  for step in steps { model.apply(step) }
+  for alive in model.objects.keys() { model.last_traces.push(model.trace(alive)) }
+
+  findings = findings_of(model.log.join(";"))
+  expect findings.object_count == model.last_traces.size and findings.stale_uses.is_empty()
+  for seen in model.last_traces { seen.expect_last_verdict(findings) }
+  for seen in model.checkpoint_traces { seen.expect_checkpoint_verdict(findings) }
+
+  dangling = findings.early_frees.flat_map(early => {
+    slots = early.holders.filter(holder => holder is not :function(_))
+    slots.map(holder => (early.free.line, stored_line(holder)))
+  })
+
+  expect dangling == model.dangling
+}
+
+test "findings agree with a trace of the whole heap" (steps: List<Step>) { expect_agreement(steps) }
+
+// Each log uses its own mix of actions, so some never free, never return or never hand over.
+test "findings agree with a trace of the whole heap, in long logs" (seed: u64) {
+  var rng = random.new(seed)
+  actions = List.filled_by(12, _ => Action.all[rng.below(Action.all.size)])
+  expect_agreement(List.filled_by(120, _ => {
+    action = actions[rng.below(actions.size)]
+    Step { action, object: rng.below(3), holder: rng.below(3), name: rng.below(3) }
+  }))
+}
