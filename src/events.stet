@@ -1,6 +1,7 @@
 // The log's format. Each line becomes one event, in which every word is a number.
 import printf
 import ./names { Names }
+import ./splitter { Line, split }
 
 // The name of an object. It can be used again once the object is freed.
 pub type Address = distinct u32
@@ -67,40 +68,42 @@ fn printable(bytes: [u8]) -> Text { printf.replace_control_chars(bytes.utf8_loss
 
 // Adds an event for each line. Every line has to end with a newline.
 pub fn Vocabulary.parse(edit self, text: [u8], edit events: List<Event>) {
-  for line in text.lines() { events.push(@event(line.words().list())) }
+  lines = split(text)
+  for at in 0..lines.size() { events.push(@event(lines.line(at))) }
 }
 
-fn Vocabulary.event(edit self, words: [[u8]]) -> Event {
-  keyword = words.first() else return :blank
+fn Vocabulary.event(edit self, line: Line) -> Event {
+  if line.size() == 0 { return :blank }
+  keyword = line.word(0)
   if keyword == "retain" {
-    if not 2 <= words.size <= 3 { return :invalid(:retain) }
-    :retain(@address(words[1]), @optional(words, 2))
+    if not 2 <= line.size() <= 3 { return :invalid(:retain) }
+    :retain(@address(line.word(1)), @optional(line, 2))
   } else if keyword == "release" {
-    if not 2 <= words.size <= 3 { return :invalid(:release) }
-    :release(@address(words[1]), @optional(words, 2))
+    if not 2 <= line.size() <= 3 { return :invalid(:release) }
+    :release(@address(line.word(1)), @optional(line, 2))
   } else if keyword == "call" {
-    if words.size != 2 { return :invalid(:call) }
-    :call(@word(words[1]))
+    if line.size() != 2 { return :invalid(:call) }
+    :call(@word(line.word(1)))
   } else if keyword == "return" {
-    if words.size > 2 { return :invalid(:leave) }
-    :leave(@optional(words, 1))
+    if line.size() > 2 { return :invalid(:leave) }
+    :leave(@optional(line, 1))
   } else if keyword == "store" {
-    if not 4 <= words.size <= 5 { return :invalid(:store) }
-    :store(@address(words[1]), @word(words[2]), @address(words[3]), @optional(words, 4))
+    if not 4 <= line.size() <= 5 { return :invalid(:store) }
+    :store(@address(line.word(1)), @word(line.word(2)), @address(line.word(3)), @optional(line, 4))
   } else if keyword == "new" {
-    if not 3 <= words.size <= 4 { return :invalid(:new) }
-    :new(@address(words[1]), @word(words[2]), @optional(words, 3))
+    if not 3 <= line.size() <= 4 { return :invalid(:new) }
+    :new(@address(line.word(1)), @word(line.word(2)), @optional(line, 3))
   } else if keyword == "free" {
-    if not 2 <= words.size <= 3 { return :invalid(:free) }
-    :free(@address(words[1]), @optional(words, 2))
+    if not 2 <= line.size() <= 3 { return :invalid(:free) }
+    :free(@address(line.word(1)), @optional(line, 2))
   } else if keyword == "root" {
-    if not 3 <= words.size <= 4 { return :invalid(:root) }
-    :root(@word(words[1]), @address(words[2]), @optional(words, 3))
+    if not 3 <= line.size() <= 4 { return :invalid(:root) }
+    :root(@word(line.word(1)), @address(line.word(2)), @optional(line, 3))
   } else if keyword == "handover" {
-    @handover(words) else :invalid(:handover)
+    @handover(line) else :invalid(:handover)
   } else if keyword == "checkpoint" {
-    if words.size > 2 { return :invalid(:checkpoint) }
-    :checkpoint(@optional(words, 1))
+    if line.size() > 2 { return :invalid(:checkpoint) }
+    :checkpoint(@optional(line, 1))
   } else if keyword.starts_with("#") {
     :blank
   } else {
@@ -108,19 +111,19 @@ fn Vocabulary.event(edit self, words: [[u8]]) -> Event {
   }
 }
 
-fn Vocabulary.handover(edit self, words: [[u8]]) -> Event? {
-  if not 4 <= words.size <= 5 { return none }
-  direction: Direction = if words[2] == "to" {
+fn Vocabulary.handover(edit self, line: Line) -> Event? {
+  if not 4 <= line.size() <= 5 { return none }
+  direction: Direction = if line.word(2) == "to" {
     :to
-  } else if words[2] == "from" {
+  } else if line.word(2) == "from" {
     :from
   } else {
     return none
   }
 
-  object = @address(words[1])
-  party = @word(words[3])
-  site = @optional(words, 4)
+  object = @address(line.word(1))
+  party = @word(line.word(3))
+  site = @optional(line, 4)
   if party == caller { return :caller_handover(object, direction, site) }
   :owner_handover(object, direction, party, site)
 }
@@ -132,6 +135,6 @@ fn Vocabulary.address(edit self, spelling: [u8]) -> Address {
 
 fn Vocabulary.word(edit self, spelling: [u8]) -> Word { Word(@words.number(spelling)) }
 
-fn Vocabulary.optional(edit self, words: [[u8]], at: Size) -> Word {
-  if at < words.size { @word(words[at]) } else { no_word }
+fn Vocabulary.optional(edit self, line: Line, at: Size) -> Word {
+  if at < line.size() { @word(line.word(at)) } else { no_word }
 }
