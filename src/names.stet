@@ -51,6 +51,8 @@ pub fn Names.number(edit self, word: [u8]) -> u32 {
   number
 }
 
+pub inline fn Names.prefetch(self, word: [u8]) { @slots.prefetch(@home(word)) }
+
 fn Names.grow(edit self) {
   smaller = replace(edit @slots, List.filled(2 * @slots.size, Slot {}))
   for slot in smaller {
