@@ -29,6 +29,10 @@ pub data StaleUse { subject: Subject, call: Call, freed_line: Int }
 // A call that made a count differ at a checkpoint, though its partner came afterward.
 pub data LateCall { subject: Subject, blame: Blame, partner: Call }
 
+// Objects that only held each other when the log ended. `store` is the one that closed the cycle,
+// and `subject` is what it stored.
+pub data Cycle { subject: Subject, store: Call, size: Int }
+
 pub data Checkpoint { line: Int, name: Word }
 
 pub data Findings {
@@ -36,6 +40,7 @@ pub data Findings {
   early_frees: List<EarlyFree> = [],
   stale_uses: List<StaleUse> = [],
   late_calls: List<LateCall> = [],
+  cycles: List<Cycle> = [],
   checkpoints: List<Checkpoint> = [],
   event_count: Int = 0,
   object_count: Int = 0,
@@ -46,6 +51,7 @@ pub fn Findings.is_clean(self) -> Bool {
     and @early_frees.is_empty()
     and @stale_uses.is_empty()
     and @late_calls.is_empty()
+    and @cycles.is_empty()
 }
 
 pub fn Findings.checkpoint_after(self, line: Int) -> Checkpoint? {

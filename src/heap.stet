@@ -110,7 +110,7 @@ fn Heap.find_field(self, holder: Address, name: Word) -> Id<Slot>? {
   none
 }
 
-fn Heap.fields(self, holder: Address) -> List<Id<Slot>> {
+pub fn Heap.fields(self, holder: Address) -> List<Id<Slot>> {
   var fields = List<Id<Slot>>(), pile = @cell(holder).fields
   while not pile.is_empty() { fields.push(@slots.pop(edit pile)) }
   fields

@@ -153,3 +153,18 @@ test "a checkpoint says when a mismatch was first seen" with scenarios {
         """)
   })
 }
+
+test "a leaked cycle" with scenarios {
+  with_tool(() => {
+    expect run_log("new a T; new b U; store a child b; call link; store b parent a l.c:4; return")
+      == found("""
+        Leaked cycle in link (l.c:4)
+          This store closes a cycle that no root reaches, so its counts never fall to 0.
+          1 call on 1 object: 1 T
+          1 from link
+          First at line 5, on T a, in a cycle of 2 objects
+
+        Replayed 6 events on 2 objects: 1 leaked cycle.
+        """)
+  })
+}

@@ -221,3 +221,30 @@ test "findings agree with a trace of the whole heap, in long logs" (seed: u64) {
     Step { action, object: rng.below(3), holder: rng.below(3), name: rng.below(3) }
   }))
 }
+
+// Every store here has its retain, and object 0 is the only one in a root.
+test "a cycle is reported just if counting can never free it" (links: List<(u8, u8)>) {
+  edges = links.first_items(8).map(((from, to)) => (from % 5, to % 5))
+  var log = "new 0 T; root g 0; new 1 T; new 2 T; new 3 T; new 4 T"
+  for i, (from, to) in edges { log.add("; retain {to}; store {from} {i} {to}") }
+  log.add("; release 1; release 2; release 3; release 4")
+
+  var alive: List<u8> = [0, 1, 2, 3, 4], reached: List<u8> = [0]
+  for _ in 0..5 {
+    for (from, to) in edges {
+      if reached.has(from) { reached.push_unique(to) }
+    }
+
+    held = edges.filter(((from, _)) => alive.has(from)).map(((_, to)) => to) + [0]
+    unheld = alive.remove(alive.find_where(object => not held.has(object)) else continue)
+    for (from, to) in edges {
+      if from == unheld { log.add("; release {to}") }
+    }
+
+    log.add("; free {unheld}")
+  }
+
+  findings = findings_of(log)
+  expect findings.mismatches.is_empty()
+  expect findings.cycles.is_empty() == (alive.size == reached.size)
+}

@@ -1,7 +1,10 @@
 // Applies events to the heap, the call stack and the ledger, and collects what's wrong.
 import ./calls { Calls }
+import ./cycles { each_leaked_cycle }
 import ./events { Address, Direction, Event, Mistake, Word, no_word, null }
-import ./findings { Checkpoint, EarlyFree, Findings, Holder, LateCall, Mismatch, StaleUse, Subject }
+import ./findings {
+  Checkpoint, Cycle, EarlyFree, Findings, Holder, LateCall, Mismatch, StaleUse, Subject,
+}
 import ./heap { Heap, Slot }
 import ./ledger { Call, Kind, Ledger, Remainder }
 
@@ -65,6 +68,18 @@ pub fn Replay.finish(edit self) {
   }
 
   @findings.mismatches.sort_by_int(mismatch => mismatch.subject.created_line)
+  @findings.cycles = @leaked_cycles()
+}
+
+fn Replay.leaked_cycles(self) -> List<Cycle> {
+  var leaked = List<Cycle>()
+  each_leaked_cycle(@heap, slots => {
+    last = slots.max_by(slot => @ledger.deposited_by(slot.ticket).line) else panic("an empty cycle")
+    store = @ledger.deposited_by(last.ticket)
+    leaked.push(Cycle { subject: @subject(last.target), store, size: slots.size })
+  })
+
+  leaked
 }
 
 fn Replay.call(self, kind: Kind, site: Word, field: Word = no_word) -> Call {

@@ -138,3 +138,27 @@ test "counts that match at a checkpoint are clean, however their calls are sprea
   )
   expect findings_of(log).is_clean()
 }
+
+// Returns the line of the store that closed each leaked cycle, and the cycle's size.
+fn leaked_cycles(log: Str) -> List<(Int, Int)> {
+  findings_of(log).cycles.map(cycle => (cycle.store.line, cycle.size))
+}
+
+const pair = "new a T; new b T; store a x b; store b x a"
+
+test "a cycle that no root reaches is reported once, at the store that closed it" {
+  expect leaked_cycles(pair) == [(4, 2)]
+  expect leaked_cycles("new tail T; {pair}; store a y tail") == [(5, 2)]
+  expect leaked_cycles("{pair}; new c T; store c me c") == [(4, 2), (6, 1)]
+}
+
+test "a cycle that something else holds isn't reported" {
+  holder = each(
+    "root g a",
+    "handover a to pool",
+    "call f; handover a from caller",
+    "new c T; root g c; store c x a",
+    "",  // The retain is blamed instead.
+  )
+  expect leaked_cycles("{pair}; retain a; {holder}") == []
+}

@@ -10,7 +10,7 @@ const shown_functions = 8
 // How many types, stacks or origins a group lists before it sums up the rest.
 const shown_variants = 3
 
-// An unmatched call, or one on a freed object. `index` says which finding it came from.
+// A call that's reported. `index` says which finding it came from.
 type Item { subject: Subject, blame: Blame, index: Int }
 
 // What it takes to turn numbers back into names.
@@ -47,7 +47,11 @@ fn Report.holder(self, holder: Holder) -> Text {
 
 // Returns everything but the early frees, which are printed as they happen.
 pub fn Report.conclusion(self, findings: Findings) -> Text {
-  @stale_uses(findings) + @unmatched_calls(findings) + @late_calls(findings) + summary(findings)
+  @stale_uses(findings)
+    + @unmatched_calls(findings)
+    + @cycles(findings)
+    + @late_calls(findings)
+    + summary(findings)
 }
 
 fn Report.stale_uses(self, findings: Findings) -> Text {
@@ -85,6 +89,22 @@ fn Report.unmatched_calls(self, findings: Findings) -> Text {
     // A function that's handed a reference isn't blamed at a checkpoint before it returns.
     if call.kind != :receive { text.add(@first_seen(findings, call)) }
     text.add("\n")
+  }
+
+  text
+}
+
+fn Report.cycles(self, findings: Findings) -> Text {
+  var items = List<Item>(), text = ""
+  for index, cycle in findings.cycles {
+    items.push(Item { subject: cycle.subject, blame: Blame.of(cycle.store), index })
+  }
+
+  for group in @groups(items) {
+    cycle = findings.cycles[group[0].index]
+    text.add("Leaked cycle in {@place(cycle.store)}\n")
+    text.add("  This store closes a cycle that no root reaches, so its counts never fall to 0.\n")
+    text.add("{@details(group)}, in a cycle of {cycle.size.with_noun("object")}\n\n")
   }
 
   text
@@ -190,6 +210,8 @@ fn summary(findings: Findings) -> Text {
   if not findings.stale_uses.is_empty() {
     parts.push("{findings.stale_uses.size.with_noun("use")} after free")
   }
+
+  if not findings.cycles.is_empty() { parts.push(findings.cycles.size.with_noun("leaked cycle")) }
 
   if not findings.late_calls.is_empty() {
     parts.push("{findings.late_calls.size.with_noun("call")} matched only after a checkpoint")

@@ -65,3 +65,11 @@ awk 'BEGIN {
   for (i = 0; i < 200000; i++) print "retain a\ncall walk\nhandover a from caller"
   for (i = 0; i < 200000; i++) print "call keep\nroot " i " a\nreturn\ncheckpoint"
 }' | expect_report 0 'Replayed 1,400,002 events on 1 object: every count matches its references.'
+
+# A ring of a million objects, which no root reaches.
+awk 'BEGIN {
+  print "new 0 Link"
+  for (i = 1; i < 1000000; i++) print "new " i " Link\nstore " i - 1 " next " i
+  print "store 999999 next 0 ring.c:8"
+}' | expect_report 1 'Leaked cycle in the top level (ring.c:8)' \
+  'Replayed 2,000,000 events on 1,000,000 objects: 1 leaked cycle.'
