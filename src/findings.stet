@@ -44,6 +44,9 @@ pub data Findings {
   checkpoints: List<Checkpoint> = [],
   event_count: Int = 0,
   object_count: Int = 0,
+
+  // How many handed references each owner or running function had at the end. These aren't faults.
+  still_held: Map<Word, Int> = Map(),
 }
 
 pub fn Findings.is_clean(self) -> Bool {

@@ -170,6 +170,12 @@ pub fn Heap.remove_hold(edit self, target: Address, owner: Word) -> Ticket? {
   ticket
 }
 
+pub fn Heap.holds_by_owner(self) -> Map<Word, Int> {
+  var totals = Map<Word, Int>()
+  for (_, owner), pile in @holds { totals.get_or_insert(owner, 0) += @slots.count(pile) }
+  totals
+}
+
 // Returns the slots that refer to an object, newest first.
 pub fn Heap.references(self, target: Address) -> List<Id<Slot>> {
   var references = List<Id<Slot>>(), slot = @cell(target).newest_reference

@@ -168,3 +168,14 @@ test "a leaked cycle" with scenarios {
         """)
   })
 }
+
+test "references that were handed over and are still held are counted, and aren't a fault"
+    with scenarios {
+  log = "call loop; call make; new a T; handover a to caller; retain a; handover a to pool;"
+    + "retain a; handover a to pool; new b T; handover b to pool; return"
+  with_tool(() => {
+    stdout = "Handed over and still held, so not blamed: 3 by pool, 1 by loop.\n"
+      + "Replayed 11 events on 2 objects: every count matches its references.\n"
+    expect run_log(log) == CommandResult { stdout }
+  })
+}

@@ -63,8 +63,12 @@ pub fn Replay.apply(edit self, event: Event) {
 
 // Judges the objects that are still alive. No event may follow.
 pub fn Replay.finish(edit self) {
+  @findings.still_held = @heap.holds_by_owner()
   for number in 0..@heap.address_limit() {
-    if @heap.object(Address(number)).is_alive() { _ = @judge(Address(number), freed_line: none) }
+    if not @heap.object(Address(number)).is_alive() { continue }
+    for received in @judge(Address(number), freed_line: none) {
+      @findings.still_held.increment(@calls.function(received.stack))
+    }
   }
 
   @findings.mismatches.sort_by_int(mismatch => mismatch.subject.created_line)

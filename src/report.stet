@@ -51,6 +51,7 @@ pub fn Report.conclusion(self, findings: Findings) -> Text {
     + @unmatched_calls(findings)
     + @cycles(findings)
     + @late_calls(findings)
+    + @still_held(findings)
     + summary(findings)
 }
 
@@ -125,6 +126,13 @@ fn Report.late_calls(self, findings: Findings) -> Text {
   }
 
   text
+}
+
+// A loop that never returns can pile these up, so they're shown though they aren't blamed.
+fn Report.still_held(self, findings: Findings) -> Text {
+  if findings.still_held.is_empty() { return "" }
+  holders = commonest(findings.still_held, name => "by {@function_at(name, no_word)}", "by others")
+  "Handed over and still held, so not blamed: {holders.join(", ")}.\n"
 }
 
 fn Report.first_seen(self, findings: Findings, call: Call) -> Text {
