@@ -51,6 +51,9 @@ fn refuse(message: Str) -> u8 {
 }
 
 fn main() -> u8 {
+  // A log that's refused, or can't be read, gets no verdict.
+  claim before Report.conclusion(_, _) { Session.read returned _ }
+
   options = cli.read<Options>("missing-release") catch e { return cli.report(e) }
   var session = Session { vocabulary: Vocabulary.new(), replay: Replay.new() }
   session.read(io.reader_or_stdin(options.log?.path())) catch e {

@@ -179,3 +179,39 @@ test "references that were handed over and are still held are counted, and aren'
     expect run_log(log) == CommandResult { stdout }
   })
 }
+
+// Some of these make no sense where they land, or come after a free.
+const fragments: List<Text> = [
+  "new a T",
+  "new b T",
+  "retain a",
+  "release a",
+  "release b",
+  "free a",
+  "free b",
+  "store a x b",
+  "store b x a",
+  "store a x null",
+  "root g a",
+  "root g null",
+  "call f",
+  "return",
+  "checkpoint",
+  "handover a to caller",
+  "handover a from caller",
+  "handover a to g",
+  "handover a from g",
+]
+
+test "any log gets a verdict or is refused" (picks: List<u8>, junk: List<u8>) with scenarios {
+  log = "call f; new a T; new b T;" + picks.map(pick => fragments[pick % fragments.size]).join(";")
+  with_tool(() => {
+    for ending in [[], junk] {
+      scenarios.write_file("any.log", concat([lines(log), ending]))
+      outcome = run_command("any.log")
+      expect outcome.stdout.contains("Replayed ") == (outcome.exit_code is 0 | 1)
+      expect outcome.stderr.starts_with("missing-release: line ")
+        == (outcome.exit_code is not 0 | 1)
+    }
+  })
+}

@@ -37,6 +37,9 @@ pub fn Replay.new() -> Replay {
 
 // Takes the log's next line.
 pub fn Replay.apply(edit self, event: Event) {
+  claim if event is :invalid(_) { fails }
+  claim @line == old @line + 1
+
   @line += 1
   match event {
     :blank => return

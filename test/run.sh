@@ -25,6 +25,22 @@ expect_text out 'every count matches'
 printf 'new a T\nroot g a\ncall f\nretain a f.c:1\nreturn\n' | expect_exit 1 "$PROGRAM"
 expect_text out 'Missing release in f (f.c:1)'
 
+# An early free is printed while the log is still being written.
+: > out
+{
+  printf 'new a T\nroot g a\nfree a\n'
+  for _ in $(seq 300); do
+    if grep -q 'Held by root g' out; then echo 'in time' > seen; break; fi
+    sleep 0.1
+  done
+} | expect_exit 1 "$PROGRAM"
+expect_text seen 'in time'
+
+# A line can be longer than any buffer.
+awk 'BEGIN { printf "new a "; for (i = 0; i < 1000000; i++) printf "Type"; print "\nretain" }' > long.log
+expect_exit 2 "$PROGRAM" long.log
+expect_text err 'line 2: expected retain'
+
 expect_exit 2 "$PROGRAM" missing
 expect_text err 'no such file or folder'
 
