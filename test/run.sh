@@ -25,6 +25,10 @@ expect_text out 'every count matches'
 printf 'new a T\nroot g a\ncall f\nretain a f.c:1\nreturn\n' | expect_exit 1 "$PROGRAM"
 expect_text out 'Missing release in f (f.c:1)'
 
+expect_exit 1 "$PROGRAM" "$(dirname "$0")/../examples/rows.log"
+expect_text out 'Missing release in row_check (row.c:41)'
+expect_text out '2 unmatched calls on 2 objects'
+
 # An early free is printed while the log is still being written.
 : > out
 {
