@@ -141,12 +141,12 @@ fn Vocabulary.handover(edit self, line: Line) -> Event? {
   :owner_handover(object, direction, party, site)
 }
 
-fn Vocabulary.address(edit self, spelling: [u8]) -> Address {
+pub fn Vocabulary.address(edit self, spelling: [u8]) -> Address {
   number = @addresses.number(spelling)
   if number < null_spellings.size { null } else { Address(number) }
 }
 
-fn Vocabulary.word(edit self, spelling: [u8]) -> Word { Word(@words.number(spelling)) }
+pub fn Vocabulary.word(edit self, spelling: [u8]) -> Word { Word(@words.number(spelling)) }
 
 fn Vocabulary.optional(edit self, line: Line, at: Size) -> Word {
   if at < line.size() { @word(line.word(at)) } else { no_word }

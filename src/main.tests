@@ -1,6 +1,8 @@
 // These tests run the real main on a simulated machine.
 import server/scenarios { CommandResult, run_command }
+import ./any_log { any_log }
 import ./logs { lines }
+import ./plain/command { plain_result }
 
 fn with_tool(scene: fn()) {
   scenarios.run(main, autostart: false, files: [("clean.log", "new a T\r\nroot g a")], scene)
@@ -212,6 +214,16 @@ test "any log gets a verdict or is refused" (picks: List<u8>, junk: List<u8>) wi
       expect outcome.stdout.contains("Replayed ") == (outcome.exit_code is 0 | 1)
       expect outcome.stderr.starts_with("missing-release: line ")
         == (outcome.exit_code is not 0 | 1)
+      expect outcome == plain_result(concat([lines(log), ending]))
     }
+  })
+}
+
+test "the output is the plain version's" (seed: u64, length: u8) with scenarios {
+  log = any_log(seed, length)
+  with_tool(() => {
+    scenarios.write_file("any.log", log)
+    expect run_command("any.log") == plain_result(log)
+    expect run_command("", input: log) == plain_result(log)
   })
 }
