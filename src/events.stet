@@ -47,16 +47,13 @@ pub table Mistake | expected: Str {
   checkpoint      | "checkpoint [NAME]"
 }
 
-// The tables outgrow the cache, so a word's slot is fetched this many lines before it's needed.
-const lookahead = 32
-
 // Objects have a table of their own, so that the one for the other words stays in the cache.
 pub type Vocabulary { addresses: Names, words: Names }
 
 pub fn Vocabulary.new() -> Vocabulary {
   var vocabulary = Vocabulary { addresses: Names.new(), words: Names.new() }
   for spelling in null_spellings { _ = vocabulary.address(spelling) }
-  _ = vocabulary.word(" ")  // This is no_word, which no line can spell.
+  _ = vocabulary.word("\n")  // This is no_word, which no line can spell.
   _ = vocabulary.word("caller")
   vocabulary
 }
@@ -72,17 +69,7 @@ fn printable(bytes: [u8]) -> Text { printf.replace_control_chars(bytes.utf8_loss
 // Adds an event for each line. Every line has to end with a newline.
 pub fn Vocabulary.parse(edit self, text: [u8], edit events: List<Event>) {
   lines = split(text)
-  for at in 0..lines.size() {
-    if at + lookahead < lines.size() { @prefetch(lines.line(at + lookahead)) }
-    events.push(@event(lines.line(at)))
-  }
-}
-
-// The second word is usually an address. A store's third is a field, and a large array has many of
-// those. A wrong guess only wastes a little time.
-fn Vocabulary.prefetch(self, line: Line) {
-  if line.size() >= 2 { @addresses.prefetch(line.word(1)) }
-  if line.size() >= 4 { @words.prefetch(line.word(2)) }
+  for at in 0..lines.size() { events.push(@event(lines.line(at))) }
 }
 
 fn Vocabulary.event(edit self, line: Line) -> Event {

@@ -18,3 +18,16 @@ test "numbers survive the table's growth" {
     for i in 0..1000 { expect names.number("{prefix}{i}") == u32(i) }
   }
 }
+
+test "a list of words gets the numbers that they'd get one by one" (drawn: List<(u8, u8)>) {
+  var words = Spellings.new(), one_by_one = Names.new(), expected = List<u32>()
+  for (prefix, last) in drawn {
+    word = List.filled(prefix % 40, u8('!')) + [last % 3]
+    words.add(word)
+    expected.push(one_by_one.number(word))
+  }
+
+  var names = Names.new(), numbers = List<u32>()
+  names.number_each(words, number => numbers.push(number))
+  expect numbers == expected
+}
