@@ -1,5 +1,5 @@
 // The call stack of the program that wrote the log.
-import ./events { Word, no_word }
+import ./words { Word, no_word }
 
 // One run of a function, known by the line of its `call`. So of two frames that are both running,
 // the deeper one is the greater.
@@ -32,12 +32,22 @@ pub fn Calls.stack(self) -> Stack { @running[@depth()].stack }
 pub fn Calls.caller_frame(self) -> Frame { @running[@depth() - 1].frame }
 pub fn Calls.caller_stack(self) -> Stack { @running[@depth() - 1].stack }
 
-pub fn Calls.enter(edit self, function: Word, line: Int) {
-  require Frame(line) > @frame()
-
-  link = Link { caller: @stack(), function }
+// Returns the stack of a function that's called from another stack.
+pub fn Calls.extend(edit self, caller: Stack, function: Word) -> Stack {
+  link = Link { caller, function }
   stack = @stacks.get_or_insert(link, Stack(@links.size))
   if Int(stack) == @links.size { @links.push(link) }
+  stack
+}
+
+pub fn Calls.enter(edit self, function: Word, line: Int) {
+  @resume(@extend(@stack(), function), line)
+}
+
+// Like `enter`, for a call whose stack is known.
+pub fn Calls.resume(edit self, stack: Stack, line: Int) {
+  require Frame(line) > @frame()
+
   @running.push(Running { frame: Frame(line), stack })
 }
 

@@ -1,5 +1,5 @@
 // Finds the one kind of leak that leaves every count right: objects that only hold each other.
-import ./events { Address, null }
+import ./addresses { Address, null }
 import ./heap { Heap, Slot }
 
 type Mark = unseen | on_path | explained

@@ -1,5 +1,6 @@
 // What a replay finds, before it's put into words.
-import ./events { Address, Word }
+import ./addresses { Address }
+import ./words { Word }
 import ./ledger { Blame, Call }
 
 // One object. Its address may be used again, but its `created_line` is its own.

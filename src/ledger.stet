@@ -7,7 +7,8 @@
 // A return does no work here. An object's calls are only passed up when it's next used, and then
 // they go straight to the nearest frame that's still running.
 import ./calls { Calls, Frame, Stack, top_level }
-import ./events { Address, Word, no_word, null }
+import ./addresses { Address, null }
+import ./words { Word, no_word }
 import ./pool { Id, Pile, Pool }
 
 // A reference that appears needs a retain, so it moves the gap as a release does. One that goes

@@ -1,14 +1,21 @@
 // Helpers for tests that write a log on one line, with semicolons between the events.
-import ./events { Event, Vocabulary }
 import ./findings { Findings, Holder }
+import ./batch { Batch }
+import ./parser { Parser }
+import ./splitter { padding }
 import ./replay { Replay }
 
 pub fn lines(log: Str) -> Text { log.replace(";", "\n") + "\n" }
 
+pub fn batch_of(text: [u8]) -> Batch {
+  var parser = Parser.new(), batch = Batch.new()
+  parser.parse(concat([text, [u8('\n'); padding]]), edit batch)
+  batch
+}
+
 pub fn findings_of(log: Str) -> Findings {
-  var vocabulary = Vocabulary.new(), events = List<Event>(), replay = Replay.new()
-  vocabulary.parse(lines(log), edit events)
-  for event in events { replay.apply(event) }
+  var replay = Replay.new()
+  replay.apply(batch_of(lines(log)))
   replay.finish()
   replay.findings
 }

@@ -4,7 +4,9 @@
 import cli
 import io
 import system
-import ./events { Event, Vocabulary }
+import ./batch { Batch }
+import ./parser { Parser }
+import ./splitter { padding }
 import ./replay { BadLog, Replay }
 import ./report { Report }
 
@@ -13,18 +15,24 @@ data Options { log: cli.FileOrDash? }
 
 Options is cli.Cli { log as "LOG" }
 
-type Session { vocabulary: Vocabulary, replay: Replay, early_frees_printed: Size = 0 }
+type Session { parser: Parser, batch: Batch, replay: Replay, early_frees_printed: Size = 0 }
 
-fn Session.report(self) -> Report { Report { vocabulary: @vocabulary, calls: @replay.calls } }
+fn Session.report(self) -> Report {
+  Report { addresses: @replay.addresses, calls: @replay.position.calls }
+}
 
 fn Session.read(edit self, take input: io.Reader) {
   var pending = List<u8>()
   while input.next() is some(chunk) {
-    pending.extend(chunk)
-    last_newline = chunk.find_last('\n') else continue
-    whole_lines = pending.size - chunk.size + last_newline + 1
-    @replay_lines(pending[..whole_lines])
-    pending.remove_range(0, whole_lines)
+    first_newline = chunk.find('\n') else {
+      pending.extend(chunk)
+      continue
+    }
+
+    last_newline = chunk.find_last('\n') else first_newline
+    @replay_lines(pending + chunk[..first_newline + 1])
+    @replay_lines(chunk[first_newline + 1..last_newline + 1])
+    pending = chunk[last_newline + 1..]
     @print_early_frees()
   }
 
@@ -32,9 +40,8 @@ fn Session.read(edit self, take input: io.Reader) {
 }
 
 fn Session.replay_lines(edit self, text: [u8]) {
-  var events = List<Event>()
-  @vocabulary.parse(text, edit events)
-  for event in events { @replay.apply(event) }
+  @parser.parse(concat([text, [u8(0); padding]]), edit @batch)
+  @replay.apply(@batch)
 }
 
 // These don't wait for the end of the log, since a program often crashes soon after one.
@@ -55,7 +62,7 @@ fn main() -> u8 {
   claim before Report.conclusion(_, _) { Session.read returned _ }
 
   options = cli.read<Options>("missing-release") catch e { return cli.report(e) }
-  var session = Session { vocabulary: Vocabulary.new(), replay: Replay.new() }
+  var session = Session { parser: Parser.new(), batch: Batch.new(), replay: Replay.new() }
   session.read(io.reader_or_stdin(options.log?.path())) catch e {
     session.print_early_frees()
     return match e {

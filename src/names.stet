@@ -23,7 +23,7 @@ pub fn Names.spelling(self, number: u32) -> List<u8> { @spellings.word(number) }
 
 // Words are numbered from 0, in the order that they're first seen.
 pub fn Names.number(edit self, word: [u8]) -> u32 {
-  require word.size > 0, not word.has(' ')
+  require word.size > 0
 
   var words = replace(edit @scratch, Spellings.new())
   words.clear()

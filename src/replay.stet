@@ -1,7 +1,10 @@
 // Applies events to the heap, the call stack and the ledger, and collects what's wrong.
 import ./calls { Calls }
 import ./cycles { each_leaked_cycle }
-import ./events { Address, Direction, Event, Mistake, Word, no_word, null }
+import ./addresses { Address, Addresses, null }
+import ./batch { Batch, Event, Mistake }
+import ./position { Position }
+import ./words { Word, no_word }
 import ./findings {
   Checkpoint, Cycle, EarlyFree, Findings, Holder, LateCall, Mismatch, StaleUse, Subject,
 }
@@ -19,8 +22,10 @@ pub type BadLog =
 
 pub type Replay {
   pub readonly line: Int,
-  pub readonly calls: Calls,
+  pub readonly addresses: Addresses,
+  pub readonly position: Position,
   pub readonly findings: Findings,
+  objects: List<Address>,  // The batch's objects.
   heap: Heap,
   ledger: Ledger,
 }
@@ -28,41 +33,58 @@ pub type Replay {
 pub fn Replay.new() -> Replay {
   Replay {
     line: 0,
-    calls: Calls.new(),
+    addresses: Addresses.new(),
+    position: Position.new(),
     findings: Findings {},
+    objects: [],
     heap: Heap.new(),
     ledger: Ledger.new(),
   }
 }
 
-// Takes the log's next line.
-pub fn Replay.apply(edit self, event: Event) {
-  claim if event is :invalid(_) { fails }
-  claim @line == old @line + 1
-
-  @line += 1
-  match event {
-    :blank => return
-    :invalid(mistake) => fail BadLog.malformed(mistake)
-    :call(function) => @calls.enter(function, @line)
-    :leave(function) => @leave(function)
-    :new(object, type_name, site) => @create(object, type_name, @call(:new, site))
-    :retain(object, site) => @change_count(object, @call(:retain, site))
-    :release(object, site) => @change_count(object, @call(:release, site))
-    :store(holder, field, object, site) => {
-      store = @call(:store, site, field)
-      if @may_use(holder, store) { @store(holder, object, store) }
-    }
-    :root(name, object, site) => @store(null, object, @call(:store, site, name))
-    :free(object, site) => @free(object, @call(:free, site))
-    :caller_handover(object, direction, site) => @caller_handover(object, direction, site)
-    :owner_handover(object, :to, owner, site) => @give_to_owner(object, @call(:give, site, owner))
-    :owner_handover(object, :from, owner, site) => @take_back(object, @call(:receive, site, owner))
-    :checkpoint(name) => @checkpoint(name)
+// Takes the log's next lines.
+pub fn Replay.apply(edit self, batch: Batch) {
+  tested claim if batch.events.any(event => event.action == :malformed) { fails }
+  tested claim if succeeds {
+    @position.lines_before == old @position.lines_before + batch.line_count
   }
 
-  @findings.event_count += 1
+  @addresses.number_each(batch.objects, edit @objects)
+  @position.begin_batch(batch.runs)
+  for event in batch.events { @apply_event(batch, event) }
+  @position.rebase(batch.runs, batch.run)
+  @position.end_batch(batch.line_count)
+  @findings.event_count += batch.line_count - batch.blank_count
 }
+
+fn Replay.apply_event(edit self, batch: Batch, event: Event) {
+  @line = @position.line(event.line)
+  @position.go_to(batch.runs, event.run)
+  object = @objects.get(event.object) else null
+  (site, word) = (event.site, Word(event.detail))
+  match event.action {
+    :malformed => fail BadLog.malformed(Mistake.all[event.detail])
+    :wrong_return | :leave => @leave(word)
+    :rebase => @position.rebase(batch.runs, event.run)
+    :new => @create(object, word, @call(:new, site))
+    :retain => @change_count(object, @call(:retain, site))
+    :release => @change_count(object, @call(:release, site))
+    :store => {
+      store = @call(:store, site, batch.fields[event.detail])
+      holder = @objects[event.holder]
+      if @may_use(holder, store) { @store(holder, object, store) }
+    }
+    :root => @store(null, object, @call(:store, site, batch.fields[event.detail]))
+    :free => @free(object, @call(:free, site))
+    :to_caller => @caller_handover(object, :to, site)
+    :from_caller => @caller_handover(object, :from, site)
+    :to_owner => @give_to_owner(object, @call(:give, site, word))
+    :from_owner => @take_back(object, @call(:receive, site, word))
+    :checkpoint => @checkpoint(word)
+  }
+}
+
+type Direction = to | from
 
 // Judges the objects that are still alive. No event may follow.
 pub fn Replay.finish(edit self) {
@@ -70,7 +92,7 @@ pub fn Replay.finish(edit self) {
   for number in 0..@heap.address_limit() {
     if not @heap.object(Address(number)).is_alive() { continue }
     for received in @judge(Address(number), freed_line: none) {
-      @findings.still_held.increment(@calls.function(received.stack))
+      @findings.still_held.increment(@position.calls.function(received.stack))
     }
   }
 
@@ -90,7 +112,7 @@ fn Replay.leaked_cycles(self) -> List<Cycle> {
 }
 
 fn Replay.call(self, kind: Kind, site: Word, field: Word = no_word) -> Call {
-  Call { kind, line: @line, stack: @calls.stack(), site, field }
+  Call { kind, line: @line, stack: @position.calls.stack(), site, field }
 }
 
 fn Replay.subject(self, address: Address) -> Subject {
@@ -99,10 +121,10 @@ fn Replay.subject(self, address: Address) -> Subject {
 }
 
 fn Replay.leave(edit self, named: Word) {
-  if @calls.depth() == 0 { fail BadLog.no_caller }
-  running = @calls.function(@calls.stack())
+  if @position.calls.depth() == 0 { fail BadLog.no_caller }
+  running = @position.calls.function(@position.calls.stack())
   if named != no_word and named != running { fail BadLog.wrong_return(named, running) }
-  @calls.leave()
+  @position.leave_base()
 }
 
 fn Replay.create(edit self, object: Address, type_name: Word, call: Call) {
@@ -112,7 +134,7 @@ fn Replay.create(edit self, object: Address, type_name: Word, call: Call) {
   }
 
   @heap.create(object, type_name, @line)
-  @ledger.record(object, call, @calls)
+  @ledger.record(object, call, @position.calls)
   @findings.object_count += 1
 }
 
@@ -130,14 +152,17 @@ fn Replay.may_use(edit self, address: Address, call: Call) -> Bool {
 fn Replay.change_count(edit self, object: Address, call: Call) {
   if not @may_use(object, call) { return }
   @heap.add_to_count(object, call.kind.sign)
-  @ledger.record(object, call, @calls)
+  @ledger.record(object, call, @position.calls)
 }
 
 fn Replay.store(edit self, holder: Address, object: Address, store: Call) {
   slot = @heap.field(holder, store.field)
-  if @heap.slot(slot).target != null { record_drop(edit @ledger, @heap.clear(slot), store, @calls) }
+  if @heap.slot(slot).target != null {
+    record_drop(edit @ledger, @heap.clear(slot), store, @position.calls)
+  }
+
   if object != null and @may_use(object, store) {
-    @heap.fill(slot, object, @ledger.deposit(object, store, @calls))
+    @heap.fill(slot, object, @ledger.deposit(object, store, @position.calls))
   }
 }
 
@@ -147,45 +172,45 @@ fn record_drop(edit ledger: Ledger, was: Slot, cause: Call, calls: Calls) {
 
 // Moves one reference between the running function and its caller.
 fn Replay.caller_handover(edit self, object: Address, direction: Direction, site: Word) {
-  if @calls.depth() == 0 { fail BadLog.no_caller }
+  if @position.calls.depth() == 0 { fail BadLog.no_caller }
   (own_kind, callers_kind): (Kind, Kind) = match direction {
     :to => (:give, :receive)
     :from => (:receive, :give)
   }
 
-  own = @call(own_kind, site, @calls.function(@calls.caller_stack()))
+  own = @call(own_kind, site, @position.calls.function(@position.calls.caller_stack()))
   if not @may_use(object, own) { return }
 
   // The site is in the running function, so the caller's half has none.
-  function = @calls.function(own.stack)
-  callers = Call { ..@call(callers_kind, no_word, function), stack: @calls.caller_stack() }
+  function = @position.calls.function(own.stack)
+  callers = Call { ..@call(callers_kind, no_word, function), stack: @position.calls.caller_stack() }
   (give, receive) = if direction == :to { (own, callers) } else { (callers, own) }
-  ticket = @ledger.deposit(object, give, @calls)
-  @ledger.withdraw(object, ticket, receive, @calls)
+  ticket = @ledger.deposit(object, give, @position.calls)
+  @ledger.withdraw(object, ticket, receive, @position.calls)
 }
 
 fn Replay.give_to_owner(edit self, object: Address, give: Call) {
   if not @may_use(object, give) { return }
-  @heap.add_hold(object, give.field, @ledger.deposit(object, give, @calls))
+  @heap.add_hold(object, give.field, @ledger.deposit(object, give, @position.calls))
 }
 
 // An owner that has no reference hands nothing back, so the release that follows is blamed.
 fn Replay.take_back(edit self, object: Address, receive: Call) {
   if not @may_use(object, receive) { return }
   ticket = @heap.remove_hold(object, receive.field) else return
-  @ledger.withdraw(object, ticket, receive, @calls)
+  @ledger.withdraw(object, ticket, receive, @position.calls)
 }
 
 fn Replay.free(edit self, object: Address, free: Call) {
   if not @may_use(object, free) { return }
-  @heap.remove_fields(object, was => record_drop(edit @ledger, was, free, @calls))
+  @heap.remove_fields(object, was => record_drop(edit @ledger, was, free, @position.calls))
 
   // A destructor releases its fields without clearing them, so a child is freed while its dying
   // parent still points to it. That's no fault.
   var holders = List<Holder>()
   for slot in @heap.references(object) {
     if @is_dying(@heap.slot(slot).holder) {
-      record_drop(edit @ledger, @heap.clear(slot), free, @calls)
+      record_drop(edit @ledger, @heap.clear(slot), free, @position.calls)
     } else {
       holders.push(@holder(@heap.slot(slot)))
     }
@@ -224,7 +249,7 @@ fn Replay.holder(self, slot: Slot) -> Holder {
 
 fn Replay.checkpoint(edit self, name: Word) {
   @findings.checkpoints.push(Checkpoint { line: @line, name })
-  @ledger.checkpoint(@line, @calls, (address, gap) => {
+  @ledger.checkpoint(@line, @position.calls, (address, gap) => {
     object = @heap.object(address)
     if object.is_alive() and gap != object.count - Int(object.references) {
       panic("the unmatched calls don't account for the gap")
@@ -236,7 +261,7 @@ fn Replay.checkpoint(edit self, name: Word) {
 // running functions hold it.
 fn Replay.judge(edit self, address: Address, freed_line: Int?) -> List<Call> {
   count = @heap.object(address).count
-  Remainder { blames, held } = @ledger.close(address, @calls)
+  Remainder { blames, held } = @ledger.close(address, @position.calls)
   references = Int(@heap.object(address).references) + held.size
 
   // These are collected before an address can come to mean another object.

@@ -2,9 +2,9 @@
 
 pub const max_short_bytes = 16
 
-// A short word's key is its bytes, each XORed with a space, and then zeros. Words have no spaces,
-// so no two get the same key, and the first byte isn't 0. For a long word that byte is 0, the rest
-// of `low` is a hash, and `high` is where the word is in `Spellings.long`.
+// A short word's key is its bytes, each XORed with a space, and then zeros. It has no spaces, so no
+// two get the same key, and the first byte isn't 0. For a long word that byte is 0, the rest of
+// `low` is a hash, and `high` is where the word is in `Spellings.long`.
 pub type Key { low: u64, high: u64 }
 
 const eight_spaces = u64(0x2020_2020_2020_2020)
@@ -62,7 +62,7 @@ pub fn hash_bytes(bytes: [u8]) -> u64 {
 
 pub type Spellings {
   pub readonly keys: List<Key> = [],
-  long: List<u8> = [],  // The long words, each followed by a space.
+  long: List<u8> = [],  // The long words, each after eight bytes with its size.
 }
 
 pub fn Spellings.new() -> Spellings { Spellings {} }
@@ -74,11 +74,12 @@ pub fn Spellings.clear(edit self) {
 
 pub inline fn Spellings.add_short(edit self, key: Key) { @keys.push(key) }
 
+// Only a long word may have spaces in it.
 pub fn Spellings.add(edit self, word: [u8]) {
   if word.size <= max_short_bytes { return @add_short(Key.of_short(word)) }
   @keys.push(Key { low: hash_bytes(word) <<% 8, high: u64(@long.size) })
+  @long.put_le64(u64(word.size))
   @long.extend(word)
-  @long.push(' ')
 }
 
 pub fn Spellings.add_from(edit self, other: Spellings, key: Key) {
@@ -99,4 +100,7 @@ pub inline fn Spellings.has_at(self, at: Size, other: Spellings, key: Key) -> Bo
   own.low == key.low and @long_word(own) == other.long_word(key)
 }
 
-fn Spellings.long_word(self, key: Key) -> [u8] { @long[Int(key.high)..].cut(' ').0 }
+fn Spellings.long_word(self, key: Key) -> [u8] {
+  at = Int(key.high)
+  @long[at + 8..at + 8 + Int(@long.load_le64(at))]
+}

@@ -1,54 +1,42 @@
-// Splits text into lines and words, 64 bytes at a time, with no allocation for each line.
+// Finds where lines and words end. One pass over the text, 64 bytes at a time, notes each newline
+// and each space as a bit, and the parser then reads those.
 import masks
 
 const block_size = 64
 
-// One line's words. `edges` has where each starts and ends in the text.
-pub type Line { text: [u8], edges: [Size] }
+// A text has to be followed by this many bytes, of any value, since it's read in whole blocks.
+pub const padding = 2 * block_size
 
-pub inline fn Line.size(self) -> Int { @edges.size / 2 }
-pub inline fn Line.word(self, at: Size) -> [u8] { @text[@edges[2 * at]..@edges[2 * at + 1]] }
+// A number that's loaded from any bit on has at least this many bits of the bitmap.
+const window = 56
 
-// `starts` has the first edge of each line, and then the number of edges.
-pub type Lines { text: [u8], edges: List<Size>, starts: List<Size> }
+pub type Splitter { newlines: List<u8> = [], spaces: List<u8> = [] }
 
-pub fn Lines.size(self) -> Int { @starts.size - 1 }
+pub fn Splitter.new() -> Splitter { Splitter {} }
 
-pub inline fn Lines.line(self, at: Size) -> Line {
-  Line { text: @text, edges: @edges[@starts[at]..@starts[at + 1]] }
-}
-
-pub simd fn split(text: [u8]) -> Lines {
-  require text.is_empty() or text.last() == '\n'
-
-  var lines = Lines { text, edges: [], starts: [0] }, at: Size = 0
-  while at + block_size <= text.size {
-    lines.scan_block(text[at..at + block_size], at)
-    at += block_size
-  }
-
-  var padded = [u8(' '); block_size]
-  padded[..text.size - at].copy_from(text[at..])
-  lines.scan_block(padded, at)
-  lines
-}
-
-inline fn Lines.scan_block(edit self, block: [u8], at: Size) {
-  require block.size == block_size
-
-  // An odd number of edges so far means that the last block ended inside a word.
-  in_word = ~masks.bitmask_x64(k => block[k].is_space())
-  var edges = in_word ^ ((in_word <<% 1) | u64(@edges.size % 2))
-
-  var newlines = masks.bitmask_x64(k => block[k] == '\n')
-  while newlines != 0 {
-    through_newline = newlines ^ (newlines - 1)
-    @starts.push(@edges.size + (edges & through_newline).count_ones())
-    newlines = masks.clear_first_set_bit(newlines)
-  }
-
-  while edges != 0 {
-    @edges.push(at + masks.first_set_bit(edges))
-    edges = masks.clear_first_set_bit(edges)
+pub simd fn Splitter.scan(edit self, padded: [u8]) {
+  blocks = padded.size / block_size
+  @newlines.grow_to(8 * blocks, 0)
+  @spaces.grow_to(8 * blocks, 0)
+  edit newlines = @newlines[..8 * blocks]
+  edit spaces = @spaces[..8 * blocks]
+  for i in 0..blocks {
+    block = padded[i * block_size..(i + 1) * block_size]
+    newlines.store_le64(8 * i, masks.bitmask_x64(k => block[k] == '\n'))
+    spaces.store_le64(8 * i, masks.bitmask_x64(k => block[k].is_space()))
   }
 }
+
+// Returns the position of the first newline from `from` on. The text has to have one.
+pub inline fn Splitter.line_end(self, from: Size) -> Size {
+  var at = from
+  while bits_from(@newlines, at) == 0 { at += window }
+  at + masks.first_set_bit(bits_from(@newlines, at))
+}
+
+// Returns how many bytes come before the next space or newline, and may give 64 for over 56.
+pub inline fn Splitter.word_size(self, at: Size) -> Int {
+  masks.first_set_bit(bits_from(@spaces, at))
+}
+
+inline fn bits_from(bitmap: [u8], at: Size) -> u64 { bitmap.load_le64(at / 8) >> (at % 8) }

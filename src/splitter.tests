@@ -1,13 +1,11 @@
 fn expect_plain_split(text: [u8]) {
-  lines = split(text)
-  found = List.filled_by(lines.size(), at => {
-    line = lines.line(at)
-    List.filled_by(line.size(), i => copy line.word(i))
-  })
-
-  var expected = text.split('\n').map(line => line.words().map(word => copy word))
-  expected.pop()
-  expect found == expected
+  var splitter = Splitter.new()
+  splitter.scan(concat([text, [u8('x'); padding]]))
+  for at in 0..text.size {
+    expect splitter.line_end(at) == at + text[at..].find_or_end('\n')
+    size = text[at..].find_where(byte => byte.is_space()) else panic("the text ends in a newline")
+    expect splitter.word_size(at) == size or (size > window and splitter.word_size(at) == 64)
+  }
 }
 
 // Runs of one byte make words and gaps that start and end anywhere in a block, or span several.
@@ -23,5 +21,3 @@ test "every byte, on each side of a block's end" {
     }
   }
 }
-
-test "an empty text has no lines" { expect_plain_split("") }

@@ -2,7 +2,8 @@
 //
 // Every store updates the list of slots that refer to its target. So an object's references and
 // holders are what a trace of the whole heap would find, but finding them doesn't take a trace.
-import /src/events { Address, Word, no_word, null }
+import /src/addresses { Address, null }
+import /src/words { Word, no_word }
 import /src/ledger { Ticket, no_ticket }
 import /src/pool { Id, Pile, Pool }
 

@@ -1,5 +1,7 @@
 // The plain parser, which turns one line into one event.
-import /src/events { Address, Mistake, Vocabulary, Word, no_word }
+import /src/addresses { Address, Addresses }
+import /src/batch { Mistake }
+import /src/words { Word, Words, no_word }
 
 pub type Direction = to | from
 
@@ -18,54 +20,54 @@ pub type Event =
   | checkpoint(name: Word)
   | invalid(Mistake)
 
-pub fn parse_line(line: [u8], edit names: Vocabulary) -> Event {
+pub fn parse_line(line: [u8], edit addresses: Addresses) -> Event {
   words = line.words().list()
   if words.is_empty() or words[0].starts_with("#") { return :blank }
   keyword = words[0]
   if keyword == "retain" {
     if not 2 <= words.size <= 3 { return :invalid(:retain) }
-    :retain(names.address(words[1]), optional(words, 2, edit names))
+    :retain(addresses.number(words[1]), optional(words, 2))
   } else if keyword == "release" {
     if not 2 <= words.size <= 3 { return :invalid(:release) }
-    :release(names.address(words[1]), optional(words, 2, edit names))
+    :release(addresses.number(words[1]), optional(words, 2))
   } else if keyword == "call" {
     if words.size != 2 { return :invalid(:call) }
-    :call(names.word(words[1]))
+    :call(Words.number(words[1]))
   } else if keyword == "return" {
     if words.size > 2 { return :invalid(:leave) }
-    :leave(optional(words, 1, edit names))
+    :leave(optional(words, 1))
   } else if keyword == "store" {
     if not 4 <= words.size <= 5 { return :invalid(:store) }
-    holder = names.address(words[1])
-    :store(holder, names.word(words[2]), names.address(words[3]), optional(words, 4, edit names))
+    holder = addresses.number(words[1])
+    :store(holder, Words.number(words[2]), addresses.number(words[3]), optional(words, 4))
   } else if keyword == "new" {
     if not 3 <= words.size <= 4 { return :invalid(:new) }
-    :new(names.address(words[1]), names.word(words[2]), optional(words, 3, edit names))
+    :new(addresses.number(words[1]), Words.number(words[2]), optional(words, 3))
   } else if keyword == "free" {
     if not 2 <= words.size <= 3 { return :invalid(:free) }
-    :free(names.address(words[1]), optional(words, 2, edit names))
+    :free(addresses.number(words[1]), optional(words, 2))
   } else if keyword == "root" {
     if not 3 <= words.size <= 4 { return :invalid(:root) }
-    :root(names.word(words[1]), names.address(words[2]), optional(words, 3, edit names))
+    :root(Words.number(words[1]), addresses.number(words[2]), optional(words, 3))
   } else if keyword == "handover" {
-    handover(words, edit names) else :invalid(:handover)
+    handover(words, edit addresses) else :invalid(:handover)
   } else if keyword == "checkpoint" {
     if words.size > 2 { return :invalid(:checkpoint) }
-    :checkpoint(optional(words, 1, edit names))
+    :checkpoint(optional(words, 1))
   } else {
     :invalid(:unknown)
   }
 }
 
-fn handover(words: [[u8]], edit names: Vocabulary) -> Event? {
+fn handover(words: [[u8]], edit addresses: Addresses) -> Event? {
   if not 4 <= words.size <= 5 or (words[2] != "to" and words[2] != "from") { return none }
   direction: Direction = if words[2] == "to" { :to } else { :from }
-  object = names.address(words[1])
-  site = optional(words, 4, edit names)
+  object = addresses.number(words[1])
+  site = optional(words, 4)
   if words[3] == "caller" { return :caller_handover(object, direction, site) }
-  :owner_handover(object, direction, names.word(words[3]), site)
+  :owner_handover(object, direction, Words.number(words[3]), site)
 }
 
-fn optional(words: [[u8]], at: Size, edit names: Vocabulary) -> Word {
-  if at < words.size { names.word(words[at]) } else { no_word }
+fn optional(words: [[u8]], at: Size) -> Word {
+  if at < words.size { Words.number(words[at]) } else { no_word }
 }

@@ -3,7 +3,8 @@
 import /src/calls { Calls }
 import ./cycles { each_leaked_cycle }
 import ./lines { Direction, Event }
-import /src/events { Address, Word, no_word, null }
+import /src/addresses { Address, null }
+import /src/words { Word, no_word }
 import /src/replay { BadLog }
 import /src/findings {
   Checkpoint, Cycle, EarlyFree, Findings, Holder, LateCall, Mismatch, StaleUse, Subject,

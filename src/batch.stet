@@ -1,0 +1,132 @@
+// Some lines of the log, parsed with no knowledge of those before them, so that any core can do it.
+import ./spellings { Key, Spellings }
+import ./words { Word, no_word }
+
+// A batch is one line, or has at most this many bytes. So it has fewer than 2^16 calls and names.
+pub const max_batch_bytes = 256 * 1024
+
+// Walking from a run to the base takes at most this many steps.
+const max_run_depth = 32
+
+// One call of a function. The runs form a tree, in which a caller comes before what it calls.
+pub type RunId = distinct u16
+
+// The base is the frame that was running when the batch began, or after the last `leave` or
+// `rebase`.
+pub const base = RunId(0)
+
+// Lines count from the batch's start. The last is `still_running` unless the batch has the return.
+pub data Run { function: Word, first_line: u32, last_line: u32, caller: RunId }
+
+pub const still_running = u32.max_value()
+
+// Calls, and the returns that match them, only show in the runs.
+pub type Action =
+  | retain
+  | release
+  | new
+  | free
+  | store
+  | root
+  | to_caller
+  | from_caller
+  | to_owner
+  | from_owner
+  | checkpoint
+  | leave         // The base returns.
+  | rebase        // The event's run becomes the base.
+  | wrong_return  // The event's run returns under another name.
+  | malformed
+
+// `object` and `holder` are positions in the batch's `objects`. For a store or a root, `detail` is
+// one in `fields`. For a malformed line it's the Mistake, and otherwise it's a Word: a type, an
+// owner, or the name of a checkpoint or of a function that returns.
+pub data Event {
+  action: Action,
+  run: RunId,
+  object: u16 = 0,
+  holder: u16 = 0,
+  line: u32,
+  site: Word = no_word,
+  detail: u32 = 0,
+}
+
+// A line that has no form is `unknown`. The others are misuses of the form with that name.
+pub table Mistake | expected: Str {
+  unknown         | "call, return, new, retain, release, store, root, free, handover or checkpoint"
+  call            | "call FUNCTION"
+  leave           | "return [FUNCTION]"
+  new             | "new OBJECT TYPE [SITE]"
+  retain          | "retain OBJECT [SITE]"
+  release         | "release OBJECT [SITE]"
+  store           | "store HOLDER FIELD OBJECT [SITE]"
+  root            | "root NAME OBJECT [SITE]"
+  free            | "free OBJECT [SITE]"
+  handover        | "handover OBJECT to|from caller|OWNER [SITE]"
+  checkpoint      | "checkpoint [NAME]"
+}
+
+pub type Batch {
+  pub readonly events: List<Event> = [],
+  pub readonly runs: List<Run> = [],
+  pub objects: Spellings = Spellings.new(),
+  pub fields: List<Word> = [],
+  pub line_count: u32 = 0,
+  pub blank_count: u32 = 0,
+  pub readonly run: RunId = base,  // The one that's running after the last line.
+  depth: Int = 0,
+}
+
+pub fn Batch.new() -> Batch { Batch {} }
+
+pub fn Batch.restart(edit self) {
+  @events.clear()
+  @runs.clear()
+  @runs.push(Run { function: no_word, first_line: 0, last_line: still_running, caller: base })
+  @objects.clear()
+  (@blank_count, @run, @depth) = (0, base, 0)
+}
+
+pub inline fn Batch.add(edit self, event: Event) { @events.push(event) }
+
+pub inline fn Batch.enter(edit self, function: Word, line: u32) {
+  if @depth == max_run_depth {
+    @add(Event { action: :rebase, run: @run, line })
+    (@run, @depth) = (base, 0)
+  }
+
+  @runs.push(Run { function, first_line: line, last_line: still_running, caller: @run })
+  @run = RunId(@runs.size - 1)
+  @depth += 1
+}
+
+pub inline fn Batch.leave(edit self, named: Word, line: u32) {
+  if @run == base {
+    return @add(Event { action: :leave, run: base, line, detail: u32(named) })
+  }
+
+  if named != no_word and named != @runs[Int(@run)].function {
+    return @add(Event { action: :wrong_return, run: @run, line, detail: u32(named) })
+  }
+
+  edit ended = @runs[Int(@run)]
+  ended.last_line = line
+  @run = ended.caller
+  @depth -= 1
+}
+
+const recent_count = 4096
+
+// Remembers where short words are in a batch's list, so that most are listed once. Listing one
+// twice does no harm, and a position is checked before it's used, so this never has to be cleared.
+pub type Recent { positions: [u16; recent_count] }
+
+pub fn Recent.new() -> Recent { Recent { positions: [0; recent_count] } }
+
+pub inline fn Recent.position(edit self, edit listed: Spellings, key: Key) -> u16 {
+  edit position = @positions[Int(key.short_hash() % recent_count)]
+  if position < listed.keys.size and listed.keys[position] == key { return position }
+  position = u16(listed.keys.size)
+  listed.add_short(key)
+  position
+}

@@ -1,0 +1,103 @@
+import ./addresses { Address, Addresses }
+import ./logs { batch_of }
+import ./words { Word }
+
+// Writes each call and event back out, with its line and with _ for a word that's missing.
+fn parsed(text: Str) -> List<Text> {
+  batch = batch_of(text)
+  var addresses = Addresses.new(), objects = List<Address>(), shown = List<(u32, Text)>()
+  addresses.number_each(batch.objects, edit objects)
+  names = objects.map(object => addresses.text(object))
+  for run in batch.runs[1..] { shown.push((run.first_line, "call {spelled(run.function)}")) }
+  for event in batch.events {
+    operands: Text = match event.action {
+      :store => "{names[event.holder]} {spelled(batch.fields[event.detail])} {names[event.object]}"
+      :root => "{spelled(batch.fields[event.detail])} {names[event.object]}"
+      :new | :to_owner | :from_owner => "{names[event.object]} {spelled(Word(event.detail))}"
+      :retain | :release | :free | :to_caller | :from_caller => names[event.object]
+      :checkpoint | :leave | :wrong_return | :rebase => spelled(Word(event.detail))
+      :malformed => Mistake.all[event.detail].name
+    }
+
+    site = if event.site == no_word { "" } else { " at {spelled(event.site)}" }
+    shown.push((event.line, "{event.action.name} {operands}{site}"))
+  }
+
+  shown.sorted().map(((line, event)) => "{line} {event}")
+}
+
+fn spelled(word: Word) -> Text {
+  if word == no_word { "_" } else { Words.text(word) }
+}
+
+test "each form is read, however it's spaced" {
+  (lines, events) = each(
+    ("call f;return f;return;return g", "1 call f;3 leave _;4 leave g"),
+    ("call f;return g", "1 call f;2 wrong_return g"),
+    ("new a T x.c:1", "1 new a T at x.c:1"),
+    ("retain a;release a x.c:1", "1 retain a;2 release a at x.c:1"),
+    ("store a next b x.c:1", "1 store a next b at x.c:1"),
+    ("root g a;free a", "1 root g a;2 free a"),
+    ("handover a to caller;handover a from caller", "1 to_caller a;2 from_caller a"),
+    ("handover a from pool x.c:1;handover a to to", "1 from_owner a pool at x.c:1;2 to_owner a to"),
+    ("checkpoint;checkpoint x", "1 checkpoint _;2 checkpoint x"),
+  )
+  text = "{lines};".replace(" ", each(" ", "\t", "  ")).replace(";", each("\n", "\r\n"))
+  expect parsed(text).join(";") == events
+}
+
+test "names and tails of every length are read" {
+  for size in 1..140 {
+    name = "n".repeat(size)
+    expect parsed("store {name} {name}f {name}o {name}s\n")
+      == ["1 store {name} {name}f {name}o at {name}s"]
+    expect parsed("retain a {name}\nretain {name}\n") == ["1 retain a at {name}", "2 retain {name}"]
+  }
+}
+
+test "more tails than are remembered" {
+  stem = each("f", "a_function_whose_name_makes_a_long_tail_")
+  calls = List.filled_by(10_000, i => "call {stem}{i % 5000}")
+  expect parsed(calls.join("\nreturn\n") + "\n")
+    == List.filled_by(calls.size, i => "{2 * i + 1} {calls[i]}")
+}
+
+test "an empty text has no lines" { expect batch_of("").line_count == 0 }
+
+test "null can be written as printf writes it" {
+  expect parsed("root g {each("null", "(nil)", "0x0")}\n") == ["1 root g null"]
+}
+
+test "blank lines and comments keep their place, and spacing is free" {
+  expect parsed("\n # a b c d e f g h\n\t call \t f \r\n") == ["3 call f"]
+}
+
+test "a line with too few or too many words is invalid" {
+  (line, mistake) = each(
+    ("retian a", Mistake.unknown),
+    ("call", Mistake.call),
+    ("call f g", Mistake.call),
+    ("return f g", Mistake.leave),
+    ("new a", Mistake.new),
+    ("new a T s t", Mistake.new),
+    ("retain", Mistake.retain),
+    ("retain a s t", Mistake.retain),
+    ("release", Mistake.release),
+    ("release a s t", Mistake.release),
+    ("store a f", Mistake.store),
+    ("store a f b s t u v w", Mistake.store),
+    ("root g", Mistake.root),
+    ("root g a s t", Mistake.root),
+    ("free", Mistake.free),
+    ("free a s t", Mistake.free),
+    ("handover a to", Mistake.handover),
+    ("handover a with caller", Mistake.handover),
+    ("handover a to caller s t", Mistake.handover),
+    ("checkpoint a b", Mistake.checkpoint),
+  )
+  expect parsed("{line}\n") == ["1 malformed {mistake.name}"]
+}
+
+test "a name can't send commands to the terminal" {
+  expect Words.text(Words.number([27, 'c', 255])) == "\u{fffd}c\u{fffd}"
+}
