@@ -5,7 +5,7 @@ set -eu
 
 log=$(mktemp)
 trap 'rm -f "$log"' EXIT
-awk -v requests=1000000 -v keys=50000 -f "$(dirname "$0")/requests.awk" > "$log"
+awk -v requests=1000000 -v keys=50000 -f "$(dirname "$0")/../test/requests.awk" > "$log"
 
 expected='Missing release in render (render.c:27)
 Replayed 39,429,657 events on 1,994,314 objects: 313 unmatched calls on 313 objects.'

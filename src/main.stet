@@ -4,10 +4,9 @@
 import cli
 import io
 import system
-import ./batch { Batch }
-import ./parser { Parser }
-import ./splitter { padding }
-import ./replay { BadLog, Replay }
+import ./batch { Batch, max_batch_bytes }
+import ./pieces { fold_batches }
+import ./replay { Replay }
 import ./report { Report }
 
 // Finds the retains and releases that have no partner in a log, or in standard input.
@@ -15,41 +14,36 @@ data Options { log: cli.FileOrDash? }
 
 Options is cli.Cli { log as "LOG" }
 
-type Session { parser: Parser, batch: Batch, replay: Replay, early_frees_printed: Size = 0 }
+type Session { replay: Replay, early_frees_printed: Size = 0 }
+
+// A log that can't be understood.
+type Refusal { message: Text }
 
 fn Session.report(self) -> Report {
   Report { addresses: @replay.addresses, calls: @replay.position.calls }
 }
 
-fn Session.read(edit self, take input: io.Reader) {
-  var pending = List<u8>()
-  while input.next() is some(chunk) {
-    first_newline = chunk.find('\n') else {
-      pending.extend(chunk)
-      continue
-    }
-
-    last_newline = chunk.find_last('\n') else first_newline
-    @replay_lines(pending + chunk[..first_newline + 1])
-    @replay_lines(chunk[first_newline + 1..last_newline + 1])
-    pending = chunk[last_newline + 1..]
-    @print_early_frees()
-  }
-
-  if not pending.is_empty() { @replay_lines(pending + ['\n']) }
+fn read_log(path: Path?, piece_size: Size) -> Session {
+  fold_batches(path, Session { replay: Replay.new() }, Session.add, piece_size)
 }
 
-fn Session.replay_lines(edit self, text: [u8]) {
-  @parser.parse(concat([text, [u8(0); padding]]), edit @batch)
-  @replay.apply(@batch)
+fn Session.add(edit self, batch: Batch) {
+  @replay.apply(batch) catch problem {
+    @print_early_frees()
+    fail Refusal { message: "line {@replay.line}: {@report().bad_log(problem)}" }
+  }
+
+  @print_early_frees()
 }
 
 // These don't wait for the end of the log, since a program often crashes soon after one.
 fn Session.print_early_frees(edit self) {
+  if @early_frees_printed == @replay.findings.early_frees.size { return }
   for early in @replay.findings.early_frees[@early_frees_printed..] {
     Console.print(@report().early_free(early))
   }
 
+  _ = Stdout.flush()
   @early_frees_printed = @replay.findings.early_frees.size
 }
 
@@ -57,16 +51,16 @@ fn refuse(message: Str) -> u8 {
   io.report(2, "missing-release: {system.unquoted_line(message)}")
 }
 
-fn main() -> u8 {
+fn main() -> u8 { run(piece_size: max_batch_bytes) }
+
+fn run(piece_size: Size) -> u8 {
   // A log that's refused, or can't be read, gets no verdict.
-  claim before Report.conclusion(_, _) { Session.read returned _ }
+  claim before Report.conclusion(_, _) { read_log returned _ }
 
   options = cli.read<Options>("missing-release") catch e { return cli.report(e) }
-  var session = Session { parser: Parser.new(), batch: Batch.new(), replay: Replay.new() }
-  session.read(io.reader_or_stdin(options.log?.path())) catch e {
-    session.print_early_frees()
+  var session = read_log(options.log?.path(), piece_size) catch e {
     return match e {
-      BadLog(problem) => refuse("line {session.replay.line}: {session.report().bad_log(problem)}")
+      Refusal(refusal) => refuse(refusal.message)
       io.Error(reason) => refuse("{reason}")
     }
   }

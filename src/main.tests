@@ -219,11 +219,26 @@ test "any log gets a verdict or is refused" (picks: List<u8>, junk: List<u8>) wi
   })
 }
 
+fn expect_plain_result(log: Str) {
+  expected = plain_result(log)
+  scenarios.write_file("any.log", log)
+  expect run_command("any.log") == expected
+  expect run_command("", input: log) == expected
+}
+
 test "the output is the plain version's" (seed: u64, length: u8) with scenarios {
+  with_tool(() => expect_plain_result(any_log(seed, length)))
+}
+
+fn main_with_tiny_pieces() -> u8 { run(piece_size: 5) }
+fn main_with_small_pieces() -> u8 { run(piece_size: 200) }
+
+test "the output is the plain version's, with most lines cut in two" (seed: u64) with scenarios {
+  log = any_log(seed, length: 12).trim_end()
+  scenarios.run(main_with_tiny_pieces, autostart: false, () => expect_plain_result(log))
+}
+
+test "the output is the plain version's, in many batches" (seed: u64, length: u8) with scenarios {
   log = any_log(seed, length)
-  with_tool(() => {
-    scenarios.write_file("any.log", log)
-    expect run_command("any.log") == plain_result(log)
-    expect run_command("", input: log) == plain_result(log)
-  })
+  scenarios.run(main_with_small_pieces, autostart: false, () => expect_plain_result(log))
 }

@@ -2,7 +2,7 @@
 import ./batch { Action, Batch, Event, Mistake, Recent, max_batch_bytes }
 import ./spellings { Key, Spellings, first_bytes, max_short_bytes }
 import ./splitter { Splitter, padding }
-import ./tails { Tail, Tails, max_short_tail }
+import ./tails { Tail, Tails }
 import ./words { Words, caller_word, from_word, no_word, to_word }
 
 // What a line has between its keyword and its tail.

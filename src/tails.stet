@@ -7,7 +7,9 @@ import ./words { Word, Words, no_word }
 // A valid tail has at most three words, so `size` stops at four. Missing words are no_word.
 pub data Tail { words: [Word; 3], size: u32 }
 
-pub const max_short_tail = 32
+const no_words = Tail { words: [no_word; 3], size: 0 }
+
+const max_short_tail = 32
 
 // When this many are remembered, they're all forgotten.
 const max_remembered = 4096
@@ -26,7 +28,7 @@ pub type Tails {
 }
 
 pub fn Tails.new() -> Tails {
-  unused = Short { bytes: [0; 4], tail: split("") }
+  unused = Short { bytes: [0; 4], tail: no_words }
   Tails { slots: [0; slot_count], shorts: [unused], long_names: Names.new(), longs: [] }
 }
 
@@ -84,7 +86,7 @@ inline fn home(bytes: [u64; 4]) -> Int {
 }
 
 fn split(text: [u8]) -> Tail {
-  var tail = Tail { words: [no_word; 3], size: 0 }
+  var tail = no_words
   for word in text.words() {
     tail.size += 1
     if tail.size > tail.words.size { break }

@@ -45,6 +45,20 @@ awk 'BEGIN { printf "new a "; for (i = 0; i < 1000000; i++) printf "Type"; print
 expect_exit 2 "$PROGRAM" long.log
 expect_text err 'line 2: expected retain'
 
+# A file is read on every core, and anything else in order. All give the same report.
+awk -v requests=20000 -v keys=1000 -f "$(dirname "$0")/requests.awk" > requests.log
+expect_exit 1 env STET_CORES=1 "$PROGRAM" requests.log
+expect_text out 'Missing release in render (render.c:27)'
+mv out one_core
+expect_exit 1 env STET_CORES=8 "$PROGRAM" requests.log
+diff one_core out
+expect_exit 1 "$PROGRAM" < requests.log
+diff one_core out
+mkfifo pipe
+cat requests.log > pipe &
+expect_exit 1 "$PROGRAM" pipe
+diff one_core out
+
 expect_exit 2 "$PROGRAM" missing
 expect_text err 'no such file or folder'
 

@@ -1,5 +1,5 @@
 # Prints the log of an extension that serves requests through a cache. It's the load that the
-# program is tuned on: awk -v requests=1000000 -v keys=50000 -f slow/requests.awk > requests.log
+# program is tuned on: awk -v requests=1000000 -v keys=50000 -f test/requests.awk > requests.log
 
 # A Lehmer generator, so that every awk prints the same log.
 function below(n) { seed = seed * 48271 % 2147483647; return seed % n }

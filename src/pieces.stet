@@ -1,0 +1,132 @@
+// Cuts the log into pieces at any byte, and reads and parses them on every core.
+import cores
+import io
+import ./batch { Batch, max_batch_bytes }
+import ./parser { Parser }
+import ./splitter { padding }
+
+// A large file's pieces are read on every core too. Anything else is read in order.
+type Input = file(io.File, size: Size) | stream(io.Reader)
+
+fn Input.open(path: Path?, piece_size: Size) -> Input {
+  file = if path is some(named) {
+    io.open(named)
+  } else {
+    io.open_stdin() else return :stream(io.stdin())
+  }
+
+  stat = file.stat()
+  if stat.kind == :file and stat.size > piece_size {
+    :file(file, stat.size)
+  } else {
+    :stream(file.into_reader())
+  }
+}
+
+// `head` ends the line that an earlier piece began, and `tail` begins one. A piece that has no
+// newline is all tail.
+type Piece { head: List<u8> = [], batch: Batch = Batch.new(), tail: List<u8> = [] }
+
+// A piece is read into `buffer`, which is small enough to stay in the core's cache.
+type Workbench { parser: Box<Parser> = Box.of(Parser.new()), buffer: List<u8> = [] }
+
+// What isn't in use. Using it again saves both allocating it and what the parser has remembered.
+locked port Spares = SpareLists { take_workbench, return_workbench, take_piece, return_piece }
+
+type SpareLists { workbenches: List<Workbench> = [], pieces: List<Piece> = [] }
+
+fn SpareLists.take_workbench(edit self) -> Workbench? { @workbenches.pop() }
+fn SpareLists.return_workbench(edit self, take bench: Workbench) { @workbenches.push(bench) }
+fn SpareLists.take_piece(edit self) -> Piece? { @pieces.pop() }
+fn SpareLists.return_piece(edit self, take piece: Piece) { @pieces.push(piece) }
+
+// Takes the pieces in order, and puts together the lines that were cut.
+type Joiner<S> {
+  state: S,
+  line: List<u8> = [],
+  parser: Box<Parser> = Box.of(Parser.new()),
+  batch: Batch = Batch.new(),
+}
+
+// Passes all of the log's lines to `add`, in order, and returns the state that it left. With no
+// path, it reads standard input.
+pub inline fn fold_batches<S: Owned, E: Copy>(
+  path: Path?,
+  take state: S,
+  add: concurrent fn(edit S, Batch) fails E | io.Error,
+  piece_size: Size,
+) -> S fails E | io.Error {
+  require 0 < piece_size <= max_batch_bytes
+
+  var joiner = Joiner { state }
+  with Spares = SpareLists {} {
+    match Input.open(path, piece_size) {
+      :file(file, size) => {
+        (joiner, _) = cores.fold_stream(
+          0,
+          (edit next) => if next < size { replace(edit next, next + piece_size) } else { none },
+          :in_order,
+          joiner,
+          at => parse_piece(min(piece_size, size - at), (edit bytes) => {
+            if file.read_at(at, edit bytes) < bytes.size { fail file.error(:busy) }
+          }),
+          (edit joined, take piece) => joined.add_piece(piece, add),
+        )
+      }
+      :stream(reader) => {
+        (joiner, _) = cores.fold_stream(
+          reader,
+          (edit source) => next_chunk(edit source, piece_size),
+          :in_order,
+          joiner,
+          chunk => parse_piece(chunk.size, (edit bytes) => bytes.copy_from(chunk)),
+          (edit joined, take piece) => joined.add_piece(piece, add),
+        )
+      }
+    }
+  }
+
+  if not joiner.line.is_empty() { joiner.end_line("\n", add) }
+  joiner.state
+}
+
+// Doesn't wait for more than there is, since the log may still be being written.
+fn next_chunk(edit reader: io.Reader, max_size: Size) -> List<u8>? {
+  if reader.fill(1) == 0 { return none }
+  chunk = copy reader.buffered().first_items(max_size)
+  reader.skip(chunk.size)
+  chunk
+}
+
+fn parse_piece<E>(size: Size, read_into: fn(edit [u8]) fails E) -> Piece fails E {
+  var bench = Spares.take_workbench() else Workbench {}
+  var piece = Spares.take_piece() else Piece {}
+  bench.buffer.grow_to(size + padding, 0)
+  read_into(edit bench.buffer[..size])
+
+  start = bench.buffer[..size].find('\n').map(at => at + 1) else 0
+  end = bench.buffer[..size].find_last('\n').map(at => at + 1) else 0
+  piece.head = bench.buffer[..start]
+  piece.tail = bench.buffer[end..size]
+  bench.parser.parse(bench.buffer[start..end + padding], edit piece.batch)
+  Spares.return_workbench(bench)
+  piece
+}
+
+fn Joiner.add_piece<S, E>(edit self, take piece: Piece, add: fn(edit S, Batch) fails E) fails E {
+  if not piece.head.is_empty() {
+    @end_line(piece.head, add)
+    add(edit @state, piece.batch)
+  }
+
+  @line.extend(piece.tail)
+  Spares.return_piece(piece)
+}
+
+fn Joiner.end_line<S, E>(edit self, ending: [u8], add: fn(edit S, Batch) fails E) fails E {
+  @line.extend(ending)
+  @line.grow_by(padding, 0)
+  @parser.parse(@line, edit @batch)
+  @line.clear()
+  add(edit @state, @batch)
+}
