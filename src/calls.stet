@@ -9,7 +9,7 @@ pub type Frame = distinct Int
 pub const top_level = Frame(0)
 
 // A chain of function names. All the frames that have the same chain share one.
-pub type Stack = index of Calls.links
+pub type Stack = distinct u32
 
 type Link { caller: Stack, function: Word }
 type Running { frame: Frame, stack: Stack }
@@ -65,14 +65,14 @@ pub fn Calls.nearest_running(self, frame: Frame) -> Frame {
 }
 
 // Returns the innermost function, or no_word at the top level.
-pub fn Calls.function(self, stack: Stack) -> Word { stack.function }
+pub fn Calls.function(self, stack: Stack) -> Word { @links[Int(stack)].function }
 
 // Returns the functions from the innermost outward, and at most `limit` of them.
 pub fn Calls.functions(self, stack: Stack, limit: Size) -> List<Word> {
   var functions = List<Word>(), at = stack
   while at != empty_stack and functions.size < limit {
-    functions.push(at.function)
-    at = at.caller
+    functions.push(@function(at))
+    at = @links[Int(at)].caller
   }
 
   functions

@@ -28,21 +28,31 @@ pub table Kind | sign: Int {
 // `field` is where a reference was stored or dropped, or the other party to a handover.
 pub data Call { kind: Kind, line: Int, stack: Stack, site: Word, field: Word = no_word }
 
-// A call that has no partner. For an up, `origin` is the new or retain that made the reference,
-// which may have been stored and dropped many times since. For a down, it's the call itself.
-pub data Blame { call: Call, origin: Call }
+// The new or retain that made a reference, which may have been stored and dropped many times since.
+pub data Origin { kind: Kind, function: Word, site: Word }
+
+// A call that has no partner. Only a drop or a receive has an origin.
+pub data Blame { call: Call, origin: Origin? = none }
 
 // What's left in an account. `held` has the references that were handed to a frame that's still
 // running. They're real, so they aren't blamed.
 pub data Remainder { blames: List<Blame> = [], held: List<Call> = [] }
 
-pub fn Blame.of(call: Call) -> Blame { Blame { call, origin: call } }
+pub fn Blame.of(call: Call) -> Blame { Blame { call } }
+
+pub fn Origin.of(call: Call, calls: Calls) -> Origin {
+  Origin { kind: call.kind, function: calls.function(call.stack), site: call.site }
+}
 
 // A store and its drop, or a give and its receive, are two halves of one reference. Pairing a store
 // with a drop joins two such chains, and only the ends are kept. They point to each other by
 // `twin`, until the first end is paired with a new or a retain, which becomes the last end's
 // `origin`.
-type Entry { object: Address, call: Call, origin: Call, twin: Id<Entry> = 0 }
+type Entry { call: Call, origin: Origin, account: AccountId, twin: Id<Entry> = 0 }
+
+fn Entry.blame(self) -> Blame {
+  Blame { call: @call, origin: if @call.kind is :drop | :receive { @origin } else { none } }
+}
 
 // Stands for a reference that's stored, until it's dropped.
 pub type Ticket { entry: Id<Entry> }
@@ -60,8 +70,11 @@ fn Level.pile(self, shelf: Shelf) -> edit Pile<Entry> { @piles[Int(shelf)] }
 fn Level.has(self, shelf: Shelf) -> Bool { not @pile(shelf).is_empty() }
 fn Level.is_empty(self) -> Bool { @piles.all(pile => pile.is_empty()) }
 
+pub type AccountId = distinct u32
+
 // The levels were all on the stack when the object was last used, and the deepest is on top.
 type Account {
+  object: Address = null,  // This is null while the account isn't in use.
   levels: Pile<Level> = Pile.empty<Level>(),
   ups: u32 = 0,
   downs: u32 = 0,
@@ -74,42 +87,57 @@ pub data LatePair { object: Address, blame: Blame, partner: Call }
 
 pub type Ledger {
   accounts: List<Account>,
+  unused_accounts: List<AccountId> = [],
   levels: Pool<Level>,
   entries: Pool<Entry>,
-  changed: List<Address> = [],  // The accounts that have changed since the last checkpoint.
+  changed: List<AccountId> = [],  // The accounts that have changed since the last checkpoint.
   checkpoint_line: Int = 0,
   late_pairs: List<LatePair> = [],
 }
 
 pub fn Ledger.new() -> Ledger {
-  filler = Call { kind: :new, line: 0, stack: Stack(0), site: no_word }
+  call = Call { kind: :new, line: 0, stack: Stack(0), site: no_word }
+  origin = Origin { kind: :new, function: no_word, site: no_word }
   Ledger {
     accounts: [],
     levels: Pool.new(Level { frame: top_level }),
-    entries: Pool.new(Entry { object: null, call: filler, origin: filler }),
+    entries: Pool.new(Entry { call, origin, account: AccountId(0) }),
   }
 }
 
-fn Ledger.account(self, object: Address) -> edit Account { @accounts[Int(object)] }
+fn Ledger.account(self, id: AccountId) -> edit Account { @accounts[Int(id)] }
+
+pub fn Ledger.open(edit self, object: Address) -> AccountId {
+  id = @unused_accounts.pop() else AccountId(@accounts.size)
+  @accounts.grow_to(Int(id) + 1, Account {})
+  @account(id).object = object
+  id
+}
 
 // Records a call that the running function makes.
-pub fn Ledger.record(edit self, object: Address, call: Call, calls: Calls) {
-  @post(object, @entries.add(Entry { object, call, origin: call }), calls.frame(), calls)
+pub fn Ledger.record(edit self, account: AccountId, call: Call, calls: Calls) {
+  @record_from(account, call, Origin.of(call, calls), calls)
+}
+
+// Records a call that the running function or its caller makes, whose origin is known.
+pub fn Ledger.record_from(edit self, account: AccountId, call: Call, origin: Origin, calls: Calls) {
+  @post(account, @entries.add(Entry { call, origin, account }), maker(call, calls), calls)
 }
 
 // Records a store or a give, which the running function or its caller makes.
-pub fn Ledger.deposit(edit self, object: Address, call: Call, calls: Calls) -> Ticket {
-  down = @entries.add(Entry { object, call, origin: call })
-  up = @entries.add(Entry { object, call, origin: call, twin: down })
+pub fn Ledger.deposit(edit self, account: AccountId, call: Call, calls: Calls) -> Ticket {
+  origin = Origin.of(call, calls)
+  down = @entries.add(Entry { call, origin, account })
+  up = @entries.add(Entry { call, origin, account, twin: down })
   @entries.at(down).twin = up
-  @post(object, down, maker(call, calls), calls)
+  @post(account, down, maker(call, calls), calls)
   Ticket { entry: up }
 }
 
 // Records the drop or the receive that goes with a deposit.
-pub fn Ledger.withdraw(edit self, object: Address, ticket: Ticket, call: Call, calls: Calls) {
+pub fn Ledger.withdraw(edit self, account: AccountId, ticket: Ticket, call: Call, calls: Calls) {
   @entries.at(ticket.entry).call = call
-  @post(object, ticket.entry, maker(call, calls), calls)
+  @post(account, ticket.entry, maker(call, calls), calls)
 }
 
 // A function's stack is never the same as its caller's.
@@ -122,21 +150,20 @@ pub fn Ledger.discard(edit self, ticket: Ticket) { @entries.remove(ticket.entry)
 
 pub fn Ledger.deposited_by(self, ticket: Ticket) -> Call { @entries.at(ticket.entry).call }
 
-fn Ledger.post(edit self, object: Address, entry: Id<Entry>, frame: Frame, calls: Calls) {
-  if Int(object) >= @accounts.size { @accounts.grow_to(Int(object) + 1, Account {}) }
-  @catch_up(object, calls)
-  edit account = @accounts[Int(object)]
-  if @entries.at(entry).call.kind.sign > 0 { account.ups += 1 } else { account.downs += 1 }
-  if not replace(edit account.is_changed, true) { @changed.push(object) }
+fn Ledger.post(edit self, account: AccountId, entry: Id<Entry>, frame: Frame, calls: Calls) {
+  @catch_up(account, calls)
+  edit totals = @accounts[Int(account)]
+  if @entries.at(entry).call.kind.sign > 0 { totals.ups += 1 } else { totals.downs += 1 }
+  if not replace(edit totals.is_changed, true) { @changed.push(account) }
 
   // The caller's level is below the running function's, if that has one.
-  top = @account(object).levels.top
+  top = @account(account).levels.top
   is_covered = not top.is_none() and @levels.at(top).frame > frame
-  if is_covered { _ = @levels.pop(edit @accounts[Int(object)].levels) }
-  level = @level_for(object, frame)
+  if is_covered { _ = @levels.pop(edit @accounts[Int(account)].levels) }
+  level = @level_for(account, frame)
   @add_own(level, entry)
-  if @levels.at(level).is_empty() { @remove_top_level(object) }
-  if is_covered { @levels.push(edit @accounts[Int(object)].levels, top) }
+  if @levels.at(level).is_empty() { @remove_top_level(account) }
+  if is_covered { @levels.push(edit @accounts[Int(account)].levels, top) }
 }
 
 // Calls pair up as brackets do. An up doesn't pair with an earlier down until the frame ends, or an
@@ -145,7 +172,7 @@ fn Ledger.add_own(edit self, level: Id<Level>, entry: Id<Entry>) {
   kind = @entries.at(entry).call.kind
   if kind.sign > 0 {
     shelf: Shelf = if kind == :receive { :handed } else { :own_ups }
-    if shelf == :handed { @account(@entries.at(entry).object).handed += 1 }
+    if shelf == :handed { @account(@entries.at(entry).account).handed += 1 }
     @entries.push(edit @levels.at(level).pile(shelf), entry)
     return
   }
@@ -162,7 +189,7 @@ fn Ledger.add_own(edit self, level: Id<Level>, entry: Id<Entry>) {
 
 inline fn Ledger.pop(edit self, level: Id<Level>, shelf: Shelf) -> Id<Entry> {
   entry = @entries.pop(edit @levels.at(level).pile(shelf))
-  if shelf == :handed { @account(@entries.at(entry).object).handed -= 1 }
+  if shelf == :handed { @account(@entries.at(entry).account).handed -= 1 }
   entry
 }
 
@@ -175,10 +202,11 @@ fn Ledger.top_line(self, level: Id<Level>, shelf: Shelf) -> Int {
 // accounts that haven't changed are like that already.
 pub fn Ledger.checkpoint(edit self, line: Int, calls: Calls, check: fn(Address, Int)) {
   for i in 0..@changed.size {
-    object = @changed[i]
-    @reconcile(object, calls)
-    @account(object).is_changed = false
-    check(object, Int(@account(object).ups) - Int(@account(object).downs))
+    account = @changed[i]
+    @reconcile(account, calls)
+    @account(account).is_changed = false
+    Account { object, ups, downs, .. } = @account(account)
+    if object != null { check(object, Int(ups) - Int(downs)) }
   }
 
   @changed.clear()
@@ -187,54 +215,52 @@ pub fn Ledger.checkpoint(edit self, line: Int, calls: Calls, check: fn(Address, 
 
 pub fn Ledger.take_late_pairs(edit self) -> List<LatePair> { @late_pairs.take() }
 
-// Ends the object's account, and returns the calls that are left, in the log's order. Its tickets
+// Ends an account, and returns the calls that are left, in the log's order. Its tickets
 // can't be withdrawn after this.
-pub fn Ledger.close(edit self, object: Address, calls: Calls) -> Remainder {
-  @reconcile(object, calls)
+pub fn Ledger.close(edit self, account: AccountId, calls: Calls) -> Remainder {
+  @reconcile(account, calls)
   var left = Remainder {}
-  while not @account(object).levels.is_empty() {
-    level = @account(object).levels.top
+  while not @account(account).levels.is_empty() {
+    level = @account(account).levels.top
     for shelf in Shelf.all {
       while @levels.at(level).has(shelf) {
         id = @pop(level, shelf)
         entry = @entries.at(id)
-        if shelf == :handed {
-          left.held.push(entry.call)
-        } else {
-          left.blames.push(Blame { call: entry.call, origin: entry.origin })
-        }
+        if shelf == :handed { left.held.push(entry.call) } else { left.blames.push(entry.blame()) }
 
         @entries.remove(id)
       }
     }
 
-    @remove_top_level(object)
+    @remove_top_level(account)
   }
 
-  @account(object).ups = 0
-  @account(object).downs = 0
+  @account(account).ups = 0
+  @account(account).downs = 0
+  @account(account).object = null
+  @unused_accounts.push(account)
   left.blames.sort_by_int(blame => blame.call.line)
   left
 }
 
 // Pairs all that can be paired, in the frames that are still running too. What those frames were
 // handed goes last, as they may still hold it.
-fn Ledger.reconcile(edit self, object: Address, calls: Calls) {
-  @catch_up(object, calls)
-  @settle_across(object, [:own_ups, :inner_ups], other_ups: @account(object).handed)
-  @settle_across(object, [:handed], other_ups: 0)
+fn Ledger.reconcile(edit self, account: AccountId, calls: Calls) {
+  @catch_up(account, calls)
+  @settle_across(account, [:own_ups, :inner_ups], other_ups: @account(account).handed)
+  @settle_across(account, [:handed], other_ups: 0)
   loop {
-    top = @account(object).levels.top
+    top = @account(account).levels.top
     if top.is_none() or not @levels.at(top).is_empty() { return }
-    @remove_top_level(object)
+    @remove_top_level(account)
   }
 }
 
 // Pairs the ups on some shelves with any downs, first within a level and then between levels. It
 // works outward and stops as soon as either runs out, so that a deep stack costs nothing extra.
-fn Ledger.settle_across(edit self, object: Address, shelves: [Shelf], other_ups: u32) {
-  var up = @account(object).levels.top, down = up
-  while @account(object).ups > other_ups and @account(object).downs > 0 {
+fn Ledger.settle_across(edit self, account: AccountId, shelves: [Shelf], other_ups: u32) {
+  var up = @account(account).levels.top, down = up
+  while @account(account).ups > other_ups and @account(account).downs > 0 {
     @settle(up, shelves, up)
     @settle(down, shelves, down)
     @settle(up, shelves, down)
@@ -247,20 +273,20 @@ fn Ledger.settle_across(edit self, object: Address, shelves: [Shelf], other_ups:
 }
 
 // Passes up what's left in the frames that have returned since the object was last used.
-fn Ledger.catch_up(edit self, object: Address, calls: Calls) {
-  while not @account(object).levels.is_empty() {
-    level = @account(object).levels.top
+fn Ledger.catch_up(edit self, account: AccountId, calls: Calls) {
+  while not @account(account).levels.is_empty() {
+    level = @account(account).levels.top
     running = calls.nearest_running(@levels.at(level).frame)
     if running == @levels.at(level).frame { return }
 
     @cancel(level, :own_ups, level, :own_downs)
     @settle(level, [:handed, :own_ups, :inner_ups], level)
-    @account(object).handed -= @entries.count(@levels.at(level).pile(:handed))
+    @account(account).handed -= @entries.count(@levels.at(level).pile(:handed))
     ups = @gather(level, [:inner_ups, :own_ups, :handed])
     downs = @gather(level, [:inner_downs, :own_downs])
-    @remove_top_level(object)
+    @remove_top_level(account)
     if not ups.is_empty() or not downs.is_empty() {
-      @inherit(@level_for(object, running), ups, downs)
+      @inherit(@level_for(account, running), ups, downs)
     }
   }
 }
@@ -321,9 +347,9 @@ fn Ledger.pair(edit self, up: Id<Entry>, down: Id<Entry>) {
     @entries.at(last).origin = @entries.at(up).origin
   }
 
-  edit account = @accounts[Int(@entries.at(up).object)]
-  account.ups -= 1
-  account.downs -= 1
+  edit totals = @accounts[Int(@entries.at(up).account)]
+  totals.ups -= 1
+  totals.downs -= 1
   @entries.remove(up)
   @entries.remove(down)
 }
@@ -335,20 +361,20 @@ inline fn Ledger.note_if_late(edit self, id: Id<Entry>, partner: Id<Entry>) {
   }
 
   entry = @entries.at(id)
-  blame = Blame { call: entry.call, origin: entry.origin }
-  @late_pairs.push(LatePair { object: entry.object, blame, partner: @entries.at(partner).call })
+  object = @account(entry.account).object
+  @late_pairs.push(LatePair { object, blame: entry.blame(), partner: @entries.at(partner).call })
 }
 
 // Returns the top level, after adding one for the frame unless the top one is at least as deep.
-fn Ledger.level_for(edit self, object: Address, frame: Frame) -> Id<Level> {
-  top = @account(object).levels.top
+fn Ledger.level_for(edit self, account: AccountId, frame: Frame) -> Id<Level> {
+  top = @account(account).levels.top
   if not top.is_none() and @levels.at(top).frame >= frame { return top }
   level = @levels.add(Level { frame })
-  @levels.push(edit @accounts[Int(object)].levels, level)
+  @levels.push(edit @accounts[Int(account)].levels, level)
   level
 }
 
-fn Ledger.remove_top_level(edit self, object: Address) {
-  level = @levels.pop(edit @accounts[Int(object)].levels)
+fn Ledger.remove_top_level(edit self, account: AccountId) {
+  level = @levels.pop(edit @accounts[Int(account)].levels)
   @levels.remove(level)
 }

@@ -1,23 +1,23 @@
-const object = Address(3)
-
 // Plays one object's history, in which + is a retain, - is a release, s is a store, d drops the
-// oldest store, and parentheses are a call. The first symbol is line 1.
+// oldest store, and parentheses are a call. The first symbol is line 1, and each
+// one's site is its line.
 fn blames(history: Str) -> List<Blame> {
   var ledger = Ledger.new(), calls = Calls.new(), tickets = List<Ticket>()
+  account = ledger.open(Address(3))
   for at, symbol in history.bytes {
-    call = Call { kind: :retain, line: at + 1, stack: calls.stack(), site: no_word }
+    call = Call { kind: :retain, line: at + 1, stack: calls.stack(), site: Word(at + 1) }
     match symbol {
       '(' => calls.enter(no_word, call.line)
       ')' => calls.leave()
-      '+' => ledger.record(object, call, calls)
-      '-' => ledger.record(object, Call { ..call, kind: :release }, calls)
-      's' => tickets.push(ledger.deposit(object, Call { ..call, kind: :store }, calls))
-      'd' => ledger.withdraw(object, tickets.remove(0), Call { ..call, kind: :drop }, calls)
+      '+' => ledger.record(account, call, calls)
+      '-' => ledger.record(account, Call { ..call, kind: :release }, calls)
+      's' => tickets.push(ledger.deposit(account, Call { ..call, kind: :store }, calls))
+      'd' => ledger.withdraw(account, tickets.remove(0), Call { ..call, kind: :drop }, calls)
       else => panic("unknown symbol")
     }
   }
 
-  ledger.close(object, calls).blames
+  ledger.close(account, calls).blames
 }
 
 // Returns the history with each retain or release that has a partner replaced by a dot.
@@ -65,8 +65,8 @@ test "what's left is exactly the gap" (steps: List<u8>) {
   expect left.count("+") == max(gap, 0) and left.count("-") == max(-gap, 0)
 }
 
-fn lines_and_origins(history: Str) -> List<(Int, Int)> {
-  blames(history).map(blame => (blame.call.line, blame.origin.line))
+fn lines_and_origins(history: Str) -> List<(Int, Int?)> {
+  blames(history).map(blame => (blame.call.line, blame.origin.map(origin => Int(origin.site))))
 }
 
 test "a dropped reference is traced to the retain that made it" {
@@ -76,7 +76,7 @@ test "a dropped reference is traced to the retain that made it" {
 }
 
 test "a store is blamed for its missing retain, and not the release that goes with its drop" {
-  expect lines_and_origins("(+s)(s)(d-)(d-)") == [(6, 6)]
+  expect lines_and_origins("(+s)(s)(d-)(d-)") == [(6, none)]
 }
 
 test "a reference that's stored and dropped without being owned is harmless" {

@@ -9,7 +9,7 @@ import ./findings {
   Checkpoint, Cycle, EarlyFree, Findings, Holder, LateCall, Mismatch, StaleUse, Subject,
 }
 import ./heap { Heap, Slot }
-import ./ledger { Call, Kind, Ledger, Remainder }
+import ./ledger { AccountId, Call, Kind, Ledger, Remainder }
 
 // The ways in which a log, and not the program that wrote it, can be wrong.
 pub type BadLog =
@@ -28,6 +28,7 @@ pub type Replay {
   objects: List<Address>,  // The batch's objects.
   heap: Heap,
   ledger: Ledger,
+  accounts: Map<Address, AccountId> = Map(),
 }
 
 pub fn Replay.new() -> Replay {
@@ -134,7 +135,8 @@ fn Replay.create(edit self, object: Address, type_name: Word, call: Call) {
   }
 
   @heap.create(object, type_name, @line)
-  @ledger.record(object, call, @position.calls)
+  @accounts[object] = @ledger.open(object)
+  @ledger.record(@accounts[object], call, @position.calls)
   @findings.object_count += 1
 }
 
@@ -152,22 +154,33 @@ fn Replay.may_use(edit self, address: Address, call: Call) -> Bool {
 fn Replay.change_count(edit self, object: Address, call: Call) {
   if not @may_use(object, call) { return }
   @heap.add_to_count(object, call.kind.sign)
-  @ledger.record(object, call, @position.calls)
+  @ledger.record(@accounts[object], call, @position.calls)
 }
 
 fn Replay.store(edit self, holder: Address, object: Address, store: Call) {
   slot = @heap.field(holder, store.field)
   if @heap.slot(slot).target != null {
-    record_drop(edit @ledger, @heap.clear(slot), store, @position.calls)
+    record_drop(edit @ledger, @accounts, @heap.clear(slot), store, @position.calls)
   }
 
   if object != null and @may_use(object, store) {
-    @heap.fill(slot, object, @ledger.deposit(object, store, @position.calls))
+    @heap.fill(slot, object, @ledger.deposit(@accounts[object], store, @position.calls))
   }
 }
 
-fn record_drop(edit ledger: Ledger, was: Slot, cause: Call, calls: Calls) {
-  ledger.withdraw(was.target, was.ticket, Call { ..cause, kind: :drop, field: was.name }, calls)
+fn record_drop(
+  edit ledger: Ledger,
+  accounts: Map<Address, AccountId>,
+  was: Slot,
+  cause: Call,
+  calls: Calls,
+) {
+  ledger.withdraw(
+    accounts[was.target],
+    was.ticket,
+    Call { ..cause, kind: :drop, field: was.name },
+    calls,
+  )
 }
 
 // Moves one reference between the running function and its caller.
@@ -185,32 +198,35 @@ fn Replay.caller_handover(edit self, object: Address, direction: Direction, site
   function = @position.calls.function(own.stack)
   callers = Call { ..@call(callers_kind, no_word, function), stack: @position.calls.caller_stack() }
   (give, receive) = if direction == :to { (own, callers) } else { (callers, own) }
-  ticket = @ledger.deposit(object, give, @position.calls)
-  @ledger.withdraw(object, ticket, receive, @position.calls)
+  ticket = @ledger.deposit(@accounts[object], give, @position.calls)
+  @ledger.withdraw(@accounts[object], ticket, receive, @position.calls)
 }
 
 fn Replay.give_to_owner(edit self, object: Address, give: Call) {
   if not @may_use(object, give) { return }
-  @heap.add_hold(object, give.field, @ledger.deposit(object, give, @position.calls))
+  @heap.add_hold(object, give.field, @ledger.deposit(@accounts[object], give, @position.calls))
 }
 
 // An owner that has no reference hands nothing back, so the release that follows is blamed.
 fn Replay.take_back(edit self, object: Address, receive: Call) {
   if not @may_use(object, receive) { return }
   ticket = @heap.remove_hold(object, receive.field) else return
-  @ledger.withdraw(object, ticket, receive, @position.calls)
+  @ledger.withdraw(@accounts[object], ticket, receive, @position.calls)
 }
 
 fn Replay.free(edit self, object: Address, free: Call) {
   if not @may_use(object, free) { return }
-  @heap.remove_fields(object, was => record_drop(edit @ledger, was, free, @position.calls))
+  @heap.remove_fields(
+    object,
+    was => record_drop(edit @ledger, @accounts, was, free, @position.calls),
+  )
 
   // A destructor releases its fields without clearing them, so a child is freed while its dying
   // parent still points to it. That's no fault.
   var holders = List<Holder>()
   for slot in @heap.references(object) {
     if @is_dying(@heap.slot(slot).holder) {
-      record_drop(edit @ledger, @heap.clear(slot), free, @position.calls)
+      record_drop(edit @ledger, @accounts, @heap.clear(slot), free, @position.calls)
     } else {
       holders.push(@holder(@heap.slot(slot)))
     }
@@ -261,7 +277,7 @@ fn Replay.checkpoint(edit self, name: Word) {
 // running functions hold it.
 fn Replay.judge(edit self, address: Address, freed_line: Int?) -> List<Call> {
   count = @heap.object(address).count
-  Remainder { blames, held } = @ledger.close(address, @position.calls)
+  Remainder { blames, held } = @ledger.close(@accounts[address], @position.calls)
   references = Int(@heap.object(address).references) + held.size
 
   // These are collected before an address can come to mean another object.

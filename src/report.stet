@@ -3,7 +3,7 @@ import ./calls { Calls, Stack }
 import ./addresses { Addresses }
 import ./words { Word, Words, no_word }
 import ./findings { EarlyFree, Findings, Holder, Mismatch, Subject }
-import ./ledger { Blame, Call, Kind }
+import ./ledger { Blame, Call, Kind, Origin }
 import ./replay { BadLog }
 
 const shown_functions = 8
@@ -158,14 +158,11 @@ fn Report.groups(self, take items: List<Item>) -> List<List<Item>> {
 // Describes a group, and ends in the middle of a line about its first object.
 fn Report.details(self, group: [Item]) -> Text {
   var seen = Set<Int>(), types = Map<Word, Int>(), stacks = Map<Stack, Int>()
-  var origins = Map<(Kind, Word, Word), Int>()
+  var origins = Map<Origin, Int>()
   for item in group {
     if seen.add(item.subject.created_line) { types.increment(item.subject.type_name) }
     stacks.increment(item.blame.call.stack)
-    origin = item.blame.origin
-    if origin != item.blame.call {
-      origins.increment((origin.kind, @calls.function(origin.stack), origin.site))
-    }
+    if item.blame.origin is some(origin) { origins.increment(origin) }
   }
 
   type_list = commonest(types, name => @name(name), "of other types").join(", ")
@@ -181,9 +178,8 @@ fn Report.details(self, group: [Item]) -> Text {
   text + "  First at line {group[0].blame.call.line}, on {@object(group[0].subject)}"
 }
 
-fn Report.origin(self, origin: (Kind, Word, Word)) -> Text {
-  (kind, function, site) = origin
-  "began with the {kind.name} in {@function_at(function, site)}"
+fn Report.origin(self, origin: Origin) -> Text {
+  "began with the {origin.kind.name} in {@function_at(origin.function, origin.site)}"
 }
 
 // Describes the few commonest keys, each after its count, and then counts the rest.

@@ -10,7 +10,7 @@ import /src/findings {
   Checkpoint, Cycle, EarlyFree, Findings, Holder, LateCall, Mismatch, StaleUse, Subject,
 }
 import ./heap { Heap, Slot }
-import /src/ledger { Call, Kind, Ledger, Remainder }
+import /src/ledger { AccountId, Call, Kind, Ledger, Remainder }
 
 pub type Replay {
   pub readonly line: Int,
@@ -18,6 +18,7 @@ pub type Replay {
   pub readonly findings: Findings,
   heap: Heap,
   ledger: Ledger,
+  accounts: Map<Address, AccountId> = Map(),
 }
 
 pub fn Replay.new() -> Replay {
@@ -104,7 +105,8 @@ fn Replay.create(edit self, object: Address, type_name: Word, call: Call) {
   }
 
   @heap.create(object, type_name, @line)
-  @ledger.record(object, call, @calls)
+  @accounts[object] = @ledger.open(object)
+  @ledger.record(@accounts[object], call, @calls)
   @findings.object_count += 1
 }
 
@@ -122,19 +124,33 @@ fn Replay.may_use(edit self, address: Address, call: Call) -> Bool {
 fn Replay.change_count(edit self, object: Address, call: Call) {
   if not @may_use(object, call) { return }
   @heap.add_to_count(object, call.kind.sign)
-  @ledger.record(object, call, @calls)
+  @ledger.record(@accounts[object], call, @calls)
 }
 
 fn Replay.store(edit self, holder: Address, object: Address, store: Call) {
   slot = @heap.field(holder, store.field)
-  if @heap.slot(slot).target != null { record_drop(edit @ledger, @heap.clear(slot), store, @calls) }
+  if @heap.slot(slot).target != null {
+    record_drop(edit @ledger, @accounts, @heap.clear(slot), store, @calls)
+  }
+
   if object != null and @may_use(object, store) {
-    @heap.fill(slot, object, @ledger.deposit(object, store, @calls))
+    @heap.fill(slot, object, @ledger.deposit(@accounts[object], store, @calls))
   }
 }
 
-fn record_drop(edit ledger: Ledger, was: Slot, cause: Call, calls: Calls) {
-  ledger.withdraw(was.target, was.ticket, Call { ..cause, kind: :drop, field: was.name }, calls)
+fn record_drop(
+  edit ledger: Ledger,
+  accounts: Map<Address, AccountId>,
+  was: Slot,
+  cause: Call,
+  calls: Calls,
+) {
+  ledger.withdraw(
+    accounts[was.target],
+    was.ticket,
+    Call { ..cause, kind: :drop, field: was.name },
+    calls,
+  )
 }
 
 // Moves one reference between the running function and its caller.
@@ -152,32 +168,32 @@ fn Replay.caller_handover(edit self, object: Address, direction: Direction, site
   function = @calls.function(own.stack)
   callers = Call { ..@call(callers_kind, no_word, function), stack: @calls.caller_stack() }
   (give, receive) = if direction == :to { (own, callers) } else { (callers, own) }
-  ticket = @ledger.deposit(object, give, @calls)
-  @ledger.withdraw(object, ticket, receive, @calls)
+  ticket = @ledger.deposit(@accounts[object], give, @calls)
+  @ledger.withdraw(@accounts[object], ticket, receive, @calls)
 }
 
 fn Replay.give_to_owner(edit self, object: Address, give: Call) {
   if not @may_use(object, give) { return }
-  @heap.add_hold(object, give.field, @ledger.deposit(object, give, @calls))
+  @heap.add_hold(object, give.field, @ledger.deposit(@accounts[object], give, @calls))
 }
 
 // An owner that has no reference hands nothing back, so the release that follows is blamed.
 fn Replay.take_back(edit self, object: Address, receive: Call) {
   if not @may_use(object, receive) { return }
   ticket = @heap.remove_hold(object, receive.field) else return
-  @ledger.withdraw(object, ticket, receive, @calls)
+  @ledger.withdraw(@accounts[object], ticket, receive, @calls)
 }
 
 fn Replay.free(edit self, object: Address, free: Call) {
   if not @may_use(object, free) { return }
-  @heap.remove_fields(object, was => record_drop(edit @ledger, was, free, @calls))
+  @heap.remove_fields(object, was => record_drop(edit @ledger, @accounts, was, free, @calls))
 
   // A destructor releases its fields without clearing them, so a child is freed while its dying
   // parent still points to it. That's no fault.
   var holders = List<Holder>()
   for slot in @heap.references(object) {
     if @is_dying(@heap.slot(slot).holder) {
-      record_drop(edit @ledger, @heap.clear(slot), free, @calls)
+      record_drop(edit @ledger, @accounts, @heap.clear(slot), free, @calls)
     } else {
       holders.push(@holder(@heap.slot(slot)))
     }
@@ -228,7 +244,7 @@ fn Replay.checkpoint(edit self, name: Word) {
 // running functions hold it.
 fn Replay.judge(edit self, address: Address, freed_line: Int?) -> List<Call> {
   count = @heap.object(address).count
-  Remainder { blames, held } = @ledger.close(address, @calls)
+  Remainder { blames, held } = @ledger.close(@accounts[address], @calls)
   references = Int(@heap.object(address).references) + held.size
 
   // These are collected before an address can come to mean another object.
