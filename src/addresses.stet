@@ -9,6 +9,11 @@ pub type Address = distinct u32
 const null_spellings: List<Text> = ["null", "(nil)", "0x0"]
 pub const null = Address(0)
 
+// No object has this address either, so it can stand for any owner outside the log.
+pub const an_owner = Address(1)
+
+pub inline fn is_object(named: Address) -> Bool { named > an_owner }
+
 pub type Addresses { names: Names }
 
 pub fn Addresses.new() -> Addresses {

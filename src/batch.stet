@@ -13,7 +13,8 @@ pub type RunId = distinct u16
 
 // The base is the frame that was running when the batch began, or after the last `leave` or
 // `rebase`.
-pub const base = RunId(0)
+pub const base = RunId(1)
+pub const caller_of_base = RunId(0)
 
 // Lines count from the batch's start. The last is `still_running` unless the batch has the return.
 pub data Run { function: Word, first_line: u32, last_line: u32, caller: RunId }
@@ -82,7 +83,14 @@ pub fn Batch.new() -> Batch { Batch {} }
 pub fn Batch.restart(edit self) {
   @events.clear()
   @runs.clear()
-  @runs.push(Run { function: no_word, first_line: 0, last_line: still_running, caller: base })
+  unknown = Run {
+    function: no_word,
+    first_line: 0,
+    last_line: still_running,
+    caller: caller_of_base,
+  }
+
+  @runs.extend([unknown, unknown])
   @objects.clear()
   (@blank_count, @run, @depth) = (0, base, 0)
 }

@@ -16,7 +16,7 @@ type Running { frame: Frame, stack: Stack }
 
 pub type Calls { running: List<Running>, links: List<Link>, stacks: Map<Link, Stack> }
 
-const empty_stack = Stack(0)
+pub const empty_stack = Stack(0)
 
 pub fn Calls.new() -> Calls {
   Calls {

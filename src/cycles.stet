@@ -1,6 +1,6 @@
 // Finds the one kind of leak that leaves every count right: objects that only hold each other.
-import ./addresses { Address, null }
-import ./heap { Heap, Slot }
+import ./addresses { Address, is_object }
+import ./heap { Heap, Slot, no_slot }
 
 type Mark = unseen | on_path | explained
 
@@ -9,12 +9,14 @@ type Mark = unseen | on_path | explained
 pub fn each_leaked_cycle(heap: Heap, found: fn([Slot])) {
   var marks = trace_from_outside(heap), path = List<Slot>()
   for number in 0..marks.size {
+    if marks[number] != :unseen { continue }
+
     // An object that the trace missed is held only by others that it missed. So going from holder
     // to holder ends in a new cycle, or joins an earlier path.
     var object = Address(number)
     while marks[Int(object)] == :unseen {
       marks[Int(object)] = :on_path
-      slot = heap.slot(heap.references(object)[0])
+      slot = heap.slot(heap.object(object).newest_reference)
       path.push(slot)
       object = slot.holder
     }
@@ -26,23 +28,32 @@ pub fn each_leaked_cycle(heap: Heap, found: fn([Slot])) {
 }
 
 fn trace_from_outside(heap: Heap) -> List<Mark> {
-  var marks = List.filled(heap.address_limit(), Mark.unseen), waiting = List<Address>()
-  for number in 0..marks.size {
-    if marks[number] == :explained or is_only_held_by_fields(heap, Address(number)) { continue }
-    waiting.push(Address(number))
-    while waiting.pop() is some(object) {
-      if replace(edit marks[Int(object)], :explained) == :explained { continue }
-      for slot in heap.fields(object) { waiting.push(heap.slot(slot).target) }
+  // If the count isn't that of the slots, then a function holds the object or it has been reported.
+  var marks = heap.objects.map(object => {
+    is_held = object.references > 0 and object.count == Int(object.references)
+    if is_held { Mark.unseen } else { Mark.explained }
+  })
+
+  for slot in heap.slots {
+    if not is_object(slot.holder) { marks[Int(slot.target)] = :explained }
+  }
+
+  var waiting = List<Address>()
+  for number, mark in marks {
+    if mark == :explained and heap.objects[number].is_alive() { waiting.push(Address(number)) }
+  }
+
+  // This goes a layer at a time, so that the reads for many objects can overlap.
+  while not waiting.is_empty() {
+    for object in waiting.take() {
+      var field = heap.object(object).newest_field
+      while field != no_slot {
+        Slot { target, next, .. } = heap.slot(field)
+        if replace(edit marks[Int(target)], :explained) == :unseen { waiting.push(target) }
+        field = next
+      }
     }
   }
 
   marks
-}
-
-// If the count isn't that of the slots, then a function holds the object or it has been reported.
-fn is_only_held_by_fields(heap: Heap, address: Address) -> Bool {
-  object = heap.object(address)
-  object.references > 0
-    and object.count == Int(object.references)
-    and heap.references(address).all(slot => heap.slot(slot).holder != null)
 }

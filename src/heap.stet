@@ -2,187 +2,245 @@
 //
 // Every store updates the list of slots that refer to its target. So an object's references and
 // holders are what a trace of the whole heap would find, but finding them doesn't take a trace.
-import ./addresses { Address, null }
+import ./addresses { Address, an_owner, null }
+import ./ledger { AccountId }
+import ./tickets { NoteId, Ticket, no_ticket }
 import ./words { Word, no_word }
-import ./ledger { Ticket, no_ticket }
-import ./pool { Id, Pile, Pool }
 
 // An object's fields are searched one by one, until it has more than this many.
 const few_fields = 8
 
-pub data Object {
-  type_name: Word = no_word,
-  created_line: Int = 0,  // This is 0 if the address has never been used.
-  freed_line: Int = 0,    // This is 0 until it's freed.
-  count: Int = 0,
-  references: u32 = 0,
+// Slot 0 is never used, so that 0 can stand for no slot.
+pub type SlotId = distinct u32
+
+pub const no_slot = SlotId(0)
+
+// An object's state is one of these, or `first_account` plus its account in the ledger.
+const never_created: u32 = 0
+const freed: u32 = 1
+const no_account: u32 = 2
+const first_account: u32 = 3
+
+pub type Object {
+  pub count: Int = 0,  // Once the object is freed, this is the line of that.
+  pub readonly created_line: Int = 0,
+  pub readonly type_name: Word = no_word,
+  pub readonly references: u32 = 0,
+  pub readonly newest_field: SlotId = no_slot,
+  pub readonly newest_reference: SlotId = no_slot,
+  pub newest_note: NoteId = 0,
+  state: u32 = never_created,
 }
 
-pub fn Object.is_alive(self) -> Bool { @created_line > 0 and @freed_line == 0 }
+pub inline fn Object.is_alive(self) -> Bool { @state >= no_account }
+
+pub fn Object.freed_line(self) -> Int? {
+  if @state == freed { @count } else { none }
+}
+
+pub inline fn Object.has_account(self) -> Bool { @state >= first_account }
+pub fn Object.account(self) -> AccountId { AccountId(@state - first_account) }
+
+pub fn Object.set_account(edit self, account: AccountId?) {
+  @state = account.map(id => first_account + u32(id)) else no_account
+}
+
+pub inline fn Object.create(edit self, type_name: Word, line: Int) {
+  (@count, @created_line, @type_name, @state) = (1, line, type_name, no_account)
+}
+
+pub inline fn Object.mark_freed(edit self, line: Int) {
+  require @references == 0
+
+  (@count, @state) = (line, freed)
+}
 
 // A place that can hold a reference.
 pub type Slot {
-  pub readonly holder: Address,  // This is null for a root, or for an owner outside the log.
+  pub ticket: Ticket = no_ticket,
+  pub readonly holder: Address,  // This is null for a root.
   pub readonly name: Word,
   pub readonly target: Address = null,
-  pub readonly ticket: Ticket = no_ticket,
+
+  // The holder's previous field, the owner's previous hold on the target, or the next unused slot.
+  pub readonly next: SlotId = no_slot,
 
   // The slots that have the same target are linked both ways.
-  newer: Id<Slot> = 0,
-  older: Id<Slot> = 0,
+  newer: SlotId = no_slot,
+  pub readonly older: SlotId = no_slot,
 }
 
-type Cell {
-  object: Object = Object {},
-  fields: Pile<Slot> = Pile.empty<Slot>(),
-  field_count: u32 = 0,
-  newest_reference: Id<Slot> = 0,
-}
-
+// A holder with many fields has an empty slot with no name in front of them. They're found in
+// `by_name` if no other such holder had that name first, and otherwise in `by_holder`.
 pub type Heap {
-  cells: List<Cell>,
-  slots: Pool<Slot>,
-  field_index: Map<(Address, Word), Id<Slot>>,  // This has only the holders with many fields.
-  holds: Map<(Address, Word), Pile<Slot>>,      // What each owner has been handed of each object.
+  pub objects: List<Object> = [Object {}],
+  pub slots: List<Slot> = [Slot { holder: null, name: no_word }],
+  unused: SlotId = no_slot,
+  by_name: List<SlotId> = [],
+  by_holder: Map<(Address, Word), SlotId> = Map(),
+  holds: Map<(Address, Word), SlotId> = Map(),  // Each owner's newest hold on each object.
 }
 
-pub fn Heap.new() -> Heap {
-  Heap {
-    cells: [Cell {}],
-    slots: Pool.new(Slot { holder: null, name: no_word }),
-    field_index: Map(),
-    holds: Map(),
-  }
-}
+pub fn Heap.new() -> Heap { Heap {} }
 
-fn Heap.cell(self, address: Address) -> edit Cell { @cells[Int(address)] }
+pub inline fn Heap.object(self, address: Address) -> edit Object { @objects[Int(address)] }
+pub inline fn Heap.slot(self, slot: SlotId) -> edit Slot { @slots[Int(slot)] }
 
-// Every address that has been created is below this.
-pub fn Heap.address_limit(self) -> Int { @cells.size }
-
-pub fn Heap.object(self, address: Address) -> Object {
-  if Int(address) < @cells.size { @cell(address).object } else { Object {} }
-}
-
-pub fn Heap.slot(self, slot: Id<Slot>) -> Slot { @slots.at(slot) }
-
-pub fn Heap.create(edit self, address: Address, type_name: Word, line: Int) {
-  require address != null, not @object(address).is_alive()
-
-  if Int(address) >= @cells.size { @cells.grow_to(Int(address) + 1, Cell {}) }
-  @cell(address).object = Object { type_name, created_line: line, count: 1 }
-}
-
-pub fn Heap.add_to_count(edit self, address: Address, change: Int) {
-  @cell(address).object.count += change
-}
-
-pub fn Heap.mark_freed(edit self, address: Address, line: Int) {
-  require @object(address).references == 0
-
-  @cell(address).object.freed_line = line
-}
+// Makes room for the addresses below a limit.
+pub fn Heap.grow_to(edit self, address_limit: Int) { @objects.grow_to(address_limit, Object {}) }
 
 // Finds a field, or adds an empty one. The roots are the fields of null.
-pub fn Heap.field(edit self, holder: Address, name: Word) -> Id<Slot> {
-  if @find_field(holder, name) is some(found) { return found }
-  added = @slots.add(Slot { holder, name })
-  @slots.push(edit @cells[Int(holder)].fields, added)
-  @cell(holder).field_count += 1
-
-  field_count = @cell(holder).field_count
-  if field_count == few_fields + 1 {
-    for slot in @fields(holder) { @field_index[(holder, @slot(slot).name)] = slot }
-  } else if field_count > few_fields {
-    @field_index[(holder, name)] = added
+pub inline fn Heap.field(edit self, holder: Address, name: Word) -> SlotId {
+  newest = @object(holder).newest_field
+  var slot = newest, count = 0
+  while slot != no_slot {
+    if @slot(slot).name == name { return slot }
+    if @slot(slot).name == no_word { return @indexed_field(holder, name) }
+    slot = @slot(slot).next
+    count += 1
   }
 
+  added = @add_slot(holder, name, next: newest)
+  @object(holder).newest_field = added
+  if count == few_fields { @index_fields(holder) }
   added
 }
 
-fn Heap.find_field(self, holder: Address, name: Word) -> Id<Slot>? {
-  if @cell(holder).field_count > few_fields { return @field_index.get((holder, name)) }
-  var slot = @cell(holder).fields.top
-  while not slot.is_none() {
-    if @slots.at(slot).name == name { return slot }
-    slot = @slots.below(slot)
+fn Heap.index_fields(edit self, holder: Address) {
+  newest = @object(holder).newest_field
+  var slot = newest
+  while slot != no_slot {
+    @index(slot)
+    slot = @slot(slot).next
   }
 
-  none
+  front = @add_slot(holder, no_word, next: newest)
+  @object(holder).newest_field = front
 }
 
-pub fn Heap.fields(self, holder: Address) -> List<Id<Slot>> {
-  var fields = List<Id<Slot>>(), pile = @cell(holder).fields
-  while not pile.is_empty() { fields.push(@slots.pop(edit pile)) }
-  fields
-}
-
-// Removes all of an object's fields, newest first, and passes on what each one held.
-pub inline fn Heap.remove_fields(edit self, holder: Address, dropped: fn(Slot)) {
-  is_indexed = replace(edit @cell(holder).field_count, 0) > few_fields
-  while not @cell(holder).fields.is_empty() {
-    slot = @slots.pop(edit @cells[Int(holder)].fields)
-    if is_indexed { @field_index.swap_remove((holder, @slot(slot).name)) }
-    if @slot(slot).target != null { dropped(@clear(slot)) }
-    @slots.remove(slot)
+fn Heap.index(edit self, slot: SlotId) {
+  Slot { holder, name, .. } = @slot(slot)
+  @by_name.grow_to(Int(name) + 1, no_slot)
+  if @by_name[Int(name)] == no_slot {
+    @by_name[Int(name)] = slot
+  } else {
+    @by_holder[(holder, name)] = slot
   }
 }
 
-pub fn Heap.fill(edit self, slot: Id<Slot>, target: Address, ticket: Ticket) {
+fn Heap.indexed_field(edit self, holder: Address, name: Word) -> SlotId {
+  named = @by_name.get(Int(name)) else no_slot
+  if named != no_slot and @slot(named).holder == holder { return named }
+  if @by_holder.get((holder, name)) is some(found) { return found }
+
+  front = @object(holder).newest_field
+  added = @add_slot(holder, name, next: @slot(front).next)
+  @slot(front).next = added
+  @index(added)
+  added
+}
+
+fn Heap.unindex_fields(edit self, holder: Address) {
+  var slot = @slot(@object(holder).newest_field).next
+  while slot != no_slot {
+    name = @slot(slot).name
+    if @by_name[Int(name)] == slot {
+      @by_name[Int(name)] = no_slot
+    } else {
+      @by_holder.swap_remove((holder, name))
+    }
+
+    slot = @slot(slot).next
+  }
+}
+
+// Takes an object's newest field out of its list. The caller empties it, and then removes it.
+pub inline fn Heap.pop_field(edit self, holder: Address) -> SlotId {
+  slot = @object(holder).newest_field
+  if @slot(slot).name == no_word { @unindex_fields(holder) }
+  @object(holder).newest_field = @slot(slot).next
+  slot
+}
+
+inline fn Heap.add_slot(edit self, holder: Address, name: Word, next: SlotId) -> SlotId {
+  if @unused == no_slot { @add_unused_slot() }
+  id = @unused
+  edit slot = @slots[Int(id)]
+  @unused = slot.next
+  (slot.holder, slot.name, slot.next) = (holder, name, next)
+  id
+}
+
+fn Heap.add_unused_slot(edit self) {
+  @unused = SlotId(@slots.size)
+  @slots.push(Slot { holder: null, name: no_word })
+}
+
+pub inline fn Heap.remove_slot(edit self, slot: SlotId) {
+  require @slot(slot).target == null
+
+  @slot(slot).next = @unused
+  @unused = slot
+}
+
+pub inline fn Heap.fill(edit self, slot: SlotId, target: Address, ticket: Ticket) {
   require @slot(slot).target == null, target != null
 
-  older = replace(edit @cell(target).newest_reference, slot)
-  if not older.is_none() { @slots.at(older).newer = slot }
-  @slots.at(slot) = Slot { ..@slot(slot), target, ticket, newer: 0, older }
-  @cell(target).object.references += 1
+  edit object = @objects[Int(target)]
+  older = replace(edit object.newest_reference, slot)
+  object.references += 1
+  @slot(older).newer = slot  // With no older slot, this goes to slot 0, where nothing reads it.
+  edit filled = @slots[Int(slot)]
+  (filled.ticket, filled.target, filled.newer, filled.older) = (ticket, target, no_slot, older)
 }
 
-// Empties a slot, and returns it as it was.
-pub fn Heap.clear(edit self, slot: Id<Slot>) -> Slot {
+pub inline fn Heap.clear(edit self, slot: SlotId) {
   require @slot(slot).target != null
 
-  was = @slot(slot)
-  if not was.older.is_none() { @slots.at(was.older).newer = was.newer }
-  if was.newer.is_none() {
-    @cell(was.target).newest_reference = was.older
-  } else {
-    @slots.at(was.newer).older = was.older
-  }
-
-  @cell(was.target).object.references -= 1
-  @slots.at(slot).target = null
-  was
+  Slot { newer, older, target, .. } = @slot(slot)
+  @slot(slot).target = null
+  @slot(older).newer = newer
+  edit object = @objects[Int(target)]
+  object.references -= 1
+  if newer == no_slot { object.newest_reference = older } else { @slots[Int(newer)].older = older }
 }
 
-// Gives an owner outside the log one more reference to an object.
-pub fn Heap.add_hold(edit self, target: Address, owner: Word, ticket: Ticket) {
-  slot = @slots.add(Slot { holder: null, name: owner })
-  @slots.push(edit @holds.get_or_insert((target, owner), Pile.empty<Slot>()), slot)
-  @fill(slot, target, ticket)
+// Adds an empty slot for one more of an owner's references to an object.
+pub fn Heap.add_hold(edit self, target: Address, owner: Word) -> SlotId {
+  slot = @add_slot(an_owner, owner, next: no_slot)
+  @slots[Int(slot)].next = replace(edit @holds.get_or_insert((target, owner), no_slot), slot)
+  slot
 }
 
-// Takes back the owner's newest reference, if it has any.
-pub fn Heap.remove_hold(edit self, target: Address, owner: Word) -> Ticket? {
-  edit pile = try @holds.get((target, owner))
-  slot = @slots.pop(edit pile)
-  if pile.is_empty() { @holds.swap_remove((target, owner)) }
-  ticket = @clear(slot).ticket
-  @slots.remove(slot)
-  ticket
+// Takes the owner's newest hold on an object out of its list, if it has any. The caller empties it,
+// and then removes it.
+pub fn Heap.pop_hold(edit self, target: Address, owner: Word) -> SlotId? {
+  edit newest = try @holds.get((target, owner))
+  slot = newest
+  newest = @slots[Int(slot)].next
+  if newest == no_slot { @holds.swap_remove((target, owner)) }
+  slot
 }
 
 pub fn Heap.holds_by_owner(self) -> Map<Word, Int> {
   var totals = Map<Word, Int>()
-  for (_, owner), pile in @holds { totals.get_or_insert(owner, 0) += @slots.count(pile) }
+  for (_, owner), newest in @holds {
+    var slot = newest
+    while slot != no_slot {
+      totals.increment(owner)
+      slot = @slot(slot).next
+    }
+  }
+
   totals
 }
 
 // Returns the slots that refer to an object, newest first.
-pub fn Heap.references(self, target: Address) -> List<Id<Slot>> {
-  var references = List<Id<Slot>>(), slot = @cell(target).newest_reference
-  while not slot.is_none() {
+pub fn Heap.references(self, target: Address) -> List<SlotId> {
+  var references = List<SlotId>(), slot = @object(target).newest_reference
+  while slot != no_slot {
     references.push(slot)
-    slot = @slots.at(slot).older
+    slot = @slot(slot).older
   }
 
   references

@@ -5,26 +5,35 @@ type Step = store(Three, u8, Three) | fill(Three, Three) | remove_fields(Three)
 
 fn Heap.store(edit self, holder: Address, name: Word, target: Address) {
   slot = @field(holder, name)
-  if @slot(slot).target != null { _ = @clear(slot) }
+  if @slot(slot).target != null { @clear(slot) }
   if target != null { @fill(slot, target, no_ticket) }
 }
 
 test "an object's references are those that a scan of every field finds" (steps: List<Step>) {
   var heap = Heap.new(), plain = Map<(Address, Word), Address>()
-  for i in 1..3 { heap.create(Address(i), no_word, i) }
+  heap.grow_to(3)
   for step in steps {
     match step {
       :store(holder, name, target) => {
-        heap.store(Address(holder), Word(name % 12), Address(target))
-        plain[(Address(holder), Word(name % 12))] = Address(target)
+        heap.store(Address(holder), Word(1 + name % 12), Address(target))
+        plain[(Address(holder), Word(1 + name % 12))] = Address(target)
       }
-      :fill(holder, target) => for name in 0..few_fields + 2 {
+      :fill(holder, target) => for name in 1..=few_fields + 2 {
         heap.store(Address(holder), Word(name), Address(target))
         plain[(Address(holder), Word(name))] = Address(target)
       }
       :remove_fields(holder) => {
         var dropped = 0
-        heap.remove_fields(Address(holder), _ => { dropped += 1 })
+        while heap.object(Address(holder)).newest_field != no_slot {
+          slot = heap.pop_field(Address(holder))
+          if heap.slot(slot).target != null {
+            heap.clear(slot)
+            dropped += 1
+          }
+
+          heap.remove_slot(slot)
+        }
+
         expect dropped == plain.count((key, target) => key.0 == Address(holder) and target != null)
         plain.retain((key, _) => key.0 != Address(holder))
       }

@@ -55,9 +55,11 @@ fn Entry.blame(self) -> Blame {
 }
 
 // Stands for a reference that's stored, until it's dropped.
-pub type Ticket { entry: Id<Entry> }
+pub type Ticket = distinct u32
 
-pub const no_ticket = Ticket { entry: 0 }
+pub const no_ticket = Ticket(0)
+
+fn entry_of(ticket: Ticket) -> Id<Entry> { Id<Entry>(u32(ticket)) }
 
 // A frame's own calls are kept apart from those that the functions it called left unmatched. The
 // references that it was handed are apart too, since it really holds them for as long as it runs.
@@ -114,6 +116,13 @@ pub fn Ledger.open(edit self, object: Address) -> AccountId {
   id
 }
 
+pub fn Ledger.has_downs(self, account: AccountId) -> Bool { @account(account).downs > 0 }
+
+// A checkpoint goes through the accounts in the order that they were first marked.
+pub fn Ledger.mark_changed(edit self, account: AccountId) {
+  if not replace(edit @account(account).is_changed, true) { @changed.push(account) }
+}
+
 // Records a call that the running function makes.
 pub fn Ledger.record(edit self, account: AccountId, call: Call, calls: Calls) {
   @record_from(account, call, Origin.of(call, calls), calls)
@@ -131,13 +140,22 @@ pub fn Ledger.deposit(edit self, account: AccountId, call: Call, calls: Calls) -
   up = @entries.add(Entry { call, origin, account, twin: down })
   @entries.at(down).twin = up
   @post(account, down, maker(call, calls), calls)
-  Ticket { entry: up }
+  Ticket(u32(up))
 }
 
 // Records the drop or the receive that goes with a deposit.
 pub fn Ledger.withdraw(edit self, account: AccountId, ticket: Ticket, call: Call, calls: Calls) {
-  @entries.at(ticket.entry).call = call
-  @post(account, ticket.entry, maker(call, calls), calls)
+  @entries.at(entry_of(ticket)).call = call
+  @post(account, entry_of(ticket), maker(call, calls), calls)
+}
+
+// Takes back a ticket whose deposit has found its partner, and returns the reference's origin. The
+// drop or the receive can then be recorded like any other call.
+pub fn Ledger.redeem(edit self, ticket: Ticket) -> Origin? {
+  Entry { origin, twin, .. } = @entries.at(entry_of(ticket))
+  if not twin.is_none() { return none }
+  @discard(ticket)
+  origin
 }
 
 // A function's stack is never the same as its caller's.
@@ -145,16 +163,16 @@ fn maker(call: Call, calls: Calls) -> Frame {
   if call.stack == calls.stack() { calls.frame() } else { calls.caller_frame() }
 }
 
-// Gives up a ticket whose account has been closed.
-pub fn Ledger.discard(edit self, ticket: Ticket) { @entries.remove(ticket.entry) }
+// Gives up a ticket that has no twin in an open account.
+pub fn Ledger.discard(edit self, ticket: Ticket) { @entries.remove(entry_of(ticket)) }
 
-pub fn Ledger.deposited_by(self, ticket: Ticket) -> Call { @entries.at(ticket.entry).call }
+pub fn Ledger.deposited_by(self, ticket: Ticket) -> Call { @entries.at(entry_of(ticket)).call }
 
 fn Ledger.post(edit self, account: AccountId, entry: Id<Entry>, frame: Frame, calls: Calls) {
   @catch_up(account, calls)
   edit totals = @accounts[Int(account)]
   if @entries.at(entry).call.kind.sign > 0 { totals.ups += 1 } else { totals.downs += 1 }
-  if not replace(edit totals.is_changed, true) { @changed.push(account) }
+  @mark_changed(account)
 
   // The caller's level is below the running function's, if that has one.
   top = @account(account).levels.top
@@ -213,6 +231,7 @@ pub fn Ledger.checkpoint(edit self, line: Int, calls: Calls, check: fn(Address, 
   @checkpoint_line = line
 }
 
+pub fn Ledger.has_late_pairs(self) -> Bool { not @late_pairs.is_empty() }
 pub fn Ledger.take_late_pairs(edit self) -> List<LatePair> { @late_pairs.take() }
 
 // Ends an account, and returns the calls that are left, in the log's order. Its tickets
@@ -235,12 +254,19 @@ pub fn Ledger.close(edit self, account: AccountId, calls: Calls) -> Remainder {
     @remove_top_level(account)
   }
 
-  @account(account).ups = 0
-  @account(account).downs = 0
-  @account(account).object = null
-  @unused_accounts.push(account)
+  (@account(account).ups, @account(account).downs) = (0, 0)
+  _ = @close_if_empty(account)
   left.blames.sort_by_int(blame => blame.call.line)
   left
+}
+
+// Ends an account that has no calls left. Its tickets can still be redeemed.
+pub fn Ledger.close_if_empty(edit self, account: AccountId) -> Bool {
+  if @account(account).ups > 0 or @account(account).downs > 0 { return false }
+  while not @account(account).levels.is_empty() { @remove_top_level(account) }
+  @account(account).object = null
+  @unused_accounts.push(account)
+  true
 }
 
 // Pairs all that can be paired, in the frames that are still running too. What those frames were
@@ -273,7 +299,7 @@ fn Ledger.settle_across(edit self, account: AccountId, shelves: [Shelf], other_u
 }
 
 // Passes up what's left in the frames that have returned since the object was last used.
-fn Ledger.catch_up(edit self, account: AccountId, calls: Calls) {
+pub fn Ledger.catch_up(edit self, account: AccountId, calls: Calls) {
   while not @account(account).levels.is_empty() {
     level = @account(account).levels.top
     running = calls.nearest_running(@levels.at(level).frame)

@@ -20,7 +20,7 @@ type Session { replay: Replay, early_frees_printed: Size = 0 }
 type Refusal { message: Text }
 
 fn Session.report(self) -> Report {
-  Report { addresses: @replay.addresses, calls: @replay.position.calls }
+  Report { addresses: @replay.addresses, calls: @replay.books.position.calls }
 }
 
 fn read_log(path: Path?, piece_size: Size) -> Session {
@@ -30,7 +30,7 @@ fn read_log(path: Path?, piece_size: Size) -> Session {
 fn Session.add(edit self, batch: Batch) {
   @replay.apply(batch) catch problem {
     @print_early_frees()
-    fail Refusal { message: "line {@replay.line}: {@report().bad_log(problem)}" }
+    fail Refusal { message: "line {@replay.refused_line}: {@report().bad_log(problem)}" }
   }
 
   @print_early_frees()

@@ -8,7 +8,7 @@ fn parsed(text: Str) -> List<Text> {
   var addresses = Addresses.new(), objects = List<Address>(), shown = List<(u32, Text)>()
   addresses.number_each(batch.objects, edit objects)
   names = objects.map(object => addresses.text(object))
-  for run in batch.runs[1..] { shown.push((run.first_line, "call {spelled(run.function)}")) }
+  for run in batch.runs[2..] { shown.push((run.first_line, "call {spelled(run.function)}")) }
   for event in batch.events {
     operands: Text = match event.action {
       :store => "{names[event.holder]} {spelled(batch.fields[event.detail])} {names[event.object]}"

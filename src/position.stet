@@ -1,9 +1,10 @@
 // Where the replay is in a batch. Most events never look at the call stack, so it's only brought to
 // a run when one does, and a run's stack is only numbered when one asks for it.
 import ./batch { Run, RunId, base }
-import ./calls { Calls, Stack }
+import ./calls { Calls, Stack, empty_stack }
+import ./words { Word }
 
-const unknown = Stack(0)  // This is the empty stack, which only the base can have.
+const unknown = empty_stack  // Only the base can really have that.
 
 pub type Position {
   pub readonly calls: Calls,
@@ -27,6 +28,14 @@ pub fn Position.end_batch(edit self, line_count: u32) {
 }
 
 pub inline fn Position.line(self, in_batch: u32) -> Int { @lines_before + in_batch }
+
+pub inline fn Position.function(self, runs: [Run], run: RunId) -> Word {
+  if run == base { @calls.function(@stacks[Int(base)]) } else { runs[Int(run)].function }
+}
+
+pub inline fn Position.is_top_level(self, run: RunId) -> Bool {
+  run == base and @stacks[Int(base)] == empty_stack
+}
 
 pub inline fn Position.stack(edit self, runs: [Run], run: RunId) -> Stack {
   known = @stacks[Int(run)]

@@ -1,15 +1,12 @@
-// Applies events to the heap, the call stack and the ledger, and collects what's wrong.
-import ./calls { Calls }
+// Applies events to the books, and collects what's wrong.
+import ./addresses { Address, Addresses, an_owner, is_object, null }
+import ./batch { Batch, Event, Mistake, Run, RunId, base }
+import ./books { Books }
 import ./cycles { each_leaked_cycle }
-import ./addresses { Address, Addresses, null }
-import ./batch { Batch, Event, Mistake }
-import ./position { Position }
+import ./findings { Checkpoint, Cycle, EarlyFree, Findings, Holder, Mismatch, StaleUse }
+import ./heap { Slot, no_slot }
+import ./ledger { Call, Kind, Remainder }
 import ./words { Word, no_word }
-import ./findings {
-  Checkpoint, Cycle, EarlyFree, Findings, Holder, LateCall, Mismatch, StaleUse, Subject,
-}
-import ./heap { Heap, Slot }
-import ./ledger { AccountId, Call, Kind, Ledger, Remainder }
 
 // The ways in which a log, and not the program that wrote it, can be wrong.
 pub type BadLog =
@@ -21,25 +18,20 @@ pub type BadLog =
   | wrong_return(named: Word, running: Word)
 
 pub type Replay {
-  pub readonly line: Int,
+  pub readonly refused_line: Int,
   pub readonly addresses: Addresses,
-  pub readonly position: Position,
+  pub readonly books: Books,
   pub readonly findings: Findings,
   objects: List<Address>,  // The batch's objects.
-  heap: Heap,
-  ledger: Ledger,
-  accounts: Map<Address, AccountId> = Map(),
 }
 
 pub fn Replay.new() -> Replay {
   Replay {
-    line: 0,
+    refused_line: 0,
     addresses: Addresses.new(),
-    position: Position.new(),
+    books: Books.new(),
     findings: Findings {},
     objects: [],
-    heap: Heap.new(),
-    ledger: Ledger.new(),
   }
 }
 
@@ -47,244 +39,263 @@ pub fn Replay.new() -> Replay {
 pub fn Replay.apply(edit self, batch: Batch) {
   tested claim if batch.events.any(event => event.action == :malformed) { fails }
   tested claim if succeeds {
-    @position.lines_before == old @position.lines_before + batch.line_count
+    @books.position.lines_before == old @books.position.lines_before + batch.line_count
   }
 
   @addresses.number_each(batch.objects, edit @objects)
-  @position.begin_batch(batch.runs)
-  for event in batch.events { @apply_event(batch, event) }
-  @position.rebase(batch.runs, batch.run)
-  @position.end_batch(batch.line_count)
+  @books.heap.grow_to(@addresses.limit())
+  @books.position.begin_batch(batch.runs)
+  for event in batch.events {
+    @apply_event(event, batch.runs, batch.fields) catch problem {
+      @refused_line = @books.position.line(event.line)
+      fail problem
+    }
+  }
+
+  @rebase(batch.run, batch.runs)
+  @books.position.end_batch(batch.line_count)
   @findings.event_count += batch.line_count - batch.blank_count
 }
 
-fn Replay.apply_event(edit self, batch: Batch, event: Event) {
-  @line = @position.line(event.line)
-  @position.go_to(batch.runs, event.run)
-  object = @objects.get(event.object) else null
-  (site, word) = (event.site, Word(event.detail))
+inline fn Replay.apply_event(edit self, event: Event, runs: [Run], fields: [Word]) {
   match event.action {
-    :malformed => fail BadLog.malformed(Mistake.all[event.detail])
-    :wrong_return | :leave => @leave(word)
-    :rebase => @position.rebase(batch.runs, event.run)
-    :new => @create(object, word, @call(:new, site))
-    :retain => @change_count(object, @call(:retain, site))
-    :release => @change_count(object, @call(:release, site))
-    :store => {
-      store = @call(:store, site, batch.fields[event.detail])
-      holder = @objects[event.holder]
-      if @may_use(holder, store) { @store(holder, object, store) }
+    :retain => {
+      object = @objects[event.object]
+      if not @may_use(object, :retain, event, runs) { return }
+      @books.heap.object(object).count += 1
+      @books.gain(object, :retain, event, runs)
     }
-    :root => @store(null, object, @call(:store, site, batch.fields[event.detail]))
-    :free => @free(object, @call(:free, site))
-    :to_caller => @caller_handover(object, :to, site)
-    :from_caller => @caller_handover(object, :from, site)
-    :to_owner => @give_to_owner(object, @call(:give, site, word))
-    :from_owner => @take_back(object, @call(:receive, site, word))
-    :checkpoint => @checkpoint(word)
+    :release => {
+      object = @objects[event.object]
+      if not @may_use(object, :release, event, runs) { return }
+      @books.heap.object(object).count -= 1
+      @books.release(object, event, runs)
+    }
+    :new => @create(@objects[event.object], event, runs)
+    :free => @free(@objects[event.object], event, runs)
+    :store | :root => {
+      holder = if event.action == :root { null } else { @objects[event.holder] }
+      if event.action == :root or @may_use(holder, :store, event, runs) {
+        @store(holder, fields[event.detail], @objects[event.object], event, runs)
+      }
+    }
+    :to_caller => {
+      object = @objects[event.object]
+      if not @may_hand_over(object, :give, event, runs) { return }
+      @books.hand_over(object, giver: event.run, receiver: runs[Int(event.run)].caller, event, runs)
+    }
+    :from_caller => {
+      object = @objects[event.object]
+      if not @may_hand_over(object, :receive, event, runs) { return }
+      @books.hand_over(object, giver: runs[Int(event.run)].caller, receiver: event.run, event, runs)
+    }
+    :to_owner => @give_to_owner(@objects[event.object], event, runs)
+    :from_owner => @take_back(@objects[event.object], event, runs)
+    :checkpoint => @checkpoint(event, runs)
+    :rebase => @rebase(event.run, runs)
+    :leave | :wrong_return => @leave(event, runs)
+    :malformed => fail BadLog.malformed(Mistake.all[event.detail])
   }
 }
 
-type Direction = to | from
-
 // Judges the objects that are still alive. No event may follow.
 pub fn Replay.finish(edit self) {
-  @findings.still_held = @heap.holds_by_owner()
-  for number in 0..@heap.address_limit() {
-    if not @heap.object(Address(number)).is_alive() { continue }
-    for received in @judge(Address(number), freed_line: none) {
-      @findings.still_held.increment(@position.calls.function(received.stack))
+  @findings.still_held = @books.heap.holds_by_owner()
+  for number in 0..@books.heap.objects.size {
+    object = @books.heap.objects[number]
+    if not object.is_alive() or (not object.has_account() and object.count == object.references) {
+      continue
+    }
+
+    for received in @judge(Address(number), base, runs: [], freed_line: none) {
+      @findings.still_held.increment(@books.position.calls.function(received.stack))
     }
   }
 
   @findings.mismatches.sort_by_int(mismatch => mismatch.subject.created_line)
+  @findings.late_calls = @books.late_calls.take()
   @findings.cycles = @leaked_cycles()
 }
 
 fn Replay.leaked_cycles(self) -> List<Cycle> {
   var leaked = List<Cycle>()
-  each_leaked_cycle(@heap, slots => {
-    last = slots.max_by(slot => @ledger.deposited_by(slot.ticket).line) else panic("an empty cycle")
-    store = @ledger.deposited_by(last.ticket)
-    leaked.push(Cycle { subject: @subject(last.target), store, size: slots.size })
+  each_leaked_cycle(@books.heap, slots => {
+    last = slots.max_by(slot => slot.ticket.line()) else panic("an empty cycle")
+    leaked.push(Cycle {
+      subject: @books.subject(last.target),
+      store: filled_by(last),
+      size: slots.size,
+    })
   })
 
   leaked
 }
 
-fn Replay.call(self, kind: Kind, site: Word, field: Word = no_word) -> Call {
-  Call { kind, line: @line, stack: @position.calls.stack(), site, field }
+fn filled_by(slot: Slot) -> Call {
+  kind: Kind = if slot.holder == an_owner { :give } else { :store }
+  ticket = slot.ticket
+  Call { kind, line: ticket.line(), stack: ticket.stack, site: ticket.site, field: slot.name }
 }
 
-fn Replay.subject(self, address: Address) -> Subject {
-  object = @heap.object(address)
-  Subject { address, type_name: object.type_name, created_line: object.created_line }
+fn Replay.call(edit self, kind: Kind, event: Event, runs: [Run]) -> Call {
+  stack = @books.position.stack(runs, event.run)
+  Call { kind, line: @books.position.line(event.line), stack, site: event.site }
 }
 
-fn Replay.leave(edit self, named: Word) {
-  if @position.calls.depth() == 0 { fail BadLog.no_caller }
-  running = @position.calls.function(@position.calls.stack())
+fn Replay.rebase(edit self, run: RunId, runs: [Run]) {
+  @books.post_notes(runs)
+  @books.position.rebase(runs, run)
+}
+
+// The parser has matched every other return with its call.
+fn Replay.leave(edit self, event: Event, runs: [Run]) {
+  if @books.position.is_top_level(event.run) { fail BadLog.no_caller }
+  (named, running) = (Word(event.detail), @books.position.function(runs, event.run))
   if named != no_word and named != running { fail BadLog.wrong_return(named, running) }
-  @position.leave_base()
+  @rebase(base, runs)
+  @books.position.leave_base()
 }
 
-fn Replay.create(edit self, object: Address, type_name: Word, call: Call) {
-  if object == null { fail BadLog.null_object }
-  if @heap.object(object).is_alive() {
-    fail BadLog.still_alive(object, @heap.object(object).created_line)
-  }
+fn Replay.checkpoint(edit self, event: Event, runs: [Run]) {
+  line = @books.position.line(event.line)
+  @findings.checkpoints.push(Checkpoint { line, name: Word(event.detail) })
+  @books.checkpoint(event, runs)
+}
 
-  @heap.create(object, type_name, @line)
-  @accounts[object] = @ledger.open(object)
-  @ledger.record(@accounts[object], call, @position.calls)
+inline fn Replay.create(edit self, address: Address, event: Event, runs: [Run]) {
+  if address == null { fail BadLog.null_object }
+  line = @books.position.line(event.line)
+  edit object = @books.heap.object(address)
+  if object.is_alive() { fail BadLog.still_alive(address, object.created_line) }
+  object.create(Word(event.detail), line)
+  @books.gain(address, :new, event, runs)
   @findings.object_count += 1
 }
 
 // Returns false, after noting the call, if the object has been freed.
-fn Replay.may_use(edit self, address: Address, call: Call) -> Bool {
-  object = @heap.object(address)
-  if object.is_alive() { return true }
-  if address == null { fail BadLog.null_object }
-  if object.created_line == 0 { fail BadLog.never_created(address) }
-  stale = StaleUse { subject: @subject(address), call, freed_line: object.freed_line }
-  @findings.stale_uses.push(stale)
+inline fn Replay.may_use(
+  edit self,
+  object: Address,
+  kind: Kind,
+  event: Event,
+  runs: [Run],
+) -> Bool {
+  if @books.heap.object(object).is_alive() { return true }
+  @note_stale_use(object, kind, event, runs)
   false
 }
 
-fn Replay.change_count(edit self, object: Address, call: Call) {
-  if not @may_use(object, call) { return }
-  @heap.add_to_count(object, call.kind.sign)
-  @ledger.record(@accounts[object], call, @position.calls)
+fn Replay.note_stale_use(edit self, object: Address, kind: Kind, event: Event, runs: [Run]) {
+  if object == null { fail BadLog.null_object }
+  freed_line = @books.heap.object(object).freed_line() else fail BadLog.never_created(object)
+  call = @call(kind, event, runs)
+  @findings.stale_uses.push(StaleUse { subject: @books.subject(object), call, freed_line })
 }
 
-fn Replay.store(edit self, holder: Address, object: Address, store: Call) {
-  slot = @heap.field(holder, store.field)
-  if @heap.slot(slot).target != null {
-    record_drop(edit @ledger, @accounts, @heap.clear(slot), store, @position.calls)
-  }
-
-  if object != null and @may_use(object, store) {
-    @heap.fill(slot, object, @ledger.deposit(@accounts[object], store, @position.calls))
-  }
+inline fn Replay.may_hand_over(
+  edit self,
+  object: Address,
+  kind: Kind,
+  event: Event,
+  runs: [Run],
+) -> Bool {
+  if @books.position.is_top_level(event.run) { fail BadLog.no_caller }
+  @may_use(object, kind, event, runs)
 }
 
-fn record_drop(
-  edit ledger: Ledger,
-  accounts: Map<Address, AccountId>,
-  was: Slot,
-  cause: Call,
-  calls: Calls,
+inline fn Replay.store(
+  edit self,
+  holder: Address,
+  field: Word,
+  object: Address,
+  event: Event,
+  runs: [Run],
 ) {
-  ledger.withdraw(
-    accounts[was.target],
-    was.ticket,
-    Call { ..cause, kind: :drop, field: was.name },
-    calls,
-  )
-}
-
-// Moves one reference between the running function and its caller.
-fn Replay.caller_handover(edit self, object: Address, direction: Direction, site: Word) {
-  if @position.calls.depth() == 0 { fail BadLog.no_caller }
-  (own_kind, callers_kind): (Kind, Kind) = match direction {
-    :to => (:give, :receive)
-    :from => (:receive, :give)
+  slot = @books.heap.field(holder, field)
+  if @books.heap.slot(slot).target != null { @books.empty(slot, :drop, event, runs) }
+  if object != null and @may_use(object, :store, event, runs) {
+    @books.fill(slot, object, :store, event, runs)
   }
-
-  own = @call(own_kind, site, @position.calls.function(@position.calls.caller_stack()))
-  if not @may_use(object, own) { return }
-
-  // The site is in the running function, so the caller's half has none.
-  function = @position.calls.function(own.stack)
-  callers = Call { ..@call(callers_kind, no_word, function), stack: @position.calls.caller_stack() }
-  (give, receive) = if direction == :to { (own, callers) } else { (callers, own) }
-  ticket = @ledger.deposit(@accounts[object], give, @position.calls)
-  @ledger.withdraw(@accounts[object], ticket, receive, @position.calls)
 }
 
-fn Replay.give_to_owner(edit self, object: Address, give: Call) {
-  if not @may_use(object, give) { return }
-  @heap.add_hold(object, give.field, @ledger.deposit(@accounts[object], give, @position.calls))
+fn Replay.give_to_owner(edit self, object: Address, event: Event, runs: [Run]) {
+  if not @may_use(object, :give, event, runs) { return }
+  slot = @books.heap.add_hold(object, Word(event.detail))
+  @books.fill(slot, object, :give, event, runs)
 }
 
 // An owner that has no reference hands nothing back, so the release that follows is blamed.
-fn Replay.take_back(edit self, object: Address, receive: Call) {
-  if not @may_use(object, receive) { return }
-  ticket = @heap.remove_hold(object, receive.field) else return
-  @ledger.withdraw(@accounts[object], ticket, receive, @position.calls)
+fn Replay.take_back(edit self, object: Address, event: Event, runs: [Run]) {
+  if not @may_use(object, :receive, event, runs) { return }
+  slot = @books.heap.pop_hold(object, Word(event.detail)) else return
+  @books.empty(slot, :receive, event, runs)
+  @books.heap.remove_slot(slot)
 }
 
-fn Replay.free(edit self, object: Address, free: Call) {
-  if not @may_use(object, free) { return }
-  @heap.remove_fields(
-    object,
-    was => record_drop(edit @ledger, @accounts, was, free, @position.calls),
-  )
+inline fn Replay.free(edit self, object: Address, event: Event, runs: [Run]) {
+  if not @may_use(object, :free, event, runs) { return }
+  while @books.heap.object(object).newest_field != no_slot {
+    field = @books.heap.pop_field(object)
+    if @books.heap.slot(field).target != null { @books.empty(field, :drop, event, runs) }
+    @books.heap.remove_slot(field)
+  }
 
   // A destructor releases its fields without clearing them, so a child is freed while its dying
   // parent still points to it. That's no fault.
-  var holders = List<Holder>()
-  for slot in @heap.references(object) {
-    if @is_dying(@heap.slot(slot).holder) {
-      record_drop(edit @ledger, @accounts, @heap.clear(slot), free, @position.calls)
-    } else {
-      holders.push(@holder(@heap.slot(slot)))
+  var slot = @books.heap.object(object).newest_reference
+  while slot != no_slot {
+    Slot { holder, older, .. } = @books.heap.slot(slot)
+    if is_object(holder) and @books.heap.object(holder).count <= 0 {
+      @books.empty(slot, :drop, event, runs)
     }
+
+    slot = older
   }
 
-  holders.reverse()
-  for received in @judge(object, freed_line: @line) { holders.push(:function(received)) }
+  if not @books.close_if_balanced(object) { @judge_freed(object, event, runs) }
+  @books.heap.object(object).mark_freed(@books.position.line(event.line))
+}
+
+fn Replay.judge_freed(edit self, object: Address, event: Event, runs: [Run]) {
+  dangling = @books.heap.references(object)
+  var holders = dangling.reversed().map(slot => @holder(@books.heap.slot(slot)))
+  for received in @judge(object, event.run, runs, freed_line: @books.position.line(event.line)) {
+    holders.push(:function(received))
+  }
+
   if not holders.is_empty() {
-    @findings.early_frees.push(EarlyFree { subject: @subject(object), free, holders })
+    free = @call(:free, event, runs)
+    @findings.early_frees.push(EarlyFree { subject: @books.subject(object), free, holders })
   }
 
   // The pointers that dangle mustn't count for the next object at this address.
-  for slot in @heap.references(object) {
-    was = @heap.slot(slot)
-    if @holder(was) is :owner(_) {
-      _ = @heap.remove_hold(object, was.name)
-    } else {
-      _ = @heap.clear(slot)
+  for slot in dangling {
+    @books.discard(slot)
+    if @books.heap.slot(slot).holder == an_owner {
+      _ = @books.heap.pop_hold(object, @books.heap.slot(slot).name)
+      @books.heap.remove_slot(slot)
     }
-
-    @ledger.discard(was.ticket)
   }
-
-  @heap.mark_freed(object, @line)
-}
-
-fn Replay.is_dying(self, holder: Address) -> Bool {
-  holder != null and @heap.object(holder).count <= 0
 }
 
 fn Replay.holder(self, slot: Slot) -> Holder {
-  stored = @ledger.deposited_by(slot.ticket)
-  if stored.kind == :give { return :owner(stored) }
-  if slot.holder == null { :root(stored) } else { :field(@subject(slot.holder), stored) }
-}
-
-fn Replay.checkpoint(edit self, name: Word) {
-  @findings.checkpoints.push(Checkpoint { line: @line, name })
-  @ledger.checkpoint(@line, @position.calls, (address, gap) => {
-    object = @heap.object(address)
-    if object.is_alive() and gap != object.count - Int(object.references) {
-      panic("the unmatched calls don't account for the gap")
-    }
-  })
+  if slot.holder == an_owner { return :owner(filled_by(slot)) }
+  if slot.holder == null { return :root(filled_by(slot)) }
+  :field(@books.subject(slot.holder), filled_by(slot))
 }
 
 // Compares an object's count with its references for the last time. Returns the handovers by which
 // running functions hold it.
-fn Replay.judge(edit self, address: Address, freed_line: Int?) -> List<Call> {
-  count = @heap.object(address).count
-  Remainder { blames, held } = @ledger.close(@accounts[address], @position.calls)
-  references = Int(@heap.object(address).references) + held.size
-
-  // These are collected before an address can come to mean another object.
-  for late in @ledger.take_late_pairs() {
-    subject = @subject(late.object)
-    @findings.late_calls.push(LateCall { subject, blame: late.blame, partner: late.partner })
-  }
+fn Replay.judge(
+  edit self,
+  address: Address,
+  run: RunId,
+  runs: [Run],
+  freed_line: Int?,
+) -> List<Call> {
+  count = @books.heap.object(address).count
+  Remainder { blames, held } = @books.close(address, run, runs)
+  references = Int(@books.heap.object(address).references) + held.size
 
   // The heap and the ledger keep their numbers apart, so this checks each against the other.
   gap = count - references
@@ -293,8 +304,8 @@ fn Replay.judge(edit self, address: Address, freed_line: Int?) -> List<Call> {
   }
 
   if gap != 0 {
-    mismatch = Mismatch { subject: @subject(address), count, references, freed_line, blames }
-    @findings.mismatches.push(mismatch)
+    subject = @books.subject(address)
+    @findings.mismatches.push(Mismatch { subject, count, references, freed_line, blames })
   }
 
   held

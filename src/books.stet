@@ -1,0 +1,291 @@
+// Enters each call in the heap and the notebook, and passes the notes that don't cancel on to the
+// ledger. An object only has an account there while it has unmatched calls from earlier.
+import ./addresses { Address }
+import ./batch { Event, Run, RunId }
+import ./findings { LateCall, Subject }
+import ./heap { Heap, Object, SlotId, no_slot }
+import ./ledger
+import ./ledger { Call, Kind, Ledger, Origin, Remainder }
+import ./notebook { Note, Notebook, discard_notes, is_note, no_note }
+import ./position { Position }
+import ./tickets { NoteId, Source, Ticket }
+import ./words { no_word }
+
+pub type Books {
+  pub heap: Heap,
+  pub position: Position,
+  pub late_calls: List<LateCall>,
+  notebook: Notebook,
+  ledger: Ledger,
+  taken: List<NoteId>,
+  twin_tickets: Map<NoteId, ledger.Ticket>,  // For the ups whose twins have just been posted.
+}
+
+pub fn Books.new() -> Books {
+  Books {
+    heap: Heap.new(),
+    position: Position.new(),
+    late_calls: [],
+    notebook: Notebook.new(),
+    ledger: Ledger.new(),
+    taken: [],
+    twin_tickets: Map(),
+  }
+}
+
+pub fn Books.subject(self, address: Address) -> Subject {
+  object = @heap.object(address)
+  Subject { address, type_name: object.type_name, created_line: object.created_line }
+}
+
+inline fn note_of(kind: Kind, event: Event) -> Note {
+  Note { kind, run: event.run, running: event.run, line: event.line, site: event.site }
+}
+
+inline fn Books.add_note(edit self, object: Address, note: Note) -> NoteId {
+  @notebook.add(object, edit @heap.object(object), note)
+}
+
+// Every change to an object's notes ends with this.
+inline fn Books.after_notes(edit self, object: Address, runs: [Run]) {
+  if @heap.object(object).has_account() { @update_account(object, runs) }
+}
+
+// Records a new or a retain, which has already been counted.
+pub inline fn Books.gain(edit self, object: Address, kind: Kind, event: Event, runs: [Run]) {
+  _ = @add_note(object, note_of(kind, event))
+  @after_notes(object, runs)
+}
+
+// Records a release, which has already been counted.
+pub inline fn Books.release(edit self, object: Address, event: Event, runs: [Run]) {
+  if @notebook.take_partner(edit @heap.object(object), event.run) is none {
+    _ = @add_note(object, note_of(:release, event))
+  }
+
+  @after_notes(object, runs)
+}
+
+// Fills an empty slot, by a store or a give.
+pub inline fn Books.fill(
+  edit self,
+  slot: SlotId,
+  object: Address,
+  kind: Kind,
+  event: Event,
+  runs: [Run],
+) {
+  (line, stack) = (@position.line(event.line), @position.stack(runs, event.run))
+  ticket = if @notebook.take_partner(edit @heap.object(object), event.run) is some(up) {
+    Ticket.new(line, stack, event.site, :known(@origin(up, runs)))
+  } else {
+    down = @add_note(object, Note { ..note_of(kind, event), slot })
+    Ticket.new(line, stack, event.site, :in_notes(down))
+  }
+
+  @heap.fill(slot, object, ticket)
+  @after_notes(object, runs)
+}
+
+// Empties a slot, by a drop or a receive.
+pub inline fn Books.empty(edit self, slot: SlotId, kind: Kind, event: Event, runs: [Run]) {
+  object = @heap.slot(slot).target
+  if @heap.slot(slot).ticket.source() is :known(origin) {
+    _ = @add_note(object, Note { ..note_of(kind, event), origin })
+  } else {
+    @note_unknown_origin(object, @heap.slot(slot).ticket.source(), note_of(kind, event), runs)
+  }
+
+  @heap.clear(slot)
+  @after_notes(object, runs)
+}
+
+fn Books.note_unknown_origin(edit self, object: Address, source: Source, note: Note, runs: [Run]) {
+  match source {
+    :known(_) => panic("the origin is known")
+    :in_notes(down) => @add_twin(object, note, down)
+    :in_ledger(ticket) => if @ledger.redeem(ticket) is some(origin) {
+      _ = @add_note(object, Note { ..note, origin })
+    } else {
+      // Its twin is a down in the ledger, so no notes are being held back.
+      account = @heap.object(object).account()
+      call = @call(note, runs)
+      @ledger.withdraw(account, ticket, call, @position.calls)
+    }
+  }
+}
+
+fn Books.add_twin(edit self, object: Address, up: Note, down: NoteId) {
+  id = @add_note(object, Note { ..up, twin: down })
+  (@notebook.note(down).twin, @notebook.note(down).slot) = (id, no_slot)
+}
+
+// Moves one reference between the running function and its caller.
+pub inline fn Books.hand_over(
+  edit self,
+  object: Address,
+  giver: RunId,
+  receiver: RunId,
+  event: Event,
+  runs: [Run],
+) {
+  // The site is in the running function, so the caller's half has none.
+  site = if receiver == event.run { event.site } else { no_word }
+  receive = Note { ..note_of(:receive, event), run: receiver, site }
+  if @notebook.take_partner(edit @heap.object(object), giver) is some(up) {
+    _ = @add_note(object, Note { ..receive, origin: @origin(up, runs) })
+  } else {
+    givers_site = if giver == event.run { event.site } else { no_word }
+    give = @add_note(object, Note { ..note_of(:give, event), run: giver, site: givers_site })
+    @add_twin(object, receive, give)
+  }
+
+  @after_notes(object, runs)
+}
+
+inline fn Books.origin(self, up: NoteId, runs: [Run]) -> Origin {
+  Note { kind, run, site, origin, .. } = @notebook.note(up)
+  if kind is :drop | :receive { return origin }
+  Origin { kind, function: @position.function(runs, run), site }
+}
+
+// An account may have calls from before a checkpoint, which are reported in the order that they're
+// paired. So its object's notes are only held back while they can't pair with any: while they're
+// ups, and so is all that the account has.
+fn Books.update_account(edit self, object: Address, runs: [Run]) {
+  account = @heap.object(object).account()
+  @ledger.mark_changed(account)
+  newest = @heap.object(object).newest_note
+  if @ledger.has_downs(account) and is_note(newest) {
+    @position.go_to(runs, @notebook.note(newest).running)
+    @ledger.catch_up(account, @position.calls)
+  }
+
+  @after_posting(object)
+  if not @heap.object(object).has_account() or not is_note(newest) { return }
+  note = @notebook.note(newest)
+  if @ledger.has_downs(account) or not note.is_up() or note.twin != no_note {
+    @notebook.take_notes(edit @heap.object(object), edit @taken)
+    @post_taken(object, runs)
+  }
+}
+
+// Tells the ledger about the notes in `taken`.
+fn Books.post_taken(edit self, object: Address, runs: [Run]) {
+  if @taken.is_empty() { return }
+  if not @heap.object(object).has_account() {
+    @heap.object(object).set_account(@ledger.open(object))
+  }
+
+  account = @heap.object(object).account()
+  while @taken.pop() is some(id) {
+    note = @notebook.note(id)
+    call = @call(note, runs)
+    if note.is_up() and note.twin != no_note {
+      ticket = @twin_tickets.swap_remove(id) else panic("a down comes before its twin")
+      @ledger.withdraw(account, ticket, call, @position.calls)
+    } else if note.twin != no_note {
+      @twin_tickets[note.twin] = @ledger.deposit(account, call, @position.calls)
+    } else if note.slot != no_slot {
+      ticket = @ledger.deposit(account, call, @position.calls)
+      @heap.slot(note.slot).ticket.set_source(:in_ledger(ticket))
+    } else {
+      @ledger.record_from(account, call, @origin(id, runs), @position.calls)
+    }
+  }
+
+  @after_posting(object)
+}
+
+// Goes back to where a note was made, and returns its call.
+fn Books.call(edit self, note: Note, runs: [Run]) -> Call {
+  @position.go_to(runs, note.running)
+  stack = if note.run == note.running {
+    @position.calls.stack()
+  } else {
+    @position.calls.caller_stack()
+  }
+
+  Call { kind: note.kind, line: @position.line(note.line), stack, site: note.site }
+}
+
+fn Books.after_posting(edit self, object: Address) {
+  @collect_late_calls()
+  if @ledger.close_if_empty(@heap.object(object).account()) {
+    @heap.object(object).set_account(none)
+  }
+}
+
+// These are collected before an address can come to mean another object.
+inline fn Books.collect_late_calls(edit self) {
+  if not @ledger.has_late_pairs() { return }
+  for late in @ledger.take_late_pairs() {
+    subject = @subject(late.object)
+    @late_calls.push(LateCall { subject, blame: late.blame, partner: late.partner })
+  }
+}
+
+// Empties the notebook. Its notes only make sense in their own batch, and with the same base.
+pub fn Books.post_notes(edit self, runs: [Run]) {
+  for i in 0..@notebook.noted.size {
+    object = @notebook.noted[i]
+    if is_note(@heap.object(object).newest_note) {
+      @notebook.take_notes(edit @heap.object(object), edit @taken)
+      @post_taken(object, runs)
+    }
+
+    if @heap.object(object).is_alive() and not @heap.object(object).has_account() {
+      check_gap(@heap.object(object), 0)
+    }
+  }
+
+  @notebook.clear(edit @heap.objects)
+}
+
+pub fn Books.checkpoint(edit self, event: Event, runs: [Run]) {
+  @post_notes(runs)
+  @position.go_to(runs, event.run)
+  var balanced = List<Address>()
+  @ledger.checkpoint(@position.line(event.line), @position.calls, (object, gap) => {
+    check_gap(@heap.object(object), gap)
+    if gap == 0 { balanced.push(object) }
+  })
+
+  @collect_late_calls()
+  for object in balanced { @after_posting(object) }
+}
+
+// The heap keeps its numbers apart from the notebook's and the ledger's, so this checks each
+// against the other.
+inline fn check_gap(object: Object, gap: Int) {
+  if gap != object.count - Int(object.references) {
+    panic("the unmatched calls don't account for the gap")
+  }
+}
+
+// Ends the record of an object that nothing refers to, if all of its calls cancel.
+pub inline fn Books.close_if_balanced(edit self, address: Address) -> Bool {
+  edit object = @heap.objects[Int(address)]
+  if object.references != 0 or object.has_account() or @notebook.gap(object) != 0 { return false }
+  check_gap(object, 0)
+  discard_notes(edit object)
+  true
+}
+
+// Ends an object's record while a run is the innermost, and returns the calls that are left.
+pub fn Books.close(edit self, object: Address, run: RunId, runs: [Run]) -> Remainder {
+  @notebook.take_notes(edit @heap.object(object), edit @taken)
+  @post_taken(object, runs)
+  if not @heap.object(object).has_account() { return Remainder {} }
+  @position.go_to(runs, run)
+  left = @ledger.close(@heap.object(object).account(), @position.calls)
+  @heap.object(object).set_account(none)
+  @collect_late_calls()
+  left
+}
+
+// Empties a slot whose target has been closed.
+pub fn Books.discard(edit self, slot: SlotId) {
+  if @heap.slot(slot).ticket.source() is :in_ledger(ticket) { @ledger.discard(ticket) }
+  @heap.clear(slot)
+}

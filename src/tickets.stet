@@ -1,0 +1,59 @@
+// What a slot remembers of the store or the handover that filled it.
+import ./calls { Stack }
+import ./ledger
+import ./ledger { Origin }
+import ./words { Word, no_word }
+
+// A position in the notebook.
+pub type NoteId = distinct u32
+
+// Where a stored reference came from. Until its store has a partner that isn't known, and this says
+// where the store is waiting for one.
+pub type Source = known(Origin) | in_notes(NoteId) | in_ledger(ledger.Ticket)
+
+type Tag = from_new | from_retain | in_notes | in_ledger
+
+// There's one of these for every reference in the heap, so the Source is packed. Its tag shares a
+// number with the line, and a note or a ledger's ticket takes the place of the origin's function.
+pub type Ticket {
+  line_and_tag: Int,
+  pub readonly stack: Stack,
+  pub readonly site: Word,
+  function_or_id: u32,
+  origin_site: Word,
+}
+
+pub const no_ticket = Ticket.new(0, Stack(0), no_word, :in_notes(NoteId(0)))
+
+pub inline fn Ticket.new(line: Int, stack: Stack, site: Word, source: Source) -> Ticket {
+  (tag, function_or_id, origin_site): (Tag, u32, Word) = match source {
+    :known(origin) => {
+      (
+        if origin.kind == :new { :from_new } else { :from_retain },
+        u32(origin.function),
+        origin.site,
+      )
+    }
+    :in_notes(note) => (:in_notes, u32(note), no_word)
+    :in_ledger(ticket) => (:in_ledger, u32(ticket), no_word)
+  }
+
+  Ticket { line_and_tag: 4 * line + Int(tag), stack, site, function_or_id, origin_site }
+}
+
+pub fn Ticket.line(self) -> Int { @line_and_tag >> 2 }
+
+pub inline fn Ticket.source(self) -> Source {
+  tag = @line_and_tag & 3
+  if tag == Int(Tag.in_notes) { return :in_notes(NoteId(@function_or_id)) }
+  if tag == Int(Tag.in_ledger) { return :in_ledger(ledger.Ticket(@function_or_id)) }
+  :known(Origin {
+    kind: if tag == Int(Tag.from_new) { :new } else { :retain },
+    function: Word(@function_or_id),
+    site: @origin_site,
+  })
+}
+
+pub inline fn Ticket.set_source(edit self, source: Source) {
+  self = Ticket.new(@line(), @stack, @site, source)
+}
