@@ -7,6 +7,7 @@ import ./heap { Heap, Object, SlotId, no_slot }
 import ./ledger
 import ./ledger { Call, Kind, Ledger, Origin, Remainder }
 import ./notebook { Note, Notebook, discard_notes, is_note, no_note }
+import ./partners { are_partners }
 import ./position { Position }
 import ./tickets { NoteId, Source, Ticket }
 import ./words { no_word }
@@ -165,9 +166,64 @@ fn Books.update_account(edit self, object: Address, runs: [Run]) {
   if not @heap.object(object).has_account() or not is_note(newest) { return }
   note = @notebook.note(newest)
   if @ledger.has_downs(account) or not note.is_up() or note.twin != no_note {
-    @notebook.take_notes(edit @heap.object(object), edit @taken)
+    @take_notes(object, now: note.line, runs)
     @post_taken(object, runs)
   }
+}
+
+// Moves an object's notes to `taken`, newest first, apart from those that are sure to cancel.
+fn Books.take_notes(edit self, object: Address, now: u32, runs: [Run]) {
+  var id = @heap.object(object).newest_note
+  discard_notes(edit @heap.object(object))
+  loop {
+    before = @notebook.note(id).line
+    while @taken.size >= 2 {
+      (first, second) = (@taken[@taken.size - 1], @taken[@taken.size - 2])
+      after = if @taken.size > 2 { @notebook.note(@taken[@taken.size - 3]).line } else { now }
+      if not are_partners(@notebook.note(first), @notebook.note(second), before, after, runs) {
+        break
+      }
+
+      @pair(first, second, runs)
+      @taken.truncate(@taken.size - 2)
+    }
+
+    if not is_note(id) { return }
+    @taken.push(id)
+    id = @notebook.note(id).older
+  }
+}
+
+// As in the ledger, this joins two chains of twins, or gives the end of one its origin.
+inline fn Books.pair(edit self, a: NoteId, b: NoteId, runs: [Run]) {
+  (up, down) = if @notebook.note(a).is_up() { (a, b) } else { (b, a) }
+  first = @notebook.note(up).twin
+  Note { twin: last, slot, .. } = @notebook.note(down)
+  if first != no_note {
+    (@notebook.note(first).twin, @notebook.note(first).slot) = (last, slot)
+    if slot != no_slot { @heap.slot(slot).ticket.set_source(:in_notes(first)) }
+  } else if slot != no_slot {
+    origin = @origin(up, runs)
+    @heap.slot(slot).ticket.set_source(:known(origin))
+  }
+
+  if last != no_note {
+    origin = @origin(up, runs)
+    (@notebook.note(last).twin, @notebook.note(last).origin) = (first, origin)
+  }
+}
+
+// A checkpoint pairs all that can be paired. If that's every note, it doesn't matter which goes
+// with which, unless a slot needs its origin.
+fn Books.cancel_taken(edit self, runs: [Run]) {
+  if @taken.sum(id => @notebook.note(id).kind.sign) != 0 { return }
+  if @taken.size == 2 {
+    @pair(@taken[0], @taken[1], runs)
+  } else if @taken.any(id => @notebook.note(id).slot != no_slot) {
+    return
+  }
+
+  @taken.clear()
 }
 
 // Tells the ledger about the notes in `taken`.
@@ -226,11 +282,12 @@ inline fn Books.collect_late_calls(edit self) {
 }
 
 // Empties the notebook. Its notes only make sense in their own batch, and with the same base.
-pub fn Books.post_notes(edit self, runs: [Run]) {
+pub fn Books.post_notes(edit self, now: u32, runs: [Run], is_checkpoint: Bool = false) {
   for i in 0..@notebook.noted.size {
     object = @notebook.noted[i]
     if is_note(@heap.object(object).newest_note) {
-      @notebook.take_notes(edit @heap.object(object), edit @taken)
+      @take_notes(object, now, runs)
+      if is_checkpoint { @cancel_taken(runs) }
       @post_taken(object, runs)
     }
 
@@ -243,7 +300,7 @@ pub fn Books.post_notes(edit self, runs: [Run]) {
 }
 
 pub fn Books.checkpoint(edit self, event: Event, runs: [Run]) {
-  @post_notes(runs)
+  @post_notes(event.line, runs, is_checkpoint: true)
   @position.go_to(runs, event.run)
   var balanced = List<Address>()
   @ledger.checkpoint(@position.line(event.line), @position.calls, (object, gap) => {
@@ -272,12 +329,16 @@ pub inline fn Books.close_if_balanced(edit self, address: Address) -> Bool {
   true
 }
 
-// Ends an object's record while a run is the innermost, and returns the calls that are left.
-pub fn Books.close(edit self, object: Address, run: RunId, runs: [Run]) -> Remainder {
-  @notebook.take_notes(edit @heap.object(object), edit @taken)
+// Brings the ledger up to an event, for one object.
+pub fn Books.post_notes_of(edit self, object: Address, event: Event, runs: [Run]) {
+  @take_notes(object, event.line, runs)
   @post_taken(object, runs)
+  @position.go_to(runs, event.run)
+}
+
+// Ends the record of an object that has no notes, and returns the calls that are left.
+pub fn Books.close(edit self, object: Address) -> Remainder {
   if not @heap.object(object).has_account() { return Remainder {} }
-  @position.go_to(runs, run)
   left = @ledger.close(@heap.object(object).account(), @position.calls)
   @heap.object(object).set_account(none)
   @collect_late_calls()

@@ -242,3 +242,35 @@ test "the output is the plain version's, in many batches" (seed: u64, length: u8
   log = any_log(seed, length)
   scenarios.run(main_with_small_pieces, autostart: false, () => expect_plain_result(log))
 }
+
+// One object's history, with nothing to send its calls to the ledger before the last has been made.
+const moves: List<Text> = [
+  "call f",
+  "call g",
+  "return",
+  "return",
+  "retain a #",
+  "release a #",
+  "root g a #",
+  "root h a #",
+  "root g null #",
+  "handover a to caller #",
+  "handover a from caller #",
+]
+
+test "calls cancel in the notebook just as they do in the ledger" (
+  picks: List<u8>,
+  is_checked: Bool,
+) with scenarios {
+  var log = "call main; new a T;", depth = 0
+  for at, pick in picks {
+    move = moves[pick % moves.size]
+    if move == "return" and depth == 0 { continue }
+    depth += Int(move.starts_with("call")) - Int(move == "return")
+    log.add("{move.replace("#", "a.c:{at}")};")
+  }
+
+  // Dropping the stored references shows where each came from.
+  log.add("{if is_checked { "checkpoint" } else { "" }}; root g null; root h null")
+  with_tool(() => expect_plain_result(lines(log)))
+}

@@ -84,15 +84,6 @@ pub inline fn discard_notes(edit object: Object) {
   object.newest_note = min(object.newest_note, no_more_notes)
 }
 
-// Removes an object's notes, and lists them with the newest first.
-pub fn Notebook.take_notes(self, edit object: Object, edit taken: List<NoteId>) {
-  taken.clear()
-  while is_note(object.newest_note) {
-    taken.push(object.newest_note)
-    object.newest_note = @note(object.newest_note).older
-  }
-}
-
 // No object may have notes left.
 pub fn Notebook.clear(edit self, edit objects: [Object]) {
   for address in @noted { objects[Int(address)].newest_note = no_note }

@@ -52,7 +52,7 @@ pub fn Replay.apply(edit self, batch: Batch) {
     }
   }
 
-  @rebase(batch.run, batch.runs)
+  @rebase(batch.run, now: batch.line_count + 1, batch.runs)
   @books.position.end_batch(batch.line_count)
   @findings.event_count += batch.line_count - batch.blank_count
 }
@@ -92,7 +92,7 @@ inline fn Replay.apply_event(edit self, event: Event, runs: [Run], fields: [Word
     :to_owner => @give_to_owner(@objects[event.object], event, runs)
     :from_owner => @take_back(@objects[event.object], event, runs)
     :checkpoint => @checkpoint(event, runs)
-    :rebase => @rebase(event.run, runs)
+    :rebase => @rebase(event.run, event.line, runs)
     :leave | :wrong_return => @leave(event, runs)
     :malformed => fail BadLog.malformed(Mistake.all[event.detail])
   }
@@ -107,7 +107,7 @@ pub fn Replay.finish(edit self) {
       continue
     }
 
-    for received in @judge(Address(number), base, runs: [], freed_line: none) {
+    for received in @judge(Address(number), freed_line: none) {
       @findings.still_held.increment(@books.position.calls.function(received.stack))
     }
   }
@@ -142,8 +142,8 @@ fn Replay.call(edit self, kind: Kind, event: Event, runs: [Run]) -> Call {
   Call { kind, line: @books.position.line(event.line), stack, site: event.site }
 }
 
-fn Replay.rebase(edit self, run: RunId, runs: [Run]) {
-  @books.post_notes(runs)
+fn Replay.rebase(edit self, run: RunId, now: u32, runs: [Run]) {
+  @books.post_notes(now, runs)
   @books.position.rebase(runs, run)
 }
 
@@ -152,7 +152,7 @@ fn Replay.leave(edit self, event: Event, runs: [Run]) {
   if @books.position.is_top_level(event.run) { fail BadLog.no_caller }
   (named, running) = (Word(event.detail), @books.position.function(runs, event.run))
   if named != no_word and named != running { fail BadLog.wrong_return(named, running) }
-  @rebase(base, runs)
+  @rebase(base, event.line, runs)
   @books.position.leave_base()
 }
 
@@ -259,7 +259,8 @@ inline fn Replay.free(edit self, object: Address, event: Event, runs: [Run]) {
 fn Replay.judge_freed(edit self, object: Address, event: Event, runs: [Run]) {
   dangling = @books.heap.references(object)
   var holders = dangling.reversed().map(slot => @holder(@books.heap.slot(slot)))
-  for received in @judge(object, event.run, runs, freed_line: @books.position.line(event.line)) {
+  @books.post_notes_of(object, event, runs)
+  for received in @judge(object, freed_line: @books.position.line(event.line)) {
     holders.push(:function(received))
   }
 
@@ -286,15 +287,9 @@ fn Replay.holder(self, slot: Slot) -> Holder {
 
 // Compares an object's count with its references for the last time. Returns the handovers by which
 // running functions hold it.
-fn Replay.judge(
-  edit self,
-  address: Address,
-  run: RunId,
-  runs: [Run],
-  freed_line: Int?,
-) -> List<Call> {
+fn Replay.judge(edit self, address: Address, freed_line: Int?) -> List<Call> {
   count = @books.heap.object(address).count
-  Remainder { blames, held } = @books.close(address, run, runs)
+  Remainder { blames, held } = @books.close(address)
   references = Int(@books.heap.object(address).references) + held.size
 
   // The heap and the ledger keep their numbers apart, so this checks each against the other.
