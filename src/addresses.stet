@@ -27,9 +27,11 @@ pub fn Addresses.limit(self) -> Int { @names.size() }
 
 pub fn Addresses.number(edit self, spelling: [u8]) -> Address { address(@names.number(spelling)) }
 
-pub fn Addresses.number_each(edit self, spellings: Spellings, edit found: List<Address>) {
-  found.clear()
+pub fn Addresses.number_each(edit self, spellings: Spellings) -> List<Address> {
+  var found = List<Address>()
+  found.reserve(spellings.keys.size)
   @names.number_each(spellings, number => found.push(address(number)))
+  found
 }
 
 pub fn Addresses.text(self, object: Address) -> Text { printable(@names.spelling(u32(object))) }

@@ -128,8 +128,11 @@ fn Heap.index(edit self, slot: SlotId) {
   }
 }
 
+pub inline fn Heap.first_named(self, name: Word) -> SlotId { @by_name.get(Int(name)) else no_slot }
+pub inline fn Heap.prefetch_index(self, name: Word) { @by_name.prefetch(Int(name)) }
+
 fn Heap.indexed_field(edit self, holder: Address, name: Word) -> SlotId {
-  named = @by_name.get(Int(name)) else no_slot
+  named = @first_named(name)
   if named != no_slot and @slot(named).holder == holder { return named }
   if @by_holder.get((holder, name)) is some(found) { return found }
 

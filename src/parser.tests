@@ -1,12 +1,12 @@
-import ./addresses { Address, Addresses }
+import ./addresses { Addresses }
 import ./logs { batch_of }
 import ./words { Word }
 
 // Writes each call and event back out, with its line and with _ for a word that's missing.
 fn parsed(text: Str) -> List<Text> {
   batch = batch_of(text)
-  var addresses = Addresses.new(), objects = List<Address>(), shown = List<(u32, Text)>()
-  addresses.number_each(batch.objects, edit objects)
+  var addresses = Addresses.new(), shown = List<(u32, Text)>()
+  objects = addresses.number_each(batch.objects)
   names = objects.map(object => addresses.text(object))
   for run in batch.runs[2..] { shown.push((run.first_line, "call {spelled(run.function)}")) }
   for event in batch.events {

@@ -6,6 +6,7 @@ import ./cycles { each_leaked_cycle }
 import ./findings { Checkpoint, Cycle, EarlyFree, Findings, Holder, Mismatch, StaleUse }
 import ./heap { Slot, no_slot }
 import ./ledger { Call, Kind, Remainder }
+import ./lookahead { Lookahead, step_size }
 import ./words { Word, no_word }
 
 // The ways in which a log, and not the program that wrote it, can be wrong.
@@ -22,17 +23,10 @@ pub type Replay {
   pub readonly addresses: Addresses,
   pub readonly books: Books,
   pub readonly findings: Findings,
-  objects: List<Address>,  // The batch's objects.
 }
 
 pub fn Replay.new() -> Replay {
-  Replay {
-    refused_line: 0,
-    addresses: Addresses.new(),
-    books: Books.new(),
-    findings: Findings {},
-    objects: [],
-  }
+  Replay { refused_line: 0, addresses: Addresses.new(), books: Books.new(), findings: Findings {} }
 }
 
 // Takes the log's next lines.
@@ -42,14 +36,14 @@ pub fn Replay.apply(edit self, batch: Batch) {
     @books.position.lines_before == old @books.position.lines_before + batch.line_count
   }
 
-  @addresses.number_each(batch.objects, edit @objects)
+  objects = @addresses.number_each(batch.objects)
   @books.heap.grow_to(@addresses.limit())
   @books.position.begin_batch(batch.runs)
-  for event in batch.events {
-    @apply_event(event, batch.runs, batch.fields) catch problem {
-      @refused_line = @books.position.line(event.line)
-      fail problem
-    }
+  ahead = Lookahead.new(objects, batch.fields, batch.events.size)
+  ahead.before_batch(@books.heap)
+  for step in 0..batch.events.size.ceil_div(step_size) {
+    ahead.before_step(@books.heap, step)
+    @apply_events(batch.events.chunk_up_to(step, step_size), batch.runs, objects, batch.fields)
   }
 
   @rebase(batch.run, now: batch.line_count + 1, batch.runs)
@@ -57,40 +51,61 @@ pub fn Replay.apply(edit self, batch: Batch) {
   @findings.event_count += batch.line_count - batch.blank_count
 }
 
-inline fn Replay.apply_event(edit self, event: Event, runs: [Run], fields: [Word]) {
+fn Replay.apply_events(
+  edit self,
+  events: [Event],
+  runs: [Run],
+  objects: [Address],
+  fields: [Word],
+) {
+  for event in events {
+    @apply_event(event, runs, objects, fields) catch problem {
+      @refused_line = @books.position.line(event.line)
+      fail problem
+    }
+  }
+}
+
+inline fn Replay.apply_event(
+  edit self,
+  event: Event,
+  runs: [Run],
+  objects: [Address],
+  fields: [Word],
+) {
   match event.action {
     :retain => {
-      object = @objects[event.object]
+      object = objects[event.object]
       if not @may_use(object, :retain, event, runs) { return }
       @books.heap.object(object).count += 1
       @books.gain(object, :retain, event, runs)
     }
     :release => {
-      object = @objects[event.object]
+      object = objects[event.object]
       if not @may_use(object, :release, event, runs) { return }
       @books.heap.object(object).count -= 1
       @books.release(object, event, runs)
     }
-    :new => @create(@objects[event.object], event, runs)
-    :free => @free(@objects[event.object], event, runs)
+    :new => @create(objects[event.object], event, runs)
+    :free => @free(objects[event.object], event, runs)
     :store | :root => {
-      holder = if event.action == :root { null } else { @objects[event.holder] }
+      holder = if event.action == :root { null } else { objects[event.holder] }
       if event.action == :root or @may_use(holder, :store, event, runs) {
-        @store(holder, fields[event.detail], @objects[event.object], event, runs)
+        @store(holder, fields[event.detail], objects[event.object], event, runs)
       }
     }
     :to_caller => {
-      object = @objects[event.object]
+      object = objects[event.object]
       if not @may_hand_over(object, :give, event, runs) { return }
       @books.hand_over(object, giver: event.run, receiver: runs[Int(event.run)].caller, event, runs)
     }
     :from_caller => {
-      object = @objects[event.object]
+      object = objects[event.object]
       if not @may_hand_over(object, :receive, event, runs) { return }
       @books.hand_over(object, giver: runs[Int(event.run)].caller, receiver: event.run, event, runs)
     }
-    :to_owner => @give_to_owner(@objects[event.object], event, runs)
-    :from_owner => @take_back(@objects[event.object], event, runs)
+    :to_owner => @give_to_owner(objects[event.object], event, runs)
+    :from_owner => @take_back(objects[event.object], event, runs)
     :checkpoint => @checkpoint(event, runs)
     :rebase => @rebase(event.run, event.line, runs)
     :leave | :wrong_return => @leave(event, runs)

@@ -1,0 +1,48 @@
+// The heap outgrows the cache, so what a batch's events will read is fetched ahead of them. That
+// takes a few stages, since an object has to arrive before its slots can be asked for.
+//
+// A batch lists its objects and fields in the order that they're first used. So the part of a list
+// that an event needs is about as far through the list as the event is through the batch.
+import ./addresses { Address }
+import ./heap { Heap }
+import ./words { Word }
+
+// The events are replayed in steps of this many.
+pub const step_size = 128
+
+// How many steps before it's needed each stage runs.
+const first_stage = 6
+const second_stage = 4
+const third_stage = 2
+
+pub type Lookahead { objects: [Address], fields: [Word], steps: Int }
+
+pub fn Lookahead.new(objects: [Address], fields: [Word], events: Size) -> Lookahead {
+  Lookahead { objects, fields, steps: events.ceil_div(step_size) }
+}
+
+pub fn Lookahead.before_batch(self, heap: Heap) {
+  for step in -first_stage..0 { @before_step(heap, step) }
+}
+
+pub fn Lookahead.before_step(self, heap: Heap, step: Int) {
+  for object in @part(@objects, step + first_stage) { heap.objects.prefetch(Int(object)) }
+  for name in @part(@fields, step + first_stage) { heap.prefetch_index(name) }
+
+  for object in @part(@objects, step + second_stage) {
+    heap.slots.prefetch(Int(heap.object(object).newest_field))
+  }
+
+  for name in @part(@fields, step + second_stage) {
+    heap.slots.prefetch(Int(heap.first_named(name)))
+  }
+
+  for object in @part(@objects, step + third_stage) {
+    heap.slots.prefetch(Int(heap.slot(heap.object(object).newest_field).next))
+  }
+}
+
+inline fn Lookahead.part<T>(self, items: [T], step: Int) -> [T] {
+  if not 0 <= step < @steps { return items[..0] }
+  items[items.size * step / @steps..items.size * (step + 1) / @steps]
+}
