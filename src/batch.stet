@@ -2,8 +2,11 @@
 import ./spellings { Key, Spellings }
 import ./words { Word, no_word }
 
-// A batch is one line, or has at most this many bytes. So it has fewer than 2^16 calls and names.
-pub const max_batch_bytes = 256 * 1024
+// A line has at most two objects, so every position in a batch fits in 16 bits.
+pub const max_lines = 32_000
+
+// A line's number in its batch, from 1.
+pub type Line = u16
 
 // Walking from a run to the base takes at most this many steps.
 const max_run_depth = 32
@@ -17,9 +20,9 @@ pub const base = RunId(1)
 pub const caller_of_base = RunId(0)
 
 // Lines count from the batch's start. The last is `still_running` unless the batch has the return.
-pub data Run { function: Word, first_line: u32, last_line: u32, caller: RunId }
+pub data Run { function: Word, first_line: Line, last_line: Line, caller: RunId }
 
-pub const still_running = u32.max_value()
+pub const still_running = u16.max_value()
 
 // Calls, and the returns that match them, only show in the runs.
 pub type Action =
@@ -39,18 +42,26 @@ pub type Action =
   | wrong_return  // The event's run returns under another name.
   | malformed
 
-// `object` and `holder` are positions in the batch's `objects`. For a store or a root, `detail` is
-// one in `fields`. For a malformed line it's the Mistake, and otherwise it's a Word: a type, an
-// owner, or the name of a checkpoint or of a function that returns.
+// `object` is a position in the batch's `objects`. For a store or a root, `detail` has positions
+// too, and for a handover with the caller it's the caller's run. For a malformed line it's the
+// Mistake. Otherwise it's a Word: a type, an owner, or the name of a checkpoint or of a function
+// that returns.
 pub data Event {
   action: Action,
   run: RunId,
+  line: Line,
   object: u16 = 0,
-  holder: u16 = 0,
-  line: u32,
   site: Word = no_word,
   detail: u32 = 0,
 }
+
+pub inline fn place_detail(holder: u16, field: u16) -> u32 { u32(holder) << 16 | u32(field) }
+
+// These are positions in the batch's `objects` and `fields`.
+pub inline fn Event.holder(self) -> u32 { @detail >> 16 }
+pub inline fn Event.field(self) -> u32 { @detail & 0xffff }
+
+pub inline fn Event.caller(self) -> RunId { RunId(@detail) }
 
 // A line that has no form is `unknown`. The others are misuses of the form with that name.
 pub table Mistake | expected: Str {
@@ -72,8 +83,8 @@ pub type Batch {
   pub readonly runs: List<Run> = [],
   pub objects: Spellings = Spellings.new(),
   pub fields: List<Word> = [],
-  pub line_count: u32 = 0,
-  pub blank_count: u32 = 0,
+  pub line_count: Line = 0,
+  pub blank_count: Line = 0,
   pub readonly run: RunId = base,  // The one that's running after the last line.
   depth: Int = 0,
 }
@@ -92,12 +103,14 @@ pub fn Batch.restart(edit self) {
 
   @runs.extend([unknown, unknown])
   @objects.clear()
-  (@blank_count, @run, @depth) = (0, base, 0)
+  (@line_count, @blank_count, @run, @depth) = (0, 0, base, 0)
 }
+
+pub inline fn Batch.caller(self) -> RunId { @runs[Int(@run)].caller }
 
 pub inline fn Batch.add(edit self, event: Event) { @events.push(event) }
 
-pub inline fn Batch.enter(edit self, function: Word, line: u32) {
+pub inline fn Batch.enter(edit self, function: Word, line: Line) {
   if @depth == max_run_depth {
     @add(Event { action: :rebase, run: @run, line })
     (@run, @depth) = (base, 0)
@@ -108,7 +121,7 @@ pub inline fn Batch.enter(edit self, function: Word, line: u32) {
   @depth += 1
 }
 
-pub inline fn Batch.leave(edit self, named: Word, line: u32) {
+pub inline fn Batch.leave(edit self, named: Word, line: Line) {
   if @run == base {
     return @add(Event { action: :leave, run: base, line, detail: u32(named) })
   }
@@ -123,7 +136,8 @@ pub inline fn Batch.leave(edit self, named: Word, line: u32) {
   @depth -= 1
 }
 
-const recent_count = 4096
+const recent_bits = 12
+const recent_count = 1 << recent_bits
 
 // Remembers where short words are in a batch's list, so that most are listed once. Listing one
 // twice does no harm, and a position is checked before it's used, so this never has to be cleared.
@@ -132,7 +146,7 @@ pub type Recent { positions: [u16; recent_count] }
 pub fn Recent.new() -> Recent { Recent { positions: [0; recent_count] } }
 
 pub inline fn Recent.position(edit self, edit listed: Spellings, key: Key) -> u16 {
-  edit position = @positions[Int(key.short_hash() % recent_count)]
+  edit position = @positions[key.quick_hash(recent_bits)]
   if position < listed.keys.size and listed.keys[position] == key { return position }
   position = u16(listed.keys.size)
   listed.add_short(key)

@@ -1,7 +1,7 @@
 // Enters each call in the heap and the notebook, and passes the notes that don't cancel on to the
 // ledger. An object only has an account there while it has unmatched calls from earlier.
 import ./addresses { Address }
-import ./batch { Event, Run, RunId }
+import ./batch { Line, Event, Run, RunId }
 import ./findings { LateCall, Subject }
 import ./heap { Heap, Object, SlotId, no_slot }
 import ./ledger
@@ -172,7 +172,7 @@ fn Books.update_account(edit self, object: Address, runs: [Run]) {
 }
 
 // Moves an object's notes to `taken`, newest first, apart from those that are sure to cancel.
-fn Books.take_notes(edit self, object: Address, now: u32, runs: [Run]) {
+fn Books.take_notes(edit self, object: Address, now: Line, runs: [Run]) {
   var id = @heap.object(object).newest_note
   discard_notes(edit @heap.object(object))
   loop {
@@ -282,7 +282,7 @@ inline fn Books.collect_late_calls(edit self) {
 }
 
 // Empties the notebook. Its notes only make sense in their own batch, and with the same base.
-pub fn Books.post_notes(edit self, now: u32, runs: [Run], is_checkpoint: Bool = false) {
+pub fn Books.post_notes(edit self, now: Line, runs: [Run], is_checkpoint: Bool = false) {
   for i in 0..@notebook.noted.size {
     object = @notebook.noted[i]
     if is_note(@heap.object(object).newest_note) {

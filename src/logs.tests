@@ -9,7 +9,7 @@ pub fn lines(log: Str) -> Text { log.replace(";", "\n") + "\n" }
 
 pub fn batch_of(text: [u8]) -> Batch {
   var parser = Parser.new(), batch = Batch.new()
-  parser.parse(concat([text, [u8('\n'); padding]]), edit batch)
+  expect parser.parse(concat([text, [u8('\n'); padding]]), edit batch) == text.size
   batch
 }
 

@@ -5,7 +5,7 @@
 // that an event needs is about as far through the list as the event is through the batch.
 import ./addresses { Address }
 import ./heap { Heap }
-import ./words { Word }
+import ./batch { Batch }
 
 // The events are replayed in steps of this many.
 pub const step_size = 128
@@ -15,10 +15,10 @@ const first_stage = 6
 const second_stage = 4
 const third_stage = 2
 
-pub type Lookahead { objects: [Address], fields: [Word], steps: Int }
+pub type Lookahead { batch: read Batch, objects: [Address], steps: Int }
 
-pub fn Lookahead.new(objects: [Address], fields: [Word], events: Size) -> Lookahead {
-  Lookahead { objects, fields, steps: events.ceil_div(step_size) }
+pub fn Lookahead.new(batch: Batch, objects: [Address]) -> Lookahead {
+  Lookahead { batch, objects, steps: batch.events.size.ceil_div(step_size) }
 }
 
 pub fn Lookahead.before_batch(self, heap: Heap) {
@@ -26,14 +26,16 @@ pub fn Lookahead.before_batch(self, heap: Heap) {
 }
 
 pub fn Lookahead.before_step(self, heap: Heap, step: Int) {
+  prefetch_all(@part(@batch.events, step + third_stage))
+  prefetch_all(@part(@batch.runs, step + second_stage))
   for object in @part(@objects, step + first_stage) { heap.objects.prefetch(Int(object)) }
-  for name in @part(@fields, step + first_stage) { heap.prefetch_index(name) }
+  for name in @part(@batch.fields, step + first_stage) { heap.prefetch_index(name) }
 
   for object in @part(@objects, step + second_stage) {
     heap.slots.prefetch(Int(heap.object(object).newest_field))
   }
 
-  for name in @part(@fields, step + second_stage) {
+  for name in @part(@batch.fields, step + second_stage) {
     heap.slots.prefetch(Int(heap.first_named(name)))
   }
 
@@ -45,4 +47,9 @@ pub fn Lookahead.before_step(self, heap: Heap, step: Int) {
 inline fn Lookahead.part<T>(self, items: [T], step: Int) -> [T] {
   if not 0 <= step < @steps { return items[..0] }
   items[items.size * step / @steps..items.size * (step + 1) / @steps]
+}
+
+// Another core wrote the batch, so it's far away too. Four events or runs fit in a cache line.
+inline fn prefetch_all<T>(items: [T]) {
+  for at in 0..items.size by 4 { items.prefetch(at) }
 }

@@ -4,8 +4,8 @@
 import cli
 import io
 import system
-import ./batch { Batch, max_batch_bytes }
-import ./pieces { fold_batches }
+import ./batch { Batch }
+import ./pieces { fold_batches, usual_piece_size }
 import ./replay { Replay }
 import ./report { Report }
 
@@ -51,7 +51,7 @@ fn refuse(message: Str) -> u8 {
   io.report(2, "missing-release: {system.unquoted_line(message)}")
 }
 
-fn main() -> u8 { run(piece_size: max_batch_bytes) }
+fn main() -> u8 { run(usual_piece_size) }
 
 fn run(piece_size: Size) -> u8 {
   // A log that's refused, or can't be read, gets no verdict.

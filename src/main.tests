@@ -274,3 +274,9 @@ test "calls cancel in the notebook just as they do in the ledger" (
   log.add("{if is_checked { "checkpoint" } else { "" }}; root g null; root h null")
   with_tool(() => expect_plain_result(lines(log)))
 }
+
+test "a piece with more lines than a batch holds" with scenarios {
+  blanks = "\n".repeat(100_000)
+  log = "new a T\n{blanks}root g a\n{blanks}free a\n{blanks}{each("retain a", "oops")}\n{blanks}"
+  with_tool(() => expect_plain_result(log))
+}

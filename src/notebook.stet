@@ -5,7 +5,7 @@
 // ledger would pair it with, so telling the ledger about the rest gives the same findings as
 // telling it about all.
 import ./addresses { Address }
-import ./batch { RunId }
+import ./batch { Line, RunId }
 import ./heap { Object, SlotId, no_slot }
 import ./ledger { Kind, Origin }
 import ./tickets { NoteId }
@@ -27,7 +27,7 @@ pub data Note {
   kind: Kind,
   run: RunId,
   running: RunId,
-  line: u32,
+  line: Line,
   site: Word,
   origin: Origin = no_origin,  // This is only for a drop or a receive that has no twin.
   twin: NoteId = no_note,

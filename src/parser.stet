@@ -1,7 +1,10 @@
 // The log's format. A line is a keyword, some names of objects and fields, and a tail.
-import ./batch { Action, Batch, Event, Mistake, Recent, max_batch_bytes }
-import ./spellings { Key, Spellings, first_bytes, max_short_bytes }
-import ./splitter { Splitter, padding }
+import ./batch { Action, Batch, Event, Line, Mistake, Recent, max_lines, place_detail }
+import ./spellings { Key, Spellings, max_short_bytes }
+import ./splitter {
+  LineEnds, find_line_ends, indentation, no_line_ends, padding, printable_size, section_size,
+  window_size,
+}
 import ./tails { Tail, Tails }
 import ./words { Words, caller_word, from_word, no_word, to_word }
 
@@ -26,7 +29,7 @@ table Form   | keyword: Str | operands: Operands       | least: u32 | mistake: M
 type Named { holder: u16 = 0, field: u16 = 0, object: u16 = 0 }
 
 pub type Parser {
-  splitter: Splitter,
+  line_ends: LineEnds,
   tails: Tails,
   recent_objects: Recent,
   recent_fields: Recent,
@@ -35,7 +38,7 @@ pub type Parser {
 
 pub fn Parser.new() -> Parser {
   Parser {
-    splitter: Splitter.new(),
+    line_ends: no_line_ends,
     tails: Tails.new(),
     recent_objects: Recent.new(),
     recent_fields: Recent.new(),
@@ -43,124 +46,167 @@ pub fn Parser.new() -> Parser {
   }
 }
 
-// Fills the batch from some whole lines, which are followed by `padding`.
-pub fn Parser.parse(edit self, padded: [u8], edit batch: Batch) {
+// Fills the batch from some whole lines, which are followed by `padding`. Returns how many bytes it
+// took, which is all unless there are too many lines for one batch.
+pub fn Parser.parse(edit self, padded: [u8], edit batch: Batch) -> Size {
   require padded.size == padding or padded[padded.size - padding - 1] == '\n'
 
   batch.restart()
   @fields.clear()
-  @splitter.scan(padded)
-  batch.line_count = @parse_lines(padded, edit batch)
-  batch.fields = Words.number_each(@fields)
-}
-
-// Returns the number of lines.
-simd fn Parser.parse_lines(edit self, text: [u8], edit batch: Batch) -> u32 {
-  var at: Size = 0, line: u32 = 1
-  while at + padding < text.size {
-    head = text.load_le64(at)
-    if begins(head, "return\n") {
-      batch.leave(no_word, line)
-      at += 7
-    } else if begins(head, "call ") {
-      at = @usual_line(:call, text, at, line, edit batch)
-    } else if begins(head, "release ") {
-      at = @usual_line(:release, text, at, line, edit batch)
-    } else if begins(head, "retain ") {
-      at = @usual_line(:retain, text, at, line, edit batch)
-    } else if begins(head, "handover") and text[at + 8] == ' ' {
-      at = @usual_line(:handover, text, at, line, edit batch)
-    } else if begins(head, "store ") {
-      at = @usual_line(:store, text, at, line, edit batch)
-    } else if begins(head, "new ") {
-      at = @usual_line(:new, text, at, line, edit batch)
-    } else if begins(head, "free ") {
-      at = @usual_line(:free, text, at, line, edit batch)
-    } else if begins(head, "return") and text[at + 6].is_space() {
-      at = @usual_line(:leave, text, at, line, edit batch)
-    } else if begins(head, "root ") {
-      at = @usual_line(:root, text, at, line, edit batch)
-    } else if text[at] is ' ' | '\t' {
-      at = text.skip(at, indentation)
-      continue
+  size = padded.size - padding
+  var start: Size = 0
+  while start < size {
+    section = padded[start..start + padding]
+    count = find_line_ends(section, min(size - start, section_size), edit @line_ends)
+    if batch.line_count + max(count, 1) > max_lines { break }
+    if count == 0 {
+      end = padded[start..].find_or_end('\n')
+      batch.line_count += 1
+      @any_line(padded[start..], 0, end, batch.line_count, edit batch)
+      start += end + 1
     } else {
-      at = @any_line(text, at, line, edit batch)
+      @parse_section(section, count, edit batch)
+      start += @line_ends[count - 1] + 1
     }
-
-    line += 1
   }
 
-  line - 1
+  batch.fields = Words.number_each(@fields)
+  start
 }
 
-const indentation = ascii_set(" \t")
+fn Parser.parse_section(edit self, section: [u8], count: Size, edit batch: Batch) {
+  var done = @usual_lines(section, 0, count, edit batch)
+  while done < count {
+    line = batch.line_count + u16(done + 1)
+    @any_line(section, @line_start(done), @line_ends[done], line, edit batch)
+    done = @usual_lines(section, done + 1, count, edit batch)
+  }
 
-inline fn begins(head: u64, start: [u8]) -> Bool {
-  first_bytes(head, start.size) == start.load_le64_padded()
+  batch.line_count += u16(count)
 }
 
-// Parses a line whose names are short and have one space between them, and passes on any other.
-// Returns where the next line starts.
+inline fn Parser.line_start(self, at: Size) -> Size {
+  if at == 0 { 0 } else { @line_ends[at - 1] + 1 }
+}
+
+// Parses a section's lines from the one at `first`, up to one that's unusual in any way, and
+// returns which that is. This loop makes no calls, so that its variables stay in registers.
+simd fn Parser.usual_lines(
+  edit self,
+  section: [u8],
+  first: Size,
+  count: Size,
+  edit batch: Batch,
+) -> Size {
+  require section.size == padding, first <= count <= section_size, batch.line_count <= max_lines
+
+  lines_before = batch.line_count
+  var next = @line_start(first)
+  for at in first..count {
+    var start = replace(edit next, Int(@line_ends[at]) + 1)
+    if section[start] is ' ' | '\t' { start += indentation(section[start..]) }
+    (text, size, line) =
+      (section[start..start + window_size], next - start, lines_before + u16(at + 1))
+    head = text.load_le32(0)
+    is_parsed = if begins(head, text, "return\n") {
+      batch.leave(no_word, line)
+      true
+    } else if begins(head, text, "call") {
+      @usual_line(:call, text, size, line, edit batch)
+    } else if begins(head, text, "release ") {
+      @usual_line(:release, text, size, line, edit batch)
+    } else if begins(head, text, "retain ") {
+      @usual_line(:retain, text, size, line, edit batch)
+    } else if begins(head, text, "handover") and text[8] == ' ' {
+      @usual_line(:handover, text, size, line, edit batch)
+    } else if begins(head, text, "store ") {
+      @usual_line(:store, text, size, line, edit batch)
+    } else if begins(head, text, "new ") {
+      @usual_line(:new, text, size, line, edit batch)
+    } else if begins(head, text, "free ") {
+      @usual_line(:free, text, size, line, edit batch)
+    } else if begins(head, text, "return") {
+      @usual_line(:leave, text, size, line, edit batch)
+    } else {
+      begins(head, text, "root ") and @usual_line(:root, text, size, line, edit batch)
+    }
+
+    if not is_parsed { return at }
+  }
+
+  count
+}
+
+// `head` is the text's first four bytes, and `start` has four to eight.
+inline fn begins(head: u32, text: [u8], start: [u8]) -> Bool {
+  head == start.load_le32(0) and text.load_le32(start.size - 4) == start.load_le32(start.size - 4)
+}
+
+// Parses a line if its names are short and printable, with one space before each, and its tail is
+// in the quick table. All the tails there begin with a space or a newline, so the word before has
+// really ended.
 inline fn Parser.usual_line(
   edit self,
   form: Form,
   text: [u8],
-  start: Size,
-  line: u32,
+  size: Int,
+  line: Line,
   edit batch: Batch,
-) -> Size {
-  var at: Size = start + form.keyword.size, named = Named {}
-  end = @splitter.line_end(start)
-  if form.operands == :holder_field_and_object {
-    key = @short_name(text, edit at, end) else return @any_line(text, start, line, edit batch)
-    named.holder = @recent_objects.position(edit batch.objects, key)
+) -> Bool {
+  require text.size == window_size
+
+  has_holder = form.operands == :holder_field_and_object
+  has_field = has_holder or form.operands == :field_and_object
+  has_object = form.operands != :nothing
+  holder_at = form.keyword.size
+  field_at = skip_name(text, holder_at, has_holder) else return false
+  if has_holder and text[field_at] != ' ' { return false }
+  object_at = skip_name(text, field_at, has_field) else return false
+  if has_field and text[object_at] != ' ' { return false }
+  tail_at = skip_name(text, object_at, has_object) else return false
+  tail = @tails.find(text[tail_at..], size - tail_at) else return false
+
+  var named = Named {}
+  if has_holder {
+    named.holder = @recent_objects.position(edit batch.objects, key(text, holder_at, field_at))
   }
 
-  if form.operands is :holder_field_and_object | :field_and_object {
-    key = @short_name(text, edit at, end) else return @any_line(text, start, line, edit batch)
-    named.field = @recent_fields.position(edit @fields, key)
+  if has_field {
+    named.field = @recent_fields.position(edit @fields, key(text, field_at, object_at))
   }
 
-  if form.operands != :nothing {
-    key = @short_name(text, edit at, end) else return @any_line(text, start, line, edit batch)
-    named.object = @recent_objects.position(edit batch.objects, key)
+  if has_object {
+    named.object = @recent_objects.position(edit batch.objects, key(text, object_at, tail_at))
   }
 
-  add_line(edit batch, form, named, @tails.at_start(text[at..], end + 1 - at), line)
-  end + 1
+  add_line(edit batch, form, named, tail, line)
+  true
 }
 
-// Moves `at` from the space before a name to the one after it.
-inline fn Parser.short_name(self, text: [u8], edit at: Size, end: Size) -> Key? {
-  size = @splitter.word_size(at + 1)
-  if at >= end or not 1 <= size <= max_short_bytes { return none }
-  key = Key.at_start(text[at + 1..], size)
-  at += 1 + size
-  key
+// Goes from the space before a name to the one after it, if the line has that name.
+inline fn skip_name(text: [u8], before: Size, has_name: Bool) -> Size? {
+  if not has_name { return before }
+  size = printable_size(text[before + 1..])
+  if 1 <= size <= max_short_bytes { before + 1 + size } else { none }
 }
 
-// Returns where the next line starts.
-fn Parser.any_line(edit self, text: [u8], start: Size, line: u32, edit batch: Batch) -> Size {
-  end = @splitter.line_end(start)
+inline fn key(text: [u8], before: Size, end: Size) -> Key {
+  Key.at_start(text[before + 1..], end - before - 1)
+}
+
+fn Parser.any_line(edit self, text: [u8], start: Size, end: Size, line: Line, edit batch: Batch) {
   var at = start
   keyword = next_word(text[..end], edit at)
   if keyword.is_empty() or keyword[0] == '#' {
     batch.blank_count += 1
-    return end + 1
+    return
   }
 
-  form = Form.all.first_where(form => form.keyword == keyword) else {
-    refuse(edit batch, :unknown, line)
-    return end + 1
-  }
-
-  if @any_names(form.operands, text[..end], edit at, edit batch) is some(named) {
-    add_line(edit batch, form, named, @tails.at_start(text[at..], end + 1 - at), line)
-  } else {
-    refuse(edit batch, form.mistake, line)
-  }
-
-  end + 1
+  form = Form.all.first_where(form => form.keyword == keyword)
+    else return refuse(edit batch, :unknown, line)
+  named = @any_names(form.operands, text[..end], edit at, edit batch)
+    else return refuse(edit batch, form.mistake, line)
+  add_line(edit batch, form, named, @tails.find_or_add(text[at..], end + 1 - at), line)
 }
 
 fn Parser.any_names(
@@ -201,7 +247,7 @@ fn list_word(word: [u8], edit listed: Spellings) -> u16? {
   u16(listed.keys.size - 1)
 }
 
-inline fn add_line(edit batch: Batch, form: Form, named: Named, tail: Tail, line: u32) {
+inline fn add_line(edit batch: Batch, form: Form, named: Named, tail: Tail, line: Line) {
   most = if form == :call { form.least } else { form.least + 1 }
   if not form.least <= tail.size <= most { return refuse(edit batch, form.mistake, line) }
   [first, second, third] = tail.words
@@ -214,14 +260,20 @@ inline fn add_line(edit batch: Batch, form: Form, named: Named, tail: Tail, line
     :free => batch.add(Event { ..event, action: :free })
     :new => batch.add(Event { ..event, action: :new, site: second, detail: u32(first) })
     :store =>
-      batch.add(Event { ..event, action: :store, holder: named.holder, detail: named.field })
+      batch.add(Event { ..event, action: :store, detail: place_detail(named.holder, named.field) })
     :root => batch.add(Event { ..event, action: :root, detail: named.field })
     :checkpoint =>
       batch.add(Event { ..event, action: :checkpoint, site: no_word, detail: u32(first) })
     :handover => {
       if first != to_word and first != from_word { return refuse(edit batch, :handover, line) }
-      action = handover(is_to: first == to_word, is_caller: second == caller_word)
-      batch.add(Event { ..event, action, site: third, detail: u32(second) })
+      is_caller = second == caller_word
+      detail = if is_caller { u32(batch.caller()) } else { u32(second) }
+      batch.add(Event {
+        ..event,
+        action: handover(first == to_word, is_caller),
+        site: third,
+        detail,
+      })
     }
   }
 }
@@ -233,6 +285,6 @@ table handover(is_to: Bool, is_caller: Bool) -> Action {
   false | false => :from_owner
 }
 
-fn refuse(edit batch: Batch, mistake: Mistake, line: u32) {
+inline fn refuse(edit batch: Batch, mistake: Mistake, line: Line) {
   batch.add(Event { action: :malformed, run: batch.run, line, detail: u32(Int(mistake)) })
 }

@@ -5,14 +5,15 @@ import ./words { Word }
 // Writes each call and event back out, with its line and with _ for a word that's missing.
 fn parsed(text: Str) -> List<Text> {
   batch = batch_of(text)
-  var addresses = Addresses.new(), shown = List<(u32, Text)>()
+  var addresses = Addresses.new(), shown = List<(Line, Text)>()
   objects = addresses.number_each(batch.objects)
   names = objects.map(object => addresses.text(object))
   for run in batch.runs[2..] { shown.push((run.first_line, "call {spelled(run.function)}")) }
   for event in batch.events {
     operands: Text = match event.action {
-      :store => "{names[event.holder]} {spelled(batch.fields[event.detail])} {names[event.object]}"
-      :root => "{spelled(batch.fields[event.detail])} {names[event.object]}"
+      :store =>
+        "{names[event.holder()]} {spelled(batch.fields[event.field()])} {names[event.object]}"
+      :root => "{spelled(batch.fields[event.field()])} {names[event.object]}"
       :new | :to_owner | :from_owner => "{names[event.object]} {spelled(Word(event.detail))}"
       :retain | :release | :free | :to_caller | :from_caller => names[event.object]
       :checkpoint | :leave | :wrong_return | :rebase => spelled(Word(event.detail))
@@ -56,10 +57,14 @@ test "names and tails of every length are read" {
 }
 
 test "more tails than are remembered" {
-  stem = each("f", "a_function_whose_name_makes_a_long_tail_")
-  calls = List.filled_by(10_000, i => "call {stem}{i % 5000}")
-  expect parsed(calls.join("\nreturn\n") + "\n")
-    == List.filled_by(calls.size, i => "{2 * i + 1} {calls[i]}")
+  stem = each("f", "a_function_whose_name_is_too_long_for_the_quick_table_of_tails_")
+  var parser = Parser.new(), batch = Batch.new()
+  for round in 0..7 {
+    names = List.filled_by(10_000, i => "{stem}{10_000 * round + i}")
+    text = names.map(name => "call {name}\nreturn {name}\n").join("")
+    expect parser.parse(concat([text, [u8(0); padding]]), edit batch) == text.size
+    expect batch.events.is_empty() and batch.runs[2..].map(run => spelled(run.function)) == names
+  }
 }
 
 test "an empty text has no lines" { expect batch_of("").line_count == 0 }

@@ -1,5 +1,5 @@
 // Says when two notes are sure to be paired with each other, whatever else the object has.
-import ./batch { Run, RunId }
+import ./batch { Line, Run, RunId }
 import ./notebook { Note }
 
 // `first` and `second` are neighbors in an object's notes. `before` is the line of the note before
@@ -7,8 +7,8 @@ import ./notebook { Note }
 pub inline fn are_partners(
   first: Note,
   second: Note,
-  before: u32,
-  after: u32,
+  before: Line,
+  after: Line,
   runs: [Run],
 ) -> Bool {
   if first.is_up() == second.is_up() { return false }

@@ -1,9 +1,11 @@
 // Cuts the log into pieces at any byte, and reads and parses them on every core.
 import cores
 import io
-import ./batch { Batch, max_batch_bytes }
+import ./batch { Batch }
 import ./parser { Parser }
 import ./splitter { padding }
+
+pub const usual_piece_size = 256 * 1024
 
 // A large file's pieces are read on every core too. Anything else is read in order.
 type Input = file(io.File, size: Size) | stream(io.Reader)
@@ -23,8 +25,8 @@ fn Input.open(path: Path?, piece_size: Size) -> Input {
   }
 }
 
-// `head` ends the line that an earlier piece began, and `tail` begins one. A piece that has no
-// newline is all tail.
+// `head` ends the line that an earlier piece began. `tail` is what comes after the batch, which is
+// nearly always just the start of a line. A piece that has no newline is all tail.
 type Piece { head: List<u8> = [], batch: Batch = Batch.new(), tail: List<u8> = [] }
 
 // A piece is read into `buffer`, which is small enough to stay in the core's cache.
@@ -56,7 +58,7 @@ pub inline fn fold_batches<S: Owned, E: Copy>(
   add: concurrent fn(edit S, Batch) fails E | io.Error,
   piece_size: Size,
 ) -> S fails E | io.Error {
-  require 0 < piece_size <= max_batch_bytes
+  require piece_size > 0
 
   var joiner = Joiner { state }
   with Spares = SpareLists {} {
@@ -105,13 +107,15 @@ fn parse_piece<E>(size: Size, read_into: fn(edit [u8]) fails E) -> Piece fails E
   read_into(edit bench.buffer[..size])
 
   start = bench.buffer[..size].find('\n').map(at => at + 1) else 0
-  end = bench.buffer[..size].find_last('\n').map(at => at + 1) else 0
+  end = past_last_newline(bench.buffer[..size])
   piece.head = bench.buffer[..start]
-  piece.tail = bench.buffer[end..size]
-  bench.parser.parse(bench.buffer[start..end + padding], edit piece.batch)
+  parsed = bench.parser.parse(bench.buffer[start..end + padding], edit piece.batch)
+  piece.tail = bench.buffer[start + parsed..size]
   Spares.return_workbench(bench)
   piece
 }
+
+fn past_last_newline(text: [u8]) -> Size { text.find_last('\n').map(at => at + 1) else 0 }
 
 fn Joiner.add_piece<S, E>(edit self, take piece: Piece, add: fn(edit S, Batch) fails E) fails E {
   if not piece.head.is_empty() {
@@ -119,14 +123,21 @@ fn Joiner.add_piece<S, E>(edit self, take piece: Piece, add: fn(edit S, Batch) f
     add(edit @state, piece.batch)
   }
 
-  @line.extend(piece.tail)
+  whole_lines = past_last_newline(piece.tail)
+  if whole_lines > 0 { @end_line(piece.tail[..whole_lines], add) }
+  @line.extend(piece.tail[whole_lines..])
   Spares.return_piece(piece)
 }
 
 fn Joiner.end_line<S, E>(edit self, ending: [u8], add: fn(edit S, Batch) fails E) fails E {
   @line.extend(ending)
+  size = @line.size
   @line.grow_by(padding, 0)
-  @parser.parse(@line, edit @batch)
+  var start = 0
+  while start < size {
+    start += @parser.parse(@line[start..], edit @batch)
+    add(edit @state, @batch)
+  }
+
   @line.clear()
-  add(edit @state, @batch)
 }

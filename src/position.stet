@@ -1,6 +1,6 @@
 // Where the replay is in a batch. Most events never look at the call stack, so it's only brought to
 // a run when one does, and a run's stack is only numbered when one asks for it.
-import ./batch { Run, RunId, base }
+import ./batch { Line, Run, RunId, base }
 import ./calls { Calls, Stack, empty_stack }
 import ./words { Word }
 
@@ -21,13 +21,13 @@ pub fn Position.begin_batch(edit self, runs: [Run]) {
   @stacks[Int(base)] = @calls.stack()
 }
 
-pub fn Position.end_batch(edit self, line_count: u32) {
+pub fn Position.end_batch(edit self, line_count: Line) {
   claim @lines_before == old @lines_before + line_count
 
   @lines_before += line_count
 }
 
-pub inline fn Position.line(self, in_batch: u32) -> Int { @lines_before + in_batch }
+pub inline fn Position.line(self, in_batch: Line) -> Int { @lines_before + in_batch }
 
 pub inline fn Position.function(self, runs: [Run], run: RunId) -> Word {
   if run == base { @calls.function(@stacks[Int(base)]) } else { runs[Int(run)].function }

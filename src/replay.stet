@@ -1,6 +1,6 @@
 // Applies events to the books, and collects what's wrong.
 import ./addresses { Address, Addresses, an_owner, is_object, null }
-import ./batch { Batch, Event, Mistake, Run, RunId, base }
+import ./batch { Line, Batch, Event, Mistake, Run, RunId, base }
 import ./books { Books }
 import ./cycles { each_leaked_cycle }
 import ./findings { Checkpoint, Cycle, EarlyFree, Findings, Holder, Mismatch, StaleUse }
@@ -39,7 +39,7 @@ pub fn Replay.apply(edit self, batch: Batch) {
   objects = @addresses.number_each(batch.objects)
   @books.heap.grow_to(@addresses.limit())
   @books.position.begin_batch(batch.runs)
-  ahead = Lookahead.new(objects, batch.fields, batch.events.size)
+  ahead = Lookahead.new(batch, objects)
   ahead.before_batch(@books.heap)
   for step in 0..batch.events.size.ceil_div(step_size) {
     ahead.before_step(@books.heap, step)
@@ -89,20 +89,20 @@ inline fn Replay.apply_event(
     :new => @create(objects[event.object], event, runs)
     :free => @free(objects[event.object], event, runs)
     :store | :root => {
-      holder = if event.action == :root { null } else { objects[event.holder] }
+      holder = if event.action == :root { null } else { objects[event.holder()] }
       if event.action == :root or @may_use(holder, :store, event, runs) {
-        @store(holder, fields[event.detail], objects[event.object], event, runs)
+        @store(holder, fields[event.field()], objects[event.object], event, runs)
       }
     }
     :to_caller => {
       object = objects[event.object]
       if not @may_hand_over(object, :give, event, runs) { return }
-      @books.hand_over(object, giver: event.run, receiver: runs[Int(event.run)].caller, event, runs)
+      @books.hand_over(object, giver: event.run, receiver: event.caller(), event, runs)
     }
     :from_caller => {
       object = objects[event.object]
       if not @may_hand_over(object, :receive, event, runs) { return }
-      @books.hand_over(object, giver: runs[Int(event.run)].caller, receiver: event.run, event, runs)
+      @books.hand_over(object, giver: event.caller(), receiver: event.run, event, runs)
     }
     :to_owner => @give_to_owner(objects[event.object], event, runs)
     :from_owner => @take_back(objects[event.object], event, runs)
@@ -157,7 +157,7 @@ fn Replay.call(edit self, kind: Kind, event: Event, runs: [Run]) -> Call {
   Call { kind, line: @books.position.line(event.line), stack, site: event.site }
 }
 
-fn Replay.rebase(edit self, run: RunId, now: u32, runs: [Run]) {
+fn Replay.rebase(edit self, run: RunId, now: Line, runs: [Run]) {
   @books.post_notes(now, runs)
   @books.position.rebase(runs, run)
 }

@@ -9,19 +9,19 @@ pub type Key { low: u64, high: u64 }
 
 const eight_spaces = u64(0x2020_2020_2020_2020)
 
-// The mask at 32 + n keeps the first n bytes of a number, for any n from -32 to 32.
-const byte_masks: [u64; 65] = make_byte_masks()
+// The mask at 8 + n keeps the first n bytes of a number, for any n from -8 to 64.
+const byte_masks: [u64; 73] = make_byte_masks()
 
-fn make_byte_masks() -> [u64; 65] {
-  var table = [u64(0); 65]
-  for n in 1..=32 { table[32 + n] = u64.max_value() >> (64 - 8 * min(n, 8)) }
+fn make_byte_masks() -> [u64; 73] {
+  var table = [u64(0); 73]
+  for n in 1..=64 { table[8 + n] = u64.max_value() >> (64 - 8 * min(n, 8)) }
   table
 }
 
 pub inline fn first_bytes(bytes: u64, count: Int) -> u64 {
-  require -32 <= count <= 32
+  require -8 <= count <= 64
 
-  bytes & byte_masks[32 + count]
+  bytes & byte_masks[8 + count]
 }
 
 // Returns the key of the word that takes up the first `size` bytes of `text`.
@@ -42,10 +42,17 @@ pub fn Key.of_short(word: [u8]) -> Key {
 
 pub inline fn Key.is_short(self) -> Bool { @low & 255 != 0 }
 
-pub inline fn Key.short_hash(self) -> u64 { mix(@low, @high) }
-
 pub inline fn Key.hash(self) -> u64 {
   mix(@low, if @is_short() { @high } else { 0 })
+}
+
+// Returns a number below 2^bits. It's for caches, where a collision only costs a little time.
+pub inline fn quick_hash(value: u64, bits: Int) -> Size {
+  Int((value *% 0x9e37_79b9_7f4a_7c15) >> (64 - bits))
+}
+
+pub inline fn Key.quick_hash(self, bits: Int) -> Size {
+  quick_hash(@low +% @high.rotate_left(5), bits)
 }
 
 // The constants are the fractions of the golden ratio and of pi.
@@ -74,7 +81,6 @@ pub fn Spellings.clear(edit self) {
 
 pub inline fn Spellings.add_short(edit self, key: Key) { @keys.push(key) }
 
-// Only a long word may have spaces in it.
 pub fn Spellings.add(edit self, word: [u8]) {
   if word.size <= max_short_bytes { return @add_short(Key.of_short(word)) }
   @keys.push(Key { low: hash_bytes(word) <<% 8, high: u64(@long.size) })

@@ -1,10 +1,16 @@
 fn expect_plain_split(text: [u8]) {
-  var splitter = Splitter.new()
-  splitter.scan(concat([text, [u8('x'); padding]]))
+  padded = concat([text, [u8('\n'); padding]])
+  var ends = no_line_ends
+  for offset in 0..text.size by section_size {
+    section = text[offset..].first_items(section_size)
+    count = find_line_ends(padded[offset..offset + padding], section.size, edit ends)
+    expect ends[..count].map(end => Int(end)) == section.find_all_bytes("\n")
+  }
+
   for at in 0..text.size {
-    expect splitter.line_end(at) == at + text[at..].find_or_end('\n')
-    size = text[at..].find_where(byte => byte.is_space()) else panic("the text ends in a newline")
-    expect splitter.word_size(at) == size or (size > window and splitter.word_size(at) == 64)
+    next = padded[at..at + 32]
+    expect printable_size(next) == (next.find_where(byte => byte <= ' ') else 64)
+    expect indentation(next) == (next.find_where(byte => byte is not ' ' | '\t') else 32)
   }
 }
 

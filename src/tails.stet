@@ -1,88 +1,82 @@
 // A line's tail is what follows its keyword and its objects, such as " to caller row.c:24\n". A
 // program prints only so many of those, so each is split and numbered once, and then remembered.
-import ./names { Names }
-import ./spellings { first_bytes, mix }
+import masks
+import ./spellings { first_bytes, quick_hash }
 import ./words { Word, Words, no_word }
 
 // A valid tail has at most three words, so `size` stops at four. Missing words are no_word.
 pub data Tail { words: [Word; 3], size: u32 }
 
+// When this many are remembered, they're all forgotten.
+const max_remembered = 1 << 16
+
+// Most are also in a quicker table, unless they're too long or it has no room for them. Each has
+// two slots to choose from.
+const max_quick_size = 64
+const slot_bits = 14
+const slot_count = 1 << slot_bits
+
+type Quick { bytes: [u8; max_quick_size], tail: Tail }
+
+// A slot has a position in `quick`. The first of those has no newline, so it matches no tail.
+pub type Tails { slots: [u16; slot_count], quick: List<Quick>, all: Map<List<u8>, Tail> }
+
 const no_words = Tail { words: [no_word; 3], size: 0 }
 
-const max_short_tail = 32
-
-// When this many are remembered, they're all forgotten.
-const max_remembered = 4096
-const slot_count = 4 * max_remembered
-
-// `bytes` is the tail, padded with zeros. It ends in a newline, so the padding is never mistaken
-// for a part of it.
-type Short { bytes: [u64; 4], tail: Tail }
-
-// A slot has a position in `shorts`. The first of those matches no tail, and marks a free slot.
-pub type Tails {
-  slots: [u16; slot_count],
-  shorts: List<Short>,
-  long_names: Names,
-  longs: List<Tail>,
-}
-
 pub fn Tails.new() -> Tails {
-  unused = Short { bytes: [0; 4], tail: no_words }
-  Tails { slots: [0; slot_count], shorts: [unused], long_names: Names.new(), longs: [] }
+  unused = Quick { bytes: [0; max_quick_size], tail: no_words }
+  Tails { slots: [0; slot_count], quick: [unused], all: Map() }
 }
 
-// Returns the tail that takes up the first `size` bytes of `text`.
-pub inline fn Tails.at_start(edit self, text: [u8], size: Int) -> Tail {
-  require text.size >= max_short_tail, size > 0
+// Looks in the quick table for the tail that takes up the first `size` bytes of `text`.
+pub inline fn Tails.find(self, text: [u8], size: Int) -> read Tail? {
+  require text.size >= max_quick_size
 
-  if size > max_short_tail { return @long(text[..size]) }
-  bytes = padded(text, size)
-  var at = home(bytes)
-  loop {
-    known = @shorts[@slots[at]]
-    difference = (known.bytes[0] ^ bytes[0])
-      | (known.bytes[1] ^ bytes[1])
-      | (known.bytes[2] ^ bytes[2])
-      | (known.bytes[3] ^ bytes[3])
-    if difference == 0 { return known.tail }
-    if @slots[at] == 0 { return @add_short(text, size) }
-    at = (at + 1) % slot_count
-  }
+  if not 0 < size <= max_quick_size { return none }
+  slot = home(text, size)
+  first = @quick[@slots[slot]]
+  if first.matches(text, size) { return first.tail }
+  second = @quick[@slots[slot ^ 1]]
+  if second.matches(text, size) { second.tail } else { none }
 }
 
-fn Tails.add_short(edit self, text: [u8], size: Int) -> Tail {
-  if @shorts.size > max_remembered {
-    @slots.fill(0)
-    @shorts.truncate(1)
+// A tail has one newline, so one that begins with all of another is the same.
+inline fn Quick.matches(self, text: [u8], size: Int) -> Bool {
+  if size <= 32 {
+    return (~masks.bitmask_x32(k => text[k] == @bytes[k])).trailing_zeros() >= size
   }
 
-  short = Short { bytes: padded(text, size), tail: split(text[..size]) }
-  var at = home(short.bytes)
-  while @slots[at] != 0 { at = (at + 1) % slot_count }
-  @slots[at] = u16(@shorts.size)
-  @shorts.push(short)
-  short.tail
+  masks.first_set_bit(~masks.bitmask_x64(k => text[k] == @bytes[k])) >= size
 }
 
-fn Tails.long(edit self, text: [u8]) -> Tail {
-  if @longs.size > max_remembered { (@long_names, @longs) = (Names.new(), []) }
-  number = @long_names.number(text)
-  if number == @longs.size { @longs.push(split(text)) }
-  @longs[number]
+pub fn Tails.find_or_add(edit self, text: [u8], size: Int) -> Tail {
+  if @all.get(text[..size]) is some(known) { return known }
+  if @all.size == max_remembered { self = Tails.new() }
+  tail = split(text[..size])
+  @all[text[..size]] = tail
+  if size <= max_quick_size and @quick.size < slot_count / 2 { @add_quick(text, size, tail) }
+  tail
 }
 
-inline fn padded(text: [u8], size: Int) -> [u64; 4] {
-  [
-    first_bytes(text.load_le64(0), size),
-    first_bytes(text.load_le64(8), size - 8),
-    first_bytes(text.load_le64(16), size - 16),
-    first_bytes(text.load_le64(24), size - 24),
-  ]
+fn Tails.add_quick(edit self, text: [u8], size: Int, tail: Tail) {
+  first = home(text, size)
+  slot = if @slots[first] == 0 { first } else { first ^ 1 }
+  if @slots[slot] != 0 { return }
+  @slots[slot] = u16(@quick.size)
+  var bytes = [u8(0); max_quick_size]
+  bytes[..size].copy_from(text[..size])
+  @quick.push(Quick { bytes, tail })
 }
 
-inline fn home(bytes: [u64; 4]) -> Int {
-  Int(mix(bytes[0] +% bytes[2], bytes[1] +% bytes[3]) % slot_count)
+// This only looks at the first 8 bytes and the last 16, which have a site's file and line.
+inline fn home(text: [u8], size: Int) -> Size {
+  if size <= 16 {
+    (low, high) = (first_bytes(text.load_le64(0), size), first_bytes(text.load_le64(8), size - 8))
+    return quick_hash(low +% high.rotate_left(5), slot_bits)
+  }
+
+  ends = text.load_le64(0) +% text.load_le64(size - 8).rotate_left(21)
+  quick_hash(ends +% text.load_le64(size - 16).rotate_left(43), slot_bits)
 }
 
 fn split(text: [u8]) -> Tail {
