@@ -1,4 +1,5 @@
 // The call stack of the program that wrote the log.
+import ./spellings { quick_hash }
 import ./words { Word, no_word }
 
 // One run of a function, known by the line of its `call`. So of two frames that are both running,
@@ -14,7 +15,17 @@ pub type Stack = distinct u32
 type Link { caller: Stack, function: Word }
 type Running { frame: Frame, stack: Stack }
 
-pub type Calls { running: List<Running>, links: List<Link>, stacks: Map<Link, Stack> }
+// Remembers a stack's number, which is quicker than looking in the Map.
+type Recent { link: Link, stack: Stack }
+
+const recent_bits = 10
+
+pub type Calls {
+  running: List<Running>,
+  links: List<Link>,
+  stacks: Map<Link, Stack>,
+  recent: List<Recent>,
+}
 
 pub const empty_stack = Stack(0)
 
@@ -23,6 +34,10 @@ pub fn Calls.new() -> Calls {
     running: [Running { frame: top_level, stack: empty_stack }],
     links: [Link { caller: empty_stack, function: no_word }],
     stacks: Map(),
+    recent: List.filled(1 << recent_bits, Recent {
+      link: Link { caller: empty_stack, function: no_word },
+      stack: empty_stack,
+    }),
   }
 }
 
@@ -33,8 +48,18 @@ pub fn Calls.caller_frame(self) -> Frame { @running[@depth() - 1].frame }
 pub fn Calls.caller_stack(self) -> Stack { @running[@depth() - 1].stack }
 
 // Returns the stack of a function that's called from another stack.
-pub fn Calls.extend(edit self, caller: Stack, function: Word) -> Stack {
+pub inline fn Calls.extend(edit self, caller: Stack, function: Word) -> Stack {
   link = Link { caller, function }
+  at = quick_hash(u64(caller) << 32 | u64(function), recent_bits)
+  if @recent[at].link != link or @recent[at].stack == empty_stack {
+    stack = @number(link)
+    @recent[at] = Recent { link, stack }
+  }
+
+  @recent[at].stack
+}
+
+fn Calls.number(edit self, link: Link) -> Stack {
   stack = @stacks.get_or_insert(link, Stack(@links.size))
   if Int(stack) == @links.size { @links.push(link) }
   stack

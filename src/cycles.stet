@@ -4,10 +4,10 @@ import ./heap { Heap, Slot, no_slot }
 
 type Mark = unseen | on_path | explained
 
-// Passes on the slots of each leaked cycle. No two of the cycles share an object, and whatever else
+// Returns the slots of each leaked cycle. No two of the cycles share an object, and whatever else
 // is leaked without a mismatch can be reached from one of them.
-pub fn each_leaked_cycle(heap: Heap, found: fn([Slot])) {
-  var marks = trace_from_outside(heap), path = List<Slot>()
+pub fn leaked(edit heap: Heap) -> List<List<Slot>> {
+  var marks = trace_from_outside(heap), path = List<Slot>(), found = List<List<Slot>>()
   for number in 0..marks.size {
     if marks[number] != :unseen { continue }
 
@@ -16,15 +16,18 @@ pub fn each_leaked_cycle(heap: Heap, found: fn([Slot])) {
     var object = Address(number)
     while marks[Int(object)] == :unseen {
       marks[Int(object)] = :on_path
-      slot = heap.slot(heap.object(object).newest_reference)
+      newest = heap.newest_reference(object)
+      slot = heap.slot(newest)
       path.push(slot)
       object = slot.holder
     }
 
-    if path.find_where(slot => slot.target == object) is some(start) { found(path[start..]) }
+    if path.find_where(slot => slot.target == object) is some(start) { found.push(path[start..]) }
     for slot in path { marks[Int(slot.target)] = :explained }
     path.clear()
   }
+
+  found
 }
 
 fn trace_from_outside(heap: Heap) -> List<Mark> {

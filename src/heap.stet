@@ -1,7 +1,8 @@
 // The simulated heap: each object's count, and the slots that really refer to it.
 //
-// Every store updates the list of slots that refer to its target. So an object's references and
-// holders are what a trace of the whole heap would find, but finding them doesn't take a trace.
+// Every store updates what its target knows of the slots that refer to it. So an object's
+// references and holders are what a trace of the whole heap would find, but finding them doesn't
+// take a trace.
 import ./addresses { Address, an_owner, null }
 import ./ledger { AccountId }
 import ./tickets { NoteId, Ticket, no_ticket }
@@ -27,7 +28,7 @@ pub type Object {
   pub readonly type_name: Word = no_word,
   pub readonly references: u32 = 0,
   pub readonly newest_field: SlotId = no_slot,
-  pub readonly newest_reference: SlotId = no_slot,
+  referrers: u32 = 0,  // The XOR of their slots, or the newest of those once they're linked.
   pub newest_note: NoteId = 0,
   state: u32 = never_created,
 }
@@ -64,18 +65,21 @@ pub type Slot {
 
   // The holder's previous field, the owner's previous hold on the target, or the next unused slot.
   pub readonly next: SlotId = no_slot,
-
-  // The slots that have the same target are linked both ways.
-  newer: SlotId = no_slot,
-  pub readonly older: SlotId = no_slot,
 }
+
+type Links { newer: SlotId = no_slot, older: SlotId = no_slot }
 
 // A holder with many fields has an empty slot with no name in front of them. They're found in
 // `by_name` if no other such holder had that name first, and otherwise in `by_holder`.
+//
+// Most logs never ask for the slots that refer to an object that has several. The first time that
+// one does, the slots that have the same target are linked both ways, and they're kept so from then
+// on.
 pub type Heap {
   pub objects: List<Object> = [Object {}],
   pub slots: List<Slot> = [Slot { holder: null, name: no_word }],
   unused: SlotId = no_slot,
+  links: List<Links> = [],  // This is empty until the slots are linked.
   by_name: List<SlotId> = [],
   by_holder: Map<(Address, Word), SlotId> = Map(),
   holds: Map<(Address, Word), SlotId> = Map(),  // Each owner's newest hold on each object.
@@ -177,6 +181,7 @@ inline fn Heap.add_slot(edit self, holder: Address, name: Word, next: SlotId) ->
 fn Heap.add_unused_slot(edit self) {
   @unused = SlotId(@slots.size)
   @slots.push(Slot { holder: null, name: no_word })
+  if @is_linked() { @links.push(Links {}) }
 }
 
 pub inline fn Heap.remove_slot(edit self, slot: SlotId) {
@@ -189,23 +194,61 @@ pub inline fn Heap.remove_slot(edit self, slot: SlotId) {
 pub inline fn Heap.fill(edit self, slot: SlotId, target: Address, ticket: Ticket) {
   require @slot(slot).target == null, target != null
 
-  edit object = @objects[Int(target)]
-  older = replace(edit object.newest_reference, slot)
-  object.references += 1
-  @slot(older).newer = slot  // With no older slot, this goes to slot 0, where nothing reads it.
   edit filled = @slots[Int(slot)]
-  (filled.ticket, filled.target, filled.newer, filled.older) = (ticket, target, no_slot, older)
+  (filled.ticket, filled.target) = (ticket, target)
+  @object(target).references += 1
+  if @is_linked() { @link(slot) } else { @object(target).referrers ^= u32(slot) }
 }
 
 pub inline fn Heap.clear(edit self, slot: SlotId) {
   require @slot(slot).target != null
 
-  Slot { newer, older, target, .. } = @slot(slot)
-  @slot(slot).target = null
-  @slot(older).newer = newer
-  edit object = @objects[Int(target)]
-  object.references -= 1
-  if newer == no_slot { object.newest_reference = older } else { @slots[Int(newer)].older = older }
+  target = replace(edit @slot(slot).target, null)
+  @object(target).references -= 1
+  if @is_linked() { @unlink(slot, target) } else { @object(target).referrers ^= u32(slot) }
+}
+
+inline fn Heap.is_linked(self) -> Bool { not @links.is_empty() }
+
+fn Heap.link(edit self, slot: SlotId) {
+  target = @slot(slot).target
+  older = SlotId(replace(edit @object(target).referrers, u32(slot)))
+
+  // With no older slot, this goes to slot 0, where nothing reads it.
+  @links[Int(older)].newer = slot
+  @links[Int(slot)] = Links { older }
+}
+
+fn Heap.unlink(edit self, slot: SlotId, target: Address) {
+  Links { newer, older } = @links[Int(slot)]
+  @links[Int(older)].newer = newer
+  if newer == no_slot {
+    @object(target).referrers = u32(older)
+  } else {
+    @links[Int(newer)].older = older
+  }
+}
+
+fn Heap.link_all(edit self) {
+  var filled = List<SlotId>()
+  for id, slot in @slots {
+    if slot.target != null { filled.push(SlotId(id)) }
+  }
+
+  filled.sort_by_int(slot => @slot(slot).ticket.line())
+  for edit object in @objects { object.referrers = u32(no_slot) }
+  @links = List.filled(@slots.size, Links {})
+  for slot in filled { @link(slot) }
+}
+
+// With `older_reference`, this goes through the slots that refer to an object.
+pub inline fn Heap.newest_reference(edit self, target: Address) -> SlotId {
+  if @object(target).references > 1 and not @is_linked() { @link_all() }
+  SlotId(@object(target).referrers)
+}
+
+pub inline fn Heap.older_reference(self, slot: SlotId) -> SlotId {
+  if @is_linked() { @links[Int(slot)].older } else { no_slot }
 }
 
 // Adds an empty slot for one more of an owner's references to an object.
@@ -239,11 +282,11 @@ pub fn Heap.holds_by_owner(self) -> Map<Word, Int> {
 }
 
 // Returns the slots that refer to an object, newest first.
-pub fn Heap.references(self, target: Address) -> List<SlotId> {
-  var references = List<SlotId>(), slot = @object(target).newest_reference
+pub fn Heap.references(edit self, target: Address) -> List<SlotId> {
+  var references = List<SlotId>(), slot = @newest_reference(target)
   while slot != no_slot {
     references.push(slot)
-    slot = @slot(slot).older
+    slot = @older_reference(slot)
   }
 
   references

@@ -9,10 +9,13 @@ fn Heap.store(edit self, holder: Address, name: Word, target: Address) {
   if target != null { @fill(slot, target, no_ticket) }
 }
 
-test "an object's references are those that a scan of every field finds" (steps: List<Step>) {
+test "an object's references are those that a scan of every field finds" (
+  steps: List<Step>,
+  unchecked: u8,
+) {
   var heap = Heap.new(), plain = Map<(Address, Word), Address>()
   heap.grow_to(3)
-  for step in steps {
+  for done, step in steps {
     match step {
       :store(holder, name, target) => {
         heap.store(Address(holder), Word(1 + name % 12), Address(target))
@@ -39,6 +42,8 @@ test "an object's references are those that a scan of every field finds" (steps:
       }
     }
 
+    // The first check links the slots, so some steps come before it.
+    if done < min(unchecked % 8, steps.size - 1) { continue }
     for i in 1..3 {
       expected = plain.filter((_, target) => target == Address(i)).keys()
       found =

@@ -38,11 +38,11 @@ pub data Note {
 
 pub inline fn Note.is_up(self) -> Bool { @kind.sign > 0 }
 
-pub type Notebook { notes: List<Note>, pub readonly noted: List<Address> }
+pub type Notebook { notes: List<Note>, used: Size, pub readonly noted: List<Address> }
 
 pub fn Notebook.new() -> Notebook {
   ending = Note { kind: :free, run: no_run, running: no_run, line: 0, site: no_word }
-  Notebook { notes: [ending, ending], noted: [] }
+  Notebook { notes: [ending, ending], used: 2, noted: [] }
 }
 
 pub inline fn Notebook.note(self, id: NoteId) -> edit Note { @notes[Int(id)] }
@@ -53,19 +53,25 @@ pub inline fn Notebook.add(edit self, address: Address, edit object: Object, not
     object.newest_note = no_more_notes
   }
 
-  id = NoteId(@notes.size)
+  if @used == @notes.size { @grow() }
+  id = NoteId(@used)
+  @used += 1
   open_in = if note.is_up() and note.twin == no_note { note.run } else { no_run }
-  @notes.push(Note { ..note, older: object.newest_note, open_in })
+  @note(id) = Note { ..note, older: object.newest_note, open_in }
   object.newest_note = id
   id
 }
 
+fn Notebook.grow(edit self) { @notes.grow_by(@used, @note(no_note)) }
+
 // Calls pair up as brackets do. So if an object's newest note is an up that a run made, it's the
-// partner of a down in that run. This removes such a note, which can still be read.
-pub inline fn Notebook.take_partner(self, edit object: Object, run: RunId) -> NoteId? {
+// partner of a down in that run. This removes such a note, which can be read until the next is
+// added.
+pub inline fn Notebook.take_partner(edit self, edit object: Object, run: RunId) -> NoteId? {
   id = object.newest_note
   if @note(id).open_in != run { return none }
   object.newest_note = @note(id).older
+  @used -= Int(Int(id) + 1 == @used)  // Using its place again keeps the notes in the fastest cache.
   id
 }
 
@@ -88,5 +94,5 @@ pub inline fn discard_notes(edit object: Object) {
 pub fn Notebook.clear(edit self, edit objects: [Object]) {
   for address in @noted { objects[Int(address)].newest_note = no_note }
   @noted.clear()
-  @notes.truncate(2)
+  @used = 2
 }

@@ -2,7 +2,7 @@
 import ./addresses { Address, Addresses, an_owner, is_object, null }
 import ./batch { Line, Batch, Event, Mistake, Run, RunId, base }
 import ./books { Books }
-import ./cycles { each_leaked_cycle }
+import ./cycles
 import ./findings { Checkpoint, Cycle, EarlyFree, Findings, Holder, Mismatch, StaleUse }
 import ./heap { Slot, no_slot }
 import ./ledger { Call, Kind, Remainder }
@@ -132,18 +132,11 @@ pub fn Replay.finish(edit self) {
   @findings.cycles = @leaked_cycles()
 }
 
-fn Replay.leaked_cycles(self) -> List<Cycle> {
-  var leaked = List<Cycle>()
-  each_leaked_cycle(@books.heap, slots => {
-    last = slots.max_by(slot => slot.ticket.line()) else panic("an empty cycle")
-    leaked.push(Cycle {
-      subject: @books.subject(last.target),
-      store: filled_by(last),
-      size: slots.size,
-    })
+fn Replay.leaked_cycles(edit self) -> List<Cycle> {
+  cycles.leaked(edit @books.heap).map(cycle => {
+    last = cycle.max_by(slot => slot.ticket.line()) else panic("an empty cycle")
+    Cycle { subject: @books.subject(last.target), store: filled_by(last), size: cycle.size }
   })
-
-  leaked
 }
 
 fn filled_by(slot: Slot) -> Call {
@@ -257,9 +250,9 @@ inline fn Replay.free(edit self, object: Address, event: Event, runs: [Run]) {
 
   // A destructor releases its fields without clearing them, so a child is freed while its dying
   // parent still points to it. That's no fault.
-  var slot = @books.heap.object(object).newest_reference
+  var slot = @books.heap.newest_reference(object)
   while slot != no_slot {
-    Slot { holder, older, .. } = @books.heap.slot(slot)
+    (holder, older) = (@books.heap.slot(slot).holder, @books.heap.older_reference(slot))
     if is_object(holder) and @books.heap.object(holder).count <= 0 {
       @books.empty(slot, :drop, event, runs)
     }
