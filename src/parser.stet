@@ -278,11 +278,12 @@ inline fn add_line(edit batch: Batch, form: Form, named: Named, tail: Tail, line
   }
 }
 
-table handover(is_to: Bool, is_caller: Bool) -> Action {
-  true  | true  => :to_caller
-  false | true  => :from_caller
-  true  | false => :to_owner
-  false | false => :from_owner
+inline fn handover(is_to: Bool, is_caller: Bool) -> Action {
+  if is_caller {
+    return if is_to { :to_caller } else { :from_caller }
+  }
+
+  if is_to { :to_owner } else { :from_owner }
 }
 
 inline fn refuse(edit batch: Batch, mistake: Mistake, line: Line) {
