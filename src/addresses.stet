@@ -1,5 +1,5 @@
 // The names of objects. One can be used again once its object is freed.
-import ./names { Names }
+import ./names { Found, Names }
 import ./spellings { Spellings }
 import ./words { printable }
 
@@ -14,27 +14,36 @@ pub const an_owner = Address(1)
 
 pub inline fn is_object(named: Address) -> Bool { named > an_owner }
 
-pub type Addresses { names: Names }
+// The parsers look addresses up, and only the replay adds them, so that it does so in the log's
+// order.
+pub locked port Addresses = AddressTable { number, find_each, number_each, text }
 
-pub fn Addresses.new() -> Addresses {
+default Addresses = AddressTable.new()
+
+pub type AddressTable { names: Names }
+
+pub fn AddressTable.new() -> AddressTable {
   var names = Names.new()
   for spelling in null_spellings { _ = names.number(spelling) }
-  Addresses { names }
+  AddressTable { names }
 }
 
-// Every address so far is below this.
-pub fn Addresses.limit(self) -> Int { @names.size() }
-
-pub fn Addresses.number(edit self, spelling: [u8]) -> Address { address(@names.number(spelling)) }
-
-pub fn Addresses.number_each(edit self, spellings: Spellings) -> List<Address> {
-  var found = List<Address>()
-  found.reserve(spellings.keys.size)
-  @names.number_each(spellings, number => found.push(address(number)))
-  found
+pub fn AddressTable.number(edit self, spelling: [u8]) -> Address {
+  address(@names.number(spelling))
 }
 
-pub fn Addresses.text(self, object: Address) -> Text { printable(@names.spelling(u32(object))) }
+pub fn AddressTable.find_each(self, spellings: Spellings) -> Found { @names.find_each(spellings) }
+
+pub fn AddressTable.number_each(edit self, spellings: Spellings) -> List<u32> {
+  @names.number_each(spellings)
+}
+
+pub fn AddressTable.text(self, object: Address) -> Text { printable(@names.spelling(u32(object))) }
+
+pub fn addresses_of(found: Found) -> List<Address> {
+  added = if found.missing.keys.is_empty() { [] } else { Addresses.number_each(found.missing) }
+  found.complete(added, address)
+}
 
 inline fn address(number: u32) -> Address {
   if number < null_spellings.size { null } else { Address(number) }

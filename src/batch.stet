@@ -1,6 +1,6 @@
 // Some lines of the log, parsed with no knowledge of those before them, so that any core can do it.
 import hint
-import ./spellings { Key, Spellings }
+import ./names { Found }
 import ./words { Word, no_word }
 
 // A line has at most two objects, so every position in a batch fits in 16 bits.
@@ -82,7 +82,7 @@ pub table Mistake | expected: Str {
 pub type Batch {
   pub readonly events: List<Event> = [],
   pub readonly runs: List<Run> = [],
-  pub objects: Spellings = Spellings.new(),
+  pub objects: Found = Found.nothing(),
   pub fields: List<Word> = [],
   pub line_count: Line = 0,
   pub blank_count: Line = 0,
@@ -98,7 +98,6 @@ fn Batch.claim_memory(edit self) {
   hint.no_inline()
   for at in 0..@events.size by 4 { @events[at].line = 0 }
   for at in 0..@runs.size by 5 { @runs[at].first_line = 0 }
-  @objects.claim_memory()
 }
 
 pub fn Batch.restart(edit self) {
@@ -113,7 +112,6 @@ pub fn Batch.restart(edit self) {
   }
 
   @runs.extend([unknown, unknown])
-  @objects.clear()
   (@line_count, @blank_count, @run, @depth) = (0, 0, base, 0)
 }
 
@@ -145,21 +143,4 @@ pub inline fn Batch.leave(edit self, named: Word, line: Line) {
   ended.last_line = line
   @run = ended.caller
   @depth -= 1
-}
-
-const recent_bits = 12
-const recent_count = 1 << recent_bits
-
-// Remembers where short words are in a batch's list, so that most are listed once. Listing one
-// twice does no harm, and a position is checked before it's used, so this never has to be cleared.
-pub type Recent { positions: [u16; recent_count] }
-
-pub fn Recent.new() -> Recent { Recent { positions: [0; recent_count] } }
-
-pub inline fn Recent.position(edit self, edit listed: Spellings, key: Key) -> u16 {
-  edit position = @positions[key.quick_hash(recent_bits)]
-  if position < listed.keys.size and listed.keys[position] == key { return position }
-  position = u16(listed.keys.size)
-  listed.add_short(key)
-  position
 }

@@ -15,10 +15,11 @@ const first_stage = 6
 const second_stage = 4
 const third_stage = 2
 
-pub type Lookahead { batch: read Batch, objects: [Address], steps: Int }
+pub type Lookahead { batch: read Batch, objects: [Address], steps: Int, step_fraction: Int }
 
 pub fn Lookahead.new(batch: Batch, objects: [Address]) -> Lookahead {
-  Lookahead { batch, objects, steps: batch.events.size.ceil_div(step_size) }
+  steps = batch.events.size.ceil_div(step_size)
+  Lookahead { batch, objects, steps, step_fraction: (1 << 32) / max(steps, 1) }
 }
 
 pub fn Lookahead.before_batch(self, heap: Heap) {
@@ -44,9 +45,14 @@ pub fn Lookahead.before_step(self, heap: Heap, step: Int) {
   }
 }
 
+// This is close to size * step / steps, with no division.
+inline fn Lookahead.share(self, size: Size, step: Int) -> Int {
+  (size * step * @step_fraction) >> 32
+}
+
 inline fn Lookahead.part<T>(self, items: [T], step: Int) -> [T] {
   if not 0 <= step < @steps { return items[..0] }
-  items[items.size * step / @steps..items.size * (step + 1) / @steps]
+  items[@share(items.size, step)..@share(items.size, step + 1)]
 }
 
 // Another core wrote the batch, so it's far away too. Four events or runs fit in a cache line.

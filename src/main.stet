@@ -19,9 +19,7 @@ type Session { replay: Replay, early_frees_printed: Size = 0 }
 // A log that can't be understood.
 type Refusal { message: Text }
 
-fn Session.report(self) -> Report {
-  Report { addresses: @replay.addresses, calls: @replay.books.position.calls }
-}
+fn Session.report(self) -> Report { Report { calls: @replay.books.position.calls } }
 
 fn read_log(path: Path?, piece_size: Size) -> Session {
   fold_batches(path, Session { replay: Replay.new() }, Session.add, piece_size)

@@ -33,30 +33,71 @@ pub fn Names.number(edit self, word: [u8]) -> u32 {
   number
 }
 
-// Passes on each word's number. The table outgrows the cache, so the first two loops fetch what the
-// last will need, and wait for many reads at once.
-pub inline fn Names.number_each(edit self, words: Spellings, found: fn(u32)) {
+// The numbers of a list of words, apart from those that had none when they were looked up.
+pub type Found { numbers: List<u32> = [], pub readonly missing: Spellings = Spellings.new() }
+
+const no_number = u32.max_value()
+
+pub fn Found.nothing() -> Found { Found {} }
+
+// Returns every word's number, given those of the missing words.
+pub inline fn Found.complete<T>(self, added: [u32], convert: fn(u32) -> T) -> List<T> {
+  if added.is_empty() { return @numbers.map(convert) }
+  var used = 0
+  @numbers.map(
+    number => convert(
+      if number == no_number { added[replace(edit used, used + 1)] } else { number }
+    )
+  )
+}
+
+// This changes nothing, so several cores can do it at once.
+pub fn Names.find_each(self, words: Spellings) -> Found {
+  @prefetch(words)
+  var missing = Spellings.new()
+  numbers = words.keys.map(key => {
+    number = @search(words, key).number
+    if number == no_number { missing.add_from(words, key) }
+    number
+  })
+
+  Found { numbers, missing }
+}
+
+pub fn Names.number_each(edit self, words: Spellings) -> List<u32> {
+  for key in words.keys { @slots.prefetch(@home(key.hash())) }
+  words.keys.map(key => @number_of(words, key))
+}
+
+// The table outgrows the cache, so this fetches what the searches will read, many lines at once.
+inline fn Names.prefetch(self, words: Spellings) {
   for key in words.keys { @slots.prefetch(@home(key.hash())) }
   for key in words.keys {
     @spellings.keys.prefetch(Int(@slots[@home(key.hash())] & @number_bits()) - 1)
   }
-
-  for key in words.keys { found(@number_of(words, key)) }
 }
 
 inline fn Names.number_of(edit self, words: Spellings, key: Key) -> u32 {
+  Search { number, at } = @search(words, key)
+  if number == no_number { @add(at, words, key) } else { number }
+}
+
+// A search ends at its word's slot, or at a free one.
+type Search { number: u32, at: Int }
+
+inline fn Names.search(self, words: Spellings, key: Key) -> Search {
   hash = key.hash()
   var at = @home(hash)
   while @slots[at] != 0 {
     untagged = @slots[at] ^ @tag(hash)
     if untagged <= @number_bits() and @spellings.has_at(untagged - 1, words, key) {
-      return untagged - 1
+      return Search { number: untagged - 1, at }
     }
 
     at = (at + 1) & (@slots.size - 1)
   }
 
-  @add(at, words, key)
+  Search { number: no_number, at }
 }
 
 fn Names.add(edit self, at: Int, words: Spellings, key: Key) -> u32 {

@@ -27,7 +27,9 @@ test "a list of words gets the numbers that they'd get one by one" (drawn: List<
     expected.push(one_by_one.number(word))
   }
 
-  var names = Names.new(), numbers = List<u32>()
-  names.number_each(words, number => numbers.push(number))
-  expect numbers == expected
+  // The first few are known before the rest are looked up.
+  var names = Names.new()
+  for at in 0..drawn.size / 3 { _ = names.number(words.word(at)) }
+  found = names.find_each(words)
+  expect found.complete(names.number_each(found.missing), number => number) == expected
 }

@@ -1,12 +1,14 @@
 // The log's format. A line is a keyword, some names of objects and fields, and a tail.
-import ./batch { Action, Batch, Event, Line, Mistake, Recent, max_lines, place_detail }
-import ./spellings { Key, Spellings, max_short_bytes }
+import ./batch { Action, Batch, Event, Line, Mistake, max_lines, place_detail }
+import ./addresses { Addresses }
+import ./listing { Listing }
+import ./spellings { Key, max_short_bytes }
 import ./splitter {
   LineEnds, find_line_ends, indentation, no_line_ends, padding, printable_size, section_size,
   window_size,
 }
 import ./tails { Tail, Tails }
-import ./words { Words, caller_word, from_word, no_word, to_word }
+import ./words { caller_word, from_word, no_word, to_word, words_of }
 
 // What a line has between its keyword and its tail.
 type Operands = nothing | object | field_and_object | holder_field_and_object
@@ -28,21 +30,14 @@ table Form   | keyword: Str | operands: Operands       | least: u32 | mistake: M
 // Positions in the batch's lists.
 type Named { holder: u16 = 0, field: u16 = 0, object: u16 = 0 }
 
-pub type Parser {
-  line_ends: LineEnds,
-  tails: Tails,
-  recent_objects: Recent,
-  recent_fields: Recent,
-  fields: Spellings,
-}
+pub type Parser { line_ends: LineEnds, tails: Tails, objects: Listing, fields: Listing }
 
 pub fn Parser.new() -> Parser {
   Parser {
     line_ends: no_line_ends,
     tails: Tails.new(),
-    recent_objects: Recent.new(),
-    recent_fields: Recent.new(),
-    fields: Spellings.new(),
+    objects: Listing.new(),
+    fields: Listing.new(),
   }
 }
 
@@ -52,6 +47,7 @@ pub fn Parser.parse(edit self, padded: [u8], edit batch: Batch) -> Size {
   require padded.size == padding or padded[padded.size - padding - 1] == '\n'
 
   batch.restart()
+  @objects.clear()
   @fields.clear()
   size = padded.size - padding
   var start: Size = 0
@@ -70,7 +66,8 @@ pub fn Parser.parse(edit self, padded: [u8], edit batch: Batch) -> Size {
     }
   }
 
-  batch.fields = Words.number_each(@fields)
+  batch.objects = Addresses.find_each(@objects.words)
+  batch.fields = words_of(@fields.words)
   start
 }
 
@@ -168,15 +165,15 @@ inline fn Parser.usual_line(
 
   var named = Named {}
   if has_holder {
-    named.holder = @recent_objects.position(edit batch.objects, key(text, holder_at, field_at))
+    named.holder = @objects.position(key(text, holder_at, field_at))
   }
 
   if has_field {
-    named.field = @recent_fields.position(edit @fields, key(text, field_at, object_at))
+    named.field = @fields.position(key(text, field_at, object_at))
   }
 
   if has_object {
-    named.object = @recent_objects.position(edit batch.objects, key(text, object_at, tail_at))
+    named.object = @objects.position(key(text, object_at, tail_at))
   }
 
   add_line(edit batch, form, named, tail, line)
@@ -204,29 +201,23 @@ fn Parser.any_line(edit self, text: [u8], start: Size, end: Size, line: Line, ed
 
   form = Form.all.first_where(form => form.keyword == keyword)
     else return refuse(edit batch, :unknown, line)
-  named = @any_names(form.operands, text[..end], edit at, edit batch)
+  named = @any_names(form.operands, text[..end], edit at)
     else return refuse(edit batch, form.mistake, line)
   add_line(edit batch, form, named, @tails.find_or_add(text[at..], end + 1 - at), line)
 }
 
-fn Parser.any_names(
-  edit self,
-  operands: Operands,
-  text: [u8],
-  edit at: Size,
-  edit batch: Batch,
-) -> Named? {
+fn Parser.any_names(edit self, operands: Operands, text: [u8], edit at: Size) -> Named? {
   var named = Named {}
   if operands == :holder_field_and_object {
-    named.holder = try list_word(next_word(text, edit at), edit batch.objects)
+    named.holder = try @objects.position_of_any(next_word(text, edit at))
   }
 
   if operands is :holder_field_and_object | :field_and_object {
-    named.field = try list_word(next_word(text, edit at), edit @fields)
+    named.field = try @fields.position_of_any(next_word(text, edit at))
   }
 
   if operands != :nothing {
-    named.object = try list_word(next_word(text, edit at), edit batch.objects)
+    named.object = try @objects.position_of_any(next_word(text, edit at))
   }
 
   named
@@ -239,12 +230,6 @@ fn next_word(text: [u8], edit at: Size) -> [u8] {
   start = text.skip(at, spaces)
   at = start + text[start..].find_in_or_end(spaces)
   text[start..at]
-}
-
-fn list_word(word: [u8], edit listed: Spellings) -> u16? {
-  if word.is_empty() { return none }
-  listed.add(word)
-  u16(listed.keys.size - 1)
 }
 
 inline fn add_line(edit batch: Batch, form: Form, named: Named, tail: Tail, line: Line) {

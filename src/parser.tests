@@ -1,13 +1,13 @@
-import ./addresses { Addresses }
+import ./addresses { Addresses, addresses_of }
 import ./logs { batch_of }
-import ./words { Word }
+import ./words { Word, Words }
 
 // Writes each call and event back out, with its line and with _ for a word that's missing.
 fn parsed(text: Str) -> List<Text> {
   batch = batch_of(text)
-  var addresses = Addresses.new(), shown = List<(Line, Text)>()
-  objects = addresses.number_each(batch.objects)
-  names = objects.map(object => addresses.text(object))
+  var shown = List<(Line, Text)>()
+  objects = addresses_of(batch.objects)
+  names = objects.map(object => Addresses.text(object))
   for run in batch.runs[2..] { shown.push((run.first_line, "call {spelled(run.function)}")) }
   for event in batch.events {
     operands: Text = match event.action {

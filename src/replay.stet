@@ -1,5 +1,5 @@
 // Applies events to the books, and collects what's wrong.
-import ./addresses { Address, Addresses, an_owner, is_object, null }
+import ./addresses { Address, addresses_of, an_owner, is_object, null }
 import ./batch { Line, Batch, Event, Mistake, Run, RunId, base }
 import ./books { Books }
 import ./cycles
@@ -20,13 +20,12 @@ pub type BadLog =
 
 pub type Replay {
   pub readonly refused_line: Int,
-  pub readonly addresses: Addresses,
   pub readonly books: Books,
   pub readonly findings: Findings,
 }
 
 pub fn Replay.new() -> Replay {
-  Replay { refused_line: 0, addresses: Addresses.new(), books: Books.new(), findings: Findings {} }
+  Replay { refused_line: 0, books: Books.new(), findings: Findings {} }
 }
 
 // Takes the log's next lines.
@@ -36,8 +35,8 @@ pub fn Replay.apply(edit self, batch: Batch) {
     @books.position.lines_before == old @books.position.lines_before + batch.line_count
   }
 
-  objects = @addresses.number_each(batch.objects)
-  @books.heap.grow_to(@addresses.limit())
+  objects = addresses_of(batch.objects)
+  @books.heap.grow_to(Int(objects.max() else null) + 1)
   @books.position.begin_batch(batch.runs)
   ahead = Lookahead.new(batch, objects)
   ahead.before_batch(@books.heap)

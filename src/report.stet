@@ -15,7 +15,7 @@ const shown_variants = 3
 type Item { subject: Subject, blame: Blame, index: Int }
 
 // What it takes to turn numbers back into names.
-pub type Report { pub addresses: read Addresses, pub calls: read Calls }
+pub type Report { pub calls: read Calls }
 
 table wording(kind: Kind) -> (Str, Str) {
   :new     => ("Missing release", "The object is created here, and never released.")
@@ -235,10 +235,10 @@ fn summary(findings: Findings) -> Text {
 pub fn Report.bad_log(self, problem: BadLog) -> Text {
   match problem {
     :malformed(mistake) => "expected {mistake.expected}"
-    :never_created(address) => "{@addresses.text(address)} was never created by a new"
+    :never_created(address) => "{Addresses.text(address)} was never created by a new"
     :null_object => "null isn't an object"
     :still_alive(address, line) => {
-      "{@addresses.text(address)} was created at line {line}, and hasn't been freed"
+      "{Addresses.text(address)} was created at line {line}, and hasn't been freed"
     }
     :no_caller => "no function is running, so there's no caller"
     :wrong_return(named, running) => "{@name(named)} returns, but {@name(running)} is running"
@@ -248,7 +248,7 @@ pub fn Report.bad_log(self, problem: BadLog) -> Text {
 fn Report.name(self, word: Word) -> Text { Words.text(word) }
 
 fn Report.object(self, subject: Subject) -> Text {
-  "{@name(subject.type_name)} {@addresses.text(subject.address)}"
+  "{@name(subject.type_name)} {Addresses.text(subject.address)}"
 }
 
 fn Report.event(self, call: Call) -> Text { "{@place(call)} at line {call.line}" }

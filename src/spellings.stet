@@ -79,10 +79,6 @@ pub fn Spellings.clear(edit self) {
   @long.clear()
 }
 
-pub fn Spellings.claim_memory(edit self) {
-  for at in 0..@keys.size by 4 { @keys[at].low = 0 }
-}
-
 pub inline fn Spellings.add_short(edit self, key: Key) { @keys.push(key) }
 
 pub fn Spellings.add(edit self, word: [u8]) {

@@ -1,6 +1,6 @@
 // The names of functions, types, fields, owners, checkpoints and places in the source.
 import printf
-import ./names { Names }
+import ./names { Found, Names }
 import ./spellings { Spellings }
 
 pub type Word = distinct u32
@@ -15,7 +15,7 @@ pub const from_word = Word(3)
 
 // Every parser numbers its words here. Which one gets to a word first can differ from run to run,
 // so nothing that's printed may depend on the order of the numbers.
-pub locked port Words = WordTable { number, number_each, text }
+pub locked port Words = WordTable { number, find_each, number_each, text }
 
 default Words = WordTable.new()
 
@@ -29,13 +29,20 @@ pub fn WordTable.new() -> WordTable {
 
 pub fn WordTable.number(edit self, spelling: [u8]) -> Word { Word(@names.number(spelling)) }
 
-pub fn WordTable.number_each(edit self, spellings: Spellings) -> List<Word> {
-  var words = List<Word>()
-  words.reserve(spellings.keys.size)
-  @names.number_each(spellings, number => words.push(Word(number)))
-  words
+pub fn WordTable.find_each(self, spellings: Spellings) -> Found { @names.find_each(spellings) }
+
+pub fn WordTable.number_each(edit self, spellings: Spellings) -> List<u32> {
+  @names.number_each(spellings)
 }
 
 pub fn WordTable.text(self, word: Word) -> Text { printable(@names.spelling(u32(word))) }
+
+// This only keeps other cores waiting if some of the words are new.
+pub fn words_of(spellings: Spellings) -> List<Word> {
+  if spellings.keys.is_empty() { return [] }
+  found = Words.find_each(spellings)
+  added = if found.missing.keys.is_empty() { [] } else { Words.number_each(found.missing) }
+  found.complete(added, number => Word(number))
+}
 
 pub fn printable(bytes: [u8]) -> Text { printf.replace_control_chars(bytes.utf8_lossy()) }

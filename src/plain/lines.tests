@@ -20,16 +20,16 @@ pub type Event =
   | checkpoint(name: Word)
   | invalid(Mistake)
 
-pub fn parse_line(line: [u8], edit addresses: Addresses) -> Event {
+pub fn parse_line(line: [u8]) -> Event {
   words = line.words().list()
   if words.is_empty() or words[0].starts_with("#") { return :blank }
   keyword = words[0]
   if keyword == "retain" {
     if not 2 <= words.size <= 3 { return :invalid(:retain) }
-    :retain(addresses.number(words[1]), optional(words, 2))
+    :retain(Addresses.number(words[1]), optional(words, 2))
   } else if keyword == "release" {
     if not 2 <= words.size <= 3 { return :invalid(:release) }
-    :release(addresses.number(words[1]), optional(words, 2))
+    :release(Addresses.number(words[1]), optional(words, 2))
   } else if keyword == "call" {
     if words.size != 2 { return :invalid(:call) }
     :call(Words.number(words[1]))
@@ -38,19 +38,19 @@ pub fn parse_line(line: [u8], edit addresses: Addresses) -> Event {
     :leave(optional(words, 1))
   } else if keyword == "store" {
     if not 4 <= words.size <= 5 { return :invalid(:store) }
-    holder = addresses.number(words[1])
-    :store(holder, Words.number(words[2]), addresses.number(words[3]), optional(words, 4))
+    holder = Addresses.number(words[1])
+    :store(holder, Words.number(words[2]), Addresses.number(words[3]), optional(words, 4))
   } else if keyword == "new" {
     if not 3 <= words.size <= 4 { return :invalid(:new) }
-    :new(addresses.number(words[1]), Words.number(words[2]), optional(words, 3))
+    :new(Addresses.number(words[1]), Words.number(words[2]), optional(words, 3))
   } else if keyword == "free" {
     if not 2 <= words.size <= 3 { return :invalid(:free) }
-    :free(addresses.number(words[1]), optional(words, 2))
+    :free(Addresses.number(words[1]), optional(words, 2))
   } else if keyword == "root" {
     if not 3 <= words.size <= 4 { return :invalid(:root) }
-    :root(Words.number(words[1]), addresses.number(words[2]), optional(words, 3))
+    :root(Words.number(words[1]), Addresses.number(words[2]), optional(words, 3))
   } else if keyword == "handover" {
-    handover(words, edit addresses) else :invalid(:handover)
+    handover(words) else :invalid(:handover)
   } else if keyword == "checkpoint" {
     if words.size > 2 { return :invalid(:checkpoint) }
     :checkpoint(optional(words, 1))
@@ -59,10 +59,10 @@ pub fn parse_line(line: [u8], edit addresses: Addresses) -> Event {
   }
 }
 
-fn handover(words: [[u8]], edit addresses: Addresses) -> Event? {
+fn handover(words: [[u8]]) -> Event? {
   if not 4 <= words.size <= 5 or (words[2] != "to" and words[2] != "from") { return none }
   direction: Direction = if words[2] == "to" { :to } else { :from }
-  object = addresses.number(words[1])
+  object = Addresses.number(words[1])
   site = optional(words, 4)
   if words[3] == "caller" { return :caller_handover(object, direction, site) }
   :owner_handover(object, direction, Words.number(words[3]), site)
