@@ -3,10 +3,7 @@ import ./batch { Action, Batch, Event, Line, Mistake, max_lines, place_detail }
 import ./addresses { Addresses }
 import ./listing { Listing }
 import ./spellings { Key, max_short_bytes }
-import ./splitter {
-  LineEnds, find_line_ends, indentation, no_line_ends, padding, printable_size, section_size,
-  window_size,
-}
+import ./splitter { indentation, line_size, padding, printable_size }
 import ./tails { Tail, Tails }
 import ./words { caller_word, from_word, no_word, to_word, words_of }
 
@@ -30,15 +27,10 @@ table Form   | keyword: Str | operands: Operands       | least: u32 | mistake: M
 // Positions in the batch's lists.
 type Named { holder: u16 = 0, field: u16 = 0, object: u16 = 0 }
 
-pub type Parser { line_ends: LineEnds, tails: Tails, objects: Listing, fields: Listing }
+pub type Parser { tails: Tails, objects: Listing, fields: Listing }
 
 pub fn Parser.new() -> Parser {
-  Parser {
-    line_ends: no_line_ends,
-    tails: Tails.new(),
-    objects: Listing.new(),
-    fields: Listing.new(),
-  }
+  Parser { tails: Tails.new(), objects: Listing.new(), fields: Listing.new() }
 }
 
 // Fills the batch from some whole lines, which are followed by `padding`. Returns how many bytes it
@@ -49,89 +41,59 @@ pub fn Parser.parse(edit self, padded: [u8], edit batch: Batch) -> Size {
   batch.restart()
   @objects.clear()
   @fields.clear()
-  size = padded.size - padding
-  var start: Size = 0
-  while start < size {
-    section = padded[start..start + padding]
-    count = find_line_ends(section, min(size - start, section_size), edit @line_ends)
-    if batch.line_count + max(count, 1) > max_lines { break }
-    if count == 0 {
-      end = padded[start..].find_or_end('\n')
-      batch.line_count += 1
-      @any_line(padded[start..], 0, end, batch.line_count, edit batch)
-      start += end + 1
-    } else {
-      @parse_section(section, count, edit batch)
-      start += @line_ends[count - 1] + 1
-    }
+  var at = @usual_lines(padded, 0, edit batch)
+  while at + padding < padded.size and batch.line_count < max_lines {
+    end = at + padded[at..].find_or_end('\n')
+    batch.line_count += 1
+    @any_line(padded, at, end, batch.line_count, edit batch)
+    at = @usual_lines(padded, end + 1, edit batch)
   }
 
   batch.objects = Addresses.find_each(@objects.words)
   batch.fields = words_of(@fields.words)
-  start
+  at
 }
 
-fn Parser.parse_section(edit self, section: [u8], count: Size, edit batch: Batch) {
-  var done = @usual_lines(section, 0, count, edit batch)
-  while done < count {
-    line = batch.line_count + u16(done + 1)
-    @any_line(section, @line_start(done), @line_ends[done], line, edit batch)
-    done = @usual_lines(section, done + 1, count, edit batch)
-  }
-
-  batch.line_count += u16(count)
-}
-
-inline fn Parser.line_start(self, at: Size) -> Size {
-  if at == 0 { 0 } else { @line_ends[at - 1] + 1 }
-}
-
-// Parses a section's lines from the one at `first`, up to one that's unusual in any way, and
-// returns which that is. This loop makes no calls, so that its variables stay in registers.
-simd fn Parser.usual_lines(
-  edit self,
-  section: [u8],
-  first: Size,
-  count: Size,
-  edit batch: Batch,
-) -> Size {
-  require section.size == padding, first <= count <= section_size, batch.line_count <= max_lines
-
-  lines_before = batch.line_count
-  var next = @line_start(first)
-  for at in first..count {
-    var start = replace(edit next, Int(@line_ends[at]) + 1)
-    if section[start] is ' ' | '\t' { start += indentation(section[start..]) }
-    (text, size, line) =
-      (section[start..start + window_size], next - start, lines_before + u16(at + 1))
+// Parses lines up to one that's unusual in any way, and returns where it stopped. This loop makes
+// no calls, so that its variables stay in registers.
+simd fn Parser.usual_lines(edit self, padded: [u8], from: Size, edit batch: Batch) -> Size {
+  var at = from, line = batch.line_count + 1
+  while at + padding < padded.size and line <= max_lines {
+    text = padded[at..at + padding]
     head = text.load_le32(0)
-    is_parsed = if begins(head, text, "return\n") {
+    if begins(head, text, "return\n") {
       batch.leave(no_word, line)
-      true
+      at += 7
     } else if begins(head, text, "call") {
-      @usual_line(:call, text, size, line, edit batch)
+      at += @usual_line(:call, text, line, edit batch) else break
     } else if begins(head, text, "release ") {
-      @usual_line(:release, text, size, line, edit batch)
+      at += @usual_line(:release, text, line, edit batch) else break
     } else if begins(head, text, "retain ") {
-      @usual_line(:retain, text, size, line, edit batch)
+      at += @usual_line(:retain, text, line, edit batch) else break
     } else if begins(head, text, "handover") and text[8] == ' ' {
-      @usual_line(:handover, text, size, line, edit batch)
+      at += @usual_line(:handover, text, line, edit batch) else break
     } else if begins(head, text, "store ") {
-      @usual_line(:store, text, size, line, edit batch)
+      at += @usual_line(:store, text, line, edit batch) else break
     } else if begins(head, text, "new ") {
-      @usual_line(:new, text, size, line, edit batch)
+      at += @usual_line(:new, text, line, edit batch) else break
     } else if begins(head, text, "free ") {
-      @usual_line(:free, text, size, line, edit batch)
+      at += @usual_line(:free, text, line, edit batch) else break
     } else if begins(head, text, "return") {
-      @usual_line(:leave, text, size, line, edit batch)
+      at += @usual_line(:leave, text, line, edit batch) else break
+    } else if begins(head, text, "root ") {
+      at += @usual_line(:root, text, line, edit batch) else break
+    } else if text[0] is ' ' | '\t' {
+      at += indentation(text)
+      continue
     } else {
-      begins(head, text, "root ") and @usual_line(:root, text, size, line, edit batch)
+      break
     }
 
-    if not is_parsed { return at }
+    line += 1
   }
 
-  count
+  batch.line_count = line - 1
+  at
 }
 
 // `head` is the text's first four bytes, and `start` has four to eight.
@@ -141,27 +103,27 @@ inline fn begins(head: u32, text: [u8], start: [u8]) -> Bool {
 
 // Parses a line if its names are short and printable, with one space before each, and its tail is
 // in the quick table. All the tails there begin with a space or a newline, so the word before has
-// really ended.
+// really ended. Returns the line's size.
 inline fn Parser.usual_line(
   edit self,
   form: Form,
   text: [u8],
-  size: Int,
   line: Line,
   edit batch: Batch,
-) -> Bool {
-  require text.size == window_size
+) -> Size? {
+  require text.size == padding
 
+  size = line_size(text)
   has_holder = form.operands == :holder_field_and_object
   has_field = has_holder or form.operands == :field_and_object
   has_object = form.operands != :nothing
   holder_at = form.keyword.size
-  field_at = skip_name(text, holder_at, has_holder) else return false
-  if has_holder and text[field_at] != ' ' { return false }
-  object_at = skip_name(text, field_at, has_field) else return false
-  if has_field and text[object_at] != ' ' { return false }
-  tail_at = skip_name(text, object_at, has_object) else return false
-  tail = @tails.find(text[tail_at..], size - tail_at) else return false
+  field_at = skip_name(text, holder_at, has_holder) else return none
+  if has_holder and text[field_at] != ' ' { return none }
+  object_at = skip_name(text, field_at, has_field) else return none
+  if has_field and text[object_at] != ' ' { return none }
+  tail_at = skip_name(text, object_at, has_object) else return none
+  tail = @tails.find(text[tail_at..], size - tail_at) else return none
 
   var named = Named {}
   if has_holder {
@@ -177,7 +139,7 @@ inline fn Parser.usual_line(
   }
 
   add_line(edit batch, form, named, tail, line)
-  true
+  size
 }
 
 // Goes from the space before a name to the one after it, if the line has that name.

@@ -1,15 +1,9 @@
 fn expect_plain_split(text: [u8]) {
   padded = concat([text, [u8('\n'); padding]])
-  var ends = no_line_ends
-  for offset in 0..text.size by section_size {
-    section = text[offset..].first_items(section_size)
-    count = find_line_ends(padded[offset..offset + padding], section.size, edit ends)
-    expect ends[..count].map(end => Int(end)) == section.find_all_bytes("\n")
-  }
-
   for at in 0..text.size {
+    expect line_size(padded[at..at + padding]) == min(text[at..].find_or_end('\n'), padding) + 1
     next = padded[at..at + 32]
-    expect printable_size(next) == (next.find_where(byte => byte <= ' ') else 64)
+    expect printable_size(next) == (next.find_where(byte => byte <= ' ') else 32)
     expect indentation(next) == (next.find_where(byte => byte is not ' ' | '\t') else 32)
   }
 }
