@@ -29,6 +29,7 @@ pub const still_running = u16.max_value()
 pub type Action =
   | retain
   | release
+  | borrow  // A retain, and its release, with no other event between them.
   | new
   | free
   | store
@@ -45,10 +46,11 @@ pub type Action =
 
 // `object` is a position in the batch's `objects`. For a store or a root, `detail` has positions
 // too, and for a handover with the caller it's the caller's run. For a malformed line it's the
-// Mistake. Otherwise it's a Word: a type, an owner, or the name of a checkpoint or of a function
-// that returns.
+// Mistake. Otherwise it's a Word: a type, an owner, the site of a borrow's release, or the name of
+// a checkpoint or of a function that returns.
 pub data Event {
   action: Action,
+  span: u8 = 0,  // How many lines later a borrow's release is.
   run: RunId,
   line: Line,
   object: u16 = 0,
@@ -61,6 +63,12 @@ pub inline fn place_detail(holder: u16, field: u16) -> u32 { u32(holder) << 16 |
 // These are positions in the batch's `objects` and `fields`.
 pub inline fn Event.holder(self) -> u32 { @detail >> 16 }
 pub inline fn Event.field(self) -> u32 { @detail & 0xffff }
+
+// Returns a borrow's retain and release.
+pub fn Event.halves(self) -> (Event, Event) {
+  retain = Event { action: :retain, run: @run, line: @line, object: @object, site: @site }
+  (retain, Event { ..retain, action: :release, line: @line + @span, site: Word(@detail) })
+}
 
 pub inline fn Event.caller(self) -> RunId { RunId(@detail) }
 
@@ -118,6 +126,18 @@ pub fn Batch.restart(edit self) {
 pub inline fn Batch.caller(self) -> RunId { @runs[Int(@run)].caller }
 
 pub inline fn Batch.add(edit self, event: Event) { @events.push(event) }
+
+pub inline fn Batch.add_release(edit self, release: Event) {
+  if edit @events.last() is some(last)
+      and last.action == :retain
+      and last.object == release.object
+      and last.run == release.run
+      and u8.of(release.line - last.line) is some(span) {
+    (last.action, last.span, last.detail) = (:borrow, span, u32(release.site))
+  } else {
+    @add(release)
+  }
+}
 
 pub inline fn Batch.enter(edit self, function: Word, line: Line) {
   if @depth == max_run_depth {

@@ -40,6 +40,7 @@ pub fn Object.freed_line(self) -> Int? {
 }
 
 pub inline fn Object.has_account(self) -> Bool { @state >= first_account }
+pub inline fn Object.is_alive_without_account(self) -> Bool { @state == no_account }
 pub fn Object.account(self) -> AccountId { AccountId(@state - first_account) }
 
 pub fn Object.set_account(edit self, account: AccountId?) {

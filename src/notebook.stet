@@ -4,6 +4,7 @@
 // Each object has a list of notes, newest first. A note is only dropped along with the one that the
 // ledger would pair it with, so telling the ledger about the rest gives the same findings as
 // telling it about all.
+import hint
 import ./addresses { Address }
 import ./batch { Line, RunId }
 import ./heap { Object, SlotId, no_slot }
@@ -62,7 +63,10 @@ pub inline fn Notebook.add(edit self, address: Address, edit object: Object, not
   id
 }
 
-fn Notebook.grow(edit self) { @notes.grow_by(@used, @note(no_note)) }
+fn Notebook.grow(edit self) {
+  hint.no_inline()
+  @notes.grow_by(@used, @note(no_note))
+}
 
 // Calls pair up as brackets do. So if an object's newest note is an up that a run made, it's the
 // partner of a down in that run. This removes such a note, which can be read until the next is

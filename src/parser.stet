@@ -203,7 +203,7 @@ inline fn add_line(edit batch: Batch, form: Form, named: Named, tail: Tail, line
     :call => batch.enter(first, line)
     :leave => batch.leave(first, line)
     :retain => batch.add(event)
-    :release => batch.add(Event { ..event, action: :release })
+    :release => batch.add_release(Event { ..event, action: :release })
     :free => batch.add(Event { ..event, action: :free })
     :new => batch.add(Event { ..event, action: :new, site: second, detail: u32(first) })
     :store =>

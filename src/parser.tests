@@ -16,6 +16,8 @@ fn parsed(text: Str) -> List<Text> {
       :root => "{spelled(batch.fields[event.field()])} {names[event.object]}"
       :new | :to_owner | :from_owner => "{names[event.object]} {spelled(Word(event.detail))}"
       :retain | :release | :free | :to_caller | :from_caller => names[event.object]
+      :borrow =>
+        "{names[event.object]} until {event.halves().1.line} at {spelled(event.halves().1.site)}"
       :checkpoint | :leave | :wrong_return | :rebase => spelled(Word(event.detail))
       :malformed => Mistake.all[event.detail].name
     }
@@ -36,7 +38,9 @@ test "each form is read, however it's spaced" {
     ("call f;return f;return;return g", "1 call f;3 leave _;4 leave g"),
     ("call f;return g", "1 call f;2 wrong_return g"),
     ("new a T x.c:1", "1 new a T at x.c:1"),
-    ("retain a;release a x.c:1", "1 retain a;2 release a at x.c:1"),
+    ("retain a;release b x.c:1", "1 retain a;2 release b at x.c:1"),
+    ("retain a s;call f;return;release a t", "1 borrow a until 4 at t at s;2 call f"),
+    ("retain a;call f;release a", "1 retain a;2 call f;3 release a"),
     ("store a next b x.c:1", "1 store a next b at x.c:1"),
     ("root g a;free a", "1 root g a;2 free a"),
     ("handover a to caller;handover a from caller", "1 to_caller a;2 from_caller a"),
@@ -68,6 +72,11 @@ test "more tails than are remembered" {
 }
 
 test "an empty text has no lines" { expect batch_of("").line_count == 0 }
+
+test "a release that's far from its retain is an event of its own" {
+  expect parsed("retain a{"\n".repeat(255)}release a\n") == ["1 borrow a until 256 at _"]
+  expect parsed("retain a{"\n".repeat(256)}release a\n") == ["1 retain a", "257 release a"]
+}
 
 test "null can be written as printf writes it" {
   expect parsed("root g {each("null", "(nil)", "0x0")}\n") == ["1 root g null"]

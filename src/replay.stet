@@ -73,17 +73,10 @@ inline fn Replay.apply_event(
   fields: [Word],
 ) {
   match event.action {
-    :retain => {
-      object = objects[event.object]
-      if not @may_use(object, :retain, event, runs) { return }
-      @books.heap.object(object).count += 1
-      @books.gain(object, :retain, event, runs)
-    }
-    :release => {
-      object = objects[event.object]
-      if not @may_use(object, :release, event, runs) { return }
-      @books.heap.object(object).count -= 1
-      @books.release(object, event, runs)
+    :retain => @retain(objects[event.object], event, runs)
+    :release => @release(objects[event.object], event, runs)
+    :borrow => if not @books.heap.object(objects[event.object]).is_alive_without_account() {
+      @borrow(objects[event.object], event, runs)
     }
     :new => @create(objects[event.object], event, runs)
     :free => @free(objects[event.object], event, runs)
@@ -177,6 +170,25 @@ inline fn Replay.create(edit self, address: Address, event: Event, runs: [Run]) 
   object.create(Word(event.detail), line)
   @books.gain(address, :new, event, runs)
   @findings.object_count += 1
+}
+
+inline fn Replay.retain(edit self, object: Address, event: Event, runs: [Run]) {
+  if not @may_use(object, :retain, event, runs) { return }
+  @books.heap.object(object).count += 1
+  @books.gain(object, :retain, event, runs)
+}
+
+inline fn Replay.release(edit self, object: Address, event: Event, runs: [Run]) {
+  if not @may_use(object, :release, event, runs) { return }
+  @books.heap.object(object).count -= 1
+  @books.release(object, event, runs)
+}
+
+// For an object that's alive and has no account, this would change nothing.
+fn Replay.borrow(edit self, object: Address, event: Event, runs: [Run]) {
+  (retain, release) = event.halves()
+  @retain(object, retain, runs)
+  @release(object, release, runs)
 }
 
 // Returns false, after noting the call, if the object has been freed.
