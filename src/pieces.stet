@@ -7,6 +7,9 @@ import ./splitter { padding }
 
 pub const usual_piece_size = 256 * 1024
 
+// The replay runs on one core, and this many keep it busy. More would only take memory.
+const max_cores = 8
+
 // A large file's pieces are read on every core too. Anything else is read in order.
 type Input = file(io.File, size: Size) | stream(io.Reader)
 
@@ -60,6 +63,7 @@ pub inline fn fold_batches<S: Owned, E: Copy>(
 ) -> S fails E | io.Error {
   require piece_size > 0
 
+  cores.at_most(max_cores)
   var joiner = Joiner { state }
   with Spares = SpareLists {} {
     match Input.open(path, piece_size) {
