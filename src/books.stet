@@ -133,8 +133,12 @@ pub inline fn Books.hand_over(
   // The site is in the running function, so the caller's half has none.
   site = if receiver == event.run { event.site } else { no_word }
   receive = Note { ..note_of(:receive, event), run: receiver, site }
-  if @notebook.take_partner(edit @heap.object(object), giver) is some(up) {
-    _ = @add_note(object, Note { ..receive, origin: @origin(up, runs) })
+  if @notebook.partner(@heap.object(object), giver) is some(up) {
+    // The give cancels that note, so the receive takes its place.
+    origin = @origin(up, runs)
+    edit note = @notebook.note(up)
+    (note.kind, note.run, note.running, note.open_in) = (:receive, receiver, event.run, receiver)
+    (note.line, note.site, note.origin) = (event.line, site, origin)
   } else {
     givers_site = if giver == event.run { event.site } else { no_word }
     give = @add_note(object, Note { ..note_of(:give, event), run: giver, site: givers_site })

@@ -4,7 +4,6 @@
 // Each object has a list of notes, newest first. A note is only dropped along with the one that the
 // ledger would pair it with, so telling the ledger about the rest gives the same findings as
 // telling it about all.
-import hint
 import ./addresses { Address }
 import ./batch { Line, RunId }
 import ./heap { Object, SlotId, no_slot }
@@ -39,11 +38,11 @@ pub data Note {
 
 pub inline fn Note.is_up(self) -> Bool { @kind.sign > 0 }
 
-pub type Notebook { notes: List<Note>, used: Size, pub readonly noted: List<Address> }
+pub type Notebook { notes: List<Note>, pub readonly noted: List<Address> }
 
 pub fn Notebook.new() -> Notebook {
   ending = Note { kind: :free, run: no_run, running: no_run, line: 0, site: no_word }
-  Notebook { notes: [ending, ending], used: 2, noted: [] }
+  Notebook { notes: [ending, ending], noted: [] }
 }
 
 pub inline fn Notebook.note(self, id: NoteId) -> edit Note { @notes[Int(id)] }
@@ -54,28 +53,23 @@ pub inline fn Notebook.add(edit self, address: Address, edit object: Object, not
     object.newest_note = no_more_notes
   }
 
-  if @used == @notes.size { @grow() }
-  id = NoteId(@used)
-  @used += 1
+  id = NoteId(@notes.size)
   open_in = if note.is_up() and note.twin == no_note { note.run } else { no_run }
-  @note(id) = Note { ..note, older: object.newest_note, open_in }
+  @notes.push(Note { ..note, older: object.newest_note, open_in })
   object.newest_note = id
   id
 }
 
-fn Notebook.grow(edit self) {
-  hint.no_inline()
-  @notes.grow_by(@used, @note(no_note))
+// Calls pair up as brackets do. So if an object's newest note is an up that a run made, it's the
+// partner of a down in that run.
+pub inline fn Notebook.partner(self, object: Object, run: RunId) -> NoteId? {
+  if @note(object.newest_note).open_in == run { object.newest_note } else { none }
 }
 
-// Calls pair up as brackets do. So if an object's newest note is an up that a run made, it's the
-// partner of a down in that run. This removes such a note, which can be read until the next is
-// added.
-pub inline fn Notebook.take_partner(edit self, edit object: Object, run: RunId) -> NoteId? {
-  id = object.newest_note
-  if @note(id).open_in != run { return none }
+// The note that this removes can still be read.
+pub inline fn Notebook.take_partner(self, edit object: Object, run: RunId) -> NoteId? {
+  id = try @partner(object, run)
   object.newest_note = @note(id).older
-  @used -= Int(Int(id) + 1 == @used)  // Using its place again keeps the notes in the fastest cache.
   id
 }
 
@@ -98,5 +92,5 @@ pub inline fn discard_notes(edit object: Object) {
 pub fn Notebook.clear(edit self, edit objects: [Object]) {
   for address in @noted { objects[Int(address)].newest_note = no_note }
   @noted.clear()
-  @used = 2
+  @notes.truncate(2)
 }

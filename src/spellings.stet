@@ -9,19 +9,19 @@ pub type Key { low: u64, high: u64 }
 
 const eight_spaces = u64(0x2020_2020_2020_2020)
 
-// The mask at 8 + n keeps the first n bytes of a number, for any n from -8 to 64.
-const byte_masks: [u64; 73] = make_byte_masks()
+// The mask at 16 + n keeps the first n bytes of a number, for any n from -16 to 64.
+const byte_masks: [u64; 81] = make_byte_masks()
 
-fn make_byte_masks() -> [u64; 73] {
-  var table = [u64(0); 73]
-  for n in 1..=64 { table[8 + n] = u64.max_value() >> (64 - 8 * min(n, 8)) }
+fn make_byte_masks() -> [u64; 81] {
+  var table = [u64(0); 81]
+  for n in 1..=64 { table[16 + n] = u64.max_value() >> (64 - 8 * min(n, 8)) }
   table
 }
 
 pub inline fn first_bytes(bytes: u64, count: Int) -> u64 {
-  require -8 <= count <= 64
+  require -16 <= count <= 64
 
-  bytes & byte_masks[8 + count]
+  bytes & byte_masks[16 + count]
 }
 
 // Returns the key of the word that takes up the first `size` bytes of `text`.

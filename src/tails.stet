@@ -70,13 +70,17 @@ fn Tails.add_quick(edit self, text: [u8], size: Int, tail: Tail) {
 
 // This only looks at the first 8 bytes and the last 16, which have a site's file and line.
 inline fn home(text: [u8], size: Int) -> Size {
-  if size <= 16 {
-    (low, high) = (first_bytes(text.load_le64(0), size), first_bytes(text.load_le64(8), size - 8))
-    return quick_hash(low +% high.rotate_left(5), slot_bits)
+  words = if size <= 24 {
+    (
+      first_bytes(text.load_le64(0), size),
+      first_bytes(text.load_le64(8), size - 8),
+      first_bytes(text.load_le64(16), size - 16),
+    )
+  } else {
+    (text.load_le64(0), text.load_le64(size - 16), text.load_le64(size - 8))
   }
 
-  ends = text.load_le64(0) +% text.load_le64(size - 8).rotate_left(21)
-  quick_hash(ends +% text.load_le64(size - 16).rotate_left(43), slot_bits)
+  quick_hash(words.0 +% words.1.rotate_left(5) +% words.2.rotate_left(11), slot_bits)
 }
 
 fn split(text: [u8]) -> Tail {
