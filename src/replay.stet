@@ -30,8 +30,8 @@ pub fn Replay.new() -> Replay {
 
 // Takes the log's next lines.
 pub fn Replay.apply(edit self, batch: Batch) {
-  tested claim if batch.events.any(event => event.action == :malformed) { fails }
-  tested claim if succeeds {
+  claim if batch.events.any(event => event.action == :malformed) { fails }
+  claim if succeeds {
     @books.position.lines_before == old @books.position.lines_before + batch.line_count
   }
 
@@ -41,8 +41,13 @@ pub fn Replay.apply(edit self, batch: Batch) {
   ahead = Lookahead.new(batch, objects)
   ahead.before_batch(@books.heap)
   for step in 0..batch.events.size.ceil_div(step_size) {
+    invariant every i in 0..min(step * step_size, batch.events.size) {
+      batch.events[i].action != :malformed
+    }
+
     ahead.before_step(@books.heap, step)
-    @apply_events(batch.events.chunk_up_to(step, step_size), batch.runs, objects, batch.fields)
+    (start, end) = (step * step_size, min((step + 1) * step_size, batch.events.size))
+    @apply_events(batch.events[start..end], batch.runs, objects, batch.fields)
   }
 
   @rebase(batch.run, now: batch.line_count + 1, batch.runs)
@@ -57,6 +62,8 @@ fn Replay.apply_events(
   objects: [Address],
   fields: [Word],
 ) {
+  claim if events.any(event => event.action == :malformed) { fails }
+
   for event in events {
     @apply_event(event, runs, objects, fields) catch problem {
       @refused_line = @books.position.line(event.line)
@@ -72,6 +79,8 @@ inline fn Replay.apply_event(
   objects: [Address],
   fields: [Word],
 ) {
+  claim if event.action == :malformed { fails }
+
   match event.action {
     :retain => @retain(objects[event.object], event, runs)
     :release => @release(objects[event.object], event, runs)
