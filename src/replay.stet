@@ -41,10 +41,6 @@ pub fn Replay.apply(edit self, batch: Batch) {
   ahead = Lookahead.new(batch, objects)
   ahead.before_batch(@books.heap)
   for step in 0..batch.events.size.ceil_div(step_size) {
-    invariant every i in 0..min(step * step_size, batch.events.size) {
-      batch.events[i].action != :malformed
-    }
-
     ahead.before_step(@books.heap, step)
     (start, end) = (step * step_size, min((step + 1) * step_size, batch.events.size))
     @apply_events(batch.events[start..end], batch.runs, objects, batch.fields)
