@@ -1,5 +1,4 @@
 // Some lines of the log, parsed with no knowledge of those before them, so that any core can do it.
-import hint
 import ./names { Found }
 import ./words { Word, no_word }
 
@@ -103,7 +102,6 @@ pub fn Batch.new() -> Batch { Batch {} }
 // The replay's core read these lists last, and a write has to wait for it to let go of a cache
 // line. Writing once to each line now makes those waits overlap.
 fn Batch.claim_memory(edit self) {
-  hint.no_inline()
   for at in 0..@events.size by 4 { @events[at].line = 0 }
   for at in 0..@runs.size by 5 { @runs[at].first_line = 0 }
 }

@@ -1,7 +1,7 @@
 // Enters each call in the heap and the notebook, and passes the notes that don't cancel on to the
 // ledger. An object only has an account there while it has unmatched calls from earlier.
 import ./addresses { Address }
-import ./batch { Line, Event, Run, RunId }
+import ./batch { Event, Line, Run, RunId }
 import ./findings { LateCall, Subject }
 import ./heap { Heap, Object, SlotId, no_slot }
 import ./ledger
@@ -250,7 +250,7 @@ fn Books.post_taken(edit self, object: Address, runs: [Run]) {
       ticket = @ledger.deposit(account, call, @position.calls)
       @heap.slot(note.slot).ticket.set_source(:in_ledger(ticket))
     } else {
-      @ledger.record_from(account, call, @origin(id, runs), @position.calls)
+      @ledger.record(account, call, @origin(id, runs), @position.calls)
     }
   }
 

@@ -65,12 +65,7 @@ fn Calls.number(edit self, link: Link) -> Stack {
   stack
 }
 
-pub fn Calls.enter(edit self, function: Word, line: Int) {
-  @resume(@extend(@stack(), function), line)
-}
-
-// Like `enter`, for a call whose stack is known.
-pub fn Calls.resume(edit self, stack: Stack, line: Int) {
+pub fn Calls.enter(edit self, stack: Stack, line: Int) {
   require Frame(line) > @frame()
 
   @running.push(Running { frame: Frame(line), stack })

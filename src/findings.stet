@@ -1,7 +1,7 @@
 // What a replay finds, before it's put into words.
 import ./addresses { Address }
-import ./words { Word }
 import ./ledger { Blame, Call }
+import ./words { Word }
 
 // One object. Its address may be used again, but its `created_line` is its own.
 pub data Subject { address: Address, type_name: Word, created_line: Int }

@@ -6,10 +6,10 @@
 //
 // A return does no work here. An object's calls are only passed up when it's next used, and then
 // they go straight to the nearest frame that's still running.
-import ./calls { Calls, Frame, Stack, top_level }
 import ./addresses { Address, null }
-import ./words { Word, no_word }
+import ./calls { Calls, Frame, Stack, top_level }
 import ./pool { Id, Pile, Pool }
+import ./words { Word, no_word }
 
 // A reference that appears needs a retain, so it moves the gap as a release does. One that goes
 // away needs a release, so it moves the gap as a retain does. A handover is a give in one place
@@ -25,7 +25,8 @@ pub table Kind | sign: Int {
   free         | 0
 }
 
-// `field` is where a reference was stored or dropped, or the other party to a handover.
+// `field` is where a reference was stored, or the owner that was given it. Only a holder's call
+// needs that.
 pub data Call { kind: Kind, line: Int, stack: Stack, site: Word, field: Word = no_word }
 
 // The new or retain that made a reference, which may have been stored and dropped many times since.
@@ -56,8 +57,6 @@ fn Entry.blame(self) -> Blame {
 
 // Stands for a reference that's stored, until it's dropped.
 pub type Ticket = distinct u32
-
-pub const no_ticket = Ticket(0)
 
 fn entry_of(ticket: Ticket) -> Id<Entry> { Id<Entry>(u32(ticket)) }
 
@@ -123,13 +122,8 @@ pub fn Ledger.mark_changed(edit self, account: AccountId) {
   if not replace(edit @account(account).is_changed, true) { @changed.push(account) }
 }
 
-// Records a call that the running function makes.
-pub fn Ledger.record(edit self, account: AccountId, call: Call, calls: Calls) {
-  @record_from(account, call, Origin.of(call, calls), calls)
-}
-
-// Records a call that the running function or its caller makes, whose origin is known.
-pub fn Ledger.record_from(edit self, account: AccountId, call: Call, origin: Origin, calls: Calls) {
+// Records a call that the running function or its caller makes.
+pub fn Ledger.record(edit self, account: AccountId, call: Call, origin: Origin, calls: Calls) {
   @post(account, @entries.add(Entry { call, origin, account }), maker(call, calls), calls)
 }
 
@@ -165,8 +159,6 @@ fn maker(call: Call, calls: Calls) -> Frame {
 
 // Gives up a ticket that has no twin in an open account.
 pub fn Ledger.discard(edit self, ticket: Ticket) { @entries.remove(entry_of(ticket)) }
-
-pub fn Ledger.deposited_by(self, ticket: Ticket) -> Call { @entries.at(entry_of(ticket)).call }
 
 fn Ledger.post(edit self, account: AccountId, entry: Id<Entry>, frame: Frame, calls: Calls) {
   @catch_up(account, calls)

@@ -1,3 +1,5 @@
+import ./logs { call_function }
+
 // Plays one object's history, in which + is a retain, - is a release, s is a store, d drops the
 // oldest store, and parentheses are a call. The first symbol is line 1, and each
 // one's site is its line.
@@ -7,10 +9,10 @@ fn blames(history: Str) -> List<Blame> {
   for at, symbol in history.bytes {
     call = Call { kind: :retain, line: at + 1, stack: calls.stack(), site: Word(at + 1) }
     match symbol {
-      '(' => calls.enter(no_word, call.line)
+      '(' => call_function(edit calls, no_word, call.line)
       ')' => calls.leave()
-      '+' => ledger.record(account, call, calls)
-      '-' => ledger.record(account, Call { ..call, kind: :release }, calls)
+      '+' => ledger.record(account, call, Origin.of(call, calls), calls)
+      '-' => ledger.record(account, Call { ..call, kind: :release }, Origin.of(call, calls), calls)
       's' => tickets.push(ledger.deposit(account, Call { ..call, kind: :store }, calls))
       'd' => ledger.withdraw(account, tickets.remove(0), Call { ..call, kind: :drop }, calls)
       else => panic("unknown symbol")

@@ -1,11 +1,18 @@
 // Helpers for tests that write a log on one line, with semicolons between the events.
-import ./findings { Findings, Holder }
 import ./batch { Batch }
+import ./calls { Calls }
+import ./findings { Findings, Holder }
 import ./parser { Parser }
-import ./splitter { padding }
 import ./replay { Replay }
+import ./splitter { padding }
+import ./words { Word }
 
 pub fn lines(log: Str) -> Text { log.replace(";", "\n") + "\n" }
+
+pub fn call_function(edit calls: Calls, function: Word, line: Int) {
+  stack = calls.extend(calls.stack(), function)
+  calls.enter(stack, line)
+}
 
 pub fn batch_of(text: [u8]) -> Batch {
   var parser = Parser.new(), batch = Batch.new()

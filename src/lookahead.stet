@@ -4,8 +4,8 @@
 // A batch lists its objects and fields in the order that they're first used. So the part of a list
 // that an event needs is about as far through the list as the event is through the batch.
 import ./addresses { Address }
-import ./heap { Heap }
 import ./batch { Batch }
+import ./heap { Heap }
 
 // The events are replayed in steps of this many.
 pub const step_size = 128

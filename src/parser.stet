@@ -1,6 +1,6 @@
 // The log's format. A line is a keyword, some names of objects and fields, and a tail.
-import ./batch { Action, Batch, Event, Line, Mistake, max_lines, place_detail }
 import ./addresses { Addresses }
+import ./batch { Action, Batch, Event, Line, Mistake, max_lines, place_detail }
 import ./listing { Listing }
 import ./spellings { Key, max_short_bytes }
 import ./splitter { indentation, line_size, padding, printable_size }

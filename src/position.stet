@@ -58,7 +58,7 @@ pub fn Position.go_to(edit self, runs: [Run], run: RunId) {
 
   if @run == run { return }
   @go_to(runs, runs[Int(run)].caller)
-  @calls.resume(@stack(runs, run), @line(runs[Int(run)].first_line))
+  @calls.enter(@stack(runs, run), @line(runs[Int(run)].first_line))
   @run = run
 }
 

@@ -1,6 +1,6 @@
 // Applies events to the books, and collects what's wrong.
 import ./addresses { Address, addresses_of, an_owner, is_object, null }
-import ./batch { Line, Batch, Event, Mistake, Run, RunId, base }
+import ./batch { Batch, Event, Line, Mistake, Run, RunId, base }
 import ./books { Books }
 import ./cycles
 import ./findings { Checkpoint, Cycle, EarlyFree, Findings, Holder, Mismatch, StaleUse }

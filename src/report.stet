@@ -1,10 +1,10 @@
 // Puts findings into words, with the calls grouped across objects.
-import ./calls { Calls, Stack }
 import ./addresses { Addresses }
-import ./words { Word, Words, no_word }
+import ./calls { Calls, Stack }
 import ./findings { EarlyFree, Findings, Holder, Mismatch, Subject }
 import ./ledger { Blame, Call, Kind, Origin }
 import ./replay { BadLog }
+import ./words { Word, Words, no_word }
 
 const shown_functions = 8
 

@@ -1,6 +1,6 @@
 // Finds the one kind of leak that leaves every count right: objects that only hold each other.
-import /src/addresses { Address, null }
 import ./heap { Heap, Slot }
+import /src/addresses { Address, null }
 
 type Mark = unseen | on_path | explained
 

@@ -3,9 +3,9 @@
 // Every store updates the list of slots that refer to its target. So an object's references and
 // holders are what a trace of the whole heap would find, but finding them doesn't take a trace.
 import /src/addresses { Address, null }
-import /src/words { Word, no_word }
-import /src/ledger { Ticket, no_ticket }
+import /src/ledger { Ticket }
 import /src/pool { Id, Pile, Pool }
+import /src/words { Word, no_word }
 
 // An object's fields are searched one by one, until it has more than this many.
 const few_fields = 8
@@ -25,7 +25,7 @@ pub type Slot {
   pub readonly holder: Address,  // This is null for a root, or for an owner outside the log.
   pub readonly name: Word,
   pub readonly target: Address = null,
-  pub readonly ticket: Ticket = no_ticket,
+  pub readonly ticket: Ticket = Ticket(0),
 
   // The slots that have the same target are linked both ways.
   newer: Id<Slot> = 0,

@@ -5,12 +5,13 @@ import ./cycles { each_leaked_cycle }
 import ./lines { Direction, Event }
 import /src/addresses { Address, null }
 import /src/words { Word, no_word }
+import /src/logs { call_function }
 import /src/replay { BadLog }
 import /src/findings {
   Checkpoint, Cycle, EarlyFree, Findings, Holder, LateCall, Mismatch, StaleUse, Subject,
 }
 import ./heap { Heap, Slot }
-import /src/ledger { AccountId, Call, Kind, Ledger, Remainder }
+import /src/ledger { AccountId, Call, Kind, Ledger, Origin, Remainder, Ticket }
 
 pub type Replay {
   pub readonly line: Int,
@@ -19,6 +20,7 @@ pub type Replay {
   heap: Heap,
   ledger: Ledger,
   accounts: Map<Address, AccountId> = Map(),
+  deposits: Map<Ticket, Call> = Map(),
 }
 
 pub fn Replay.new() -> Replay {
@@ -37,7 +39,7 @@ pub fn Replay.apply(edit self, event: Event) {
   match event {
     :blank => return
     :invalid(mistake) => fail BadLog.malformed(mistake)
-    :call(function) => @calls.enter(function, @line)
+    :call(function) => call_function(edit @calls, function, @line)
     :leave(function) => @leave(function)
     :new(object, type_name, site) => @create(object, type_name, @call(:new, site))
     :retain(object, site) => @change_count(object, @call(:retain, site))
@@ -74,8 +76,8 @@ pub fn Replay.finish(edit self) {
 fn Replay.leaked_cycles(self) -> List<Cycle> {
   var leaked = List<Cycle>()
   each_leaked_cycle(@heap, slots => {
-    last = slots.max_by(slot => @ledger.deposited_by(slot.ticket).line) else panic("an empty cycle")
-    store = @ledger.deposited_by(last.ticket)
+    last = slots.max_by(slot => @deposits[slot.ticket].line) else panic("an empty cycle")
+    store = @deposits[last.ticket]
     leaked.push(Cycle { subject: @subject(last.target), store, size: slots.size })
   })
 
@@ -106,7 +108,7 @@ fn Replay.create(edit self, object: Address, type_name: Word, call: Call) {
 
   @heap.create(object, type_name, @line)
   @accounts[object] = @ledger.open(object)
-  @ledger.record(@accounts[object], call, @calls)
+  @ledger.record(@accounts[object], call, Origin.of(call, @calls), @calls)
   @findings.object_count += 1
 }
 
@@ -124,7 +126,7 @@ fn Replay.may_use(edit self, address: Address, call: Call) -> Bool {
 fn Replay.change_count(edit self, object: Address, call: Call) {
   if not @may_use(object, call) { return }
   @heap.add_to_count(object, call.kind.sign)
-  @ledger.record(@accounts[object], call, @calls)
+  @ledger.record(@accounts[object], call, Origin.of(call, @calls), @calls)
 }
 
 fn Replay.store(edit self, holder: Address, object: Address, store: Call) {
@@ -134,8 +136,15 @@ fn Replay.store(edit self, holder: Address, object: Address, store: Call) {
   }
 
   if object != null and @may_use(object, store) {
-    @heap.fill(slot, object, @ledger.deposit(@accounts[object], store, @calls))
+    ticket = @deposit(object, store)
+    @heap.fill(slot, object, ticket)
   }
+}
+
+fn Replay.deposit(edit self, object: Address, call: Call) -> Ticket {
+  ticket = @ledger.deposit(@accounts[object], call, @calls)
+  @deposits[ticket] = call
+  ticket
 }
 
 fn record_drop(
@@ -174,7 +183,8 @@ fn Replay.caller_handover(edit self, object: Address, direction: Direction, site
 
 fn Replay.give_to_owner(edit self, object: Address, give: Call) {
   if not @may_use(object, give) { return }
-  @heap.add_hold(object, give.field, @ledger.deposit(@accounts[object], give, @calls))
+  ticket = @deposit(object, give)
+  @heap.add_hold(object, give.field, ticket)
 }
 
 // An owner that has no reference hands nothing back, so the release that follows is blamed.
@@ -225,7 +235,7 @@ fn Replay.is_dying(self, holder: Address) -> Bool {
 }
 
 fn Replay.holder(self, slot: Slot) -> Holder {
-  stored = @ledger.deposited_by(slot.ticket)
+  stored = @deposits[slot.ticket]
   if stored.kind == :give { return :owner(stored) }
   if slot.holder == null { :root(stored) } else { :field(@subject(slot.holder), stored) }
 }
