@@ -1,0 +1,25 @@
+#!/bin/sh
+# Gives the program typical work, to make src/main.counts, which builds are optimized by. After
+# changing the parser or the replay, run: stet build --profile -- sh slow/train.sh tmp/main
+set -eu
+
+program=$1
+folder=$(mktemp -d)
+trap 'rm -r "$folder"' EXIT
+awk -v requests=300000 -v keys=20000 -f "$(dirname "$0")/../test/requests.awk" > "$folder/log"
+"$program" "$folder/log" > /dev/null || [ $? = 1 ]
+
+# Code that never runs here can get slower, so these write the same log in other styles.
+restyled() {
+  head -n 1000000 "$folder/log" | awk "$1" > "$folder/other"
+  "$program" "$folder/other" > /dev/null || [ $? = 1 ]
+}
+
+restyled '$1 == "store" && $3 ~ /^k/ { print "root", $3, $4, $5; next } 1'
+restyled '$1 == "call" { name[++depth] = $2 } $1 == "return" { $2 = name[depth--] } { print "  " $0 }'
+restyled '$1 ~ /^(retain|release)$/ { print "call helper\n" $0 "\nreturn"; next } 1'
+restyled '$1 == "store" && $3 == "entry" { print "handover", entry = $4, "to pool"; next }
+  $3 == "req.c:26" { print "handover", entry, "from pool" } 1'
+restyled '$1 != "handover"'
+restyled '$1 != "store" && $1 != "checkpoint"'
+restyled '{ gsub(/0x/, "0x0000"); sub(/[a-z]+\.c:/, "src/extension/modules/cache/&") } 1'
