@@ -15,7 +15,7 @@ Replays a log of reference counting, compares each object's count with the refer
 
 With no file, it reads standard input. It exits with 0 if it finds nothing, with 1 if it finds something, and with 2 if the log can't be read or understood.
 
-It replays about 10 million events a second on a typical log (the first in test/large.sh, in 90 MB). Memory grows with the names, references, checkpoints and findings, and not with the calls that cancel.
+On four cores it replays a typical log file at about 200 million events a second: slow/load.sh has 39 million, which take 0.2 s and 23 MB. One core takes three times as long, and a pipe is limited by its own speed. Memory grows with the names, references, checkpoints and findings, and not with the calls that cancel.
 
 ## The log
 Have your program print a line for each event, from one thread. If it may crash, flush each line.
@@ -52,9 +52,13 @@ A name is any word without spaces, so an OBJECT can be what `%p` prints, and a S
 
 Calls cancel within their own function first, and then in the smallest part of the call tree that has both. So the number of calls left is exact, but which ones is a best guess. If two helpers each retain an object and only one is meant to, declare that one's handover, and the blame moves to the other.
 
+## How it works
+Every core reads pieces of the log and parses them into batches (src/pieces.stet, src/parser.stet). One core at a time replays the batches in order (src/replay.stet). It notes each call in a notebook, where nearly all of them cancel, and only passes the rest on to the ledger, which pairs calls in the general way (src/books.stet, src/ledger.stet). src/main.counts tells the compiler which branches are usual, and slow/train.sh makes it again.
+
 ## What's checked
-- **Proved:** The replay refuses every line that the parser marks as malformed, and advances its line number by one for each line. No verdict is written unless reading the log has ended without a failure. The parser itself, and passing a refusal on to the user, are only tested.
+- **Proved:** The replay refuses every batch of lines in which the parser has marked one as malformed, and otherwise advances its line number by the number of lines that the parser counted. No verdict is written unless reading the log has ended without a failure. The parser itself, cutting the log into batches, the line that a refusal names, and passing a refusal on to the user are only tested.
 - **Checked on every run:** An object's unmatched calls add up exactly to the gap between its count and its references. The program panics if they don't.
+- **Tested against a plain version** in src/plain, which takes one line at a time and tells the ledger about every call: all that the command prints for generated logs, whether they're read whole or in small pieces. The two share the ledger, the tables of names and stacks, and the report.
 - **Tested against a plain model,** which traces the whole heap of generated logs: each count, each gap, and each early free with its holders.
 - **Tested on generated programs:** A correct one gets no findings, a declared handover isn't blamed, and one forgotten call gets just its partner blamed. A cycle is reported just if counting can never free it.
-- **Tested by examples:** the report's wording and grouping, each way of refusing a log, and logs of millions of events.
+- **Tested by examples:** the report's wording and grouping, each way of refusing a log, logs of millions of events, and the same report on one core and on several.
