@@ -50,7 +50,13 @@ pub data Findings {
   still_held: Map<Word, Int> = Map(),
 }
 
+pub spec fn Findings.fault_count(self) -> Int {
+  @mismatches.size + @early_frees.size + @stale_uses.size + @late_calls.size + @cycles.size
+}
+
 pub fn Findings.is_clean(self) -> Bool {
+  claim result == (@fault_count() == 0)
+
   @mismatches.is_empty()
     and @early_frees.is_empty()
     and @stale_uses.is_empty()

@@ -3,6 +3,8 @@ import cores
 import io
 import ./batch { Batch }
 import ./parser { Parser }
+import ./replay { Replay }
+import ./session { Session }
 import ./splitter { padding }
 
 pub const usual_piece_size = 256 * 1024
@@ -46,25 +48,20 @@ fn SpareLists.take_piece(edit self) -> Piece? { @pieces.pop() }
 fn SpareLists.return_piece(edit self, take piece: Piece) { @pieces.push(piece) }
 
 // Takes the pieces in order, and puts together the lines that were cut.
-type Joiner<S> {
-  state: S,
+type Joiner {
+  session: Session = Session.new(),
   line: List<u8> = [],
   parser: Box<Parser> = Box.of(Parser.new()),
   batch: Batch = Batch.new(),
 }
 
-// Passes all of the log's lines to `add`, in order, and returns the state that it left. With no
-// path, it reads standard input.
-pub inline fn fold_batches<S: Owned, E: Copy>(
-  path: Path?,
-  take state: S,
-  add: concurrent fn(edit S, Batch) fails E | io.Error,
-  piece_size: Size,
-) -> S fails E | io.Error {
+// Replays all of the log's lines, in order. With no path, it reads standard input.
+pub fn read_log(path: Path?, piece_size: Size) -> Session {
   require piece_size > 0
+  claim if succeeds { Replay.apply never failed }
 
   cores.at_most(max_cores)
-  var joiner = Joiner { state }
+  var joiner = Joiner {}
   with Spares = SpareLists {} {
     match Input.open(path, piece_size) {
       :file(file, size) => {
@@ -76,7 +73,7 @@ pub inline fn fold_batches<S: Owned, E: Copy>(
           at => parse_piece(min(piece_size, size - at), (edit bytes) => {
             if file.read_at(at, edit bytes) < bytes.size { fail file.error(:busy) }
           }),
-          (edit joined, take piece) => joined.add_piece(piece, add),
+          (edit joined, take piece) => joined.add_piece(piece),
         )
       }
       :stream(reader) => {
@@ -86,14 +83,14 @@ pub inline fn fold_batches<S: Owned, E: Copy>(
           :in_order,
           joiner,
           chunk => parse_piece(chunk.size, (edit bytes) => bytes.copy_from(chunk)),
-          (edit joined, take piece) => joined.add_piece(piece, add),
+          (edit joined, take piece) => joined.add_piece(piece),
         )
       }
     }
   }
 
-  if not joiner.line.is_empty() { joiner.end_line("\n", add) }
-  joiner.state
+  if not joiner.line.is_empty() { joiner.end_line("\n") }
+  joiner.session
 }
 
 // Doesn't wait for more than there is, since the log may still be being written.
@@ -121,26 +118,30 @@ fn parse_piece<E>(size: Size, read_into: fn(edit [u8]) fails E) -> Piece fails E
 
 fn past_last_newline(text: [u8]) -> Size { text.find_last('\n').map(at => at + 1) else 0 }
 
-fn Joiner.add_piece<S, E>(edit self, take piece: Piece, add: fn(edit S, Batch) fails E) fails E {
+fn Joiner.add_piece(edit self, take piece: Piece) {
+  claim if succeeds { Replay.apply never failed }
+
   if not piece.head.is_empty() {
-    @end_line(piece.head, add)
-    add(edit @state, piece.batch)
+    @end_line(piece.head)
+    @session.add(piece.batch)
   }
 
   whole_lines = past_last_newline(piece.tail)
-  if whole_lines > 0 { @end_line(piece.tail[..whole_lines], add) }
+  if whole_lines > 0 { @end_line(piece.tail[..whole_lines]) }
   @line.extend(piece.tail[whole_lines..])
   Spares.return_piece(piece)
 }
 
-fn Joiner.end_line<S, E>(edit self, ending: [u8], add: fn(edit S, Batch) fails E) fails E {
+fn Joiner.end_line(edit self, ending: [u8]) {
+  claim if succeeds { Replay.apply never failed }
+
   @line.extend(ending)
   size = @line.size
   @line.grow_by(padding, 0)
   var start = 0
   while start < size {
     start += @parser.parse(@line[start..], edit @batch)
-    add(edit @state, @batch)
+    @session.add(@batch)
   }
 
   @line.clear()

@@ -1,0 +1,40 @@
+// A replay that prints its early frees as it goes, and puts a refusal into words.
+import ./batch { Batch }
+import ./replay { Replay }
+import ./report { Report }
+
+pub type Session { pub readonly replay: Replay, early_frees_printed: Size = 0 }
+
+// A log that can't be understood.
+pub data Refusal { message: Text }
+
+pub fn Session.new() -> Session { Session { replay: Replay.new() } }
+
+pub fn Session.report(self) -> Report { Report { calls: @replay.books.position.calls } }
+
+pub fn Session.add(edit self, batch: Batch) {
+  claim if succeeds { Replay.apply never failed }
+
+  @replay.apply(batch) catch problem {
+    @print_early_frees()
+    fail Refusal { message: "line {@replay.refused_line}: {@report().bad_log(problem)}" }
+  }
+
+  @print_early_frees()
+}
+
+pub fn Session.finish(edit self) {
+  @replay.finish()
+  @print_early_frees()
+}
+
+// These don't wait for the end of the log, since a program often crashes soon after one.
+fn Session.print_early_frees(edit self) {
+  if @early_frees_printed == @replay.findings.early_frees.size { return }
+  for early in @replay.findings.early_frees[@early_frees_printed..] {
+    Console.print(@report().early_free(early))
+  }
+
+  _ = Stdout.flush()
+  @early_frees_printed = @replay.findings.early_frees.size
+}
