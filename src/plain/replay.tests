@@ -11,26 +11,22 @@ import /src/findings {
   Checkpoint, Cycle, EarlyFree, Findings, Holder, LateCall, Mismatch, StaleUse, Subject,
 }
 import ./heap { Heap, Slot }
-import /src/ledger { AccountId, Call, Kind, Ledger, Origin, Remainder, Ticket }
+import ./ledger { Account, EntryId }
+import /src/ledger as fast { Call, Kind, Ticket }
 
 pub type Replay {
   pub readonly line: Int,
   pub readonly calls: Calls,
   pub readonly findings: Findings,
   heap: Heap,
-  ledger: Ledger,
-  accounts: Map<Address, AccountId> = Map(),
+  accounts: Map<Address, Account> = Map(),
   deposits: Map<Ticket, Call> = Map(),
+  entries: Map<Ticket, EntryId> = Map(),
+  used: Set<Address> = Set(),  // The objects that have had a call since the last checkpoint.
 }
 
 pub fn Replay.new() -> Replay {
-  Replay {
-    line: 0,
-    calls: Calls.new(),
-    findings: Findings {},
-    heap: Heap.new(),
-    ledger: Ledger.new(),
-  }
+  Replay { line: 0, calls: Calls.new(), findings: Findings {}, heap: Heap.new() }
 }
 
 // Takes the log's next line.
@@ -97,6 +93,7 @@ fn Replay.leave(edit self, named: Word) {
   if @calls.depth() == 0 { fail BadLog.no_caller }
   running = @calls.function(@calls.stack())
   if named != no_word and named != running { fail BadLog.wrong_return(named, running) }
+  for _, edit account in @accounts { account.leave(@calls.depth()) }
   @calls.leave()
 }
 
@@ -107,8 +104,8 @@ fn Replay.create(edit self, object: Address, type_name: Word, call: Call) {
   }
 
   @heap.create(object, type_name, @line)
-  @accounts[object] = @ledger.open(object)
-  @ledger.record(@accounts[object], call, Origin.of(call, @calls), @calls)
+  @accounts[object] = Account.new()
+  _ = @record(object, call)
   @findings.object_count += 1
 }
 
@@ -126,13 +123,14 @@ fn Replay.may_use(edit self, address: Address, call: Call) -> Bool {
 fn Replay.change_count(edit self, object: Address, call: Call) {
   if not @may_use(object, call) { return }
   @heap.add_to_count(object, call.kind.sign)
-  @ledger.record(@accounts[object], call, Origin.of(call, @calls), @calls)
+  _ = @record(object, call)
 }
 
 fn Replay.store(edit self, holder: Address, object: Address, store: Call) {
   slot = @heap.field(holder, store.field)
   if @heap.slot(slot).target != null {
-    record_drop(edit @ledger, @accounts, @heap.clear(slot), store, @calls)
+    was = @heap.clear(slot)
+    @record_drop(was, store)
   }
 
   if object != null and @may_use(object, store) {
@@ -141,25 +139,32 @@ fn Replay.store(edit self, holder: Address, object: Address, store: Call) {
   }
 }
 
+fn Replay.record(edit self, object: Address, call: Call, undoes: EntryId? = none) -> EntryId {
+  depth = @calls.depth() - Int(call.stack != @calls.stack())
+  entry = @accounts[object].add(call, depth, undoes)
+  @used.add(object)
+  @collect_late_calls(object)
+  entry
+}
+
+// Late calls of the same line are reported in the order that their objects are next used.
+fn Replay.collect_late_calls(edit self, object: Address) {
+  for entry in @accounts[object].late.take() {
+    (blame, partner) = (@accounts[object].blame(entry, @calls), @accounts[object].partner(entry))
+    @findings.late_calls.push(LateCall { subject: @subject(object), blame, partner })
+  }
+}
+
 fn Replay.deposit(edit self, object: Address, call: Call) -> Ticket {
-  ticket = @ledger.deposit(@accounts[object], call, @calls)
+  ticket = Ticket(@deposits.size)
+  entry = @record(object, call)
   @deposits[ticket] = call
+  @entries[ticket] = entry
   ticket
 }
 
-fn record_drop(
-  edit ledger: Ledger,
-  accounts: Map<Address, AccountId>,
-  was: Slot,
-  cause: Call,
-  calls: Calls,
-) {
-  ledger.withdraw(
-    accounts[was.target],
-    was.ticket,
-    Call { ..cause, kind: :drop, field: was.name },
-    calls,
-  )
+fn Replay.record_drop(edit self, was: Slot, cause: Call) {
+  _ = @record(was.target, Call { ..cause, kind: :drop }, undoes: @entries[was.ticket])
 }
 
 // Moves one reference between the running function and its caller.
@@ -177,8 +182,8 @@ fn Replay.caller_handover(edit self, object: Address, direction: Direction, site
   function = @calls.function(own.stack)
   callers = Call { ..@call(callers_kind, no_word, function), stack: @calls.caller_stack() }
   (give, receive) = if direction == :to { (own, callers) } else { (callers, own) }
-  ticket = @ledger.deposit(@accounts[object], give, @calls)
-  @ledger.withdraw(@accounts[object], ticket, receive, @calls)
+  ticket = @deposit(object, give)
+  _ = @record(object, receive, undoes: @entries[ticket])
 }
 
 fn Replay.give_to_owner(edit self, object: Address, give: Call) {
@@ -191,19 +196,22 @@ fn Replay.give_to_owner(edit self, object: Address, give: Call) {
 fn Replay.take_back(edit self, object: Address, receive: Call) {
   if not @may_use(object, receive) { return }
   ticket = @heap.remove_hold(object, receive.field) else return
-  @ledger.withdraw(@accounts[object], ticket, receive, @calls)
+  _ = @record(object, receive, undoes: @entries[ticket])
 }
 
 fn Replay.free(edit self, object: Address, free: Call) {
   if not @may_use(object, free) { return }
-  @heap.remove_fields(object, was => record_drop(edit @ledger, @accounts, was, free, @calls))
+  var fields = List<Slot>()
+  @heap.remove_fields(object, was => fields.push(was))
+  for was in fields { @record_drop(was, free) }
 
   // A destructor releases its fields without clearing them, so a child is freed while its dying
   // parent still points to it. That's no fault.
   var holders = List<Holder>()
   for slot in @heap.references(object) {
     if @is_dying(@heap.slot(slot).holder) {
-      record_drop(edit @ledger, @accounts, @heap.clear(slot), free, @calls)
+      was = @heap.clear(slot)
+      @record_drop(was, free)
     } else {
       holders.push(@holder(@heap.slot(slot)))
     }
@@ -223,8 +231,6 @@ fn Replay.free(edit self, object: Address, free: Call) {
     } else {
       _ = @heap.clear(slot)
     }
-
-    @ledger.discard(was.ticket)
   }
 
   @heap.mark_freed(object, @line)
@@ -242,26 +248,23 @@ fn Replay.holder(self, slot: Slot) -> Holder {
 
 fn Replay.checkpoint(edit self, name: Word) {
   @findings.checkpoints.push(Checkpoint { line: @line, name })
-  @ledger.checkpoint(@line, @calls, (address, gap) => {
-    object = @heap.object(address)
-    if object.is_alive() and gap != object.count - Int(object.references) {
-      panic("the unmatched calls don't account for the gap")
-    }
-  })
+  for object in @used.keys() {
+    @accounts[object].reconcile()
+    @collect_late_calls(object)
+  }
+
+  @used.clear()
 }
 
 // Compares an object's count with its references for the last time. Returns the handovers by which
 // running functions hold it.
 fn Replay.judge(edit self, address: Address, freed_line: Int?) -> List<Call> {
   count = @heap.object(address).count
-  Remainder { blames, held } = @ledger.close(@accounts[address], @calls)
+  @accounts[address].reconcile()
+  @collect_late_calls(address)
+  account = replace(edit @accounts[address], Account.new())
+  (blames, held) = (account.unmatched().map(entry => account.blame(entry, @calls)), account.held())
   references = Int(@heap.object(address).references) + held.size
-
-  // These are collected before an address can come to mean another object.
-  for late in @ledger.take_late_pairs() {
-    subject = @subject(late.object)
-    @findings.late_calls.push(LateCall { subject, blame: late.blame, partner: late.partner })
-  }
 
   // The heap and the ledger keep their numbers apart, so this checks each against the other.
   gap = count - references
