@@ -1,48 +1,41 @@
 // Finds the one kind of leak that leaves every count right: objects that only hold each other.
-import ./heap { Heap, Slot }
-import /src/addresses { Address, null }
+import ./heap { Heap, Reference }
+import /src/addresses { Address }
+import /src/findings { Cycle }
 
-type Mark = unseen | on_path | explained
-
-// Passes on the slots of each leaked cycle. No two of the cycles share an object, and whatever else
-// is leaked without a mismatch can be reached from one of them.
-pub fn each_leaked_cycle(heap: Heap, found: fn([Slot])) {
-  var marks = trace_from_outside(heap), path = List<Slot>()
-  for number in 0..marks.size {
-    // An object that the trace missed is held only by others that it missed. So going from holder
-    // to holder ends in a new cycle, or joins an earlier path.
-    var object = Address(number)
-    while marks[Int(object)] == :unseen {
-      marks[Int(object)] = :on_path
-      slot = heap.slot(heap.references(object)[0])
-      path.push(slot)
-      object = slot.holder
+// No two of the cycles share an object. Each is found by going from holder to newest holder.
+pub fn leaked_cycles(heap: Heap) -> List<Cycle> {
+  var leaked = unreached(heap), cycles = List<Cycle>()
+  while leaked.first() is some(start) {
+    var object = copy start, path = List<Reference>()
+    while leaked.has(object) {
+      leaked.retain(other => other != object)
+      newest = heap.references_to(object).last() else panic("it has a holder")
+      :field(holder, _) = newest.place else panic("only fields hold it")
+      object = holder
+      path.push(newest)
     }
 
-    if path.find_where(slot => slot.target == object) is some(start) { found(path[start..]) }
-    for slot in path { marks[Int(slot.target)] = :explained }
-    path.clear()
-  }
-}
-
-fn trace_from_outside(heap: Heap) -> List<Mark> {
-  var marks = List.filled(heap.address_limit(), Mark.unseen), waiting = List<Address>()
-  for number in 0..marks.size {
-    if marks[number] == :explained or is_only_held_by_fields(heap, Address(number)) { continue }
-    waiting.push(Address(number))
-    while waiting.pop() is some(object) {
-      if replace(edit marks[Int(object)], :explained) == :explained { continue }
-      for slot in heap.fields(object) { waiting.push(heap.slot(slot).target) }
-    }
+    from = path.find_where(reference => reference.target == object) else continue
+    cycle = path[from..]
+    last = cycle.max_by(reference => heap.filled_by(reference).line) else panic("an empty cycle")
+    subject = heap.objects[last.target].subject
+    cycles.push(Cycle { subject, store: heap.filled_by(last), size: cycle.size })
   }
 
-  marks
+  cycles
 }
 
 // If the count isn't that of the slots, then a function holds the object or it has been reported.
-fn is_only_held_by_fields(heap: Heap, address: Address) -> Bool {
-  object = heap.object(address)
-  object.references > 0
-    and object.count == Int(object.references)
-    and heap.references(address).all(slot => heap.slot(slot).holder != null)
+fn unreached(heap: Heap) -> List<Address> {
+  var left = heap.objects
+    .filter((name, object) => object.count > 0 and object.count == heap.references_to(name).size)
+    .keys()
+  for _ in 0..heap.objects.size {
+    left = left.filter(object => {
+      heap.references_to(object).all(to => to.place is :field(holder, _) and left.has(holder))
+    })
+  }
+
+  left
 }

@@ -101,7 +101,8 @@ pub fn Account.held(self) -> List<Call> {
   handed.map(item => @entries[item.id].call)
 }
 
-pub fn Account.partner(self, id: EntryId) -> Call { @entries[@partner_id(id)].call }
+pub fn Account.call(self, id: EntryId) -> Call { @entries[id].call }
+pub fn Account.partner(self, id: EntryId) -> Call { @call(@partner_id(id)) }
 
 fn Account.partner_id(self, id: EntryId) -> EntryId {
   @entries[id].partner else panic("an account has both an up and a down left")
