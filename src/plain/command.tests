@@ -1,24 +1,23 @@
-// What the command should print for a log, worked out in the plain way.
+// What the command should print for a log, worked out in the plain way. Nothing in this folder uses
+// the command's own code, so that no slip can be in both.
 import system
 import server/scenarios { CommandResult }
 import ./lines { parse_line }
 import ./replay { Replay }
-import /src/report { Report }
+import ./report { conclusion, early_free_text }
 
 pub fn plain_result(log: [u8]) -> CommandResult {
   var replay = Replay.new(), stderr = ""
   for line in log.split('\n') {
-    replay.apply(parse_line(line)) catch problem {
-      message = Report { calls: replay.calls }.bad_log(problem)
-      stderr = "missing-release: line {replay.line}: {system.unquoted_line(message)}\n"
+    replay.apply(parse_line(line)) catch refusal {
+      stderr = "missing-release: line {replay.line}: {system.unquoted_line(refusal.message)}\n"
       break
     }
   }
 
   if stderr.is_empty() { replay.finish() }
-  report = Report { calls: replay.calls }
-  stdout = replay.findings.early_frees.map(early => report.early_free(early) + "\n").join("")
+  stdout = replay.findings.early_frees.map(early_free_text).join("")
   if not stderr.is_empty() { return CommandResult { exit_code: 2, stdout, stderr } }
-  exit_code = if replay.findings.is_clean() { 0 } else { 1 }
-  CommandResult { exit_code, stdout: "{stdout}{report.conclusion(replay.findings)}\n" }
+  exit_code = if stdout.is_empty() and replay.findings.calls.is_empty() { 0 } else { 1 }
+  CommandResult { exit_code, stdout: stdout + conclusion(replay.findings) }
 }

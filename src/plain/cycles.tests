@@ -1,11 +1,10 @@
 // Finds the one kind of leak that leaves every count right: objects that only hold each other.
 import ./heap { Heap, Reference }
-import /src/addresses { Address }
-import /src/findings { Cycle }
+import ./findings { Finding, Name }
 
 // No two of the cycles share an object. Each is found by going from holder to newest holder.
-pub fn leaked_cycles(heap: Heap) -> List<Cycle> {
-  var leaked = unreached(heap), cycles = List<Cycle>()
+pub fn leaked_cycles(heap: Heap) -> List<Finding> {
+  var leaked = unreached(heap), cycles = List<Finding>()
   while leaked.first() is some(start) {
     var object = copy start, path = List<Reference>()
     while leaked.has(object) {
@@ -20,14 +19,14 @@ pub fn leaked_cycles(heap: Heap) -> List<Cycle> {
     cycle = path[from..]
     last = cycle.max_by(reference => heap.filled_by(reference).line) else panic("an empty cycle")
     subject = heap.objects[last.target].subject
-    cycles.push(Cycle { subject, store: heap.filled_by(last), size: cycle.size })
+    cycles.push(Finding { subject, call: heap.filled_by(last), fault: :cycle(cycle.size) })
   }
 
   cycles
 }
 
 // If the count isn't that of the slots, then a function holds the object or it has been reported.
-fn unreached(heap: Heap) -> List<Address> {
+fn unreached(heap: Heap) -> List<Name> {
   var left = heap.objects
     .filter((name, object) => object.count > 0 and object.count == heap.references_to(name).size)
     .keys()

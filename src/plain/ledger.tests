@@ -1,7 +1,6 @@
 // The plain ledger. Each object has lists of calls for every running function, and a return passes
 // them up at once. It remembers every pair, and finds an origin by going back through them.
-import /src/calls { Calls }
-import /src/ledger { Blame, Call, Origin }
+import ./findings { Call }
 
 // A position in an account's `entries`.
 pub type EntryId = Int
@@ -108,11 +107,8 @@ fn Account.partner_id(self, id: EntryId) -> EntryId {
   @entries[id].partner else panic("an account has both an up and a down left")
 }
 
-pub fn Account.blame(self, id: EntryId, calls: Calls) -> Blame {
+pub fn Account.origin(self, id: EntryId) -> Call? {
   var first = id
   while @entries[first].undoes is some(undone) { first = @partner_id(undone) }
-  Blame {
-    call: @entries[id].call,
-    origin: if first == id { none } else { Origin.of(@entries[first].call, calls) },
-  }
+  if first == id { none } else { @call(first) }
 }

@@ -4,23 +4,24 @@ import ./cycles { leaked_cycles }
 import ./heap { Heap, Object, Place, Reference }
 import ./ledger { EntryId }
 import ./lines { Direction, Event }
-import /src/addresses { Address, null }
-import /src/calls { Calls }
-import /src/findings { Checkpoint, EarlyFree, Findings, LateCall, Mismatch, StaleUse, Subject }
-import /src/ledger as fast { Call, Kind }
-import /src/logs { call_function }
-import /src/replay { BadLog }
-import /src/words { Word, no_word }
+import ./findings { Call, EarlyFree, Finding, Findings, Kind, Name, Subject }
+import ./report { shown }
+
+pub data Refusal { message: Text }
+
+const no_caller = Refusal { message: "no function is running, so there's no caller" }
+const null_object = Refusal { message: "null isn't an object" }
 
 pub type Replay {
   pub readonly line: Int = 0,
-  pub readonly calls: Calls = Calls.new(),
   pub readonly findings: Findings = Findings {},
+  stack: List<Name> = [],
   heap: Heap = Heap {},
+  unmatched: List<Finding> = [],
 
   // These two only decide the order of findings that tie.
-  used: Set<Address> = Set(),  // The objects that have had a call since the last checkpoint.
-  holds: Set<(Address, Word)> = Set(),  // Each object that an owner holds, with that owner.
+  used: Set<Name> = Set(),           // The objects that have had a call since the last checkpoint.
+  holds: Set<(Name, Name)> = Set(),  // Each object that an owner holds, with that owner.
 }
 
 pub fn Replay.new() -> Replay { Replay {} }
@@ -30,21 +31,21 @@ pub fn Replay.apply(edit self, event: Event) {
   @line += 1
   match event {
     :blank => return
-    :invalid(mistake) => fail BadLog.malformed(mistake)
-    :call(function) => call_function(edit @calls, function, @line)
+    :invalid(expected) => fail Refusal { message: "expected {expected}" }
+    :call(function) => @stack.insert(0, function)
     :leave(function) => @leave(function)
     :new(object, type_name, site) => @create(object, type_name, @call(:new, site))
     :retain(object, site) => @change_count(object, 1, @call(:retain, site))
     :release(object, site) => @change_count(object, -1, @call(:release, site))
     :store(holder, field, object, site) => if @may_use(holder, @call(:store, site)) {
       @heap.objects[holder].fields.push_unique(field)
-      @store(:field(holder, field), object, @call(:store, site, field))
+      @store(:field(holder, field), object, @call(:store, site))
     }
-    :root(name, object, site) => @store(:root(name), object, @call(:store, site, name))
+    :root(name, object, site) => @store(:root(name), object, @call(:store, site))
     :free(object, site) => @free(object, @call(:free, site))
     :caller_handover(object, direction, site) => @caller_handover(object, direction, site)
-    :owner_handover(object, :to, owner, site) => @give_to_owner(object, @call(:give, site, owner))
-    :owner_handover(object, :from, owner, site) => @take_back(object, @call(:receive, site, owner))
+    :owner_handover(object, :to, owner, site) => @give_to_owner(object, owner, @call(:give, site))
+    :owner_handover(object, :from, owner, site) => @take_back(object, owner, @call(:receive, site))
     :checkpoint(name) => @checkpoint(name)
   }
 
@@ -55,80 +56,84 @@ pub fn Replay.apply(edit self, event: Event) {
 pub fn Replay.finish(edit self) {
   for (object, owner) in @holds {
     count = @heap.references_to(object).count(reference => reference.place == :owner(owner))
-    @findings.still_held.get_or_insert(owner, 0) += count
+    @findings.still_held.grow_by(count, owner)
   }
 
-  for object in @heap.objects.keys().sorted() {
+  for object in @heap.objects.keys() {
     if not @is_alive(object) { continue }
-    for received in @judge(object) {
-      @findings.still_held.increment(@calls.function(received.stack))
-    }
+    for received in @judge(object) { @findings.still_held.push(received.function()) }
   }
 
-  @findings.mismatches.sort_by_int(mismatch => mismatch.subject.created_line)
-  @findings.cycles = leaked_cycles(@heap)
+  @findings.calls += @unmatched.sorted_by(found => found.subject.created_line)
+  @findings.calls += leaked_cycles(@heap)
 }
 
-fn Replay.call(self, kind: Kind, site: Word, field: Word = no_word) -> Call {
-  Call { kind, line: @line, stack: @calls.stack(), site, field }
+fn Replay.call(self, kind: Kind, site: Name) -> Call {
+  Call { kind, line: @line, stack: @stack, site }
 }
 
-fn Replay.leave(edit self, named: Word) {
-  if @calls.depth() == 0 { fail BadLog.no_caller }
-  running = @calls.function(@calls.stack())
-  if named != no_word and named != running { fail BadLog.wrong_return(named, running) }
-  for _, edit object in @heap.objects { object.account.leave(@calls.depth()) }
-  @calls.leave()
+fn Replay.leave(edit self, named: Name) {
+  if @stack.size == 0 { fail no_caller }
+  running = @stack[0]
+  if not named.is_empty() and named != running {
+    fail Refusal { message: "{shown(named)} returns, but {shown(running)} is running" }
+  }
+
+  for _, edit object in @heap.objects { object.account.leave(@stack.size) }
+  _ = @stack.remove(0)
 }
 
-fn Replay.is_alive(self, address: Address) -> Bool {
+fn Replay.is_alive(self, address: Name) -> Bool {
   @heap.objects.get(address) is some(object) and object.freed_line is none
 }
 
-fn Replay.create(edit self, address: Address, type_name: Word, call: Call) {
-  if address == null { fail BadLog.null_object }
+fn Replay.create(edit self, address: Name, type_name: Name, call: Call) {
+  if address.is_empty() { fail null_object }
   if @is_alive(address) {
-    fail BadLog.still_alive(address, @heap.objects[address].subject.created_line)
+    line = @heap.objects[address].subject.created_line
+    fail Refusal { message: "{shown(address)} was created at line {line}, and hasn't been freed" }
   }
 
-  @heap.objects[address] = Object { subject: Subject { address, type_name, created_line: @line } }
+  @heap.objects[address] = Object {
+    subject: Subject { name: address, type_name, created_line: @line },
+  }
+
   _ = @record(address, call)
   @findings.object_count += 1
 }
 
 // Returns false, after noting the call, if the object has been freed.
-fn Replay.may_use(edit self, address: Address, call: Call) -> Bool {
-  if address == null { fail BadLog.null_object }
-  object = @heap.objects.get(address) else fail BadLog.never_created(address)
+fn Replay.may_use(edit self, address: Name, call: Call) -> Bool {
+  if address.is_empty() { fail null_object }
+  object = @heap.objects.get(address)
+    else fail Refusal { message: "{shown(address)} was never created by a new" }
   freed_line = object.freed_line else return true
-  @findings.stale_uses.push(StaleUse { subject: object.subject, call, freed_line })
+  @findings.calls.push(Finding { subject: object.subject, call, fault: :stale(freed_line) })
   false
 }
 
-fn Replay.record(edit self, object: Address, call: Call, undoes: EntryId? = none) -> EntryId {
-  depth = @calls.depth() - Int(call.stack != @calls.stack())
-  entry = @heap.objects[object].account.add(call, depth, undoes)
+fn Replay.record(edit self, object: Name, call: Call, undoes: EntryId? = none) -> EntryId {
+  entry = @heap.objects[object].account.add(call, depth: call.stack.size, undoes)
   @used.add(object)
   @collect_late_calls(object)
   entry
 }
 
 // Late calls of the same line are reported in the order that their objects are next used.
-fn Replay.collect_late_calls(edit self, address: Address) {
+fn Replay.collect_late_calls(edit self, address: Name) {
   edit object = @heap.objects[address]
   for entry in object.account.late.take() {
-    (blame, partner) = (object.account.blame(entry, @calls), object.account.partner(entry))
-    @findings.late_calls.push(LateCall { subject: object.subject, blame, partner })
+    @findings.calls.push(object.finding(entry, :late(object.account.partner(entry))))
   }
 }
 
-fn Replay.change_count(edit self, object: Address, change: Int, call: Call) {
+fn Replay.change_count(edit self, object: Name, change: Int, call: Call) {
   if not @may_use(object, call) { return }
   @heap.objects[object].count += change
   _ = @record(object, call)
 }
 
-fn Replay.refer(edit self, place: Place, target: Address, call: Call) {
+fn Replay.refer(edit self, place: Place, target: Name, call: Call) {
   entry = @record(target, call)
   @heap.references.push(Reference { place, target, entry })
 }
@@ -144,14 +149,14 @@ fn Replay.clear(edit self, place: Place, cause: Call) {
   }
 }
 
-fn Replay.store(edit self, place: Place, object: Address, store: Call) {
+fn Replay.store(edit self, place: Place, object: Name, store: Call) {
   @clear(place, store)
-  if object != null and @may_use(object, store) { @refer(place, object, store) }
+  if not object.is_empty() and @may_use(object, store) { @refer(place, object, store) }
 }
 
 // Moves one reference between the running function and its caller.
-fn Replay.caller_handover(edit self, object: Address, direction: Direction, site: Word) {
-  if @calls.depth() == 0 { fail BadLog.no_caller }
+fn Replay.caller_handover(edit self, object: Name, direction: Direction, site: Name) {
+  if @stack.size == 0 { fail no_caller }
   (own_kind, callers_kind): (Kind, Kind) = match direction {
     :to => (:give, :receive)
     :from => (:receive, :give)
@@ -161,27 +166,27 @@ fn Replay.caller_handover(edit self, object: Address, direction: Direction, site
   if not @may_use(object, own) { return }
 
   // The site is in the running function, so the caller's half has none.
-  callers = Call { ..@call(callers_kind, no_word), stack: @calls.caller_stack() }
+  callers = Call { ..@call(callers_kind, []), stack: @stack[1..] }
   (give, receive) = if direction == :to { (own, callers) } else { (callers, own) }
   given = @record(object, give)
   _ = @record(object, receive, undoes: given)
 }
 
-fn Replay.give_to_owner(edit self, object: Address, give: Call) {
+fn Replay.give_to_owner(edit self, object: Name, owner: Name, give: Call) {
   if not @may_use(object, give) { return }
-  @refer(:owner(give.field), object, give)
-  @holds.add((object, give.field))
+  @refer(:owner(owner), object, give)
+  @holds.add((object, owner))
 }
 
 // An owner that has no reference hands nothing back, so the release that follows is blamed.
-fn Replay.take_back(edit self, object: Address, receive: Call) {
+fn Replay.take_back(edit self, object: Name, owner: Name, receive: Call) {
   if not @may_use(object, receive) { return }
-  held = @heap.references_to(object).filter(reference => reference.place == :owner(receive.field))
+  held = @heap.references_to(object).filter(reference => reference.place == :owner(owner))
   if held.last() is some(newest) { @undo(newest, receive) }
-  if held.size == 1 { @holds.swap_remove((object, receive.field)) }
+  if held.size == 1 { @holds.swap_remove((object, owner)) }
 }
 
-fn Replay.free(edit self, object: Address, free: Call) {
+fn Replay.free(edit self, object: Name, free: Call) {
   if not @may_use(object, free) { return }
   for field in @heap.objects[object].fields.reversed() { @clear(:field(object, field), free) }
 
@@ -195,8 +200,9 @@ fn Replay.free(edit self, object: Address, free: Call) {
 
   @heap.objects[object].freed_line = @line
   dangling = @heap.references_to(object)
-  var holders = dangling.map(reference => @heap.holder(reference))
-  for received in @judge(object) { holders.push(:function(received)) }
+  var holders =
+    dangling.map(reference => (@heap.holder(reference.place), @heap.filled_by(reference)))
+  for received in @judge(object) { holders.push((:function, received)) }
   if not holders.is_empty() {
     @findings.early_frees.push(EarlyFree { subject: @heap.objects[object].subject, free, holders })
   }
@@ -208,27 +214,27 @@ fn Replay.free(edit self, object: Address, free: Call) {
   }
 }
 
-fn Replay.checkpoint(edit self, name: Word) {
-  @findings.checkpoints.push(Checkpoint { line: @line, name })
+fn Replay.checkpoint(edit self, name: Name) {
+  @findings.checkpoints.push((@line, name))
   for object in @used.keys() { @reconcile(object) }
   @used.clear()
 }
 
-fn Replay.reconcile(edit self, object: Address) {
+fn Replay.reconcile(edit self, object: Name) {
   @heap.objects[object].account.reconcile()
   @collect_late_calls(object)
 }
 
 // Compares an object's count with its references for the last time. Returns the handovers by which
 // running functions hold it.
-fn Replay.judge(edit self, address: Address) -> List<Call> {
+fn Replay.judge(edit self, address: Name) -> List<Call> {
   @reconcile(address)
-  Object { subject, count, freed_line, account, .. } = @heap.objects[address]
-  (blames, held) = (account.unmatched().map(entry => account.blame(entry, @calls)), account.held())
+  object = @heap.objects[address]
+  (left, held) = (object.account.unmatched(), object.account.held())
   references = @heap.references_to(address).size + held.size
-  expect blames.size == (count - references).abs()
-  if count != references {
-    @findings.mismatches.push(Mismatch { subject, count, references, freed_line, blames })
+  expect left.size == (object.count - references).abs()
+  for entry in left {
+    @unmatched.push(object.finding(entry, :unmatched(object.count, references, object.freed_line)))
   }
 
   held

@@ -1,0 +1,37 @@
+// What the plain replay finds. Names are kept as they're spelled, and a stack is a list of them.
+
+// A name that's missing is empty, and so is null.
+pub type Name = List<u8>
+
+pub type Kind = new | retain | drop | receive | release | give | store | free
+
+// The stack begins with the innermost function.
+pub data Call { kind: Kind, line: Int, stack: List<Name>, site: Name }
+
+pub fn Call.function(self) -> Name { @stack.first() else [] }
+
+pub data Subject { name: Name, type_name: Name, created_line: Int }
+
+// A call that's reported. `origin` is the new or the retain that made a reference which was dropped
+// or received.
+pub data Finding { subject: Subject, call: Call, origin: Call? = none, fault: Fault }
+
+pub type Fault =
+  | stale(freed_line: Int)
+  | unmatched(count: Int, references: Int, freed_line: Int?)
+  | cycle(size: Int)
+  | late(partner: Call)
+
+pub type Holder = field(Subject, Name) | root(Name) | owner(Name) | function
+
+// Each holder comes with the call that made it one.
+pub data EarlyFree { subject: Subject, free: Call, holders: List<(Holder, Call)> }
+
+pub data Findings {
+  calls: List<Finding> = [],
+  early_frees: List<EarlyFree> = [],
+  checkpoints: List<(Int, Name)> = [],
+  still_held: List<Name> = [],  // The owner or the function, for each reference.
+  event_count: Int = 0,
+  object_count: Int = 0,
+}
