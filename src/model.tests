@@ -28,22 +28,20 @@ type Step { action: Action, object: Name, holder: Name, name: Name }
 type Place = field(holder: Int, name: Int) | root(Int) | owner(Int)
 type Reference { place: Place, target: Int, line: Int }
 
-// `moves` has the line of each call on the object, and which way it moved the gap. `receivers` has
-// the frame that got each handover.
-type Object {
-  created_line: Int,
-  count: Int = 1,
-  moves: List<(Int, Int)>,
-  receivers: List<Int> = [],
-}
+// A call on an object, and which way it moved the gap. A frame is known by the line of its `call`.
+type Move { line: Int, sign: Int, frame: Int }
+
+// `receivers` has the frame that got each handover.
+type Object { created_line: Int, count: Int = 1, moves: List<Move> = [], receivers: List<Int> = [] }
 
 // What a trace of the heap learned about one object. Running functions may hold up to `declared`
 // more references than the slots do.
-type Trace { line: Int, object: Object, references: Int, declared: Int }
+type Trace { line: Int, object: Object, references: Int, declared: Int, frames: List<Int> }
 
 type Model {
   log: List<Text> = [],
   frames: List<Int> = [0],
+  checked_frames: Set<Int> = Set(),  // Those that were running at a checkpoint.
   objects: Map<Int, Object> = Map(),
   references: List<Reference> = [],
   checkpoint_traces: List<Trace> = [],
@@ -82,8 +80,8 @@ fn Model.apply(edit self, step: Step) {
       if action == :root { @refer(:root(name), object) }
     }
     :free => @free(object)
-    :to_caller => @hand_over(object, "to", receiver: @frames[@frames.size - 2])
-    :from_caller => @hand_over(object, "from", receiver: @frames[@frames.size - 1])
+    :to_caller => @hand_over(object, "to", giver: @frame(), receiver: @caller())
+    :from_caller => @hand_over(object, "from", giver: @caller(), receiver: @frame())
     :to_owner => {
       @log.push("handover {object} to {name}")
       @refer(:owner(name), object)
@@ -91,6 +89,7 @@ fn Model.apply(edit self, step: Step) {
     :from_owner => @take_back(object, name)
     :checkpoint => {
       @log.push("checkpoint")
+      @checked_frames.extend(@frames)
       for alive in @objects.keys() { @checkpoint_traces.push(@trace(alive)) }
     }
   }
@@ -99,10 +98,17 @@ fn Model.apply(edit self, step: Step) {
 fn Model.create_if_missing(edit self, object: Int) {
   if @objects.has(object) { return }
   @log.push("new {object} T")
-  @objects[object] = Object { created_line: @log.size, moves: [(@log.size, 1)] }
+  @objects[object] = Object { created_line: @log.size }
+  @move(object, 1)
 }
 
-fn Model.move(edit self, object: Int, sign: Int) { @objects[object].moves.push((@log.size, sign)) }
+fn Model.frame(self) -> Int { @frames[@frames.size - 1] }
+fn Model.caller(self) -> Int { @frames[@frames.size - 2] }
+
+fn Model.move(edit self, object: Int, sign: Int, frame: Int? = none) {
+  move = Move { line: @log.size, sign, frame: frame else @frame() }
+  @objects[object].moves.push(move)
+}
 
 fn Model.refer(edit self, place: Place, target: Int) {
   @references.push(Reference { place, target, line: @log.size })
@@ -114,10 +120,10 @@ fn Model.drop_where(edit self, is_dropped: fn(Reference) -> Bool) {
   @references.retain(reference => not is_dropped(reference))
 }
 
-fn Model.hand_over(edit self, object: Int, direction: Str, receiver: Int) {
+fn Model.hand_over(edit self, object: Int, direction: Str, giver: Int, receiver: Int) {
   @log.push("handover {object} {direction} caller")
-  @move(object, -1)
-  @move(object, 1)
+  @move(object, -1, giver)
+  @move(object, 1, receiver)
   @objects[object].receivers.push(receiver)
 }
 
@@ -126,7 +132,7 @@ fn Model.take_back(edit self, object: Int, owner: Int) {
   at = @references.find_last_where(r => r.place == :owner(owner) and r.target == object) else return
   _ = @references.remove(at)
   @move(object, 1)
-  @objects[object].receivers.push(@frames[@frames.size - 1])
+  @objects[object].receivers.push(@frame())
 }
 
 fn Model.free(edit self, object: Int) {
@@ -152,6 +158,7 @@ fn Model.trace(self, object: Int) -> Trace {
     object: @objects[object],
     references: @references.count(reference => reference.target == object),
     declared: @objects[object].receivers.count(frame => @frames.has(frame)),
+    frames: @frames,
   }
 }
 
@@ -159,7 +166,7 @@ fn Model.trace(self, object: Int) -> Trace {
 fn Trace.total(self, calls: [Call]) -> Int {
   moves = calls.map(call => (call.line, call.kind.sign))
   for move in moves {
-    expect moves.count(m => m == move) <= @object.moves.count(m => m == move)
+    expect moves.count(m => m == move) <= @object.moves.count(m => (m.line, m.sign) == move)
   }
 
   moves.sum(((_, sign)) => sign)
@@ -179,6 +186,43 @@ fn Trace.expect_last_verdict(self, findings: Findings) {
   expect @total(mismatch.blames.map(blame => blame.call)) == gap
 }
 
+fn Trace.maker(self, call: Call) -> Int {
+  move = @object.moves.first_where(move => move.line == call.line and move.sign == call.kind.sign)
+  move?.frame else panic("the object had no such call")
+}
+
+// A function isn't blamed for what it was handed while it runs. Nor is it blamed for more than its
+// own calls leave over, and a reference that it handed on isn't left over.
+fn Trace.expect_fair_blames(self, findings: Findings, checked_frames: Set<Int>) {
+  mismatch =
+    findings.mismatches.first_where(m => m.subject.created_line == @object.created_line) else return
+  for blame in mismatch.blames {
+    (frame, sign) = (@maker(blame.call), blame.call.kind.sign)
+    is_running = @frames.has(frame)
+    expect not (blame.call.kind == :receive and is_running)
+    if checked_frames.has(frame) or (is_running and sign < 0) { continue }
+
+    left_over = @object.moves.filter(move => move.frame == frame).sum(move => move.sign)
+    expect mismatch.blames.count(other => @maker(other.call) == frame) <= sign * left_over
+  }
+}
+
+// The references that make up a freed object's count, and aren't in slots, are running functions'.
+fn Trace.expect_holding_functions(self, findings: Findings) {
+  holding = findings.early_frees
+    .filter(early => early.free.line == @line)
+    .flat_map(early => early.holders.filter_map(holder => if holder is :function(call) {
+      call
+    } else {
+      none
+    }))
+
+  mismatch = findings.mismatches.first_where(m => m.subject.created_line == @object.created_line)
+  expect @references + holding.size == (mismatch?.references else @object.count)
+  expect @total(holding) == holding.size
+  expect holding.all(call => call.kind == :receive and @frames.has(@maker(call)))
+}
+
 // Whatever made a gap at a checkpoint is reported, as either unmatched or matched late. A declared
 // reference can fill the gap too, if it's released in the end.
 fn Trace.expect_checkpoint_verdict(self, findings: Findings) {
@@ -195,11 +239,14 @@ fn Trace.expect_checkpoint_verdict(self, findings: Findings) {
 fn expect_agreement(steps: [Step]) {
   var model = Model {}
   for step in steps { model.apply(step) }
+  freed = copy model.last_traces
   for alive in model.objects.keys() { model.last_traces.push(model.trace(alive)) }
 
   findings = findings_of(model.log.join(";"))
   expect findings.object_count == model.last_traces.size and findings.stale_uses.is_empty()
   for seen in model.last_traces { seen.expect_last_verdict(findings) }
+  for seen in model.last_traces { seen.expect_fair_blames(findings, model.checked_frames) }
+  for seen in freed { seen.expect_holding_functions(findings) }
   for seen in model.checkpoint_traces { seen.expect_checkpoint_verdict(findings) }
 
   dangling = findings.early_frees.flat_map(early => {
