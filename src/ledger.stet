@@ -49,7 +49,13 @@ pub fn Origin.of(call: Call, calls: Calls) -> Origin {
 // with a drop joins two such chains, and only the ends are kept. They point to each other by
 // `twin`, until the first end is paired with a new or a retain, which becomes the last end's
 // `origin`.
-type Entry { call: Call, origin: Origin, account: AccountId, twin: Id<Entry> = 0 }
+type Entry {
+  call: Call,
+  origin: Origin,
+  account: AccountId,
+  twin: Id<Entry> = 0,
+  is_ticket: Bool = false,
+}
 
 fn Entry.blame(self) -> Blame {
   Blame { call: @call, origin: if @call.kind is :drop | :receive { @origin } else { none } }
@@ -62,7 +68,13 @@ fn entry_of(ticket: Ticket) -> Id<Entry> { Id<Entry>(u32(ticket)) }
 
 // A frame's own calls are kept apart from those that the functions it called left unmatched. The
 // references that it was handed are apart too, since it really holds them for as long as it runs.
-type Shelf = handed | own_ups | own_downs | inner_ups | inner_downs
+table Shelf   | sign: Int {
+  handed      | 1
+  own_ups     | 1
+  own_downs   | -1
+  inner_ups   | 1
+  inner_downs | -1
+}
 
 // One object's unmatched calls in one frame.
 type Level { frame: Frame, piles: [Pile<Entry>; 5] = [Pile.empty<Entry>(); 5] }
@@ -131,7 +143,7 @@ pub fn Ledger.record(edit self, account: AccountId, call: Call, origin: Origin, 
 pub fn Ledger.deposit(edit self, account: AccountId, call: Call, calls: Calls) -> Ticket {
   origin = Origin.of(call, calls)
   down = @entries.add(Entry { call, origin, account })
-  up = @entries.add(Entry { call, origin, account, twin: down })
+  up = @entries.add(Entry { call, origin, account, twin: down, is_ticket: true })
   @entries.at(down).twin = up
   @post(account, down, maker(call, calls), calls)
   Ticket(u32(up))
@@ -139,6 +151,9 @@ pub fn Ledger.deposit(edit self, account: AccountId, call: Call, calls: Calls) -
 
 // Records the drop or the receive that goes with a deposit.
 pub fn Ledger.withdraw(edit self, account: AccountId, ticket: Ticket, call: Call, calls: Calls) {
+  require @entries.at(entry_of(ticket)).account == account
+
+  @use_up(ticket)
   @entries.at(entry_of(ticket)).call = call
   @post(account, entry_of(ticket), maker(call, calls), calls)
 }
@@ -158,22 +173,24 @@ fn maker(call: Call, calls: Calls) -> Frame {
 }
 
 // Gives up a ticket that has no twin in an open account.
-pub fn Ledger.discard(edit self, ticket: Ticket) { @entries.remove(entry_of(ticket)) }
+pub fn Ledger.discard(edit self, ticket: Ticket) {
+  @use_up(ticket)
+  @entries.remove(entry_of(ticket))
+}
+
+// A ticket that was used twice would overwrite some other call.
+inline fn Ledger.use_up(edit self, ticket: Ticket) {
+  require @entries.at(entry_of(ticket)).is_ticket
+
+  @entries.at(entry_of(ticket)).is_ticket = false
+}
 
 fn Ledger.post(edit self, account: AccountId, entry: Id<Entry>, frame: Frame, calls: Calls) {
   @catch_up(account, calls)
-  edit totals = @accounts[Int(account)]
-  if @entries.at(entry).call.kind.sign > 0 { totals.ups += 1 } else { totals.downs += 1 }
   @mark_changed(account)
-
-  // The caller's level is below the running function's, if that has one.
-  top = @account(account).levels.top
-  is_covered = not top.is_none() and @levels.at(top).frame > frame
-  if is_covered { _ = @levels.pop(edit @accounts[Int(account)].levels) }
   level = @level_for(account, frame)
   @add_own(level, entry)
-  if @levels.at(level).is_empty() { @remove_top_level(account) }
-  if is_covered { @levels.push(edit @accounts[Int(account)].levels, top) }
+  @remove_empty_levels(account)
 }
 
 // Calls pair up as brackets do. An up doesn't pair with an earlier down until the frame ends, or an
@@ -181,10 +198,7 @@ fn Ledger.post(edit self, account: AccountId, entry: Id<Entry>, frame: Frame, ca
 fn Ledger.add_own(edit self, level: Id<Level>, entry: Id<Entry>) {
   kind = @entries.at(entry).call.kind
   if kind.sign > 0 {
-    shelf: Shelf = if kind == :receive { :handed } else { :own_ups }
-    if shelf == :handed { @account(@entries.at(entry).account).handed += 1 }
-    @entries.push(edit @levels.at(level).pile(shelf), entry)
-    return
+    return @shelve(level, if kind == :receive { :handed } else { :own_ups }, entry)
   }
 
   is_handed_later = @top_line(level, :handed) > @top_line(level, :own_ups)
@@ -193,13 +207,22 @@ fn Ledger.add_own(edit self, level: Id<Level>, entry: Id<Entry>) {
     up = @pop(level, latest)
     @pair(up, entry)
   } else {
-    @entries.push(edit @levels.at(level).pile(:own_downs), entry)
+    @shelve(level, :own_downs, entry)
   }
+}
+
+inline fn Ledger.shelve(edit self, level: Id<Level>, shelf: Shelf, entry: Id<Entry>) {
+  @entries.push(edit @levels.at(level).pile(shelf), entry)
+  edit totals = @accounts[Int(@entries.at(entry).account)]
+  if shelf.sign > 0 { totals.ups += 1 } else { totals.downs += 1 }
+  if shelf == :handed { totals.handed += 1 }
 }
 
 inline fn Ledger.pop(edit self, level: Id<Level>, shelf: Shelf) -> Id<Entry> {
   entry = @entries.pop(edit @levels.at(level).pile(shelf))
-  if shelf == :handed { @account(@entries.at(entry).account).handed -= 1 }
+  edit totals = @accounts[Int(@entries.at(entry).account)]
+  if shelf.sign > 0 { totals.ups -= 1 } else { totals.downs -= 1 }
+  if shelf == :handed { totals.handed -= 1 }
   entry
 }
 
@@ -246,7 +269,6 @@ pub fn Ledger.close(edit self, account: AccountId, calls: Calls) -> Remainder {
     @remove_top_level(account)
   }
 
-  (@account(account).ups, @account(account).downs) = (0, 0)
   _ = @close_if_empty(account)
   left.blames.sort_by_int(blame => blame.call.line)
   left
@@ -267,6 +289,11 @@ fn Ledger.reconcile(edit self, account: AccountId, calls: Calls) {
   @catch_up(account, calls)
   @settle_across(account, [:own_ups, :inner_ups], other_ups: @account(account).handed)
   @settle_across(account, [:handed], other_ups: 0)
+  @remove_empty_levels(account)
+}
+
+// Those that are below a level with calls have to wait.
+inline fn Ledger.remove_empty_levels(edit self, account: AccountId) {
   loop {
     top = @account(account).levels.top
     if top.is_none() or not @levels.at(top).is_empty() { return }
@@ -279,6 +306,7 @@ fn Ledger.reconcile(edit self, account: AccountId, calls: Calls) {
 fn Ledger.settle_across(edit self, account: AccountId, shelves: [Shelf], other_ups: u32) {
   var up = @account(account).levels.top, down = up
   while @account(account).ups > other_ups and @account(account).downs > 0 {
+    if up.is_none() or down.is_none() { panic("the totals count calls that no level has") }
     @settle(up, shelves, up)
     @settle(down, shelves, down)
     @settle(up, shelves, down)
@@ -299,36 +327,41 @@ pub fn Ledger.catch_up(edit self, account: AccountId, calls: Calls) {
 
     @cancel(level, :own_ups, level, :own_downs)
     @settle(level, [:handed, :own_ups, :inner_ups], level)
-    @account(account).handed -= @entries.count(@levels.at(level).pile(:handed))
-    ups = @gather(level, [:inner_ups, :own_ups, :handed])
-    downs = @gather(level, [:inner_downs, :own_downs])
-    @remove_top_level(account)
-    if not ups.is_empty() or not downs.is_empty() {
-      @inherit(@level_for(account, running), ups, downs)
-    }
+    @pass_up(account, level, running)
   }
 }
 
-// Adds what a function left unmatched to its caller's level. Only one of the piles has any calls.
-fn Ledger.inherit(edit self, level: Id<Level>, ups: Pile<Entry>, downs: Pile<Entry>) {
-  @entries.push_all(edit @levels.at(level).pile(:inner_ups), ups)
+// Adds what the top level's function left unmatched, which is all ups or all downs, to its
+// caller's.
+fn Ledger.pass_up(edit self, account: AccountId, level: Id<Level>, caller: Frame) {
+  @account(account).handed -= @entries.count(@levels.at(level).pile(:handed))
+  @move(level, :own_ups, level, :inner_ups)
+  @move(level, :handed, level, :inner_ups)
+  @move(level, :own_downs, level, :inner_downs)
 
-  // As with a frame's own calls, only the downs that come after an up are paired with it now.
-  var unmatched = downs
-  while not unmatched.is_empty() and @levels.at(level).has(:inner_ups) {
-    up = @pop(level, :inner_ups)
-    down = @entries.pop(edit unmatched)
-    @pair(up, down)
+  below = @levels.below(level)
+  if below.is_none() or @levels.at(below).frame < caller {
+    @levels.at(level).frame = caller
+  } else {
+    // As with a frame's own calls, only the downs that come after an up are paired with it now.
+    @cancel(below, :inner_ups, level, :inner_downs)
+    @move(level, :inner_ups, below, :inner_ups)
+    @move(level, :inner_downs, below, :inner_downs)
   }
 
-  @entries.push_all(edit @levels.at(level).pile(:inner_downs), unmatched)
+  @remove_empty_levels(account)
 }
 
-// Joins some of a level's piles, with the last on top.
-inline fn Ledger.gather(edit self, level: Id<Level>, shelves: [Shelf]) -> Pile<Entry> {
-  var pile = Pile.empty<Entry>()
-  for shelf in shelves { @entries.push_all(edit pile, @levels.at(level).pile(shelf)) }
-  pile
+// Puts all that's on one shelf on top of another.
+inline fn Ledger.move(
+  edit self,
+  from_level: Id<Level>,
+  from: Shelf,
+  to_level: Id<Level>,
+  to: Shelf,
+) {
+  moved = replace(edit @levels.at(from_level).pile(from), Pile.empty<Entry>())
+  @entries.push_all(edit @levels.at(to_level).pile(to), moved)
 }
 
 // Pairs the ups on some shelves of one level with the downs of another, until either runs out.
@@ -365,9 +398,6 @@ fn Ledger.pair(edit self, up: Id<Entry>, down: Id<Entry>) {
     @entries.at(last).origin = @entries.at(up).origin
   }
 
-  edit totals = @accounts[Int(@entries.at(up).account)]
-  totals.ups -= 1
-  totals.downs -= 1
   @entries.remove(up)
   @entries.remove(down)
 }
@@ -383,12 +413,19 @@ inline fn Ledger.note_if_late(edit self, id: Id<Entry>, partner: Id<Entry>) {
   @late_pairs.push(LatePair { object, blame: entry.blame(), partner: @entries.at(partner).call })
 }
 
-// Returns the top level, after adding one for the frame unless the top one is at least as deep.
+// Finds or adds the level of the running function or of its caller. The caller's is below the
+// running function's, if that has one.
 fn Ledger.level_for(edit self, account: AccountId, frame: Frame) -> Id<Level> {
-  top = @account(account).levels.top
-  if not top.is_none() and @levels.at(top).frame >= frame { return top }
+  edit pile = @accounts[Int(account)].levels
+  top = pile.top
+  is_covered = not top.is_none() and @levels.at(top).frame > frame
+  nearest = if is_covered { @levels.below(top) } else { top }
+  if not nearest.is_none() and @levels.at(nearest).frame >= frame { return nearest }
+
   level = @levels.add(Level { frame })
-  @levels.push(edit @accounts[Int(account)].levels, level)
+  if is_covered { _ = @levels.pop(edit pile) }
+  @levels.push(edit pile, level)
+  if is_covered { @levels.push(edit pile, top) }
   level
 }
 
