@@ -8,8 +8,10 @@
 // they go straight to the nearest frame that's still running.
 import ./addresses { Address, null }
 import ./calls { Calls, Frame, Stack, top_level }
-import ./pool { Id, Pile, Pool }
+import ./pool { Home, Id, Pile, Pool, top_of_pile }
 import ./words { Word, no_word }
+
+part proofs/ledger
 
 // A reference that appears needs a retain, so it moves the gap as a release does. One that goes
 // away needs a release, so it moves the gap as a retain does. A handover is a give in one place
@@ -38,6 +40,17 @@ pub data Blame { call: Call, origin: Origin? = none }
 // What's left in an account. `held` has the references that were handed to a frame that's still
 // running. They're real, so they aren't blamed.
 pub data Remainder { blames: List<Blame> = [], held: List<Call> = [] }
+
+// Whether there's just one call for each step of a gap, and all of them go its way.
+pub spec fn Remainder.accounts_for(self, gap: Int) -> Bool {
+  @blames.size + @held.size == gap.abs() and @goes_with(gap)
+}
+
+spec fn Remainder.goes_with(self, gap: Int) -> Bool {
+  (gap > 0 or @held.is_empty()) and every blame in @blames {
+    blame.call.kind.sign == if gap > 0 { 1 } else { -1 }
+  }
+}
 
 pub fn Blame.of(call: Call) -> Blame { Blame { call } }
 
@@ -95,35 +108,123 @@ type Account {
   is_changed: Bool = false,
 }
 
+// Where an entry waits for its partner.
+type Spot { account: AccountId, level: Id<Level>, shelf: Shelf }
+
 // A call that had no partner at a checkpoint, and got one afterward.
 pub data LatePair { object: Address, blame: Blame, partner: Call }
 
 pub type Ledger {
   accounts: List<Account>,
   unused_accounts: List<AccountId> = [],
-  levels: Pool<Level>,
-  entries: Pool<Entry>,
+  levels: Pool<Level, AccountId>,
+  entries: Pool<Entry, Spot>,
   changed: List<AccountId> = [],  // The accounts that have changed since the last checkpoint.
   checkpoint_line: Int = 0,
   late_pairs: List<LatePair> = [],
 }
+  // The totals count the entries that are on the account's shelves.
+  claim every id, account in @accounts {
+    account.ups == @entries.homes.count(home => is_counted(home, id, 1))
+      and account.downs == @entries.homes.count(home => is_counted(home, id, -1))
+  }
+  // Each level is in one open account's pile, and each waiting entry is on one shelf of its
+  // account.
+  claim @accounts.size <= 1 << 32
+  claim every id, account in @accounts { @levels.is_pile(account.levels, AccountId(id)) }
+  claim every level: Id<Level> {
+    if @levels.homes.get(Int(level)) is some(:pile(account)) {
+      Int(account) < @accounts.size
+        and @accounts[Int(account)].object != null
+        and every shelf: Shelf {
+          @entries.is_pile(@levels.at(level).pile(shelf), Spot { account, level, shelf })
+        }
+    }
+  }
+  claim every id, home in @entries.homes {
+    entry = @entries.nodes[id].value
+    (home == :loose or not entry.is_ticket)
+      and if home is :pile(spot) {
+        @levels.is_in(spot.level, :pile(spot.account))
+          and entry.account == spot.account
+          and entry.call.kind.sign == spot.shelf.sign
+      }
+  }
+  // No account is opened twice.
+  claim every at, id in @unused_accounts {
+    Int(id) < @accounts.size
+      and @accounts[Int(id)].object == null
+      and every earlier in 0..at { @unused_accounts[earlier] != id }
+  }
+
+spec fn is_counted(home: Home<Spot>, account: Int, sign: Int) -> Bool {
+  home is :pile(spot) and Int(spot.account) == account and spot.shelf.sign == sign
+}
+
+// This is null unless the account is open.
+pub spec fn Ledger.object(self, account: AccountId) -> Address {
+  if Int(account) < @accounts.size { @accounts[Int(account)].object } else { null }
+}
+
+// What an account's unmatched calls add up to.
+pub spec fn Ledger.gap(self, account: AccountId) -> Int {
+  if Int(account) < @accounts.size {
+    @accounts[Int(account)].ups - @accounts[Int(account)].downs
+  } else {
+    0
+  }
+}
+
+// Every account but one has the object and the gap that it had.
+pub spec fn Ledger.keeps_others(self, was: Ledger, account: AccountId) -> Bool {
+  every id: AccountId {
+    id == account or (@object(id) == was.object(id) and @gap(id) == was.gap(id))
+  }
+}
+
+pub spec fn Ledger.adds(self, was: Ledger, account: AccountId, change: Int) -> Bool {
+  @keeps_others(was, account)
+    and @object(account) == was.object(account)
+    and @gap(account) == was.gap(account) + change
+}
+
+pub spec fn Ledger.keeps_gaps(self, was: Ledger) -> Bool {
+  every id: AccountId { @object(id) == was.object(id) and @gap(id) == was.gap(id) }
+}
 
 pub fn Ledger.new() -> Ledger {
+  claim every account: AccountId { result.object(account) == null }
+
   call = Call { kind: :new, line: 0, stack: Stack(0), site: no_word }
   origin = Origin { kind: :new, function: no_word, site: no_word }
   Ledger {
     accounts: [],
-    levels: Pool.new(Level { frame: top_level }),
-    entries: Pool.new(Entry { call, origin, account: AccountId(0) }),
+    levels: Pool.new<Level, AccountId>(Level { frame: top_level }),
+    entries: Pool.new<Entry, Spot>(Entry { call, origin, account: AccountId(0) }),
   }
 }
 
 fn Ledger.account(self, id: AccountId) -> edit Account { @accounts[Int(id)] }
 
 pub fn Ledger.open(edit self, object: Address) -> AccountId {
+  require object != null
+  claim (old self).object(result) == null, @object(result) == object, @gap(result) == 0
+  claim @keeps_others(old self, result)
+
   id = @unused_accounts.pop() else AccountId(@accounts.size)
-  @accounts.grow_to(Int(id) + 1, Account {})
-  @account(id).object = object
+  proof top_of_pile(@levels, Pile.empty<Level>(), id)
+  prove every home in @entries.homes {
+    not is_counted(home, Int(id), 1) and not is_counted(home, Int(id), -1)
+  }
+
+  prove if Int(id) == @accounts.size {
+    every at, home in @levels.homes {
+      at < 1 << 32 and @levels.homes.get(Int(Id<Level>(at))) == home and home != :pile(id)
+    }
+  }
+
+  if Int(id) == @accounts.size { @accounts.push(Account {}) }
+  @accounts[Int(id)].object = object
   id
 }
 
@@ -131,16 +232,24 @@ pub fn Ledger.has_downs(self, account: AccountId) -> Bool { @account(account).do
 
 // A checkpoint goes through the accounts in the order that they were first marked.
 pub fn Ledger.mark_changed(edit self, account: AccountId) {
+  claim @only_pairs(old self)
+
   if not replace(edit @account(account).is_changed, true) { @changed.push(account) }
 }
 
 // Records a call that the running function or its caller makes.
 pub fn Ledger.record(edit self, account: AccountId, call: Call, origin: Origin, calls: Calls) {
+  require @account(account).object != null, call.kind != :free
+  claim @adds(old self, account, call.kind.sign)
+
   @post(account, @entries.add(Entry { call, origin, account }), maker(call, calls), calls)
 }
 
 // Records a store or a give, which the running function or its caller makes.
 pub fn Ledger.deposit(edit self, account: AccountId, call: Call, calls: Calls) -> Ticket {
+  require @account(account).object != null, call.kind != :free
+  claim @adds(old self, account, call.kind.sign)
+
   origin = Origin.of(call, calls)
   down = @entries.add(Entry { call, origin, account })
   up = @entries.add(Entry { call, origin, account, twin: down, is_ticket: true })
@@ -151,6 +260,8 @@ pub fn Ledger.deposit(edit self, account: AccountId, call: Call, calls: Calls) -
 
 // Records the drop or the receive that goes with a deposit.
 pub fn Ledger.withdraw(edit self, account: AccountId, ticket: Ticket, call: Call, calls: Calls) {
+  require @account(account).object != null, call.kind != :free
+  claim @adds(old self, account, call.kind.sign)
   require @entries.at(entry_of(ticket)).account == account
 
   @use_up(ticket)
@@ -161,6 +272,8 @@ pub fn Ledger.withdraw(edit self, account: AccountId, ticket: Ticket, call: Call
 // Takes back a ticket whose deposit has found its partner, and returns the reference's origin. The
 // drop or the receive can then be recorded like any other call.
 pub fn Ledger.redeem(edit self, ticket: Ticket) -> Origin? {
+  claim @keeps_gaps(old self)
+
   Entry { origin, twin, .. } = @entries.at(entry_of(ticket))
   if not twin.is_none() { return none }
   @discard(ticket)
@@ -174,6 +287,8 @@ fn maker(call: Call, calls: Calls) -> Frame {
 
 // Gives up a ticket that has no twin in an open account.
 pub fn Ledger.discard(edit self, ticket: Ticket) {
+  claim @keeps_gaps(old self)
+
   @use_up(ticket)
   @entries.remove(entry_of(ticket))
 }
@@ -186,6 +301,10 @@ inline fn Ledger.use_up(edit self, ticket: Ticket) {
 }
 
 fn Ledger.post(edit self, account: AccountId, entry: Id<Entry>, frame: Frame, calls: Calls) {
+  proved require @object(account) != null, @is_in_hand(entry)
+  proved require @entries.at(entry).account == account, @entries.at(entry).call.kind != :free
+  claim @adds(old self, account, old @entries.at(entry).call.kind.sign)
+
   @catch_up(account, calls)
   @mark_changed(account)
   level = @level_for(account, frame)
@@ -196,6 +315,11 @@ fn Ledger.post(edit self, account: AccountId, entry: Id<Entry>, frame: Frame, ca
 // Calls pair up as brackets do. An up doesn't pair with an earlier down until the frame ends, or an
 // extra release would take the retain of a correct pair that follows it.
 fn Ledger.add_own(edit self, level: Id<Level>, entry: Id<Entry>) {
+  proved require @is_in_hand(entry),
+    @has_level(@entries.at(entry).account, level),
+    @entries.at(entry).call.kind != :free
+  claim @adds(old self, old @entries.at(entry).account, old @entries.at(entry).call.kind.sign)
+
   kind = @entries.at(entry).call.kind
   if kind.sign > 0 {
     return @shelve(level, if kind == :receive { :handed } else { :own_ups }, entry)
@@ -212,14 +336,31 @@ fn Ledger.add_own(edit self, level: Id<Level>, entry: Id<Entry>) {
 }
 
 inline fn Ledger.shelve(edit self, level: Id<Level>, shelf: Shelf, entry: Id<Entry>) {
-  @entries.push(edit @levels.at(level).pile(shelf), entry)
+  proved require @is_in_hand(entry),
+    @has_level(@entries.at(entry).account, level),
+    @entries.at(entry).call.kind.sign == shelf.sign
+  claim @adds(old self, old @entries.at(entry).account, shelf.sign)
+
+  spec spot = @spot(level, shelf)
+  @entries.push(edit @levels.at(level).pile(shelf), entry, proof_only(spot))
   edit totals = @accounts[Int(@entries.at(entry).account)]
   if shelf.sign > 0 { totals.ups += 1 } else { totals.downs += 1 }
   if shelf == :handed { totals.handed += 1 }
 }
 
 inline fn Ledger.pop(edit self, level: Id<Level>, shelf: Shelf) -> Id<Entry> {
-  entry = @entries.pop(edit @levels.at(level).pile(shelf))
+  spec account = (old self).account_of(level)
+  proved require @has_level(account, level)
+  claim @adds(old self, account, -shelf.sign),
+    @keeps_calls(old self),
+    @levels.homes == old @levels.homes
+  claim @account(account).ups <= old @account(account).ups,
+    @account(account).downs <= old @account(account).downs
+  claim @is_in_hand(result), (old @entries).is_in(result, :pile(Spot { account, level, shelf }))
+  claim @entries.homes == (old @entries.homes).with_item_at(Int(result), :loose)
+
+  spec spot = @spot(level, shelf)
+  entry = @entries.pop(edit @levels.at(level).pile(shelf), proof_only(spot))
   edit totals = @accounts[Int(@entries.at(entry).account)]
   if shelf.sign > 0 { totals.ups -= 1 } else { totals.downs -= 1 }
   if shelf == :handed { totals.handed -= 1 }
@@ -234,7 +375,11 @@ fn Ledger.top_line(self, level: Id<Level>, shelf: Shelf) -> Int {
 // Leaves each account with only the calls that make up its gap, and passes that gap to `check`. The
 // accounts that haven't changed are like that already.
 pub fn Ledger.checkpoint(edit self, line: Int, calls: Calls, check: fn(Address, Int)) {
+  claim @keeps_gaps(old self)
+
   for i in 0..@changed.size {
+    invariant @keeps_gaps(old self)
+
     account = @changed[i]
     @reconcile(account, calls)
     @account(account).is_changed = false
@@ -252,12 +397,28 @@ pub fn Ledger.take_late_pairs(edit self) -> List<LatePair> { @late_pairs.take() 
 // Ends an account, and returns the calls that are left, in the log's order. Its tickets
 // can't be withdrawn after this.
 pub fn Ledger.close(edit self, account: AccountId, calls: Calls) -> Remainder {
+  require @account(account).object != null
+  claim result.accounts_for((old self).gap(account)), @keeps_others(old self, account)
+
   @reconcile(account, calls)
   var left = Remainder {}
   while not @account(account).levels.is_empty() {
+    invariant @is_closing(old self, account, left)
+
     level = @account(account).levels.top
-    for shelf in Shelf.all {
+    proof top_of_pile(@levels, @account(account).levels, account)
+    for done, shelf in Shelf.all {
+      invariant @is_closing(old self, account, left),
+        @has_level(account, level),
+        level == @account(account).levels.top
+      invariant every at in 0..done { @levels.at(level).piles[at].is_empty() }
+
       while @levels.at(level).has(shelf) {
+        invariant @is_closing(old self, account, left),
+          @has_level(account, level),
+          level == @account(account).levels.top
+        invariant every at in 0..done { @levels.at(level).piles[at].is_empty() }
+
         id = @pop(level, shelf)
         entry = @entries.at(id)
         if shelf == :handed { left.held.push(entry.call) } else { left.blames.push(entry.blame()) }
@@ -269,6 +430,8 @@ pub fn Ledger.close(edit self, account: AccountId, calls: Calls) -> Remainder {
     @remove_top_level(account)
   }
 
+  proof no_levels_no_calls(self, account)
+  prove left.accounts_for((old self).gap(account))
   _ = @close_if_empty(account)
   left.blames.sort_by_int(blame => blame.call.line)
   left
@@ -276,8 +439,16 @@ pub fn Ledger.close(edit self, account: AccountId, calls: Calls) -> Remainder {
 
 // Ends an account that has no calls left. Its tickets can still be redeemed.
 pub fn Ledger.close_if_empty(edit self, account: AccountId) -> Bool {
+  require @account(account).object != null
+  claim if result {
+    (old self).gap(account) == 0 and @keeps_others(old self, account)
+  } else {
+    @keeps_gaps(old self)
+  }
+
   if @account(account).ups > 0 or @account(account).downs > 0 { return false }
-  while not @account(account).levels.is_empty() { @remove_top_level(account) }
+  @remove_empty_levels(account)
+  proof no_calls_no_levels(self, account)
   @account(account).object = null
   @unused_accounts.push(account)
   true
@@ -286,6 +457,8 @@ pub fn Ledger.close_if_empty(edit self, account: AccountId) -> Bool {
 // Pairs all that can be paired, in the frames that are still running too. What those frames were
 // handed goes last, as they may still hold it.
 fn Ledger.reconcile(edit self, account: AccountId, calls: Calls) {
+  claim @only_pairs(old self), @is_settled(account)
+
   @catch_up(account, calls)
   @settle_across(account, [:own_ups, :inner_ups], other_ups: @account(account).handed)
   @settle_across(account, [:handed], other_ups: 0)
@@ -294,9 +467,14 @@ fn Ledger.reconcile(edit self, account: AccountId, calls: Calls) {
 
 // Those that are below a level with calls have to wait.
 inline fn Ledger.remove_empty_levels(edit self, account: AccountId) {
+  claim @keeps_totals(old self), identical(@entries, old @entries), @is_trimmed(account)
+
   loop {
+    invariant @keeps_totals(old self), identical(@entries, old @entries)
+
     top = @account(account).levels.top
     if top.is_none() or not @levels.at(top).is_empty() { return }
+    proof top_of_pile(@levels, @account(account).levels, account)
     @remove_top_level(account)
   }
 }
@@ -304,8 +482,16 @@ inline fn Ledger.remove_empty_levels(edit self, account: AccountId) {
 // Pairs the ups on some shelves with any downs, first within a level and then between levels. It
 // works outward and stops as soon as either runs out, so that a deep stack costs nothing extra.
 fn Ledger.settle_across(edit self, account: AccountId, shelves: [Shelf], other_ups: u32) {
+  proved require Int(account) < @accounts.size, every shelf in shelves { shelf.sign > 0 }
+  claim @only_pairs(old self)
+  claim if other_ups == 0 { @is_settled(account) }
+
+  proof top_of_pile(@levels, @account(account).levels, account)
   var up = @account(account).levels.top, down = up
   while @account(account).ups > other_ups and @account(account).downs > 0 {
+    invariant @only_pairs(old self)
+    invariant up.is_none() or @has_level(account, up), down.is_none() or @has_level(account, down)
+
     if up.is_none() or down.is_none() { panic("the totals count calls that no level has") }
     @settle(up, shelves, up)
     @settle(down, shelves, down)
@@ -320,7 +506,12 @@ fn Ledger.settle_across(edit self, account: AccountId, shelves: [Shelf], other_u
 
 // Passes up what's left in the frames that have returned since the object was last used.
 pub fn Ledger.catch_up(edit self, account: AccountId, calls: Calls) {
+  claim @only_pairs(old self)
+
   while not @account(account).levels.is_empty() {
+    invariant @only_pairs(old self)
+
+    proof top_of_pile(@levels, @account(account).levels, account)
     level = @account(account).levels.top
     running = calls.nearest_running(@levels.at(level).frame)
     if running == @levels.at(level).frame { return }
@@ -334,6 +525,9 @@ pub fn Ledger.catch_up(edit self, account: AccountId, calls: Calls) {
 // Adds what the top level's function left unmatched, which is all ups or all downs, to its
 // caller's.
 fn Ledger.pass_up(edit self, account: AccountId, level: Id<Level>, caller: Frame) {
+  proved require @has_level(account, level)
+  claim @only_pairs(old self)
+
   @account(account).handed -= @entries.count(@levels.at(level).pile(:handed))
   @move(level, :own_ups, level, :inner_ups)
   @move(level, :handed, level, :inner_ups)
@@ -360,13 +554,29 @@ inline fn Ledger.move(
   to_level: Id<Level>,
   to: Shelf,
 ) {
+  proved require @are_levels(from_level, to_level),
+    from.sign == to.sign,
+    from_level != to_level or from != to
+  claim @only_pairs(old self), @levels.homes == old @levels.homes
+
+  spec (source, target) = (@spot(from_level, from), @spot(to_level, to))
   moved = replace(edit @levels.at(from_level).pile(from), Pile.empty<Entry>())
-  @entries.push_all(edit @levels.at(to_level).pile(to), moved)
+  @entries.push_all(
+    edit @levels.at(to_level).pile(to),
+    moved,
+    proof_only(target),
+    proof_only(source),
+  )
 }
 
 // Pairs the ups on some shelves of one level with the downs of another, until either runs out.
 inline fn Ledger.settle(edit self, up_level: Id<Level>, shelves: [Shelf], down_level: Id<Level>) {
+  proved require @are_levels(up_level, down_level), every shelf in shelves { shelf.sign > 0 }
+  claim @only_pairs(old self), @levels.homes == old @levels.homes
+
   for ups in shelves {
+    invariant @only_pairs(old self), @levels.homes == old @levels.homes
+
     @cancel(up_level, ups, down_level, :own_downs)
     @cancel(up_level, ups, down_level, :inner_downs)
   }
@@ -379,7 +589,12 @@ inline fn Ledger.cancel(
   down_level: Id<Level>,
   downs: Shelf,
 ) {
+  proved require @are_levels(up_level, down_level), ups.sign > 0, downs.sign < 0
+  claim @only_pairs(old self), @levels.homes == old @levels.homes
+
   while @levels.at(up_level).has(ups) and @levels.at(down_level).has(downs) {
+    invariant @only_pairs(old self), @levels.homes == old @levels.homes
+
     up = @pop(up_level, ups)
     down = @pop(down_level, downs)
     @pair(up, down)
@@ -387,6 +602,11 @@ inline fn Ledger.cancel(
 }
 
 fn Ledger.pair(edit self, up: Id<Entry>, down: Id<Entry>) {
+  proved require @is_in_hand(up), @is_in_hand(down), up != down
+  claim @keeps_calls(old self), @accounts == old @accounts
+  claim @entries.homes
+    == (old @entries.homes).with_item_at(Int(up), :unused).with_item_at(Int(down), :unused)
+
   @note_if_late(up, partner: down)
   @note_if_late(down, partner: up)
 
@@ -416,6 +636,9 @@ inline fn Ledger.note_if_late(edit self, id: Id<Entry>, partner: Id<Entry>) {
 // Finds or adds the level of the running function or of its caller. The caller's is below the
 // running function's, if that has one.
 fn Ledger.level_for(edit self, account: AccountId, frame: Frame) -> Id<Level> {
+  proved require @object(account) != null
+  claim @has_level(account, result), @keeps_totals(old self)
+
   edit pile = @accounts[Int(account)].levels
   top = pile.top
   is_covered = not top.is_none() and @levels.at(top).frame > frame
@@ -423,13 +646,39 @@ fn Ledger.level_for(edit self, account: AccountId, frame: Frame) -> Id<Level> {
   if not nearest.is_none() and @levels.at(nearest).frame >= frame { return nearest }
 
   level = @levels.add(Level { frame })
-  if is_covered { _ = @levels.pop(edit pile) }
-  @levels.push(edit pile, level)
-  if is_covered { @levels.push(edit pile, top) }
+  if is_covered { _ = @levels.pop(edit pile, proof_only(account)) }
+  @levels.push(edit pile, level, proof_only(account))
+  if is_covered { @levels.push(edit pile, top, proof_only(account)) }
+  prove every shelf: Shelf {
+    @entries.is_pile(@levels.at(level).pile(shelf), Spot { account, level, shelf })
+  } by {
+    top_of_pile(@entries, @levels.at(level).pile(shelf), Spot { account, level, shelf })
+  }
+
   level
 }
 
 fn Ledger.remove_top_level(edit self, account: AccountId) {
-  level = @levels.pop(edit @accounts[Int(account)].levels)
+  proved require Int(account) < @accounts.size,
+    @has_level(account, @account(account).levels.top),
+    @levels.at(@account(account).levels.top).is_empty()
+  claim @keeps_totals(old self)
+
+  spec top = @account(account).levels.top
+  prove every home in @entries.homes {
+    if home is :pile(spot) { spot.level != top }
+  } by {
+    if home is :pile(spot) {
+      top_of_pile(@entries, @levels.at(top).pile(spot.shelf), spot)
+    }
+  }
+
+  level = @levels.pop(edit @accounts[Int(account)].levels, proof_only(account))
   @levels.remove(level)
+}
+
+// Whether all that can be paired has been.
+pub spec fn Ledger.is_settled(self, account: AccountId) -> Bool {
+  Int(account) < @accounts.size
+    and (@accounts[Int(account)].ups == 0 or @accounts[Int(account)].downs == 0)
 }

@@ -1,5 +1,7 @@
 // Many small stacks that share one list of nodes. A stack takes 8 bytes and no allocation, and one
 // can be put on top of another in a single step.
+//
+// For the proofs, each stack has a name of type N, and `homes` says where each node is.
 
 // Node 0 is never used, so that 0 can stand for no node.
 pub type Id<T> = distinct u32
@@ -12,48 +14,177 @@ pub type Pile<T> { pub readonly top: Id<T> = 0, bottom: Id<T> = 0 }
 pub fn Pile.empty<T>() -> Pile<T> { Pile<T> {} }
 pub fn Pile.is_empty(self) -> Bool { @top.is_none() }
 
-type Node<T> { value: T, below: Id<T> }
+pub type Node<T> { pub readonly value: T, below: Id<T> }
 
-pub type Pool<T> { nodes: List<Node<T>>, unused: Id<T> }
+pub type Home<N> = nowhere | unused | loose | pile(N)
+
+// How far a node is from the bottom of its stack, counting from 1.
+spec data Height { value: Int }
+
+pub type Pool<T, N: Equal> {
+  pub readonly nodes: List<Node<T>>,
+  unused: Id<T>,
+  pub readonly homes: ProofOnly<List<Home<N>>>,
+  heights: ProofOnly<List<Height>>,
+}
+  claim @homes.size == @nodes.size, @heights.size == @nodes.size, 0 < @nodes.size <= 1 << 32
+  claim @homes[0] == :nowhere,
+    @heights[0].value == 0,
+    has_top(@homes, @heights, :unused, Int(@unused))
+  // The links go down a stack one node at a time, so they miss none of its nodes.
+  claim every id in 1..@nodes.size {
+    below = Int(@nodes[id].below)
+    if @homes[id] != :loose {
+      below < @nodes.size
+        and (below == 0 or @homes[below] == @homes[id])
+        and @heights[id].value == @heights[below].value + 1
+        and @heights[id].value > 0
+    }
+  }
+  claim every a in 1..@nodes.size {
+    every b in 1..@nodes.size {
+      if @homes[a] == @homes[b] and @homes[a] != :loose and @heights[a].value == @heights[b].value {
+        a == b
+      }
+    }
+  }
+
+spec fn has_top<N: Equal>(homes: [Home<N>], heights: [Height], home: Home<N>, top: Int) -> Bool {
+  homes.size == heights.size
+    and 0 <= top < homes.size
+    and (top == 0 or homes[top] == home)
+    and every id in 0..homes.size {
+      if homes[id] == home { heights[id].value <= heights[top].value }
+    }
+}
+
+spec fn has_pile<T, N: Equal>(homes: [Home<N>], heights: [Height], pile: Pile<T>, name: N) -> Bool {
+  opaque
+  bottom = Int(pile.bottom)
+  has_top(homes, heights, :pile(name), Int(pile.top))
+    and (pile.is_empty()
+      or (bottom < homes.size and homes[bottom] == :pile(name) and heights[bottom].value == 1))
+}
+
+// Whether the pile has just the nodes whose home has that name.
+pub spec fn Pool.is_pile(self, pile: Pile<T>, name: N) -> Bool {
+  has_pile(@homes, @heights, pile, name)
+}
+
+pub spec fn Pool.is_in(self, id: Id<T>, home: Home<N>) -> Bool {
+  0 < Int(id) < @homes.size and @homes[Int(id)] == home
+}
+
+pub spec fn Pool.keeps_values(self, was: Pool<T, N>) -> Bool {
+  @nodes.size == was.nodes.size
+    and every id in 0..@nodes.size { identical(@nodes[id].value, was.nodes[id].value) }
+}
+
+pub spec fn Pool.keeps_piles(self, was: Pool<T, N>, except: [N]) -> Bool {
+  every pile: Pile<T> {
+    every name: N {
+      if was.is_pile(pile, name) and not except.has(name) { @is_pile(pile, name) }
+    }
+  }
+}
 
 // `filler` is only there to occupy node 0.
-pub fn Pool.new<T>(take filler: T) -> Pool<T> {
-  Pool { nodes: [Node { value: filler, below: Id<T>(0) }], unused: Id<T>(0) }
+pub fn Pool.new<T, N: Equal>(take filler: T) -> Pool<T, N> {
+  claim result.homes == [:nowhere], identical(result.nodes[0].value, filler)
+
+  Pool {
+    nodes: [Node { value: filler, below: Id<T>(0) }],
+    unused: Id<T>(0),
+    homes: proof_only([:nowhere]),
+    heights: proof_only([Height { value: 0 }]),
+  }
 }
 
 pub fn Pool.at(self, id: Id<T>) -> edit T { @nodes[Int(id)].value }
+
 pub fn Pool.below(self, id: Id<T>) -> Id<T> { @nodes[Int(id)].below }
 
 // The new node is in no pile.
 pub inline fn Pool.add(edit self, take value: T) -> Id<T> {
+  claim @is_in(result, :loose), identical(@at(result), value)
+  claim if Int(result) < old @homes.size {
+    (old self).is_in(result, :unused) and @homes == (old @homes).with_item_at(Int(result), :loose)
+  } else {
+    @homes == old @homes + [:loose]
+  }
+
+  claim every id, node in old @nodes {
+    id == Int(result) or identical(@nodes[id].value, node.value)
+  }
+
+  claim every pile: Pile<T> {
+    every name: N {
+      if (old self).is_pile(pile, name) { @is_pile(pile, name) }
+    }
+  }
+
   id = @unused
   if id.is_none() {
     @nodes.push(Node { value, below: id })
+    @homes = proof_only(@homes + [:loose])
+    @heights = proof_only(@heights + [Height { value: 0 }])
     return Id<T>(@nodes.size - 1)
   }
 
-  @unused = @below(id)
-  @at(id) = value
+  @unused = @nodes[Int(id)].below
+  @nodes[Int(id)].value = value
+  @homes = proof_only(@homes.with_item_at(Int(id), :loose))
   id
 }
 
-// The node has to be in no pile.
 pub fn Pool.remove(edit self, id: Id<T>) {
+  proved require @is_in(id, :loose)
+  claim @homes == (old @homes).with_item_at(Int(id), :unused), @keeps_values(old self)
+  claim every pile: Pile<T> {
+    every name: N {
+      if (old self).is_pile(pile, name) { @is_pile(pile, name) }
+    }
+  }
+
+  @homes = proof_only(@homes.with_item_at(Int(id), :unused))
+  @heights =
+    proof_only(@heights.with_item_at(Int(id), Height { value: @heights[Int(@unused)].value + 1 }))
   @nodes[Int(id)].below = @unused
   @unused = id
 }
 
-pub fn Pool.push(edit self, edit pile: Pile<T>, id: Id<T>) {
+pub fn Pool.push(edit self, edit pile: Pile<T>, id: Id<T>, name: ProofOnly<N>) {
+  proved require @is_in(id, :loose), @is_pile(pile, name)
+  claim @homes == (old @homes).with_item_at(Int(id), :pile(name)), @keeps_values(old self)
+  claim @is_pile(pile, name), pile.top == id
+  claim every other: Pile<T> {
+    every its: N {
+      if its != name and (old self).is_pile(other, its) { @is_pile(other, its) }
+    }
+  }
+
+  @homes = proof_only(@homes.with_item_at(Int(id), :pile(name)))
+  @heights =
+    proof_only(@heights.with_item_at(Int(id), Height { value: @heights[Int(pile.top)].value + 1 }))
   if pile.is_empty() { pile.bottom = id }
   @nodes[Int(id)].below = pile.top
   pile.top = id
 }
 
-pub fn Pool.pop(self, edit pile: Pile<T>) -> Id<T> {
+pub fn Pool.pop(edit self, edit pile: Pile<T>, name: ProofOnly<N>) -> Id<T> {
   require not pile.is_empty()
+  proved require @is_pile(pile, name)
+  claim result == old pile.top, (old self).is_in(result, :pile(name)), @is_pile(pile, name)
+  claim @homes == (old @homes).with_item_at(Int(result), :loose), @keeps_values(old self)
+  claim every other: Pile<T> {
+    every its: N {
+      if its != name and (old self).is_pile(other, its) { @is_pile(other, its) }
+    }
+  }
 
   id = pile.top
   pile.top = @below(id)
+  @homes = proof_only(@homes.with_item_at(Int(id), :loose))
   id
 }
 
@@ -69,9 +200,39 @@ pub fn Pool.count(self, pile: Pile<T>) -> u32 {
 }
 
 // Puts all of `upper` on top of `pile`, in the same order.
-pub fn Pool.push_all(edit self, edit pile: Pile<T>, upper: Pile<T>) {
+pub fn Pool.push_all(
+  edit self,
+  edit pile: Pile<T>,
+  upper: Pile<T>,
+  name: ProofOnly<N>,
+  uppers: ProofOnly<N>,
+) {
+  proved require @is_pile(pile, name), @is_pile(upper, uppers), name != uppers
+  claim @homes == (old @homes).map(home => if home == :pile(uppers) { :pile(name) } else { home })
+  claim @is_pile(pile, name), @is_pile(Pile.empty<T>(), uppers), @keeps_values(old self)
+  claim every other: Pile<T> {
+    every its: N {
+      if its != name and its != uppers and (old self).is_pile(other, its) { @is_pile(other, its) }
+    }
+  }
+
   if upper.is_empty() { return }
+  spec rise = @heights[Int(pile.top)].value
+  @heights = proof_only(
+    range_list(0, @homes.size).map(id => Height {
+      value: @heights[id].value + if @homes[id] == :pile(uppers) { rise } else { 0 },
+    })
+  )
+  @homes = proof_only(@homes.map(home => if home == :pile(uppers) { :pile(name) } else { home }))
   if pile.is_empty() { pile.bottom = upper.bottom }
   @nodes[Int(upper.bottom)].below = pile.top
   pile.top = upper.top
+}
+
+pub proof fn top_of_pile<T, N: Equal>(pool: Pool<T, N>, pile: Pile<T>, name: N) {
+  claim if pile.is_empty() {
+    pool.is_pile(pile, name) == every home in pool.homes { home != :pile(name) }
+  }
+
+  claim if not pile.is_empty() and pool.is_pile(pile, name) { pool.is_in(pile.top, :pile(name)) }
 }

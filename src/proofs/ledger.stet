@@ -1,0 +1,103 @@
+// The terms and lemmas that only the ledger's own proofs use.
+part of ledger
+
+// Whether an entry is on its way to a shelf, or to its partner.
+spec fn Ledger.is_in_hand(self, entry: Id<Entry>) -> Bool {
+  @entries.is_in(entry, :loose) and not @entries.at(entry).is_ticket
+}
+
+spec fn Ledger.has_level(self, account: AccountId, level: Id<Level>) -> Bool {
+  @levels.is_in(level, :pile(account))
+}
+
+spec fn Ledger.account_of(self, level: Id<Level>) -> AccountId {
+  if @levels.homes.get(Int(level)) is some(:pile(account)) { account } else { AccountId(0) }
+}
+
+// Whether both are levels of one account.
+spec fn Ledger.are_levels(self, a: Id<Level>, b: Id<Level>) -> Bool {
+  @has_level(@account_of(a), a) and @has_level(@account_of(a), b)
+}
+
+spec fn Ledger.spot(self, level: Id<Level>, shelf: Shelf) -> Spot {
+  Spot { account: @account_of(level), level, shelf }
+}
+
+spec fn Ledger.keeps_calls(self, was: Ledger) -> Bool {
+  @entries.nodes.size == was.entries.nodes.size and every id, node in was.entries.nodes {
+    entry = @entries.nodes[id].value
+    entry.call == node.value.call
+      and entry.account == node.value.account
+      and entry.is_ticket == node.value.is_ticket
+  }
+}
+
+spec fn Ledger.keeps_totals(self, was: Ledger) -> Bool {
+  @accounts.size == was.accounts.size and every id, account in was.accounts {
+    @accounts[id].object == account.object
+      and @accounts[id].ups == account.ups
+      and @accounts[id].downs == account.downs
+  }
+}
+
+// Entries that were on shelves may have been paired or passed up, and that's all.
+spec fn Ledger.only_pairs(self, was: Ledger) -> Bool {
+  @keeps_gaps(was) and @keeps_calls(was) and every id, home in was.entries.homes {
+    if home == :loose { @entries.homes[id] == :loose }
+  }
+}
+
+// What has been taken out of a settled account, and what it still has, make up the gap that it had.
+spec fn Ledger.is_closing(self, was: Ledger, account: AccountId, left: Remainder) -> Bool {
+  taken = left.blames.size + left.held.size
+  gap = was.gap(account)
+  Int(account) < @accounts.size
+    and left.goes_with(gap)
+    and @keeps_others(was, account)
+    and @object(account) == was.object(account)
+    and if gap > 0 {
+      @accounts[Int(account)].downs == 0 and @accounts[Int(account)].ups + taken == gap
+    } else {
+      @accounts[Int(account)].ups == 0 and @accounts[Int(account)].downs + taken == -gap
+    }
+}
+
+// The account's top level isn't empty.
+spec fn Ledger.is_trimmed(self, account: AccountId) -> Bool {
+  Int(account) < @accounts.size
+    and (@accounts[Int(account)].levels.is_empty()
+      or (@levels.nodes.get(Int(@accounts[Int(account)].levels.top)) is some(node)
+        and not node.value.is_empty()))
+}
+
+proof fn no_calls_no_levels(ledger: Ledger, account: AccountId) {
+  require ledger.is_trimmed(account),
+    ledger.account(account).ups == 0,
+    ledger.account(account).downs == 0
+  claim every home in ledger.levels.homes { home != :pile(account) }
+
+  level = ledger.account(account).levels.top
+  top_of_pile(ledger.levels, ledger.account(account).levels, account)
+  count_range(ledger.entries.homes, home => is_counted(home, Int(account), 1))
+  count_range(ledger.entries.homes, home => is_counted(home, Int(account), -1))
+  if not level.is_none() {
+    prove every shelf: Shelf { not ledger.levels.at(level).has(shelf) } by {
+      top_of_pile(ledger.entries, ledger.levels.at(level).pile(shelf), Spot {
+        account,
+        level,
+        shelf,
+      })
+    }
+
+    prove every at in 0..5 { not ledger.levels.at(level).has(Shelf.all[at]) }
+  }
+}
+
+proof fn no_levels_no_calls(ledger: Ledger, account: AccountId) {
+  require Int(account) < ledger.accounts.size, ledger.account(account).levels.is_empty()
+  claim ledger.account(account).ups == 0, ledger.account(account).downs == 0
+
+  top_of_pile(ledger.levels, ledger.account(account).levels, account)
+  count_range(ledger.entries.homes, home => is_counted(home, Int(account), 1))
+  count_range(ledger.entries.homes, home => is_counted(home, Int(account), -1))
+}
