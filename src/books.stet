@@ -300,7 +300,7 @@ pub fn Books.post_notes(edit self, now: Line, runs: [Run], is_checkpoint: Bool =
     }
   }
 
-  @notebook.clear(edit @heap.objects)
+  @notebook.clear(edit @heap)
 }
 
 pub fn Books.checkpoint(edit self, event: Event, runs: [Run]) {
@@ -326,7 +326,7 @@ inline fn check_gap(object: Object, gap: Int) {
 
 // Ends the record of an object that nothing refers to, if all of its calls cancel.
 pub inline fn Books.close_if_balanced(edit self, address: Address) -> Bool {
-  edit object = @heap.objects[Int(address)]
+  edit object = @heap.object(address)
   if object.references != 0 or object.has_account() or @notebook.gap(object) != 0 { return false }
   check_gap(object, 0)
   discard_notes(edit object)

@@ -5,6 +5,7 @@
 // take a trace.
 import ./addresses { Address, an_owner, null }
 import ./ledger { AccountId }
+import ./referrers { Chains, xor_after_push, xor_of, xor_of_few, xor_of_one, xors_after_change }
 import ./tickets { NoteId, Ticket, no_ticket }
 import ./words { Word, no_word }
 
@@ -68,22 +69,48 @@ pub type Slot {
   pub readonly next: SlotId = no_slot,
 }
 
-type Links { newer: SlotId = no_slot, older: SlotId = no_slot }
-
 // A holder with many fields has an empty slot with no name in front of them. They're found in
 // `by_name` if no other such holder had that name first, and otherwise in `by_holder`.
-//
-// Most logs never ask for the slots that refer to an object that has several. The first time that
-// one does, the slots that have the same target are linked both ways, and they're kept so from then
-// on.
 pub type Heap {
-  pub objects: List<Object> = [Object {}],
-  pub slots: List<Slot> = [Slot { holder: null, name: no_word }],
+  pub readonly objects: List<Object> = [Object {}],
+  pub readonly slots: List<Slot> = [Slot { holder: null, name: no_word }],
   unused: SlotId = no_slot,
-  links: List<Links> = [],  // This is empty until the slots are linked.
+  chains: Chains = Chains.new(0),  // This is empty until the slots are linked.
   by_name: List<SlotId> = [],
   by_holder: Map<(Address, Word), SlotId> = Map(),
   holds: Map<(Address, Word), SlotId> = Map(),  // Each owner's newest hold on each object.
+  pub readonly targets: ProofOnly<List<Address>> = proof_only([null]),
+}
+  claim @targets.size == @slots.size, 0 < @slots.size <= 1 << 32, @targets[0] == null
+  claim every id, target in @targets { @slots[id].target == target and Int(target) < @objects.size }
+  claim @chains.is_empty() or @chains.targets == @targets
+  // What an object knows of its references is what a trace of every slot would find.
+  claim every address: Address {
+    if address != null and Int(address) < @objects.size {
+      object = @objects[Int(address)]
+      object.references == @targets.count_of(address)
+        and if @chains.is_empty() {
+          object.referrers == xor_of(@targets, address, @targets.size)
+        } else {
+          @chains.is_newest(SlotId(object.referrers), address)
+        }
+    }
+  }
+
+// Only the ways to find the objects' slots may have changed.
+pub spec fn keeps_objects(objects: [Object], was: [Object]) -> Bool {
+  objects.size == was.size and every at, object in objects {
+    object == Object { ..was[at], referrers: object.referrers, newest_field: object.newest_field }
+  }
+}
+
+// Whether `older_reference` leads from one slot to another.
+pub spec fn Heap.leads_to(self, from: SlotId, slot: Int) -> Bool {
+  if @chains.is_empty() {
+    from != no_slot and slot == Int(from)
+  } else {
+    @chains.leads_to(from, slot)
+  }
 }
 
 pub fn Heap.new() -> Heap { Heap {} }
@@ -92,7 +119,17 @@ pub inline fn Heap.object(self, address: Address) -> edit Object { @objects[Int(
 pub inline fn Heap.slot(self, slot: SlotId) -> edit Slot { @slots[Int(slot)] }
 
 // Makes room for the addresses below a limit.
-pub fn Heap.grow_to(edit self, address_limit: Int) { @objects.grow_to(address_limit, Object {}) }
+pub fn Heap.grow_to(edit self, address_limit: Int) {
+  prove every address: Address {
+    if Int(address) >= @objects.size {
+      xor_of(@targets, address, @targets.size) == 0 and @targets.count_of(address) == 0
+    }
+  } by {
+    xor_of_one(@targets, address, -1, @targets.size)
+  }
+
+  @objects.grow_to(address_limit, Object {})
+}
 
 // Finds a field, or adds an empty one. The roots are the fields of null.
 pub inline fn Heap.field(edit self, holder: Address, name: Word) -> SlotId {
@@ -181,8 +218,17 @@ inline fn Heap.add_slot(edit self, holder: Address, name: Word, next: SlotId) ->
 
 fn Heap.add_unused_slot(edit self) {
   @unused = SlotId(@slots.size)
+  prove every address: Address {
+    address == null
+      or xor_of(@targets + [null], address, @targets.size + 1)
+        == xor_of(@targets, address, @targets.size)
+  } by {
+    xor_after_push(@targets, address, @targets.size)
+  }
+
+  if @is_linked() { @chains.add_slot() }
   @slots.push(Slot { holder: null, name: no_word })
-  if @is_linked() { @links.push(Links {}) }
+  @targets = proof_only(@targets + [null])
 }
 
 pub inline fn Heap.remove_slot(edit self, slot: SlotId) {
@@ -193,63 +239,86 @@ pub inline fn Heap.remove_slot(edit self, slot: SlotId) {
 }
 
 pub inline fn Heap.fill(edit self, slot: SlotId, target: Address, ticket: Ticket) {
-  require @slot(slot).target == null, target != null
+  require @slot(slot).target == null, slot != no_slot, target != null
 
+  proof xors_after_change(@targets, slot, target)
   edit filled = @slots[Int(slot)]
   (filled.ticket, filled.target) = (ticket, target)
-  @object(target).references += 1
-  if @is_linked() { @link(slot) } else { @object(target).referrers ^= u32(slot) }
+  @targets = proof_only(@targets.with_item_at(Int(slot), target))
+  edit object = @objects[Int(target)]
+  object.references += 1
+  if @chains.is_empty() {
+    object.referrers ^= u32(slot)
+  } else {
+    @chains.link(slot, target, edit object.referrers)
+  }
 }
 
 pub inline fn Heap.clear(edit self, slot: SlotId) {
   require @slot(slot).target != null
 
-  target = replace(edit @slot(slot).target, null)
-  @object(target).references -= 1
-  if @is_linked() { @unlink(slot, target) } else { @object(target).referrers ^= u32(slot) }
-}
-
-inline fn Heap.is_linked(self) -> Bool { not @links.is_empty() }
-
-fn Heap.link(edit self, slot: SlotId) {
-  target = @slot(slot).target
-  older = SlotId(replace(edit @object(target).referrers, u32(slot)))
-
-  // With no older slot, this goes to slot 0, where nothing reads it.
-  @links[Int(older)].newer = slot
-  @links[Int(slot)] = Links { older }
-}
-
-fn Heap.unlink(edit self, slot: SlotId, target: Address) {
-  Links { newer, older } = @links[Int(slot)]
-  @links[Int(older)].newer = newer
-  if newer == no_slot {
-    @object(target).referrers = u32(older)
+  proof xors_after_change(@targets, slot, null)
+  target = replace(edit @slots[Int(slot)].target, null)
+  @targets = proof_only(@targets.with_item_at(Int(slot), null))
+  edit object = @objects[Int(target)]
+  object.references -= 1
+  if @chains.is_empty() {
+    object.referrers ^= u32(slot)
   } else {
-    @links[Int(newer)].older = older
+    @chains.unlink(slot, edit object.referrers)
   }
 }
 
+inline fn Heap.is_linked(self) -> Bool { not @chains.is_empty() }
+
 fn Heap.link_all(edit self) {
+  claim @is_linked(), keeps_objects(@objects, old @objects)
+
   var filled = List<SlotId>()
   for id, slot in @slots {
+    invariant every listed in filled { Int(listed) < id and @targets[Int(listed)] != null }
+    invariant every done in 0..id { @targets[done] == null or filled.has(SlotId(done)) }
+    invariant every j in 0..filled.size {
+      every i in 0..j { filled[i] != filled[j] }
+    }
+
     if slot.target != null { filled.push(SlotId(id)) }
   }
 
   filled.sort_by_int(slot => @slot(slot).ticket.line())
   for edit object in @objects { object.referrers = u32(no_slot) }
-  @links = List.filled(@slots.size, Links {})
-  for slot in filled { @link(slot) }
+  @chains = Chains.new(@slots.size)
+  for done, slot in filled {
+    invariant @chains.targets.size == @targets.size, keeps_objects(@objects, old @objects)
+    invariant every id, target in @chains.targets { target == null or target == @targets[id] }
+    invariant every at, listed in filled { (@chains.targets[Int(listed)] != null) == (at < done) }
+    invariant every address: Address {
+      if address != null and Int(address) < @objects.size {
+        @chains.is_newest(SlotId(@objects[Int(address)].referrers), address)
+      }
+    }
+
+    target = @slots[Int(slot)].target
+    @chains.link(slot, target, edit @objects[Int(target)].referrers)
+  }
 }
 
 // With `older_reference`, this goes through the slots that refer to an object.
 pub inline fn Heap.newest_reference(edit self, target: Address) -> SlotId {
+  require target != null
+  claim result == no_slot or @targets.get(Int(result)) == target,
+    keeps_objects(@objects, old @objects)
+  claim every slot, its in @targets {
+    if its == target { @leads_to(result, slot) }
+  }
+
   if @object(target).references > 1 and not @is_linked() { @link_all() }
+  proof if @chains.is_empty() { xor_of_few(@targets, target) }
   SlotId(@object(target).referrers)
 }
 
 pub inline fn Heap.older_reference(self, slot: SlotId) -> SlotId {
-  if @is_linked() { @links[Int(slot)].older } else { no_slot }
+  if @is_linked() { @chains.older(slot) } else { no_slot }
 }
 
 // Adds an empty slot for one more of an owner's references to an object.
@@ -284,8 +353,20 @@ pub fn Heap.holds_by_owner(self) -> Map<Word, Int> {
 
 // Returns the slots that refer to an object, newest first.
 pub fn Heap.references(edit self, target: Address) -> List<SlotId> {
+  claim every slot: SlotId { result.has(slot) == (@targets.get(Int(slot)) == target) }
+  claim keeps_objects(@objects, old @objects)
+
   var references = List<SlotId>(), slot = @newest_reference(target)
   while slot != no_slot {
+    invariant slot == no_slot or @targets.get(Int(slot)) == target
+    invariant every listed in references {
+      @targets.get(Int(listed)) == target and not @leads_to(slot, Int(listed))
+    }
+
+    invariant every id, its in @targets {
+      if its == target { references.has(SlotId(id)) or @leads_to(slot, id) }
+    }
+
     references.push(slot)
     slot = @older_reference(slot)
   }

@@ -6,7 +6,7 @@
 // telling it about all.
 import ./addresses { Address }
 import ./batch { Line, RunId }
-import ./heap { Object, SlotId, no_slot }
+import ./heap { Heap, Object, SlotId, no_slot }
 import ./ledger { Kind, Origin }
 import ./tickets { NoteId }
 import ./words { Word, no_word }
@@ -89,8 +89,8 @@ pub inline fn discard_notes(edit object: Object) {
 }
 
 // No object may have notes left.
-pub fn Notebook.clear(edit self, edit objects: [Object]) {
-  for address in @noted { objects[Int(address)].newest_note = no_note }
+pub fn Notebook.clear(edit self, edit heap: Heap) {
+  for address in @noted { heap.object(address).newest_note = no_note }
   @noted.clear()
   @notes.truncate(2)
 }
