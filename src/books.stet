@@ -1,19 +1,21 @@
 // Enters each call in the heap and the notebook, and passes the notes that don't cancel on to the
 // ledger. An object only has an account there while it has unmatched calls from earlier.
-import ./addresses { Address }
+import ./addresses { Address, an_owner, null }
 import ./batch { Event, Line, Run, RunId }
 import ./findings { LateCall, Subject }
-import ./heap { Heap, Object, SlotId, no_slot }
+import ./heap { Heap, Slot, SlotId, no_slot }
 import ./ledger
 import ./ledger { Call, Kind, Ledger, Origin, Remainder }
 import ./notebook { Note, Notebook, discard_notes, is_note, no_note }
 import ./partners { are_partners }
 import ./position { Position }
 import ./tickets { NoteId, Source, Ticket }
-import ./words { no_word }
+import ./words { Word, no_word }
+
+part proofs/books
 
 pub type Books {
-  pub heap: Heap,
+  pub readonly heap: Heap,
   pub position: Position,
   pub late_calls: List<LateCall>,
   notebook: Notebook,
@@ -21,8 +23,41 @@ pub type Books {
   taken: List<NoteId>,
   twin_tickets: Map<NoteId, ledger.Ticket>,  // For the ups whose twins have just been posted.
 }
+  // Only a living object has references or notes, and no two share an account.
+  claim @heap.objects.size > 0, not @heap.objects[0].is_alive()
+  claim every address: Address {
+    if @heap.objects.get(Int(address)) is some(object) {
+      Int(object.newest_note) < @notebook.notes.size
+        and (object.newest_note == no_note or @notebook.noted.has(address))
+        and (object.is_alive() or (object.references == 0 and not is_note(object.newest_note)))
+        and (not object.has_account() or @ledger.object(object.account()) == address)
+    }
+  }
+  claim every id in @taken { is_note(id) and Int(id) < @notebook.notes.size }
+
+pub spec fn Books.is_alive(self, address: Address) -> Bool {
+  @heap.objects.get(Int(address)) is some(object) and object.is_alive()
+}
+
+// Whether each object's notes and account add up to the gap between its count and its references.
+pub spec fn Books.is_balanced(self) -> Bool { @taken.is_empty() and @is_short(null, 0) }
+
+// The same, except that one object's fall short by some amount.
+spec fn Books.is_short(self, short: Address, amount: Int) -> Bool {
+  every address: Address {
+    if @heap.objects.get(Int(address)) is some(object) and object.is_alive() {
+      posted = if object.has_account() { @ledger.gap(object.account()) } else { 0 }
+      missing = if address == short { amount } else { 0 }
+      @notebook.total(object.newest_note) + posted + missing == object.count - object.references
+    }
+  }
+}
+
+pub fn Books.has_no_notes(self) -> Bool { @notebook.noted.is_empty() }
 
 pub fn Books.new() -> Books {
+  claim result.is_balanced()
+
   Books {
     heap: Heap.new(),
     position: Position.new(),
@@ -34,6 +69,9 @@ pub fn Books.new() -> Books {
   }
 }
 
+// Whoever changes the heap has to keep the claims above.
+pub inline fn Books.edit_heap(self) -> edit Heap { @heap }
+
 pub fn Books.subject(self, address: Address) -> Subject {
   object = @heap.object(address)
   Subject { address, type_name: object.type_name, created_line: object.created_line }
@@ -44,22 +82,42 @@ inline fn note_of(kind: Kind, event: Event) -> Note {
 }
 
 inline fn Books.add_note(edit self, object: Address, note: Note) -> NoteId {
+  proved require note.kind != :free, @is_alive(object)
+
   @notebook.add(object, edit @heap.object(object), note)
 }
 
 // Every change to an object's notes ends with this.
 inline fn Books.after_notes(edit self, object: Address, runs: [Run]) {
+  proved require @is_balanced(), @is_alive(object)
+  claim @is_balanced(), @only_posts(old self, object)
+
   if @heap.object(object).has_account() { @update_account(object, runs) }
 }
 
-// Records a new or a retain, which has already been counted.
-pub inline fn Books.gain(edit self, object: Address, kind: Kind, event: Event, runs: [Run]) {
-  _ = @add_note(object, note_of(kind, event))
+pub inline fn Books.create(edit self, object: Address, event: Event) {
+  proved require @is_balanced(), not @is_alive(object), object != null
+  claim @is_balanced()
+
+  line = @position.line(event.line)
+  @heap.object(object).create(Word(event.detail), line)
+  _ = @add_note(object, note_of(:new, event))
+}
+
+pub inline fn Books.retain(edit self, object: Address, event: Event, runs: [Run]) {
+  proved require @is_balanced(), @is_alive(object)
+  claim @is_balanced()
+
+  @heap.object(object).count += 1
+  _ = @add_note(object, note_of(:retain, event))
   @after_notes(object, runs)
 }
 
-// Records a release, which has already been counted.
 pub inline fn Books.release(edit self, object: Address, event: Event, runs: [Run]) {
+  proved require @is_balanced(), @is_alive(object)
+  claim @is_balanced()
+
+  @heap.object(object).count -= 1
   if @notebook.take_partner(edit @heap.object(object), event.run) is none {
     _ = @add_note(object, note_of(:release, event))
   }
@@ -76,6 +134,9 @@ pub inline fn Books.fill(
   event: Event,
   runs: [Run],
 ) {
+  proved require @is_balanced(), @is_alive(object), kind.sign < 0
+  claim @is_balanced()
+
   (line, stack) = (@position.line(event.line), @position.stack(runs, event.run))
   ticket = if @notebook.take_partner(edit @heap.object(object), event.run) is some(up) {
     Ticket.new(line, stack, event.site, :known(@origin(up, runs)))
@@ -90,6 +151,11 @@ pub inline fn Books.fill(
 
 // Empties a slot, by a drop or a receive.
 pub inline fn Books.empty(edit self, slot: SlotId, kind: Kind, event: Event, runs: [Run]) {
+  require @heap.slot(slot).target != null
+  proved require @is_balanced(), kind.sign > 0
+  claim @is_balanced(), @heap.is_like(old @heap)
+  claim @heap.targets == (old @heap.targets).with_item_at(Int(slot), null)
+
   object = @heap.slot(slot).target
   if @heap.slot(slot).ticket.source() is :known(origin) {
     _ = @add_note(object, Note { ..note_of(kind, event), origin })
@@ -102,6 +168,9 @@ pub inline fn Books.empty(edit self, slot: SlotId, kind: Kind, event: Event, run
 }
 
 fn Books.note_unknown_origin(edit self, object: Address, source: Source, note: Note, runs: [Run]) {
+  proved require @is_balanced(), @is_alive(object), note.is_up()
+  claim @is_short(object, -1), @only_posts(old self, object)
+
   match source {
     :known(_) => panic("the origin is known")
     :in_notes(down) => @add_twin(object, note, down)
@@ -117,6 +186,8 @@ fn Books.note_unknown_origin(edit self, object: Address, source: Source, note: N
 }
 
 fn Books.add_twin(edit self, object: Address, up: Note, down: NoteId) {
+  proved require up.kind != :free, @is_alive(object)
+
   id = @add_note(object, Note { ..up, twin: down })
   (@notebook.note(down).twin, @notebook.note(down).slot) = (id, no_slot)
 }
@@ -130,6 +201,9 @@ pub inline fn Books.hand_over(
   event: Event,
   runs: [Run],
 ) {
+  proved require @is_balanced(), @is_alive(object)
+  claim @is_balanced()
+
   // The site is in the running function, so the caller's half has none.
   site = if receiver == event.run { event.site } else { no_word }
   receive = Note { ..note_of(:receive, event), run: receiver, site }
@@ -137,7 +211,8 @@ pub inline fn Books.hand_over(
     // The give cancels that note, so the receive takes its place.
     origin = @origin(up, runs)
     edit note = @notebook.note(up)
-    (note.kind, note.run, note.running, note.open_in) = (:receive, receiver, event.run, receiver)
+    (note.kind, note.run, note.running, note.open_in) =
+      (:receive, receiver, event.run, u32(receiver))
     (note.line, note.site, note.origin) = (event.line, site, origin)
   } else {
     givers_site = if giver == event.run { event.site } else { no_word }
@@ -158,6 +233,9 @@ inline fn Books.origin(self, up: NoteId, runs: [Run]) -> Origin {
 // paired. So its object's notes are only held back while they can't pair with any: while they're
 // ups, and so is all that the account has.
 fn Books.update_account(edit self, object: Address, runs: [Run]) {
+  proved require @is_balanced(), @is_alive(object)
+  claim @is_balanced(), @only_posts(old self, object)
+
   account = @heap.object(object).account()
   @ledger.mark_changed(account)
   newest = @heap.object(object).newest_note
@@ -177,11 +255,20 @@ fn Books.update_account(edit self, object: Address, runs: [Run]) {
 
 // Moves an object's notes to `taken`, newest first, apart from those that are sure to cancel.
 fn Books.take_notes(edit self, object: Address, now: Line, runs: [Run]) {
+  proved require @is_balanced(), @is_alive(object)
+  claim @has_taken(object), @only_posts(old self, object)
+
   var id = @heap.object(object).newest_note
   discard_notes(edit @heap.object(object))
   loop {
+    invariant @is_short(object, @taken_total() + @notebook.total(id))
+    invariant @only_posts(old self, object), not is_note(@heap.object(object).newest_note)
+
     before = @notebook.note(id).line
     while @taken.size >= 2 {
+      invariant @is_short(object, @taken_total() + @notebook.total(id))
+      invariant @only_posts(old self, object), not is_note(@heap.object(object).newest_note)
+
       (first, second) = (@taken[@taken.size - 1], @taken[@taken.size - 2])
       after = if @taken.size > 2 { @notebook.note(@taken[@taken.size - 3]).line } else { now }
       if not are_partners(@notebook.note(first), @notebook.note(second), before, after, runs) {
@@ -220,6 +307,8 @@ inline fn Books.pair(edit self, a: NoteId, b: NoteId, runs: [Run]) {
 // A checkpoint pairs all that can be paired. If that's every note, it doesn't matter which goes
 // with which, unless a slot needs its origin.
 fn Books.cancel_taken(edit self, runs: [Run]) {
+  claim @taken_total() == (old self).taken_total()
+
   if @taken.sum(id => @notebook.note(id).kind.sign) != 0 { return }
   if @taken.size == 2 {
     @pair(@taken[0], @taken[1], runs)
@@ -232,6 +321,9 @@ fn Books.cancel_taken(edit self, runs: [Run]) {
 
 // Tells the ledger about the notes in `taken`.
 fn Books.post_taken(edit self, object: Address, runs: [Run]) {
+  proved require @has_taken(object)
+  claim @is_balanced(), @only_posts(old self, object)
+
   if @taken.is_empty() { return }
   if not @heap.object(object).has_account() {
     @heap.object(object).set_account(@ledger.open(object))
@@ -239,6 +331,11 @@ fn Books.post_taken(edit self, object: Address, runs: [Run]) {
 
   account = @heap.object(object).account()
   while @taken.pop() is some(id) {
+    invariant @has_taken(object),
+      @heap.object(object).has_account(),
+      account == @heap.object(object).account()
+    invariant @only_posts(old self, object)
+
     note = @notebook.note(id)
     call = @call(note, runs)
     if note.is_up() and note.twin != no_note {
@@ -270,6 +367,10 @@ fn Books.call(edit self, note: Note, runs: [Run]) -> Call {
 }
 
 fn Books.after_posting(edit self, object: Address) {
+  require @heap.object(object).has_account()
+  proved require @is_balanced()
+  claim @is_balanced(), @only_posts(old self, object)
+
   @collect_late_calls()
   if @ledger.close_if_empty(@heap.object(object).account()) {
     @heap.object(object).set_account(none)
@@ -287,7 +388,15 @@ inline fn Books.collect_late_calls(edit self) {
 
 // Empties the notebook. Its notes only make sense in their own batch, and with the same base.
 pub fn Books.post_notes(edit self, now: Line, runs: [Run], is_checkpoint: Bool = false) {
+  proved require @is_balanced()
+  claim @is_balanced(), @has_no_notes()
+
   for i in 0..@notebook.noted.size {
+    invariant @is_balanced()
+    invariant every done in 0..i {
+      @heap.objects.get(Int(@notebook.noted[done]))?.newest_note == no_note
+    }
+
     object = @notebook.noted[i]
     if is_note(@heap.object(object).newest_note) {
       @take_notes(object, now, runs)
@@ -295,62 +404,84 @@ pub fn Books.post_notes(edit self, now: Line, runs: [Run], is_checkpoint: Bool =
       @post_taken(object, runs)
     }
 
-    if @heap.object(object).is_alive() and not @heap.object(object).has_account() {
-      check_gap(@heap.object(object), 0)
-    }
+    @heap.object(object).newest_note = no_note
   }
 
-  @notebook.clear(edit @heap)
+  @notebook.clear()
 }
 
 pub fn Books.checkpoint(edit self, event: Event, runs: [Run]) {
+  proved require @is_balanced()
+  claim @is_balanced()
+
   @post_notes(event.line, runs, is_checkpoint: true)
   @position.go_to(runs, event.run)
-  var balanced = List<Address>()
-  @ledger.checkpoint(@position.line(event.line), @position.calls, (object, gap) => {
-    check_gap(@heap.object(object), gap)
-    if gap == 0 { balanced.push(object) }
-  })
-
+  balanced = @ledger.checkpoint(@position.line(event.line), @position.calls)
   @collect_late_calls()
-  for object in balanced { @after_posting(object) }
-}
+  for object in balanced {
+    invariant @is_balanced()
 
-// The heap keeps its numbers apart from the notebook's and the ledger's, so this checks each
-// against the other.
-inline fn check_gap(object: Object, gap: Int) {
-  if gap != object.count - Int(object.references) {
-    panic("the unmatched calls don't account for the gap")
+    @after_posting(object)
   }
 }
 
-// Ends the record of an object that nothing refers to, if all of its calls cancel.
-pub inline fn Books.close_if_balanced(edit self, address: Address) -> Bool {
+// Whether nothing refers to an object, and all of its calls cancel in the notebook.
+pub inline fn Books.has_nothing_left(self, address: Address) -> Bool {
+  proved require @is_balanced(), @is_alive(address)
+  claim if result { @notebook.total(@heap.object(address).newest_note) == 0 }
+
+  object = @heap.object(address)
+  object.references == 0 and not object.has_account() and object.count == 0
+}
+
+// An object's gap can't be lost with it.
+pub inline fn Books.mark_freed(edit self, address: Address, event: Event) {
+  proved require @is_balanced(), @is_alive(address)
+  proved require @heap.object(address).count == @heap.object(address).references
+  claim @is_balanced()
+
+  line = @position.line(event.line)
   edit object = @heap.object(address)
-  if object.references != 0 or object.has_account() or @notebook.gap(object) != 0 { return false }
-  check_gap(object, 0)
   discard_notes(edit object)
-  true
+  object.mark_freed(line)
 }
 
 // Brings the ledger up to an event, for one object.
 pub fn Books.post_notes_of(edit self, object: Address, event: Event, runs: [Run]) {
+  proved require @is_balanced(), @is_alive(object)
+  claim @is_balanced(), not is_note(@heap.object(object).newest_note), @only_posts(old self, object)
+
   @take_notes(object, event.line, runs)
   @post_taken(object, runs)
   @position.go_to(runs, event.run)
 }
 
-// Ends the record of an object that has no notes, and returns the calls that are left.
+// Returns the calls that an object has left, and takes them off its count.
 pub fn Books.close(edit self, object: Address) -> Remainder {
+  proved require @is_balanced(), @is_alive(object), not is_note(@heap.object(object).newest_note)
+  claim result.accounts_for(old @heap.object(object).count - @heap.targets.count_of(object))
+  claim @is_balanced()
+
   if not @heap.object(object).has_account() { return Remainder {} }
-  left = @ledger.close(@heap.object(object).account(), @position.calls)
+  account = @heap.object(object).account()
   @heap.object(object).set_account(none)
+  @heap.object(object).count = Int(@heap.object(object).references)
+  left = @ledger.close(account, @position.calls)
   @collect_late_calls()
   left
 }
 
-// Empties a slot whose target has been closed.
+// Empties a slot whose target has been closed. An owner's slot goes altogether.
 pub fn Books.discard(edit self, slot: SlotId) {
-  if @heap.slot(slot).ticket.source() is :in_ledger(ticket) { @ledger.discard(ticket) }
+  proved require @is_balanced()
+  claim @is_balanced()
+
+  Slot { holder, name, target, ticket, .. } = @heap.slot(slot)
+  if ticket.source() is :in_ledger(deposit) { @ledger.discard(deposit) }
   @heap.clear(slot)
+  @heap.object(target).count -= 1
+  if holder == an_owner {
+    _ = @heap.pop_hold(target, name)
+    @heap.remove_slot(slot)
+  }
 }

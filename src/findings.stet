@@ -15,6 +15,14 @@ pub data Mismatch {
   blames: List<Blame>,
 }
 
+// There's one call for each step of the gap, and each goes the gap's way.
+pub spec fn Mismatch.is_exact(self) -> Bool {
+  gap = @count - @references
+  gap != 0
+    and @blames.size == gap.abs()
+    and every blame in @blames { blame.call.kind.sign == gap.sign() }
+}
+
 pub type Holder =
   | field(Subject, stored: Call)
   | root(stored: Call)

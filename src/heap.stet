@@ -104,6 +104,29 @@ pub spec fn keeps_objects(objects: [Object], was: [Object]) -> Bool {
   }
 }
 
+// Whether the objects and the slots are the same, apart from what refers to what.
+pub spec fn Heap.is_like(self, was: Heap) -> Bool {
+  @objects.size == was.objects.size
+    and @slots.size == was.slots.size
+    and (every at, object in @objects { object.is_like(was.objects[at]) })
+    and every at, slot in @slots { slot.is_like(was.slots[at]) }
+}
+
+spec fn Object.is_like(self, was: Object) -> Bool {
+  @is_alive() == was.is_alive()
+    and @count == was.count
+    and @created_line == was.created_line
+    and @type_name == was.type_name
+}
+
+spec fn Slot.is_like(self, was: Slot) -> Bool {
+  @holder == was.holder
+    and @name == was.name
+    and @ticket.line() == was.ticket.line()
+    and @ticket.stack == was.ticket.stack
+    and @ticket.site == was.ticket.site
+}
+
 // Whether `older_reference` leads from one slot to another.
 pub spec fn Heap.leads_to(self, from: SlotId, slot: Int) -> Bool {
   if @chains.is_empty() {

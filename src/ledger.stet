@@ -207,7 +207,7 @@ pub fn Ledger.new() -> Ledger {
 fn Ledger.account(self, id: AccountId) -> edit Account { @accounts[Int(id)] }
 
 pub fn Ledger.open(edit self, object: Address) -> AccountId {
-  require object != null
+  proved require object != null
   claim (old self).object(result) == null, @object(result) == object, @gap(result) == 0
   claim @keeps_others(old self, result)
 
@@ -239,7 +239,7 @@ pub fn Ledger.mark_changed(edit self, account: AccountId) {
 
 // Records a call that the running function or its caller makes.
 pub fn Ledger.record(edit self, account: AccountId, call: Call, origin: Origin, calls: Calls) {
-  require @account(account).object != null, call.kind != :free
+  proved require @object(account) != null, call.kind != :free
   claim @adds(old self, account, call.kind.sign)
 
   @post(account, @entries.add(Entry { call, origin, account }), maker(call, calls), calls)
@@ -247,7 +247,7 @@ pub fn Ledger.record(edit self, account: AccountId, call: Call, origin: Origin, 
 
 // Records a store or a give, which the running function or its caller makes.
 pub fn Ledger.deposit(edit self, account: AccountId, call: Call, calls: Calls) -> Ticket {
-  require @account(account).object != null, call.kind != :free
+  proved require @object(account) != null, call.kind != :free
   claim @adds(old self, account, call.kind.sign)
 
   origin = Origin.of(call, calls)
@@ -260,7 +260,7 @@ pub fn Ledger.deposit(edit self, account: AccountId, call: Call, calls: Calls) -
 
 // Records the drop or the receive that goes with a deposit.
 pub fn Ledger.withdraw(edit self, account: AccountId, ticket: Ticket, call: Call, calls: Calls) {
-  require @account(account).object != null, call.kind != :free
+  proved require @object(account) != null, call.kind != :free
   claim @adds(old self, account, call.kind.sign)
   require @entries.at(entry_of(ticket)).account == account
 
@@ -372,11 +372,12 @@ fn Ledger.top_line(self, level: Id<Level>, shelf: Shelf) -> Int {
   @entries.at(@levels.at(level).pile(shelf).top).call.line
 }
 
-// Leaves each account with only the calls that make up its gap, and passes that gap to `check`. The
-// accounts that haven't changed are like that already.
-pub fn Ledger.checkpoint(edit self, line: Int, calls: Calls, check: fn(Address, Int)) {
+// Leaves each account with only the calls that make up its gap, and returns the objects that have
+// none left. The accounts that haven't changed are like that already.
+pub fn Ledger.checkpoint(edit self, line: Int, calls: Calls) -> List<Address> {
   claim @keeps_gaps(old self)
 
+  var balanced = List<Address>()
   for i in 0..@changed.size {
     invariant @keeps_gaps(old self)
 
@@ -384,11 +385,12 @@ pub fn Ledger.checkpoint(edit self, line: Int, calls: Calls, check: fn(Address, 
     @reconcile(account, calls)
     @account(account).is_changed = false
     Account { object, ups, downs, .. } = @account(account)
-    if object != null { check(object, Int(ups) - Int(downs)) }
+    if object != null and ups == downs { balanced.push(object) }
   }
 
   @changed.clear()
   @checkpoint_line = line
+  balanced
 }
 
 pub fn Ledger.has_late_pairs(self) -> Bool { not @late_pairs.is_empty() }
@@ -397,7 +399,7 @@ pub fn Ledger.take_late_pairs(edit self) -> List<LatePair> { @late_pairs.take() 
 // Ends an account, and returns the calls that are left, in the log's order. Its tickets
 // can't be withdrawn after this.
 pub fn Ledger.close(edit self, account: AccountId, calls: Calls) -> Remainder {
-  require @account(account).object != null
+  proved require @object(account) != null
   claim result.accounts_for((old self).gap(account)), @keeps_others(old self, account)
 
   @reconcile(account, calls)
@@ -439,7 +441,7 @@ pub fn Ledger.close(edit self, account: AccountId, calls: Calls) -> Remainder {
 
 // Ends an account that has no calls left. Its tickets can still be redeemed.
 pub fn Ledger.close_if_empty(edit self, account: AccountId) -> Bool {
-  require @account(account).object != null
+  proved require @object(account) != null
   claim if result {
     (old self).gap(account) == 0 and @keeps_others(old self, account)
   } else {

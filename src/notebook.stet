@@ -5,8 +5,8 @@
 // ledger would pair it with, so telling the ledger about the rest gives the same findings as
 // telling it about all.
 import ./addresses { Address }
-import ./batch { Line, RunId }
-import ./heap { Heap, Object, SlotId, no_slot }
+import ./batch { Line, RunId, base }
+import ./heap { Object, SlotId, no_slot }
 import ./ledger { Kind, Origin }
 import ./tickets { NoteId }
 import ./words { Word, no_word }
@@ -17,7 +17,7 @@ const no_more_notes = NoteId(1)
 
 pub inline fn is_note(id: NoteId) -> Bool { id > no_more_notes }
 
-const no_run = RunId(u16.max_value())
+const no_run = u32.max_value()
 const no_origin = Origin { kind: :new, function: no_word, site: no_word }
 
 // `run` made the call, while `running` was the innermost. They differ for the caller's half of a
@@ -33,28 +33,54 @@ pub data Note {
   twin: NoteId = no_note,
   slot: SlotId = no_slot,
   older: NoteId = no_note,
-  open_in: RunId = no_run,  // For an up with no twin, this is `run`.
+  open_in: u32 = no_run,  // For an up with no twin, this is `run`.
 }
 
 pub inline fn Note.is_up(self) -> Bool { @kind.sign > 0 }
 
-pub type Notebook { notes: List<Note>, pub readonly noted: List<Address> }
+// What a note and the older ones in its list add up to.
+spec data Total { gap: Int }
+
+pub type Notebook {
+  pub readonly notes: List<Note>,
+  pub readonly noted: List<Address>,
+  totals: ProofOnly<List<Total>> = proof_only([Total { gap: 0 }, Total { gap: 0 }]),
+}
+  claim @totals.size == @notes.size, @notes.size >= 2
+  claim every id, note in @notes {
+    if id < 2 {
+      @totals[id].gap == 0 and note.open_in == no_run
+    } else {
+      Int(note.older) < id
+        and note.kind != :free
+        and (note.open_in == no_run or note.is_up())
+        and @totals[id].gap == note.kind.sign + @totals[Int(note.older)].gap
+    }
+  }
+
+// How far a list of notes moves the gap between its object's count and references.
+pub spec fn Notebook.total(self, newest: NoteId) -> Int { @totals.get(Int(newest))?.gap else 0 }
+
+pub spec fn Notebook.sign(self, id: NoteId) -> Int { @notes.get(Int(id))?.kind.sign else 0 }
 
 pub fn Notebook.new() -> Notebook {
-  ending = Note { kind: :free, run: no_run, running: no_run, line: 0, site: no_word }
+  ending = Note { kind: :free, run: base, running: base, line: 0, site: no_word }
   Notebook { notes: [ending, ending], noted: [] }
 }
 
 pub inline fn Notebook.note(self, id: NoteId) -> edit Note { @notes[Int(id)] }
 
 pub inline fn Notebook.add(edit self, address: Address, edit object: Object, note: Note) -> NoteId {
+  proved require note.kind != :free, Int(object.newest_note) < @notes.size
+
   if object.newest_note == no_note {
     @noted.push(address)
     object.newest_note = no_more_notes
   }
 
   id = NoteId(@notes.size)
-  open_in = if note.is_up() and note.twin == no_note { note.run } else { no_run }
+  open_in = if note.is_up() and note.twin == no_note { u32(note.run) } else { no_run }
+  @totals = proof_only(@totals + [Total { gap: note.kind.sign + @total(object.newest_note) }])
   @notes.push(Note { ..note, older: object.newest_note, open_in })
   object.newest_note = id
   id
@@ -63,7 +89,7 @@ pub inline fn Notebook.add(edit self, address: Address, edit object: Object, not
 // Calls pair up as brackets do. So if an object's newest note is an up that a run made, it's the
 // partner of a down in that run.
 pub inline fn Notebook.partner(self, object: Object, run: RunId) -> NoteId? {
-  if @note(object.newest_note).open_in == run { object.newest_note } else { none }
+  if @note(object.newest_note).open_in == u32(run) { object.newest_note } else { none }
 }
 
 // The note that this removes can still be read.
@@ -73,24 +99,12 @@ pub inline fn Notebook.take_partner(self, edit object: Object, run: RunId) -> No
   id
 }
 
-// Returns how far an object's notes move the gap between its count and its references.
-pub inline fn Notebook.gap(self, object: Object) -> Int {
-  var gap = 0, id = object.newest_note
-  while is_note(id) {
-    gap += @note(id).kind.sign
-    id = @note(id).older
-  }
-
-  gap
-}
-
 pub inline fn discard_notes(edit object: Object) {
   object.newest_note = min(object.newest_note, no_more_notes)
 }
 
-// No object may have notes left.
-pub fn Notebook.clear(edit self, edit heap: Heap) {
-  for address in @noted { heap.object(address).newest_note = no_note }
+pub fn Notebook.clear(edit self) {
   @noted.clear()
   @notes.truncate(2)
+  @totals = proof_only(@totals[..2])
 }

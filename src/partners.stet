@@ -11,6 +11,8 @@ pub inline fn are_partners(
   after: Line,
   runs: [Run],
 ) -> Bool {
+  claim if result { first.is_up() != second.is_up() }
+
   if first.is_up() == second.is_up() { return false }
 
   // Within a run, calls pair up as brackets do.

@@ -7,6 +7,7 @@ import ./findings { Checkpoint, Cycle, EarlyFree, Findings, Holder, Mismatch, St
 import ./heap { Slot, no_slot }
 import ./ledger { Call, Kind, Remainder }
 import ./lookahead { Lookahead, step_size }
+import ./notebook { is_note }
 import ./words { Word, no_word }
 
 // The ways in which a log, and not the program that wrote it, can be wrong.
@@ -23,6 +24,10 @@ pub type Replay {
   pub readonly books: Books,
   pub readonly findings: Findings,
 }
+  // For each object, the unmatched calls account exactly for the gap between its count and its
+  // references. That holds after every event, and in every mismatch that's reported.
+  claim @books.is_balanced()
+  claim every mismatch in @findings.mismatches { mismatch.is_exact() }
 
 pub fn Replay.new() -> Replay {
   Replay { refused_line: 0, books: Books.new(), findings: Findings {} }
@@ -36,7 +41,7 @@ pub fn Replay.apply(edit self, batch: Batch) {
   }
 
   objects = addresses_of(batch.objects)
-  @books.heap.grow_to(Int(objects.max() else null) + 1)
+  @books.edit_heap().grow_to(Int(objects.max() else null) + 1)
   @books.position.begin_batch(batch.runs)
   ahead = Lookahead.new(batch, objects)
   ahead.before_batch(@books.heap)
@@ -83,7 +88,7 @@ inline fn Replay.apply_event(
     :borrow => if not @books.heap.object(objects[event.object]).is_alive_without_account() {
       @borrow(objects[event.object], event, runs)
     }
-    :new => @create(objects[event.object], event, runs)
+    :new => @create(objects[event.object], event)
     :free => @free(objects[event.object], event, runs)
     :store | :root => {
       holder = if event.action == :root { null } else { objects[event.holder()] }
@@ -112,6 +117,10 @@ inline fn Replay.apply_event(
 
 // Judges the objects that are still alive. No event may follow.
 pub fn Replay.finish(edit self) {
+  require @books.has_no_notes()
+
+  // This comes first, since judging an object makes its count match.
+  @findings.cycles = @leaked_cycles()
   @findings.still_held = @books.heap.holds_by_owner()
   for number in 0..@books.heap.objects.size {
     object = @books.heap.objects[number]
@@ -126,11 +135,10 @@ pub fn Replay.finish(edit self) {
 
   @findings.mismatches.sort_by_int(mismatch => mismatch.subject.created_line)
   @findings.late_calls = @books.late_calls.take()
-  @findings.cycles = @leaked_cycles()
 }
 
 fn Replay.leaked_cycles(edit self) -> List<Cycle> {
-  cycles.leaked(edit @books.heap).map(cycle => {
+  cycles.leaked(edit @books.edit_heap()).map(cycle => {
     last = cycle.max_by(slot => slot.ticket.line()) else panic("an empty cycle")
     Cycle { subject: @books.subject(last.target), store: filled_by(last), size: cycle.size }
   })
@@ -167,25 +175,21 @@ fn Replay.checkpoint(edit self, event: Event, runs: [Run]) {
   @books.checkpoint(event, runs)
 }
 
-inline fn Replay.create(edit self, address: Address, event: Event, runs: [Run]) {
+inline fn Replay.create(edit self, address: Address, event: Event) {
   if address == null { fail BadLog.null_object }
-  line = @books.position.line(event.line)
-  edit object = @books.heap.object(address)
+  object = @books.heap.object(address)
   if object.is_alive() { fail BadLog.still_alive(address, object.created_line) }
-  object.create(Word(event.detail), line)
-  @books.gain(address, :new, event, runs)
+  @books.create(address, event)
   @findings.object_count += 1
 }
 
 inline fn Replay.retain(edit self, object: Address, event: Event, runs: [Run]) {
   if not @may_use(object, :retain, event, runs) { return }
-  @books.heap.object(object).count += 1
-  @books.gain(object, :retain, event, runs)
+  @books.retain(object, event, runs)
 }
 
 inline fn Replay.release(edit self, object: Address, event: Event, runs: [Run]) {
   if not @may_use(object, :release, event, runs) { return }
-  @books.heap.object(object).count -= 1
   @books.release(object, event, runs)
 }
 
@@ -235,7 +239,7 @@ inline fn Replay.store(
   event: Event,
   runs: [Run],
 ) {
-  slot = @books.heap.field(holder, field)
+  slot = @books.edit_heap().field(holder, field)
   if @books.heap.slot(slot).target != null { @books.empty(slot, :drop, event, runs) }
   if object != null and @may_use(object, :store, event, runs) {
     @books.fill(slot, object, :store, event, runs)
@@ -244,30 +248,34 @@ inline fn Replay.store(
 
 fn Replay.give_to_owner(edit self, object: Address, event: Event, runs: [Run]) {
   if not @may_use(object, :give, event, runs) { return }
-  slot = @books.heap.add_hold(object, Word(event.detail))
+  slot = @books.edit_heap().add_hold(object, Word(event.detail))
   @books.fill(slot, object, :give, event, runs)
 }
 
 // An owner that has no reference hands nothing back, so the release that follows is blamed.
 fn Replay.take_back(edit self, object: Address, event: Event, runs: [Run]) {
   if not @may_use(object, :receive, event, runs) { return }
-  slot = @books.heap.pop_hold(object, Word(event.detail)) else return
+  slot = @books.edit_heap().pop_hold(object, Word(event.detail)) else return
   @books.empty(slot, :receive, event, runs)
-  @books.heap.remove_slot(slot)
+  @books.edit_heap().remove_slot(slot)
 }
 
 inline fn Replay.free(edit self, object: Address, event: Event, runs: [Run]) {
   if not @may_use(object, :free, event, runs) { return }
   while @books.heap.object(object).newest_field != no_slot {
-    field = @books.heap.pop_field(object)
+    invariant @books.heap.is_like(old @books.heap)
+
+    field = @books.edit_heap().pop_field(object)
     if @books.heap.slot(field).target != null { @books.empty(field, :drop, event, runs) }
-    @books.heap.remove_slot(field)
+    @books.edit_heap().remove_slot(field)
   }
 
   // A destructor releases its fields without clearing them, so a child is freed while its dying
   // parent still points to it. That's no fault.
-  var slot = @books.heap.newest_reference(object)
+  var slot = @books.edit_heap().newest_reference(object)
   while slot != no_slot {
+    invariant @books.heap.is_like(old @books.heap)
+
     (holder, older) = (@books.heap.slot(slot).holder, @books.heap.older_reference(slot))
     if is_object(holder) and @books.heap.object(holder).count <= 0 {
       @books.empty(slot, :drop, event, runs)
@@ -276,12 +284,16 @@ inline fn Replay.free(edit self, object: Address, event: Event, runs: [Run]) {
     slot = older
   }
 
-  if not @books.close_if_balanced(object) { @judge_freed(object, event, runs) }
-  @books.heap.object(object).mark_freed(@books.position.line(event.line))
+  if not @books.has_nothing_left(object) { @judge_freed(object, event, runs) }
+  @books.mark_freed(object, event)
 }
 
 fn Replay.judge_freed(edit self, object: Address, event: Event, runs: [Run]) {
-  dangling = @books.heap.references(object)
+  proved require @books.is_alive(object)
+  claim @books.is_alive(object),
+    @books.heap.object(object).count == @books.heap.object(object).references
+
+  dangling = @books.edit_heap().references(object)
   var holders = dangling.reversed().map(slot => @holder(@books.heap.slot(slot)))
   @books.post_notes_of(object, event, runs)
   for received in @judge(object, freed_line: @books.position.line(event.line)) {
@@ -295,11 +307,10 @@ fn Replay.judge_freed(edit self, object: Address, event: Event, runs: [Run]) {
 
   // The pointers that dangle mustn't count for the next object at this address.
   for slot in dangling {
+    invariant @books.is_alive(object),
+      @books.heap.object(object).count == @books.heap.object(object).references
+
     @books.discard(slot)
-    if @books.heap.slot(slot).holder == an_owner {
-      _ = @books.heap.pop_hold(object, @books.heap.slot(slot).name)
-      @books.heap.remove_slot(slot)
-    }
   }
 }
 
@@ -312,17 +323,12 @@ fn Replay.holder(self, slot: Slot) -> Holder {
 // Compares an object's count with its references for the last time. Returns the handovers by which
 // running functions hold it.
 fn Replay.judge(edit self, address: Address, freed_line: Int?) -> List<Call> {
+  proved require @books.is_alive(address), not is_note(@books.heap.object(address).newest_note)
+
   count = @books.heap.object(address).count
   Remainder { blames, held } = @books.close(address)
   references = Int(@books.heap.object(address).references) + held.size
-
-  // The heap and the ledger keep their numbers apart, so this checks each against the other.
-  gap = count - references
-  if blames.size != gap.abs() or blames.any(blame => blame.call.kind.sign != gap.sign()) {
-    panic("the unmatched calls don't account for the gap")
-  }
-
-  if gap != 0 {
+  if count != references {
     subject = @books.subject(address)
     @findings.mismatches.push(Mismatch { subject, count, references, freed_line, blames })
   }
