@@ -225,6 +225,7 @@ fn Heap.unindex_fields(edit self, holder: Address) {
 // Takes an object's newest field out of its list. The caller empties it, and then removes it.
 pub inline fn Heap.pop_field(edit self, holder: Address) -> SlotId {
   slot = @object(holder).newest_field
+  if @slot(slot).holder != holder { panic("a field is in another holder's list") }
   if @slot(slot).name == no_word { @unindex_fields(holder) }
   @object(holder).newest_field = @slot(slot).next
   slot

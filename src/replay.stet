@@ -4,7 +4,7 @@ import ./batch { Batch, Event, Line, Mistake, Run, RunId, base }
 import ./books { Books }
 import ./cycles
 import ./findings { Checkpoint, Cycle, EarlyFree, Findings, Holder, Mismatch, StaleUse }
-import ./heap { Slot, no_slot }
+import ./heap { Heap, Slot, SlotId, no_slot }
 import ./ledger { Call, Kind, Remainder }
 import ./lookahead { Lookahead, step_size }
 import ./notebook { is_note }
@@ -28,6 +28,12 @@ pub type Replay {
   // references. That holds after every event, and in every mismatch that's reported.
   claim @books.is_balanced()
   claim every mismatch in @findings.mismatches { mismatch.is_exact() }
+  // No finding is taken back.
+  claim every method {
+    (old @findings.early_frees).is_prefix_of(@findings.early_frees)
+      and @findings.mismatches.size >= old @findings.mismatches.size
+      and @findings.stale_uses.size >= old @findings.stale_uses.size
+  }
 
 pub fn Replay.new() -> Replay {
   Replay { refused_line: 0, books: Books.new(), findings: Findings {} }
@@ -261,20 +267,72 @@ fn Replay.take_back(edit self, object: Address, event: Event, runs: [Run]) {
 }
 
 inline fn Replay.free(edit self, object: Address, event: Event, runs: [Run]) {
+  spec heap = old @books.heap
+  spec reported = old @findings.early_frees.size
+
+  // An object that's freed while still referenced is reported at that event, with each holder.
+  claim every slot in 0..heap.slots.size {
+    if is_kept_by(heap, object, slot) {
+      succeeds
+        and @findings.early_frees.get(reported) is some(early)
+        and early.subject.address == object
+        and early.free.line == @books.position.lines_before + event.line
+        and has_holder(early.holders, heap.slots[slot])
+    }
+  }
+
+  // One that has neither a count nor a reference isn't.
+  claim if heap.objects.get(Int(object)) is some(freed)
+      and freed.count <= 0
+      and not heap.targets.has(object) {
+    @findings.early_frees.size == reported
+  }
+
   if not @may_use(object, :free, event, runs) { return }
+  @drop_dying_references(object, event, runs)
+  if not @books.has_nothing_left(object) { @judge_freed(object, event, runs) }
+  @books.mark_freed(object, event)
+}
+
+// A destructor releases its fields without clearing them, so a child is freed while its dying
+// parent still points to it. That's no fault.
+spec fn is_kept_by(heap: Heap, object: Address, slot: Int) -> Bool {
+  holder = heap.slots.get(slot)?.holder else return false
+  is_dying =
+    holder == object or (is_object(holder) and (heap.objects.get(Int(holder))?.count else 0) <= 0)
+  object != null and heap.targets[slot] == object and not is_dying
+}
+
+spec fn has_holder(holders: [Holder], slot: Slot) -> Bool {
+  any holder in holders { names_slot(holder, slot) }
+}
+
+spec fn names_slot(holder: Holder, slot: Slot) -> Bool {
+  (address, call) = match holder {
+    :field(subject, stored) => (subject.address, stored)
+    :root(stored) => (null, stored)
+    :owner(given) => (an_owner, given)
+    :function(_) => return false
+  }
+
+  address == slot.holder and call.field == slot.name and call.line == slot.ticket.line()
+}
+
+// Empties an object's own fields, and those of the dying objects that point to it.
+inline fn Replay.drop_dying_references(edit self, object: Address, event: Event, runs: [Run]) {
+  claim only_drops_dying(@books.heap, old @books.heap, object)
+
   while @books.heap.object(object).newest_field != no_slot {
-    invariant @books.heap.is_like(old @books.heap)
+    invariant only_drops_dying(@books.heap, old @books.heap, object)
 
     field = @books.edit_heap().pop_field(object)
     if @books.heap.slot(field).target != null { @books.empty(field, :drop, event, runs) }
     @books.edit_heap().remove_slot(field)
   }
 
-  // A destructor releases its fields without clearing them, so a child is freed while its dying
-  // parent still points to it. That's no fault.
   var slot = @books.edit_heap().newest_reference(object)
   while slot != no_slot {
-    invariant @books.heap.is_like(old @books.heap)
+    invariant only_drops_dying(@books.heap, old @books.heap, object)
 
     (holder, older) = (@books.heap.slot(slot).holder, @books.heap.older_reference(slot))
     if is_object(holder) and @books.heap.object(holder).count <= 0 {
@@ -283,23 +341,38 @@ inline fn Replay.free(edit self, object: Address, event: Event, runs: [Run]) {
 
     slot = older
   }
+}
 
-  if not @books.has_nothing_left(object) { @judge_freed(object, event, runs) }
-  @books.mark_freed(object, event)
+spec fn only_drops_dying(heap: Heap, was: Heap, object: Address) -> Bool {
+  heap.is_like(was) and every slot, target in heap.targets {
+    target == was.targets[slot] or (target == null and not is_kept_by(was, object, slot))
+  }
 }
 
 fn Replay.judge_freed(edit self, object: Address, event: Event, runs: [Run]) {
+  spec heap = old @books.heap
+  spec reported = old @findings.early_frees.size
   proved require @books.is_alive(object)
   claim @books.is_alive(object),
     @books.heap.object(object).count == @books.heap.object(object).references
-
-  dangling = @books.edit_heap().references(object)
-  var holders = dangling.reversed().map(slot => @holder(@books.heap.slot(slot)))
-  @books.post_notes_of(object, event, runs)
-  for received in @judge(object, freed_line: @books.position.line(event.line)) {
-    holders.push(:function(received))
+  claim every slot, target in heap.targets {
+    if target == object {
+      @findings.early_frees.get(reported) is some(early)
+        and early.subject.address == object
+        and early.free.line == @books.position.lines_before + event.line
+        and has_holder(early.holders, heap.slots[slot])
+    }
   }
 
+  claim if heap.object(object).count <= 0 and not heap.targets.has(object) {
+    @findings.early_frees.size == reported
+  }
+
+  dangling = @books.edit_heap().references(object)
+  var holders = @holders(dangling)
+  @books.post_notes_of(object, event, runs)
+  held = @judge(object, freed_line: @books.position.line(event.line))
+  holders.append(held.map(received => Holder.function(received)))
   if not holders.is_empty() {
     free = @call(:free, event, runs)
     @findings.early_frees.push(EarlyFree { subject: @books.subject(object), free, holders })
@@ -314,7 +387,19 @@ fn Replay.judge_freed(edit self, object: Address, event: Event, runs: [Run]) {
   }
 }
 
+// The slots come newest first, and their holders oldest first.
+fn Replay.holders(self, slots: [SlotId]) -> List<Holder> {
+  claim result.size == slots.size
+  claim every id in slots {
+    if @books.heap.slots.get(Int(id)) is some(slot) { has_holder(result, slot) }
+  }
+
+  slots.map(slot => @holder(@books.heap.slot(slot))).reversed()
+}
+
 fn Replay.holder(self, slot: Slot) -> Holder {
+  claim names_slot(result, slot)
+
   if slot.holder == an_owner { return :owner(filled_by(slot)) }
   if slot.holder == null { return :root(filled_by(slot)) }
   :field(@books.subject(slot.holder), filled_by(slot))

@@ -15,6 +15,9 @@ pub fn Session.report(self) -> Report { Report { calls: @replay.books.position.c
 pub fn Session.add(edit self, batch: Batch) {
   claim if succeeds { Replay.apply never failed }
 
+  // An early free is printed before the next batch, even if this one is refused.
+  claim @early_frees_printed == @replay.findings.early_frees.size
+
   @replay.apply(batch) catch problem {
     @print_early_frees()
     fail Refusal { message: "line {@replay.refused_line}: {@report().bad_log(problem)}" }
@@ -30,6 +33,13 @@ pub fn Session.finish(edit self) {
 
 // These don't wait for the end of the log, since a program often crashes soon after one.
 fn Session.print_early_frees(edit self) {
+  claim @early_frees_printed == @replay.findings.early_frees.size
+  claim every at in old @early_frees_printed..@early_frees_printed {
+    Report.early_free(early: @replay.findings.early_frees[at]) called
+  }
+
+  claim after Report.early_free(_, _) returned text { Console.print(text) called }
+
   if @early_frees_printed == @replay.findings.early_frees.size { return }
   for early in @replay.findings.early_frees[@early_frees_printed..] {
     Console.print(@report().early_free(early))
