@@ -136,6 +136,8 @@ pub inline fn Books.fill(
 ) {
   proved require @is_balanced(), @is_alive(object), kind.sign < 0
   claim @is_balanced()
+  claim @heap.object(object).count == (old @heap).object(object).count
+  claim @heap.object(object).references == (old @heap).object(object).references + 1
 
   (line, stack) = (@position.line(event.line), @position.stack(runs, event.run))
   ticket = if @notebook.take_partner(edit @heap.object(object), event.run) is some(up) {

@@ -26,6 +26,13 @@ pub type Calls {
   stacks: Map<Link, Stack>,
   recent: List<Recent>,
 }
+  claim every j in 0..@running.size {
+    every i in 0..j { @running[i].frame < @running[j].frame }
+  }
+
+pub spec fn Calls.is_running(self, frame: Frame) -> Bool {
+  any running in @running { running.frame == frame }
+}
 
 pub const empty_stack = Stack(0)
 
@@ -80,6 +87,8 @@ pub fn Calls.leave(edit self) {
 // Returns the frame itself if it's still running, and otherwise its nearest caller that is. A
 // running frame that began earlier was on the stack all the while, so it's one of the callers.
 pub fn Calls.nearest_running(self, frame: Frame) -> Frame {
+  claim if @is_running(frame) { result == frame }
+
   if @frame() <= frame { return @frame() }
   @running[@running.partition_point(running => running.frame <= frame) - 1].frame
 }

@@ -47,7 +47,7 @@ pub spec fn Remainder.accounts_for(self, gap: Int) -> Bool {
 }
 
 spec fn Remainder.goes_with(self, gap: Int) -> Bool {
-  (gap > 0 or @held.is_empty()) and every blame in @blames {
+  (every call in @held { gap > 0 and call.kind == :receive }) and every blame in @blames {
     blame.call.kind.sign == if gap > 0 { 1 } else { -1 }
   }
 }
@@ -148,6 +148,7 @@ pub type Ledger {
         @levels.is_in(spot.level, :pile(spot.account))
           and entry.account == spot.account
           and entry.call.kind.sign == spot.shelf.sign
+          and (spot.shelf != :handed or entry.call.kind == :receive)
       }
   }
   // No account is opened twice.
@@ -241,6 +242,7 @@ pub fn Ledger.mark_changed(edit self, account: AccountId) {
 pub fn Ledger.record(edit self, account: AccountId, call: Call, origin: Origin, calls: Calls) {
   proved require @object(account) != null, call.kind != :free
   claim @adds(old self, account, call.kind.sign)
+  claim if call.kind == :receive { @holds(call, calls) }
 
   @post(account, @entries.add(Entry { call, origin, account }), maker(call, calls), calls)
 }
@@ -263,6 +265,7 @@ pub fn Ledger.withdraw(edit self, account: AccountId, ticket: Ticket, call: Call
   proved require @object(account) != null, call.kind != :free
   claim @adds(old self, account, call.kind.sign)
   require @entries.at(entry_of(ticket)).account == account
+  claim if call.kind == :receive { @holds(call, calls) }
 
   @use_up(ticket)
   @entries.at(entry_of(ticket)).call = call
@@ -301,9 +304,13 @@ inline fn Ledger.use_up(edit self, ticket: Ticket) {
 }
 
 fn Ledger.post(edit self, account: AccountId, entry: Id<Entry>, frame: Frame, calls: Calls) {
+  proved require calls.is_running(frame)
   proved require @object(account) != null, @is_in_hand(entry)
   proved require @entries.at(entry).account == account, @entries.at(entry).call.kind != :free
   claim @adds(old self, account, old @entries.at(entry).call.kind.sign)
+  claim if old @entries.at(entry).call.kind == :receive {
+    @is_held(Int(entry), calls) and @keeps_calls(old self)
+  }
 
   @catch_up(account, calls)
   @mark_changed(account)
@@ -336,6 +343,7 @@ fn Ledger.add_own(edit self, level: Id<Level>, entry: Id<Entry>) {
 }
 
 inline fn Ledger.shelve(edit self, level: Id<Level>, shelf: Shelf, entry: Id<Entry>) {
+  proved require shelf != :handed or @entries.at(entry).call.kind == :receive
   proved require @is_in_hand(entry),
     @has_level(@entries.at(entry).account, level),
     @entries.at(entry).call.kind.sign == shelf.sign
@@ -402,21 +410,26 @@ pub fn Ledger.close(edit self, account: AccountId, calls: Calls) -> Remainder {
   proved require @object(account) != null
   claim result.accounts_for((old self).gap(account)), @keeps_others(old self, account)
 
+  // A reference that was handed to a function isn't blamed while that function runs.
+  claim every blame in result.blames { (old self).may_blame(blame.call, calls) }
+
   @reconcile(account, calls)
   var left = Remainder {}
   while not @account(account).levels.is_empty() {
-    invariant @is_closing(old self, account, left)
+    invariant @is_closing(old self, account, left), @spares_held(old self, left, calls)
 
     level = @account(account).levels.top
     proof top_of_pile(@levels, @account(account).levels, account)
     for done, shelf in Shelf.all {
       invariant @is_closing(old self, account, left),
+        @spares_held(old self, left, calls),
         @has_level(account, level),
         level == @account(account).levels.top
       invariant every at in 0..done { @levels.at(level).piles[at].is_empty() }
 
       while @levels.at(level).has(shelf) {
         invariant @is_closing(old self, account, left),
+          @spares_held(old self, left, calls),
           @has_level(account, level),
           level == @account(account).levels.top
         invariant every at in 0..done { @levels.at(level).piles[at].is_empty() }
@@ -459,7 +472,7 @@ pub fn Ledger.close_if_empty(edit self, account: AccountId) -> Bool {
 // Pairs all that can be paired, in the frames that are still running too. What those frames were
 // handed goes last, as they may still hold it.
 fn Ledger.reconcile(edit self, account: AccountId, calls: Calls) {
-  claim @only_pairs(old self), @is_settled(account)
+  claim @only_pairs(old self), @is_settled(account), @keeps_held(old self, calls)
 
   @catch_up(account, calls)
   @settle_across(account, [:own_ups, :inner_ups], other_ups: @account(account).handed)
@@ -469,10 +482,15 @@ fn Ledger.reconcile(edit self, account: AccountId, calls: Calls) {
 
 // Those that are below a level with calls have to wait.
 inline fn Ledger.remove_empty_levels(edit self, account: AccountId) {
-  claim @keeps_totals(old self), identical(@entries, old @entries), @is_trimmed(account)
+  claim @keeps_totals(old self),
+    @keeps_frames(old self, except: 0),
+    identical(@entries, old @entries),
+    @is_trimmed(account)
 
   loop {
-    invariant @keeps_totals(old self), identical(@entries, old @entries)
+    invariant @keeps_totals(old self),
+      @keeps_frames(old self, except: 0),
+      identical(@entries, old @entries)
 
     top = @account(account).levels.top
     if top.is_none() or not @levels.at(top).is_empty() { return }
@@ -487,11 +505,12 @@ fn Ledger.settle_across(edit self, account: AccountId, shelves: [Shelf], other_u
   proved require Int(account) < @accounts.size, every shelf in shelves { shelf.sign > 0 }
   claim @only_pairs(old self)
   claim if other_ups == 0 { @is_settled(account) }
+  claim @moves_nothing(old self)
 
   proof top_of_pile(@levels, @account(account).levels, account)
   var up = @account(account).levels.top, down = up
   while @account(account).ups > other_ups and @account(account).downs > 0 {
-    invariant @only_pairs(old self)
+    invariant @only_pairs(old self), @moves_nothing(old self)
     invariant up.is_none() or @has_level(account, up), down.is_none() or @has_level(account, down)
 
     if up.is_none() or down.is_none() { panic("the totals count calls that no level has") }
@@ -508,10 +527,10 @@ fn Ledger.settle_across(edit self, account: AccountId, shelves: [Shelf], other_u
 
 // Passes up what's left in the frames that have returned since the object was last used.
 pub fn Ledger.catch_up(edit self, account: AccountId, calls: Calls) {
-  claim @only_pairs(old self)
+  claim @only_pairs(old self), @keeps_held(old self, calls)
 
   while not @account(account).levels.is_empty() {
-    invariant @only_pairs(old self)
+    invariant @only_pairs(old self), @keeps_held(old self, calls)
 
     proof top_of_pile(@levels, @account(account).levels, account)
     level = @account(account).levels.top
@@ -528,20 +547,23 @@ pub fn Ledger.catch_up(edit self, account: AccountId, calls: Calls) {
 // caller's.
 fn Ledger.pass_up(edit self, account: AccountId, level: Id<Level>, caller: Frame) {
   proved require @has_level(account, level)
-  claim @only_pairs(old self)
+  claim @only_pairs(old self), @only_moves(old self, level)
 
   @account(account).handed -= @entries.count(@levels.at(level).pile(:handed))
   @move(level, :own_ups, level, :inner_ups)
   @move(level, :handed, level, :inner_ups)
   @move(level, :own_downs, level, :inner_downs)
 
+  prove @only_moves(old self, level)
   below = @levels.below(level)
   if below.is_none() or @levels.at(below).frame < caller {
     @levels.at(level).frame = caller
   } else {
     // As with a frame's own calls, only the downs that come after an up are paired with it now.
     @cancel(below, :inner_ups, level, :inner_downs)
+    prove @only_moves(old self, level)
     @move(level, :inner_ups, below, :inner_ups)
+    prove @only_moves(old self, level)
     @move(level, :inner_downs, below, :inner_downs)
   }
 
@@ -558,8 +580,9 @@ inline fn Ledger.move(
 ) {
   proved require @are_levels(from_level, to_level),
     from.sign == to.sign,
+    to != :handed,
     from_level != to_level or from != to
-  claim @only_pairs(old self), @levels.homes == old @levels.homes
+  claim @only_pairs(old self), @levels.homes == old @levels.homes, @only_moves(old self, from_level)
 
   spec (source, target) = (@spot(from_level, from), @spot(to_level, to))
   moved = replace(edit @levels.at(from_level).pile(from), Pile.empty<Entry>())
@@ -574,10 +597,10 @@ inline fn Ledger.move(
 // Pairs the ups on some shelves of one level with the downs of another, until either runs out.
 inline fn Ledger.settle(edit self, up_level: Id<Level>, shelves: [Shelf], down_level: Id<Level>) {
   proved require @are_levels(up_level, down_level), every shelf in shelves { shelf.sign > 0 }
-  claim @only_pairs(old self), @levels.homes == old @levels.homes
+  claim @only_pairs(old self), @levels.homes == old @levels.homes, @moves_nothing(old self)
 
   for ups in shelves {
-    invariant @only_pairs(old self), @levels.homes == old @levels.homes
+    invariant @only_pairs(old self), @moves_nothing(old self), @levels.homes == old @levels.homes
 
     @cancel(up_level, ups, down_level, :own_downs)
     @cancel(up_level, ups, down_level, :inner_downs)
@@ -592,10 +615,10 @@ inline fn Ledger.cancel(
   downs: Shelf,
 ) {
   proved require @are_levels(up_level, down_level), ups.sign > 0, downs.sign < 0
-  claim @only_pairs(old self), @levels.homes == old @levels.homes
+  claim @only_pairs(old self), @levels.homes == old @levels.homes, @moves_nothing(old self)
 
   while @levels.at(up_level).has(ups) and @levels.at(down_level).has(downs) {
-    invariant @only_pairs(old self), @levels.homes == old @levels.homes
+    invariant @only_pairs(old self), @moves_nothing(old self), @levels.homes == old @levels.homes
 
     up = @pop(up_level, ups)
     down = @pop(down_level, downs)
@@ -639,13 +662,13 @@ inline fn Ledger.note_if_late(edit self, id: Id<Entry>, partner: Id<Entry>) {
 // running function's, if that has one.
 fn Ledger.level_for(edit self, account: AccountId, frame: Frame) -> Id<Level> {
   proved require @object(account) != null
-  claim @has_level(account, result), @keeps_totals(old self)
+  claim @has_level(account, result), @keeps_totals(old self), @levels.at(result).frame == frame
 
   edit pile = @accounts[Int(account)].levels
   top = pile.top
   is_covered = not top.is_none() and @levels.at(top).frame > frame
   nearest = if is_covered { @levels.below(top) } else { top }
-  if not nearest.is_none() and @levels.at(nearest).frame >= frame { return nearest }
+  if not nearest.is_none() and @levels.at(nearest).frame == frame { return nearest }
 
   level = @levels.add(Level { frame })
   if is_covered { _ = @levels.pop(edit pile, proof_only(account)) }
@@ -677,6 +700,25 @@ fn Ledger.remove_top_level(edit self, account: AccountId) {
 
   level = @levels.pop(edit @accounts[Int(account)].levels, proof_only(account))
   @levels.remove(level)
+}
+
+// Whether an entry is a reference that was handed to a function that's still running.
+spec fn Ledger.is_held(self, entry: Int, calls: Calls) -> Bool {
+  @entries.homes.get(entry) is some(:pile(spot))
+    and spot.shelf == :handed
+    and @levels.nodes.get(Int(spot.level)) is some(level)
+    and calls.is_running(level.value.frame)
+}
+
+pub spec fn Ledger.holds(self, call: Call, calls: Calls) -> Bool {
+  any id, entry in @entries.nodes { entry.value.call == call and @is_held(id, calls) }
+}
+
+// Whether a call is waiting for its partner, and isn't held.
+pub spec fn Ledger.may_blame(self, call: Call, calls: Calls) -> Bool {
+  any id, entry in @entries.nodes {
+    entry.value.call == call and @entries.homes[id] is :pile(_) and not @is_held(id, calls)
+  }
 }
 
 // Whether all that can be paired has been.

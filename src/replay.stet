@@ -253,6 +253,13 @@ inline fn Replay.store(
 }
 
 fn Replay.give_to_owner(edit self, object: Address, event: Event, runs: [Run]) {
+  // What an owner is handed counts as a real reference, so the count that goes with it is no leak.
+  claim if (old @books).is_alive(object) {
+    succeeds
+      and @books.heap.object(object).references == (old @books.heap).object(object).references + 1
+      and @books.heap.object(object).count == (old @books.heap).object(object).count
+  }
+
   if not @may_use(object, :give, event, runs) { return }
   slot = @books.edit_heap().add_hold(object, Word(event.detail))
   @books.fill(slot, object, :give, event, runs)

@@ -28,6 +28,13 @@ table wording(kind: Kind) -> (Str, Str) {
   :free    => panic("a free needs no partner")
 }
 
+// Only a call that raised the gap is called a leak, so handing a reference over never is.
+claim every kind: Kind {
+  if kind != :free {
+    (wording(kind).0 == "Missing release") == (kind is :new | :retain | :drop | :receive)
+  }
+}
+
 pub fn Report.early_free(self, early: EarlyFree) -> Text {
   var text = "Freed while still referenced at line {early.free.line}: {@object(early.subject)}\n"
   text.add("  Freed in {@place(early.free)}\n  Stack: {@stack(early.free.stack)}\n")

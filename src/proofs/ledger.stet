@@ -101,3 +101,41 @@ proof fn no_levels_no_calls(ledger: Ledger, account: AccountId) {
   count_range(ledger.entries.homes, home => is_counted(home, Int(account), 1))
   count_range(ledger.entries.homes, home => is_counted(home, Int(account), -1))
 }
+
+spec fn Ledger.keeps_frames(self, was: Ledger, except: Int) -> Bool {
+  @levels.nodes.size == was.levels.nodes.size and every id, level in was.levels.nodes {
+    id == except or @levels.nodes[id].value.frame == level.value.frame
+  }
+}
+
+// Each entry has been paired, or is where it was.
+spec fn Ledger.moves_nothing(self, was: Ledger) -> Bool {
+  @keeps_frames(was, except: 0)
+    and @entries.homes.size == was.entries.homes.size
+    and every id, home in @entries.homes { home == was.entries.homes[id] or home == :unused }
+}
+
+spec fn Ledger.only_moves(self, was: Ledger, level: Id<Level>) -> Bool {
+  @keeps_frames(was, except: Int(level))
+    and @entries.homes.size == was.entries.homes.size
+    and every id, home in @entries.homes {
+      home == was.entries.homes[id]
+        or home == :unused
+        or (was.entries.homes[id] is :pile(spot) and spot.level == level)
+    }
+}
+
+// No entry has become one that could be blamed.
+spec fn Ledger.keeps_held(self, was: Ledger, calls: Calls) -> Bool {
+  every id, home in @entries.homes {
+    if home is :pile(_) and not @is_held(id, calls) {
+      was.entries.homes.get(id) is some(:pile(_)) and not was.is_held(id, calls)
+    }
+  }
+}
+
+spec fn Ledger.spares_held(self, was: Ledger, left: Remainder, calls: Calls) -> Bool {
+  @keeps_held(was, calls)
+    and @keeps_calls(was)
+    and every blame in left.blames { was.may_blame(blame.call, calls) }
+}
