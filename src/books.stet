@@ -416,12 +416,15 @@ pub fn Books.checkpoint(edit self, event: Event, runs: [Run]) {
   proved require @is_balanced()
   claim @is_balanced()
 
+  // Every pair that can cancel has, so each object has just the calls that make up its gap.
+  claim @has_no_notes(), every account: ledger.AccountId { @ledger.is_settled(account) }
+
   @post_notes(event.line, runs, is_checkpoint: true)
   @position.go_to(runs, event.run)
   balanced = @ledger.checkpoint(@position.line(event.line), @position.calls)
   @collect_late_calls()
   for object in balanced {
-    invariant @is_balanced()
+    invariant @is_balanced(), every account: ledger.AccountId { @ledger.is_settled(account) }
 
     @after_posting(object)
   }

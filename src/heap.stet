@@ -112,7 +112,7 @@ pub spec fn Heap.is_like(self, was: Heap) -> Bool {
     and every at, slot in @slots { slot.is_like(was.slots[at]) }
 }
 
-spec fn Object.is_like(self, was: Object) -> Bool {
+pub spec fn Object.is_like(self, was: Object) -> Bool {
   @is_alive() == was.is_alive()
     and @count == was.count
     and @created_line == was.created_line

@@ -151,6 +151,14 @@ pub type Ledger {
           and (spot.shelf != :handed or entry.call.kind == :receive)
       }
   }
+  // The next checkpoint will see every account that has calls to pair.
+  claim every id, account in @accounts {
+    if account.is_changed {
+      @changed.has(AccountId(id))
+    } else {
+      account.ups == 0 or account.downs == 0
+    }
+  }
   // No account is opened twice.
   claim every at, id in @unused_accounts {
     Int(id) < @accounts.size
@@ -233,9 +241,9 @@ pub fn Ledger.has_downs(self, account: AccountId) -> Bool { @account(account).do
 
 // A checkpoint goes through the accounts in the order that they were first marked.
 pub fn Ledger.mark_changed(edit self, account: AccountId) {
-  claim @only_pairs(old self)
-
-  if not replace(edit @account(account).is_changed, true) { @changed.push(account) }
+  if @account(account).is_changed { return }
+  @changed.push(account)
+  @account(account).is_changed = true
 }
 
 // Records a call that the running function or its caller makes.
@@ -322,6 +330,7 @@ fn Ledger.post(edit self, account: AccountId, entry: Id<Entry>, frame: Frame, ca
 // Calls pair up as brackets do. An up doesn't pair with an earlier down until the frame ends, or an
 // extra release would take the retain of a correct pair that follows it.
 fn Ledger.add_own(edit self, level: Id<Level>, entry: Id<Entry>) {
+  proved require @is_changed(@entries.at(entry).account)
   proved require @is_in_hand(entry),
     @has_level(@entries.at(entry).account, level),
     @entries.at(entry).call.kind != :free
@@ -343,6 +352,7 @@ fn Ledger.add_own(edit self, level: Id<Level>, entry: Id<Entry>) {
 }
 
 inline fn Ledger.shelve(edit self, level: Id<Level>, shelf: Shelf, entry: Id<Entry>) {
+  proved require @is_changed(@entries.at(entry).account)
   proved require shelf != :handed or @entries.at(entry).call.kind == :receive
   proved require @is_in_hand(entry),
     @has_level(@entries.at(entry).account, level),
@@ -365,7 +375,8 @@ inline fn Ledger.pop(edit self, level: Id<Level>, shelf: Shelf) -> Id<Entry> {
   claim @account(account).ups <= old @account(account).ups,
     @account(account).downs <= old @account(account).downs
   claim @is_in_hand(result), (old @entries).is_in(result, :pile(Spot { account, level, shelf }))
-  claim @entries.homes == (old @entries.homes).with_item_at(Int(result), :loose)
+  claim @entries.homes == (old @entries.homes).with_item_at(Int(result), :loose),
+    @keeps_marks(old self)
 
   spec spot = @spot(level, shelf)
   entry = @entries.pop(edit @levels.at(level).pile(shelf), proof_only(spot))
@@ -383,11 +394,12 @@ fn Ledger.top_line(self, level: Id<Level>, shelf: Shelf) -> Int {
 // Leaves each account with only the calls that make up its gap, and returns the objects that have
 // none left. The accounts that haven't changed are like that already.
 pub fn Ledger.checkpoint(edit self, line: Int, calls: Calls) -> List<Address> {
-  claim @keeps_gaps(old self)
+  claim @keeps_gaps(old self), every account: AccountId { @is_settled(account) }
 
   var balanced = List<Address>()
   for i in 0..@changed.size {
     invariant @keeps_gaps(old self)
+    invariant @changed == old @changed, every done in 0..i { not @is_changed(@changed[done]) }
 
     account = @changed[i]
     @reconcile(account, calls)
@@ -723,6 +735,6 @@ pub spec fn Ledger.may_blame(self, call: Call, calls: Calls) -> Bool {
 
 // Whether all that can be paired has been.
 pub spec fn Ledger.is_settled(self, account: AccountId) -> Bool {
-  Int(account) < @accounts.size
-    and (@accounts[Int(account)].ups == 0 or @accounts[Int(account)].downs == 0)
+  totals = @accounts.get(Int(account)) else return true
+  totals.ups == 0 or totals.downs == 0
 }

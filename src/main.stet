@@ -4,6 +4,7 @@
 import cli
 import io
 import system
+import ./ledger { Ledger }
 import ./pieces { read_log, usual_piece_size }
 import ./replay { Replay }
 import ./report { Report }
@@ -13,6 +14,9 @@ import ./session { Refusal }
 data Options { log: cli.FileOrDash? }
 
 Options is cli.Cli { log as "LOG" }
+
+// The calls that an object has left only come out of the ledger to be reported.
+claim never uses Ledger.close except [Replay.judge]
 
 fn refuse(message: Str) -> u8 {
   io.report(2, "missing-release: {system.unquoted_line(message)}")

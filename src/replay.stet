@@ -125,10 +125,21 @@ inline fn Replay.apply_event(
 pub fn Replay.finish(edit self) {
   require @books.has_no_notes()
 
+  // No gap is left that hasn't been judged.
+  claim every object in @books.heap.objects {
+    not object.is_alive() or object.count == object.references
+  }
+
   // This comes first, since judging an object makes its count match.
   @findings.cycles = @leaked_cycles()
   @findings.still_held = @books.heap.holds_by_owner()
   for number in 0..@books.heap.objects.size {
+    invariant every object in @books.heap.objects[..number] {
+      not object.is_alive() or object.count == object.references
+    }
+
+    invariant @books.heap.objects.size == old @books.heap.objects.size
+
     object = @books.heap.objects[number]
     if not object.is_alive() or (not object.has_account() and object.count == object.references) {
       continue
@@ -415,7 +426,28 @@ fn Replay.holder(self, slot: Slot) -> Holder {
 // Compares an object's count with its references for the last time. Returns the handovers by which
 // running functions hold it.
 fn Replay.judge(edit self, address: Address, freed_line: Int?) -> List<Call> {
+  spec counted = (old @books.heap.objects).get(Int(address))?.count else 0
+  spec traced = (old @books.heap.targets).count_of(address)
   proved require @books.is_alive(address), not is_note(@books.heap.object(address).newest_note)
+  claim @books.heap.object(address).count == @books.heap.object(address).references
+  claim @books.heap.objects.size == old @books.heap.objects.size
+  claim every at, object in @books.heap.objects {
+    was = (old @books.heap.objects)[at]
+    at == Int(address) or (object.is_like(was) and object.references == was.references)
+  }
+
+  claim every call in result { call.kind == :receive }
+
+  // A mismatch is reported just if there is one, and with the heap's own numbers.
+  claim if counted == traced + result.size {
+    @findings.mismatches == old @findings.mismatches
+  } else {
+    @findings.mismatches.last() is some(found)
+      and @findings.mismatches == old @findings.mismatches + [found]
+      and found.subject.address == address
+      and found.count == counted
+      and found.references == traced + result.size
+  }
 
   count = @books.heap.object(address).count
   Remainder { blames, held } = @books.close(address)

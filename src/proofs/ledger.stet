@@ -32,9 +32,18 @@ spec fn Ledger.keeps_calls(self, was: Ledger) -> Bool {
   }
 }
 
+spec fn Ledger.is_changed(self, account: AccountId) -> Bool {
+  @accounts.get(Int(account))?.is_changed else false
+}
+
+spec fn Ledger.keeps_marks(self, was: Ledger) -> Bool {
+  every account: AccountId { @is_changed(account) == was.is_changed(account) }
+}
+
 spec fn Ledger.keeps_totals(self, was: Ledger) -> Bool {
   @accounts.size == was.accounts.size and every id, account in was.accounts {
     @accounts[id].object == account.object
+      and @accounts[id].is_changed == account.is_changed
       and @accounts[id].ups == account.ups
       and @accounts[id].downs == account.downs
   }
