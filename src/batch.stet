@@ -95,6 +95,7 @@ pub type Batch {
   pub blank_count: Line = 0,
   pub readonly run: RunId = base,  // The one that's running after the last line.
   depth: Int = 0,
+  pub text: ProofOnly<List<u8>> = proof_only([]),  // What it was parsed from.
 }
 
 pub fn Batch.new() -> Batch { Batch {} }

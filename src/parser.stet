@@ -7,6 +7,8 @@ import ./splitter { indentation, line_size, padding, printable_size }
 import ./tails { Tail, Tails }
 import ./words { caller_word, from_word, no_word, to_word, words_of }
 
+part proofs/parser
+
 // What a line has between its keyword and its tail.
 type Operands = nothing | object | field_and_object | holder_field_and_object
 
@@ -33,17 +35,27 @@ pub fn Parser.new() -> Parser {
   Parser { tails: Tails.new(), objects: Listing.new(), fields: Listing.new() }
 }
 
+spec fn ends_line(text: [u8], at: Int) -> Bool { at == 0 or text.get(at - 1) == '\n' }
+
 // Fills the batch from some whole lines, which are followed by `padding`. Returns how many bytes it
 // took, which is all unless there are too many lines for one batch.
 pub fn Parser.parse(edit self, padded: [u8], edit batch: Batch) -> Size {
   require padded.size == padding or padded[padded.size - padding - 1] == '\n'
+  claim result + padding <= padded.size, batch.text == padded[..result]
+
+  // No line is cut in two, skipped or counted twice.
+  claim ends_line(padded, result), batch.line_count == batch.text.count_of('\n')
 
   batch.restart()
   @objects.clear()
   @fields.clear()
   var at = @usual_lines(padded, 0, edit batch)
   while at + padding < padded.size and batch.line_count < max_lines {
+    invariant at + padding <= padded.size, batch.line_count == padded[..at].count_of('\n')
+    invariant batch.line_count < max_lines or ends_line(padded, at)
+
     end = at + padded[at..].find_or_end('\n')
+    proof one_more_line(padded, at, end + 1)
     batch.line_count += 1
     @any_line(padded, at, end, batch.line_count, edit batch)
     at = @usual_lines(padded, end + 1, edit batch)
@@ -51,14 +63,26 @@ pub fn Parser.parse(edit self, padded: [u8], edit batch: Batch) -> Size {
 
   batch.objects = Addresses.find_each(@objects.words)
   batch.fields = words_of(@fields.words)
+  batch.text = proof_only(padded[..at])
   at
 }
 
 // Parses lines up to one that's unusual in any way, and returns where it stopped. This loop makes
 // no calls, so that its variables stay in registers.
 simd fn Parser.usual_lines(edit self, padded: [u8], from: Size, edit batch: Batch) -> Size {
+  proved require from + padding <= padded.size,
+    ends_line(padded, padded.size - padding),
+    ends_line(padded, from)
+  proved require batch.line_count == padded[..from].count_of('\n')
+  claim result + padding <= padded.size, batch.line_count == padded[..result].count_of('\n')
+  claim batch.line_count < max_lines or ends_line(padded, result)
+
   var at = from, line = batch.line_count + 1
   while at + padding < padded.size and line <= max_lines {
+    invariant at + padding <= padded.size, line == padded[..at].count_of('\n') + 1
+    invariant line <= max_lines or ends_line(padded, at)
+
+    spec start = at
     text = padded[at..at + padding]
     head = text.load_le32(0)
     if begins(head, text, "return\n") {
@@ -84,11 +108,13 @@ simd fn Parser.usual_lines(edit self, padded: [u8], from: Size, edit batch: Batc
       at += @usual_line(:root, text, line, edit batch) else break
     } else if text[0] is ' ' | '\t' {
       at += indentation(text)
+      proof no_more_lines(padded, start, at)
       continue
     } else {
       break
     }
 
+    proof one_more_line(padded, start, at)
     line += 1
   }
 
@@ -112,6 +138,8 @@ inline fn Parser.usual_line(
   edit batch: Batch,
 ) -> Size? {
   require text.size == padding
+  claim if result is some(taken) { is_line(text, taken) }
+  claim batch.line_count == old batch.line_count
 
   size = line_size(text)
   has_holder = form.operands == :holder_field_and_object

@@ -9,6 +9,8 @@ pub const padding = 128
 // that.
 pub inline fn line_size(text: [u8]) -> Int {
   require text.size == padding
+  claim 0 < result <= padding + 1, every at in 0..result - 1 { text[at] != '\n' }
+  claim result > padding or text[result - 1] == '\n'
 
   first = masks.bitmask_x64(k => text[k] == '\n')
   if first != 0 { return masks.first_set_bit(first) + 1 }
@@ -25,6 +27,7 @@ pub inline fn printable_size(text: [u8]) -> Int {
 // Returns how many of the first 32 bytes come before one that isn't a space or a tab.
 pub inline fn indentation(text: [u8]) -> Int {
   require text.size >= 32
+  claim 0 <= result <= 32, every at in 0..result { text[at] is ' ' | '\t' }
 
   (~masks.bitmask_x32(k => text[k] == ' ' or text[k] == '\t')).trailing_zeros()
 }
