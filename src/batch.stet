@@ -98,6 +98,8 @@ pub type Batch {
   pub text: ProofOnly<List<u8>> = proof_only([]),  // What it was parsed from.
 }
 
+pub spec fn Batch.is_counted(self) -> Bool { @line_count == @text.count_of('\n') }
+
 pub fn Batch.new() -> Batch { Batch {} }
 
 // The replay's core read these lists last, and a write has to wait for it to let go of a cache

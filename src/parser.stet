@@ -44,7 +44,7 @@ pub fn Parser.parse(edit self, padded: [u8], edit batch: Batch) -> Size {
   claim result + padding <= padded.size, batch.text == padded[..result]
 
   // No line is cut in two, skipped or counted twice.
-  claim ends_line(padded, result), batch.line_count == batch.text.count_of('\n')
+  claim ends_line(padded, result), batch.is_counted()
 
   batch.restart()
   @objects.clear()

@@ -23,11 +23,13 @@ pub type Replay {
   pub readonly refused_line: Int,
   pub readonly books: Books,
   pub readonly findings: Findings,
+  pub readonly text: ProofOnly<List<u8>> = proof_only([]),  // All that has been replayed.
 }
   // For each object, the unmatched calls account exactly for the gap between its count and its
   // references. That holds after every event, and in every mismatch that's reported.
   claim @books.is_balanced()
   claim every mismatch in @findings.mismatches { mismatch.is_exact() }
+  claim @books.position.lines_before == @text.count_of('\n')
   // No finding is taken back.
   claim every method {
     (old @findings.early_frees).is_prefix_of(@findings.early_frees)
@@ -41,7 +43,9 @@ pub fn Replay.new() -> Replay {
 
 // Takes the log's next lines.
 pub fn Replay.apply(edit self, batch: Batch) {
+  proved require batch.is_counted()
   claim if batch.events.any(event => event.action == :malformed) { fails }
+  claim if succeeds { @text == old @text + batch.text }
   claim if succeeds {
     @books.position.lines_before == old @books.position.lines_before + batch.line_count
   }
@@ -59,6 +63,7 @@ pub fn Replay.apply(edit self, batch: Batch) {
 
   @rebase(batch.run, now: batch.line_count + 1, batch.runs)
   @books.position.end_batch(batch.line_count)
+  @text = proof_only(@text + batch.text)
   @findings.event_count += batch.line_count - batch.blank_count
 }
 

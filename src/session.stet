@@ -13,6 +13,8 @@ pub fn Session.new() -> Session { Session { replay: Replay.new() } }
 pub fn Session.report(self) -> Report { Report { calls: @replay.books.position.calls } }
 
 pub fn Session.add(edit self, batch: Batch) {
+  proved require batch.is_counted()
+  claim if succeeds { @replay.text == old @replay.text + batch.text }
   claim if succeeds { Replay.apply never failed }
 
   // An early free is printed before the next batch, even if this one is refused.
