@@ -280,3 +280,38 @@ test "a piece with more lines than a batch holds" with scenarios {
   log = "new a T\n{blanks}root g a\n{blanks}free a\n{blanks}{each("retain a", "oops")}\n{blanks}"
   with_tool(() => expect_plain_result(log))
 }
+
+// There's one for each way to be refused.
+const bad_lines: List<Text> = [
+  "oops",
+  "retain",
+  "handover 0 with caller",
+  "retain unknown",
+  "new null T",
+  "new twice T; new twice T",
+  "return stranger",
+  "call f; return g",
+]
+
+test "a bad line is refused with its own number, in whichever piece it is" (seed: u64, at: u16)
+    with scenarios {
+  var log = any_log(seed, length: 40).lines().map(line => "{line}")
+  log.insert(at % (log.size + 1), bad_lines[seed % u64(bad_lines.size)])
+  text = lines(log.join(";"))
+  expect plain_result(text).exit_code == 2
+  scenarios.run(main_with_small_pieces, autostart: false, () => expect_plain_result(text))
+}
+
+test "any one kind of finding makes the exit code 1" with scenarios {
+  (log, verdict) = each(
+    ("new a T", "1 unmatched call on 1 object"),
+    ("new a T; root g a; free a", "1 object freed while referenced"),
+    ("new a T; release a; free a; retain a", "1 use after free"),
+    ("new a T; store a me a", "1 leaked cycle"),
+    ("new a T; checkpoint; release a", "1 call matched only after a checkpoint"),
+  )
+  with_tool(() => {
+    outcome = run_log(log)
+    expect outcome.exit_code == 1 and outcome.stdout.ends_with(": {verdict}.\n")
+  })
+}
