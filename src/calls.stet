@@ -29,6 +29,11 @@ pub type Calls {
   claim every j in 0..@running.size {
     every i in 0..j { @running[i].frame < @running[j].frame }
   }
+  // Neither table is ever out of date, and no chain of functions has two numbers.
+  claim every link, stack in @stacks { @links.get(Int(stack)) == link }
+  claim every cached in @recent {
+    cached.stack == empty_stack or @stacks.get(cached.link) == cached.stack
+  }
 
 pub spec fn Calls.is_running(self, frame: Frame) -> Bool {
   any running in @running { running.frame == frame }
@@ -56,6 +61,9 @@ pub fn Calls.caller_stack(self) -> Stack { @running[@depth() - 1].stack }
 
 // Returns the stack of a function that's called from another stack.
 pub inline fn Calls.extend(edit self, caller: Stack, function: Word) -> Stack {
+  claim @links.get(Int(result)) == Link { caller, function }, (old @links).is_prefix_of(@links)
+  claim if (old @stacks).get(Link { caller, function }) is some(known) { result == known }
+
   link = Link { caller, function }
   at = quick_hash(u64(caller) << 32 | u64(function), recent_bits)
   if @recent[at].link != link or @recent[at].stack == empty_stack {

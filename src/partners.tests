@@ -36,7 +36,8 @@ fn histories(calls: [Str], length: Int) -> List<Text> {
 fn expect_same_pairs(calls: [Str], length: Int) {
   var parser = Parser.new()
   start = "new a T\nroot first a\n" + "call f\n".repeat(length + 2)
-  for history in histories(calls, length) {
+  returns = "return;".repeat(each(0..3))
+  for history in histories(calls, length).map(calls_made => calls_made + returns) {
     lines = history.trim_suffix(";").split(';').list()
 
     // A site shows which retain a dropped reference began with.

@@ -42,6 +42,10 @@ pub inline fn Tails.find(self, text: [u8], size: Int) -> read Tail? {
 
 // A tail has one newline, so one that begins with all of another is the same.
 inline fn Quick.matches(self, text: [u8], size: Int) -> Bool {
+  claim if 0 <= size <= max_quick_size <= text.size {
+    result == every at in 0..size { text[at] == @bytes[at] }
+  }
+
   if size <= 32 {
     return (~masks.bitmask_x32(k => text[k] == @bytes[k])).trailing_zeros() >= size
   }
