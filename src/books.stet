@@ -263,8 +263,8 @@ fn Books.take_notes(edit self, object: Address, now: Line, runs: [Run]) {
   var id = @heap.object(object).newest_note
   discard_notes(edit @heap.object(object))
   loop {
+    // Each note is taken, still in the list, or gone with one that went the other way.
     invariant @is_short(object, @taken_total() + @notebook.total(id))
-    invariant @only_posts(old self, object), not is_note(@heap.object(object).newest_note)
 
     before = @notebook.note(id).line
     while @taken.size >= 2 {

@@ -5,7 +5,7 @@
 // take a trace.
 import ./addresses { Address, an_owner, null }
 import ./ledger { AccountId }
-import ./referrers { Chains, xor_after_push, xor_of, xor_of_few, xor_of_one, xors_after_change }
+import ./referrers { Chains, xor_of, xor_of_few, xors_after_change }
 import ./tickets { NoteId, Ticket, no_ticket }
 import ./words { Word, no_word }
 
@@ -147,8 +147,6 @@ pub fn Heap.grow_to(edit self, address_limit: Int) {
     if Int(address) >= @objects.size {
       xor_of(@targets, address, @targets.size) == 0 and @targets.count_of(address) == 0
     }
-  } by {
-    xor_of_one(@targets, address, -1, @targets.size)
   }
 
   @objects.grow_to(address_limit, Object {})
@@ -242,13 +240,6 @@ inline fn Heap.add_slot(edit self, holder: Address, name: Word, next: SlotId) ->
 
 fn Heap.add_unused_slot(edit self) {
   @unused = SlotId(@slots.size)
-  prove every address: Address {
-    address == null
-      or xor_of(@targets + [null], address, @targets.size + 1)
-        == xor_of(@targets, address, @targets.size)
-  } by {
-    xor_after_push(@targets, address, @targets.size)
-  }
 
   if @is_linked() { @chains.add_slot() }
   @slots.push(Slot { holder: null, name: no_word })

@@ -221,16 +221,6 @@ pub fn Ledger.open(edit self, object: Address) -> AccountId {
   claim @keeps_others(old self, result)
 
   id = @unused_accounts.pop() else AccountId(@accounts.size)
-  proof top_of_pile(@levels, Pile.empty<Level>(), id)
-  prove every home in @entries.homes {
-    not is_counted(home, Int(id), 1) and not is_counted(home, Int(id), -1)
-  }
-
-  prove if Int(id) == @accounts.size {
-    every at, home in @levels.homes {
-      at < 1 << 32 and @levels.homes.get(Int(Id<Level>(at))) == home and home != :pile(id)
-    }
-  }
 
   if Int(id) == @accounts.size { @accounts.push(Account {}) }
   @accounts[Int(id)].object = object
@@ -399,7 +389,6 @@ pub fn Ledger.checkpoint(edit self, line: Int, calls: Calls) -> List<Address> {
   var balanced = List<Address>()
   for i in 0..@changed.size {
     invariant @keeps_gaps(old self)
-    invariant @changed == old @changed, every done in 0..i { not @is_changed(@changed[done]) }
 
     account = @changed[i]
     @reconcile(account, calls)
@@ -500,10 +489,6 @@ inline fn Ledger.remove_empty_levels(edit self, account: AccountId) {
     @is_trimmed(account)
 
   loop {
-    invariant @keeps_totals(old self),
-      @keeps_frames(old self, except: 0),
-      identical(@entries, old @entries)
-
     top = @account(account).levels.top
     if top.is_none() or not @levels.at(top).is_empty() { return }
     proof top_of_pile(@levels, @account(account).levels, account)
@@ -519,7 +504,6 @@ fn Ledger.settle_across(edit self, account: AccountId, shelves: [Shelf], other_u
   claim if other_ups == 0 { @is_settled(account) }
   claim @moves_nothing(old self)
 
-  proof top_of_pile(@levels, @account(account).levels, account)
   var up = @account(account).levels.top, down = up
   while @account(account).ups > other_ups and @account(account).downs > 0 {
     invariant @only_pairs(old self), @moves_nothing(old self)
@@ -704,10 +688,6 @@ fn Ledger.remove_top_level(edit self, account: AccountId) {
   spec top = @account(account).levels.top
   prove every home in @entries.homes {
     if home is :pile(spot) { spot.level != top }
-  } by {
-    if home is :pile(spot) {
-      top_of_pile(@entries, @levels.at(top).pile(spot.shelf), spot)
-    }
   }
 
   level = @levels.pop(edit @accounts[Int(account)].levels, proof_only(account))

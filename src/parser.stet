@@ -79,6 +79,7 @@ simd fn Parser.usual_lines(edit self, padded: [u8], from: Size, edit batch: Batc
 
   var at = from, line = batch.line_count + 1
   while at + padding < padded.size and line <= max_lines {
+    // `at` is in line number `line`, at its start or after some of its indentation.
     invariant at + padding <= padded.size, line == padded[..at].count_of('\n') + 1
     invariant line <= max_lines or ends_line(padded, at)
 

@@ -143,8 +143,6 @@ pub fn Replay.finish(edit self) {
       not object.is_alive() or object.count == object.references
     }
 
-    invariant @books.heap.objects.size == old @books.heap.objects.size
-
     object = @books.heap.objects[number]
     if not object.is_alive() or (not object.has_account() and object.count == object.references) {
       continue
@@ -355,8 +353,6 @@ inline fn Replay.drop_dying_references(edit self, object: Address, event: Event,
 
   var slot = @books.edit_heap().newest_reference(object)
   while slot != no_slot {
-    invariant only_drops_dying(@books.heap, old @books.heap, object)
-
     (holder, older) = (@books.heap.slot(slot).holder, @books.heap.older_reference(slot))
     if is_object(holder) and @books.heap.object(holder).count <= 0 {
       @books.empty(slot, :drop, event, runs)

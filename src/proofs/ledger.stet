@@ -85,30 +85,12 @@ proof fn no_calls_no_levels(ledger: Ledger, account: AccountId) {
     ledger.account(account).downs == 0
   claim every home in ledger.levels.homes { home != :pile(account) }
 
-  level = ledger.account(account).levels.top
   top_of_pile(ledger.levels, ledger.account(account).levels, account)
-  count_range(ledger.entries.homes, home => is_counted(home, Int(account), 1))
-  count_range(ledger.entries.homes, home => is_counted(home, Int(account), -1))
-  if not level.is_none() {
-    prove every shelf: Shelf { not ledger.levels.at(level).has(shelf) } by {
-      top_of_pile(ledger.entries, ledger.levels.at(level).pile(shelf), Spot {
-        account,
-        level,
-        shelf,
-      })
-    }
-
-    prove every at in 0..5 { not ledger.levels.at(level).has(Shelf.all[at]) }
-  }
 }
 
 proof fn no_levels_no_calls(ledger: Ledger, account: AccountId) {
   require Int(account) < ledger.accounts.size, ledger.account(account).levels.is_empty()
   claim ledger.account(account).ups == 0, ledger.account(account).downs == 0
-
-  top_of_pile(ledger.levels, ledger.account(account).levels, account)
-  count_range(ledger.entries.homes, home => is_counted(home, Int(account), 1))
-  count_range(ledger.entries.homes, home => is_counted(home, Int(account), -1))
 }
 
 spec fn Ledger.keeps_frames(self, was: Ledger, except: Int) -> Bool {

@@ -15,6 +15,4 @@ proof fn one_more_line(text: [u8], start: Int, end: Int) {
     text[end - 1] == '\n',
     every at in start..end - 1 { text[at] != '\n' }
   claim text[..end].count_of('\n') == text[..start].count_of('\n') + 1
-
-  no_more_lines(text, start, end - 1)
 }

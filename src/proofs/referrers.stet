@@ -32,13 +32,8 @@ proof fn xor_in_any_order(a: u32, b: u32, c: u32) {
   claim (a ^ b) ^ c == (a ^ c) ^ b, (a ^ c) ^ c == a
 }
 
-pub proof fn xor_after_push(targets: [Address], target: Address, end: Int) {
-  require 0 <= end <= targets.size
-  claim xor_of(targets + [null], target, end) == xor_of(targets, target, end)
-}
-
 // `only` is the one slot that may have the target, or else is out of range.
-pub proof fn xor_of_one(targets: [Address], target: Address, only: Int, end: Int) {
+proof fn xor_of_one(targets: [Address], target: Address, only: Int, end: Int) {
   require 0 <= end <= targets.size <= 1 << 32,
     every slot, its in targets { (its == target) == (slot == only) }
   claim xor_of(targets, target, end) == if 0 <= only < end { only } else { 0 }
@@ -55,11 +50,6 @@ pub proof fn xor_of_few(targets: [Address], target: Address) {
   }
 
   only = targets.find_where(its => its == target) else -1
-  if only >= 0 {
-    other = if target == null { Address(1) } else { null }
-    prove targets.with_item_at(only, other).count_of(target) == 0
-    prove every slot in 0..targets.size { targets.with_item_at(only, other)[slot] != target }
-  }
 
   xor_of_one(targets, target, only, targets.size)
 }
