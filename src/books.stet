@@ -87,7 +87,7 @@ inline fn Books.add_note(edit self, object: Address, note: Note) -> NoteId {
   @notebook.add(object, edit @heap.object(object), note)
 }
 
-// Every change to an object's notes ends with this.
+// Every change to an object's notes ends with this, unless it can't have an account yet.
 inline fn Books.after_notes(edit self, object: Address, runs: [Run]) {
   proved require @is_balanced(), @is_alive(object)
   claim @is_balanced(), @only_posts(old self, object)

@@ -79,7 +79,7 @@ pub type Heap {
   by_name: List<SlotId> = [],
   by_holder: Map<(Address, Word), SlotId> = Map(),
   holds: Map<(Address, Word), SlotId> = Map(),  // Each owner's newest hold on each object.
-  pub readonly targets: ProofOnly<List<Address>> = proof_only([null]),
+  pub readonly targets: ProofOnly<List<Address>> = proof_only([null]),  // Each slot's target.
 }
   claim @targets.size == @slots.size, 0 < @slots.size <= 1 << 32, @targets[0] == null
   claim every id, target in @targets { @slots[id].target == target and Int(target) < @objects.size }
@@ -240,7 +240,6 @@ inline fn Heap.add_slot(edit self, holder: Address, name: Word, next: SlotId) ->
 
 fn Heap.add_unused_slot(edit self) {
   @unused = SlotId(@slots.size)
-
   if @is_linked() { @chains.add_slot() }
   @slots.push(Slot { holder: null, name: no_word })
   @targets = proof_only(@targets + [null])

@@ -166,10 +166,6 @@ pub type Ledger {
       and every earlier in 0..at { @unused_accounts[earlier] != id }
   }
 
-spec fn is_counted(home: Home<Spot>, account: Int, sign: Int) -> Bool {
-  home is :pile(spot) and Int(spot.account) == account and spot.shelf.sign == sign
-}
-
 // This is null unless the account is open.
 pub spec fn Ledger.object(self, account: AccountId) -> Address {
   if Int(account) < @accounts.size { @accounts[Int(account)].object } else { null }
@@ -191,6 +187,7 @@ pub spec fn Ledger.keeps_others(self, was: Ledger, account: AccountId) -> Bool {
   }
 }
 
+// One account's gap has moved by `change`, and no other has.
 pub spec fn Ledger.adds(self, was: Ledger, account: AccountId, change: Int) -> Bool {
   @keeps_others(was, account)
     and @object(account) == was.object(account)
@@ -199,6 +196,31 @@ pub spec fn Ledger.adds(self, was: Ledger, account: AccountId, change: Int) -> B
 
 pub spec fn Ledger.keeps_gaps(self, was: Ledger) -> Bool {
   every id: AccountId { @object(id) == was.object(id) and @gap(id) == was.gap(id) }
+}
+
+// Whether an entry is a reference that was handed to a function that's still running.
+spec fn Ledger.is_held(self, entry: Int, calls: Calls) -> Bool {
+  @entries.homes.get(entry) is some(:pile(spot))
+    and spot.shelf == :handed
+    and @levels.nodes.get(Int(spot.level)) is some(level)
+    and calls.is_running(level.value.frame)
+}
+
+pub spec fn Ledger.holds(self, call: Call, calls: Calls) -> Bool {
+  any id, entry in @entries.nodes { entry.value.call == call and @is_held(id, calls) }
+}
+
+// Whether a call is waiting for its partner, and isn't held.
+pub spec fn Ledger.may_blame(self, call: Call, calls: Calls) -> Bool {
+  any id, entry in @entries.nodes {
+    entry.value.call == call and @entries.homes[id] is :pile(_) and not @is_held(id, calls)
+  }
+}
+
+// Whether all that can be paired has been.
+pub spec fn Ledger.is_settled(self, account: AccountId) -> Bool {
+  totals = @accounts.get(Int(account)) else return true
+  totals.ups == 0 or totals.downs == 0
 }
 
 pub fn Ledger.new() -> Ledger {
@@ -221,7 +243,6 @@ pub fn Ledger.open(edit self, object: Address) -> AccountId {
   claim @keeps_others(old self, result)
 
   id = @unused_accounts.pop() else AccountId(@accounts.size)
-
   if Int(id) == @accounts.size { @accounts.push(Account {}) }
   @accounts[Int(id)].object = object
   id
@@ -260,9 +281,9 @@ pub fn Ledger.deposit(edit self, account: AccountId, call: Call, calls: Calls) -
 
 // Records the drop or the receive that goes with a deposit.
 pub fn Ledger.withdraw(edit self, account: AccountId, ticket: Ticket, call: Call, calls: Calls) {
+  require @entries.at(entry_of(ticket)).account == account
   proved require @object(account) != null, call.kind != :free
   claim @adds(old self, account, call.kind.sign)
-  require @entries.at(entry_of(ticket)).account == account
   claim if call.kind == :receive { @holds(call, calls) }
 
   @use_up(ticket)
@@ -692,29 +713,4 @@ fn Ledger.remove_top_level(edit self, account: AccountId) {
 
   level = @levels.pop(edit @accounts[Int(account)].levels, proof_only(account))
   @levels.remove(level)
-}
-
-// Whether an entry is a reference that was handed to a function that's still running.
-spec fn Ledger.is_held(self, entry: Int, calls: Calls) -> Bool {
-  @entries.homes.get(entry) is some(:pile(spot))
-    and spot.shelf == :handed
-    and @levels.nodes.get(Int(spot.level)) is some(level)
-    and calls.is_running(level.value.frame)
-}
-
-pub spec fn Ledger.holds(self, call: Call, calls: Calls) -> Bool {
-  any id, entry in @entries.nodes { entry.value.call == call and @is_held(id, calls) }
-}
-
-// Whether a call is waiting for its partner, and isn't held.
-pub spec fn Ledger.may_blame(self, call: Call, calls: Calls) -> Bool {
-  any id, entry in @entries.nodes {
-    entry.value.call == call and @entries.homes[id] is :pile(_) and not @is_held(id, calls)
-  }
-}
-
-// Whether all that can be paired has been.
-pub spec fn Ledger.is_settled(self, account: AccountId) -> Bool {
-  totals = @accounts.get(Int(account)) else return true
-  totals.ups == 0 or totals.downs == 0
 }

@@ -26,7 +26,7 @@ fn main() -> u8 { run(usual_piece_size) }
 
 fn run(piece_size: Size) -> u8 {
   // A log that's refused, or can't be read, gets no verdict.
-  claim before Report.conclusion(_, _) { read_log returned _ and Replay.finish returned _ }
+  claim before Report.conclusion(_, _) { read_log returned _ }
   claim if read_log failed _ { result == 2 }
 
   // Any other log gets one, and the exit code is 0 just if that has no finding.
@@ -34,6 +34,11 @@ fn run(piece_size: Size) -> u8 {
     any Report.conclusion(_, findings) returned verdict {
       Console.print(verdict) called and result == min(findings.fault_count(), 1)
     }
+  }
+
+  // The verdict is on all that the replay found.
+  claim before Report.conclusion(_, findings) {
+    any Replay.finish(replay) returned _ { identical(replay.findings, findings) }
   }
 
   options = cli.read<Options>("missing-release") catch e { return cli.report(e) }

@@ -29,6 +29,7 @@ pub type Replay {
   // references. That holds after every event, and in every mismatch that's reported.
   claim @books.is_balanced()
   claim every mismatch in @findings.mismatches { mismatch.is_exact() }
+  // Lines are numbered by the newlines before them, wherever the log was cut.
   claim @books.position.lines_before == @text.count_of('\n')
   // No finding is taken back.
   claim every method {
@@ -45,6 +46,7 @@ pub fn Replay.new() -> Replay {
 pub fn Replay.apply(edit self, batch: Batch) {
   proved require batch.is_counted()
   claim if batch.events.any(event => event.action == :malformed) { fails }
+  claim if succeeds { Replay.apply_event.calls.size == batch.events.size }
   claim if succeeds { @text == old @text + batch.text }
   claim if succeeds {
     @books.position.lines_before == old @books.position.lines_before + batch.line_count
@@ -75,6 +77,7 @@ fn Replay.apply_events(
   fields: [Word],
 ) {
   claim if events.any(event => event.action == :malformed) { fails }
+  claim if succeeds { Replay.apply_event.calls.size == events.size }
 
   for event in events {
     @apply_event(event, runs, objects, fields) catch problem {

@@ -93,6 +93,7 @@ proof fn no_levels_no_calls(ledger: Ledger, account: AccountId) {
   claim ledger.account(account).ups == 0, ledger.account(account).downs == 0
 }
 
+// `except` is a level, or 0 for none.
 spec fn Ledger.keeps_frames(self, was: Ledger, except: Int) -> Bool {
   @levels.nodes.size == was.levels.nodes.size and every id, level in was.levels.nodes {
     id == except or @levels.nodes[id].value.frame == level.value.frame
@@ -129,4 +130,8 @@ spec fn Ledger.spares_held(self, was: Ledger, left: Remainder, calls: Calls) -> 
   @keeps_held(was, calls)
     and @keeps_calls(was)
     and every blame in left.blames { was.may_blame(blame.call, calls) }
+}
+
+spec fn is_counted(home: Home<Spot>, account: Int, sign: Int) -> Bool {
+  home is :pile(spot) and Int(spot.account) == account and spot.shelf.sign == sign
 }
