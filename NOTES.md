@@ -4,7 +4,7 @@
 - **What does the log look like?** The spec gives no format, so this is a line of text for each event (README.md has it).
 - **What if the receiver of a handover never releases it?** That's a real leak, and the gap has to be accounted for. So the receiver is blamed, once it has returned. The giver is never blamed for a leak, only for handing over a reference that it didn't own.
 - **Does a reference count if no root reaches its holder?** Here it does, until the holder is freed. Otherwise one leaked list would get the correct retains of all its items blamed. A cycle that no root reaches is reported by itself, when the log ends.
-- **Does an object that's being destroyed still hold its fields?** Here a holder whose count has fallen to 0 doesn't make a free early. Otherwise every destructor that releases a field without clearing it would be reported.
+- **Does an object that's being destroyed still hold its fields?** Here a holder whose count has fallen to 0 doesn't make a free early. Otherwise every destructor that releases a field without clearing it would be reported. If such a holder is retained again, as one from a free list is, its field counts as empty, and the pointer that dangles there isn't reported.
 
 ## Rules that must always hold
 1. For each object, the unmatched calls account exactly for the gap between its count and its real references.

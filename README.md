@@ -56,9 +56,31 @@ Calls cancel within their own function first, and then in the smallest part of t
 Every core reads pieces of the log and parses them into batches (src/pieces.stet, src/parser.stet). One core at a time replays the batches in order (src/replay.stet). It notes each call in a notebook, where nearly all of them cancel, and only passes the rest on to the ledger, which pairs calls in the general way (src/books.stet, src/ledger.stet). src/main.counts tells the compiler which branches are usual, and slow/train.sh makes it again.
 
 ## What's checked
-- **Proved:** The replay refuses every batch of lines in which the parser has marked one as malformed, and otherwise advances its line number by the number of lines that the parser counted. No verdict is written unless reading the log has ended without a failure. The parser itself, cutting the log into batches, the line that a refusal names, and passing a refusal on to the user are only tested.
-- **Checked on every run:** An object's unmatched calls add up exactly to the gap between its count and its references. The program panics if they don't.
-- **Tested against a plain version** in src/plain, which takes one line at a time and tells the ledger about every call: all that the command prints for generated logs, whether they're read whole or in small pieces. The two share the ledger, the tables of names and stacks, and the report.
-- **Tested against a plain model,** which traces the whole heap of generated logs: each count, each gap, and each early free with its holders.
-- **Tested on generated programs:** A correct one gets no findings, a declared handover isn't blamed, and one forgotten call gets just its partner blamed. A cycle is reported just if counting can never free it.
-- **Tested by examples:** the report's wording and grouping, each way of refusing a log, logs of millions of events, and the same report on one core and on several.
+### Proved
+These hold for every log, if the program doesn't panic. That it never does is only tested.
+
+| What's proved | Where the proof stops |
+|-|-|
+| **The unmatched calls account exactly for the gap.** After every event, an object's calls in the notebook and the ledger add up to its count less its references. After a checkpoint, no two of them could cancel. Every object that has a gap is judged when it's freed or the log ends. A mismatch has one call for each step of its gap, and each goes the gap's way. | Which calls are the ones left is only tested, and so is reporting a late partner. |
+| **An object's references are what a trace of every field, root and owner's hold would find.** | That an event changes the right count or the right field is only tested. |
+| **Handing a reference over is never called a leak.** What an owner is handed counts as a real reference. The ledger enters a handed reference as held by a running function, and when it judges an object, it blames none that's still held. | These are claims about single steps. That the reference stays held in between, that the ledger is told rightly which functions are running, and that the giver's retain is the one that cancels are only tested. |
+| **An early free is reported at its event, with every field, root and owner that holds the object,** and the line that stored each. It's never taken back, and is printed before the next batch is replayed. | The object's own fields don't count, nor do those of a holder whose count is 0 or less (see NOTES.md). Naming a function as a holder is only tested, and so is naming no holder wrongly. |
+| **No line is lost or repeated.** A piece has the input's bytes at its position. Joining pieces passes on every byte once and in order. A batch has whole lines and counts each once, and the replay applies as many events as the batch has, or refuses it. | The order of the pieces is checked on every run. That the parser makes the right event of a line is only tested. The file mustn't change while it's read. |
+| **A refused log is never called clean.** A line that the parser marks as malformed makes its batch fail, and a batch that fails makes the reading fail. Then there's no verdict, and the exit code is 2. | Which lines are refused, and the line that the message names, are only tested. |
+| **Any other log gets a verdict, and the exit code is 0 just if there's no finding** under any heading above. Otherwise it's 1. | The report's wording and grouping are only tested. |
+
+The main claims are in src/replay.stet, src/pieces.stet and src/main.stet, and on `Ledger.close`. src/proofs has lemmas, and terms that only the proofs use.
+
+### Checked on every run
+The program panics if one of these is false, and the proofs rely on that.
+- The pieces are joined in order, and reach the end of the log.
+- The ledger's ticket for a stored reference is unused when it's handed in, and is for the same account.
+- Each field that a free empties as the object's own really is.
+
+### Tested
+- **Against a plain version** in src/plain, which shares no code with the command: all that's printed for generated logs, whether they're read whole or in small pieces, and with a bad line anywhere.
+- **On every short history** of three or four calls, with six ways through the call tree from each to the next: the notebook pairs only what the ledger would. For longer ones, the plain version tests that. It isn't proved.
+- **Against a plain model,** which traces the whole heap of generated logs and pairs no calls: each count, each gap, and each early free with its holders. No function is blamed for what it was handed while it runs, or for more than its own calls leave over when it returns, unless a checkpoint came while it ran.
+- **On generated programs:** A correct one gets no findings, a declared handover isn't blamed, and one forgotten call gets just its partner blamed. A cycle is reported just if counting can never free it.
+- **In simulations:** cores that finish in different orders, and a disk that fails.
+- **By examples:** the report's wording and grouping, each way of refusing a log, names whose hashes collide, logs of millions of events, and the same report on one core and on several.
