@@ -61,7 +61,7 @@ These hold for every log, if the program doesn't panic. That it never does is on
 
 | What's proved | Where the proof stops |
 |-|-|
-| **The unmatched calls account exactly for the gap.** After every event, an object's calls in the notebook and the ledger add up to its count less its references. After a checkpoint, no two of them could cancel. Every object that has a gap is judged when it's freed or the log ends. A mismatch has one call for each step of its gap, and each goes the gap's way. | Which calls are the ones left is only tested, and so is reporting a late partner. |
+| **The unmatched calls account exactly for the gap.** After every event, an object's calls in the notebook and the ledger add up to its count less its references. After a checkpoint, no two of them could cancel. Every object that has a gap is judged when it's freed or the log ends. A mismatch has one call for each step of its gap, and each goes the gap's way. | Which calls are the ones left is only tested. So are reporting a late partner, and that a handed reference stops counting as a real one when its function returns. |
 | **An object's references are what a trace of every field, root and owner's hold would find.** | That an event changes the right count or the right field is only tested. |
 | **Handing a reference over is never called a leak.** What an owner is handed counts as a real reference. The ledger enters a handed reference as held by a running function, and when it judges an object, it blames none that's still held. | These are claims about single steps. That the reference stays held in between, that the ledger is told rightly which functions are running, and that the giver's retain is the one that cancels are only tested. |
 | **An early free is reported at its event, with every field, root and owner that holds the object,** and the line that stored each. It's never taken back, and is printed before the next batch is replayed. | The object's own fields don't count, nor do those of a holder whose count is 0 or less (see NOTES.md). Naming a function as a holder is only tested, and so is naming no holder wrongly. |
