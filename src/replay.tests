@@ -124,6 +124,12 @@ test "a checkpoint finds a mismatch that's gone by the end" {
   expect not findings_of("new a T; checkpoint; root g a").is_clean()
 }
 
+test "a checkpoint finds a handed reference whose receiver has returned" {
+  expect late("call f; {make}; return; checkpoint; release a") == [(4, 8)]
+  expect late("call f; {make}; checkpoint; return; checkpoint; release a") == [(4, 9)]
+  expect late("call f; {make}; checkpoint; return; release a") == []
+}
+
 test "a checkpoint doesn't repeat a leak, or move its blame" {
   log = "call f; new a T; root g a; call leak; retain a; return; checkpoint; retain a; release a"
   expect blamed("{log}; checkpoint") == [(:retain, 5)] and late("{log}; checkpoint") == []
