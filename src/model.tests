@@ -191,6 +191,8 @@ fn Trace.maker(self, call: Call) -> Int {
   move?.frame else panic("the object had no such call")
 }
 
+fn Trace.is_held(self, call: Call) -> Bool { call.kind == :receive and @frames.has(@maker(call)) }
+
 // A function isn't blamed for what it was handed while it runs. Nor is it blamed for more than its
 // own calls leave over, and a reference that it handed on isn't left over.
 fn Trace.expect_fair_blames(self, findings: Findings, checked_frames: Set<Int>) {
@@ -220,20 +222,25 @@ fn Trace.expect_holding_functions(self, findings: Findings) {
   mismatch = findings.mismatches.first_where(m => m.subject.created_line == @object.created_line)
   expect @references + holding.size == (mismatch?.references else @object.count)
   expect @total(holding) == holding.size
-  expect holding.all(call => call.kind == :receive and @frames.has(@maker(call)))
+  expect holding.all(call => @is_held(call))
 }
 
-// Whatever made a gap at a checkpoint is reported, as either unmatched or matched late. A declared
-// reference can fill the gap too, if it's released in the end.
-fn Trace.expect_checkpoint_verdict(self, findings: Findings) {
-  unmatched = findings.mismatches
+fn Trace.unmatched(self, findings: Findings) -> List<Call> {
+  findings.mismatches
     .filter(mismatch => mismatch.subject.created_line == @object.created_line)
     .flat_map(mismatch => mismatch.blames.map(blame => blame.call))
+}
+
+// Whatever made a gap at a checkpoint is reported, as either unmatched or matched late. Those are
+// just the calls that would be blamed if the log ended there.
+fn Trace.expect_checkpoint_verdict(self, findings: Findings, if_ended: Findings) {
   matched_later = findings.late_calls
     .filter(late => late.subject.created_line == @object.created_line and late.partner.line > @line)
     .map(late => late.blame.call)
-  open = (unmatched + matched_later).filter(call => call.line < @line)
-  expect 0 <= @object.count - @references - @total(open) <= @object.receivers.size
+  open =
+    (@unmatched(findings) + matched_later).filter(call => call.line < @line and not @is_held(call))
+  expect 0 <= @object.count - @references - @total(open) <= @declared
+  expect open.map(call => call.line).sorted() == @unmatched(if_ended).map(call => call.line)
 }
 
 fn expect_agreement(steps: [Step]) {
@@ -247,7 +254,9 @@ fn expect_agreement(steps: [Step]) {
   for seen in model.last_traces { seen.expect_last_verdict(findings) }
   for seen in model.last_traces { seen.expect_fair_blames(findings, model.checked_frames) }
   for seen in freed { seen.expect_holding_functions(findings) }
-  for seen in model.checkpoint_traces { seen.expect_checkpoint_verdict(findings) }
+  for seen in model.checkpoint_traces {
+    seen.expect_checkpoint_verdict(findings, findings_of(model.log[..seen.line].join(";")))
+  }
 
   dangling = findings.early_frees.flat_map(early => {
     slots = early.holders.filter(holder => holder is not :function(_))
