@@ -114,3 +114,22 @@ pub fn Calls.functions(self, stack: Stack, limit: Size) -> List<Word> {
 
   functions
 }
+
+// The frames that were running at some earlier line, with the deepest last.
+pub type Snapshot { frames: List<Frame> }
+
+pub fn Snapshot.new() -> Snapshot { Snapshot { frames: [] } }
+
+// This only visits the frames that have begun or returned since the last update.
+pub fn Snapshot.update(edit self, calls: Calls) {
+  @frames.truncate(calls.running.size)
+  while @frames.last() is some(frame) and frame != calls.running[@frames.size - 1].frame {
+    @frames.pop()
+  }
+
+  for running in calls.running[@frames.size..] { @frames.push(running.frame) }
+}
+
+pub fn Snapshot.has(self, frame: Frame) -> Bool {
+  @frames.get(@frames.partition_point(other => other < frame)) == frame
+}

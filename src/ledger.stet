@@ -7,7 +7,7 @@
 // A return does no work here. An object's calls are only passed up when it's next used, and then
 // they go straight to the nearest frame that's still running.
 import ./addresses { Address, null }
-import ./calls { Calls, Frame, Stack, top_level }
+import ./calls { Calls, Frame, Snapshot, Stack, top_level }
 import ./pool { Home, Id, Pile, Pool, top_of_pile }
 import ./words { Word, no_word }
 
@@ -66,6 +66,7 @@ type Entry {
   call: Call,
   origin: Origin,
   account: AccountId,
+  frame: Frame = top_level,  // The one that made the call, once that's posted.
   twin: Id<Entry> = 0,
   is_ticket: Bool = false,
 }
@@ -121,6 +122,7 @@ pub type Ledger {
   entries: Pool<Entry, Spot>,
   changed: List<AccountId> = [],  // The accounts that have changed since the last checkpoint.
   checkpoint_line: Int = 0,
+  checkpoint_frames: Snapshot = Snapshot.new(),
   late_pairs: List<LatePair> = [],
 }
   // The totals count the entries that are on the account's shelves.
@@ -331,6 +333,7 @@ fn Ledger.post(edit self, account: AccountId, entry: Id<Entry>, frame: Frame, ca
     @is_held(Int(entry), calls) and @keeps_calls(old self)
   }
 
+  @entries.at(entry).frame = frame
   @catch_up(account, calls)
   @mark_changed(account)
   level = @level_for(account, frame)
@@ -420,6 +423,7 @@ pub fn Ledger.checkpoint(edit self, line: Int, calls: Calls) -> List<Address> {
 
   @changed.clear()
   @checkpoint_line = line
+  @checkpoint_frames.update(calls)
   balanced
 }
 
@@ -664,13 +668,12 @@ fn Ledger.pair(edit self, up: Id<Entry>, down: Id<Entry>) {
   @entries.remove(down)
 }
 
-// A declared reference that's released in the end was held all along.
+// A handed reference was a real one at the checkpoint, if its function was running then.
 inline fn Ledger.note_if_late(edit self, id: Id<Entry>, partner: Id<Entry>) {
-  if @entries.at(id).call.line > @checkpoint_line or @entries.at(id).call.kind == :receive {
-    return
-  }
-
+  if @entries.at(id).call.line > @checkpoint_line { return }
   entry = @entries.at(id)
+  if entry.call.kind == :receive and @checkpoint_frames.has(entry.frame) { return }
+
   object = @account(entry.account).object
   @late_pairs.push(LatePair { object, blame: entry.blame(), partner: @entries.at(partner).call })
 }

@@ -156,6 +156,23 @@ test "a checkpoint says when a mismatch was first seen" with scenarios {
   })
 }
 
+test "a receiver that has returned by a checkpoint is named, though a release follows"
+    with scenarios {
+  log = "call load; call make; new a T m.c:1; handover a to caller; return; return; checkpoint"
+  with_tool(() => {
+    expect run_log("{log}; release a x.c:9") == found("""
+      Late partner in load
+        This function is handed a reference, and returns without releasing it.
+        1 call on 1 object: 1 T
+        1 from load
+        1 began with the new in make (m.c:1)
+        First at line 4, on T a, and only matched in the top level (x.c:9) at line 8
+
+      Replayed 8 events on 1 object: 1 call matched only after a checkpoint.
+      """)
+  })
+}
+
 test "a leaked cycle" with scenarios {
   with_tool(() => {
     expect run_log("new a T; new b U; store a child b; call link; store b parent a l.c:4; return")

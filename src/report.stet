@@ -94,10 +94,7 @@ fn Report.unmatched_calls(self, findings: Findings) -> Text {
     (title, explanation) = wording(call.kind)
     text.add("{title} in {@place(call)}\n  {explanation}\n")
     text.add("{@details(group)}, which {balance(findings.mismatches[group[0].index])}\n")
-
-    // A function that's handed a reference isn't blamed at a checkpoint before it returns.
-    if call.kind != :receive { text.add(@first_seen(findings, call)) }
-    text.add("\n")
+    text.add("{@first_seen(findings, call)}\n")
   }
 
   text
@@ -128,12 +125,20 @@ fn Report.late_calls(self, findings: Findings) -> Text {
   for group in @groups(items) {
     late = findings.late_calls[group[0].index]
     text.add("Late partner in {@place(late.blame.call)}\n")
-    text.add("  This {event_name(late.blame.call.kind)} is still unmatched at a checkpoint.\n")
+    text.add("  {why_late(late.blame.call.kind)}\n")
     text.add("{@details(group)}, and only matched in {@event(late.partner)}\n")
     text.add("{@first_seen(findings, late.blame.call)}\n")
   }
 
   text
+}
+
+fn why_late(kind: Kind) -> Text {
+  if kind == :receive {
+    return "This function is handed a reference, and returns without releasing it."
+  }
+
+  "This {event_name(kind)} is still unmatched at a checkpoint."
 }
 
 // A loop that never returns can pile these up, so they're shown though they aren't blamed.
@@ -144,6 +149,9 @@ fn Report.still_held(self, findings: Findings) -> Text {
 }
 
 fn Report.first_seen(self, findings: Findings, call: Call) -> Text {
+  // A function that's handed a reference isn't blamed at a checkpoint before it returns.
+  if call.kind == :receive { return "" }
+
   checkpoint = findings.checkpoint_after(call.line) else return ""
   name = if checkpoint.name == no_word { "" } else { " {@name(checkpoint.name)}" }
   "  First seen by the checkpoint{name} at line {checkpoint.line}\n"

@@ -51,7 +51,7 @@ fn Account.pair(edit self, ups: [EntryId], downs: [EntryId]) {
     for (id, partner) in [(ups[i], downs[i]), (downs[i], ups[i])] {
       @entries[id].partner = partner
       @waiting.retain(item => item.id != id)
-      if @entries[id].was_checked and @entries[id].call.kind != :receive { @late.push(id) }
+      if @entries[id].was_checked { @late.push(id) }
     }
   }
 }
@@ -86,7 +86,7 @@ pub fn Account.reconcile(edit self) {
     @pair(ups, depths.flat_map(depth => @on(depth, down_shelves)))
   }
 
-  for item in @waiting { @entries[item.id].was_checked = true }
+  for item in @waiting { @entries[item.id].was_checked = item.shelf != :handed }
 }
 
 // Of the calls that share a line, the newest is reported first.

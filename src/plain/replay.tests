@@ -216,7 +216,7 @@ fn Replay.free(edit self, object: Name, free: Call) {
 
 fn Replay.checkpoint(edit self, name: Name) {
   @findings.checkpoints.push((@line, name))
-  for object in @used.keys() { @reconcile(object) }
+  for object in @used.keys() + @heap.objects.keys() { @reconcile(object) }
   @used.clear()
 }
 

@@ -111,6 +111,8 @@ fn wording(section: Section, kind: Kind) -> (Text, Text) {
       "Leaked cycle",
       "This store closes a cycle that no root reaches, so its counts never fall to 0.",
     )
+    (:late, :receive) =>
+      ("Late partner", "This function is handed a reference, and returns without releasing it.")
     (:late, _) => ("Late partner", "This {event} is still unmatched at a checkpoint.")
     (_, :new) => ("Missing release", "The object is created here, and never released.")
     (_, :retain) => ("Missing release", "This retain has no release.")
