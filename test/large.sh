@@ -5,7 +5,7 @@ set -eu
 # Replays standard input, and checks the exit code, the headings and the summary.
 expect_report() {
   code=0
-  "$PROGRAM" > out || code=$?
+  timeout 60 "$PROGRAM" > out || code=$?
   [ "$code" = "$1" ] || { echo "expected exit code $1, but got $code"; exit 1; }
   shift
   printf '%s\n' "$@" > expected
@@ -65,6 +65,16 @@ awk 'BEGIN {
   for (i = 0; i < 200000; i++) print "retain a\ncall walk\nhandover a from caller"
   for (i = 0; i < 200000; i++) print "call keep\nroot " i " a\nreturn\ncheckpoint"
 }' | expect_report 0 'Replayed 1,400,002 events on 1 object: every count matches its references.'
+
+# The same recursion, whose innermost frame releases what the top level retained.
+awk 'BEGIN {
+  print "new a Tree\nroot tree a"
+  for (i = 0; i < 200000; i++) print "retain a main.c:5"
+  for (i = 0; i < 200000; i++) print "retain a\ncall walk\nhandover a from caller"
+  for (i = 0; i < 200000; i++) print "checkpoint\ncall done\nrelease a\nreturn"
+}' | expect_report 1 'Late partner in the top level (main.c:5)' \
+  'Handed over and still held, so not blamed: 200,000 by walk.' \
+  'Replayed 1,600,002 events on 1 object: 200,000 calls matched only after a checkpoint.'
 
 # A ring of a million objects, which no root reaches.
 awk 'BEGIN {
