@@ -91,7 +91,14 @@ table Shelf   | sign: Int {
 }
 
 // One object's unmatched calls in one frame.
-type Level { frame: Frame, piles: [Pile<Entry>; 5] = [Pile.empty<Entry>(); 5] }
+//
+// The levels between this one and its `shortcut` have no ups but those that they were handed. That
+// stays true, since only the top level is given other ups, or is removed.
+type Level {
+  frame: Frame,
+  shortcut: Id<Level> = 0,
+  piles: [Pile<Entry>; 5] = [Pile.empty<Entry>(); 5],
+}
 
 fn Level.pile(self, shelf: Shelf) -> edit Pile<Entry> { @piles[Int(shelf)] }
 fn Level.has(self, shelf: Shelf) -> Bool { not @pile(shelf).is_empty() }
@@ -152,6 +159,13 @@ pub type Ledger {
           and entry.call.kind.sign == spot.shelf.sign
           and (spot.shelf != :handed or entry.call.kind == :receive)
       }
+  }
+  // A shortcut never outlasts the level that it leads to.
+  claim every level: Id<Level> {
+    if @levels.homes.get(Int(level)) is some(:pile(_)) {
+      shortcut = @levels.at(level).shortcut
+      shortcut.is_none() or @levels.is_under(shortcut, level)
+    }
   }
   // The next checkpoint will see every account that has calls to pair.
   claim every id, account in @accounts {
@@ -540,10 +554,23 @@ fn Ledger.settle_across(edit self, account: AccountId, shelves: [Shelf], other_u
     @settle(up, shelves, down)
     if shelves.any(shelf => @levels.at(up).has(shelf)) {
       down = @levels.below(down)
-    } else {
+    } else if shelves.has(:handed) {
       up = @levels.below(up)
+    } else {
+      up = @take_shortcut(up)
     }
   }
+}
+
+// Levels that only have handed references outlast a checkpoint, so each search that passes them
+// halves the way for the next.
+fn Ledger.take_shortcut(edit self, from: Id<Level>) -> Id<Level> {
+  to = @levels.at(from).shortcut
+  if not to.is_none() and not @levels.at(to).has(:own_ups) and not @levels.at(to).has(:inner_ups) {
+    @levels.at(from).shortcut = @levels.at(to).shortcut
+  }
+
+  to
 }
 
 // Passes up what's left in the frames that have returned since the object was last used.
@@ -690,7 +717,7 @@ fn Ledger.level_for(edit self, account: AccountId, frame: Frame) -> Id<Level> {
   nearest = if is_covered { @levels.below(top) } else { top }
   if not nearest.is_none() and @levels.at(nearest).frame == frame { return nearest }
 
-  level = @levels.add(Level { frame })
+  level = @levels.add(Level { frame, shortcut: nearest })
   if is_covered { _ = @levels.pop(edit pile, proof_only(account)) }
   @levels.push(edit pile, level, proof_only(account))
   if is_covered { @levels.push(edit pile, top, proof_only(account)) }

@@ -75,6 +75,12 @@ pub spec fn Pool.is_in(self, id: Id<T>, home: Home<N>) -> Bool {
   0 < Int(id) < @homes.size and @homes[Int(id)] == home
 }
 
+pub spec fn Pool.is_under(self, lower: Id<T>, upper: Id<T>) -> Bool {
+  Int(upper) < @homes.size
+    and @is_in(lower, @homes[Int(upper)])
+    and @heights[Int(lower)].value < @heights[Int(upper)].value
+}
+
 pub spec fn Pool.keeps_values(self, was: Pool<T, N>) -> Bool {
   @nodes.size == was.nodes.size
     and every id in 0..@nodes.size { identical(@nodes[id].value, was.nodes[id].value) }
