@@ -45,6 +45,31 @@ test "an early free names every holder" {
   expect early_frees("new a T; root g a; free a") == [(3, [2])]
 }
 
+const destructor = "new a T; new b T; store a x b; release a; release b; free b"
+
+test "a free is early if a holder whose count was 0 turns out to be in use" {
+  use = each(
+    "retain a; root g a",
+    "retain a",
+    "root g a",
+    "handover a to pool",
+    "new c T; store c x a",
+  )
+  expect early_frees("{destructor}; {use}") == [(6, [3])]
+}
+
+test "a free isn't early if that holder lets go of the pointer, or isn't used again" {
+  ending = each(
+    "",
+    "retain a; release a",
+    "retain a; root g a; store a x null",
+    "retain a; root g a; new b T; store a x b",
+    "free a; new a T; root g a; store a y null",
+    "new c T; store c x a; release c",  // As if the program crashed in a nested destructor.
+  )
+  expect early_frees("{destructor}; {ending}") == []
+}
+
 test "a dangling pointer doesn't count for the next object at its address" {
   log = "new a T; root g a; free a; new a T; root h a; root g null"
   expect blamed(log) == [] and early_frees(log) == [(3, [2])]
