@@ -47,6 +47,9 @@ type Model {
   checkpoint_traces: List<Trace> = [],
   last_traces: List<Trace> = [],
   dangling: List<(Int, Int)> = [],  // The line of a free, and that of a store that it left behind.
+
+  // Every pointer to a freed object that's still in its place, with the line of the free.
+  stale: List<(Int, Reference)> = [],
 }
 
 fn Model.apply(edit self, step: Step) {
@@ -71,12 +74,12 @@ fn Model.apply(edit self, step: Step) {
     :store => {
       @create_if_missing(holder)
       @log.push("store {holder} {name} {object}")
-      @drop_where(reference => reference.place == :field(holder, name))
+      @overwrite(:field(holder, name))
       @refer(:field(holder, name), object)
     }
     :root | :clear => {
       @log.push(if action == :root { "root {name} {object}" } else { "root {name} null" })
-      @drop_where(reference => reference.place == :root(name))
+      @overwrite(:root(name))
       if action == :root { @refer(:root(name), object) }
     }
     :free => @free(object)
@@ -120,6 +123,11 @@ fn Model.drop_where(edit self, is_dropped: fn(Reference) -> Bool) {
   @references.retain(reference => not is_dropped(reference))
 }
 
+fn Model.overwrite(edit self, place: Place) {
+  @drop_where(reference => reference.place == place)
+  @stale.retain(((_, pointer)) => pointer.place != place)
+}
+
 fn Model.hand_over(edit self, object: Int, direction: Str, giver: Int, receiver: Int) {
   @log.push("handover {object} {direction} caller")
   @move(object, -1, giver)
@@ -137,6 +145,8 @@ fn Model.take_back(edit self, object: Int, owner: Int) {
 
 fn Model.free(edit self, object: Int) {
   @log.push("free {object}")
+  @stale += @references.filter(to => to.target == object).map(pointer => (@log.size, pointer))
+  @stale.retain(((_, pointer)) => not (pointer.place is :field(holder, _) and holder == object))
   dying = @objects.filter((_, other) => other.count <= 0).keys()
   @drop_where(reference => {
     :field(holder, _) = reference.place else return false
@@ -150,6 +160,14 @@ fn Model.free(edit self, object: Int) {
 
   @references.retain(reference => reference.target != object)
   @objects.swap_remove(object)
+}
+
+// Whether the program can get to a place, from outside the heap or from an object that has a count.
+fn Model.can_reach(self, place: Place, steps: Int) -> Bool {
+  :field(holder, _) = place else return true
+  @objects[holder].count > 0
+    or (steps > 0
+      and @references.any(to => to.target == holder and @can_reach(to.place, steps - 1)))
 }
 
 fn Model.trace(self, object: Int) -> Trace {
@@ -263,7 +281,11 @@ fn expect_agreement(steps: [Step]) {
     slots.map(holder => (early.free.line, stored_line(holder)))
   })
 
-  expect dangling == model.dangling
+  // Whatever excused it at the time, no pointer that the program can still follow goes unreported.
+  left = model.stale
+    .filter(((_, pointer)) => model.can_reach(pointer.place, steps: model.objects.size))
+    .map(((freed_line, pointer)) => (freed_line, pointer.line))
+  expect dangling == model.dangling + left.filter(pointer => not model.dangling.has(pointer))
 }
 
 test "findings agree with a trace of the whole heap" (steps: List<Step>) { expect_agreement(steps) }
