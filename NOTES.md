@@ -4,12 +4,12 @@
 - **What does the log look like?** The spec gives no format, so this is a line of text for each event (README.md has it).
 - **What if the receiver of a handover never releases it?** That's a real leak, and the gap has to be accounted for. So the receiver is blamed, once it has returned. The giver is never blamed for a leak, only for handing over a reference that it didn't own.
 - **Does a reference count if no root reaches its holder?** Here it does, until the holder is freed. Otherwise one leaked list would get the correct retains of all its items blamed. A cycle that no root reaches is reported by itself, when the log ends.
-- **Does an object that's being destroyed still hold its fields?** Here a holder whose count has fallen to 0 doesn't make a free early. Otherwise every destructor that releases a field without clearing it would be reported. If such a holder is retained again, as one from a free list is, its field counts as empty, and the pointer that dangles there isn't reported.
+- **Does an object that's being destroyed still hold its fields?** Here a holder whose count has fallen to 0 doesn't make a free early. Otherwise every destructor that releases a field without clearing it would be reported. If the holder still has the pointer when the log ends, and has a count or can be reached from a root, an owner or an object that has one, it wasn't dying. The free is then reported, with its own line, but the call that caused it isn't blamed.
 
 ## Rules that must always hold
 1. For each object, the unmatched calls account exactly for the gap between its count and its real references.
 2. A declared handover is never blamed as a leak.
-3. An object that's freed while still referenced is reported at that event, along with its holder.
+3. An object that's freed while still referenced is reported at that event, along with its holder. If the holder seemed to be dying, that's printed when the log ends.
 4. A function that returns with its own calls on an object in balance is never blamed for it, unless a checkpoint or the object's free came while it ran. So a correct program gets no findings.
 5. A log that can't be understood is refused with its line number, and is never called clean.
 

@@ -45,7 +45,7 @@ A name is any word without spaces, so an OBJECT can be what `%p` prints, and a S
 | Missing release | A reference was created, retained, received or dropped from a field, and never released. |
 | Extra release | A release has no retain. |
 | Missing retain | A reference was stored or handed over by code that didn't own it. |
-| Freed while still referenced | This names every holder, and is printed as soon as the free is read. |
+| Freed while still referenced | This names every holder, and is printed as soon as the free is read. A holder whose count was 0 is taken to be in its destructor, and is only named if it's still in use with that pointer when the log ends. |
 | Use after free | An event names an object that has been freed. |
 | Leaked cycle | The counts match, but the objects are only held by each other. |
 | Late partner | A call was unmatched at a checkpoint, and its partner came afterward. |

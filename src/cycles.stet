@@ -1,6 +1,7 @@
 // Finds the one kind of leak that leaves every count right: objects that only hold each other.
-import ./addresses { Address, is_object }
-import ./heap { Heap, Slot, no_slot }
+import ./addresses { Address }
+import ./heap { Heap, Slot }
+import ./reach { reached }
 
 type Mark = unseen | on_path | explained
 
@@ -32,31 +33,6 @@ pub fn leaked(edit heap: Heap) -> List<List<Slot>> {
 
 fn trace_from_outside(heap: Heap) -> List<Mark> {
   // If the count isn't that of the slots, then a function holds the object or it has been reported.
-  var marks = heap.objects.map(object => {
-    is_held = object.references > 0 and object.count == Int(object.references)
-    if is_held { Mark.unseen } else { Mark.explained }
-  })
-
-  for slot in heap.slots {
-    if not is_object(slot.holder) { marks[Int(slot.target)] = :explained }
-  }
-
-  var waiting = List<Address>()
-  for number, mark in marks {
-    if mark == :explained and heap.objects[number].is_alive() { waiting.push(Address(number)) }
-  }
-
-  // This goes a layer at a time, so that the reads for many objects can overlap.
-  while not waiting.is_empty() {
-    for object in waiting.take() {
-      var field = heap.object(object).newest_field
-      while field != no_slot {
-        Slot { target, next, .. } = heap.slot(field)
-        if replace(edit marks[Int(target)], :explained) == :unseen { waiting.push(target) }
-        field = next
-      }
-    }
-  }
-
-  marks
+  reached(heap, object => object.references == 0 or object.count != Int(object.references))
+    .map(is_reached => if is_reached { Mark.explained } else { Mark.unseen })
 }

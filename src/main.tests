@@ -97,6 +97,26 @@ test "an early free, the release that caused it, and the use that follows" with 
   })
 }
 
+test "a holder that survives is named at the end, and the object is counted once" with scenarios {
+  log = "new p Box; new a Row; store p x a; retain a; root g a; release p; release a; free a f.c:3;"
+    + "retain p; root h p"
+  with_tool(() => {
+    expect run_log(log) == found("""
+      Freed while still referenced at line 8: Row a
+        Freed in the top level (f.c:3)
+        Stack: the top level
+        Held by root g, stored in the top level at line 5
+
+      Freed while still referenced at line 8: Row a
+        Freed in the top level (f.c:3)
+        Stack: the top level
+        Held by field x of Box p, stored in the top level at line 3
+
+      Replayed 10 events on 2 objects: 1 object freed while referenced.
+      """)
+  })
+}
+
 test "an early free is still printed if the log breaks off after it" with scenarios {
   with_tool(() => {
     outcome = run_log("new a T; root g a; free a; retain")

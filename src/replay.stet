@@ -3,11 +3,12 @@ import ./addresses { Address, addresses_of, an_owner, is_object, null }
 import ./batch { Batch, Event, Line, Mistake, Run, RunId, base }
 import ./books { Books }
 import ./cycles
-import ./findings { Checkpoint, Cycle, EarlyFree, Findings, Holder, Mismatch, StaleUse }
+import ./findings { Checkpoint, Cycle, EarlyFree, Findings, Holder, Mismatch, StaleUse, Subject }
 import ./heap { Heap, Slot, SlotId, no_slot }
 import ./ledger { Call, Kind, Remainder }
 import ./lookahead { Lookahead, step_size }
 import ./notebook { is_note }
+import ./reach { reached }
 import ./words { Word, no_word }
 
 // The ways in which a log, and not the program that wrote it, can be wrong.
@@ -19,11 +20,16 @@ pub type BadLog =
   | no_caller
   | wrong_return(named: Word, running: Word)
 
+type Free { subject: Subject, call: Call }
+
 pub type Replay {
   pub readonly refused_line: Int,
   pub readonly books: Books,
   pub readonly findings: Findings,
   pub readonly text: ProofOnly<List<u8>> = proof_only([]),  // All that has been replayed.
+
+  // The fields that still point to an object which was freed while their holder was dying.
+  excused: Map<SlotId, Free> = Map(),
 }
   // For each object, the unmatched calls account exactly for the gap between its count and its
   // references. That holds after every event, and in every mismatch that's reported.
@@ -138,7 +144,8 @@ pub fn Replay.finish(edit self) {
     not object.is_alive() or object.count == object.references
   }
 
-  // This comes first, since judging an object makes its count match.
+  // These come first, since judging an object makes its count match.
+  @report_surviving_holders()
   @findings.cycles = @leaked_cycles()
   @findings.still_held = @books.heap.holds_by_owner()
   for number in 0..@books.heap.objects.size {
@@ -158,6 +165,18 @@ pub fn Replay.finish(edit self) {
 
   @findings.mismatches.sort_by_int(mismatch => mismatch.subject.created_line)
   @findings.late_calls = @books.late_calls.take()
+}
+
+// A holder that's still in use wasn't dying after all, so what it points to was freed early.
+fn Replay.report_surviving_holders(edit self) {
+  if @excused.is_empty() { return }
+  is_in_use = reached(@books.heap, object => object.count > 0)
+  var slots = @excused.keys().filter(slot => is_in_use[Int(@books.heap.slot(slot).holder)])
+  slots.sort_by(slot => (@excused[slot].call.line, -@books.heap.slot(slot).ticket.line()))
+  for dangling in slots.chunks_by(slot => @excused[slot].call.line) {
+    Free { subject, call } = @excused[dangling[0]]
+    @findings.early_frees.push(EarlyFree { subject, free: call, holders: @holders(dangling) })
+  }
 }
 
 fn Replay.leaked_cycles(edit self) -> List<Cycle> {
@@ -263,9 +282,17 @@ inline fn Replay.store(
   runs: [Run],
 ) {
   slot = @books.edit_heap().field(holder, field)
-  if @books.heap.slot(slot).target != null { @books.empty(slot, :drop, event, runs) }
+  @clear(slot, event, runs)
   if object != null and @may_use(object, :store, event, runs) {
     @books.fill(slot, object, :store, event, runs)
+  }
+}
+
+inline fn Replay.clear(edit self, slot: SlotId, event: Event, runs: [Run]) {
+  if @books.heap.slot(slot).target != null {
+    @books.empty(slot, :drop, event, runs)
+  } else if not @excused.is_empty() {
+    @excused.swap_remove(slot)
   }
 }
 
@@ -319,7 +346,7 @@ inline fn Replay.free(edit self, object: Address, event: Event, runs: [Run]) {
 }
 
 // A destructor releases its fields without clearing them, so a child is freed while its dying
-// parent still points to it. That's no fault.
+// parent still points to it. That's no fault, unless the parent survives.
 spec fn is_kept_by(heap: Heap, object: Address, slot: Int) -> Bool {
   holder = heap.slots.get(slot)?.holder else return false
   is_dying =
@@ -350,7 +377,7 @@ inline fn Replay.drop_dying_references(edit self, object: Address, event: Event,
     invariant only_drops_dying(@books.heap, old @books.heap, object)
 
     field = @books.edit_heap().pop_field(object)
-    if @books.heap.slot(field).target != null { @books.empty(field, :drop, event, runs) }
+    @clear(field, event, runs)
     @books.edit_heap().remove_slot(field)
   }
 
@@ -358,6 +385,8 @@ inline fn Replay.drop_dying_references(edit self, object: Address, event: Event,
   while slot != no_slot {
     (holder, older) = (@books.heap.slot(slot).holder, @books.heap.older_reference(slot))
     if is_object(holder) and @books.heap.object(holder).count <= 0 {
+      call = @call(:free, event, runs)
+      @excused[slot] = Free { subject: @books.subject(object), call }
       @books.empty(slot, :drop, event, runs)
     }
 

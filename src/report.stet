@@ -224,7 +224,9 @@ fn summary(findings: Findings) -> Text {
   }
 
   if not findings.early_frees.is_empty() {
-    parts.push("{findings.early_frees.size.with_noun("object")} freed while referenced")
+    // A free is reported again if another of its holders turns out not to have been dying.
+    objects = Set.of(findings.early_frees.map(early => early.free.line)).size
+    parts.push("{objects.with_noun("object")} freed while referenced")
   }
 
   if not findings.stale_uses.is_empty() {

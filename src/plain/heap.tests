@@ -38,3 +38,15 @@ pub fn Heap.holder(self, place: Place) -> Holder {
     :owner(name) => :owner(name)
   }
 }
+
+// Returns the objects that have a count, and all that those, the roots and the owners lead to.
+pub fn Heap.in_use(self) -> Set<Name> {
+  var used = Set.of(@objects.filter((_, object) => object.count > 0).keys())
+  for _ in 0..@objects.size {
+    for to in @references {
+      if not (to.place is :field(holder, _) and not used.has(holder)) { used.add(to.target) }
+    }
+  }
+
+  used
+}

@@ -12,12 +12,16 @@ pub data Refusal { message: Text }
 const no_caller = Refusal { message: "no function is running, so there's no caller" }
 const null_object = Refusal { message: "null isn't an object" }
 
+// A pointer that a dying holder has to a freed object, and what's reported if the holder survives.
+type Excused { holder: Name, place: Place, early: EarlyFree }
+
 pub type Replay {
   pub readonly line: Int = 0,
   pub readonly findings: Findings = Findings {},
   stack: List<Name> = [],
   heap: Heap = Heap {},
   unmatched: List<Finding> = [],
+  excused: List<Excused> = [],
 
   // These two only decide the order of findings that tie.
   used: Set<Name> = Set(),           // The objects that have had a call since the last checkpoint.
@@ -54,6 +58,13 @@ pub fn Replay.apply(edit self, event: Event) {
 
 // Judges the objects that are still alive. No event may follow.
 pub fn Replay.finish(edit self) {
+  in_use = @heap.in_use()
+  left = @excused.filter(pointer => in_use.has(pointer.holder)).map(pointer => pointer.early)
+  for _, same in left.group_by(early => early.subject) {
+    holders = same.flat_map(early => early.holders).reversed()
+    @findings.early_frees.push(EarlyFree { ..same[0], holders })
+  }
+
   for (object, owner) in @holds {
     count = @heap.references_to(object).count(reference => reference.place == :owner(owner))
     @findings.still_held.grow_by(count, owner)
@@ -144,6 +155,7 @@ fn Replay.undo(edit self, reference: Reference, call: Call) {
 }
 
 fn Replay.clear(edit self, place: Place, cause: Call) {
+  @excused.retain(pointer => pointer.place != place)
   for reference in @heap.references.filter(reference => reference.place == place) {
     @undo(reference, Call { ..cause, kind: :drop })
   }
@@ -195,6 +207,13 @@ fn Replay.free(edit self, object: Name, free: Call) {
   for reference in @heap.references_to(object).reversed() {
     if reference.place is :field(holder, _) and @heap.objects[holder].count <= 0 {
       @clear(reference.place, free)
+      early = EarlyFree {
+        subject: @heap.objects[object].subject,
+        free,
+        holders: [(@heap.holder(reference.place), @heap.filled_by(reference))],
+      }
+
+      @excused.push(Excused { holder, place: reference.place, early })
     }
   }
 

@@ -154,7 +154,7 @@ fn summary(findings: Findings) -> Text {
   objects = Set.of(unmatched.map(found => found.subject)).size
   parts = [
     "{unmatched.size.with_noun("unmatched call")} on {objects.with_noun("object")}",
-    "{findings.early_frees.size.with_noun("object")} freed while referenced",
+    "{Set.of(findings.early_frees.map(early => early.subject)).size.with_noun("object")} freed while referenced",
     "{sections.count(section => section == :stale).with_noun("use")} after free",
     sections.count(section => section == :cycle).with_noun("leaked cycle"),
     "{sections.count(section => section == :late).with_noun("call")} matched only after a checkpoint",
