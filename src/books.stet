@@ -157,6 +157,13 @@ pub inline fn Books.empty(edit self, slot: SlotId, kind: Kind, event: Event, run
   proved require @is_balanced(), kind.sign > 0
   claim @is_balanced(), @heap.is_like(old @heap)
   claim @heap.targets == (old @heap.targets).with_item_at(Int(slot), null)
+  claim every from: SlotId {
+    every to in 0..@heap.slots.size {
+      if from != slot and to != Int(slot) and (old @heap).leads_to(from, to) {
+        @heap.leads_to(from, to)
+      }
+    }
+  }
 
   object = @heap.slot(slot).target
   if @heap.slot(slot).ticket.source() is :known(origin) {

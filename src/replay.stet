@@ -332,7 +332,12 @@ inline fn Replay.free(edit self, object: Address, event: Event, runs: [Run]) {
     }
   }
 
-  // One that has neither a count nor a reference isn't.
+  // Any other holder's pointer is remembered, in case that holder isn't dying after all.
+  claim every slot in 0..heap.slots.size {
+    if is_excusable(heap, object, slot) { @excused.has(SlotId(slot)) }
+  }
+
+  // One that has neither a count nor a reference isn't reported.
   claim if heap.objects.get(Int(object)) is some(freed)
       and freed.count <= 0
       and not heap.targets.has(object) {
@@ -354,6 +359,14 @@ spec fn is_kept_by(heap: Heap, object: Address, slot: Int) -> Bool {
   object != null and heap.targets[slot] == object and not is_dying
 }
 
+spec fn is_excusable(heap: Heap, object: Address, slot: Int) -> Bool {
+  holder = heap.slots.get(slot)?.holder else return false
+  object != null
+    and heap.targets[slot] == object
+    and holder != object
+    and not is_kept_by(heap, object, slot)
+}
+
 spec fn has_holder(holders: [Holder], slot: Slot) -> Bool {
   any holder in holders { names_slot(holder, slot) }
 }
@@ -372,9 +385,15 @@ spec fn names_slot(holder: Holder, slot: Slot) -> Bool {
 // Empties an object's own fields, and those of the dying objects that point to it.
 inline fn Replay.drop_dying_references(edit self, object: Address, event: Event, runs: [Run]) {
   claim only_drops_dying(@books.heap, old @books.heap, object)
+  claim every id in 0..@books.heap.slots.size {
+    if is_excusable(old @books.heap, object, id) { @excused.has(SlotId(id)) }
+  }
 
   while @books.heap.object(object).newest_field != no_slot {
     invariant only_drops_dying(@books.heap, old @books.heap, object)
+    invariant every id, target in @books.heap.targets {
+      if is_excusable(old @books.heap, object, id) { target == object }
+    }
 
     field = @books.edit_heap().pop_field(object)
     @clear(field, event, runs)
@@ -383,7 +402,20 @@ inline fn Replay.drop_dying_references(edit self, object: Address, event: Event,
 
   var slot = @books.edit_heap().newest_reference(object)
   while slot != no_slot {
+    invariant slot == no_slot or @books.heap.targets.get(Int(slot)) == object
+    invariant only_drops_dying(@books.heap, old @books.heap, object)
+    invariant every id in 0..@books.heap.slots.size {
+      if is_excusable(old @books.heap, object, id) {
+        @excused.has(SlotId(id)) or @books.heap.leads_to(slot, id)
+      }
+    }
+
     (holder, older) = (@books.heap.slot(slot).holder, @books.heap.older_reference(slot))
+    prove older != slot
+    prove every id in 0..@books.heap.slots.size {
+      if @books.heap.leads_to(slot, id) { id == Int(slot) or @books.heap.leads_to(older, id) }
+    }
+
     if is_object(holder) and @books.heap.object(holder).count <= 0 {
       call = @call(:free, event, runs)
       @excused[slot] = Free { subject: @books.subject(object), call }
