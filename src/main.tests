@@ -1,6 +1,7 @@
 // These tests run the real main on a simulated machine.
 import server/scenarios { CommandResult, run_command }
 import ./any_log { any_log }
+import ./lives { short_lives }
 import ./logs { lines }
 import ./plain/command { plain_result }
 
@@ -277,6 +278,15 @@ test "the output is the plain version's, with most lines cut in two" (seed: u64)
 
 test "the output is the plain version's, in many batches" (seed: u64, length: u8) with scenarios {
   log = any_log(seed, length)
+  scenarios.run(main_with_small_pieces, autostart: false, () => expect_plain_result(log))
+}
+
+test "the output is the plain version's, for many lives at one address" (seed: u64) with scenarios {
+  with_tool(() => expect_plain_result(short_lives(seed)))
+}
+
+test "the output is the plain version's, for lives that span batches" (seed: u64) with scenarios {
+  log = short_lives(seed)
   scenarios.run(main_with_small_pieces, autostart: false, () => expect_plain_result(log))
 }
 

@@ -17,7 +17,7 @@ pub data Subject { name: Name, type_name: Name, created_line: Int }
 pub data Finding { subject: Subject, call: Call, origin: Call? = none, fault: Fault }
 
 pub type Fault =
-  | stale(freed_line: Int)
+  | stale(freed_line: Int, suspect: Call?)
   | unmatched(count: Int, references: Int, freed_line: Int?)
   | cycle(size: Int)
   | late(partner: Call)

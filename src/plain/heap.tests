@@ -5,6 +5,7 @@ import ./findings { Call, Fault, Finding, Holder, Name, Subject }
 pub data Object {
   subject: Subject,
   freed_line: Int? = none,
+  suspect: Call? = none,
   count: Int = 1,
   fields: List<Name> = [],  // In the order that they were first stored to.
   account: Account = Account.new(),

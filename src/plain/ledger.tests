@@ -6,7 +6,14 @@ import ./findings { Call }
 pub type EntryId = Int
 
 // A drop or a receive `undoes` a store or a give.
-type Entry { call: Call, undoes: EntryId?, partner: EntryId? = none, was_checked: Bool = false }
+type Entry {
+  call: Call,
+  frames: List<Int>,  // From the top level to the function that made the call.
+  undoes: EntryId?,
+  partner: EntryId? = none,
+  was_checked: Bool = false,
+  was_cancelled_at_checkpoint: Bool = false,
+}
 
 type Shelf = handed | own_ups | own_downs | inner_ups | inner_downs
 
@@ -21,9 +28,9 @@ pub type Account {
 
 pub fn Account.new() -> Account { Account {} }
 
-pub fn Account.add(edit self, call: Call, depth: Int, undoes: EntryId?) -> EntryId {
-  id = @entries.size
-  @entries.push(Entry { call, undoes })
+pub fn Account.add(edit self, call: Call, frames: [Int], undoes: EntryId?) -> EntryId {
+  (id, depth) = (@entries.size, frames.size - 1)
+  @entries.push(Entry { call, frames, undoes })
   shelf: Shelf = match call.kind {
     :receive => :handed
     :new | :retain | :drop => :own_ups
@@ -87,6 +94,27 @@ pub fn Account.reconcile(edit self) {
   }
 
   for item in @waiting { @entries[item.id].was_checked = item.shelf != :handed }
+}
+
+pub fn Account.after_checkpoint(edit self) {
+  for edit entry in @entries {
+    entry.was_cancelled_at_checkpoint = entry.partner is not none
+  }
+}
+
+// Returns the last call that cancelled with a reference of a caller that's still running.
+pub fn Account.suspect(self, running: [Int]) -> Call? {
+  last = @entries.last_where(entry => {
+    partner = @entries[entry.partner else return false]
+    owner = partner.frames[partner.frames.size - 1]
+    entry.call.kind is :release | :store | :give
+      and not entry.was_cancelled_at_checkpoint
+      and partner.call.kind is :new | :retain | :receive
+      and entry.frames[..entry.frames.size - 1].has(owner)
+      and running.has(owner)
+  })
+
+  last?.call
 }
 
 // Of the calls that share a line, the newest is reported first.

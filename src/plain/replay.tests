@@ -4,7 +4,7 @@ import ./cycles { leaked_cycles }
 import ./heap { Heap, Object, Place, Reference }
 import ./ledger { EntryId }
 import ./lines { Direction, Event }
-import ./findings { Call, EarlyFree, Finding, Findings, Kind, Name, Subject }
+import ./findings { Call, EarlyFree, Fault, Finding, Findings, Kind, Name, Subject }
 import ./report { shown }
 
 pub data Refusal { message: Text }
@@ -19,6 +19,7 @@ pub type Replay {
   pub readonly line: Int = 0,
   pub readonly findings: Findings = Findings {},
   stack: List<Name> = [],
+  frames: List<Int> = [0],  // The line at which each running function began, outermost first.
   heap: Heap = Heap {},
   unmatched: List<Finding> = [],
   excused: List<Excused> = [],
@@ -36,7 +37,10 @@ pub fn Replay.apply(edit self, event: Event) {
   match event {
     :blank => return
     :invalid(expected) => fail Refusal { message: "expected {expected}" }
-    :call(function) => @stack.insert(0, function)
+    :call(function) => {
+      @stack.insert(0, function)
+      @frames.push(@line)
+    }
     :leave(function) => @leave(function)
     :new(object, type_name, site) => @create(object, type_name, @call(:new, site))
     :retain(object, site) => @change_count(object, 1, @call(:retain, site))
@@ -92,6 +96,7 @@ fn Replay.leave(edit self, named: Name) {
 
   for _, edit object in @heap.objects { object.account.leave(@stack.size) }
   _ = @stack.remove(0)
+  @frames.pop()
 }
 
 fn Replay.is_alive(self, address: Name) -> Bool {
@@ -119,12 +124,13 @@ fn Replay.may_use(edit self, address: Name, call: Call) -> Bool {
   object = @heap.objects.get(address)
     else fail Refusal { message: "{shown(address)} was never created by a new" }
   freed_line = object.freed_line else return true
-  @findings.calls.push(Finding { subject: object.subject, call, fault: :stale(freed_line) })
+  fault = Fault.stale(freed_line, object.suspect)
+  @findings.calls.push(Finding { subject: object.subject, call, fault })
   false
 }
 
 fn Replay.record(edit self, object: Name, call: Call, undoes: EntryId? = none) -> EntryId {
-  entry = @heap.objects[object].account.add(call, depth: call.stack.size, undoes)
+  entry = @heap.objects[object].account.add(call, @frames[..call.stack.size + 1], undoes)
   @used.add(object)
   @collect_late_calls(object)
   entry
@@ -222,6 +228,7 @@ fn Replay.free(edit self, object: Name, free: Call) {
   var holders =
     dangling.map(reference => (@heap.holder(reference.place), @heap.filled_by(reference)))
   for received in @judge(object) { holders.push((:function, received)) }
+  @heap.objects[object].suspect = @heap.objects[object].account.suspect(@frames)
   if not holders.is_empty() {
     @findings.early_frees.push(EarlyFree { subject: @heap.objects[object].subject, free, holders })
   }
@@ -236,6 +243,7 @@ fn Replay.free(edit self, object: Name, free: Call) {
 fn Replay.checkpoint(edit self, name: Name) {
   @findings.checkpoints.push((@line, name))
   for object in @used.keys() + @heap.objects.keys() { @reconcile(object) }
+  for _, edit object in @heap.objects { object.account.after_checkpoint() }
   @used.clear()
 }
 

@@ -41,7 +41,7 @@ pub fn early_free_text(early: EarlyFree) -> Text {
 type Section = stale | unmatched | cycle | late
 
 table section_of(fault: Fault) -> Section {
-  :stale(_)           => :stale
+  :stale(_, _)        => :stale
   :unmatched(_, _, _) => :unmatched
   :cycle(_)           => :cycle
   :late(_)            => :late
@@ -91,6 +91,15 @@ fn group_text(group: [Finding], checkpoints: [(Int, Name)]) -> Text {
     origin => "began with the {origin.kind.name} in {place(origin)}",
     "began elsewhere",
   )
+  lines += tally(
+    group.filter_map(found => if found.fault is :stale(_, some(took)) {
+      source(took)
+    } else {
+      none
+    }),
+    took => "after the {event_name(took.kind)} in {place(took)} took a caller's reference",
+    "after other calls",
+  )
   lines.push(
     "First at line {call.line}, on {shown(subject.type_name)} {shown(subject.name)}, {outcome(fault)}"
   )
@@ -103,8 +112,12 @@ fn group_text(group: [Finding], checkpoints: [(Int, Name)]) -> Text {
   lines.join("\n  ") + "\n\n"
 }
 
+fn event_name(kind: Kind) -> Str {
+  if kind is :give | :receive { "handover" } else { kind.name }
+}
+
 fn wording(section: Section, kind: Kind) -> (Text, Text) {
-  event = if kind is :give | :receive { "handover" } else { kind.name }
+  event = event_name(kind)
   match (section, kind) {
     (:stale, _) => ("Use after free", "This {event} comes after the object was freed.")
     (:cycle, _) => (
@@ -128,7 +141,7 @@ fn wording(section: Section, kind: Kind) -> (Text, Text) {
 
 fn outcome(fault: Fault) -> Text {
   match fault {
-    :stale(line) => "which was freed at line {line}"
+    :stale(line, _) => "which was freed at line {line}"
     :unmatched(count, references, freed_line) => {
       ending = freed_line.map(line => "was freed at line {line}") else "ends"
       "which {ending} with count {count.with_commas()} and {references.with_noun("reference")}"
