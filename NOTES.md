@@ -15,6 +15,7 @@
 3. An object that's freed while still referenced is reported at that event, along with its holder. If the holder seemed to be dying, that's printed when the log ends.
 4. A function that returns with its own calls on an object in balance is never blamed for it, unless a checkpoint or the object's free came while it ran.
 5. A log that can't be understood is refused with its line number, and is never called clean.
+6. A use after free names its object's suspect if it has one, and never a call on an earlier object at that address.
 
 ## Other rules
 - An object's real references are the fields and roots that point to it, and those that were handed to an owner or to a function that's still running. The top level never returns.
@@ -23,5 +24,7 @@
 - A cycle that a leaked object or another cycle holds may not be reported until that one is fixed.
 - An owner that holds no reference hands nothing back, so the release that follows is blamed.
 - Names are compared as they're spelled, so `0xAB` and `0xab` are two objects.
-- Calls are grouped by their kind, function and site, with the largest group first. A group shows its three commonest types and stacks, and a stack shows eight functions.
+- Calls are grouped by their kind, function and site, with the largest group first. A group shows its three commonest types, stacks and suspects, with ties in the order of its calls, and a stack shows eight functions.
+- Suspects with the same kind, function and site share a line. A `root` is called a store.
+- A reference that a caller dropped from a field or a root makes no suspect. In `handover OBJECT from caller`, it's the caller that hands over, so that's the function that can be a suspect, with no site.
 - A refused log gets no report, apart from the early frees before its bad line.

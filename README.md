@@ -48,11 +48,15 @@ If you keep a free list, log a `free` when an object goes on it, and a `new` whe
 | Extra release | A release has no retain. |
 | Missing retain | A reference was stored or handed over by code that didn't own it. |
 | Freed while still referenced | This names every holder, and is printed as soon as the free is read. A holder whose count was 0 is taken to be in its destructor, and is only named if it's still in use with that pointer when the log ends. |
-| Use after free | An event names an object that has been freed. |
+| Use after free | An event names an object that has been freed. The call that's named is often correct, so the object's suspect is named too. |
 | Leaked cycle | The counts match, but the objects are only held by each other. |
 | Late partner | A call was unmatched at a checkpoint, and its partner came afterward. |
 
 Calls cancel within their own function first, and then in the smallest part of the call tree that has both. So the number of calls left is exact, but which ones is a best guess. If two helpers each retain an object and only one is meant to, declare that one's handover, and the blame moves to the other.
+
+A helper may use up its caller's reference without declaring it, and that alone is no finding. But if the object is then used after its free, the report says `1 after the release in hash (h.c:3) took a caller's reference`. That call is the object's *suspect*: the last release, store or handover that cancels with a reference of one of its function's callers, at any depth. That caller has to be still running at the free, and to have created the reference, retained it or been handed it. There may be no suspect.
+
+A call that a checkpoint has already cancelled is never a suspect. So a checkpoint between a helper's extra release and its caller's release moves the blame to the caller.
 
 ## How it works
 Every core reads pieces of the log and parses them into batches (src/pieces.stet, src/parser.stet). One core at a time replays the batches in order (src/replay.stet). It notes each call in a notebook, where nearly all of them cancel, and only passes the rest on to the ledger, which pairs calls in the general way (src/books.stet, src/ledger.stet). src/main.counts tells the compiler which branches are usual, and slow/train.sh makes it again.

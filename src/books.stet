@@ -9,6 +9,7 @@ import ./ledger { Call, Kind, Ledger, Origin, Remainder }
 import ./notebook { Note, Notebook, discard_notes, is_note, no_note }
 import ./partners { are_partners }
 import ./position { Position }
+import ./suspects { Suspect, Suspects, no_suspect }
 import ./tickets { NoteId, Source, Ticket }
 import ./words { Word, no_word }
 
@@ -20,6 +21,7 @@ pub type Books {
   pub late_calls: List<LateCall>,
   notebook: Notebook,
   ledger: Ledger,
+  suspects: Suspects,
   taken: List<NoteId>,
   twin_tickets: Map<NoteId, ledger.Ticket>,  // For the ups whose twins have just been posted.
 }
@@ -64,6 +66,7 @@ pub fn Books.new() -> Books {
     late_calls: [],
     notebook: Notebook.new(),
     ledger: Ledger.new(),
+    suspects: Suspects.new(),
     taken: [],
     twin_tickets: Map(),
   }
@@ -75,6 +78,10 @@ pub inline fn Books.edit_heap(self) -> edit Heap { @heap }
 pub fn Books.subject(self, address: Address) -> Subject {
   object = @heap.object(address)
   Subject { address, type_name: object.type_name, created_line: object.created_line }
+}
+
+pub fn Books.suspect(self, address: Address) -> Suspect? {
+  @suspects.at(@heap.object(address).suspect())
 }
 
 inline fn note_of(kind: Kind, event: Event) -> Note {
@@ -97,7 +104,7 @@ inline fn Books.after_notes(edit self, object: Address, runs: [Run]) {
 
 pub inline fn Books.create(edit self, object: Address, event: Event) {
   proved require @is_balanced(), not @is_alive(object), object != null
-  claim @is_balanced()
+  claim @is_balanced(), @suspect(object) is none
 
   line = @position.line(event.line)
   @heap.object(object).create(Word(event.detail), line)
@@ -437,25 +444,29 @@ pub fn Books.checkpoint(edit self, event: Event, runs: [Run]) {
   }
 }
 
-// Whether nothing refers to an object, and all of its calls cancel in the notebook.
-pub inline fn Books.has_nothing_left(self, address: Address) -> Bool {
+// Whether nothing refers to an object, and all of its calls cancel in the notebook with no suspect.
+pub inline fn Books.has_nothing_left(self, address: Address, now: Line, runs: [Run]) -> Bool {
   proved require @is_balanced(), @is_alive(address)
   claim if result { @notebook.total(@heap.object(address).newest_note) == 0 }
 
   object = @heap.object(address)
-  object.references == 0 and not object.has_account() and object.count == 0
+  object.references == 0
+    and not object.has_account()
+    and object.count == 0
+    and not @notebook.has_owned(object, now, runs)
 }
 
 // An object's gap can't be lost with it.
-pub inline fn Books.mark_freed(edit self, address: Address, event: Event) {
+pub inline fn Books.mark_freed(edit self, address: Address, event: Event, suspect: Suspect?) {
   proved require @is_balanced(), @is_alive(address)
   proved require @heap.object(address).count == @heap.object(address).references
-  claim @is_balanced()
+  claim @is_balanced(), @suspect(address) == suspect
 
   line = @position.line(event.line)
+  id = if suspect is some(call) { @suspects.number(call) } else { no_suspect }
   edit object = @heap.object(address)
   discard_notes(edit object)
-  object.mark_freed(line)
+  object.mark_freed(line, id)
 }
 
 // Brings the ledger up to an event, for one object.

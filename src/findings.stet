@@ -1,6 +1,7 @@
 // What a replay finds, before it's put into words.
 import ./addresses { Address }
 import ./ledger { Blame, Call }
+import ./suspects { Suspect }
 import ./words { Word }
 
 // One object. Its address may be used again, but its `created_line` is its own.
@@ -33,7 +34,7 @@ pub type Holder =
 pub data EarlyFree { subject: Subject, free: Call, holders: List<Holder> }
 
 // A call on an object that had been freed.
-pub data StaleUse { subject: Subject, call: Call, freed_line: Int }
+pub data StaleUse { subject: Subject, call: Call, freed_line: Int, suspect: Suspect? }
 
 // A call that made a count differ at a checkpoint, though its partner came afterward.
 pub data LateCall { subject: Subject, blame: Blame, partner: Call }

@@ -6,6 +6,7 @@
 import ./addresses { Address, an_owner, null }
 import ./ledger { AccountId }
 import ./referrers { Chains, xor_of, xor_of_few, xors_after_change }
+import ./suspects { SuspectId, no_suspect }
 import ./tickets { NoteId, Ticket, no_ticket }
 import ./words { Word, no_word }
 
@@ -17,11 +18,12 @@ pub type SlotId = distinct u32
 
 pub const no_slot = SlotId(0)
 
-// An object's state is one of these, or `first_account` plus its account in the ledger.
-const never_created: u32 = 0
-const freed: u32 = 1
-const no_account: u32 = 2
-const first_account: u32 = 3
+// An object's state is one of these, `freed` less its suspect, or `first_account` plus its account
+// in the ledger.
+const freed: i32 = -1
+const never_created: i32 = 0
+const no_account: i32 = 1
+const first_account: i32 = 2
 
 pub type Object {
   pub count: Int = 0,  // Once the object is freed, this is the line of that.
@@ -31,13 +33,17 @@ pub type Object {
   pub readonly newest_field: SlotId = no_slot,
   referrers: u32 = 0,  // The XOR of their slots, or the newest of those once they're linked.
   pub newest_note: NoteId = 0,
-  state: u32 = never_created,
+  state: i32 = never_created,
 }
 
 pub inline fn Object.is_alive(self) -> Bool { @state >= no_account }
 
 pub fn Object.freed_line(self) -> Int? {
-  if @state == freed { @count } else { none }
+  if @state <= freed { @count } else { none }
+}
+
+pub fn Object.suspect(self) -> SuspectId {
+  if @state <= freed { SuspectId(freed - @state) } else { no_suspect }
 }
 
 pub inline fn Object.has_account(self) -> Bool { @state >= first_account }
@@ -45,17 +51,17 @@ pub inline fn Object.is_alive_without_account(self) -> Bool { @state == no_accou
 pub fn Object.account(self) -> AccountId { AccountId(@state - first_account) }
 
 pub fn Object.set_account(edit self, account: AccountId?) {
-  @state = account.map(id => first_account + u32(id)) else no_account
+  @state = account.map(id => first_account + i32(id)) else no_account
 }
 
 pub inline fn Object.create(edit self, type_name: Word, line: Int) {
   (@count, @created_line, @type_name, @state) = (1, line, type_name, no_account)
 }
 
-pub inline fn Object.mark_freed(edit self, line: Int) {
+pub inline fn Object.mark_freed(edit self, line: Int, suspect: SuspectId) {
   require @references == 0
 
-  (@count, @state) = (line, freed)
+  (@count, @state) = (line, freed - i32(suspect))
 }
 
 // A place that can hold a reference.

@@ -38,8 +38,9 @@ pub data Origin { kind: Kind, function: Word, site: Word }
 pub data Blame { call: Call, origin: Origin? = none }
 
 // What's left in an account. `held` has the references that were handed to a frame that's still
-// running. They're real, so they aren't blamed.
-pub data Remainder { blames: List<Blame> = [], held: List<Call> = [] }
+// running. They're real, so they aren't blamed. `suspect` is the last call that closing the account
+// paired with a reference of a caller that's still running.
+pub data Remainder { blames: List<Blame> = [], held: List<Call> = [], suspect: Call? = none }
 
 // Whether there's just one call for each step of a gap, and all of them go its way.
 pub spec fn Remainder.accounts_for(self, gap: Int) -> Bool {
@@ -131,6 +132,7 @@ pub type Ledger {
   checkpoint_line: Int = 0,
   checkpoint_frames: Snapshot = Snapshot.new(),
   late_pairs: List<LatePair> = [],
+  suspect: Call? = none,  // This only has a meaning just after `reconcile`.
 }
   // The totals count the entries that are on the account's shelves.
   claim every id, account in @accounts {
@@ -454,7 +456,7 @@ pub fn Ledger.close(edit self, account: AccountId, calls: Calls) -> Remainder {
   claim every blame in result.blames { (old self).may_blame(blame.call, calls) }
 
   @reconcile(account, calls)
-  var left = Remainder {}
+  var left = Remainder { suspect: @suspect }
   while not @account(account).levels.is_empty() {
     invariant @is_closing(old self, account, left), @spares_held(old self, left, calls)
 
@@ -515,6 +517,7 @@ fn Ledger.reconcile(edit self, account: AccountId, calls: Calls) {
   claim @only_pairs(old self), @is_settled(account), @keeps_held(old self, calls)
 
   @catch_up(account, calls)
+  @suspect = none  // The pairs so far were in frames that have returned.
   @settle_across(account, [:own_ups, :inner_ups], other_ups: @account(account).handed)
   @settle_across(account, [:handed], other_ups: 0)
   @remove_empty_levels(account)
@@ -670,6 +673,7 @@ inline fn Ledger.cancel(
 
     up = @pop(up_level, ups)
     down = @pop(down_level, downs)
+    if ups != :inner_ups { @note_if_suspect(down, partner: up) }
     @pair(up, down)
   }
 }
@@ -703,6 +707,14 @@ inline fn Ledger.note_if_late(edit self, id: Id<Entry>, partner: Id<Entry>) {
 
   object = @account(entry.account).object
   @late_pairs.push(LatePair { object, blame: entry.blame(), partner: @entries.at(partner).call })
+}
+
+// If a frame is still running, it's a caller of every frame that began after it.
+inline fn Ledger.note_if_suspect(edit self, id: Id<Entry>, partner: Id<Entry>) {
+  (down, up) = (@entries.at(id), @entries.at(partner))
+  if up.call.kind != :drop and up.frame < down.frame and down.call.line > (@suspect?.line else 0) {
+    @suspect = down.call
+  }
 }
 
 // Finds or adds the level of the running function or of its caller. The caller's is below the

@@ -5,7 +5,7 @@
 // ledger would pair it with, so telling the ledger about the rest gives the same findings as
 // telling it about all.
 import ./addresses { Address }
-import ./batch { Line, RunId, base }
+import ./batch { Line, Run, RunId, base }
 import ./heap { Object, SlotId, no_slot }
 import ./ledger { Kind, Origin }
 import ./tickets { NoteId }
@@ -37,6 +37,11 @@ pub data Note {
 }
 
 pub inline fn Note.is_up(self) -> Bool { @kind.sign > 0 }
+
+// Whether it's a reference that a run created, retained or was handed, and that run is still going.
+pub inline fn Note.is_owned(self, now: Line, runs: [Run]) -> Bool {
+  @kind is :new | :retain | :receive and runs[Int(@run)].last_line > now
+}
 
 // What a note and the older ones in its list add up to.
 spec data Total { gap: Int }
@@ -97,6 +102,16 @@ pub inline fn Notebook.take_partner(self, edit object: Object, run: RunId) -> No
   id = try @partner(object, run)
   object.newest_note = @note(id).older
   id
+}
+
+pub inline fn Notebook.has_owned(self, object: Object, now: Line, runs: [Run]) -> Bool {
+  var id = object.newest_note
+  while is_note(id) {
+    if @note(id).is_owned(now, runs) { return true }
+    id = @note(id).older
+  }
+
+  false
 }
 
 pub inline fn discard_notes(edit object: Object) {

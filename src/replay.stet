@@ -9,6 +9,7 @@ import ./ledger { Call, Kind, Remainder }
 import ./lookahead { Lookahead, step_size }
 import ./notebook { is_note }
 import ./reach { reached }
+import ./suspects { Suspect }
 import ./words { Word, no_word }
 
 // The ways in which a log, and not the program that wrote it, can be wrong.
@@ -158,7 +159,7 @@ pub fn Replay.finish(edit self) {
       continue
     }
 
-    for received in @judge(Address(number), freed_line: none) {
+    for received in @judge(Address(number), freed_line: none).held {
       @findings.still_held.increment(@books.position.calls.function(received.stack))
     }
   }
@@ -256,10 +257,16 @@ inline fn Replay.may_use(
 }
 
 fn Replay.note_stale_use(edit self, object: Address, kind: Kind, event: Event, runs: [Run]) {
+  // A use after free has the suspect that the latest free at its address found.
+  claim if succeeds {
+    @findings.stale_uses.last() is some(stale) and stale.suspect == (old @books).suspect(object)
+  }
+
   if object == null { fail BadLog.null_object }
   freed_line = @books.heap.object(object).freed_line() else fail BadLog.never_created(object)
   call = @call(kind, event, runs)
-  @findings.stale_uses.push(StaleUse { subject: @books.subject(object), call, freed_line })
+  (subject, suspect) = (@books.subject(object), @books.suspect(object))
+  @findings.stale_uses.push(StaleUse { subject, call, freed_line, suspect })
 }
 
 inline fn Replay.may_hand_over(
@@ -346,8 +353,13 @@ inline fn Replay.free(edit self, object: Address, event: Event, runs: [Run]) {
 
   if not @may_use(object, :free, event, runs) { return }
   @drop_dying_references(object, event, runs)
-  if not @books.has_nothing_left(object) { @judge_freed(object, event, runs) }
-  @books.mark_freed(object, event)
+  suspect = if @books.has_nothing_left(object, event.line, runs) {
+    none
+  } else {
+    @judge_freed(object, event, runs)
+  }
+
+  @books.mark_freed(object, event, suspect)
 }
 
 // A destructor releases its fields without clearing them, so a child is freed while its dying
@@ -432,7 +444,7 @@ spec fn only_drops_dying(heap: Heap, was: Heap, object: Address) -> Bool {
   }
 }
 
-fn Replay.judge_freed(edit self, object: Address, event: Event, runs: [Run]) {
+fn Replay.judge_freed(edit self, object: Address, event: Event, runs: [Run]) -> Suspect? {
   spec heap = old @books.heap
   spec reported = old @findings.early_frees.size
   proved require @books.is_alive(object)
@@ -454,7 +466,7 @@ fn Replay.judge_freed(edit self, object: Address, event: Event, runs: [Run]) {
   dangling = @books.edit_heap().references(object)
   var holders = @holders(dangling)
   @books.post_notes_of(object, event, runs)
-  held = @judge(object, freed_line: @books.position.line(event.line))
+  Remainder { held, suspect, .. } = @judge(object, freed_line: @books.position.line(event.line))
   holders.append(held.map(received => Holder.function(received)))
   if not holders.is_empty() {
     free = @call(:free, event, runs)
@@ -468,6 +480,9 @@ fn Replay.judge_freed(edit self, object: Address, event: Event, runs: [Run]) {
 
     @books.discard(slot)
   }
+
+  Call { kind, stack, site, .. } = try suspect
+  Suspect { kind, function: @books.position.calls.function(stack), site }
 }
 
 // The slots come newest first, and their holders oldest first.
@@ -488,9 +503,8 @@ fn Replay.holder(self, slot: Slot) -> Holder {
   :field(@books.subject(slot.holder), filled_by(slot))
 }
 
-// Compares an object's count with its references for the last time. Returns the handovers by which
-// running functions hold it.
-fn Replay.judge(edit self, address: Address, freed_line: Int?) -> List<Call> {
+// Compares an object's count with its references for the last time, and reports any mismatch.
+fn Replay.judge(edit self, address: Address, freed_line: Int?) -> Remainder {
   spec counted = (old @books.heap.objects).get(Int(address))?.count else 0
   spec traced = (old @books.heap.targets).count_of(address)
   proved require @books.is_alive(address), not is_note(@books.heap.object(address).newest_note)
@@ -501,26 +515,32 @@ fn Replay.judge(edit self, address: Address, freed_line: Int?) -> List<Call> {
     at == Int(address) or (object.is_like(was) and object.references == was.references)
   }
 
-  claim every call in result { call.kind == :receive }
+  claim every call in result.held { call.kind == :receive }
 
   // A mismatch is reported just if there is one, and with the heap's own numbers.
-  claim if counted == traced + result.size {
+  claim if counted == traced + result.held.size {
     @findings.mismatches == old @findings.mismatches
   } else {
     @findings.mismatches.last() is some(found)
       and @findings.mismatches == old @findings.mismatches + [found]
       and found.subject.address == address
       and found.count == counted
-      and found.references == traced + result.size
+      and found.references == traced + result.held.size
   }
 
   count = @books.heap.object(address).count
-  Remainder { blames, held } = @books.close(address)
-  references = Int(@books.heap.object(address).references) + held.size
+  left = @books.close(address)
+  references = Int(@books.heap.object(address).references) + left.held.size
   if count != references {
     subject = @books.subject(address)
-    @findings.mismatches.push(Mismatch { subject, count, references, freed_line, blames })
+    @findings.mismatches.push(Mismatch {
+      subject,
+      count,
+      references,
+      freed_line,
+      blames: left.blames,
+    })
   }
 
-  held
+  left
 }

@@ -1,4 +1,5 @@
 import ./logs { findings_of, stored_line }
+import ./words { Words }
 
 // Returns the kind and the line of each call that's blamed.
 fn blamed(log: Str) -> List<(Kind, Int)> {
@@ -136,6 +137,53 @@ test "whoever was handed an object is its holder" {
 
 test "the top level has no caller to hand over to" {
   expect findings_of("new a T; handover a {each("to", "from")} caller") fails BadLog.no_caller
+}
+
+// Frees `a` after a log and then uses it. Returns the kind and the function of its suspect.
+fn suspect(log: Str) -> Text? {
+  found = try findings_of("{log}; free a; retain a").stale_uses[0].suspect
+  "{found.kind.name} in {Words.text(found.function)}"
+}
+
+const helper = "call helper; release a; return"
+
+test "a suspect takes a reference that a caller created, retained or was handed" {
+  owned = each(
+    "new a T",
+    "call f; new a T; release a; retain a",
+    "call f; {make}",
+    "new a T; handover a to pool; call f; handover a from pool",
+  )
+  expect suspect("{owned}; {each("", "call g; call h")}; {helper}") == "release in helper"
+  expect findings_of("{owned}; {helper}; free a").is_clean()
+}
+
+test "the suspect is the last such call, of any kind" {
+  expect suspect("{make}; retain a; {helper}; call last; release a") == "release in last"
+  expect suspect("new a T; call f; handover a to pool; return") == "give in f"
+  expect suspect("new a T; call f; call steal; handover a from caller; release a") == "give in f"
+}
+
+test "a call that took some other reference isn't a suspect" {
+  log = each(
+    "call f; new a T; {helper}; return",
+    "call f; new a T; return; {helper}",
+    "new a T; root g a; root g null; {helper}",
+    "new a T; release a; {helper}; call f; retain a",
+  )
+  expect suspect(log) is none
+}
+
+test "a checkpoint after a helper's release clears it, and its caller is blamed" {
+  expect suspect("{make}; checkpoint; {helper}") == "release in helper"
+  expect suspect("{make}; {helper}; checkpoint") is none
+  expect blamed("{make}; {helper}; release a") == [(:release, 6)]
+  expect blamed("{make}; {helper}; checkpoint; release a") == [(:release, 9)]
+}
+
+test "a suspect outlasts a checkpoint, a return and a second free" {
+  uses = findings_of("call f; {make}; {helper}; free a; checkpoint; return; free a; store a x null")
+  expect uses.stale_uses.map(stale => stale.suspect?.kind) == [:release, :release]
 }
 
 // Returns the line of each late call, and that of its partner.

@@ -4,6 +4,7 @@ import ./calls { Calls, Stack }
 import ./findings { EarlyFree, Findings, Holder, Mismatch, Subject }
 import ./ledger { Blame, Call, Kind, Origin }
 import ./replay { BadLog }
+import ./suspects { Suspect }
 import ./words { Word, Words, no_word }
 
 const shown_functions = 8
@@ -12,7 +13,7 @@ const shown_functions = 8
 const shown_variants = 3
 
 // A call that's reported. `index` says which finding it came from.
-type Item { subject: Subject, blame: Blame, index: Int }
+type Item { subject: Subject, blame: Blame, index: Int, suspect: Suspect? = none }
 
 // What it takes to turn numbers back into names.
 pub type Report { pub calls: read Calls }
@@ -66,7 +67,8 @@ pub fn Report.conclusion(self, findings: Findings) -> Text {
 fn Report.stale_uses(self, findings: Findings) -> Text {
   var items = List<Item>(), text = ""
   for index, stale in findings.stale_uses {
-    items.push(Item { subject: stale.subject, blame: Blame.of(stale.call), index })
+    blame = Blame.of(stale.call)
+    items.push(Item { subject: stale.subject, blame, index, suspect: stale.suspect })
   }
 
   for group in @groups(items) {
@@ -173,11 +175,12 @@ fn Report.groups(self, take items: List<Item>) -> List<List<Item>> {
 // Describes a group, and ends in the middle of a line about its first object.
 fn Report.details(self, group: [Item]) -> Text {
   var seen = Set<Int>(), types = Map<Word, Int>(), stacks = Map<Stack, Int>()
-  var origins = Map<Origin, Int>()
+  var origins = Map<Origin, Int>(), suspects = Map<Suspect, Int>()
   for item in group {
     if seen.add(item.subject.created_line) { types.increment(item.subject.type_name) }
     stacks.increment(item.blame.call.stack)
     if item.blame.origin is some(origin) { origins.increment(origin) }
+    if item.suspect is some(suspect) { suspects.increment(suspect) }
   }
 
   type_list = commonest(types, name => @name(name), "of other types").join(", ")
@@ -190,11 +193,20 @@ fn Report.details(self, group: [Item]) -> Text {
     text.add("  {line}\n")
   }
 
+  for line in commonest(suspects, suspect => @suspect(suspect), "after other calls") {
+    text.add("  {line}\n")
+  }
+
   text + "  First at line {group[0].blame.call.line}, on {@object(group[0].subject)}"
 }
 
 fn Report.origin(self, origin: Origin) -> Text {
   "began with the {origin.kind.name} in {@function_at(origin.function, origin.site)}"
+}
+
+fn Report.suspect(self, suspect: Suspect) -> Text {
+  place = @function_at(suspect.function, suspect.site)
+  "after the {event_name(suspect.kind)} in {place} took a caller's reference"
 }
 
 // Describes the few commonest keys, each after its count, and then counts the rest.
