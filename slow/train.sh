@@ -23,3 +23,4 @@ restyled '$1 == "store" && $3 == "entry" { print "handover", entry = $4, "to poo
 restyled '$1 != "handover"'
 restyled '$1 != "store" && $1 != "checkpoint"'
 restyled '{ gsub(/0x/, "0x0000"); sub(/[a-z]+\.c:/, "src/extension/modules/cache/&") } 1'
+restyled '$1 == "release" { print "call helper\n" $0 "\nreturn"; next } 1'

@@ -7,7 +7,7 @@ import ./heap { Heap, Slot, SlotId, no_slot }
 import ./ledger
 import ./ledger { Call, Kind, Ledger, Origin, Remainder }
 import ./notebook { Note, Notebook, discard_notes, is_note, no_note }
-import ./partners { are_partners }
+import ./partners { are_last_partners, are_partners }
 import ./position { Position }
 import ./suspects { Suspect, Suspects, no_suspect }
 import ./tickets { NoteId, Source, Ticket }
@@ -444,16 +444,56 @@ pub fn Books.checkpoint(edit self, event: Event, runs: [Run]) {
   }
 }
 
-// Whether nothing refers to an object, and all of its calls cancel in the notebook with no suspect.
-pub inline fn Books.has_nothing_left(self, address: Address, now: Line, runs: [Run]) -> Bool {
+// What the notebook can tell of an object that's being freed.
+pub type Ending = balanced(Suspect?) | needs_ledger
+
+// Nearly always, nothing refers to a freed object, and all of its calls cancel in the notebook.
+pub inline fn Books.end_notes(edit self, address: Address, now: Line, runs: [Run]) -> Ending {
   proved require @is_balanced(), @is_alive(address)
-  claim if result { @notebook.total(@heap.object(address).newest_note) == 0 }
+  claim @is_balanced(), @only_posts(old self, address)
+  claim if result is :balanced(_) {
+    @heap.object(address).references == 0 and @heap.object(address).count == 0
+  }
 
   object = @heap.object(address)
-  object.references == 0
-    and not object.has_account()
-    and object.count == 0
-    and not @notebook.has_owned(object, now, runs)
+  if object.references != 0 or object.has_account() or object.count != 0 { return :needs_ledger }
+  if not @notebook.has_owned(object, now, runs) { return :balanced(none) }
+  @end_owned_notes(address, now, runs)
+}
+
+fn Books.end_owned_notes(edit self, object: Address, now: Line, runs: [Run]) -> Ending {
+  proved require @is_balanced(), @is_alive(object)
+  proved require @notebook.total(@heap.object(object).newest_note) == 0
+  claim @is_balanced(), @only_posts(old self, object)
+
+  @take_notes(object, now, runs)
+  ending = @ending_of_taken(now, runs)
+  if ending is :needs_ledger { @post_taken(object, runs) } else { @taken.clear() }
+  ending
+}
+
+// Goes back through the notes a pair at a time, until one is sure to be the suspect.
+inline fn Books.ending_of_taken(self, now: Line, runs: [Run]) -> Ending {
+  for at in 0..@taken.size by 2 {
+    (second, first) = (@notebook.note(@taken[at]), @notebook.note(@taken[at + 1]))
+    (up, down) = if second.is_up() { (second, first) } else { (first, second) }
+    before = if at + 2 < @taken.size { @notebook.note(@taken[at + 2]).line } else { 0 }
+    if are_last_partners(first, second, before, runs) {
+      if not up.is_callers(down, now, runs) { continue }
+    } else {
+      // Its partner doesn't matter if every up that's left is a caller's.
+      is_suspect = not down.is_up() and @taken[at..].all(id => {
+        not @notebook.note(id).is_up() or @notebook.note(id).is_callers(down, now, runs)
+      })
+
+      if not is_suspect { return :needs_ledger }
+    }
+
+    function = @position.function(runs, down.run)
+    return :balanced(Suspect { kind: down.kind, function, site: down.site })
+  }
+
+  :balanced(none)
 }
 
 // An object's gap can't be lost with it.

@@ -43,6 +43,11 @@ pub inline fn Note.is_owned(self, now: Line, runs: [Run]) -> Bool {
   @kind is :new | :retain | :receive and runs[Int(@run)].last_line > now
 }
 
+// Whether a caller of the down's function owns it.
+pub inline fn Note.is_callers(self, down: Note, now: Line, runs: [Run]) -> Bool {
+  @run < down.run and @is_owned(now, runs)
+}
+
 // What a note and the older ones in its list add up to.
 spec data Total { gap: Int }
 

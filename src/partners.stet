@@ -28,6 +28,16 @@ pub inline fn are_partners(
   before < runs[Int(around_first)].first_line and runs[Int(around_second)].last_line < after
 }
 
+// The same for the newest two of a freed object's notes, which add up to nothing. A free pairs the
+// innermost calls first, apart from handed references.
+pub inline fn are_last_partners(first: Note, second: Note, before: Line, runs: [Run]) -> Bool {
+  if first.is_up() == second.is_up() { return false }
+  if before == 0 { return true }
+
+  (shared, _) = nearest_caller(second.run, at_most: first.run, runs)
+  before < runs[Int(shared)].first_line and first.kind != :receive and second.kind != :receive
+}
+
 // Goes from a run to its callers until one isn't later than `at_most`. Returns that one, and the
 // one before it.
 inline fn nearest_caller(from: RunId, at_most: RunId, runs: [Run]) -> (RunId, RunId) {

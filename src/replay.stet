@@ -353,10 +353,9 @@ inline fn Replay.free(edit self, object: Address, event: Event, runs: [Run]) {
 
   if not @may_use(object, :free, event, runs) { return }
   @drop_dying_references(object, event, runs)
-  suspect = if @books.has_nothing_left(object, event.line, runs) {
-    none
-  } else {
-    @judge_freed(object, event, runs)
+  suspect = match @books.end_notes(object, event.line, runs) {
+    :balanced(found) => found
+    :needs_ledger => @judge_freed(object, event, runs)
   }
 
   @books.mark_freed(object, event, suspect)
