@@ -441,3 +441,47 @@ test "a group shows its three commonest suspects, and counts the others" with sc
       """)
   })
 }
+
+test "a function that was handed a reference may store it and then retain it" with scenarios {
+  (log, summary) = each(
+    (
+      "call f; {make_row}; root g a; retain a; checkpoint; release a; return",
+      "Replayed 10 events on 1 object",
+    ),
+    (
+      "call f; new h Box; root g h; {make_row}; store h x a; # not an event; retain a; checkpoint;"
+        + "release a; return",
+      "Replayed 12 events on 2 objects",
+    ),
+    (
+      "call f; {make_row}; handover a to pool; retain a f.c:2",
+      "Handed over and still held, so not blamed: 1 by pool, 1 by f.\nReplayed 7 events on 1 object",
+    ),
+  )
+  stdout = "{summary}: every count matches its references.\n"
+  with_tool(() => { expect run_log(log) == CommandResult { stdout } })
+}
+
+test "only the very next event counts as a store's retain" with scenarios {
+  log = "call f; {make_row}; root g a; retain a f.c:2; return;"
+    + "call k; call make; new b Row; handover b to caller; return;"
+    + "root j b; call log; return; retain b k.c:7"
+  with_tool(() => {
+    expect run_log(log) == found("""
+      Missing release in f
+        This function is handed a reference, and doesn't release it.
+        1 call on 1 object: 1 Row
+        1 from f
+        1 began with the new in make
+        First at line 4, on Row a, which ends with count 2 and 1 reference
+
+      Missing release in k (k.c:7)
+        This retain has no release.
+        1 call on 1 object: 1 Row
+        1 from k
+        First at line 17, on Row b, which ends with count 2 and 1 reference
+
+      Replayed 17 events on 2 objects: 2 unmatched calls on 2 objects.
+      """)
+  })
+}
