@@ -3,7 +3,17 @@
 import random
 
 // A # stands for a site.
-const steps: List<Text> = [
+const stores: List<Text> = [
+  "root g a #",
+  "store box x a #",
+  "store box y a #",
+  "handover a to caller #",
+  "handover a to pool #",
+]
+
+const getter = "call get;retain a #;handover a to caller #;return"
+
+const other_steps: List<Text> = [
   "call f",
   "call g",
   "return",
@@ -11,32 +21,40 @@ const steps: List<Text> = [
   "release a #",
   "call h;retain a #;return",
   "call h;release a #;return",
-  "call get;retain a #;handover a to caller #;return",
-  "root g a #",
+  getter,
   "root g null #",
-  "store box x a #",
-  "store box y a #",
-  "handover a to caller #",
   "handover a from caller #",
-  "handover a to pool #",
   "handover a from pool #",
   "checkpoint",
 ]
+
+// After any of these, the running function holds a handed reference.
+const handovers: List<Text> = [
+  getter,
+  "{getter};retain a #",
+  "{getter};call h;release a #;return",
+  "call steal;handover a from caller #",
+  "handover a to pool #;handover a from pool #",
+]
+
+// How a function that has just been handed a reference stores one more.
+pub type Order = store_first | retain_first
 
 // The ways to get from one of a life's last calls to the next.
 const paths: List<Text> = ["", "", "call f", "call g", "return", "return;call g"]
 
 type Writer {
   rng: random.Rng,
+  order: Order,
   log: List<Text> = [],
   depth: Int = 0,
   count: Int = 0,
   pooled: Int = 0,
 }
 
-pub fn short_lives(seed: u64) -> Text {
-  var writer = Writer { rng: random.new(seed) }
-  mix = List.filled_by(10, _ => writer.pick(steps))
+pub fn short_lives(seed: u64, order: Order = :store_first) -> Text {
+  var writer = Writer { rng: random.new(seed), order }
+  mix = List.filled_by(10, _ => writer.pick(stores + other_steps))
   for _ in 0..20 { writer.life(mix) }
   writer.log.join("\n") + "\n"
 }
@@ -64,11 +82,22 @@ fn Writer.life(edit self, mix: [Text]) {
   @write("new box Box;{birth}")
   for _ in 0..@rng.below(12) {
     step = @pick(mix)
-    @write(step)
+    if @rng.below(10) == 0 { @receive_and_store() } else { @write(step) }
   }
 
   if @rng.below(8) > 0 { @let_go() }
   @write_nearby("release box;free a;free box;retain a #")
+}
+
+// The call at the end keeps a later retain from being the store's next event in just one order.
+fn Writer.receive_and_store(edit self) {
+  (handover, store) = (@pick(handovers), @pick(stores))
+  var both: List<Text> = [
+    store.replace("#", "store.c:{@log.size}"),
+    "retain a retain.c:{@log.size}",
+  ]
+  if @order == :retain_first { both.reverse() }
+  @write("{handover};{both.join(";")};call h;return")
 }
 
 fn Writer.let_go(edit self) {

@@ -1,3 +1,4 @@
+import ./lives { short_lives }
 import ./logs { findings_of, stored_line }
 import ./words { Words }
 
@@ -216,6 +217,20 @@ test "counts that match at a checkpoint are clean, however their calls are sprea
     "new a T; handover a to pool; checkpoint; handover a from pool; checkpoint; release a",
   )
   expect findings_of(log).is_clean()
+}
+
+// Returns the kind and the site of each call that's blamed, late, an origin or a suspect.
+fn named_sites(log: Str) -> List<(Kind, Word)> {
+  findings = findings_of(log)
+  blames = findings.mismatches.flat_map(m => m.blames) + findings.late_calls.map(call => call.blame)
+  blames.map(blame => (blame.call.kind, blame.call.site))
+    + blames.filter_map(blame => blame.origin).map(origin => (origin.kind, origin.site))
+    + findings.stale_uses.filter_map(stale => stale.suspect).map(call => (call.kind, call.site))
+}
+
+test "with a handed reference, a store and its retain can come in either order" (seed: u64) {
+  expect named_sites(short_lives(seed, :store_first))
+    == named_sites(short_lives(seed, :retain_first))
 }
 
 // Returns the line of the store that closed each leaked cycle, and the cycle's size.

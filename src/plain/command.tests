@@ -8,8 +8,9 @@ import ./report { conclusion, early_free_text }
 
 pub fn plain_result(log: [u8]) -> CommandResult {
   var replay = Replay.new(), stderr = ""
-  for line in log.split('\n') {
-    replay.apply(parse_line(line)) catch refusal {
+  events = log.split('\n').map(line => parse_line(line))
+  for at, event in events {
+    replay.apply(event, later: events[at + 1..]) catch refusal {
       stderr = "missing-release: line {replay.line}: {system.unquoted_line(refusal.message)}\n"
       break
     }

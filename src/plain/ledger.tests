@@ -128,6 +128,8 @@ pub fn Account.held(self) -> List<Call> {
   handed.map(item => @entries[item.id].call)
 }
 
+pub fn Account.is_handed_to(self, depth: Int) -> Bool { not @on(depth, [:handed]).is_empty() }
+
 pub fn Account.call(self, id: EntryId) -> Call { @entries[id].call }
 pub fn Account.partner(self, id: EntryId) -> Call { @call(@partner_id(id)) }
 

@@ -23,6 +23,8 @@ pub type Replay {
   heap: Heap = Heap {},
   unmatched: List<Finding> = [],
   excused: List<Excused> = [],
+  next_retain: (Name, Call)? = none,  // The event after this one, if that's a retain.
+  moved_line: Int = 0,                // That of the last retain that was made before its store.
 
   // These two only decide the order of findings that tie.
   used: Set<Name> = Set(),           // The objects that have had a call since the last checkpoint.
@@ -32,8 +34,9 @@ pub type Replay {
 pub fn Replay.new() -> Replay { Replay {} }
 
 // Takes the log's next line.
-pub fn Replay.apply(edit self, event: Event) {
+pub fn Replay.apply(edit self, event: Event, later: [Event]) {
   @line += 1
+  if event != :blank { @next_retain = @first_retain(later) }
   match event {
     :blank => return
     :invalid(expected) => fail Refusal { message: "expected {expected}" }
@@ -43,7 +46,9 @@ pub fn Replay.apply(edit self, event: Event) {
     }
     :leave(function) => @leave(function)
     :new(object, type_name, site) => @create(object, type_name, @call(:new, site))
-    :retain(object, site) => @change_count(object, 1, @call(:retain, site))
+    :retain(object, site) => if @line != @moved_line {
+      @change_count(object, 1, @call(:retain, site))
+    }
     :release(object, site) => @change_count(object, -1, @call(:release, site))
     :store(holder, field, object, site) => if @may_use(holder, @call(:store, site)) {
       @heap.objects[holder].fields.push_unique(field)
@@ -58,6 +63,23 @@ pub fn Replay.apply(edit self, event: Event) {
   }
 
   @findings.event_count += 1
+}
+
+fn Replay.first_retain(self, later: [Event]) -> (Name, Call)? {
+  at = try later.find_where(event => event != :blank)
+  :retain(object, site) = later[at] else return none
+  (object, Call { ..@call(:retain, site), line: @line + 1 + at })
+}
+
+// The running function is about to store an object or hand it over.
+fn Replay.move_retain_up(edit self, object: Name) {
+  (retained, call) = copy @next_retain else return
+  if retained == object
+      and @is_alive(object)
+      and @heap.objects[object].account.is_handed_to(@stack.size) {
+    @change_count(object, 1, call)
+    (@next_retain, @moved_line) = (none, call.line)
+  }
 }
 
 // Judges the objects that are still alive. No event may follow.
@@ -151,6 +173,7 @@ fn Replay.change_count(edit self, object: Name, change: Int, call: Call) {
 }
 
 fn Replay.refer(edit self, place: Place, target: Name, call: Call) {
+  @move_retain_up(target)
   entry = @record(target, call)
   @heap.references.push(Reference { place, target, entry })
 }
@@ -168,6 +191,8 @@ fn Replay.clear(edit self, place: Place, cause: Call) {
 }
 
 fn Replay.store(edit self, place: Place, object: Name, store: Call) {
+  // The retain comes before all that the store does to its object, which may begin with a drop.
+  if @heap.references_to(object).any(to => to.place == place) { @move_retain_up(object) }
   @clear(place, store)
   if not object.is_empty() and @may_use(object, store) { @refer(place, object, store) }
 }
@@ -182,6 +207,7 @@ fn Replay.caller_handover(edit self, object: Name, direction: Direction, site: N
 
   own = @call(own_kind, site)
   if not @may_use(object, own) { return }
+  if direction == :to { @move_retain_up(object) }
 
   // The site is in the running function, so the caller's half has none.
   callers = Call { ..@call(callers_kind, []), stack: @stack[1..] }
