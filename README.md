@@ -38,7 +38,9 @@ Have your program print a line for each event, from one thread. If it may crash,
 
 A name is any word without spaces, so an OBJECT can be what `%p` prints, and a SITE can be `row.c:41`. `(nil)` and `0x0` mean `null`. Indentation, blank lines and lines that begin with `#` are ignored. Don't log weak pointers. For an object that the interpreter made, log a `new` and a `handover OBJECT to interpreter` when you first see it.
 
-If you keep a free list, log a `free` when an object goes on it, and a `new` when it comes off. Log a retain before the store or the handover that it's for. NOTES.md says what happens otherwise.
+If you keep a free list, log a `free` when an object goes on it, and a `new` when it comes off. NOTES.md says what happens otherwise.
+
+Log a retain before the store or the handover that it's for, or as the very next event after it. In a function that holds a handed reference to the object, a retain that's the very next event after its `store`, `root` or `handover OBJECT to ...` pairs as though it had come just before.
 
 ## What it reports
 

@@ -38,6 +38,7 @@ pub type Action =
   | to_owner
   | from_owner
   | checkpoint
+  | before_store  // A store or a give is next, and then a retain or the batch's end.
   | leave         // The base returns.
   | rebase        // The event's run becomes the base.
   | wrong_return  // The event's run returns under another name.
@@ -46,7 +47,8 @@ pub type Action =
 // `object` is a position in the batch's `objects`. For a store or a root, `detail` has positions
 // too, and for a handover with the caller it's the caller's run. For a malformed line it's the
 // Mistake. Otherwise it's a Word: a type, an owner, the site of a borrow's release, or the name of
-// a checkpoint or of a function that returns.
+// a checkpoint or of a function that returns. A `before_store` has its store's line and object,
+// and the rest is its retain's.
 pub data Event {
   action: Action,
   span: u8 = 0,  // How many lines later a borrow's release is.
@@ -67,6 +69,16 @@ pub inline fn Event.field(self) -> u32 { @detail & 0xffff }
 pub fn Event.halves(self) -> (Event, Event) {
   retain = Event { action: :retain, run: @run, line: @line, object: @object, site: @site }
   (retain, Event { ..retain, action: :release, line: @line + @span, site: Word(@detail) })
+}
+
+// For a `before_store`, returns the retain that follows the store, unless the batch ends there.
+pub inline fn Event.next_retain(self) -> Event? {
+  (object, line) = (u16(@detail >> 16), Line(@detail & 0xffff))
+  if line == 0 {
+    none
+  } else {
+    Event { action: :retain, run: @run, line, object, site: @site }
+  }
 }
 
 pub inline fn Event.caller(self) -> RunId { RunId(@detail) }
@@ -93,8 +105,10 @@ pub type Batch {
   pub fields: List<Word> = [],
   pub line_count: Line = 0,
   pub blank_count: Line = 0,
-  pub readonly run: RunId = base,  // The one that's running after the last line.
+  pub readonly run: RunId = base,            // The one that's running after the last line.
+  pub readonly first_retained: u16? = none,  // The object, if the very first event is a retain.
   depth: Int = 0,
+  last_store: Line = 0,  // The line of the latest store or give, if blank lines aren't counted.
   pub text: ProofOnly<List<u8>> = proof_only([]),  // What it was parsed from.
 }
 
@@ -122,11 +136,40 @@ pub fn Batch.restart(edit self) {
 
   @runs.extend([unknown, unknown])
   (@line_count, @blank_count, @run, @depth) = (0, 0, base, 0)
+  (@first_retained, @last_store) = (none, 0)
 }
 
 pub inline fn Batch.caller(self) -> RunId { @runs[Int(@run)].caller }
 
 pub inline fn Batch.add(edit self, event: Event) { @events.push(event) }
+
+pub inline fn Batch.add_store(edit self, store: Event) {
+  @add(store)
+  @last_store = store.line - @blank_count
+}
+
+pub inline fn Batch.add_retain(edit self, retain: Event) {
+  if retain.line - @blank_count == @last_store + 1 {
+    if @last_store == 0 {
+      @first_retained = retain.object
+    } else {
+      @announce_store(retain.site, u32(retain.object) << 16 | u32(retain.line))
+    }
+  }
+
+  @add(retain)
+}
+
+// If the last event is a store, its retain may be in a later batch.
+pub fn Batch.end(edit self) {
+  if 0 < @last_store and @last_store == @line_count - @blank_count { @announce_store(no_word, 0) }
+}
+
+inline fn Batch.announce_store(edit self, site: Word, detail: u32) {
+  store = @events[@events.size - 1]
+  @events[@events.size - 1] = Event { ..store, action: :before_store, site, detail }
+  @add(store)
+}
 
 pub inline fn Batch.add_release(edit self, release: Event) {
   if edit @events.last() is some(last)

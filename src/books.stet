@@ -132,6 +132,26 @@ pub inline fn Books.release(edit self, object: Address, event: Event, runs: [Run
   @after_notes(object, runs)
 }
 
+// Sends the store or the give that comes next to the ledger, where it can wait for its retain.
+pub fn Books.expect_retain(edit self, object: Address, store: Event, runs: [Run]) {
+  proved require @is_balanced(), @is_alive(object)
+  claim @is_balanced()
+
+  @post_notes_of(object, store, runs)
+  @ledger.expect_retain_after(@position.line(store.line))
+}
+
+// If a store is waiting, this pairs it, unless the next event is a retain of its object.
+pub fn Books.stop_waiting(edit self, retained_next: Address?) {
+  proved require @is_balanced()
+  claim @is_balanced()
+
+  object = @ledger.waiting_object() else return
+  if retained_next == object { return }
+  @ledger.stop_waiting()
+  @after_posting(object)
+}
+
 // Fills an empty slot, by a store or a give.
 pub inline fn Books.fill(
   edit self,

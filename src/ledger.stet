@@ -132,7 +132,9 @@ pub type Ledger {
   checkpoint_line: Int = 0,
   checkpoint_frames: Snapshot = Snapshot.new(),
   late_pairs: List<LatePair> = [],
-  suspect: Call? = none,  // This only has a meaning just after `reconcile`.
+  suspect: Call? = none,       // This only has a meaning just after `reconcile`.
+  waiting_line: Int = 0,       // That of a store or a give that may wait for its retain.
+  waiting: AccountId? = none,  // The account in which it does.
 }
   // The totals count the entries that are on the account's shelves.
   claim every id, account in @accounts {
@@ -282,6 +284,28 @@ pub fn Ledger.record(edit self, account: AccountId, call: Call, origin: Origin, 
   claim if call.kind == :receive { @holds(call, calls) }
 
   @post(account, @entries.add(Entry { call, origin, account }), maker(call, calls), calls)
+  if call.kind == :retain and @waiting == account { @stop_waiting() }
+}
+
+// If the store or the give at this line is in a function that holds a handed reference, it isn't
+// paired until its retain has been recorded. Any other event has to `stop_waiting` first.
+pub fn Ledger.expect_retain_after(edit self, line: Int) { @waiting_line = line }
+
+pub fn Ledger.waiting_object(self) -> Address? { @account(try @waiting).object }
+
+// Enters the call that's waiting as though it had only just been made.
+pub fn Ledger.stop_waiting(edit self) {
+  claim @keeps_gaps(old self)
+
+  account = @waiting.take() else panic("no call is waiting")
+  @waiting_line = 0
+  @mark_changed(account)
+  level = @account(account).levels.top
+  if level.is_none() { panic("a call is waiting in an empty account") }
+  proof top_of_pile(@levels, @account(account).levels, account)
+  down = @pop(level, :own_downs)
+  @add_own(level, down)
+  @remove_empty_levels(account)
 }
 
 // Records a store or a give, which the running function or its caller makes.
@@ -373,12 +397,20 @@ fn Ledger.add_own(edit self, level: Id<Level>, entry: Id<Entry>) {
 
   is_handed_later = @top_line(level, :handed) > @top_line(level, :own_ups)
   latest: Shelf = if is_handed_later { :handed } else { :own_ups }
-  if @levels.at(level).has(latest) {
+  if @should_wait(level, @entries.at(entry).call.line) {
+    @waiting = @entries.at(entry).account
+    @shelve(level, :own_downs, entry)
+  } else if @levels.at(level).has(latest) {
     up = @pop(level, latest)
     @pair(up, entry)
   } else {
     @shelve(level, :own_downs, entry)
   }
+}
+
+// A store that replaces its own object pairs with that drop, wherever its retain is.
+inline fn Ledger.should_wait(self, level: Id<Level>, line: Int) -> Bool {
+  line == @waiting_line and @levels.at(level).has(:handed) and @top_line(level, :own_ups) != line
 }
 
 inline fn Ledger.shelve(edit self, level: Id<Level>, shelf: Shelf, entry: Id<Entry>) {

@@ -328,6 +328,14 @@ test "a piece with more lines than a batch holds" with scenarios {
   with_tool(() => expect_plain_result(log))
 }
 
+test "a store's next event may be many batches later" with scenarios {
+  blanks = ";".repeat(100_000)
+  store = each("root g a", "handover a to caller")
+  next = each("retain a", "retain a; release a", "retain b", "call g; return; retain a", "")
+  log = "call f; new b T; {make_row}; retain a; checkpoint; {store}; {blanks}{next}"
+  with_tool(() => expect_plain_result(lines(log)))
+}
+
 // There's one for each way to be refused.
 const bad_lines: List<Text> = [
   "oops",

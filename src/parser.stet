@@ -61,6 +61,7 @@ pub fn Parser.parse(edit self, padded: [u8], edit batch: Batch) -> Size {
     at = @usual_lines(padded, end + 1, edit batch)
   }
 
+  batch.end()
   batch.objects = Addresses.find_each(@objects.words)
   batch.fields = words_of(@fields.words)
   batch.text = proof_only(padded[..at])
@@ -231,25 +232,24 @@ inline fn add_line(edit batch: Batch, form: Form, named: Named, tail: Tail, line
   match form {
     :call => batch.enter(first, line)
     :leave => batch.leave(first, line)
-    :retain => batch.add(event)
+    :retain => batch.add_retain(event)
     :release => batch.add_release(Event { ..event, action: :release })
     :free => batch.add(Event { ..event, action: :free })
     :new => batch.add(Event { ..event, action: :new, site: second, detail: u32(first) })
-    :store =>
-      batch.add(Event { ..event, action: :store, detail: place_detail(named.holder, named.field) })
-    :root => batch.add(Event { ..event, action: :root, detail: named.field })
+    :store => batch.add_store(Event {
+      ..event,
+      action: :store,
+      detail: place_detail(named.holder, named.field),
+    })
+    :root => batch.add_store(Event { ..event, action: :root, detail: named.field })
     :checkpoint =>
       batch.add(Event { ..event, action: :checkpoint, site: no_word, detail: u32(first) })
     :handover => {
       if first != to_word and first != from_word { return refuse(edit batch, :handover, line) }
       is_caller = second == caller_word
       detail = if is_caller { u32(batch.caller()) } else { u32(second) }
-      batch.add(Event {
-        ..event,
-        action: handover(first == to_word, is_caller),
-        site: third,
-        detail,
-      })
+      handed = Event { ..event, action: handover(first == to_word, is_caller), site: third, detail }
+      if first == to_word { batch.add_store(handed) } else { batch.add(handed) }
     }
   }
 }

@@ -18,6 +18,10 @@ fn parsed(text: Str) -> List<Text> {
       :retain | :release | :free | :to_caller | :from_caller => names[event.object]
       :borrow =>
         "{names[event.object]} until {event.halves().1.line} at {spelled(event.halves().1.site)}"
+      :before_store => {
+        next = event.next_retain().map(retain => "{retain.line} {names[retain.object]}")
+        "{names[event.object]} then {next else "_"}"
+      }
       :checkpoint | :leave | :wrong_return | :rebase => spelled(Word(event.detail))
       :malformed => Mistake.all[event.detail].name
     }
@@ -41,10 +45,15 @@ test "each form is read, however it's spaced" {
     ("retain a;release b x.c:1", "1 retain a;2 release b at x.c:1"),
     ("retain a s;call f;return;release a t", "1 borrow a until 4 at t at s;2 call f"),
     ("retain a;call f;release a", "1 retain a;2 call f;3 release a"),
-    ("store a next b x.c:1", "1 store a next b at x.c:1"),
+    ("store a next b x.c:1", "1 before_store b then _;1 store a next b at x.c:1"),
+    ("root g a;#;retain b s", "1 before_store a then 3 b at s;1 root g a;3 retain b at s"),
+    ("root g a;call f;return;retain a", "1 root g a;2 call f;4 retain a"),
     ("root g a;free a", "1 root g a;2 free a"),
     ("handover a to caller;handover a from caller", "1 to_caller a;2 from_caller a"),
-    ("handover a from pool x.c:1;handover a to to", "1 from_owner a pool at x.c:1;2 to_owner a to"),
+    (
+      "handover a from pool x.c:1;handover a to to",
+      "1 from_owner a pool at x.c:1;2 before_store a then _;2 to_owner a to",
+    ),
     ("checkpoint;checkpoint x", "1 checkpoint _;2 checkpoint x"),
   )
   text = "{lines};".replace(" ", each(" ", "\t", "  ")).replace(";", each("\n", "\r\n"))
@@ -55,7 +64,7 @@ test "names and tails of every length are read" {
   for size in 1..140 {
     name = "n".repeat(size)
     expect parsed("store {name} {name}f {name}o {name}s\n")
-      == ["1 store {name} {name}f {name}o at {name}s"]
+      == ["1 before_store {name}o then _", "1 store {name} {name}f {name}o at {name}s"]
     expect parsed("retain a {name}\nretain {name}\n") == ["1 retain a at {name}", "2 retain {name}"]
   }
 }
@@ -79,7 +88,8 @@ test "a release that's far from its retain is an event of its own" {
 }
 
 test "null can be written as printf writes it" {
-  expect parsed("root g {each("null", "(nil)", "0x0")}\n") == ["1 root g null"]
+  expect parsed("root g {each("null", "(nil)", "0x0")}\n")
+    == ["1 before_store null then _", "1 root g null"]
 }
 
 test "blank lines and comments keep their place, and spacing is free" {

@@ -114,9 +114,10 @@ fn Program.lock_and_unlock(edit self, object: Int) {
   @may_forget(release, :retain, retain)
 }
 
-// Stores what a getter returned, and still holds its own reference at a checkpoint.
+// Stores what a getter returned, and still holds its own reference at a checkpoint. It has an
+// object of its own, since that checkpoint would move the blame for any earlier missing retain.
 fn Program.keep_result(edit self) {
-  object = @rng.below(object_count)
+  object = object_count
   @log.extend(["call keep", "call get", "retain {object}", "handover {object} to caller", "return"])
   var both: List<Text> = ["root kept{@log.size} {object}", "retain {object}"]
   @rng.shuffle(edit both)
@@ -125,7 +126,7 @@ fn Program.keep_result(edit self) {
 
 fn correct_program(seed: u64) -> Program {
   var program = Program { rng: random.new(seed) }
-  for i in 0..object_count { program.log.extend(["new {i} T", "root {i} {i}"]) }
+  for i in 0..=object_count { program.log.extend(["new {i} T", "root {i} {i}"]) }
   for _ in 0..4 {
     if program.rng.below(4) == 0 { program.keep_result() }
     program.call_one(0)

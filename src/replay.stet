@@ -62,6 +62,10 @@ pub fn Replay.apply(edit self, batch: Batch) {
   objects = addresses_of(batch.objects)
   @books.edit_heap().grow_to(Int(objects.max() else null) + 1)
   @books.position.begin_batch(batch.runs)
+  if batch.line_count > batch.blank_count {
+    @books.stop_waiting(batch.first_retained.map(at => objects[at]))
+  }
+
   ahead = Lookahead.new(batch, objects)
   ahead.before_batch(@books.heap)
   for step in 0..batch.events.size.ceil_div(step_size) {
@@ -129,6 +133,7 @@ inline fn Replay.apply_event(
     }
     :to_owner => @give_to_owner(objects[event.object], event, runs)
     :from_owner => @take_back(objects[event.object], event, runs)
+    :before_store => @before_store(event, runs, objects)
     :checkpoint => @checkpoint(event, runs)
     :rebase => @rebase(event.run, event.line, runs)
     :leave | :wrong_return => @leave(event, runs)
@@ -144,6 +149,8 @@ pub fn Replay.finish(edit self) {
   claim every object in @books.heap.objects {
     not object.is_alive() or object.count == object.references
   }
+
+  @books.stop_waiting(retained_next: none)
 
   // These come first, since judging an object makes its count match.
   @report_surviving_holders()
@@ -278,6 +285,14 @@ inline fn Replay.may_hand_over(
 ) -> Bool {
   if @books.position.is_top_level(event.run) { fail BadLog.no_caller }
   @may_use(object, kind, event, runs)
+}
+
+// In a function that holds a handed reference, a retain that's the very next event after a store or
+// a give of its object pairs as though it had come first.
+fn Replay.before_store(edit self, event: Event, runs: [Run], objects: [Address]) {
+  object = objects[event.object]
+  if event.next_retain() is some(retain) and objects[retain.object] != object { return }
+  if @books.heap.object(object).is_alive() { @books.expect_retain(object, event, runs) }
 }
 
 inline fn Replay.store(

@@ -219,6 +219,16 @@ test "counts that match at a checkpoint are clean, however their calls are sprea
   expect findings_of(log).is_clean()
 }
 
+test "a retain only pairs with the store before it if their function holds a handed reference" {
+  expect blamed("{make}; root g a;; retain a") == []
+  expect blamed("{make}; retain a; root g a; retain a") == [(:retain, 5)]
+  expect blamed("{make}; root g a; retain a; retain a") == [(:retain, 7)]
+  expect blamed("{make}; root g a; checkpoint; retain a") == [(:retain, 7)]
+  expect blamed("new a T; root g a; retain a") == [(:retain, 3)]
+  expect blamed("{make}; call f; retain a; root g a; retain a") == [(:retain, 8)]
+  expect blamed("{make}; release a; retain a; root g a; retain a") == [(:retain, 8)]
+}
+
 // Returns the kind and the site of each call that's blamed, late, an origin or a suspect.
 fn named_sites(log: Str) -> List<(Kind, Word)> {
   findings = findings_of(log)
