@@ -24,3 +24,4 @@ restyled '$1 != "handover"'
 restyled '$1 != "store" && $1 != "checkpoint"'
 restyled '{ gsub(/0x/, "0x0000"); sub(/[a-z]+\.c:/, "src/extension/modules/cache/&") } 1'
 restyled '$1 == "release" { print "call helper\n" $0 "\nreturn"; next } 1'
+restyled '1; $3 == "entry" { print "retain", $4, $5; print "release", $4, $5 }'

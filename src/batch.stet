@@ -39,6 +39,7 @@ pub type Action =
   | from_owner
   | checkpoint
   | before_store  // A store or a give is next, and then a retain or the batch's end.
+  | after_store   // That retain.
   | leave         // The base returns.
   | rebase        // The event's run becomes the base.
   | wrong_return  // The event's run returns under another name.
@@ -149,15 +150,14 @@ pub inline fn Batch.add_store(edit self, store: Event) {
 }
 
 pub inline fn Batch.add_retain(edit self, retain: Event) {
-  if retain.line - @blank_count == @last_store + 1 {
-    if @last_store == 0 {
-      @first_retained = retain.object
-    } else {
-      @announce_store(retain.site, u32(retain.object) << 16 | u32(retain.line))
-    }
+  if retain.line - @blank_count != @last_store + 1 { return @add(retain) }
+  if @last_store == 0 {
+    @first_retained = retain.object
+    return @add(retain)
   }
 
-  @add(retain)
+  @announce_store(retain.site, u32(retain.object) << 16 | u32(retain.line))
+  @add(Event { ..retain, action: :after_store })
 }
 
 // If the last event is a store, its retain may be in a later batch.

@@ -95,7 +95,7 @@ inline fn Books.add_note(edit self, object: Address, note: Note) -> NoteId {
 }
 
 // Every change to an object's notes ends with this, unless it can't have an account yet.
-inline fn Books.after_notes(edit self, object: Address, runs: [Run]) {
+pub inline fn Books.after_notes(edit self, object: Address, runs: [Run]) {
   proved require @is_balanced(), @is_alive(object)
   claim @is_balanced(), @only_posts(old self, object)
 
@@ -115,9 +115,17 @@ pub inline fn Books.retain(edit self, object: Address, event: Event, runs: [Run]
   proved require @is_balanced(), @is_alive(object)
   claim @is_balanced()
 
+  @note_retain(object, event)
+  @after_notes(object, runs)
+}
+
+// If the object's account has downs, `after_notes` has to come next.
+pub inline fn Books.note_retain(edit self, object: Address, event: Event) {
+  proved require @is_balanced(), @is_alive(object)
+  claim @is_balanced()
+
   @heap.object(object).count += 1
   _ = @add_note(object, note_of(:retain, event))
-  @after_notes(object, runs)
 }
 
 pub inline fn Books.release(edit self, object: Address, event: Event, runs: [Run]) {
@@ -130,6 +138,18 @@ pub inline fn Books.release(edit self, object: Address, event: Event, runs: [Run
   }
 
   @after_notes(object, runs)
+}
+
+// Whether a run holds a handed reference. Returns none unless that's quick to tell, and the
+// object's notes can be held back.
+pub inline fn Books.holds_handed(edit self, object: Address, run: RunId, runs: [Run]) -> Bool? {
+  is_noted = try @notebook.has_handed(@heap.object(object), run, runs)
+  if is_noted or not @heap.object(object).has_account() { return is_noted }
+
+  account = @heap.object(object).account()
+  if @ledger.has_downs(account) { return none }
+  @position.go_to(runs, run)
+  @ledger.has_handed(account, @position.calls.frame())
 }
 
 // Sends the store or the give that comes next to the ledger, where it can wait for its retain.

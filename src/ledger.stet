@@ -270,6 +270,12 @@ pub fn Ledger.open(edit self, object: Address) -> AccountId {
 
 pub fn Ledger.has_downs(self, account: AccountId) -> Bool { @account(account).downs > 0 }
 
+// Whether a running frame holds a handed reference. Returns none if later frames' levels hide that.
+pub fn Ledger.has_handed(self, account: AccountId, frame: Frame) -> Bool? {
+  top = @levels.at(@account(account).levels.top)
+  if top.frame > frame { none } else { top.frame == frame and top.has(:handed) }
+}
+
 // A checkpoint goes through the accounts in the order that they were first marked.
 pub fn Ledger.mark_changed(edit self, account: AccountId) {
   if @account(account).is_changed { return }

@@ -17,6 +17,9 @@ const no_more_notes = NoteId(1)
 
 pub inline fn is_note(id: NoteId) -> Bool { id > no_more_notes }
 
+// It's quicker to ask the ledger than to search more notes than this again and again.
+const max_searched_notes = 32
+
 const no_run = u32.max_value()
 const no_origin = Origin { kind: :new, function: no_word, site: no_word }
 
@@ -117,6 +120,24 @@ pub inline fn Notebook.has_owned(self, object: Object, now: Line, runs: [Run]) -
   }
 
   false
+}
+
+// Whether a run has a receive that none of its later downs has taken. Returns none if there are too
+// many notes to search.
+pub inline fn Notebook.has_handed(self, object: Object, run: RunId, runs: [Run]) -> Bool? {
+  var id = object.newest_note, downs = 0
+  for _ in 0..max_searched_notes {
+    note = @note(id)
+    if not is_note(id) or note.line < runs[Int(run)].first_line { return false }
+    if note.run == run {
+      if note.kind == :receive and downs == 0 { return true }
+      if not note.is_up() { downs += 1 } else if downs > 0 { downs -= 1 }
+    }
+
+    id = note.older
+  }
+
+  none
 }
 
 pub inline fn discard_notes(edit object: Object) {

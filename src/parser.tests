@@ -15,7 +15,7 @@ fn parsed(text: Str) -> List<Text> {
         "{names[event.holder()]} {spelled(batch.fields[event.field()])} {names[event.object]}"
       :root => "{spelled(batch.fields[event.field()])} {names[event.object]}"
       :new | :to_owner | :from_owner => "{names[event.object]} {spelled(Word(event.detail))}"
-      :retain | :release | :free | :to_caller | :from_caller => names[event.object]
+      :retain | :after_store | :release | :free | :to_caller | :from_caller => names[event.object]
       :borrow =>
         "{names[event.object]} until {event.halves().1.line} at {spelled(event.halves().1.site)}"
       :before_store => {
@@ -46,7 +46,7 @@ test "each form is read, however it's spaced" {
     ("retain a s;call f;return;release a t", "1 borrow a until 4 at t at s;2 call f"),
     ("retain a;call f;release a", "1 retain a;2 call f;3 release a"),
     ("store a next b x.c:1", "1 before_store b then _;1 store a next b at x.c:1"),
-    ("root g a;#;retain b s", "1 before_store a then 3 b at s;1 root g a;3 retain b at s"),
+    ("root g a;#;retain b s", "1 before_store a then 3 b at s;1 root g a;3 after_store b at s"),
     ("root g a;call f;return;retain a", "1 root g a;2 call f;4 retain a"),
     ("root g a;free a", "1 root g a;2 free a"),
     ("handover a to caller;handover a from caller", "1 to_caller a;2 from_caller a"),

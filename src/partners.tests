@@ -70,3 +70,10 @@ test "any three calls pair as they would in the ledger" {
     length: 3,
   )
 }
+
+test "a store and the retain after it pair as they would in the ledger" {
+  expect_same_pairs(
+    ["release a", "root g a;retain a", "handover a to caller;retain a", "handover a from caller"],
+    length: 3,
+  )
+}

@@ -31,6 +31,8 @@ pub type Replay {
 
   // The fields that still point to an object which was freed while their holder was dying.
   excused: Map<SlotId, Free> = Map(),
+  // Whether the next `after_store` has been noted ahead of its store.
+  is_retain_noted: Bool = false,
 }
   // For each object, the unmatched calls account exactly for the gap between its count and its
   // references. That holds after every event, and in every mismatch that's reported.
@@ -134,6 +136,7 @@ inline fn Replay.apply_event(
     :to_owner => @give_to_owner(objects[event.object], event, runs)
     :from_owner => @take_back(objects[event.object], event, runs)
     :before_store => @before_store(event, runs, objects)
+    :after_store => @after_store(objects[event.object], event, runs)
     :checkpoint => @checkpoint(event, runs)
     :rebase => @rebase(event.run, event.line, runs)
     :leave | :wrong_return => @leave(event, runs)
@@ -289,10 +292,21 @@ inline fn Replay.may_hand_over(
 
 // In a function that holds a handed reference, a retain that's the very next event after a store or
 // a give of its object pairs as though it had come first.
-fn Replay.before_store(edit self, event: Event, runs: [Run], objects: [Address]) {
+inline fn Replay.before_store(edit self, event: Event, runs: [Run], objects: [Address]) {
   object = objects[event.object]
-  if event.next_retain() is some(retain) and objects[retain.object] != object { return }
-  if @books.heap.object(object).is_alive() { @books.expect_retain(object, event, runs) }
+  if not @books.heap.object(object).is_alive() { return }
+  retain = event.next_retain() else return @books.expect_retain(object, event, runs)
+  if objects[retain.object] != object { return }
+
+  @is_retain_noted = @books.holds_handed(object, event.run, runs)
+    else return @books.expect_retain(object, event, runs)
+  if @is_retain_noted { @books.note_retain(object, retain) }
+}
+
+inline fn Replay.after_store(edit self, object: Address, event: Event, runs: [Run]) {
+  if not @may_use(object, :retain, event, runs) { return }
+  if not replace(edit @is_retain_noted, false) { @books.note_retain(object, event) }
+  @books.after_notes(object, runs)
 }
 
 inline fn Replay.store(

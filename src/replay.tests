@@ -229,6 +229,12 @@ test "a retain only pairs with the store before it if their function holds a han
   expect blamed("{make}; release a; retain a; root g a; retain a") == [(:retain, 8)]
 }
 
+test "a handed reference is found behind many other calls" {
+  unmatched = "call f; retain a; return;".repeat(100)
+  expect not blamed("{make}; {unmatched} root g a; retain a").has((:retain, 306))
+  expect blamed("new a T; {unmatched} root g a; retain a").has((:retain, 303))
+}
+
 // Returns the kind and the site of each call that's blamed, late, an origin or a suspect.
 fn named_sites(log: Str) -> List<(Kind, Word)> {
   findings = findings_of(log)

@@ -76,6 +76,23 @@ awk 'BEGIN {
   'Handed over and still held, so not blamed: 200,000 by walk.' \
   'Replayed 1,600,002 events on 1 object: 200,000 calls matched only after a checkpoint.'
 
+# The top level stores what it was handed and then retains it, after a deep recursion has leaked it.
+awk 'BEGIN {
+  print "call make\nnew a Tree\nhandover a to caller\nreturn"
+  for (i = 0; i < 300000; i++) print "call walk\nretain a walk.c:9"
+  for (i = 0; i < 300000; i++) print "return"
+  for (i = 0; i < 300000; i++) print "root " i " a\nretain a"
+}' | expect_report 1 'Missing release in walk (walk.c:9)' \
+  'Handed over and still held, so not blamed: 1 by the top level.' \
+  'Replayed 1,500,004 events on 1 object: 300,000 unmatched calls on 1 object.'
+
+# Half a million objects at one address, each used after a helper has released it.
+awk 'BEGIN {
+  for (i = 0; i < 500000; i++) print "new a Row\ncall hash\nrelease a\nfree a\nreturn\nrelease a"
+}' | expect_report 1 'Use after free in the top level' \
+  'Replayed 3,000,000 events on 500,000 objects: 500,000 uses after free.'
+grep -qx "  500,000 after the release in hash took a caller's reference" out
+
 # A ring of a million objects, which no root reaches.
 awk 'BEGIN {
   print "new 0 Link"
