@@ -1,13 +1,7 @@
 # Notes
 
 ## Open questions about the spec
-- **What does the log look like?** The spec gives no format, so this is a line of text for each event (README.md has it).
-- **What if the receiver of a handover never releases it?** That's a real leak, and the gap has to be accounted for. So the receiver is blamed, once it has returned. If a checkpoint then comes before some other function's release, that's a late partner. The giver is never blamed for a leak, only for handing over a reference that it didn't own.
-- **Does a reference count if no root reaches its holder?** Here it does, until the holder is freed. Otherwise one leaked list would get the correct retains of all its items blamed. A cycle that no root reaches is reported by itself, when the log ends.
-- **Does an object that's being destroyed still hold its fields?** Here a holder whose count has fallen to 0 doesn't make a free early. Otherwise every destructor that releases a field without clearing it would be reported. If the holder still has the pointer when the log ends, and has a count or can be reached from a root, an owner or an object that has one, it wasn't dying. The free is then reported, with its own line, but the call that caused it isn't blamed.
-- **Is an object dead if its count is 0 and it's never freed,** as on a free list? Here it isn't a fault, and its fields still count as references. So a child that its destructor forgot to release isn't reported, and correctly releasing a child that lives on is called an extra release. Logging a `free` avoids both. The alternative is to drop its fields at the next checkpoint, which would blame a destructor that's still running there.
-- **Whose reference does a store use, in a running function that was handed one?** Here it's the handed one, unless a retain came first or is the very next event. So any later retain is blamed, if a checkpoint or the end of the log comes before its release. The same goes for a handover. The alternative is to count the handed reference as still held, which would hide a leaked retain for as long as that function runs.
-- **May a function release or store a reference that its caller was handed?** Here it may, with no declaration. So a helper's extra release isn't seen until the caller's own release. That's then a use after free, or gets the blame if a checkpoint came between them. The alternative is to require `handover OBJECT from caller`.
+- **Does rule 7 cover a store that's followed by two retains?** Here it doesn't. Swapping it with the first makes the second its very next event, so the other retain is the one left over. The same goes for two stores and then a retain. The alternative is to move a whole run of retains ahead of a whole run of stores.
 
 ## Rules that must always hold
 1. For each object, the unmatched calls account exactly for the gap between its count and its real references.
@@ -19,6 +13,14 @@
 7. In a function that holds a handed reference, swapping a store of that object with the retain right after it leaves the same calls blamed.
 
 ## Other rules
+- The log has a line of text for each event, in the format that README.md gives.
+- The receiver of a handover is blamed if it returns without releasing it. If a checkpoint then comes before some other function's release, that's a late partner. The giver is never blamed for a leak, only for handing over a reference that it didn't own.
+- A reference counts until its holder is freed, even if no root reaches that holder. A cycle that no root reaches is reported by itself, when the log ends.
+- A holder whose count has fallen to 0 doesn't make a free early. If it still has the pointer when the log ends, and has a count or can be reached from a root, an owner or an object that has one, it wasn't dying. The free is then reported, with its own line, but the call that caused it isn't blamed.
+- An object whose count is 0 and that's never freed, as on a free list, isn't a fault, and its fields still count as references. So a child that its destructor forgot to release isn't reported, and correctly releasing a child that lives on is called an extra release.
+- In a running function that was handed a reference, a store or a handover uses that one, unless a retain came first or is the very next event. So any later retain is blamed, if a checkpoint or the end of the log comes before its release.
+- A function holds a handed reference until a call cancels with it. A helper's call only does that at a checkpoint, the object's free or the function's return.
+- A function may release or store its caller's reference with no declaration. So a helper's extra release isn't seen until the caller's own release. If that's a use after free, the helper's is its suspect. If a checkpoint cancelled the helper's first, the caller's gets the blame.
 - An object's real references are the fields and roots that point to it, and those that were handed to an owner or to a function that's still running. The top level never returns.
 - Handed references that are still held at the end are counted above the summary. They don't change the exit code.
 - An object is also judged when it's freed, and its address can then be used again.
