@@ -15,7 +15,7 @@ Replays a log of reference counting, compares each object's count with the refer
 
 With no file, it reads standard input. It exits with 0 if it finds nothing, with 1 if it finds something, and with 2 if the log can't be read or understood. If the report can't be written, the exit code isn't 0.
 
-On four cores it replays a typical log file at 100 to 200 million events a second, depending on the machine: slow/load.sh has 39 million, which take 0.2 to 0.4 s and 24 MB. One core takes three times as long, and a pipe is limited by its own speed. Memory grows with the names, distinct call stacks, references, checkpoints and findings, and not with the calls that cancel.
+On four cores it replays a typical log file at 100 to 200 million events a second, depending on the machine: slow/load.sh has 39 million, which take 0.2 to 0.4 s and 24 MB. One core takes three times as long, and a pipe is limited by its own speed. A log in which every object has a suspect takes up to half as long again. Memory grows with the names, distinct call stacks, references, checkpoints and findings, and not with the calls that cancel.
 
 ## The log
 Have your program print a line for each event, from one thread. If it may crash, flush each line.
@@ -50,7 +50,7 @@ Log a retain before the store or the handover that it's for, or as the very next
 | Extra release | A release has no retain. |
 | Missing retain | A reference was stored or handed over by code that didn't own it. |
 | Freed while still referenced | This names every holder, and is printed as soon as the free is read. A holder whose count was 0 is taken to be in its destructor, and is only named if it's still in use with that pointer when the log ends. |
-| Use after free | An event names an object that has been freed. The call that's named is often correct, so the object's suspect is named too. |
+| Use after free | An event names an object that has been freed. That call is often correct, so the object's suspect is named too, if it has one (see below). |
 | Leaked cycle | The counts match, but the objects are only held by each other. |
 | Late partner | A call was unmatched at a checkpoint, and its partner came afterward. |
 
@@ -73,22 +73,25 @@ These hold for every log, if the program doesn't panic. That it never does is on
 | **An object's references are what a trace of every field, root and owner's hold would find.** | That an event changes the right count or the right field is only tested. |
 | **Handing a reference over is never called a leak.** What an owner is handed counts as a real reference. The ledger enters a handed reference as held by a running function, and when it judges an object, it blames none that's still held. | These are claims about single steps. That the reference stays held in between, that the ledger is told rightly which functions are running, and that the giver's retain is the one that cancels are only tested. |
 | **An early free is reported at its event, with every field, root and owner that holds the object,** and the line that stored each. It's never taken back, and is printed before the next batch is replayed. The field of a holder whose count is 0 or less is remembered instead (see NOTES.md). | The object's own fields don't count. That a remembered field is reported if its holder survives is only tested. Naming a function as a holder is only tested, and so is naming no holder wrongly. |
+| **A new object has no suspect, each free replaces the suspect at its address, and a use after free takes the one that's there.** | These are claims about single steps. That the suspect stays there in between, that a free finds the right one, and that the report prints it are only tested. |
 | **No line is lost or repeated.** A piece has the input's bytes at its position. Joining pieces passes on every byte once and in order. A batch has whole lines and counts each once, and the replay applies as many events as the batch has, or refuses it. | The order of the pieces is checked on every run. That the parser makes the right event of a line is only tested. The file mustn't change while it's read. |
 | **A refused log is never called clean.** A line that the parser marks as malformed makes its batch fail, and a batch that fails makes the reading fail. Then there's no verdict, and the exit code is 2. | Which lines are refused, and the line that the message names, are only tested. |
 | **Any other log gets a verdict, and the exit code is 0 just if there's no finding** under any heading above. Otherwise it's 1. | The report's wording and grouping are only tested. The proof doesn't cover output that can't be written. |
 
-The main claims are in src/replay.stet, src/pieces.stet and src/main.stet, and on `Ledger.close`. src/proofs has lemmas, and terms that only the proofs use.
+The main claims are in src/replay.stet, src/books.stet, src/pieces.stet and src/main.stet, and on `Ledger.close`. src/proofs has lemmas, and terms that only the proofs use.
 
 ### Checked on every run
 The program panics if one of these is false, and the proofs rely on that.
 - The pieces are joined in order, and reach the end of the log.
 - The ledger's ticket for a stored reference is unused when it's handed in, and is for the same account.
 - Each field that a free empties as the object's own really is.
+- The account in which a store waits for its retain still has an unmatched call to pair when the wait ends.
 
 ### Tested
-- **Against a plain version** in src/plain, which shares no code with the command: all that's printed for generated logs, whether they're read whole or in small pieces, and with a bad line anywhere.
+- **Against a plain version** in src/plain, which shares no code with the command: all that's printed for generated logs, whether they're read whole or in small pieces, and with a bad line anywhere. Some give one address many lives, and use it after each free, to show each suspect.
 - **On every short history** of three or four calls, with six ways through the call tree from each to the next: the notebook pairs only what the ledger would. For longer ones, the plain version tests that. It isn't proved.
 - **Against a plain model,** which traces the whole heap of generated logs and pairs no calls: each count, each gap, and each early free with its holders. No pointer to a freed object is left in reach and unreported. A checkpoint finds just the calls that the end of the log would there. No function is blamed for what it was handed while it runs, or for more than its own calls leave over when it returns, unless a checkpoint came while it ran.
 - **On generated programs:** A correct one gets no findings, a declared handover isn't blamed, and one forgotten call gets just its partner blamed. A cycle is reported just if counting can never free it.
+- **In both orders:** in generated logs, swapping a store with the retain right after it, in a function that holds a handed reference, leaves the same calls named. That isn't proved, and NOTES.md has an exception for runs of stores or retains.
 - **In simulations:** cores that finish in different orders, and a disk that fails.
 - **By examples:** the report's wording and grouping, each way of refusing a log, names whose hashes collide, logs of millions of events, the time that checkpoints take in deep stacks, and the same report on one core and on several.
