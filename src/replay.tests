@@ -175,6 +175,14 @@ test "a call that took some other reference isn't a suspect" {
   expect suspect(log) is none
 }
 
+const getter = "call get; retain a; handover a to caller; return"
+
+test "a free pairs a handed reference last, however near it is" {
+  inner = "call f; release a; call g"
+  expect suspect("new a T; {inner}; release a; {getter}") == "release in g"
+  expect suspect("call make; new a T; return; {inner}; {getter}; {helper}") is none
+}
+
 test "a checkpoint after a helper's release clears it, and its caller is blamed" {
   expect suspect("{make}; checkpoint; {helper}") == "release in helper"
   expect suspect("{make}; {helper}; checkpoint") is none
@@ -227,6 +235,15 @@ test "a retain only pairs with the store before it if their function holds a han
   expect blamed("new a T; root g a; retain a") == [(:retain, 3)]
   expect blamed("{make}; call f; retain a; root g a; retain a") == [(:retain, 8)]
   expect blamed("{make}; release a; retain a; root g a; retain a") == [(:retain, 8)]
+}
+
+test "a handed reference that was released after another function's call isn't held" {
+  log = "{make}; call f; retain a; return; release a; retain a; root g a; retain a"
+  expect blamed(log) == [(:retain, 6), (:retain, 11)]
+}
+
+test "a store that ends the log uses the handed reference" {
+  expect blamed("new a T; {getter}; root g a") == [(:new, 1)]
 }
 
 test "a handed reference is found behind many other calls" {
