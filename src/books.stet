@@ -492,7 +492,9 @@ pub inline fn Books.end_notes(edit self, address: Address, now: Line, runs: [Run
   proved require @is_balanced(), @is_alive(address)
   claim @is_balanced(), @only_posts(old self, address)
   claim if result is :balanced(_) {
-    @heap.object(address).references == 0 and @heap.object(address).count == 0
+    @heap.object(address).references == 0
+      and @heap.object(address).count == 0
+      and @notebook.total(@heap.object(address).newest_note) == 0
   }
 
   object = @heap.object(address)
