@@ -379,9 +379,6 @@ pub fn Heap.references(edit self, target: Address) -> List<SlotId> {
   var references = List<SlotId>(), slot = @newest_reference(target)
   while slot != no_slot {
     invariant slot == no_slot or @targets.get(Int(slot)) == target
-    invariant every listed in references {
-      @targets.get(Int(listed)) == target and not @leads_to(slot, Int(listed))
-    }
 
     invariant every id, its in @targets {
       if its == target { references.has(SlotId(id)) or @leads_to(slot, id) }

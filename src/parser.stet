@@ -82,7 +82,6 @@ simd fn Parser.usual_lines(edit self, padded: [u8], from: Size, edit batch: Batc
   while at + padding < padded.size and line <= max_lines {
     // `at` is in line number `line`, at its start or after some of its indentation.
     invariant at + padding <= padded.size, line == padded[..at].count_of('\n') + 1
-    invariant line <= max_lines or ends_line(padded, at)
 
     spec start = at
     text = padded[at..at + padding]

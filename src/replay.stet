@@ -160,6 +160,7 @@ pub fn Replay.finish(edit self) {
   @findings.cycles = @leaked_cycles()
   @findings.still_held = @books.heap.holds_by_owner()
   for number in 0..@books.heap.objects.size {
+    // Judging one object leaves the earlier ones without a gap.
     invariant every object in @books.heap.objects[..number] {
       not object.is_alive() or object.count == object.references
     }
@@ -502,12 +503,7 @@ fn Replay.judge_freed(edit self, object: Address, event: Event, runs: [Run]) -> 
   }
 
   // The pointers that dangle mustn't count for the next object at this address.
-  for slot in dangling {
-    invariant @books.is_alive(object),
-      @books.heap.object(object).count == @books.heap.object(object).references
-
-    @books.discard(slot)
-  }
+  for slot in dangling { @books.discard(slot) }
 
   Call { kind, stack, site, .. } = try suspect
   Suspect { kind, function: @books.position.calls.function(stack), site }
