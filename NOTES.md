@@ -1,7 +1,7 @@
 # Notes
 
 ## Open questions about the spec
-- **Does rule 7 cover a store that's followed by two retains?** Here it doesn't. Swapping it with the first makes the second its very next event, so the other retain is the one left over. The same goes for two stores and then a retain. The alternative is to move a whole run of retains ahead of a whole run of stores.
+None.
 
 ## Rules that must always hold
 1. For each object, the unmatched calls account exactly for the gap between its count and its real references.
@@ -10,7 +10,8 @@
 4. A function that returns with its own calls on an object in balance is never blamed for it, unless a checkpoint or the object's free came while it ran.
 5. A log that can't be understood is refused with its line number, and is never called clean.
 6. A use after free names its object's suspect if it has one, and never a call on an earlier object at that address.
-7. In a function that holds a handed reference, swapping a store of that object with the retain right after it leaves the same calls blamed.
+7. In a function that holds a handed reference, swapping a store of that object with the retain right after it leaves the same calls blamed. This doesn't cover several stores or retains in a row, where a swap changes which event is the very next.
+8. With declarations, the same calls are blamed as in the log with those handovers written in.
 
 ## Other rules
 - The log has a line of text for each event, in the format that README.md gives.
@@ -30,4 +31,10 @@
 - Calls are grouped by their kind, function and site, with the largest group first. A group shows its three commonest types, stacks and suspects, with ties in the order of its calls, and a stack shows eight functions.
 - Suspects with the same kind, function and site share a line. A `root` is called a store.
 - A reference that a caller dropped from a field or a root makes no suspect. In `handover OBJECT from caller`, it's the caller that hands over, so that's the function that can be a suspect, with no site.
+- A declaration's NAME has no special character but `*`. For each function, the lines that match it apply in order, so `neither` may have a `*` too, and a later line may declare the function again.
+- A run's balance on a living object is the change in its count, less the change in the fields, roots and owners' holds that refer to it, helpers included. A new object starts from 0, even at an address that was used before. A handover to the run's own caller subtracts 1, one from that caller adds 1, and a checkpoint changes nothing.
+- Just before a declared function returns, `returns` hands its caller the RESULT, or with no RESULT the only object whose balance is above 0. `steals` then takes from the caller the only one whose balance is below 0.
+- A step is skipped if the function itself logged a handover that way with its caller, even of a freed object. A skipped step never counts as several objects fitting, and nor does one that has a RESULT.
+- An added handover has no site, has its return's line, and isn't counted as an event. Of two on one line, the one to the caller comes first in the report.
+- A RESULT is only looked at if it's to be handed over. A return under the wrong name is refused for that, whatever its RESULT is.
 - A refused log gets no report, apart from the early frees before its bad line.
