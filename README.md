@@ -23,7 +23,7 @@ Have your program print a line for each event, from one thread. If it may crash,
 | Line | Meaning |
 |-|-|
 | `call FUNCTION` | A function begins. |
-| `return [FUNCTION]` | It ends. A name is checked against the one that's running. |
+| `return [FUNCTION [RESULT]]` | It ends. A name is checked against the one that's running. RESULT is what it returned. |
 | `new OBJECT TYPE [SITE]` | An object is created with a count of 1. |
 | `retain OBJECT [SITE]` | Its count goes up. |
 | `release OBJECT [SITE]` | Its count goes down. |

@@ -88,7 +88,8 @@ fn Writer.call(edit self) {
 
 fn Writer.leave(edit self) {
   function = @running.pop() else return
-  @write(@pick(["return", "return {function}"]))
+  returned = @pick(["0x0", "-1", @name(@object_count)])
+  @write(@pick(["return", "return {function}", "return {function} {returned}"]))
 }
 
 fn Writer.some_steps(edit self, nesting: Int) {

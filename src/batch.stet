@@ -88,7 +88,7 @@ pub inline fn Event.caller(self) -> RunId { RunId(@detail) }
 pub table Mistake | expected: Str {
   unknown         | "call, return, new, retain, release, store, root, free, handover or checkpoint"
   call            | "call FUNCTION"
-  leave           | "return [FUNCTION]"
+  leave           | "return [FUNCTION [RESULT]]"
   new             | "new OBJECT TYPE [SITE]"
   retain          | "retain OBJECT [SITE]"
   release         | "release OBJECT [SITE]"

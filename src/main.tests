@@ -493,3 +493,14 @@ test "only the very next event counts as a store's retain" with scenarios {
       """)
   })
 }
+
+test "with no declarations, a result is ignored" with scenarios {
+  returned = each("a", "freed", "unknown", "(nil)", "-1")
+  log = "new freed T; release freed; free freed; call f; new a T; return f"
+  with_tool(() => {
+    expect run_log("{log} {returned}") == run_log(log)
+    expect run_log("call f; return g {returned}") == refused("line 2: g returns, but f is running")
+    expect run_log("call f; return f {returned} x.c:1")
+      == refused("line 2: expected return [FUNCTION [RESULT]]")
+  })
+}

@@ -153,6 +153,7 @@ inline fn Parser.usual_line(
   if has_field and text[object_at] != ' ' { return none }
   tail_at = skip_name(text, object_at, has_object) else return none
   tail = @tails.find(text[tail_at..], size - tail_at) else return none
+  if form == :leave and tail.size > 1 { return none }
 
   var named = Named {}
   if has_holder {
@@ -192,9 +193,30 @@ fn Parser.any_line(edit self, text: [u8], start: Size, end: Size, line: Line, ed
 
   form = Form.all.first_where(form => form.keyword == keyword)
     else return refuse(edit batch, :unknown, line)
+  if form == :leave and @return_with_result(text, at, end, line, edit batch) { return }
   named = @any_names(form.operands, text[..end], edit at)
     else return refuse(edit batch, form.mistake, line)
   add_line(edit batch, form, named, @tails.find_or_add(text[at..], end + 1 - at), line)
+}
+
+// Returns false unless a return has just a function and a result. A result is no part of the tail,
+// since a program prints any number of different ones.
+fn Parser.return_with_result(
+  edit self,
+  text: [u8],
+  tail_at: Size,
+  end: Size,
+  line: Line,
+  edit batch: Batch,
+) -> Bool {
+  var at = tail_at
+  _ = next_word(text[..end], edit at)
+  tail_size = at - tail_at
+  returned = next_word(text[..end], edit at)
+  if returned.is_empty() or not next_word(text[..end], edit at).is_empty() { return false }
+
+  batch.leave(@tails.find_or_add(text[tail_at..], tail_size).words[0], line)
+  true
 }
 
 fn Parser.any_names(edit self, operands: Operands, text: [u8], edit at: Size) -> Named? {

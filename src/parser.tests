@@ -41,6 +41,9 @@ test "each form is read, however it's spaced" {
   (lines, events) = each(
     ("call f;return f;return;return g", "1 call f;3 leave _;4 leave g"),
     ("call f;return g", "1 call f;2 wrong_return g"),
+    ("call f;return f a;return g a", "1 call f;3 leave g"),
+    ("call f;return g a", "1 call f;2 wrong_return g"),
+    ("new a f x;call f;return f x", "1 new a f at x;2 call f"),
     ("new a T x.c:1", "1 new a T at x.c:1"),
     ("retain a;release b x.c:1", "1 retain a;2 release b at x.c:1"),
     ("retain a s;call f;return;release a t", "1 borrow a until 4 at t at s;2 call f"),
@@ -101,7 +104,7 @@ test "a line with too few or too many words is invalid" {
     ("retian a", Mistake.unknown),
     ("call", Mistake.call),
     ("call f g", Mistake.call),
-    ("return f g", Mistake.leave),
+    ("return f a b", Mistake.leave),
     ("new a", Mistake.new),
     ("new a T s t", Mistake.new),
     ("retain", Mistake.retain),

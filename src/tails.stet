@@ -53,6 +53,7 @@ inline fn Quick.matches(self, text: [u8], size: Int) -> Bool {
   masks.first_set_bit(~masks.bitmask_x64(k => text[k] == @bytes[k])) >= size
 }
 
+// A tail that ends before its line does has no newline, so `find` never takes it for another.
 pub fn Tails.find_or_add(edit self, text: [u8], size: Int) -> Tail {
   if @all.get(text[..size]) is some(known) { return known }
   if @all.size == max_remembered { self = Tails.new() }

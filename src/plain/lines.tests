@@ -32,7 +32,7 @@ pub fn parse_line(line: [u8]) -> Event {
     if words.size != 2 { return :invalid("call FUNCTION") }
     :call(words[1])
   } else if keyword == "return" {
-    if words.size > 2 { return :invalid("return [FUNCTION]") }
+    if words.size > 3 { return :invalid("return [FUNCTION [RESULT]]") }
     :leave(optional(words, 1))
   } else if keyword == "store" {
     if not 4 <= words.size <= 5 { return :invalid("store HOLDER FIELD OBJECT [SITE]") }
