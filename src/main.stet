@@ -1,25 +1,37 @@
-// missing-release [LOG]
+// missing-release [--ownership FILE] [LOG]
 //
 // Replays a log of reference counting, and prints the calls that have no partner.
 import cli
 import io
 import system
 import ./ledger { Ledger }
+import ./ownership { BadDeclaration, Ownership }
 import ./pieces { read_log, usual_piece_size }
 import ./replay { Replay }
 import ./report { Report }
 import ./session { Refusal }
 
 // Finds the retains and releases that have no partner in a log, or in standard input.
-data Options { log: cli.FileOrDash? }
+data Options {
+  ownership: cli.File?,  // read which functions return or steal a reference from FILE
+  log: cli.FileOrDash?,
+}
 
-Options is cli.Cli { log as "LOG" }
+Options is cli.Cli { ownership as "--ownership FILE", log as "LOG" }
 
 // The calls that an object has left only come out of the ledger to be reported.
 claim never uses Ledger.close except [Replay.judge]
 
 fn refuse(message: Str) -> u8 {
   io.report(2, "missing-release: {system.unquoted_line(message)}")
+}
+
+fn read_ownership(file: cli.File?) -> Ownership {
+  named = file else return Ownership.undeclared()
+  Ownership.parse(io.reader(named.path()).read_all()) catch BadDeclaration { line } {
+    expected = "returns NAME, steals NAME or neither NAME"
+    fail Refusal { message: "{named.text()}: line {line}: expected {expected}" }
+  }
 }
 
 fn main() -> u8 { run(usual_piece_size) }
@@ -29,7 +41,10 @@ fn run(piece_size: Size) -> u8 {
   claim before Report.conclusion(_, _) { read_log returned _ }
   claim if read_log failed _ { result == 2 }
 
-  // Any other log gets one, and the exit code is 0 just if that has no finding.
+  // Nothing is replayed if the declarations are refused, or can't be read.
+  claim if read_ownership failed _ { result == 2 and read_log never called }
+
+  // Any other log gets a verdict, and the exit code is 0 just if that has no finding.
   claim after read_log(_, _) returned _ {
     any Report.conclusion(_, findings) returned verdict {
       Console.print(verdict) called and result == min(findings.fault_count(), 1)
@@ -42,7 +57,10 @@ fn run(piece_size: Size) -> u8 {
   }
 
   options = cli.read<Options>("missing-release") catch e { return cli.report(e) }
-  var session = read_log(options.log?.path(), piece_size) catch e {
+  var session = {
+    _ = read_ownership(options.ownership)
+    read_log(options.log?.path(), piece_size)
+  } catch e {
     return match e {
       Refusal(refusal) => refuse(refusal.message)
       io.Error(reason) => refuse("{reason}")

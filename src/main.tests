@@ -504,3 +504,24 @@ test "with no declarations, a result is ignored" with scenarios {
       == refused("line 2: expected return [FUNCTION [RESULT]]")
   })
 }
+
+fn run_declared(declarations: Str, log: Str) -> CommandResult {
+  scenarios.write_file("own.txt", lines(declarations))
+  run_log(log, "--ownership own.txt")
+}
+
+test "bad declarations are refused before any replay" with scenarios {
+  early_free = "new a Row; root g a; free a"
+  with_tool(() => {
+    expect run_declared("returns make; # next; steals set_item 2", early_free)
+      == refused("own.txt: line 3: expected returns NAME, steals NAME or neither NAME")
+    expect run_log(early_free, "--ownership x") == refused("\"x\": no such file or folder")
+  })
+}
+
+test "a declaration that matches nothing changes nothing" with scenarios {
+  log = "call f; new a T; return f a"
+  with_tool(() => {
+    expect run_declared(each("", "returns g; steals g*"), log) == run_log(log)
+  })
+}
