@@ -24,7 +24,7 @@ pub data Run { function: Word, first_line: Line, last_line: Line, caller: RunId 
 
 pub const still_running = u16.max_value()
 
-// Calls, and the returns that match them, only show in the runs.
+// Calls, and the returns that match them, only show in the runs, unless the batch `shows_calls`.
 pub type Action =
   | retain
   | release
@@ -40,6 +40,8 @@ pub type Action =
   | checkpoint
   | before_store  // A store or a give is next, and then a retain or the batch's end.
   | after_store   // That retain.
+  | enter         // The event's run begins.
+  | exit          // It returns, and isn't the base.
   | leave         // The base returns.
   | rebase        // The event's run becomes the base.
   | wrong_return  // The event's run returns under another name.
@@ -108,6 +110,7 @@ pub type Batch {
   pub blank_count: Line = 0,
   pub readonly run: RunId = base,            // The one that's running after the last line.
   pub readonly first_retained: u16? = none,  // The object, if the very first event is a retain.
+  shows_calls: Bool = false,
   depth: Int = 0,
   last_store: Line = 0,  // The line of the latest store or give, if blank lines aren't counted.
   pub text: ProofOnly<List<u8>> = proof_only([]),  // What it was parsed from.
@@ -124,7 +127,7 @@ fn Batch.claim_memory(edit self) {
   for at in 0..@runs.size by 5 { @runs[at].first_line = 0 }
 }
 
-pub fn Batch.restart(edit self) {
+pub fn Batch.restart(edit self, shows_calls: Bool) {
   @claim_memory()
   @events.clear()
   @runs.clear()
@@ -137,7 +140,7 @@ pub fn Batch.restart(edit self) {
 
   @runs.extend([unknown, unknown])
   (@line_count, @blank_count, @run, @depth) = (0, 0, base, 0)
-  (@first_retained, @last_store) = (none, 0)
+  (@first_retained, @last_store, @shows_calls) = (none, 0, shows_calls)
 }
 
 pub inline fn Batch.caller(self) -> RunId { @runs[Int(@run)].caller }
@@ -192,6 +195,7 @@ pub inline fn Batch.enter(edit self, function: Word, line: Line) {
   @runs.push(Run { function, first_line: line, last_line: still_running, caller: @run })
   @run = RunId(@runs.size - 1)
   @depth += 1
+  if @shows_calls { @add(Event { action: :enter, run: @run, line }) }
 }
 
 pub inline fn Batch.leave(edit self, named: Word, line: Line) {
@@ -203,6 +207,7 @@ pub inline fn Batch.leave(edit self, named: Word, line: Line) {
     return @add(Event { action: :wrong_return, run: @run, line, detail: u32(named) })
   }
 
+  if @shows_calls { @add(Event { action: :exit, run: @run, line }) }
   edit ended = @runs[Int(@run)]
   ended.last_line = line
   @run = ended.caller

@@ -57,10 +57,11 @@ fn run(piece_size: Size) -> u8 {
   }
 
   options = cli.read<Options>("missing-release") catch e { return cli.report(e) }
-  var session = {
-    _ = read_ownership(options.ownership)
-    read_log(options.log?.path(), piece_size)
-  } catch e {
+  var session = read_log(
+    options.log?.path(),
+    piece_size,
+    read_ownership(options.ownership),
+  ) catch e {
     return match e {
       Refusal(refusal) => refuse(refusal.message)
       io.Error(reason) => refuse("{reason}")

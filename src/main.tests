@@ -525,3 +525,54 @@ test "a declaration that matches nothing changes nothing" with scenarios {
     expect run_declared(each("", "returns g; steals g*"), log) == run_log(log)
   })
 }
+
+test "the caller is blamed for a result that it doesn't release" with scenarios {
+  log = "call handle; call make_row; new a Row m.c:1; return; release a h.c:7; free a;"
+    + "call make_row; new b Row m.c:1; return; return"
+  with_tool(() => {
+    expect run_declared("returns make_*", log) == found("""
+      Missing release in handle
+        This function is handed a reference, and doesn't release it.
+        1 call on 1 object: 1 Row
+        1 from handle
+        1 began with the new in make_row (m.c:1)
+        First at line 9, on Row b, which ends with count 1 and 0 references
+
+      Replayed 10 events on 2 objects: 1 unmatched call on 1 object.
+      """)
+  })
+}
+
+test "a getter returns what its helper retained, and the blame moves to the leak" with scenarios {
+  log = "new c Dict; root cache c; new a Row; store c k a; call handle; call cache_get; call find;"
+    + "retain a c.c:5; return; return; call check; retain a k.c:2; return; release a h.c:9; return"
+  with_tool(() => {
+    scenarios.write_file("own.txt", "# The cache\n\n  returns *_get\n")
+    scenarios.write_file("run.log", lines(log))
+    expect run_command("--ownership own.txt run.log") == found("""
+      Missing release in check (k.c:2)
+        This retain has no release.
+        1 call on 1 object: 1 Row
+        1 from check < handle
+        First at line 12, on Row a, which ends with count 2 and 1 reference
+
+      Replayed 15 events on 2 objects: 1 unmatched call on 1 object.
+      """)
+  })
+}
+
+test "the caller is blamed for releasing a reference that was stolen" with scenarios {
+  log = "call fill; new l List; root g l; new a Row; call set_item; store l 0 a l.c:21; return;"
+    + "release a f.c:8; return"
+  with_tool(() => {
+    expect run_declared("steals set_item", log) == found("""
+      Extra release in fill (f.c:8)
+        This release has no retain.
+        1 call on 1 object: 1 Row
+        1 from fill
+        First at line 8, on Row a, which ends with count 0 and 1 reference
+
+      Replayed 9 events on 2 objects: 1 unmatched call on 1 object.
+      """)
+  })
+}

@@ -39,14 +39,14 @@ spec fn ends_line(text: [u8], at: Int) -> Bool { at == 0 or text.get(at - 1) == 
 
 // Fills the batch from some whole lines, which are followed by `padding`. Returns how many bytes it
 // took, which is all unless there are too many lines for one batch.
-pub fn Parser.parse(edit self, padded: [u8], edit batch: Batch) -> Size {
+pub fn Parser.parse(edit self, padded: [u8], edit batch: Batch, shows_calls: Bool = false) -> Size {
   require padded.size == padding or padded[padded.size - padding - 1] == '\n'
   claim result + padding <= padded.size, batch.text == padded[..result]
 
   // No line is cut in two, skipped or counted twice.
   claim ends_line(padded, result), batch.is_counted()
 
-  batch.restart()
+  batch.restart(shows_calls)
   @objects.clear()
   @fields.clear()
   var at = @usual_lines(padded, 0, edit batch)

@@ -22,7 +22,7 @@ fn parsed(text: Str) -> List<Text> {
         next = event.next_retain().map(retain => "{retain.line} {names[retain.object]}")
         "{names[event.object]} then {next else "_"}"
       }
-      :checkpoint | :leave | :wrong_return | :rebase => spelled(Word(event.detail))
+      :checkpoint | :enter | :exit | :leave | :wrong_return | :rebase => spelled(Word(event.detail))
       :malformed => Mistake.all[event.detail].name
     }
 

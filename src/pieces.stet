@@ -2,6 +2,7 @@
 import cores
 import io
 import ./batch { Batch }
+import ./ownership { Ownership }
 import ./parser { Parser }
 import ./replay { Replay }
 import ./session { Session }
@@ -62,7 +63,8 @@ fn SpareLists.return_piece(edit self, take piece: Piece) { @pieces.push(piece) }
 
 // Takes the pieces in order, and puts together the lines that were cut.
 type Joiner {
-  session: Session = Session.new(),
+  session: Session,
+  shows_calls: Bool,
   size: Size = 0,  // How many bytes it has taken.
   line: List<u8> = [],
   parser: Box<Parser> = Box.of(Parser.new()),
@@ -72,12 +74,15 @@ type Joiner {
 spec fn Joiner.text(self) -> [u8] { @session.replay.text + @line }
 
 // Replays all of the log's lines, in order. With no path, it reads standard input.
-pub fn read_log(path: Path?, piece_size: Size) -> Session {
+pub fn read_log(path: Path?, piece_size: Size, take ownership: Ownership) -> Session {
   require piece_size > 0
   claim if succeeds { Replay.apply never failed }
   claim never uses files except [files.read]
   claim never uses Session.add except [Joiner.add_piece, Joiner.finish]
 
+  // With no declarations, calls and returns needn't be events.
+  shows_calls = not ownership.is_empty()
+  start = Joiner { session: Session.new(ownership), shows_calls }
   cores.at_most(max_cores)
   with Spares = SpareLists {} {
     match Input.open(path, piece_size) {
@@ -86,8 +91,8 @@ pub fn read_log(path: Path?, piece_size: Size) -> Session {
           0,
           (edit next) => if next < size { replace(edit next, next + piece_size) } else { none },
           :in_order,
-          Joiner {},
-          at => file_piece(file, at, min(piece_size, size - at)),
+          start,
+          at => file_piece(file, at, min(piece_size, size - at), shows_calls),
           (edit joiner, take piece) => joiner.add_piece(piece),
         )
 
@@ -98,8 +103,8 @@ pub fn read_log(path: Path?, piece_size: Size) -> Session {
           reader,
           (edit source) => next_chunk(edit source, piece_size),
           :in_order,
-          Joiner {},
-          chunk_piece,
+          start,
+          chunk => chunk_piece(chunk, shows_calls),
           (edit joiner, take piece) => joiner.add_piece(piece),
         )
 
@@ -127,7 +132,7 @@ fn next_chunk(edit reader: io.Reader, max_size: Size) -> Chunk? {
   chunk
 }
 
-fn file_piece(file: io.File, at: Size, size: Size) -> Piece {
+fn file_piece(file: io.File, at: Size, size: Size, shows_calls: Bool) -> Piece {
   claim every contents: List<u8> {
     if succeeds and io.holds(file.name, contents) and size > 0 {
       result.at == at and result.size == size and appears_at(contents, result.text(), at)
@@ -136,15 +141,15 @@ fn file_piece(file: io.File, at: Size, size: Size) -> Piece {
 
   var bench = workbench_for(size)
   if file.read_at(at, edit bench.buffer[..size]) < size { fail file.error(:busy) }
-  parse_piece(bench, at, size)
+  parse_piece(bench, at, size, shows_calls)
 }
 
-fn chunk_piece(chunk: Chunk) -> Piece {
+fn chunk_piece(chunk: Chunk, shows_calls: Bool) -> Piece {
   claim result.at == chunk.at, result.text() == chunk.bytes
 
   var bench = workbench_for(chunk.bytes.size)
   bench.buffer[..chunk.bytes.size].copy_from(chunk.bytes)
-  parse_piece(bench, chunk.at, chunk.bytes.size)
+  parse_piece(bench, chunk.at, chunk.bytes.size, shows_calls)
 }
 
 fn workbench_for(size: Size) -> Workbench {
@@ -153,7 +158,7 @@ fn workbench_for(size: Size) -> Workbench {
   bench
 }
 
-fn parse_piece(take bench: Workbench, at: Size, size: Size) -> Piece {
+fn parse_piece(take bench: Workbench, at: Size, size: Size, shows_calls: Bool) -> Piece {
   claim result.at == at, result.size == size, result.text().is_prefix_of(bench.buffer)
 
   var piece = Spares.take_piece() else Piece {}
@@ -161,7 +166,7 @@ fn parse_piece(take bench: Workbench, at: Size, size: Size) -> Piece {
   end = past_last_newline(bench.buffer[..size])
   (piece.at, piece.size) = (at, size)
   piece.head = bench.buffer[..start]
-  parsed = bench.parser.parse(bench.buffer[start..end + padding], edit piece.batch)
+  parsed = bench.parser.parse(bench.buffer[start..end + padding], edit piece.batch, shows_calls)
   piece.tail = bench.buffer[start + parsed..size]
   Spares.return_workbench(bench)
   piece
@@ -202,7 +207,7 @@ fn Joiner.end_line(edit self, ending: [u8]) {
   while start < size {
     invariant start <= size, @session.replay.text == old @session.replay.text + @line[..start]
 
-    start += @parser.parse(@line[start..], edit @batch)
+    start += @parser.parse(@line[start..], edit @batch, @shows_calls)
     @session.add(@batch)
   }
 

@@ -3,11 +3,13 @@ import ./addresses { Address, addresses_of, an_owner, is_object, null }
 import ./batch { Batch, Event, Line, Mistake, Run, RunId, base }
 import ./books { Books }
 import ./cycles
+import ./declared { Declared, Direction }
 import ./findings { Checkpoint, Cycle, EarlyFree, Findings, Holder, Mismatch, StaleUse, Subject }
 import ./heap { Heap, Slot, SlotId, no_slot }
 import ./ledger { Call, Kind, Remainder }
 import ./lookahead { Lookahead, step_size }
 import ./notebook { is_note }
+import ./ownership { Ownership }
 import ./reach { reached }
 import ./suspects { Suspect }
 import ./words { Word, no_word }
@@ -33,6 +35,7 @@ pub type Replay {
   excused: Map<SlotId, Free> = Map(),
   // Whether the next `after_store` has been noted ahead of its store.
   is_retain_noted: Bool = false,
+  declared: Declared,
 }
   // For each object, the unmatched calls account exactly for the gap between its count and its
   // references. That holds after every event, and in every mismatch that's reported.
@@ -47,8 +50,10 @@ pub type Replay {
       and @findings.stale_uses.size >= old @findings.stale_uses.size
   }
 
-pub fn Replay.new() -> Replay {
-  Replay { refused_line: 0, books: Books.new(), findings: Findings {} }
+// If there are any declarations, the batches have to show their calls.
+pub fn Replay.new(take ownership: Ownership = Ownership.undeclared()) -> Replay {
+  declared = Declared.new(ownership)
+  Replay { refused_line: 0, books: Books.new(), findings: Findings {}, declared }
 }
 
 // Takes the log's next lines.
@@ -123,21 +128,15 @@ inline fn Replay.apply_event(
         @store(holder, fields[event.field()], objects[event.object], event, runs)
       }
     }
-    :to_caller => {
-      object = objects[event.object]
-      if not @may_hand_over(object, :give, event, runs) { return }
-      @books.hand_over(object, giver: event.run, receiver: event.caller(), event, runs)
-    }
-    :from_caller => {
-      object = objects[event.object]
-      if not @may_hand_over(object, :receive, event, runs) { return }
-      @books.hand_over(object, giver: event.caller(), receiver: event.run, event, runs)
-    }
+    :to_caller => @hand_over(objects[event.object], :to_caller, event, runs)
+    :from_caller => @hand_over(objects[event.object], :from_caller, event, runs)
     :to_owner => @give_to_owner(objects[event.object], event, runs)
     :from_owner => @take_back(objects[event.object], event, runs)
     :before_store => @before_store(event, runs, objects)
     :after_store => @after_store(objects[event.object], event, runs)
     :checkpoint => @checkpoint(event, runs)
+    :enter => @declared.enter(runs[Int(event.run)].function)
+    :exit => if @is_declared(event.run, runs) { @end_declared_run(event, runs) }
     :rebase => @rebase(event.run, event.line, runs)
     :leave | :wrong_return => @leave(event, runs)
     :malformed => fail BadLog.malformed(Mistake.all[event.detail])
@@ -219,8 +218,32 @@ fn Replay.leave(edit self, event: Event, runs: [Run]) {
   if @books.position.is_top_level(event.run) { fail BadLog.no_caller }
   (named, running) = (Word(event.detail), @books.position.function(runs, event.run))
   if named != no_word and named != running { fail BadLog.wrong_return(named, running) }
+  if @is_declared(event.run, runs) { @end_declared_run(event, runs) }
   @rebase(base, event.line, runs)
   @books.position.leave_base()
+}
+
+inline fn Replay.is_declared(self, run: RunId, runs: [Run]) -> Bool {
+  @declared.has_runs() and @declared.has(@books.position.function(runs, run))
+}
+
+// Adds the handovers that go just before a declared function's return.
+fn Replay.end_declared_run(edit self, exit: Event, runs: [Run]) {
+  steps = @declared.steps_left()
+  if steps.returns and @declared.balances.fit(:above_zero) is :one(object) {
+    @add_handover(object, :to_caller, exit, runs)
+  }
+
+  if steps.steals and @declared.balances.fit(:below_zero) is :one(object) {
+    @add_handover(object, :from_caller, exit, runs)
+  }
+
+  @declared.leave()
+}
+
+fn Replay.add_handover(edit self, object: Address, direction: Direction, exit: Event, runs: [Run]) {
+  caller = runs[Int(exit.run)].caller
+  @hand_over(object, direction, Event { ..exit, site: no_word, detail: u32(caller) }, runs)
 }
 
 fn Replay.checkpoint(edit self, event: Event, runs: [Run]) {
@@ -234,17 +257,20 @@ inline fn Replay.create(edit self, address: Address, event: Event) {
   object = @books.heap.object(address)
   if object.is_alive() { fail BadLog.still_alive(address, object.created_line) }
   @books.create(address, event)
+  @declared.balances.change(address, 1)
   @findings.object_count += 1
 }
 
 inline fn Replay.retain(edit self, object: Address, event: Event, runs: [Run]) {
   if not @may_use(object, :retain, event, runs) { return }
   @books.retain(object, event, runs)
+  @declared.balances.change(object, 1)
 }
 
 inline fn Replay.release(edit self, object: Address, event: Event, runs: [Run]) {
   if not @may_use(object, :release, event, runs) { return }
   @books.release(object, event, runs)
+  @declared.balances.change(object, -1)
 }
 
 // For an object that's alive and has no account, this would change nothing.
@@ -280,15 +306,24 @@ fn Replay.note_stale_use(edit self, object: Address, kind: Kind, event: Event, r
   @findings.stale_uses.push(StaleUse { subject, call, freed_line, suspect })
 }
 
-inline fn Replay.may_hand_over(
+inline fn Replay.hand_over(
   edit self,
   object: Address,
-  kind: Kind,
+  direction: Direction,
   event: Event,
   runs: [Run],
-) -> Bool {
+) {
   if @books.position.is_top_level(event.run) { fail BadLog.no_caller }
-  @may_use(object, kind, event, runs)
+  (kind, giver, receiver): (Kind, RunId, RunId) = match direction {
+    :to_caller => (:give, event.run, event.caller())
+    :from_caller => (:receive, event.caller(), event.run)
+  }
+
+  is_alive = @may_use(object, kind, event, runs)
+  if is_alive { @books.hand_over(object, giver, receiver, event, runs) }
+  if @is_declared(event.run, runs) {
+    @declared.note_handover(if is_alive { object } else { none }, direction)
+  }
 }
 
 // In a function that holds a handed reference, a retain that's the very next event after a store or
@@ -308,6 +343,7 @@ inline fn Replay.after_store(edit self, object: Address, event: Event, runs: [Ru
   if not @may_use(object, :retain, event, runs) { return }
   if not replace(edit @is_retain_noted, false) { @books.note_retain(object, event) }
   @books.after_notes(object, runs)
+  @declared.balances.change(object, 1)
 }
 
 inline fn Replay.store(
@@ -322,11 +358,13 @@ inline fn Replay.store(
   @clear(slot, event, runs)
   if object != null and @may_use(object, :store, event, runs) {
     @books.fill(slot, object, :store, event, runs)
+    @declared.balances.change(object, -1)
   }
 }
 
 inline fn Replay.clear(edit self, slot: SlotId, event: Event, runs: [Run]) {
   if @books.heap.slot(slot).target != null {
+    @declared.balances.change(@books.heap.slot(slot).target, 1)
     @books.empty(slot, :drop, event, runs)
   } else if not @excused.is_empty() {
     @excused.swap_remove(slot)
@@ -344,6 +382,7 @@ fn Replay.give_to_owner(edit self, object: Address, event: Event, runs: [Run]) {
   if not @may_use(object, :give, event, runs) { return }
   slot = @books.edit_heap().add_hold(object, Word(event.detail))
   @books.fill(slot, object, :give, event, runs)
+  @declared.balances.change(object, -1)
 }
 
 // An owner that has no reference hands nothing back, so the release that follows is blamed.
@@ -352,6 +391,7 @@ fn Replay.take_back(edit self, object: Address, event: Event, runs: [Run]) {
   slot = @books.edit_heap().pop_hold(object, Word(event.detail)) else return
   @books.empty(slot, :receive, event, runs)
   @books.edit_heap().remove_slot(slot)
+  @declared.balances.change(object, 1)
 }
 
 inline fn Replay.free(edit self, object: Address, event: Event, runs: [Run]) {
@@ -389,6 +429,7 @@ inline fn Replay.free(edit self, object: Address, event: Event, runs: [Run]) {
   }
 
   @books.mark_freed(object, event, suspect)
+  @declared.balances.forget(object)
 }
 
 // A destructor releases its fields without clearing them, so a child is freed while its dying

@@ -1,5 +1,6 @@
 // A replay that prints its early frees as it goes, and puts a refusal into words.
 import ./batch { Batch }
+import ./ownership { Ownership }
 import ./replay { Replay }
 import ./report { Report }
 
@@ -8,7 +9,9 @@ pub type Session { pub readonly replay: Replay, early_frees_printed: Size = 0 }
 // A log that can't be understood.
 pub data Refusal { message: Text }
 
-pub fn Session.new() -> Session { Session { replay: Replay.new() } }
+pub fn Session.new(take ownership: Ownership) -> Session {
+  Session { replay: Replay.new(ownership) }
+}
 
 pub fn Session.report(self) -> Report { Report { calls: @replay.books.position.calls } }
 

@@ -15,7 +15,7 @@ pub const from_word = Word(3)
 
 // Every parser numbers its words here. Which one gets to a word first can differ from run to run,
 // so nothing that's printed may depend on the order of the numbers.
-pub locked port Words = WordTable { number, find_each, number_each, text }
+pub locked port Words = WordTable { number, find_each, number_each, spelling, text }
 
 default Words = WordTable.new()
 
@@ -35,7 +35,9 @@ pub fn WordTable.number_each(edit self, spellings: Spellings) -> List<u32> {
   @names.number_each(spellings)
 }
 
-pub fn WordTable.text(self, word: Word) -> Text { printable(@names.spelling(u32(word))) }
+pub fn WordTable.spelling(self, word: Word) -> List<u8> { @names.spelling(u32(word)) }
+
+pub fn WordTable.text(self, word: Word) -> Text { printable(@spelling(word)) }
 
 // This only keeps other cores waiting if some of the words are new.
 pub fn words_of(spellings: Spellings) -> List<Word> {
