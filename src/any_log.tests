@@ -54,6 +54,17 @@ pub fn any_log(seed: u64, length: Int) -> Text {
   writer.log
 }
 
+// These name the functions of any_log and of short_lives.
+pub fn any_declarations(seed: u64) -> Text {
+  var writer = Writer { rng: random.new(seed ^ 1) }
+  for _ in 0..2 + writer.rng.below(5) {
+    verb = writer.pick(["returns", "returns", "steals", "steals", "neither"])
+    writer.write("{verb} {writer.pick(["*", "*", "*0", "*1", "2", "*3", "f", "g*", "h", "make"])}")
+  }
+
+  writer.log
+}
+
 fn Writer.pick(edit self, choices: [Str]) -> Text { choices[@rng.below(choices.size)] }
 
 fn Writer.name(edit self, count: Int) -> Text {

@@ -1,6 +1,6 @@
 // These tests run the real main on a simulated machine.
 import server/scenarios { CommandResult, run_command }
-import ./any_log { any_log }
+import ./any_log { any_declarations, any_log }
 import ./lives { short_lives }
 import ./logs { lines }
 import ./plain/command { plain_result }
@@ -575,4 +575,28 @@ test "the caller is blamed for releasing a reference that was stolen" with scena
       Replayed 9 events on 2 objects: 1 unmatched call on 1 object.
       """)
   })
+}
+
+fn expect_plain_declared_result(declarations: Str, log: Str) {
+  scenarios.write_file("own.txt", declarations)
+  scenarios.write_file("any.log", log)
+  expected = plain_result(log, declarations)
+  expect run_command("--ownership own.txt any.log") == expected
+  expect run_command("--ownership own.txt", input: log) == expected
+}
+
+test "with declarations, the output is the plain version's" (seed: u64, length: u8) with scenarios {
+  with_tool(() => expect_plain_declared_result(any_declarations(seed), any_log(seed, length)))
+}
+
+test "with declarations, the output is the plain version's, in many batches" (seed: u64, length: u8)
+    with scenarios {
+  scenarios.run(main_with_small_pieces, autostart: false, () => {
+    expect_plain_declared_result(any_declarations(seed), any_log(seed, length))
+  })
+}
+
+test "with declarations, the output is the plain version's, for many lives" (seed: u64)
+    with scenarios {
+  with_tool(() => expect_plain_declared_result(any_declarations(seed), short_lives(seed)))
 }

@@ -6,8 +6,8 @@ import ./lines { parse_line }
 import ./replay { Replay }
 import ./report { conclusion, early_free_text }
 
-pub fn plain_result(log: [u8]) -> CommandResult {
-  var replay = Replay.new(), stderr = ""
+pub fn plain_result(log: [u8], declarations: [u8] = []) -> CommandResult {
+  var replay = Replay.new(declarations), stderr = ""
   events = log.split('\n').map(line => parse_line(line))
   for at, event in events {
     replay.apply(event, later: events[at + 1..]) catch refusal {

@@ -28,6 +28,15 @@ pub fn Heap.references_to(self, target: Name) -> List<Reference> {
   @references.filter(reference => reference.target == target)
 }
 
+// Returns each living object's count less its references.
+pub fn Heap.gaps(self) -> Map<Subject, Int> {
+  living = @objects.values().filter(object => object.freed_line is none)
+  Map.of(
+    living,
+    object => (object.subject, object.count - @references_to(object.subject.name).size),
+  )
+}
+
 pub fn Heap.filled_by(self, reference: Reference) -> Call {
   @objects[reference.target].account.call(reference.entry)
 }

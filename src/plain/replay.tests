@@ -5,6 +5,7 @@ import ./heap { Heap, Object, Place, Reference }
 import ./ledger { EntryId }
 import ./lines { Direction, Event }
 import ./findings { Call, EarlyFree, Fault, Finding, Findings, Kind, Name, Subject }
+import ./ownership { is_declared }
 import ./report { shown }
 
 pub data Refusal { message: Text }
@@ -15,7 +16,12 @@ const null_object = Refusal { message: "null isn't an object" }
 // A pointer that a dying holder has to a freed object, and what's reported if the holder survives.
 type Excused { holder: Name, place: Place, early: EarlyFree }
 
+// A running function, with the gaps at its call and its own handovers with its caller.
+type Run { gaps: Map<Subject, Int>, handovers: List<(Subject, Direction)> = [] }
+
 pub type Replay {
+  declarations: List<u8>,
+  runs: List<Run> = [],
   pub readonly line: Int = 0,
   pub readonly findings: Findings = Findings {},
   stack: List<Name> = [],
@@ -31,7 +37,7 @@ pub type Replay {
   holds: Set<(Name, Name)> = Set(),  // Each object that an owner holds, with that owner.
 }
 
-pub fn Replay.new() -> Replay { Replay {} }
+pub fn Replay.new(declarations: [u8]) -> Replay { Replay { declarations } }
 
 // Takes the log's next line.
 pub fn Replay.apply(edit self, event: Event, later: [Event]) {
@@ -43,6 +49,7 @@ pub fn Replay.apply(edit self, event: Event, later: [Event]) {
     :call(function) => {
       @stack.insert(0, function)
       @frames.push(@line)
+      @runs.push(Run { gaps: if @is_any_declared(function) { @heap.gaps() } else { Map() } })
     }
     :leave(function) => @leave(function)
     :new(object, type_name, site) => @create(object, type_name, @call(:new, site))
@@ -116,9 +123,31 @@ fn Replay.leave(edit self, named: Name) {
     fail Refusal { message: "{shown(named)} returns, but {shown(running)} is running" }
   }
 
+  @next_retain = none  // An added handover's next event is the return.
+  if is_declared(@declarations, "returns", @stack[0]) { @add_handover(:to) }
+  if is_declared(@declarations, "steals", @stack[0]) { @add_handover(:from) }
   for _, edit object in @heap.objects { object.account.leave(@stack.size) }
   _ = @stack.remove(0)
   @frames.pop()
+  @runs.pop()
+}
+
+fn Replay.is_any_declared(self, function: Name) -> Bool {
+  is_declared(@declarations, "returns", function) or is_declared(@declarations, "steals", function)
+}
+
+fn Replay.add_handover(edit self, direction: Direction) {
+  run = copy @runs[@runs.size - 1]
+  if run.handovers.any(((_, way)) => way == direction) { return }
+  fits = @heap.gaps().filter_map((subject, gap) => {
+    given = run.handovers.count(handover => handover == (subject, :to))
+    taken = run.handovers.count(handover => handover == (subject, :from))
+    balance = gap - (run.gaps.get(subject) else 0) - given + taken
+    is_fit = if direction == :to { balance > 0 } else { balance < 0 }
+    if is_fit { subject.name } else { none }
+  })
+
+  if fits.size == 1 { @caller_handover(fits[0], direction, site: []) }
 }
 
 fn Replay.is_alive(self, address: Name) -> Bool {
@@ -206,7 +235,9 @@ fn Replay.caller_handover(edit self, object: Name, direction: Direction, site: N
   }
 
   own = @call(own_kind, site)
-  if not @may_use(object, own) { return }
+  is_alive = @may_use(object, own)
+  @runs[@runs.size - 1].handovers.push((@heap.objects[object].subject, direction))
+  if not is_alive { return }
   if direction == :to { @move_retain_up(object) }
 
   // The site is in the running function, so the caller's half has none.
