@@ -57,6 +57,8 @@ pub data Findings {
 
   // How many handed references each owner or running function had at the end. These aren't faults.
   still_held: Map<Word, Int> = Map(),
+  // How many returns of each declared function had several objects to choose from. Nor are these.
+  undecided: Map<Word, Int> = Map(),
 }
 
 pub spec fn Findings.fault_count(self) -> Int {

@@ -577,6 +577,48 @@ test "the caller is blamed for releasing a reference that was stolen" with scena
   })
 }
 
+test "no handover is added if several objects fit" with scenarios {
+  log =
+    "call main; call make_row; new t Str m.c:2; new a Row m.c:3; return; release a; free a; return"
+  with_tool(() => {
+    expect run_declared("returns make_row", log) == found("""
+      Missing release in make_row (m.c:2)
+        The object is created here, and never released.
+        1 call on 1 object: 1 Str
+        1 from make_row < main
+        First at line 3, on Str t, which ends with count 1 and 0 references
+
+      Several objects fit, so no handover was added: 1 in make_row.
+      Replayed 8 events on 2 objects: 1 unmatched call on 1 object.
+      """)
+  })
+}
+
+test "a function may both return and steal, and several fits aren't a fault" with scenarios {
+  log = "call main; new v Int; call wrap; new b Box; store b item v; return;"
+    + "call pair; new x Int; new y Int; return; root gx x; root gy y; checkpoint"
+  stdout = "Handed over and still held, so not blamed: 1 by main.\n"
+    + "Several objects fit, so no handover was added: 1 in pair.\n"
+    + "Replayed 13 events on 4 objects: every count matches its references.\n"
+  with_tool(() => {
+    expect run_declared("steals wrap; returns wrap; returns pair", log) == CommandResult { stdout }
+  })
+}
+
+test "each return with several fits counts once, and the three commonest are shown" with scenarios {
+  var log = "new a T; root a a; new b T; root b b; new c T; root c c; new d T; root d d;"
+  for function in ["z", "y", "x", "w", "w", "v"] {
+    log.add("call {function}; retain a; retain b; release c; release d; return;")
+    log.add("release a; release b; retain c; retain d;")
+  }
+
+  stdout = "Several objects fit, so no handover was added: 2 in w, 1 in z, 1 in y, 2 in others.\n"
+    + "Replayed 68 events on 4 objects: every count matches its references.\n"
+  with_tool(() => {
+    expect run_declared("returns *; steals *", log) == CommandResult { stdout }
+  })
+}
+
 fn expect_plain_declared_result(declarations: Str, log: Str) {
   scenarios.write_file("own.txt", declarations)
   scenarios.write_file("any.log", log)

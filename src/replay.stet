@@ -1,5 +1,6 @@
 // Applies events to the books, and collects what's wrong.
 import ./addresses { Address, addresses_of, an_owner, is_object, null }
+import ./balances { Fit }
 import ./batch { Batch, Event, Line, Mistake, Run, RunId, base }
 import ./books { Books }
 import ./cycles
@@ -230,12 +231,13 @@ inline fn Replay.is_declared(self, run: RunId, runs: [Run]) -> Bool {
 // Adds the handovers that go just before a declared function's return.
 fn Replay.end_declared_run(edit self, exit: Event, runs: [Run]) {
   steps = @declared.steps_left()
-  if steps.returns and @declared.balances.fit(:above_zero) is :one(object) {
-    @add_handover(object, :to_caller, exit, runs)
-  }
+  returned = if steps.returns { @declared.balances.fit(:above_zero) } else { Fit.nothing }
+  if returned is :one(object) { @add_handover(object, :to_caller, exit, runs) }
+  stolen = if steps.steals { @declared.balances.fit(:below_zero) } else { Fit.nothing }
+  if stolen is :one(object) { @add_handover(object, :from_caller, exit, runs) }
 
-  if steps.steals and @declared.balances.fit(:below_zero) is :one(object) {
-    @add_handover(object, :from_caller, exit, runs)
+  if returned is :several or stolen is :several {
+    @findings.undecided.increment(@books.position.function(runs, exit.run))
   }
 
   @declared.leave()

@@ -61,6 +61,7 @@ pub fn Report.conclusion(self, findings: Findings) -> Text {
     + @cycles(findings)
     + @late_calls(findings)
     + @still_held(findings)
+    + @undecided(findings)
     + summary(findings)
 }
 
@@ -148,6 +149,12 @@ fn Report.still_held(self, findings: Findings) -> Text {
   if findings.still_held.is_empty() { return "" }
   holders = commonest(findings.still_held, name => "by {@function_at(name, no_word)}", "by others")
   "Handed over and still held, so not blamed: {holders.join(", ")}.\n"
+}
+
+fn Report.undecided(self, findings: Findings) -> Text {
+  if findings.undecided.is_empty() { return "" }
+  functions = commonest(findings.undecided, name => "in {@name(name)}", "in others")
+  "Several objects fit, so no handover was added: {functions.join(", ")}.\n"
 }
 
 fn Report.first_seen(self, findings: Findings, call: Call) -> Text {

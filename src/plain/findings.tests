@@ -31,7 +31,8 @@ pub data Findings {
   calls: List<Finding> = [],
   early_frees: List<EarlyFree> = [],
   checkpoints: List<(Int, Name)> = [],
-  still_held: List<Name> = [],  // The owner or the function, for each reference.
+  still_held: List<Name> = [],        // The owner or the function, for each reference.
+  undecided: Map<Int, Name> = Map(),  // The line and the function of each return with several fits.
   event_count: Int = 0,
   object_count: Int = 0,
 }

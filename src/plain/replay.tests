@@ -148,6 +148,7 @@ fn Replay.add_handover(edit self, direction: Direction) {
   })
 
   if fits.size == 1 { @caller_handover(fits[0], direction, site: []) }
+  if fits.size > 1 { @findings.undecided[@line] = @stack[0] }
 }
 
 fn Replay.is_alive(self, address: Name) -> Bool {

@@ -63,6 +63,11 @@ pub fn conclusion(findings: Findings) -> Text {
     text.add("Handed over and still held, so not blamed: {holders.join(", ")}.\n")
   }
 
+  if not findings.undecided.is_empty() {
+    functions = tally(findings.undecided.values(), name => "in {shown(name)}", "in others")
+    text.add("Several objects fit, so no handover was added: {functions.join(", ")}.\n")
+  }
+
   text + summary(findings)
 }
 
