@@ -45,6 +45,9 @@ pub fn addresses_of(found: Found) -> List<Address> {
   found.complete(added, address)
 }
 
+// Returns none if the log hadn't named it as an object when it was looked up.
+pub fn known_address(found: Found, at: Size) -> Address? { address(try found.number(at)) }
+
 inline fn address(number: u32) -> Address {
   if number < null_spellings.size { null } else { Address(number) }
 }

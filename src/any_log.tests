@@ -99,7 +99,8 @@ fn Writer.call(edit self) {
 
 fn Writer.leave(edit self) {
   function = @running.pop() else return
-  returned = @pick(["0x0", "-1", @name(@object_count)])
+  created = @alive.keys() + @freed
+  returned = @pick([@pick(["null", "(nil)", "0x0"]), created[@rng.below(created.size)]])
   @write(@pick(["return", "return {function}", "return {function} {returned}"]))
 }
 

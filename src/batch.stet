@@ -1,5 +1,6 @@
 // Some lines of the log, parsed with no knowledge of those before them, so that any core can do it.
 import ./names { Found }
+import ./spellings { Spellings }
 import ./words { Word, no_word }
 
 // A line has at most two objects, so every position in a batch fits in 16 bits.
@@ -51,7 +52,7 @@ pub type Action =
 // too, and for a handover with the caller it's the caller's run. For a malformed line it's the
 // Mistake. Otherwise it's a Word: a type, an owner, the site of a borrow's release, or the name of
 // a checkpoint or of a function that returns. A `before_store` has its store's line and object,
-// and the rest is its retain's.
+// and the rest is its retain's. A return's `object` is a position in `results`, or `no_result`.
 pub data Event {
   action: Action,
   span: u8 = 0,  // How many lines later a borrow's release is.
@@ -61,6 +62,8 @@ pub data Event {
   site: Word = no_word,
   detail: u32 = 0,
 }
+
+pub const no_result = u16.max_value()
 
 pub inline fn place_detail(holder: u16, field: u16) -> u32 { u32(holder) << 16 | u32(field) }
 
@@ -106,11 +109,12 @@ pub type Batch {
   pub readonly runs: List<Run> = [],
   pub objects: Found = Found.nothing(),
   pub fields: List<Word> = [],
+  pub results: Spellings = Spellings.new(),  // These may not be objects, so they get no numbers.
   pub line_count: Line = 0,
   pub blank_count: Line = 0,
   pub readonly run: RunId = base,            // The one that's running after the last line.
   pub readonly first_retained: u16? = none,  // The object, if the very first event is a retain.
-  shows_calls: Bool = false,
+  pub readonly shows_calls: Bool = false,
   depth: Int = 0,
   last_store: Line = 0,  // The line of the latest store or give, if blank lines aren't counted.
   pub text: ProofOnly<List<u8>> = proof_only([]),  // What it was parsed from.
@@ -198,16 +202,19 @@ pub inline fn Batch.enter(edit self, function: Word, line: Line) {
   if @shows_calls { @add(Event { action: :enter, run: @run, line }) }
 }
 
-pub inline fn Batch.leave(edit self, named: Word, line: Line) {
+pub inline fn Batch.leave(edit self, named: Word, line: Line, returned: u16 = no_result) {
   if @run == base {
-    return @add(Event { action: :leave, run: base, line, detail: u32(named) })
+    return @add(Event { action: :leave, run: base, line, object: returned, detail: u32(named) })
   }
 
   if named != no_word and named != @runs[Int(@run)].function {
     return @add(Event { action: :wrong_return, run: @run, line, detail: u32(named) })
   }
 
-  if @shows_calls { @add(Event { action: :exit, run: @run, line }) }
+  if @shows_calls {
+    @add(Event { action: :exit, run: @run, line, object: returned })
+  }
+
   edit ended = @runs[Int(@run)]
   ended.last_line = line
   @run = ended.caller

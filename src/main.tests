@@ -619,6 +619,85 @@ test "each return with several fits counts once, and the three commonest are sho
   })
 }
 
+test "a named result is handed over whatever the balances are, and null isn't" with scenarios {
+  log = "new n None; root none n; call main; call make_row; new a Row m.c:3; return make_row (nil);"
+    + "call get_none; return get_none n; release n main.c:6; return main 0"
+  with_tool(() => {
+    expect run_declared("returns make_row; returns get_none", log) == found("""
+      Missing release in make_row (m.c:3)
+        The object is created here, and never released.
+        1 call on 1 object: 1 Row
+        1 from make_row < main
+        First at line 5, on Row a, which ends with count 1 and 0 references
+
+      Missing retain in get_none
+        This function hands over a reference that it doesn't own.
+        1 call on 1 object: 1 None
+        1 from get_none < main
+        First at line 8, on None n, which ends with count 0 and 1 reference
+
+      Replayed 10 events on 2 objects: 2 unmatched calls on 2 objects.
+      """)
+  })
+}
+
+test "a result is ignored after a neither, or a handover of the function's own" with scenarios {
+  log = "new n None; root none n; call main; call list_get; return list_get {each("n", "-1")};"
+    + "call make; new t Str m.c:2; new a Row m.c:3; handover a to caller m.c:4;"
+    + "return make {each("a", "t", "unknown")}; root g a; return"
+  with_tool(() => {
+    expect run_declared("returns *_get; returns make; neither list_get", log) == found("""
+      Missing release in make (m.c:2)
+        The object is created here, and never released.
+        1 call on 1 object: 1 Str
+        1 from make < main
+        First at line 7, on Str t, which ends with count 1 and 0 references
+
+      Replayed 12 events on 3 objects: 1 unmatched call on 1 object.
+      """)
+  })
+}
+
+test "a freed result is a use after free" with scenarios {
+  with_tool(() => {
+    expect run_declared("returns f", "call f; new a T; release a; free a; return f a") == found("""
+      Use after free in f
+        This handover comes after the object was freed.
+        1 call on 1 object: 1 T
+        1 from f
+        First at line 5, on T a, which was freed at line 4
+
+      Replayed 5 events on 1 object: 1 use after free.
+      """)
+  })
+}
+
+test "a result that was never created is refused" with scenarios {
+  name = each("a", "a_name_of_more_than_sixteen_bytes")
+  later = each("", "new {name} T")
+  with_tool(() => {
+    expect run_declared("returns f", "call g; return g 7; call f; return f {name}; {later}")
+      == refused("line 4: {name} was never created by a new")
+    expect run_declared("returns *", "call f; return g {name}")
+      == refused("line 2: g returns, but f is running")
+  })
+}
+
+test "an ignored result doesn't change the order of findings that tie" with scenarios {
+  declarations = each("", "steals f")
+  rest = "call g; call make; new a T; handover a to caller; return;"
+    + "call h; call make; new b T; handover b to caller; return"
+  with_tool(() => {
+    expect run_declared(declarations, "call f; return f b; {rest}")
+      == run_log("call f; return f; {rest}")
+  })
+}
+
+test "a result between a retain and its release is handed over there" with scenarios {
+  log = "new a T; root g a; call f; retain a; call get; return get a; release a; return"
+  with_tool(() => expect_plain_declared_result("returns get", lines(log)))
+}
+
 fn expect_plain_declared_result(declarations: Str, log: Str) {
   scenarios.write_file("own.txt", declarations)
   scenarios.write_file("any.log", log)

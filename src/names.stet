@@ -40,6 +40,16 @@ const no_number = u32.max_value()
 
 pub fn Found.nothing() -> Found { Found {} }
 
+pub inline fn Found.number(self, at: Size) -> u32? {
+  if @numbers[at] == no_number { none } else { @numbers[at] }
+}
+
+pub fn Found.missing_word(self, at: Size) -> List<u8> {
+  require @number(at) is none
+
+  @missing.word(@numbers[..at].count(number => number == no_number))
+}
+
 // Returns every word's number, given those of the missing words.
 pub inline fn Found.complete<T>(self, added: [u32], convert: fn(u32) -> T) -> List<T> {
   if added.is_empty() { return @numbers.map(convert) }

@@ -1,6 +1,6 @@
 // The log's format. A line is a keyword, some names of objects and fields, and a tail.
 import ./addresses { Addresses }
-import ./batch { Action, Batch, Event, Line, Mistake, max_lines, place_detail }
+import ./batch { Action, Batch, Event, Line, Mistake, max_lines, no_result, place_detail }
 import ./listing { Listing }
 import ./spellings { Key, max_short_bytes }
 import ./splitter { indentation, line_size, padding, printable_size }
@@ -29,10 +29,15 @@ table Form   | keyword: Str | operands: Operands       | least: u32 | mistake: M
 // Positions in the batch's lists.
 type Named { holder: u16 = 0, field: u16 = 0, object: u16 = 0 }
 
-pub type Parser { tails: Tails, objects: Listing, fields: Listing }
+pub type Parser { tails: Tails, objects: Listing, fields: Listing, results: Listing }
 
 pub fn Parser.new() -> Parser {
-  Parser { tails: Tails.new(), objects: Listing.new(), fields: Listing.new() }
+  Parser {
+    tails: Tails.new(),
+    objects: Listing.new(),
+    fields: Listing.new(),
+    results: Listing.new(),
+  }
 }
 
 spec fn ends_line(text: [u8], at: Int) -> Bool { at == 0 or text.get(at - 1) == '\n' }
@@ -49,6 +54,7 @@ pub fn Parser.parse(edit self, padded: [u8], edit batch: Batch, shows_calls: Boo
   batch.restart(shows_calls)
   @objects.clear()
   @fields.clear()
+  @results.clear()
   var at = @usual_lines(padded, 0, edit batch)
   while at + padding < padded.size and batch.line_count < max_lines {
     invariant at + padding <= padded.size, batch.line_count == padded[..at].count_of('\n')
@@ -64,6 +70,7 @@ pub fn Parser.parse(edit self, padded: [u8], edit batch: Batch, shows_calls: Boo
   batch.end()
   batch.objects = Addresses.find_each(@objects.words)
   batch.fields = words_of(@fields.words)
+  batch.results = @results.words
   batch.text = proof_only(padded[..at])
   at
 }
@@ -215,7 +222,9 @@ fn Parser.return_with_result(
   returned = next_word(text[..end], edit at)
   if returned.is_empty() or not next_word(text[..end], edit at).is_empty() { return false }
 
-  batch.leave(@tails.find_or_add(text[tail_at..], tail_size).words[0], line)
+  function = @tails.find_or_add(text[tail_at..], tail_size).words[0]
+  position = if batch.shows_calls { @results.position_of_any(returned) } else { none }
+  batch.leave(function, line, position else no_result)
   true
 }
 

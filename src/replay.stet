@@ -1,7 +1,7 @@
 // Applies events to the books, and collects what's wrong.
-import ./addresses { Address, addresses_of, an_owner, is_object, null }
+import ./addresses { Address, Addresses, addresses_of, an_owner, is_object, known_address, null }
 import ./balances { Fit }
-import ./batch { Batch, Event, Line, Mistake, Run, RunId, base }
+import ./batch { Batch, Event, Line, Mistake, Run, RunId, base, no_result }
 import ./books { Books }
 import ./cycles
 import ./declared { Declared, Direction }
@@ -9,6 +9,7 @@ import ./findings { Checkpoint, Cycle, EarlyFree, Findings, Holder, Mismatch, St
 import ./heap { Heap, Slot, SlotId, no_slot }
 import ./ledger { Call, Kind, Remainder }
 import ./lookahead { Lookahead, step_size }
+import ./names { Found }
 import ./notebook { is_note }
 import ./ownership { Ownership }
 import ./reach { reached }
@@ -37,6 +38,7 @@ pub type Replay {
   // Whether the next `after_store` has been noted ahead of its store.
   is_retain_noted: Bool = false,
   declared: Declared,
+  results: Found = Found.nothing(),  // Those of the latest batch that had any.
 }
   // For each object, the unmatched calls account exactly for the gap between its count and its
   // references. That holds after every event, and in every mismatch that's reported.
@@ -69,6 +71,7 @@ pub fn Replay.apply(edit self, batch: Batch) {
 
   objects = addresses_of(batch.objects)
   @books.edit_heap().grow_to(Int(objects.max() else null) + 1)
+  if not batch.results.keys.is_empty() { @results = Addresses.find_each(batch.results) }
   @books.position.begin_batch(batch.runs)
   if batch.line_count > batch.blank_count {
     @books.stop_waiting(batch.first_retained.map(at => objects[at]))
@@ -231,7 +234,7 @@ inline fn Replay.is_declared(self, run: RunId, runs: [Run]) -> Bool {
 // Adds the handovers that go just before a declared function's return.
 fn Replay.end_declared_run(edit self, exit: Event, runs: [Run]) {
   steps = @declared.steps_left()
-  returned = if steps.returns { @declared.balances.fit(:above_zero) } else { Fit.nothing }
+  returned = if steps.returns { @returned(exit) } else { Fit.nothing }
   if returned is :one(object) { @add_handover(object, :to_caller, exit, runs) }
   stolen = if steps.steals { @declared.balances.fit(:below_zero) } else { Fit.nothing }
   if stolen is :one(object) { @add_handover(object, :from_caller, exit, runs) }
@@ -241,6 +244,13 @@ fn Replay.end_declared_run(edit self, exit: Event, runs: [Run]) {
   }
 
   @declared.leave()
+}
+
+fn Replay.returned(self, exit: Event) -> Fit {
+  if exit.object == no_result { return @declared.balances.fit(:above_zero) }
+  object = known_address(@results, exit.object)
+    else fail BadLog.never_created(Addresses.number(@results.missing_word(exit.object)))
+  if object == null { :nothing } else { :one(object) }
 }
 
 fn Replay.add_handover(edit self, object: Address, direction: Direction, exit: Event, runs: [Run]) {

@@ -6,7 +6,7 @@ pub type Direction = to | from
 pub type Event =
   | blank
   | call(function: Name)
-  | leave(function: Name)
+  | leave(function: Name, returned: Name?)
   | new(object: Name, type_name: Name, site: Name)
   | retain(object: Name, site: Name)
   | release(object: Name, site: Name)
@@ -33,7 +33,7 @@ pub fn parse_line(line: [u8]) -> Event {
     :call(words[1])
   } else if keyword == "return" {
     if words.size > 3 { return :invalid("return [FUNCTION [RESULT]]") }
-    :leave(optional(words, 1))
+    :leave(optional(words, 1), words.get(2).map(word => object_name(word)))
   } else if keyword == "store" {
     if not 4 <= words.size <= 5 { return :invalid("store HOLDER FIELD OBJECT [SITE]") }
     holder = object_name(words[1])

@@ -51,7 +51,7 @@ pub fn Replay.apply(edit self, event: Event, later: [Event]) {
       @frames.push(@line)
       @runs.push(Run { gaps: if @is_any_declared(function) { @heap.gaps() } else { Map() } })
     }
-    :leave(function) => @leave(function)
+    :leave(function, returned) => @leave(function, returned)
     :new(object, type_name, site) => @create(object, type_name, @call(:new, site))
     :retain(object, site) => if @line != @moved_line {
       @change_count(object, 1, @call(:retain, site))
@@ -116,7 +116,7 @@ fn Replay.call(self, kind: Kind, site: Name) -> Call {
   Call { kind, line: @line, stack: @stack, site }
 }
 
-fn Replay.leave(edit self, named: Name) {
+fn Replay.leave(edit self, named: Name, returned: Name?) {
   if @stack.size == 0 { fail no_caller }
   running = @stack[0]
   if not named.is_empty() and named != running {
@@ -124,8 +124,8 @@ fn Replay.leave(edit self, named: Name) {
   }
 
   @next_retain = none  // An added handover's next event is the return.
-  if is_declared(@declarations, "returns", @stack[0]) { @add_handover(:to) }
-  if is_declared(@declarations, "steals", @stack[0]) { @add_handover(:from) }
+  if is_declared(@declarations, "returns", @stack[0]) { @add_handover(:to, returned) }
+  if is_declared(@declarations, "steals", @stack[0]) { @add_handover(:from, named: none) }
   for _, edit object in @heap.objects { object.account.leave(@stack.size) }
   _ = @stack.remove(0)
   @frames.pop()
@@ -136,9 +136,14 @@ fn Replay.is_any_declared(self, function: Name) -> Bool {
   is_declared(@declarations, "returns", function) or is_declared(@declarations, "steals", function)
 }
 
-fn Replay.add_handover(edit self, direction: Direction) {
+fn Replay.add_handover(edit self, direction: Direction, named: Name?) {
   run = copy @runs[@runs.size - 1]
   if run.handovers.any(((_, way)) => way == direction) { return }
+  if named is some(object) {
+    if not object.is_empty() { @caller_handover(object, direction, site: []) }
+    return
+  }
+
   fits = @heap.gaps().filter_map((subject, gap) => {
     given = run.handovers.count(handover => handover == (subject, :to))
     taken = run.handovers.count(handover => handover == (subject, :from))
