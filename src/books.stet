@@ -419,7 +419,8 @@ fn Books.call(edit self, note: Note, runs: [Run]) -> Call {
     @position.calls.caller_stack()
   }
 
-  Call { kind: note.kind, line: @position.line(note.line), stack, site: note.site }
+  is_inward = note.kind == if note.run == note.running { :receive } else { :give }
+  Call { kind: note.kind, is_inward, line: @position.line(note.line), stack, site: note.site }
 }
 
 fn Books.after_posting(edit self, object: Address) {

@@ -29,7 +29,17 @@ pub table Kind | sign: Int {
 
 // `field` is where a reference was stored, or the owner that was given it. Only a holder's call
 // needs that.
-pub data Call { kind: Kind, line: Int, stack: Stack, site: Word, field: Word = no_word }
+pub data Call {
+  kind: Kind,
+  is_inward: Bool = false,  // Whether it's half of a `handover OBJECT from ...`.
+  line: Int,
+  stack: Stack,
+  site: Word,
+  field: Word = no_word,
+}
+
+// The two handovers that a return may add share its line, and the one from the caller is second.
+pub fn Call.order(self) -> Int { 2 * @line + Int(@is_inward) }
 
 // The new or retain that made a reference, which may have been stored and dropped many times since.
 pub data Origin { kind: Kind, function: Word, site: Word }

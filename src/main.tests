@@ -3,7 +3,7 @@ import server/scenarios { CommandResult, run_command }
 import ./any_log { any_declarations, any_log }
 import ./lives { short_lives }
 import ./logs { lines }
-import ./plain/command { plain_result }
+import ./plain/command { plain_result, written_in }
 
 fn with_tool(scene: fn()) {
   scenarios.run(main, autostart: false, files: [("clean.log", "new a T\r\nroot g a")], scene)
@@ -720,4 +720,46 @@ test "with declarations, the output is the plain version's, in many batches" (se
 test "with declarations, the output is the plain version's, for many lives" (seed: u64)
     with scenarios {
   with_tool(() => expect_plain_declared_result(any_declarations(seed), short_lives(seed)))
+}
+
+// Leaves out what an added handover may change, and divides each line number by `spacing`.
+fn comparable(outcome: CommandResult, spacing: Int) -> CommandResult {
+  kept = outcome.stdout.lines().filter(line => not line.starts_with("Several objects fit"))
+  var words = kept.join(" \n ").split(' ').map(word => "{word}")
+  for at in 1..words.size {
+    if words[at - 1] == "Replayed" { (words[at], words[at + 1]) = ("", "") }
+    if words[at - 1] == "line"
+        and words[at].trim_suffix(",").trim_suffix(":").to_int() is some(line) {
+      words[at] = "{line.ceil_div(spacing)}"
+    }
+  }
+
+  CommandResult { ..outcome, stdout: words.join(" ") }
+}
+
+fn expect_same_as_written_in(declarations: Str, log: Str) {
+  scenarios.write_file("own.txt", declarations)
+  scenarios.write_file("written.log", written_in(log, declarations))
+  expect comparable(run_command("--ownership own.txt", input: log), spacing: 1)
+    == comparable(run_command("written.log"), spacing: 3)
+}
+
+test "the report is that of the log with the handovers written in" (seed: u64, length: u8)
+    with scenarios {
+  with_tool(() => expect_same_as_written_in(any_declarations(seed), any_log(seed, length)))
+}
+
+test "the report is that of the log with the handovers written in, for many lives" (seed: u64)
+    with scenarios {
+  with_tool(() => expect_same_as_written_in(any_declarations(seed), short_lives(seed)))
+}
+
+test "of two handovers at one return, the one to the caller is reported first" with scenarios {
+  log = each(
+    "new v Int; root g v; call main; call wrap; new b Box; store b item v; return; return",
+    "new v Int; root g v; call main; call wrap; new b Box; store b item v; return; return;"
+      + "checkpoint; retain v; release b",
+    "new v Int; root g v; new n None; root none n; call wrap; root h v; return wrap n; release n",
+  )
+  with_tool(() => expect_same_as_written_in("returns wrap\nsteals wrap\n", lines(log)))
 }

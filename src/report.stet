@@ -169,7 +169,7 @@ fn Report.first_seen(self, findings: Findings, call: Call) -> Text {
 // Groups the calls that one line of source made. The largest group comes first, and each is in the
 // log's order.
 fn Report.groups(self, take items: List<Item>) -> List<List<Item>> {
-  items.sort_by_int(item => item.blame.call.line)
+  items.sort_by_int(item => item.blame.call.order())
   var groups = Map<(Kind, Word, Word), List<Item>>()
   for item in items {
     call = item.blame.call

@@ -22,3 +22,22 @@ pub fn plain_result(log: [u8], declarations: [u8] = []) -> CommandResult {
   exit_code = if stdout.is_empty() and replay.findings.calls.is_empty() { 0 } else { 1 }
   CommandResult { exit_code, stdout: stdout + conclusion(replay.findings) }
 }
+
+// Puts two lines before each of the log's. They have the handovers that are added there, or
+// nothing.
+pub fn written_in(log: [u8], declarations: [u8]) -> List<u8> {
+  var replay = Replay.new(declarations), written = List<u8>()
+  lines = log.split('\n').list()
+  events = lines.map(line => parse_line(line))
+  for at, event in events {
+    replay.apply(event, later: events[at + 1..])
+    added = replay.added.filter(handover => handover.0 == at + 1)
+    for (_, object, direction) in added {
+      written.extend(concat(["handover ", object, " {direction.name} caller\n"]))
+    }
+
+    written.extend(concat(["\n".repeat(2 - added.size), lines[at], "\n"]))
+  }
+
+  written
+}

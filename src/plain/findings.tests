@@ -5,8 +5,8 @@ pub type Name = List<u8>
 
 pub type Kind = new | retain | drop | receive | release | give | store | free
 
-// The stack begins with the innermost function.
-pub data Call { kind: Kind, line: Int, stack: List<Name>, site: Name }
+// The stack begins with the innermost function. `step` is 1 or 2 in an added handover.
+pub data Call { kind: Kind, line: Int, step: Int, stack: List<Name>, site: Name }
 
 pub fn Call.function(self) -> Name { @stack.first() else [] }
 

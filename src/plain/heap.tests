@@ -30,11 +30,10 @@ pub fn Heap.references_to(self, target: Name) -> List<Reference> {
 
 // Returns each living object's count less its references.
 pub fn Heap.gaps(self) -> Map<Subject, Int> {
-  living = @objects.values().filter(object => object.freed_line is none)
-  Map.of(
-    living,
-    object => (object.subject, object.count - @references_to(object.subject.name).size),
-  )
+  Map.of_pairs(@objects.filter_map((name, object) => {
+    if object.freed_line is not none { return none }
+    (object.subject, object.count - @references.count(reference => reference.target == name))
+  }))
 }
 
 pub fn Heap.filled_by(self, reference: Reference) -> Call {

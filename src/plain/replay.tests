@@ -22,8 +22,10 @@ type Run { gaps: Map<Subject, Int>, handovers: List<(Subject, Direction)> = [] }
 pub type Replay {
   declarations: List<u8>,
   runs: List<Run> = [],
+  step: Int = 0,
   pub readonly line: Int = 0,
   pub readonly findings: Findings = Findings {},
+  pub readonly added: List<(Int, Name, Direction)> = [],  // Each added handover, with its line.
   stack: List<Name> = [],
   frames: List<Int> = [0],  // The line at which each running function began, outermost first.
   heap: Heap = Heap {},
@@ -113,7 +115,7 @@ pub fn Replay.finish(edit self) {
 }
 
 fn Replay.call(self, kind: Kind, site: Name) -> Call {
-  Call { kind, line: @line, stack: @stack, site }
+  Call { kind, line: @line, step: @step, stack: @stack, site }
 }
 
 fn Replay.leave(edit self, named: Name, returned: Name?) {
@@ -124,8 +126,8 @@ fn Replay.leave(edit self, named: Name, returned: Name?) {
   }
 
   @next_retain = none  // An added handover's next event is the return.
-  if is_declared(@declarations, "returns", @stack[0]) { @add_handover(:to, returned) }
-  if is_declared(@declarations, "steals", @stack[0]) { @add_handover(:from, named: none) }
+  if is_declared(@declarations, "returns", @stack[0]) { @declared_step(:to, returned) }
+  if is_declared(@declarations, "steals", @stack[0]) { @declared_step(:from, named: none) }
   for _, edit object in @heap.objects { object.account.leave(@stack.size) }
   _ = @stack.remove(0)
   @frames.pop()
@@ -136,11 +138,11 @@ fn Replay.is_any_declared(self, function: Name) -> Bool {
   is_declared(@declarations, "returns", function) or is_declared(@declarations, "steals", function)
 }
 
-fn Replay.add_handover(edit self, direction: Direction, named: Name?) {
+fn Replay.declared_step(edit self, direction: Direction, named: Name?) {
   run = copy @runs[@runs.size - 1]
   if run.handovers.any(((_, way)) => way == direction) { return }
   if named is some(object) {
-    if not object.is_empty() { @caller_handover(object, direction, site: []) }
+    if not object.is_empty() { @add_handover(object, direction) }
     return
   }
 
@@ -152,8 +154,15 @@ fn Replay.add_handover(edit self, direction: Direction, named: Name?) {
     if is_fit { subject.name } else { none }
   })
 
-  if fits.size == 1 { @caller_handover(fits[0], direction, site: []) }
+  if fits.size == 1 { @add_handover(fits[0], direction) }
   if fits.size > 1 { @findings.undecided[@line] = @stack[0] }
+}
+
+fn Replay.add_handover(edit self, object: Name, direction: Direction) {
+  @added.push((@line, object, direction))
+  @step = if direction == :to { 1 } else { 2 }
+  @caller_handover(object, direction, site: [])
+  @step = 0
 }
 
 fn Replay.is_alive(self, address: Name) -> Bool {

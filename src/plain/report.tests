@@ -51,8 +51,10 @@ pub fn conclusion(findings: Findings) -> Text {
   var text = ""
   for section in Section.all {
     calls = findings.calls.filter(found => section_of(found.fault) == section)
-    groups =
-      calls.sorted_by(found => found.call.line).group_by(found => source(found.call)).values()
+    groups = calls
+      .sorted_by(found => (found.call.line, found.call.step))
+      .group_by(found => source(found.call))
+      .values()
     for group in groups.sorted_by(group => -group.size) {
       text.add(group_text(group, findings.checkpoints))
     }
@@ -72,7 +74,9 @@ pub fn conclusion(findings: Findings) -> Text {
 }
 
 // Leaves only what all the calls from one line of source have in common.
-fn source(call: Call) -> Call { Call { ..call, line: 0, stack: call.stack.first_items(1) } }
+fn source(call: Call) -> Call {
+  Call { ..call, line: 0, step: 0, stack: call.stack.first_items(1) }
+}
 
 fn group_text(group: [Finding], checkpoints: [(Int, Name)]) -> Text {
   Finding { subject, call, fault, .. } = group[0]
