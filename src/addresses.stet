@@ -45,8 +45,14 @@ pub fn addresses_of(found: Found) -> List<Address> {
   found.complete(added, address)
 }
 
-// Returns none if the log hadn't named it as an object when it was looked up.
-pub fn known_address(found: Found, at: Size) -> Address? { address(try found.number(at)) }
+// As `addresses_of`, for just one of the names.
+pub fn address_at(found: Found, at: Size) -> Address {
+  if found.number(at) is some(known) {
+    address(known)
+  } else {
+    Addresses.number(found.missing_word(at))
+  }
+}
 
 inline fn address(number: u32) -> Address {
   if number < null_spellings.size { null } else { Address(number) }

@@ -109,7 +109,8 @@ pub type Batch {
   pub readonly runs: List<Run> = [],
   pub objects: Found = Found.nothing(),
   pub fields: List<Word> = [],
-  pub results: Spellings = Spellings.new(),  // These may not be objects, so they get no numbers.
+  // These may not be objects, so they aren't numbered yet.
+  pub results: Spellings = Spellings.new(),
   pub line_count: Line = 0,
   pub blank_count: Line = 0,
   pub readonly run: RunId = base,            // The one that's running after the last line.

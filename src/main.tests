@@ -683,6 +683,14 @@ test "a result that was never created is refused" with scenarios {
   })
 }
 
+test "a result that only an earlier replay knew is refused" with scenarios {
+  with_tool(() => {
+    expect run_log("new a T; root g a").exit_code == 0
+    expect run_declared("returns f", "call f; return f a")
+      == refused("line 2: a was never created by a new")
+  })
+}
+
 test "an ignored result doesn't change the order of findings that tie" with scenarios {
   declarations = each("", "steals f")
   rest = "call g; call make; new a T; handover a to caller; return;"

@@ -1,5 +1,5 @@
 // Applies events to the books, and collects what's wrong.
-import ./addresses { Address, Addresses, addresses_of, an_owner, is_object, known_address, null }
+import ./addresses { Address, Addresses, address_at, addresses_of, an_owner, is_object, null }
 import ./balances { Fit }
 import ./batch { Batch, Event, Line, Mistake, Run, RunId, base, no_result }
 import ./books { Books }
@@ -246,10 +246,10 @@ fn Replay.end_declared_run(edit self, exit: Event, runs: [Run]) {
   @declared.leave()
 }
 
-fn Replay.returned(self, exit: Event) -> Fit {
+fn Replay.returned(edit self, exit: Event) -> Fit {
   if exit.object == no_result { return @declared.balances.fit(:above_zero) }
-  object = known_address(@results, exit.object)
-    else fail BadLog.never_created(Addresses.number(@results.missing_word(exit.object)))
+  object = address_at(@results, exit.object)
+  @books.edit_heap().grow_to(Int(object) + 1)
   if object == null { :nothing } else { :one(object) }
 }
 
