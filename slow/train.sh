@@ -12,7 +12,8 @@ awk -v requests=300000 -v keys=20000 -f "$(dirname "$0")/../test/requests.awk" >
 # Code that never runs here can get slower, so these write the same log in other styles.
 restyled() {
   head -n 1000000 "$folder/log" | awk "$1" > "$folder/other"
-  "$program" "$folder/other" > /dev/null || [ $? = 1 ]
+  shift
+  "$program" "$@" "$folder/other" > /dev/null || [ $? = 1 ]
 }
 
 restyled '$1 == "store" && $3 ~ /^k/ { print "root", $3, $4, $5; next } 1'
@@ -25,3 +26,8 @@ restyled '$1 != "store" && $1 != "checkpoint"'
 restyled '{ gsub(/0x/, "0x0000"); sub(/[a-z]+\.c:/, "src/extension/modules/cache/&") } 1'
 restyled '$1 == "release" { print "call helper\n" $0 "\nreturn"; next } 1'
 restyled '1; $3 == "entry" { print "retain", $4, $5; print "release", $4, $5 }'
+
+printf 'returns *_new\nreturns cache_get\nreturns load_row\nsteals request_free\n' > "$folder/own"
+restyled '$1 != "handover"' --ownership "$folder/own"
+restyled '$1 == "call" { name[++depth] = $2; result = "null" } $1 == "handover" { result = $2; next }
+  $1 == "return" { $2 = name[depth--]; $3 = result } 1' --ownership "$folder/own"
