@@ -258,7 +258,7 @@ pub inline fn Books.hand_over(
   runs: [Run],
 ) {
   proved require @is_balanced(), @is_alive(object)
-  claim @is_balanced()
+  claim @is_balanced(), @heap.is_like(old @heap), @heap.targets == old @heap.targets
 
   // The site is in the running function, so the caller's half has none.
   site = if receiver == event.run { event.site } else { no_word }

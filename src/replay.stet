@@ -233,6 +233,9 @@ inline fn Replay.is_declared(self, run: RunId, runs: [Run]) -> Bool {
 
 // Adds the handovers that go just before a declared function's return.
 fn Replay.end_declared_run(edit self, exit: Event, runs: [Run]) {
+  // A declaration can move the blame, but can't hide a gap or make one.
+  claim @keeps_heap(old self), @findings.event_count == old @findings.event_count
+
   steps = @declared.steps_left()
   returned = if steps.returns { @returned(exit) } else { Fit.nothing }
   if returned is :one(object) { @add_handover(object, :to_caller, exit, runs) }
@@ -246,7 +249,16 @@ fn Replay.end_declared_run(edit self, exit: Event, runs: [Run]) {
   @declared.leave()
 }
 
+// Whether every slot refers to what it did, and every object has the count that it had.
+spec fn Replay.keeps_heap(self, was: Replay) -> Bool {
+  @books.heap.targets == was.books.heap.targets and every at, object in was.books.heap.objects {
+    @books.heap.objects.get(at) is some(now) and now.is_like(object)
+  }
+}
+
 fn Replay.returned(edit self, exit: Event) -> Fit {
+  claim @keeps_heap(old self)
+
   if exit.object == no_result { return @declared.balances.fit(:above_zero) }
   object = address_at(@results, exit.object)
   @books.edit_heap().grow_to(Int(object) + 1)
@@ -254,6 +266,8 @@ fn Replay.returned(edit self, exit: Event) -> Fit {
 }
 
 fn Replay.add_handover(edit self, object: Address, direction: Direction, exit: Event, runs: [Run]) {
+  claim @keeps_heap(old self)
+
   caller = runs[Int(exit.run)].caller
   @hand_over(object, direction, Event { ..exit, site: no_word, detail: u32(caller) }, runs)
 }
