@@ -13,7 +13,7 @@ Replays a log of reference counting, compares each object's count with the refer
 
     Replayed 30 events on 4 objects: 2 unmatched calls on 2 objects.
 
-With no file, it reads standard input. It exits with 0 if it finds nothing, with 1 if it finds something, and with 2 if the log can't be read or understood. If the report can't be written, the exit code isn't 0.
+With no file, it reads standard input. It exits with 0 if it finds nothing, with 1 if it finds something, and with 2 if the log or the declarations can't be read or understood. If the report can't be written, the exit code isn't 0.
 
 On four cores it replays a typical log file at 100 to 200 million events a second, depending on the machine: slow/load.sh has 39 million, which take 0.2 to 0.4 s and 24 MB. One core takes three times as long, and a pipe is limited by its own speed. A log in which every object has a suspect takes up to half as long again. Memory grows with the names, distinct call stacks, references, checkpoints and findings, and not with the calls that cancel.
 
@@ -23,7 +23,7 @@ Have your program print a line for each event, from one thread. If it may crash,
 | Line | Meaning |
 |-|-|
 | `call FUNCTION` | A function begins. |
-| `return [FUNCTION [RESULT]]` | It ends. A name is checked against the one that's running. RESULT is what it returned. |
+| `return [FUNCTION [RESULT]]` | It ends. A name is checked against the one that's running. RESULT is the object that it returns, which only matters if the function is declared (see below). |
 | `new OBJECT TYPE [SITE]` | An object is created with a count of 1. |
 | `retain OBJECT [SITE]` | Its count goes up. |
 | `release OBJECT [SITE]` | Its count goes down. |
@@ -41,6 +41,41 @@ A name is any word without spaces, so an OBJECT can be what `%p` prints, and a S
 If you keep a free list, log a `free` when an object goes on it, and a `new` when it comes off. NOTES.md says what happens otherwise.
 
 Log a retain before the store or the handover that it's for, or as the very next event after it. In a function that holds a handed reference to the object, a retain that's the very next event after its `store`, `root` or `handover OBJECT to ...` pairs as though it had come just before.
+
+## Declaring ownership
+Instead of logging a `handover` on every call, you can say once which functions make one. Here `handle` forgets to release a row. With no declarations, `make_row` would get the blame.
+
+    $ cat examples/ownership.txt
+    # Constructors and getters return a new reference, apart from list_get.
+    returns make_*
+    returns *_get
+    neither list_get
+    steals list_set
+    $ tmp/missing-release --ownership examples/ownership.txt examples/handle.log
+    Missing release in handle
+      This function is handed a reference, and doesn't release it.
+      1 call on 1 object: 1 Row
+      1 from handle
+      1 began with the new in make_row (row.c:20)
+      First at line 11, on Row r2, which ends with count 1 and 0 references
+
+    Replayed 10 events on 2 objects: 1 unmatched call on 1 object.
+
+| Line | Meaning |
+|-|-|
+| `returns NAME` | The function returns a reference that its caller has to release. |
+| `steals NAME` | It takes over a reference from its caller. A function may do both. |
+| `neither NAME` | This takes back what earlier lines said of it. |
+
+NAME matches a function's whole name, and each `*` in it matches any run of characters, or none. Spacing, blank lines and comments are as in the log.
+
+When a declared function returns, its *balance* on each living object says what it hands over. That's how much it and its helpers changed the count, less how much they changed the references, allowing for its handovers with its caller. If just one balance is above 0, `returns` adds a `handover OBJECT to caller`. If just one is then below 0, `steals` adds a `handover OBJECT from caller`. Neither adds one if the function logged its own in that direction. If several objects fit, nothing is added, and a line above the summary says so without changing the exit code:
+
+    Several objects fit, so no handover was added: 2 in make_row, 1 in pair.
+
+If the log says `return FUNCTION RESULT`, then `returns` hands over RESULT whatever the balances are, or nothing if it's null. Log that if you can. **With no RESULT, the one object that a failing function leaks is taken for its result, and its caller is blamed.**
+
+With declarations in place of its handovers, slow/load.sh's log takes about half as long again, or three times as long if every return has a RESULT. A recursion ten million deep takes about four seconds.
 
 ## What it reports
 
@@ -61,7 +96,7 @@ A helper may use up its caller's reference without declaring it, and that alone 
 A call that a checkpoint has already cancelled is never a suspect. So a checkpoint between a helper's extra release and its caller's release moves the blame to the caller.
 
 ## How it works
-Every core reads pieces of the log and parses them into batches (src/pieces.stet, src/parser.stet). One core at a time replays the batches in order (src/replay.stet). It notes each call in a notebook, where nearly all of them cancel, and only passes the rest on to the ledger, which pairs calls in the general way (src/books.stet, src/ledger.stet). src/main.counts tells the compiler which branches are usual, and slow/train.sh makes it again.
+Every core reads pieces of the log and parses them into batches (src/pieces.stet, src/parser.stet). One core at a time replays the batches in order (src/replay.stet). It notes each call in a notebook, where nearly all of them cancel, and only passes the rest on to the ledger, which pairs calls in the general way (src/books.stet, src/ledger.stet). With declarations, it also keeps the balances of the declared functions that are running (src/declared.stet, src/balances.stet). src/main.counts tells the compiler which branches are usual, and slow/train.sh makes it again.
 
 ## What's checked
 ### Proved
@@ -74,8 +109,9 @@ These hold for every log, if the program doesn't panic. That it never does is on
 | **Handing a reference over is never called a leak.** What an owner is handed counts as a real reference. The ledger enters a handed reference as held by a running function, and when it judges an object, it blames none that's still held. | These are claims about single steps. That the reference stays held in between, that the ledger is told rightly which functions are running, and that the giver's retain is the one that cancels are only tested. |
 | **An early free is reported at its event, with every field, root and owner that holds the object,** and the line that stored each. It's never taken back, and is printed before the next batch is replayed. The field of a holder whose count is 0 or less is remembered instead (see NOTES.md). | The object's own fields don't count. That a remembered field is reported if its holder survives is only tested. Naming a function as a holder is only tested, and so is naming no holder wrongly. |
 | **A new object has no suspect, each free replaces the suspect at its address, and a use after free takes the one that's there.** | These are claims about single steps. That the suspect stays there in between, that a free finds the right one, and that the report prints it are only tested. |
+| **A declaration can't hide a gap or make one.** The handovers that it adds change no count or reference, and aren't counted as events. | Which functions are declared, their balances, and which handovers are added are only tested. |
 | **No line is lost or repeated.** A piece has the input's bytes at its position. Joining pieces passes on every byte once and in order. A batch has whole lines and counts each once, and the replay applies as many events as the batch has, or refuses it. | The order of the pieces is checked on every run. That the parser makes the right event of a line is only tested. The file mustn't change while it's read. |
-| **A refused log is never called clean.** A line that the parser marks as malformed makes its batch fail, and a batch that fails makes the reading fail. Then there's no verdict, and the exit code is 2. | Which lines are refused, and the line that the message names, are only tested. |
+| **A refused log is never called clean.** A line that the parser marks as malformed makes its batch fail, and a batch that fails makes the reading fail. Then there's no verdict, and the exit code is 2. If the declarations are refused or can't be read, it's 2 and nothing is replayed. | Which lines of either file are refused, and the line that the message names, are only tested. |
 | **Any other log gets a verdict, and the exit code is 0 just if there's no finding** under any heading above. Otherwise it's 1. | The report's wording and grouping are only tested. The proof doesn't cover output that can't be written. |
 
 The main claims are in src/replay.stet, src/books.stet, src/pieces.stet and src/main.stet, and on `Ledger.close`. src/proofs has lemmas, and terms that only the proofs use.
@@ -88,10 +124,11 @@ The program panics if one of these is false, and the proofs rely on that.
 - The account in which a store waits for its retain still has an unmatched call to pair when the wait ends.
 
 ### Tested
-- **Against a plain version** in src/plain, which shares no code with the command: all that's printed for generated logs, whether they're read whole or in small pieces, and with a bad line anywhere. Some give one address many lives, and use it after each free, to show each suspect.
+- **Against a plain version** in src/plain, which shares no code with the command: all that's printed for generated logs, whether they're read whole or in small pieces, and with a bad line anywhere. Some give one address many lives, and use it after each free, to show each suspect. Some have generated declarations, for which the plain version takes each balance from a trace at the call and another at the return.
+- **With the handovers written in:** for generated logs and declarations, the report is the one that the command prints without the option, once the plain version has written those handovers into the log. Only the line numbers, the number of events and the line about several objects may differ. That isn't proved.
 - **On every short history** of three or four calls, with six ways through the call tree from each to the next: the notebook pairs only what the ledger would. For longer ones, the plain version tests that. It isn't proved.
 - **Against a plain model,** which traces the whole heap of generated logs and pairs no calls: each count, each gap, and each early free with its holders. No pointer to a freed object is left in reach and unreported. A checkpoint finds just the calls that the end of the log would there. No function is blamed for what it was handed while it runs, or for more than its own calls leave over when it returns, unless a checkpoint came while it ran.
 - **On generated programs:** A correct one gets no findings, a declared handover isn't blamed, and one forgotten call gets just its partner blamed. A cycle is reported just if counting can never free it.
 - **In both orders:** in generated logs, swapping a store with the retain right after it, in a function that holds a handed reference, leaves the same calls named. That isn't proved, and NOTES.md has an exception for runs of stores or retains.
 - **In simulations:** cores that finish in different orders, and a disk that fails.
-- **By examples:** the report's wording and grouping, each way of refusing a log, names whose hashes collide, logs of millions of events, the time that checkpoints take in deep stacks, and the same report on one core and on several.
+- **By examples:** the report's wording and grouping, each way of refusing a log, names whose hashes collide, logs of millions of events, the time that checkpoints and declared functions take in deep stacks, and the same report on one core and on several.
