@@ -75,7 +75,7 @@ When a declared function returns, its *balance* on each living object says what 
 
 If the log says `return FUNCTION RESULT`, then `returns` hands over RESULT whatever the balances are, or nothing if it's null. Log that if you can. **With no RESULT, the one object that a failing function leaks is taken for its result, and its caller is blamed.**
 
-With declarations in place of its handovers, slow/load.sh's log takes about half as long again, or three times as long if every return has a RESULT. A recursion ten million deep takes about four seconds.
+With declarations in place of its handovers, slow/load.sh's log takes about half as long again, or two to three times as long if every return has a RESULT. A recursion ten million deep takes about four seconds.
 
 ## What it reports
 

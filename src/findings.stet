@@ -57,7 +57,7 @@ pub data Findings {
 
   // How many handed references each owner or running function had at the end. These aren't faults.
   still_held: Map<Word, Int> = Map(),
-  // How many returns of each declared function had several objects to choose from. Nor are these.
+  // How many returns of each declared function several objects fit. These aren't faults either.
   undecided: Map<Word, Int> = Map(),
 }
 

@@ -658,6 +658,14 @@ test "a result is ignored after a neither, or a handover of the function's own" 
   })
 }
 
+test "a step is skipped even if the function's own handover was of a freed object" with scenarios {
+  calls = each("handover gone to caller; retain a", "handover gone from caller; release a")
+  log = "new gone T; release gone; free gone; new a T; root g a; call f; {calls}; return"
+  with_tool(() => {
+    expect run_declared("returns f; steals f", log) == run_log(log)
+  })
+}
+
 test "a freed result is a use after free" with scenarios {
   with_tool(() => {
     expect run_declared("returns f", "call f; new a T; release a; free a; return f a") == found("""
