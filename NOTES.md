@@ -1,17 +1,18 @@
 # Notes
 
 ## Open questions about the spec
-None.
+Should `--ignore` be able to set aside a *Freed while still referenced*? Its ticket leaves out any finding in a matching function, but doesn't name rule 3, which is also in SPEC.md. So the rule is kept: an early free is always printed and makes the exit code 1, even in vendored code that's ignored. Setting it aside would need an exception to that rule.
 
 ## Rules that must always hold
 1. For each object, the unmatched calls account exactly for the gap between its count and its real references.
 2. A declared handover is never blamed as a leak.
-3. An object that's freed while still referenced is reported at that event, along with its holder. If the holder seemed to be dying, that's printed when the log ends.
+3. An object that's freed while still referenced is reported at that event, along with its holder, whatever is ignored. If the holder seemed to be dying, that's printed when the log ends.
 4. A function that returns with its own calls on an object in balance is never blamed for it, unless a checkpoint or the object's free came while it ran.
 5. A log that can't be understood is refused with its line number, and is never called clean.
 6. A use after free names its object's suspect if it has one, and never a call on an earlier object at that address.
 7. In a function that holds a handed reference, swapping a store of that object with the retain right after it leaves the same calls blamed. This doesn't cover several stores or retains in a row, where a swap changes which event is the very next.
 8. With declarations, the same calls are blamed as in the log with those handovers written in.
+9. Ignoring a function never moves the blame: each finding that's still printed reads exactly as it does without `--ignore`, and they keep their order.
 
 ## Other rules
 - The log has a line of text for each event, in the format that README.md gives.
@@ -37,4 +38,6 @@ None.
 - A step is skipped if the function itself logged a handover that way with its caller, even of a freed object. A skipped step never counts as several objects fitting, and nor does one that has a RESULT.
 - An added handover has no site, has its return's line, and isn't counted as an event. Of two on one line, the one to the caller comes first in the report.
 - A RESULT is only looked at if it's to be handed over. A return under the wrong name is refused for that, whatever its RESULT is.
+- `--ignore` goes by the function in a finding's heading. A suspect's function doesn't count, and nor does a late call's partner's.
+- The `Ignored` line counts calls as the groups do, so a free that drops three references is three calls. A store that's both a late partner and the one that closes a cycle counts once.
 - A refused log gets no report, apart from the early frees before its bad line.
