@@ -75,6 +75,25 @@ pub fn Findings.is_clean(self) -> Bool {
     and @cycles.is_empty()
 }
 
+// Returns the call of every finding but the early frees, each once, in the log's order.
+pub fn Findings.blamed_calls(self) -> List<Call> {
+  var calls = @late_calls.map(late => late.blame.call)
+
+  // Only a store can be under two headings, by being late and also closing a cycle.
+  late_stores = Set.of(calls.filter(call => call.kind == :store).map(call => call.line))
+  for cycle in @cycles {
+    if not late_stores.has(cycle.store.line) { calls.push(cycle.store) }
+  }
+
+  for stale in @stale_uses { calls.push(stale.call) }
+  for mismatch in @mismatches {
+    for blame in mismatch.blames { calls.push(blame.call) }
+  }
+
+  calls.sort_by_int(call => call.order())
+  calls
+}
+
 pub fn Findings.checkpoint_after(self, line: Int) -> Checkpoint? {
   @checkpoints.get(@checkpoints.partition_point(checkpoint => checkpoint.line < line))
 }

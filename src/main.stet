@@ -1,9 +1,10 @@
-// missing-release [--ownership FILE] [LOG]
+// missing-release [--ownership FILE] [--ignore NAME]... [LOG]
 //
 // Replays a log of reference counting, and prints the calls that have no partner.
 import cli
 import io
 import system
+import ./ignored { Ignored }
 import ./ledger { Ledger }
 import ./ownership { BadDeclaration, Ownership }
 import ./pieces { read_log, usual_piece_size }
@@ -14,10 +15,13 @@ import ./session { Refusal }
 // Finds the retains and releases that have no partner in a log, or in standard input.
 data Options {
   ownership: cli.File?,  // read which functions return or steal a reference from FILE
+  ignore: List<Text>,    // leave out the findings in functions that match NAME, but not early frees
   log: cli.FileOrDash?,
 }
 
-Options is cli.Cli { ownership as "--ownership FILE", log as "LOG" }
+Options is cli.Cli {
+  ownership as "--ownership FILE", ignore as "--ignore NAME", log as "LOG"
+}
 
 // The calls that an object has left only come out of the ledger to be reported.
 claim never uses Ledger.close except [Replay.judge]
@@ -38,21 +42,22 @@ fn main() -> u8 { run(usual_piece_size) }
 
 fn run(piece_size: Size) -> u8 {
   // A log that's refused, or can't be read, gets no verdict.
-  claim before Report.conclusion(_, _) { read_log returned _ }
+  claim before Report.conclusion(_, _, _) { read_log returned _ }
   claim if read_log failed _ { result == 2 }
 
   // Nothing is replayed if the declarations are refused, or can't be read.
   claim if read_ownership failed _ { result == 2 and read_log never called }
 
-  // Any other log gets a verdict, and the exit code is 0 just if that has no finding.
+  // Any other log gets a verdict, and the exit code is 0 just if all its findings are ignored.
   claim after read_log(_, _) returned _ {
-    any Report.conclusion(_, findings) returned verdict {
-      Console.print(verdict) called and result == min(findings.fault_count(), 1)
+    any Report.conclusion(report, findings, ignored) returned verdict {
+      Console.print(verdict) called
+        and result == if ignored.has_all(findings, report.calls) { 0 } else { 1 }
     }
   }
 
   // The verdict is on all that the replay found.
-  claim before Report.conclusion(_, findings) {
+  claim before Report.conclusion(_, findings, _) {
     any Replay.finish(replay) returned _ { identical(replay.findings, findings) }
   }
 
@@ -69,6 +74,10 @@ fn run(piece_size: Size) -> u8 {
   }
 
   session.finish()
-  Console.print(session.report().conclusion(session.replay.findings))
-  if session.replay.findings.is_clean() { 0 } else { 1 }
+  report = session.report()
+  findings = session.replay.findings
+  names = options.ignore.map(name => system.raw_name_bytes(name))
+  ignored = Ignored.new(names, findings, report.calls)
+  Console.print(report.conclusion(findings, ignored))
+  if ignored.has_all(findings, report.calls) { 0 } else { 1 }
 }

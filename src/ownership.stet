@@ -48,10 +48,10 @@ pub fn Ownership.convention(self, function: [u8]) -> Convention {
   Convention { returns: returns > neither, steals: steals > neither }
 }
 
-// The pattern has a `*`. Taking each part between two of them as early as possible leaves the most
-// for the rest, so there's no need to go back.
-fn matches(pattern: [u8], name: [u8]) -> Bool {
-  (prefix, some(starred)) = pattern.cut('*') else panic("a pattern has no star")
+// Taking each part between two `*`s as early as possible leaves the most for the rest, so there's
+// no need to go back.
+pub fn matches(pattern: [u8], name: [u8]) -> Bool {
+  (prefix, some(starred)) = pattern.cut('*') else return name == pattern
   var rest = name.strip_prefix(prefix) else return false, parts = starred
   while parts.cut('*') is (part, some(later)) {
     at = rest.find_bytes(part) else return false

@@ -2,6 +2,7 @@
 import ./addresses { Addresses }
 import ./calls { Calls, Stack }
 import ./findings { EarlyFree, Findings, Holder, Mismatch, Subject }
+import ./ignored { Ignored }
 import ./ledger { Blame, Call, Kind, Origin }
 import ./replay { BadLog }
 import ./suspects { Suspect }
@@ -55,24 +56,25 @@ fn Report.holder(self, holder: Holder) -> Text {
 }
 
 // Returns everything but the early frees, which are printed as they happen.
-pub fn Report.conclusion(self, findings: Findings) -> Text {
-  @stale_uses(findings)
-    + @unmatched_calls(findings)
-    + @cycles(findings)
-    + @late_calls(findings)
+pub fn Report.conclusion(self, findings: Findings, ignored: Ignored) -> Text {
+  @stale_uses(findings, ignored)
+    + @unmatched_calls(findings, ignored)
+    + @cycles(findings, ignored)
+    + @late_calls(findings, ignored)
     + @still_held(findings)
     + @undecided(findings)
+    + @left_out(ignored)
     + summary(findings)
 }
 
-fn Report.stale_uses(self, findings: Findings) -> Text {
+fn Report.stale_uses(self, findings: Findings, ignored: Ignored) -> Text {
   var items = List<Item>(), text = ""
   for index, stale in findings.stale_uses {
     blame = Blame.of(stale.call)
     items.push(Item { subject: stale.subject, blame, index, suspect: stale.suspect })
   }
 
-  for group in @groups(items) {
+  for group in @groups(items, ignored) {
     stale = findings.stale_uses[group[0].index]
     text.add("Use after free in {@place(stale.call)}\n")
     text.add("  This {event_name(stale.call.kind)} comes after the object was freed.\n")
@@ -86,13 +88,13 @@ fn event_name(kind: Kind) -> Str {
   if kind is :give | :receive { "handover" } else { kind.name }
 }
 
-fn Report.unmatched_calls(self, findings: Findings) -> Text {
+fn Report.unmatched_calls(self, findings: Findings, ignored: Ignored) -> Text {
   var items = List<Item>(), text = ""
   for index, mismatch in findings.mismatches {
     for blame in mismatch.blames { items.push(Item { subject: mismatch.subject, blame, index }) }
   }
 
-  for group in @groups(items) {
+  for group in @groups(items, ignored) {
     call = group[0].blame.call
     (title, explanation) = wording(call.kind)
     text.add("{title} in {@place(call)}\n  {explanation}\n")
@@ -103,13 +105,13 @@ fn Report.unmatched_calls(self, findings: Findings) -> Text {
   text
 }
 
-fn Report.cycles(self, findings: Findings) -> Text {
+fn Report.cycles(self, findings: Findings, ignored: Ignored) -> Text {
   var items = List<Item>(), text = ""
   for index, cycle in findings.cycles {
     items.push(Item { subject: cycle.subject, blame: Blame.of(cycle.store), index })
   }
 
-  for group in @groups(items) {
+  for group in @groups(items, ignored) {
     cycle = findings.cycles[group[0].index]
     text.add("Leaked cycle in {@place(cycle.store)}\n")
     text.add("  This store closes a cycle that no root reaches, so its counts never fall to 0.\n")
@@ -119,13 +121,13 @@ fn Report.cycles(self, findings: Findings) -> Text {
   text
 }
 
-fn Report.late_calls(self, findings: Findings) -> Text {
+fn Report.late_calls(self, findings: Findings, ignored: Ignored) -> Text {
   var items = List<Item>(), text = ""
   for index, late in findings.late_calls {
     items.push(Item { subject: late.subject, blame: late.blame, index })
   }
 
-  for group in @groups(items) {
+  for group in @groups(items, ignored) {
     late = findings.late_calls[group[0].index]
     text.add("Late partner in {@place(late.blame.call)}\n")
     text.add("  {why_late(late.blame.call.kind)}\n")
@@ -157,6 +159,12 @@ fn Report.undecided(self, findings: Findings) -> Text {
   "Several objects fit, so no handover was added: {functions.join(", ")}.\n"
 }
 
+fn Report.left_out(self, ignored: Ignored) -> Text {
+  if ignored.counts.is_empty() { return "" }
+  functions = commonest(ignored.counts, name => "in {@name(name)}", "in others")
+  "Ignored: {functions.join(", ")}.\n"
+}
+
 fn Report.first_seen(self, findings: Findings, call: Call) -> Text {
   // A function that's handed a reference isn't blamed at a checkpoint before it returns.
   if call.kind == :receive { return "" }
@@ -166,9 +174,10 @@ fn Report.first_seen(self, findings: Findings, call: Call) -> Text {
   "  First seen by the checkpoint{name} at line {checkpoint.line}\n"
 }
 
-// Groups the calls that one line of source made. The largest group comes first, and each is in the
-// log's order.
-fn Report.groups(self, take items: List<Item>) -> List<List<Item>> {
+// Groups the calls that one line of source made, unless they're ignored. The largest group comes
+// first, and each is in the log's order.
+fn Report.groups(self, take items: List<Item>, ignored: Ignored) -> List<List<Item>> {
+  items.retain(item => not ignored.has(item.blame.call, @calls))
   items.sort_by_int(item => item.blame.call.order())
   var groups = Map<(Kind, Word, Word), List<Item>>()
   for item in items {
