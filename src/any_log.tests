@@ -65,6 +65,12 @@ pub fn any_declarations(seed: u64) -> Text {
   writer.log
 }
 
+pub fn any_ignored_names(seed: u64) -> List<Text> {
+  var writer = Writer { rng: random.new(seed ^ 2) }
+  count = 1 + writer.rng.below(4)
+  List.filled_by(count, _ => writer.pick(["*", "*0", "*1", "2", "*3", "4*", "f", "g*", "h"]))
+}
+
 fn Writer.pick(edit self, choices: [Str]) -> Text { choices[@rng.below(choices.size)] }
 
 fn Writer.name(edit self, count: Int) -> Text {

@@ -1,6 +1,6 @@
 // These tests run the real main on a simulated machine.
 import server/scenarios { CommandResult, run_command }
-import ./any_log { any_declarations, any_log }
+import ./any_log { any_declarations, any_ignored_names, any_log }
 import ./lives { short_lives }
 import ./logs { lines }
 import ./plain/command { plain_result, written_in }
@@ -935,5 +935,46 @@ test "bad input is refused whatever is ignored" with scenarios {
     expect run_log("call f; new a T; retain b", "--ignore *")
       == refused("line 3: b was never created by a new")
     expect run_command("clean.log --ignore").exit_code == 2
+  })
+}
+
+fn run_ignoring(names: [Text], declarations: Str, log: Str) -> CommandResult {
+  scenarios.write_file("own.txt", declarations)
+  run_command("--ownership own.txt" + names.map(name => " --ignore {name}").join(""), input: log)
+}
+
+test "with ignored names, the output is the plain version's" (
+  seed: u64,
+  length: u8,
+  is_declared: Bool,
+) with scenarios {
+  names = any_ignored_names(seed)
+  declarations = if is_declared { any_declarations(seed) } else { "" }
+  with_tool(
+    () => for log in [any_log(seed, length), short_lives(seed)] {
+      expect run_ignoring(names, declarations, log) == plain_result(log, declarations, names)
+    }
+  )
+}
+
+// Returns each finding, and then the closing lines apart from the one about what was ignored.
+fn paragraphs(outcome: CommandResult) -> List<Text> {
+  kept = outcome.stdout.lines().filter(line => not line.starts_with("Ignored: ")).join("\n")
+  kept.split_text("\n\n").map(paragraph => "{paragraph}")
+}
+
+test "ignoring only takes out whole findings, and the exit code is 1 if any is left" (
+  seed: u64,
+  length: u8,
+  is_declared: Bool,
+) with scenarios {
+  log = any_log(seed, length)
+  declarations = if is_declared { any_declarations(seed) } else { "" }
+  with_tool(() => {
+    outcome = run_ignoring(any_ignored_names(seed), declarations, log)
+    (left, whole) = (paragraphs(outcome), paragraphs(run_ignoring([], declarations, log)))
+    expect left == whole.filter(paragraph => left.has(paragraph)) and left.last() == whole.last()
+    expect outcome.exit_code == if left.size > 1 { 1 } else { 0 }
+    expect outcome.stdout.contains("Ignored: ") == (left.size < whole.size)
   })
 }

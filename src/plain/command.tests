@@ -6,7 +6,7 @@ import ./lines { parse_line }
 import ./replay { Replay }
 import ./report { conclusion, early_free_text }
 
-pub fn plain_result(log: [u8], declarations: [u8] = []) -> CommandResult {
+pub fn plain_result(log: [u8], declarations: [u8] = [], ignored: [Text] = []) -> CommandResult {
   var replay = Replay.new(declarations), stderr = ""
   events = log.split('\n').map(line => parse_line(line))
   for at, event in events {
@@ -19,8 +19,9 @@ pub fn plain_result(log: [u8], declarations: [u8] = []) -> CommandResult {
   if stderr.is_empty() { replay.finish() }
   stdout = replay.findings.early_frees.map(early_free_text).join("")
   if not stderr.is_empty() { return CommandResult { exit_code: 2, stdout, stderr } }
-  exit_code = if stdout.is_empty() and replay.findings.calls.is_empty() { 0 } else { 1 }
-  CommandResult { exit_code, stdout: stdout + conclusion(replay.findings) }
+  is_all_ignored = replay.findings.calls.all(found => found.is_ignored(ignored))
+  exit_code = if stdout.is_empty() and is_all_ignored { 0 } else { 1 }
+  CommandResult { exit_code, stdout: stdout + conclusion(replay.findings, ignored) }
 }
 
 // Puts two lines before each of the log's. They have the handovers that are added there, or

@@ -1,4 +1,5 @@
 // What the plain replay finds. Names are kept as they're spelled, and a stack is a list of them.
+import ./ownership { is_match }
 
 // A name that's missing is empty, and so is null.
 pub type Name = List<u8>
@@ -15,6 +16,10 @@ pub data Subject { name: Name, type_name: Name, created_line: Int }
 // A call that's reported. `origin` is the new or the retain that made a reference which was dropped
 // or received.
 pub data Finding { subject: Subject, call: Call, origin: Call? = none, fault: Fault }
+
+pub fn Finding.is_ignored(self, names: [Text]) -> Bool {
+  not @call.stack.is_empty() and names.any(name => is_match(name, @call.stack[0]))
+}
 
 pub type Fault =
   | stale(freed_line: Int, suspect: Call?)

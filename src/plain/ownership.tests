@@ -12,7 +12,7 @@ pub fn is_declared(declarations: [u8], verb: Str, function: [u8]) -> Bool {
   answer
 }
 
-fn is_match(name: [u8], function: [u8]) -> Bool {
+pub fn is_match(name: [u8], function: [u8]) -> Bool {
   if name.is_empty() { return function.is_empty() }
   if name[0] != '*' {
     return function.first() == name[0] and is_match(name[1..], function[1..])

@@ -47,7 +47,7 @@ table section_of(fault: Fault) -> Section {
   :late(_)            => :late
 }
 
-pub fn conclusion(findings: Findings) -> Text {
+pub fn conclusion(findings: Findings, ignored: [Text]) -> Text {
   var text = ""
   for section in Section.all {
     calls = findings.calls.filter(found => section_of(found.fault) == section)
@@ -56,7 +56,7 @@ pub fn conclusion(findings: Findings) -> Text {
       .group_by(found => source(found.call))
       .values()
     for group in groups.sorted_by(group => -group.size) {
-      text.add(group_text(group, findings.checkpoints))
+      if not group[0].is_ignored(ignored) { text.add(group_text(group, findings.checkpoints)) }
     }
   }
 
@@ -70,7 +70,21 @@ pub fn conclusion(findings: Findings) -> Text {
     text.add("Several objects fit, so no handover was added: {functions.join(", ")}.\n")
   }
 
-  text + summary(findings)
+  text + ignored_line(findings.calls.filter(found => found.is_ignored(ignored))) + summary(findings)
+}
+
+// A call that's in several sections counts in the first.
+fn ignored_line(left_out: [Finding]) -> Text {
+  if left_out.is_empty() { return "" }
+  functions = left_out
+    .filter(found => not left_out.any(other => is_repeat(found, other)))
+    .sorted_by(found => (found.call.line, found.call.step))
+    .map(found => found.call.function())
+  "Ignored: {tally(functions, name => "in {shown(name)}", "in others").join(", ")}.\n"
+}
+
+fn is_repeat(found: Finding, other: Finding) -> Bool {
+  other.call == found.call and Int(section_of(other.fault)) < Int(section_of(found.fault))
 }
 
 // Leaves only what all the calls from one line of source have in common.
