@@ -104,6 +104,11 @@ pub fn Calls.nearest_running(self, frame: Frame) -> Frame {
 // Returns the innermost function, or no_word at the top level.
 pub fn Calls.function(self, stack: Stack) -> Word { @links[Int(stack)].function }
 
+// The same, for claims, which need an answer for any number.
+pub spec fn Calls.innermost(self, stack: Stack) -> Word {
+  @links.get(Int(stack))?.function else no_word
+}
+
 // Returns the functions from the innermost outward, and at most `limit` of them.
 pub fn Calls.functions(self, stack: Stack, limit: Size) -> List<Word> {
   var functions = List<Word>(), at = stack

@@ -52,8 +52,20 @@ fn run(piece_size: Size) -> u8 {
   claim after read_log(_, _) returned _ {
     any Report.conclusion(report, findings, ignored) returned verdict {
       Console.print(verdict) called
-        and result == if ignored.has_all(findings, report.calls) { 0 } else { 1 }
+        and result == min(ignored.faults_left(findings, report.calls), 1)
     }
+  }
+
+  // Without --ignore, every finding counts.
+  claim after cli.read<Options> returned options {
+    every Report.conclusion(_, findings, _) returned _ {
+      if options.ignore.is_empty() { result == min(findings.fault_count(), 1) }
+    }
+  }
+
+  // Whatever is ignored, a log with an early free never passes.
+  claim every Report.conclusion(_, findings, _) returned _ {
+    findings.early_frees.is_empty() or result == 1
   }
 
   // The verdict is on all that the replay found.
