@@ -13,7 +13,7 @@ Replays a log of reference counting, compares each object's count with the refer
 
     Replayed 30 events on 4 objects: 2 unmatched calls on 2 objects.
 
-With no file, it reads standard input. It exits with 0 if it finds nothing, with 1 if it finds something, and with 2 if the log or the declarations can't be read or understood. If the report can't be written, the exit code isn't 0.
+With no file, it reads standard input. It exits with 0 if it prints no finding, with 1 if it prints any, and with 2 if the log or the declarations can't be read or understood. If the report can't be written, the exit code isn't 0.
 
 On four cores it replays a typical log file at 100 to 200 million events a second, depending on the machine: slow/load.sh has 39 million, which take 0.2 to 0.4 s and 24 MB. One core takes three times as long, and a pipe is limited by its own speed. A log in which every object has a suspect takes up to half as long again. Memory grows with the names, distinct call stacks, references, checkpoints and findings, and not with the calls that cancel.
 
@@ -95,8 +95,27 @@ A helper may use up its caller's reference without declaring it, and that alone 
 
 A call that a checkpoint has already cancelled is never a suspect. So a checkpoint between a helper's extra release and its caller's release moves the blame to the caller.
 
+## Setting known findings aside
+To guard a build against new mistakes, name the functions whose findings you already know of. Here `init_module` keeps a table on purpose, and the vendored `zip_open` leaks a buffer.
+
+    $ tmp/missing-release --ignore init_module --ignore 'zip_*' examples/module.log
+    Missing release in export_rows (export.c:12)
+      The object is created here, and never released.
+      1 call on 1 object: 1 Row
+      1 from export_rows
+      First at line 8, on Row r1, which ends with count 1 and 0 references
+
+    Ignored: 1 in init_module, 1 in zip_open.
+    Replayed 9 events on 3 objects: 3 unmatched calls on 3 objects.
+
+Once `export_rows` is mended, the exit code is 0. The summary still counts what was ignored.
+
+NAME matches as it does in a declaration, so quote a `*` for the shell. Only the function in a finding's heading counts: not its callers, its helpers, or the one where a handed reference began. The top level never matches.
+
+**A *Freed while still referenced* can't be ignored.** It's printed, and makes the exit code 1, whichever function freed the object.
+
 ## How it works
-Every core reads pieces of the log and parses them into batches (src/pieces.stet, src/parser.stet). One core at a time replays the batches in order (src/replay.stet). It notes each call in a notebook, where nearly all of them cancel, and only passes the rest on to the ledger, which pairs calls in the general way (src/books.stet, src/ledger.stet). With declarations, it also keeps the balances of the declared functions that are running (src/declared.stet, src/balances.stet). src/main.counts tells the compiler which branches are usual, and slow/train.sh makes it again.
+Every core reads pieces of the log and parses them into batches (src/pieces.stet, src/parser.stet). One core at a time replays the batches in order (src/replay.stet). It notes each call in a notebook, where nearly all of them cancel, and only passes the rest on to the ledger, which pairs calls in the general way (src/books.stet, src/ledger.stet). With declarations, it also keeps the balances of the declared functions that are running (src/declared.stet, src/balances.stet). What to ignore is only worked out once the replay is over (src/ignored.stet). src/main.counts tells the compiler which branches are usual, and slow/train.sh makes it again.
 
 ## What's checked
 ### Proved
@@ -112,7 +131,7 @@ These hold for every log, if the program doesn't panic. That it never does is on
 | **A declaration can't hide a gap or make one.** The handovers that it adds change no count or reference, and aren't counted as events. | Which functions are declared, their balances, and which handovers are added are only tested. |
 | **No line is lost or repeated.** A piece has the input's bytes at its position. Joining pieces passes on every byte once and in order. A batch has whole lines and counts each once, and the replay applies as many events as the batch has, or refuses it. | The order of the pieces is checked on every run. That the parser makes the right event of a line is only tested. The file mustn't change while it's read. |
 | **A refused log is never called clean.** A line that the parser marks as malformed makes its batch fail, and a batch that fails makes the reading fail. Then there's no verdict, and the exit code is 2. If the declarations are refused or can't be read, it's 2 and nothing is replayed. | Which lines of either file are refused, and the line that the message names, are only tested. |
-| **Any other log gets a verdict, and the exit code is 0 just if there's no finding** under any heading above. Otherwise it's 1. | The report's wording and grouping are only tested. The proof doesn't cover output that can't be written. |
+| **Any other log gets a verdict, and the exit code is 0 just if every finding is in an ignored function,** under every heading above. Otherwise it's 1. Nothing is ignored without `--ignore`, and the top level and an early free never are. | Which functions the NAMEs match, and that just their findings are left out of the report, are only tested. So are its wording, grouping and counts. The proof doesn't cover output that can't be written. |
 
 The main claims are in src/replay.stet, src/books.stet, src/pieces.stet and src/main.stet, and on `Ledger.close`. src/proofs has lemmas, and terms that only the proofs use.
 
@@ -124,7 +143,8 @@ The program panics if one of these is false, and the proofs rely on that.
 - The account in which a store waits for its retain still has an unmatched call to pair when the wait ends.
 
 ### Tested
-- **Against a plain version** in src/plain, which shares no code with the command: all that's printed for generated logs, whether they're read whole or in small pieces, and with a bad line anywhere. Some give one address many lives, and use it after each free, to show each suspect. Some have generated declarations, for which the plain version takes each balance from a trace at the call and another at the return.
+- **Against a plain version** in src/plain, which shares no code with the command: all that's printed for generated logs, whether they're read whole or in small pieces, and with a bad line anywhere. Some give one address many lives, and use it after each free, to show each suspect. Some have generated declarations, for which the plain version takes each balance from a trace at the call and another at the return. Some have generated NAMEs to ignore.
+- **With and without `--ignore`:** for generated logs, the findings that are left read the same and keep their order, the lines below them only gain the `Ignored` line, and the exit code is 1 just if a finding is printed. That isn't proved.
 - **With the handovers written in:** for generated logs and declarations, the report is the one that the command prints without the option, once the plain version has written those handovers into the log. Only the line numbers, the number of events and the line about several objects may differ. That isn't proved.
 - **On every short history** of three or four calls, with six ways through the call tree from each to the next: the notebook pairs only what the ledger would. For longer ones, the plain version tests that. It isn't proved.
 - **Against a plain model,** which traces the whole heap of generated logs and pairs no calls: each count, each gap, and each early free with its holders. No pointer to a freed object is left in reach and unreported. A checkpoint finds just the calls that the end of the log would there. No function is blamed for what it was handed while it runs, or for more than its own calls leave over when it returns, unless a checkpoint came while it ran.
