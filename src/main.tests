@@ -922,6 +922,27 @@ test "an ignored store counts once, though it's both late and closes a cycle" wi
   })
 }
 
+test "an ignored store and the reference that it drops are two calls" with scenarios {
+  log = "call link; new a Node; new b Row; store a next b; store a next a; checkpoint; release b"
+  with_tool(() => {
+    expect run_log(log, "--ignore link") == passed("""
+      Ignored: 2 in link.
+      Replayed 7 events on 2 objects: 1 leaked cycle, 1 call matched only after a checkpoint.
+      """)
+  })
+}
+
+test "of two ignored handovers at one return, the one to the caller is the earlier" with scenarios {
+  log = "new v Int; root g v; new n None; release n; free n;"
+    + "call main; call wrap; root h v; return wrap n; checkpoint; retain v"
+  with_tool(() => {
+    expect run_ignoring(["*"], "returns wrap\nsteals wrap\n", lines(log)) == passed("""
+      Ignored: 1 in wrap, 1 in main.
+      Replayed 11 events on 2 objects: 1 use after free, 1 call matched only after a checkpoint.
+      """)
+  })
+}
+
 test "each reference that an ignored free drops is a call, as in the summary" with scenarios {
   log = "new p Box; new a Row; store p x a; retain a; store p y a; call f; release p; free p"
   with_tool(() => {
