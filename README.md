@@ -121,17 +121,19 @@ Every core reads pieces of the log and parses them into batches (src/pieces.stet
 ### Proved
 These hold for every log, if the program doesn't panic. That it never does is only tested.
 
-| What's proved | Where the proof stops |
+All of them share two gaps. It's only tested that each line is taken for the right event, on the right object and field. And the report's text is only tested, including that it shows each call and holder that was found.
+
+| Rule, and what's proved of it | What's only tested |
 |-|-|
-| **The unmatched calls account exactly for the gap.** After every event, an object's calls in the notebook and the ledger add up to its count less its references. After a checkpoint, no two of them could cancel. Every object that has a gap is judged when it's freed or the log ends. A mismatch has one call for each step of its gap, and each goes the gap's way. | Which calls are the ones left is only tested. So are reporting a late partner, and that a handed reference stops counting as a real one when its function returns. |
-| **An object's references are what a trace of every field, root and owner's hold would find.** | That an event changes the right count or the right field is only tested. |
-| **Handing a reference over is never called a leak.** What an owner is handed counts as a real reference. The ledger enters a handed reference as held by a running function, and when it judges an object, it blames none that's still held. | These are claims about single steps. That the reference stays held in between, that the ledger is told rightly which functions are running, and that the giver's retain is the one that cancels are only tested. |
-| **An early free is reported at its event, with every field, root and owner that holds the object,** and the line that stored each. It's never taken back, and is printed before the next batch is replayed. The field of a holder whose count is 0 or less is remembered instead (see NOTES.md). | The object's own fields don't count. That a remembered field is reported if its holder survives is only tested. Naming a function as a holder is only tested, and so is naming no holder wrongly. |
-| **A new object has no suspect, each free replaces the suspect at its address, and a use after free takes the one that's there.** | These are claims about single steps. That the suspect stays there in between, that a free finds the right one, and that the report prints it are only tested. |
-| **A declaration can't hide a gap or make one.** The handovers that it adds change no count or reference, and aren't counted as events. | Which functions are declared, their balances, and which handovers are added are only tested. |
-| **No line is lost or repeated.** A piece has the input's bytes at its position. Joining pieces passes on every byte once and in order. A batch has whole lines and counts each once, and the replay applies as many events as the batch has, or refuses it. | The order of the pieces is checked on every run. That the parser makes the right event of a line is only tested. The file mustn't change while it's read. |
-| **A refused log is never called clean.** A line that the parser marks as malformed makes its batch fail, and a batch that fails makes the reading fail. Then there's no verdict, and the exit code is 2. If the declarations are refused or can't be read, it's 2 and nothing is replayed. | Which lines of either file are refused, and the line that the message names, are only tested. |
-| **Any other log gets a verdict, and the exit code is 0 just if every finding is in an ignored function,** under every heading above. Otherwise it's 1. Nothing is ignored without `--ignore`, and the top level and an early free never are. | Which functions the NAMEs match, and that just their findings are left out of the report, are only tested. So are its wording, grouping and counts. The proof doesn't cover output that can't be written. |
+| **The unmatched calls account exactly for the gap.** After every event, an object's unmatched calls add up to its count less its references. A checkpoint cancels all that can cancel. A gap that's left when the object is freed or the log ends is a finding, with just enough calls to explain it. | Which calls get the blame, and that a handed reference stops counting as a real one when its function returns. |
+| **An object's references are counted exactly:** every field, root and owner that holds it, even if no root reaches the holder. | The references that running functions hold. |
+| **A declared handover is never blamed as a leak.** Part of this is proved. Giving a reference away is never itself called a missing release. What an owner is handed counts as a real reference. What a function is handed is marked as held, and isn't blamed while it's so marked. | That the mark stays until the reference is used or the function returns, and that the handover cancels the giver's retain. |
+| **An object that's freed while a field, a root or an owner holds it is reported at that event,** with each of them and the line that stored it. That's printed without waiting for the end of the log. This leaves out the object's own fields, and holders whose count is 0 or less (see NOTES.md). | Reporting the free if such a holder survives, or if a running function holds the object. That no holder is named wrongly. |
+| **A use after free names its own object's suspect.** Part of this is proved. A new object has no suspect, each free replaces the suspect at its address, and a use after free takes the one that's there. | That the free picks the right suspect, and that nothing changes it before the use. |
+| **A declaration changes no count, and nothing that a field, a root or an owner holds.** The handovers that it adds aren't counted as events. It can still make a finding go away, since a result that's handed to the top level, or to a function that never returns, is still held and isn't blamed. | Which functions are declared, and which handovers are added. |
+| **No line is lost or repeated,** if the file doesn't change while it's read. The log is read in pieces, and their order is checked on every run. | That only blank lines and comments are passed over. |
+| **A refused log is never called clean.** If a line is refused or the log can't be read, there's no summary, and the exit code is 2. If the declarations are refused or can't be read, it's 2 and nothing is replayed. | Which lines of either file are refused, and the line that the message names. |
+| **For any other log, the exit code is 1 if a finding isn't ignored, and otherwise 0,** as long as the report can be written. Nothing is ignored without `--ignore`. An early free never is, and nor is a finding at the top level. | Finding uses after free, leaked cycles and late partners. Which functions the NAMEs match, and that just their findings are left out of the report. |
 
 The main claims are in src/replay.stet, src/books.stet, src/pieces.stet and src/main.stet, and on `Ledger.close`. src/proofs has lemmas, and terms that only the proofs use.
 
