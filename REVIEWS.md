@@ -44,3 +44,51 @@ Each of these was seen. They follow a stated rule or may be deliberate, but coul
 - Odd options, a folder, a link, standard input that's closed or partly read, a full disk, a slow pipe, a byte order mark, 300 MB of NULs, and the report piped back in.
 - A log cut short, and one truncated, replaced or added to while it's read. What's added to a large file meanwhile is left out with no warning, which README.md allows.
 - Recursions up to a million deep with checkpoints, half a million cycles or dying holders, and a million early frees: each took under a second. 2,000 declarations with a `*`, on 100,000 functions, took 4 s. slow/load.sh took 0.4 s and 25 MB.
+
+## 2027-01-08, second review, at 280e759
+The code is the same as at 9127794, so that review's two bugs are still open. As above, `;` stands for a new line. `MAKE` stands for `call make;new a Row;handover a to caller;return`.
+
+### Bugs, worst first
+**1. A leak passes with exit code 0, as "still held" by a function that has passed the reference on.** It happens when the top level, or a function that's running at the log's end, was handed a reference and a helper passes it on. Here `drain` takes it from a pool and forgets to release it:
+
+    MAKE;call defer;handover a to pool;return;call drain;handover a from pool d.c:1;return
+
+- Right answer: `Missing release in drain (d.c:1)`, and exit code 1. NOTES.md says "The receiver of a handover is blamed if it returns without releasing it", and every handover here is logged. That's what it prints with a checkpoint between `defer` and `drain`, or with `call main` and `return` around the log.
+- What it did: `Handed over and still held, so not blamed: 1 by the top level`, then `every count matches its references`, and exit code 0. A checkpoint at the end doesn't help. This isn't the first review's gap 4, since the reference has left the top level and is lost.
+- A stealing function behind a wrapper does the same. This exits with 0, but blames `keep` without `wrap`:
+
+      MAKE;call wrap;call keep;handover a from caller k.c:2;return;return
+
+- So does a destructor that forgets its field. This exits with 0, but blames `dealloc` with the store outside `put`, or inside a `main` that returns:
+
+      MAKE;new b Box;call put;store b item a;return;call dealloc;release b;free b b.c:6;return
+
+**2. The code that made a reference is blamed for a leak by the function that it was handed to,** unless the giver itself created it, retained it or was handed it. Here `keep` steals a row and never releases it:
+
+    call f;call make;new a Row m.c:1;return;call keep;handover a from caller k.c:2;return;return
+
+- Right answer: `Missing release in keep (k.c:2)`, by the same line of NOTES.md, and since SPEC.md says that the command follows declared handovers. That's what it prints with the `new` in `f`, or with a checkpoint inside `keep`.
+- What it did: `Missing release in make (m.c:1)`, with no word of `keep`. A release added in `make` would free the row before its use. With `--ignore make`, the leak in `keep` passes with exit code 0.
+- These two also blame the `new`, and not `drain` or `keep`:
+
+      call f;call make;new a Row m.c:1;return;handover a to pool;call drain;handover a from pool d.c:3;return;return
+      call f;new a Row f.c:1;call wrap;call keep;handover a from caller k.c:2;return;return;return
+
+README.md calls the choice of calls a best guess. But its remedy is to declare the handover, and in both bugs the handover to the function at fault is logged, apart from the destructor's case.
+
+### Gaps, for the owner to decide
+Each of these was seen.
+
+1. **`steals` never blames a function that forgets that it steals.** With `steals list_set`, `call f;new a Row f.c:1;call list_set;retain a;root g a;return;return` blames `f`, since the balance is 0. With the handover logged, it blames `list_set`. With `returns make` too, `call make;new a Row;return;call list_set;return` exits with 0. README.md warns of such a limit only for `returns`.
+2. **Declaring a handover can move the blame off the culprit.** `new a T;root g a;call f;call peek;retain a;return;call get;retain a;return;call done;release a;return;return` rightly blames `peek`. With `returns get`, it blames `f`. README.md says that "the blame moves to the other" helper, which holds if `f` makes the release itself.
+3. **A report can name a checkpoint that never saw the object.** `new a T;free a;checkpoint one` says that `a` was freed at line 2, and then `First seen by the checkpoint one at line 3`.
+4. **Stacks that only differ past their eighth function take a line each, and the lines read the same.** One leak at five depths of a recursion prints `1 from walk < walk < ...` three times, and then `2 from other stacks`.
+5. **A log of a large program is 50 to 100 times slower than README.md's typical one.** Ten million events that call 20,000 functions at random, each with three sites and a named return, took 5.3 s. With 5,000 functions, they took 0.6 s.
+
+### What else was tried, with no bug found
+- 2,600 generated logs that repeat a few random lines 40,000 times in each of several phases, with deepening stacks, checkpoints, owners and declarations, to find time that grows faster than the log. None panicked, and none ran slower than about 400,000 lines a second.
+- 800 clean loops of 400,000 turns, each turn inside a call that returns: memory stayed under 46 MB. Where a running function keeps half of each pair, it grows as in the first review's bug 2.
+- 60,000 random logs with a different site on every line: each `began with` named a real `new` or `retain` of that object, each suspect was a call on that object, and each late partner had a checkpoint between its two calls.
+- A pipe that stays open, on one, two and four cores: an early free was printed, and a bad line refused, without waiting for more input.
+- 4.4 billion lines, with findings after them: the line numbers and totals were right.
+- A million distinct findings, also with 500 `--ignore`s (14 s), a leaked doubly linked list of a million nodes, and NAMEs that are empty, have a comma or begin with a dash.
