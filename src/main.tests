@@ -999,3 +999,90 @@ test "ignoring only takes out whole findings, and the exit code is 1 if any is l
     expect outcome.stdout.contains("Ignored: ") == (left.size < whole.size)
   })
 }
+
+test "a reference that a helper hands to a pool is lost by whoever takes it back" with scenarios {
+  log = "call make; new a Row m.c:1; handover a to caller; return; call defer;"
+    + "handover a to pool; return; call drain; handover a from pool d.c:1; return"
+  with_tool(() => {
+    expect run_log(log) == found("""
+      Missing release in drain (d.c:1)
+        This function is handed a reference, and doesn't release it.
+        1 call on 1 object: 1 Row
+        1 from drain
+        1 began with the new in make (m.c:1)
+        First at line 9, on Row a, which ends with count 1 and 0 references
+
+      Replayed 10 events on 1 object: 1 unmatched call on 1 object.
+      """)
+  })
+}
+
+test "a reference that a helper steals or stores is no longer held by main" with scenarios {
+  log = "call main; call make; new a Row m.c:1; handover a to caller; return; call wrap;"
+    + "call keep; handover a from caller k.c:2; return; return; call make; new c Row m.c:1;"
+    + "handover c to caller; return; new b Box; call put; store b item c; return;"
+    + "call dealloc; release b; free b b.c:6; return; call make; new d Row m.c:1;"
+    + "handover d to caller; return"
+  with_tool(() => {
+    expect run_log(log) == found("""
+      Missing release in keep (k.c:2)
+        This function is handed a reference, and doesn't release it.
+        1 call on 1 object: 1 Row
+        1 from keep < wrap < main
+        1 began with the new in make (m.c:1)
+        First at line 8, on Row a, which ends with count 1 and 0 references
+
+      Missing release in dealloc (b.c:6)
+        A stored reference is dropped here without a release.
+        1 call on 1 object: 1 Row
+        1 from dealloc < main
+        1 began with the new in make (m.c:1)
+        First at line 21, on Row c, which ends with count 1 and 0 references
+
+      Handed over and still held, so not blamed: 1 by main.
+      Replayed 26 events on 4 objects: 2 unmatched calls on 2 objects.
+      """)
+  })
+}
+
+test "a function that steals a reference is blamed, and not its maker" with scenarios {
+  log = "call f; call make; new a Row m.c:1; return; call keep; handover a from caller k.c:2;"
+    + "return; return"
+  with_tool(() => {
+    expect run_log(log) == found("""
+      Missing release in keep (k.c:2)
+        This function is handed a reference, and doesn't release it.
+        1 call on 1 object: 1 Row
+        1 from keep < f
+        1 began with the new in make (m.c:1)
+        First at line 6, on Row a, which ends with count 1 and 0 references
+
+      Replayed 8 events on 1 object: 1 unmatched call on 1 object.
+      """)
+  })
+}
+
+test "ignoring a maker doesn't hide its receiver's leak" with scenarios {
+  log = "call f; call make; new a Row m.c:1; return; handover a to pool; call drain;"
+    + "handover a from pool d.c:3; return; new b Row f.c:5; call wrap; call keep;"
+    + "handover b from caller k.c:2; return; return; return"
+  with_tool(() => {
+    expect run_log(log, "--ignore make") == found("""
+      Missing release in drain (d.c:3)
+        This function is handed a reference, and doesn't release it.
+        1 call on 1 object: 1 Row
+        1 from drain < f
+        1 began with the new in make (m.c:1)
+        First at line 7, on Row a, which ends with count 1 and 0 references
+
+      Missing release in keep (k.c:2)
+        This function is handed a reference, and doesn't release it.
+        1 call on 1 object: 1 Row
+        1 from keep < wrap < f
+        1 began with the new in f (f.c:5)
+        First at line 12, on Row b, which ends with count 1 and 0 references
+
+      Replayed 15 events on 2 objects: 2 unmatched calls on 2 objects.
+      """)
+  })
+}
