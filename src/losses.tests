@@ -1,0 +1,127 @@
+// Passes an object's only reference from place to place, all over the call tree, and expects the
+// report to say where it ended up.
+import random
+import ./ledger { Kind }
+import ./logs { findings_of }
+import ./words { Words }
+
+// `balance` is what a function's own calls add up to.
+type Function { balance: Int = 0, is_checked: Bool = false, gives_after_check: Bool = false }
+
+// The call that last brought the reference to a function.
+type Arrival { kind: Kind, line: Int, function: Int }
+
+type Walk {
+  rng: random.Rng,
+  log: List<Text> = ["new box Box", "root box box"],
+  functions: List<Function> = [Function {}],
+  running: List<Int> = [0],
+  last: Arrival? = none,
+}
+
+const places: List<(Text, Text)> = [
+  ("root g a", "root g null"),
+  ("store box x a", "store box x null"),
+  ("handover a to pool", "handover a from pool"),
+]
+
+fn Walk.function(self, outward: Int = 0) -> Int { @running[@running.size - 1 - outward] }
+
+fn Walk.enter(edit self) {
+  @log.push("call f{@functions.size}")
+  @running.push(@functions.size)
+  @functions.push(Function {})
+}
+
+fn Walk.leave(edit self) {
+  if @running.size == 1 { return }
+  @log.push("return")
+  @running.pop()
+}
+
+fn Walk.wander(edit self, has_checkpoints: Bool) {
+  for _ in 0..@rng.below(5) {
+    match @rng.below(10) {
+      0..=3 => @enter()
+      4..=7 => @leave()
+      8 => @log.extend(["retain a", "release a"])
+      else => if has_checkpoints {
+        @log.push("checkpoint")
+        for function in @running { @functions[function].is_checked = true }
+      }
+    }
+  }
+}
+
+fn Walk.give(edit self, giver: Int) {
+  edit function = @functions[giver]
+  function.balance -= 1
+  function.gives_after_check = function.is_checked
+}
+
+fn Walk.arrive(edit self, kind: Kind, function: Int) {
+  @functions[function].balance += 1
+  @last = Arrival { kind, line: @log.size, function }
+}
+
+// A second reference comes and goes, with a helper making one of its two calls.
+fn Walk.share_a_borrow(edit self) {
+  if @rng.below(2) == 0 {
+    @log.extend(["call get", "retain a", "return", "release a"])
+    @give(@function())
+  } else {
+    @log.extend(["retain a", "call consume", "release a", "return"])
+    @functions[@function()].balance += 1
+  }
+}
+
+fn Walk.pass_on(edit self, has_checkpoints: Bool) {
+  if @running.size > 1 and @rng.below(2) == 0 {
+    giver = @rng.below(2)
+    @log.push("handover a {["to", "from"][giver]} caller")
+    @give(@function(giver))
+    @arrive(:receive, @function(1 - giver))
+  } else {
+    (way_in, way_out) = places[@rng.below(places.size)]
+    @log.push(way_in)
+    @give(@function())
+    @wander(has_checkpoints)
+    @log.push(way_out)
+    @arrive(if way_out.ends_with("null") { :drop } else { :receive }, @function())
+  }
+}
+
+fn expect_last_holder(seed: u64, has_checkpoints: Bool) {
+  var walk = Walk { rng: random.new(seed) }
+  for _ in 0..walk.rng.below(4) { walk.enter() }
+  walk.log.push("new a T")
+  walk.arrive(:new, walk.function())
+  for _ in 0..=walk.rng.below(6) {
+    walk.wander(has_checkpoints)
+    if walk.rng.below(4) == 0 { walk.share_a_borrow() }
+    walk.pass_on(has_checkpoints)
+  }
+
+  walk.wander(has_checkpoints)
+  last = walk.last else panic("the reference is nowhere")
+  log = walk.log.join(";")
+  findings = findings_of(log)
+  blamed = findings.mismatches.flat_map(m => m.blames.map(b => (b.call.kind, b.call.line)))
+  holders = findings.still_held.keys().map(name => Words.text(name))
+  (function, is_running) = (walk.functions[last.function], walk.running.has(last.function))
+  if is_running and last.kind == :receive {
+    expect (log, blamed.size, holders.size) == (log, 0, 1)
+    if last.function > 0 { expect (log, holders[0]) == (log, "f{last.function}") }
+  } else if is_running or (function.balance != 0 and not function.gives_after_check) {
+    expect (log, blamed, holders.size) == (log, [(last.kind, last.line)], 0)
+  } else if not function.is_checked {
+    expect (log, blamed.has((last.kind, last.line))) == (log, false)  // This is rule 4.
+  }
+}
+
+test "an only reference is held or lost by the function that last had it" (
+  seed: u64,
+  has_checkpoints: Bool,
+) {
+  for turn in 0..20 { expect_last_holder(seed +% u64(turn), has_checkpoints) }
+}
