@@ -13,10 +13,15 @@ Should `--ignore` be able to set aside a *Freed while still referenced*? Its tic
 7. In a function that holds a handed reference, swapping a store of that object with the retain right after it leaves the same calls blamed. This doesn't cover several stores or retains in a row, where a swap changes which event is the very next.
 8. With declarations, the same calls are blamed as in the log with those handovers written in.
 9. Ignoring a function never moves the blame: each finding that's still printed reads exactly as it does without `--ignore`, and they keep their order.
+10. When an object's only reference is handed on and its receiver loses it, that receiver is blamed, and the reference is never called still held. Rule 4 comes first: a function that hands it on, takes it back and returns has lost nothing.
 
 ## Other rules
 - The log has a line of text for each event, in the format that README.md gives.
 - The receiver of a handover is blamed if it returns without releasing it. If a checkpoint then comes before some other function's release, that's a late partner. The giver is never blamed for a leak, only for handing over a reference that it didn't own.
+- A reference that was passed on is judged lost at a checkpoint, the object's free or the log's end. So a function that's still running then is blamed for storing and dropping another's reference, and a later release is a late partner.
+- A store has its retain if the two cancel, or if that's the very next event. Any other later retain that cancels with a release isn't the store's, so the drop needs a release of its own.
+- A function that steals a reference may log that after it or its helpers have released or stored it.
+- Of several references from before the last checkpoint, those that a returned function left itself count as newer than its helpers'.
 - A reference counts until its holder is freed, even if no root reaches that holder. A cycle that no root reaches is reported by itself, when the log ends.
 - A holder whose count has fallen to 0 doesn't make a free early. If it still has the pointer when the log ends, and has a count or can be reached from a root, an owner or an object that has one, it wasn't dying. The free is then reported, with its own line, but the call that caused it isn't blamed.
 - An object whose count is 0 and that's never freed, as on a free list, isn't a fault, and its fields still count as references. So a child that its destructor forgot to release isn't reported, and correctly releasing a child that lives on is called an extra release.

@@ -91,6 +91,8 @@ With declarations in place of its handovers, slow/load.sh's log takes about half
 
 Calls cancel within their own function first, and then in the smallest part of the call tree that has both. So the number of calls left is exact, but which ones is a best guess. If two helpers each retain an object and only one is meant to, declare that one's handover, and the blame moves to the other.
 
+A reference that's handed on, or stored with no retain, is no longer its giver's, whoever made it and however deep the helper that passed it on. If it's then lost, the function that last received or dropped it is blamed, unless that function has returned with its own calls in balance. **Where an object has several references and the log can't tell which was passed on, it's the newest that isn't stored.** So if a function retains an object before its helpers store and drop it, and then releases it, nothing is lost.
+
 A helper may use up its caller's reference without declaring it, and that alone is no finding. But if the object is then used after its free, the report says `1 after the release in hash (h.c:3) took a caller's reference`. That call is the object's *suspect*: the last release, store or handover that cancels with a reference of one of its function's callers, at any depth. That caller has to be still running at the free, and to have created the reference, retained it or been handed it. There may be no suspect.
 
 A call that a checkpoint has already cancelled is never a suspect. So a checkpoint between a helper's extra release and its caller's release moves the blame to the caller.
@@ -115,7 +117,7 @@ NAME matches as it does in a declaration, so quote a `*` for the shell. Only the
 **A *Freed while still referenced* can't be ignored.** It's printed, and makes the exit code 1, whichever function freed the object.
 
 ## How it works
-Every core reads pieces of the log and parses them into batches (src/pieces.stet, src/parser.stet). One core at a time replays the batches in order (src/replay.stet). It notes each call in a notebook, where nearly all of them cancel, and only passes the rest on to the ledger, which pairs calls in the general way (src/books.stet, src/ledger.stet). With declarations, it also keeps the balances of the declared functions that are running (src/declared.stet, src/balances.stet). What to ignore is only worked out once the replay is over (src/ignored.stet). src/main.counts tells the compiler which branches are usual, and slow/train.sh makes it again.
+Every core reads pieces of the log and parses them into batches (src/pieces.stet, src/parser.stet). One core at a time replays the batches in order (src/replay.stet). It notes each call in a notebook, where nearly all of them cancel, and only passes the rest on to the ledger, which pairs calls in the general way (src/books.stet, src/ledger.stet). Where a store or a handover only cancels with its own drop or receive, the ledger remembers that as a loss, in case the reference is left over (src/losses.stet). With declarations, it also keeps the balances of the declared functions that are running (src/declared.stet, src/balances.stet). What to ignore is only worked out once the replay is over (src/ignored.stet). src/main.counts tells the compiler which branches are usual, and slow/train.sh makes it again.
 
 ## What's checked
 ### Proved
@@ -149,8 +151,9 @@ The program panics if one of these is false, and the proofs rely on that.
 - **With and without `--ignore`:** for generated logs, the findings that are left read the same and keep their order, the lines below them only gain the `Ignored` line, and the exit code is 1 just if a finding is printed. That isn't proved.
 - **With the handovers written in:** for generated logs and declarations, the report is the one that the command prints without the option, once the plain version has written those handovers into the log. Only the line numbers, the number of events and the line about several objects may differ. That isn't proved.
 - **On every short history** of three or four calls, with six ways through the call tree from each to the next: the notebook pairs only what the ledger would. For longer ones, the plain version tests that. It isn't proved.
-- **Against a plain model,** which traces the whole heap of generated logs and pairs no calls: each count, each gap, and each early free with its holders. No pointer to a freed object is left in reach and unreported. A checkpoint finds just the calls that the end of the log would there. No function is blamed for what it was handed while it runs, or for more than its own calls leave over when it returns, unless a checkpoint came while it ran.
+- **Against a plain model,** which traces the whole heap of generated logs and pairs no calls: each count, each gap, and each early free with its holders. No pointer to a freed object is left in reach and unreported. A checkpoint finds just the calls that the end of the log would there. No function is blamed for what it was handed while it runs, or for more than its own calls leave over when it returns, unless a checkpoint came while it ran. One that doesn't return in balance may also be blamed for another's reference that it dropped or took back.
 - **On generated programs:** A correct one gets no findings, a declared handover isn't blamed, and one forgotten call gets just its partner blamed. A cycle is reported just if counting can never free it.
+- **On generated walks,** which pass an object's only reference around the call tree, with and without checkpoints: the function that last had it is blamed, or still holds it. That isn't proved.
 - **In both orders:** in generated logs, swapping a store with the retain right after it, in a function that holds a handed reference, leaves the same calls named. That isn't proved, and NOTES.md has an exception for runs of stores or retains.
 - **In simulations:** cores that finish in different orders, and a disk that fails.
 - **By examples:** the report's wording and grouping, each way of refusing a log, names whose hashes collide, logs of millions of events, the time that checkpoints and declared functions take in deep stacks, and the same report on one core and on several.

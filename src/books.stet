@@ -7,7 +7,7 @@ import ./heap { Heap, Slot, SlotId, no_slot }
 import ./ledger
 import ./ledger { Call, Kind, Ledger, Origin, Remainder }
 import ./notebook { Note, Notebook, discard_notes, is_note, no_note }
-import ./partners { are_last_partners, are_partners }
+import ./partners { are_last_partners, are_partners, may_be_loss }
 import ./position { Position }
 import ./suspects { Suspect, Suspects, no_suspect }
 import ./tickets { NoteId, Source, Ticket }
@@ -88,6 +88,10 @@ inline fn note_of(kind: Kind, event: Event) -> Note {
   Note { kind, run: event.run, running: event.run, line: event.line, site: event.site }
 }
 
+inline fn Books.note_for(self, object: Address, kind: Kind, event: Event) -> Note {
+  Note { ..note_of(kind, event), is_shared: @heap.object(object).references > 0 }
+}
+
 inline fn Books.add_note(edit self, object: Address, note: Note) -> NoteId {
   proved require note.kind != :free, @is_alive(object)
 
@@ -134,7 +138,7 @@ pub inline fn Books.release(edit self, object: Address, event: Event, runs: [Run
 
   @heap.object(object).count -= 1
   if @notebook.take_partner(edit @heap.object(object), event.run) is none {
-    _ = @add_note(object, note_of(:release, event))
+    _ = @add_note(object, @note_for(object, :release, event))
   }
 
   @after_notes(object, runs)
@@ -172,6 +176,24 @@ pub fn Books.stop_waiting(edit self, retained_next: Address?) {
   @after_posting(object)
 }
 
+// Says that a retain is next after the event at this line, which may have stored the object.
+pub inline fn Books.mark_retained(edit self, object: Address, line: Int) {
+  proved require @is_balanced()
+  claim @is_balanced()
+
+  if @heap.object(object).count == 1 and @heap.object(object).references == 1 {
+    slot = @heap.newest_reference(object)
+    if @heap.slot(slot).ticket.line() == line { @heap.slot(slot).ticket.mark_retained() }
+  }
+
+  edit note = @notebook.note(@heap.object(object).newest_note)
+  if note.kind == :store and @position.line(note.line) == line {
+    note.is_retained = true
+  } else if @heap.object(object).has_account() {
+    @ledger.mark_retained(@heap.object(object).account(), line)
+  }
+}
+
 // Fills an empty slot, by a store or a give.
 pub inline fn Books.fill(
   edit self,
@@ -187,11 +209,12 @@ pub inline fn Books.fill(
   claim @heap.object(object).references == (old @heap).object(object).references + 1
 
   (line, stack) = (@position.line(event.line), @position.stack(runs, event.run))
+  was_only = @heap.object(object).count == 1 and @heap.object(object).references == 0
   ticket = if @notebook.take_partner(edit @heap.object(object), event.run) is some(up) {
-    Ticket.new(line, stack, event.site, :known(@origin(up, runs)))
+    Ticket.new(line, stack, event.site, :known(@origin(up, runs)), was_only)
   } else {
-    down = @add_note(object, Note { ..note_of(kind, event), slot })
-    Ticket.new(line, stack, event.site, :in_notes(down))
+    down = @add_note(object, Note { ..@note_for(object, kind, event), slot })
+    Ticket.new(line, stack, event.site, :in_notes(down), was_only)
   }
 
   @heap.fill(slot, object, ticket)
@@ -213,10 +236,12 @@ pub inline fn Books.empty(edit self, slot: SlotId, kind: Kind, event: Event, run
   }
 
   object = @heap.slot(slot).target
+  is_shared = @heap.object(object).references > 1 or not @heap.slot(slot).ticket.was_only()
+  note = Note { ..note_of(kind, event), is_shared }
   if @heap.slot(slot).ticket.source() is :known(origin) {
-    _ = @add_note(object, Note { ..note_of(kind, event), origin })
+    _ = @add_note(object, Note { ..note, origin })
   } else {
-    @note_unknown_origin(object, @heap.slot(slot).ticket.source(), note_of(kind, event), runs)
+    @note_unknown_origin(object, @heap.slot(slot).ticket.source(), note, runs)
   }
 
   @heap.clear(slot)
@@ -261,8 +286,9 @@ pub inline fn Books.hand_over(
   claim @is_balanced(), @heap.is_like(old @heap), @heap.targets == old @heap.targets
 
   // The site is in the running function, so the caller's half has none.
-  site = if receiver == event.run { event.site } else { no_word }
-  receive = Note { ..note_of(:receive, event), run: receiver, site }
+  is_stolen = receiver == event.run
+  site = if is_stolen { event.site } else { no_word }
+  receive = Note { ..@note_for(object, :receive, event), run: receiver, site, is_stolen }
   if @notebook.partner(@heap.object(object), giver) is some(up) {
     // The give cancels that note, so the receive takes its place.
     origin = @origin(up, runs)
@@ -270,9 +296,11 @@ pub inline fn Books.hand_over(
     (note.kind, note.run, note.running, note.open_in) =
       (:receive, receiver, event.run, u32(receiver))
     (note.line, note.site, note.origin) = (event.line, site, origin)
+    (note.is_stolen, note.is_shared) = (is_stolen, receive.is_shared)
   } else {
     givers_site = if giver == event.run { event.site } else { no_word }
-    give = @add_note(object, Note { ..note_of(:give, event), run: giver, site: givers_site })
+    give =
+      @add_note(object, Note { ..@note_for(object, :give, event), run: giver, site: givers_site })
     @add_twin(object, receive, give)
   }
 
@@ -315,6 +343,7 @@ fn Books.take_notes(edit self, object: Address, now: Line, runs: [Run]) {
   claim @has_taken(object), @only_posts(old self, object)
 
   var id = @heap.object(object).newest_note
+  var loose = @heap.object(object).count - Int(@heap.object(object).references)  // Before `taken`.
   discard_notes(edit @heap.object(object))
   loop {
     // Each note is taken, still in the list, or gone with one that went the other way.
@@ -327,9 +356,9 @@ fn Books.take_notes(edit self, object: Address, now: Line, runs: [Run]) {
 
       (first, second) = (@taken[@taken.size - 1], @taken[@taken.size - 2])
       after = if @taken.size > 2 { @notebook.note(@taken[@taken.size - 3]).line } else { now }
-      if not are_partners(@notebook.note(first), @notebook.note(second), before, after, runs) {
-        break
-      }
+      (earlier, later) = (@notebook.note(first), @notebook.note(second))
+      if not are_partners(earlier, later, before, after, runs) { break }
+      if may_be_loss(earlier, later, loose) { break }
 
       @pair(first, second, runs)
       @taken.truncate(@taken.size - 2)
@@ -337,6 +366,7 @@ fn Books.take_notes(edit self, object: Address, now: Line, runs: [Run]) {
 
     if not is_note(id) { return }
     @taken.push(id)
+    loose -= @notebook.note(id).kind.sign
     id = @notebook.note(id).older
   }
 }
@@ -420,7 +450,17 @@ fn Books.call(edit self, note: Note, runs: [Run]) -> Call {
   }
 
   is_inward = note.kind == if note.run == note.running { :receive } else { :give }
-  Call { kind: note.kind, is_inward, line: @position.line(note.line), stack, site: note.site }
+  Note { kind, is_stolen, is_retained, is_shared, line, site, .. } = note
+  Call {
+    kind,
+    is_inward,
+    is_stolen,
+    is_retained,
+    is_shared,
+    line: @position.line(line),
+    stack,
+    site,
+  }
 }
 
 fn Books.after_posting(edit self, object: Address) {

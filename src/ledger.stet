@@ -8,6 +8,7 @@
 // they go straight to the nearest frame that's still running.
 import ./addresses { Address, null }
 import ./calls { Calls, Frame, Snapshot, Stack, top_level }
+import ./losses { Losses, Pair, Place, Step }
 import ./pool { Home, Id, Pile, Pool, top_of_pile }
 import ./words { Word, no_word }
 
@@ -28,10 +29,14 @@ pub table Kind | sign: Int {
 }
 
 // `field` is where a reference was stored, or the owner that was given it. Only a holder's call
-// needs that.
+// needs that. A call `is_shared` if some other field, root or owner held the object then, or if it
+// empties a slot that wasn't given the object's only reference.
 pub data Call {
   kind: Kind,
-  is_inward: Bool = false,  // Whether it's half of a `handover OBJECT from ...`.
+  is_inward: Bool = false,    // Whether it's half of a `handover OBJECT from ...`.
+  is_stolen: Bool = false,    // Whether it's the receive of one from the caller.
+  is_retained: Bool = false,  // Whether it's a store whose very next event is a retain for it.
+  is_shared: Bool = false,
   line: Int,
   stack: Stack,
   site: Word,
@@ -78,6 +83,7 @@ type Entry {
   origin: Origin,
   account: AccountId,
   frame: Frame = top_level,  // The one that made the call, once that's posted.
+  loose: Int = 0,            // As in a Step.
   twin: Id<Entry> = 0,
   is_ticket: Bool = false,
 }
@@ -85,6 +91,8 @@ type Entry {
 fn Entry.blame(self) -> Blame {
   Blame { call: @call, origin: if @call.kind is :drop | :receive { @origin } else { none } }
 }
+
+fn Entry.step(self) -> Step { Step { call: @call, frame: @frame, loose: @loose } }
 
 // Stands for a reference that's stored, until it's dropped.
 pub type Ticket = distinct u32
@@ -99,6 +107,10 @@ table Shelf   | sign: Int {
   own_downs   | -1
   inner_ups   | 1
   inner_downs | -1
+}
+
+fn own_shelf(up: Kind) -> Shelf {
+  if up == :receive { :handed } else { :own_ups }
 }
 
 // One object's unmatched calls in one frame.
@@ -127,6 +139,9 @@ type Account {
   is_changed: Bool = false,
 }
 
+// How things stand with the function whose calls are being paired.
+type Stage = running | returned | returned_in_balance
+
 // Where an entry waits for its partner.
 type Spot { account: AccountId, level: Id<Level>, shelf: Shelf }
 
@@ -142,9 +157,10 @@ pub type Ledger {
   checkpoint_line: Int = 0,
   checkpoint_frames: Snapshot = Snapshot.new(),
   late_pairs: List<LatePair> = [],
-  suspect: Call? = none,       // This only has a meaning just after `reconcile`.
-  waiting_line: Int = 0,       // That of a store or a give that may wait for its retain.
-  waiting: AccountId? = none,  // The account in which it does.
+  losses: Map<Address, Losses> = Map(),  // Those since the last checkpoint.
+  suspect: Call? = none,                 // This only has a meaning just after `reconcile`.
+  waiting_line: Int = 0,                 // That of a store or a give that may wait for its retain.
+  waiting: AccountId? = none,            // The account in which it does.
 }
   // The totals count the entries that are on the account's shelves.
   claim every id, account in @accounts {
@@ -300,7 +316,7 @@ pub fn Ledger.record(edit self, account: AccountId, call: Call, origin: Origin, 
   claim if call.kind == :receive { @holds(call, calls) }
 
   @post(account, @entries.add(Entry { call, origin, account }), maker(call, calls), calls)
-  if call.kind == :retain and @waiting == account { @stop_waiting() }
+  if call.kind == :retain and @waiting == account { @stop_waiting(is_retained: true) }
 }
 
 // If the store or the give at this line is in a function that holds a handed reference, it isn't
@@ -310,7 +326,7 @@ pub fn Ledger.expect_retain_after(edit self, line: Int) { @waiting_line = line }
 pub fn Ledger.waiting_object(self) -> Address? { @account(try @waiting).object }
 
 // Enters the call that's waiting as though it had only just been made.
-pub fn Ledger.stop_waiting(edit self) {
+pub fn Ledger.stop_waiting(edit self, is_retained: Bool = false) {
   claim @keeps_gaps(old self)
 
   account = @waiting.take() else panic("no call is waiting")
@@ -320,8 +336,18 @@ pub fn Ledger.stop_waiting(edit self) {
   if level.is_none() { panic("a call is waiting in an empty account") }
   proof top_of_pile(@levels, @account(account).levels, account)
   down = @pop(level, :own_downs)
+
+  // The retain counts as having come before the receive that goes with a give, too.
+  if is_retained { @entries.at(@entries.at(down).twin).loose += 1 }
   @add_own(level, down)
   @remove_empty_levels(account)
+}
+
+// Says that the store at this line, if it has no partner yet, is about to get its retain.
+pub fn Ledger.mark_retained(edit self, account: AccountId, line: Int) {
+  newest = @levels.at(@account(account).levels.top).pile(:own_downs).top
+  edit call = @entries.at(newest).call
+  if call.line == line and call.kind == :store { call.is_retained = true }
 }
 
 // Records a store or a give, which the running function or its caller makes.
@@ -390,6 +416,8 @@ fn Ledger.post(edit self, account: AccountId, entry: Id<Entry>, frame: Frame, ca
   }
 
   @entries.at(entry).frame = frame
+  gap = Int(@account(account).ups) - Int(@account(account).downs)
+  @entries.at(entry).loose = gap + Int(@entries.at(entry).call.kind.sign > 0)
   @catch_up(account, calls)
   @mark_changed(account)
   level = @level_for(account, frame)
@@ -407,9 +435,7 @@ fn Ledger.add_own(edit self, level: Id<Level>, entry: Id<Entry>) {
   claim @adds(old self, old @entries.at(entry).account, old @entries.at(entry).call.kind.sign)
 
   kind = @entries.at(entry).call.kind
-  if kind.sign > 0 {
-    return @shelve(level, if kind == :receive { :handed } else { :own_ups }, entry)
-  }
+  if kind.sign > 0 { return @shelve(level, own_shelf(kind), entry) }
 
   is_handed_later = @top_line(level, :handed) > @top_line(level, :own_ups)
   latest: Shelf = if is_handed_later { :handed } else { :own_ups }
@@ -464,6 +490,10 @@ inline fn Ledger.pop(edit self, level: Id<Level>, shelf: Shelf) -> Id<Entry> {
   entry
 }
 
+fn Ledger.size(self, level: Id<Level>, shelf: Shelf) -> Int {
+  @entries.count(@levels.at(level).pile(shelf))
+}
+
 // An empty pile's top is the pool's filler, whose line is 0.
 fn Ledger.top_line(self, level: Id<Level>, shelf: Shelf) -> Int {
   @entries.at(@levels.at(level).pile(shelf).top).call.line
@@ -480,6 +510,7 @@ pub fn Ledger.checkpoint(edit self, line: Int, calls: Calls) -> List<Address> {
 
     account = @changed[i]
     @reconcile(account, calls)
+    @follow_losses(account, calls)
     @account(account).is_changed = false
     Account { object, ups, downs, .. } = @account(account)
     if object != null and ups == downs { balanced.push(object) }
@@ -500,10 +531,18 @@ pub fn Ledger.close(edit self, account: AccountId, calls: Calls) -> Remainder {
   proved require @object(account) != null
   claim result.accounts_for((old self).gap(account)), @keeps_others(old self, account)
 
+  @reconcile(account, calls)
+  @follow_losses(account, calls)
+  @close_settled(account, calls)
+}
+
+fn Ledger.close_settled(edit self, account: AccountId, calls: Calls) -> Remainder {
+  proved require @object(account) != null, @is_settled(account)
+  claim result.accounts_for((old self).gap(account)), @keeps_others(old self, account)
+
   // A reference that was handed to a function isn't blamed while that function runs.
   claim every blame in result.blames { (old self).may_blame(blame.call, calls) }
 
-  @reconcile(account, calls)
   var left = Remainder { suspect: @suspect }
   while not @account(account).levels.is_empty() {
     invariant @is_closing(old self, account, left), @spares_held(old self, left, calls)
@@ -554,6 +593,7 @@ pub fn Ledger.close_if_empty(edit self, account: AccountId) -> Bool {
   if @account(account).ups > 0 or @account(account).downs > 0 { return false }
   @remove_empty_levels(account)
   proof no_calls_no_levels(self, account)
+  if not @losses.is_empty() { @losses.swap_remove(@account(account).object) }
   @account(account).object = null
   @unused_accounts.push(account)
   true
@@ -569,6 +609,60 @@ fn Ledger.reconcile(edit self, account: AccountId, calls: Calls) {
   @settle_across(account, [:own_ups, :inner_ups], other_ups: @account(account).handed)
   @settle_across(account, [:handed], other_ups: 0)
   @remove_empty_levels(account)
+}
+
+// Moves each reference that was passed on and lost to the function that last received or dropped
+// it. Only those since the last checkpoint can have been taken, and one older for each loss.
+fn Ledger.follow_losses(edit self, account: AccountId, calls: Calls) {
+  proved require Int(account) < @accounts.size, @is_settled(account)
+  claim @keeps_totals(old self)
+
+  object = @account(account).object
+  if object == null or @losses.is_empty() { return }
+  losses = @losses.swap_remove(object) else return
+  var left = List<Entry>(), checked = 0
+  while @account(account).ups > 0 and checked < losses.size() {
+    entry = @take_newest_up(account)
+    checked += Int(entry.call.line < @checkpoint_line)
+    left.push(entry)
+  }
+
+  left.reverse()
+  moves = losses.moves(left.map(entry => entry.step()), older_count: @account(account).ups)
+  for at, move in moves {
+    @note_if_late(left[at], partner: move.by)
+    left[at] = Entry { ..left[at], call: move.to.call, frame: move.to.frame }
+  }
+
+  // A frame's own calls go back in the log's order, and the others as they were.
+  left.sort_by(entry => {
+    running = calls.nearest_running(entry.frame)
+    (running, if running == entry.frame { entry.call.line } else { 0 })
+  })
+
+  for entry in left { @put_back(account, entry, calls) }
+}
+
+// Takes the newest of the ups that are on top of the innermost level's shelves.
+fn Ledger.take_newest_up(edit self, account: AccountId) -> Entry {
+  level = @account(account).levels.top
+  var newest = Shelf.handed
+  for shelf in [Shelf.own_ups, :inner_ups] {
+    if @top_line(level, shelf) > @top_line(level, newest) { newest = shelf }
+  }
+
+  id = @pop(level, newest)
+  entry = @entries.at(id)
+  @entries.remove(id)
+  @remove_empty_levels(account)
+  entry
+}
+
+fn Ledger.put_back(edit self, account: AccountId, up: Entry, calls: Calls) {
+  running = calls.nearest_running(up.frame)
+  shelf: Shelf = if running == up.frame { own_shelf(up.call.kind) } else { :inner_ups }
+  level = @level_for(account, running)
+  @shelve(level, shelf, @entries.add(Entry { ..up, account, is_ticket: false }))
 }
 
 // Those that are below a level with calls have to wait.
@@ -600,9 +694,9 @@ fn Ledger.settle_across(edit self, account: AccountId, shelves: [Shelf], other_u
     invariant up.is_none() or @has_level(account, up), down.is_none() or @has_level(account, down)
 
     if up.is_none() or down.is_none() { panic("the totals count calls that no level has") }
-    @settle(up, shelves, up)
-    @settle(down, shelves, down)
-    @settle(up, shelves, down)
+    @settle(up, shelves, up, :running)
+    @settle(down, shelves, down, :running)
+    @settle(up, shelves, down, :running)
     if shelves.any(shelf => @levels.at(up).has(shelf)) {
       down = @levels.below(down)
     } else if shelves.has(:handed) {
@@ -636,8 +730,15 @@ pub fn Ledger.catch_up(edit self, account: AccountId, calls: Calls) {
     running = calls.nearest_running(@levels.at(level).frame)
     if running == @levels.at(level).frame { return }
 
-    @cancel(level, :own_ups, level, :own_downs)
-    @settle(level, [:handed, :own_ups, :inner_ups], level)
+    own_ups = @size(level, :handed) + @size(level, :own_ups)
+    stage: Stage = if own_ups == @size(level, :own_downs) {
+      :returned_in_balance
+    } else {
+      :returned
+    }
+
+    @cancel(level, :own_ups, level, :own_downs, stage)
+    @settle(level, [:handed, :own_ups, :inner_ups], level, stage)
     @pass_up(account, level, running)
   }
 }
@@ -659,7 +760,7 @@ fn Ledger.pass_up(edit self, account: AccountId, level: Id<Level>, caller: Frame
     @levels.at(level).frame = caller
   } else {
     // As with a frame's own calls, only the downs that come after an up are paired with it now.
-    @cancel(below, :inner_ups, level, :inner_downs)
+    @cancel(below, :inner_ups, level, :inner_downs, :returned)
     prove @only_moves(old self, level)
     @move(level, :inner_ups, below, :inner_ups)
     prove @only_moves(old self, level)
@@ -694,15 +795,21 @@ inline fn Ledger.move(
 }
 
 // Pairs the ups on some shelves of one level with the downs of another, until either runs out.
-inline fn Ledger.settle(edit self, up_level: Id<Level>, shelves: [Shelf], down_level: Id<Level>) {
+inline fn Ledger.settle(
+  edit self,
+  up_level: Id<Level>,
+  shelves: [Shelf],
+  down_level: Id<Level>,
+  stage: Stage,
+) {
   proved require @are_levels(up_level, down_level), every shelf in shelves { shelf.sign > 0 }
   claim @only_pairs(old self), @levels.homes == old @levels.homes, @moves_nothing(old self)
 
   for ups in shelves {
     invariant @only_pairs(old self), @moves_nothing(old self), @levels.homes == old @levels.homes
 
-    @cancel(up_level, ups, down_level, :own_downs)
-    @cancel(up_level, ups, down_level, :inner_downs)
+    @cancel(up_level, ups, down_level, :own_downs, stage)
+    @cancel(up_level, ups, down_level, :inner_downs, stage)
   }
 }
 
@@ -712,6 +819,7 @@ inline fn Ledger.cancel(
   ups: Shelf,
   down_level: Id<Level>,
   downs: Shelf,
+  stage: Stage,
 ) {
   proved require @are_levels(up_level, down_level), ups.sign > 0, downs.sign < 0
   claim @only_pairs(old self), @levels.homes == old @levels.homes, @moves_nothing(old self)
@@ -722,6 +830,7 @@ inline fn Ledger.cancel(
     up = @pop(up_level, ups)
     down = @pop(down_level, downs)
     if ups != :inner_ups { @note_if_suspect(down, partner: up) }
+    if @entries.at(up).call.kind is :drop | :receive { @note_if_lost(up, ups, down, stage) }
     @pair(up, down)
   }
 }
@@ -732,8 +841,8 @@ fn Ledger.pair(edit self, up: Id<Entry>, down: Id<Entry>) {
   claim @entries.homes
     == (old @entries.homes).with_item_at(Int(up), :unused).with_item_at(Int(down), :unused)
 
-  @note_if_late(up, partner: down)
-  @note_if_late(down, partner: up)
+  @note_if_late(@entries.at(up), partner: @entries.at(down).call)
+  @note_if_late(@entries.at(down), partner: @entries.at(up).call)
 
   first = @entries.at(up).twin
   last = @entries.at(down).twin
@@ -748,13 +857,35 @@ fn Ledger.pair(edit self, up: Id<Entry>, down: Id<Entry>) {
 }
 
 // A handed reference was a real one at the checkpoint, if its function was running then.
-inline fn Ledger.note_if_late(edit self, id: Id<Entry>, partner: Id<Entry>) {
-  if @entries.at(id).call.line > @checkpoint_line { return }
-  entry = @entries.at(id)
+inline fn Ledger.note_if_late(edit self, entry: Entry, partner: Call) {
+  if entry.call.line > @checkpoint_line { return }
   if entry.call.kind == :receive and @checkpoint_frames.has(entry.frame) { return }
 
   object = @account(entry.account).object
-  @late_pairs.push(LatePair { object, blame: entry.blame(), partner: @entries.at(partner).call })
+  @late_pairs.push(LatePair { object, blame: entry.blame(), partner })
+}
+
+fn Ledger.note_if_lost(edit self, id: Id<Entry>, shelf: Shelf, partner: Id<Entry>, stage: Stage) {
+  (up, down) = (@entries.at(id), @entries.at(partner))
+  place: Place = if shelf == :inner_ups or down.frame < up.frame {
+    :outside
+  } else if down.frame > up.frame or stage == :running {
+    :inside
+  } else {
+    :own
+  }
+
+  // A function that returns in balance has lost nothing (rule 4 in NOTES.md).
+  if place == :own and stage == :returned_in_balance { return }
+  (source, sequel) = (@twin_step(up), @twin_step(down))
+  loss = Pair { up: up.step(), down: down.step(), place, source, sequel }.loss() else return
+  if loss.down.call.line < @checkpoint_line { return }
+  @losses.get_or_insert(@account(up.account).object, Losses.new()).add(loss)
+}
+
+fn Ledger.twin_step(self, entry: Entry) -> Step? {
+  twin = @entries.at(entry.twin)
+  if entry.twin.is_none() or twin.is_ticket { none } else { twin.step() }
 }
 
 // If a frame is still running, it's a caller of every frame that began after it.

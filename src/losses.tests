@@ -6,7 +6,12 @@ import ./logs { findings_of }
 import ./words { Words }
 
 // `balance` is what a function's own calls add up to.
-type Function { balance: Int = 0, is_checked: Bool = false, gives_after_check: Bool = false }
+type Function {
+  balance: Int = 0,
+  has_released: Bool = false,
+  is_checked: Bool = false,
+  gives_after_check: Bool = false,
+}
 
 // The call that last brought the reference to a function.
 type Arrival { kind: Kind, line: Int, function: Int }
@@ -39,12 +44,13 @@ fn Walk.leave(edit self) {
   @running.pop()
 }
 
+// A borrow begins with another object, or its retain could count as that of the last store.
 fn Walk.wander(edit self, has_checkpoints: Bool) {
   for _ in 0..@rng.below(5) {
     match @rng.below(10) {
       0..=3 => @enter()
       4..=7 => @leave()
-      8 => @log.extend(["retain a", "release a"])
+      8 => @log.extend(["retain box", "retain a", "release a", "release box"])
       else => if has_checkpoints {
         @log.push("checkpoint")
         for function in @running { @functions[function].is_checked = true }
@@ -66,6 +72,7 @@ fn Walk.arrive(edit self, kind: Kind, function: Int) {
 
 // A second reference comes and goes, with a helper making one of its two calls.
 fn Walk.share_a_borrow(edit self) {
+  for function in @running { @functions[function].has_released = true }
   if @rng.below(2) == 0 {
     @log.extend(["call get", "retain a", "return", "release a"])
     @give(@function())
@@ -77,7 +84,8 @@ fn Walk.share_a_borrow(edit self) {
 
 fn Walk.pass_on(edit self, has_checkpoints: Bool) {
   if @running.size > 1 and @rng.below(2) == 0 {
-    giver = @rng.below(2)
+    // A steal may be logged after the release that uses it up, so that wouldn't be a loss.
+    giver = if @functions[@function()].has_released { 0 } else { @rng.below(2) }
     @log.push("handover a {["to", "from"][giver]} caller")
     @give(@function(giver))
     @arrive(:receive, @function(1 - giver))
@@ -104,18 +112,17 @@ fn expect_last_holder(seed: u64, has_checkpoints: Bool) {
 
   walk.wander(has_checkpoints)
   last = walk.last else panic("the reference is nowhere")
-  log = walk.log.join(";")
-  findings = findings_of(log)
+  findings = findings_of(walk.log.join(";"))
   blamed = findings.mismatches.flat_map(m => m.blames.map(b => (b.call.kind, b.call.line)))
   holders = findings.still_held.keys().map(name => Words.text(name))
   (function, is_running) = (walk.functions[last.function], walk.running.has(last.function))
   if is_running and last.kind == :receive {
-    expect (log, blamed.size, holders.size) == (log, 0, 1)
-    if last.function > 0 { expect (log, holders[0]) == (log, "f{last.function}") }
+    expect blamed.is_empty() and holders.size == 1
+    if last.function > 0 { expect holders[0] == "f{last.function}" }
   } else if is_running or (function.balance != 0 and not function.gives_after_check) {
-    expect (log, blamed, holders.size) == (log, [(last.kind, last.line)], 0)
+    expect blamed == [(last.kind, last.line)] and holders.is_empty()
   } else if not function.is_checked {
-    expect (log, blamed.has((last.kind, last.line))) == (log, false)  // This is rule 4.
+    expect not blamed.has((last.kind, last.line))  // This is rule 4.
   }
 }
 

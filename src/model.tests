@@ -212,7 +212,8 @@ fn Trace.maker(self, call: Call) -> Int {
 fn Trace.is_held(self, call: Call) -> Bool { call.kind == :receive and @frames.has(@maker(call)) }
 
 // A function isn't blamed for what it was handed while it runs. Nor is it blamed for more than its
-// own calls leave over, and a reference that it handed on isn't left over.
+// own calls leave over, and a reference that it handed on isn't left over. But it may drop or take
+// back another's reference and lose it, unless it returns in balance.
 fn Trace.expect_fair_blames(self, findings: Findings, checked_frames: Set<Int>) {
   mismatch =
     findings.mismatches.first_where(m => m.subject.created_line == @object.created_line) else return
@@ -223,7 +224,12 @@ fn Trace.expect_fair_blames(self, findings: Findings, checked_frames: Set<Int>) 
     if checked_frames.has(frame) or (is_running and sign < 0) { continue }
 
     left_over = @object.moves.filter(move => move.frame == frame).sum(move => move.sign)
-    expect mismatch.blames.count(other => @maker(other.call) == frame) <= sign * left_over
+    own = mismatch.blames.map(other => other.call).filter(call => @maker(call) == frame)
+    if blame.call.kind is not :drop | :receive {
+      expect own.count(call => call.kind is not :drop | :receive) <= sign * left_over
+    } else if not is_running {
+      expect left_over != 0 and own.size <= max(left_over, 0) + 1
+    }
   }
 }
 

@@ -28,6 +28,9 @@ const no_origin = Origin { kind: :new, function: no_word, site: no_word }
 // is still stored, it has a `slot` in place of a twin.
 pub data Note {
   kind: Kind,
+  is_stolen: Bool = false,  // These three are as in a Call.
+  is_retained: Bool = false,
+  is_shared: Bool = false,
   run: RunId,
   running: RunId,
   line: Line,

@@ -1,6 +1,6 @@
 // Says when two notes are sure to be paired with each other, whatever else the object has.
 import ./batch { Line, Run, RunId }
-import ./notebook { Note }
+import ./notebook { Note, no_note }
 
 // `first` and `second` are neighbors in an object's notes. `before` is the line of the note before
 // them, or 0. `after` is that of the note after them, or the line that the replay has reached.
@@ -36,6 +36,14 @@ pub inline fn are_last_partners(first: Note, second: Note, before: Line, runs: [
 
   (shared, _) = nearest_caller(second.run, at_most: first.run, runs)
   before < runs[Int(shared)].first_line and first.kind != :receive and second.kind != :receive
+}
+
+// Whether the ledger has to see two partners, in case they're a loss. `loose` is the object's gap
+// just before them.
+pub inline fn may_be_loss(first: Note, second: Note, loose: Int) -> Bool {
+  if first.run == second.run { return false }
+  if first.is_up() { return first.twin != no_note and loose >= 0 }
+  second.kind is :drop | :receive and loose > 0
 }
 
 // Goes from a run to its callers until one isn't later than `at_most`. Returns that one, and the

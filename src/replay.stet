@@ -37,6 +37,7 @@ pub type Replay {
   excused: Map<SlotId, Free> = Map(),
   // Whether the next `after_store` has been noted ahead of its store.
   is_retain_noted: Bool = false,
+  store_line: Int = 0,  // That of the latest `before_store`, until the event after its store.
   declared: Declared,
   results: Found = Found.nothing(),  // Those of the latest batch that had any.
 }
@@ -74,7 +75,9 @@ pub fn Replay.apply(edit self, batch: Batch) {
   if not batch.results.keys.is_empty() { @results = Addresses.find_each(batch.results) }
   @books.position.begin_batch(batch.runs)
   if batch.line_count > batch.blank_count {
-    @books.stop_waiting(batch.first_retained.map(at => objects[at]))
+    (retained, line) = (batch.first_retained.map(at => objects[at]), replace(edit @store_line, 0))
+    if retained is some(object) { @books.mark_retained(object, line) }
+    @books.stop_waiting(retained)
   }
 
   ahead = Lookahead.new(batch, objects)
@@ -355,6 +358,7 @@ inline fn Replay.hand_over(
 // In a function that holds a handed reference, a retain that's the very next event after a store or
 // a give of its object pairs as though it had come first.
 inline fn Replay.before_store(edit self, event: Event, runs: [Run], objects: [Address]) {
+  @store_line = @books.position.line(event.line)
   object = objects[event.object]
   if not @books.heap.object(object).is_alive() { return }
   retain = event.next_retain() else return @books.expect_retain(object, event, runs)
@@ -366,6 +370,7 @@ inline fn Replay.before_store(edit self, event: Event, runs: [Run], objects: [Ad
 }
 
 inline fn Replay.after_store(edit self, object: Address, event: Event, runs: [Run]) {
+  @books.mark_retained(object, replace(edit @store_line, 0))
   if not @may_use(object, :retain, event, runs) { return }
   if not replace(edit @is_retain_noted, false) { @books.note_retain(object, event) }
   @books.after_notes(object, runs)

@@ -117,6 +117,48 @@ test "a handover moves the blame to the function that's at fault" {
   expect blamed("new a T; call put; handover a from caller; return") == [(:receive, 3)]
 }
 
+const put = "call put; root g a; return"
+const clear = "call clear; root g null; return"
+const keep = "call wrap; call keep; handover a from caller; return; return"
+
+test "a function that returns in balance has lost nothing" {
+  calls = each("root g a; root g null", "handover a to pool; handover a from pool")
+  expect blamed("new a T; call f; {calls}; return") == [(:new, 1)]
+  expect findings_of("{make}; call f; {calls}; return").is_clean()
+}
+
+test "a holder keeps its reference while others come and go" {
+  calls = each(
+    "retain a; {put}; {clear}; release a",
+    "retain a; {put}; release a; {clear}",
+    "root g a; retain a; release a; {clear}",
+    "{put}; retain a; {clear}; release a",
+    "root g a; retain a; call done; {helper}; root g null; return",
+    "retain a; root h a; {put}; call move; root h null; return",
+    "retain a; call wrap; call set; {put}; handover a from caller; return; return",
+    "retain a; call steal; {helper}; handover a from caller; return",
+  )
+  expect findings_of("{make}; call f; {calls}; {each("", "return")}").is_clean()
+}
+
+test "of several references, the newest that isn't stored is passed on" {
+  expect blamed("new a T; {getter}; {keep}") == [(:new, 1), (:receive, 8)]
+  expect blamed("{make}; {keep}; {each("", "checkpoint")}; {getter}; {keep}")
+    == [(:receive, 7), (:receive, 17)]
+  expect blamed("{make}; {getter}; {keep}; {keep}") == [(:receive, 16)]
+  expect blamed("{make}; call f; retain a; {put}; {keep}; return") == [(:receive, 12)]
+  expect blamed("{make}; call f; retain a; {keep}; release a; return") == [(:receive, 9)]
+
+  (x, y) = each(("x", "y"), ("y", "x"))
+  both = "new b T; store b {x} null; store b {y} null; call put; store b x a; store b y a; return"
+  expect blamed("{make}; {getter}; {both}; release b; call dealloc; free b; return")
+    == [(:drop, 18), (:drop, 18)]
+}
+
+test "a reference from before a checkpoint is matched by the first call that passes it on" {
+  expect late("new a T; checkpoint; {keep}; {keep}") == [(1, 5)]
+}
+
 test "handing over a borrowed reference is a missing retain" {
   rooted = "new a T; root g a"
   expect blamed("{rooted}; call get; handover a to caller; return; release a") == [(:give, 4)]

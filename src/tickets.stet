@@ -14,7 +14,8 @@ pub type Source = known(Origin) | in_notes(NoteId) | in_ledger(ledger.Ticket)
 type Tag = from_new | from_retain | in_notes | in_ledger
 
 // There's one of these for every reference in the heap, so the Source is packed. Its tag shares a
-// number with the line, and a note or a ledger's ticket takes the place of the origin's function.
+// number with the line and `was_only`, and a note or a ledger's ticket takes the place of the
+// origin's function.
 pub type Ticket {
   line_and_tag: Int,
   pub readonly stack: Stack,
@@ -25,7 +26,13 @@ pub type Ticket {
 
 pub const no_ticket = Ticket.new(0, Stack(0), no_word, :in_notes(NoteId(0)))
 
-pub inline fn Ticket.new(line: Int, stack: Stack, site: Word, source: Source) -> Ticket {
+pub inline fn Ticket.new(
+  line: Int,
+  stack: Stack,
+  site: Word,
+  source: Source,
+  was_only: Bool = false,
+) -> Ticket {
   (tag, function_or_id, origin_site): (Tag, u32, Word) = match source {
     :known(origin) => {
       (
@@ -38,10 +45,19 @@ pub inline fn Ticket.new(line: Int, stack: Stack, site: Word, source: Source) ->
     :in_ledger(ticket) => (:in_ledger, u32(ticket), no_word)
   }
 
-  Ticket { line_and_tag: 4 * line + Int(tag), stack, site, function_or_id, origin_site }
+  Ticket {
+    line_and_tag: 8 * line + 4 * Int(was_only) + Int(tag),
+    stack,
+    site,
+    function_or_id,
+    origin_site,
+  }
 }
 
-pub fn Ticket.line(self) -> Int { @line_and_tag >> 2 }
+pub fn Ticket.line(self) -> Int { @line_and_tag >> 3 }
+
+// Whether the slot was given its object's only reference.
+pub inline fn Ticket.was_only(self) -> Bool { @line_and_tag & 4 != 0 }
 
 pub inline fn Ticket.source(self) -> Source {
   tag = @line_and_tag & 3
@@ -55,5 +71,7 @@ pub inline fn Ticket.source(self) -> Source {
 }
 
 pub inline fn Ticket.set_source(edit self, source: Source) {
-  self = Ticket.new(@line(), @stack, @site, source)
+  self = Ticket.new(@line(), @stack, @site, source, @was_only())
 }
+
+pub fn Ticket.mark_retained(edit self) { self = Ticket.new(@line(), @stack, @site, @source()) }

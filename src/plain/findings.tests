@@ -7,7 +7,15 @@ pub type Name = List<u8>
 pub type Kind = new | retain | drop | receive | release | give | store | free
 
 // The stack begins with the innermost function. `step` is 1 or 2 in an added handover.
-pub data Call { kind: Kind, line: Int, step: Int, stack: List<Name>, site: Name }
+pub data Call {
+  kind: Kind,
+  line: Int,
+  step: Int,
+  stack: List<Name>,
+  site: Name,
+  is_stolen: Bool = false,    // Whether it receives a reference from the caller.
+  is_retained: Bool = false,  // Whether it's a store, and the next event retains its object.
+}
 
 pub fn Call.function(self) -> Name { @stack.first() else [] }
 

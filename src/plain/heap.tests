@@ -17,7 +17,8 @@ pub fn Object.finding(self, entry: EntryId, fault: Fault) -> Finding {
 
 pub type Place = field(holder: Name, name: Name) | root(Name) | owner(Name)
 
-pub data Reference { place: Place, target: Name, entry: EntryId }
+// `was_only` says that the object had no other reference when this was stored, and no retain next.
+pub data Reference { place: Place, target: Name, entry: EntryId, was_only: Bool }
 
 pub data Heap {
   objects: Map<Name, Object> = Map(),

@@ -195,8 +195,15 @@ fn Replay.may_use(edit self, address: Name, call: Call) -> Bool {
   false
 }
 
-fn Replay.record(edit self, object: Name, call: Call, undoes: EntryId? = none) -> EntryId {
-  entry = @heap.objects[object].account.add(call, @frames[..call.stack.size + 1], undoes)
+fn Replay.record(
+  edit self,
+  object: Name,
+  call: Call,
+  undoes: EntryId? = none,
+  was_only: Bool = true,
+) -> EntryId {
+  is_alone = was_only and @heap.references.all(reference => reference.target != object)
+  entry = @heap.objects[object].account.add(call, @frames[..call.stack.size + 1], is_alone, undoes)
   @used.add(object)
   @collect_late_calls(object)
   entry
@@ -217,14 +224,17 @@ fn Replay.change_count(edit self, object: Name, change: Int, call: Call) {
 }
 
 fn Replay.refer(edit self, place: Place, target: Name, call: Call) {
+  is_retained = @next_retain is some((object, _)) and object == target
+  was_only =
+    not is_retained and @heap.objects[target].count == 1 and @heap.references_to(target).is_empty()
   @move_retain_up(target)
-  entry = @record(target, call)
-  @heap.references.push(Reference { place, target, entry })
+  entry = @record(target, Call { ..call, is_retained: is_retained and call.kind == :store })
+  @heap.references.push(Reference { place, target, entry, was_only })
 }
 
 fn Replay.undo(edit self, reference: Reference, call: Call) {
   @heap.references.retain(other => other != reference)
-  _ = @record(reference.target, call, undoes: reference.entry)
+  _ = @record(reference.target, call, reference.entry, reference.was_only)
 }
 
 fn Replay.clear(edit self, place: Place, cause: Call) {
@@ -259,7 +269,7 @@ fn Replay.caller_handover(edit self, object: Name, direction: Direction, site: N
   callers = Call { ..@call(callers_kind, []), stack: @stack[1..] }
   (give, receive) = if direction == :to { (own, callers) } else { (callers, own) }
   given = @record(object, give)
-  _ = @record(object, receive, undoes: given)
+  _ = @record(object, Call { ..receive, is_stolen: direction == :from }, undoes: given)
 }
 
 fn Replay.give_to_owner(edit self, object: Name, owner: Name, give: Call) {
@@ -315,12 +325,12 @@ fn Replay.free(edit self, object: Name, free: Call) {
 fn Replay.checkpoint(edit self, name: Name) {
   @findings.checkpoints.push((@line, name))
   for object in @used.keys() + @heap.objects.keys() { @reconcile(object) }
-  for _, edit object in @heap.objects { object.account.after_checkpoint() }
+  for _, edit object in @heap.objects { object.account.after_checkpoint(@line) }
   @used.clear()
 }
 
 fn Replay.reconcile(edit self, object: Name) {
-  @heap.objects[object].account.reconcile()
+  @heap.objects[object].account.reconcile(@frames)
   @collect_late_calls(object)
 }
 

@@ -89,7 +89,7 @@ fn is_repeat(found: Finding, other: Finding) -> Bool {
 
 // Leaves only what all the calls from one line of source have in common.
 fn source(call: Call) -> Call {
-  Call { ..call, line: 0, step: 0, stack: call.stack.first_items(1) }
+  Call { kind: call.kind, line: 0, step: 0, stack: call.stack.first_items(1), site: call.site }
 }
 
 fn group_text(group: [Finding], checkpoints: [(Int, Name)]) -> Text {

@@ -1,0 +1,128 @@
+// Follows the references that helpers pass on, which the ledger's pairs lose track of.
+//
+// A store or a give often cancels with the drop or the receive that undoes it, since the two are
+// close in the call tree. That would leave the reference with whoever had it before. So such a pair
+// is remembered as a loss, and takes that reference's place if it's never released.
+import ./calls { Frame }
+import ./ledger { Call }
+
+// A reference is loose while no field, root or owner has it. `loose` is how many of those the
+// object had just after an up, or just before a down.
+pub data Step { call: Call, frame: Frame, loose: Int }
+
+// A store drops what it replaces first, and a handover's give comes before its receive.
+fn Step.turn(self) -> Int { 2 * @call.order() + Int(@call.kind is :store | :receive) }
+
+// `down` passed a reference on, and `up` is where it ended up. It has been released after all,
+// unless at least `rank` references from before `up` are left. `first` began a run of such losses.
+pub data Loss { down: Step, up: Step, rank: Int, first: Call }
+
+// Where the partner of an up was made, as seen from the up's function. An `own` call is one of a
+// function that has returned.
+pub type Place = own | inside | outside
+
+// A drop or a receive, and its partner. `source` is the store or the give that the up's reference
+// came from, and `sequel` is where the down's ended up, unless those have partners already.
+pub data Pair { up: Step, down: Step, place: Place, source: Step?, sequel: Step? }
+
+pub fn Pair.loss(self) -> Loss? {
+  if @up.turn() < @down.turn() { return @loss_of_source() }
+  if @brings_only_reference() { return Loss.of(@down, @up, rank: 1) }
+
+  // A stored reference may be used up before it's dropped, but a handed one needs its receiver.
+  is_too_early = @up.call.kind == :receive and @place == :outside
+  has_come_back = @sequel is some(sequel) and sequel.turn() <= @up.turn()
+  if @place == :own or not (is_too_early or has_come_back) { return none }
+
+  // Some other retain may have been for it. That doesn't excuse a steal that was never used.
+  rank = if not is_too_early {
+    max(@down.loose, @up.loose)
+  } else if @up.call.is_stolen {
+    1
+  } else {
+    min(@down.loose, @up.loose)
+  }
+
+  Loss.of(@down, @up, rank)
+}
+
+// A receiver returned with a reference that wasn't retained for it, and other code then used one.
+fn Pair.loss_of_source(self) -> Loss? {
+  source = try @source
+  if @up.call.kind != :receive or @place != :outside { return none }
+  Loss.of(source, @up, rank: max(source.loose, @up.loose))
+}
+
+// An earlier down can't have used that up, apart from the release for a steal that's logged late.
+fn Pair.brings_only_reference(self) -> Bool {
+  if @up.loose != 1 or @up.call.is_shared or @down.call.is_shared { return false }
+  if @down.call.kind != :release { return @down.loose == 1 }
+  @place == :outside or not @up.call.is_stolen
+}
+
+fn Loss.of(down: Step, up: Step, rank: Int) -> Loss? {
+  if down.call.is_retained or min(down.loose, up.loose) <= 0 or up.turn() < down.turn() {
+    return none
+  }
+
+  Loss { down, up, rank, first: down.call }
+}
+
+// Keeps one object's latest loss for each number of loose references. The reference of an earlier
+// one must have been released, or passed on again.
+pub type Losses { latest: Map<Int, Loss> = Map() }
+
+pub fn Losses.new() -> Losses { Losses {} }
+
+pub fn Losses.size(self) -> Int { @latest.size }
+
+pub fn Losses.add(edit self, loss: Loss) {
+  edit kept = @latest.get_or_insert(loss.up.loose, loss)
+  first = if loss.first.line < kept.first.line { loss.first } else { kept.first }
+  if loss.up.turn() > kept.up.turn() { kept = loss }
+  kept.first = first
+}
+
+// The call that took a reference from its holder, and where the reference ended up.
+pub data Move { by: Call, to: Step }
+
+// Each has a position in the references that are left, or in the losses.
+type Happening = appears(Size) | is_passed_on(Size) | arrives(Size)
+
+// Goes through the losses in the log's order. Each takes the newest of the references that are
+// left, or else the next one. Returns a move for the position of each that's taken.
+pub fn Losses.moves(self, left: [Step], older_count: Int) -> Map<Size, Move> {
+  turns = left.map(step => step.turn()).sorted()
+  losses = @latest.values()
+    .filter(loss => loss.rank <= older_count + turns.partition_point(turn => turn < loss.up.turn()))
+    .sorted_by(loss => loss.up.loose)
+
+  var story = List<(Int, Happening)>()
+  for at, step in left { story.push((step.turn(), :appears(at))) }
+  for at, loss in losses {
+    story.extend([(loss.down.turn(), :is_passed_on(at)), (loss.up.turn(), :arrives(at))])
+  }
+
+  story.sort_by_int(((turn, _)) => turn)
+  var loose = List<Size>(), wanting = List<Size>(), taken = Map<Size, Size>()
+  var moves = Map<Size, Move>()
+  for together in story.chunks_by(((turn, _)) => turn) {
+    for (_, happening) in together {
+      match happening {
+        :appears(reference) => loose.push(reference)
+        :is_passed_on(loss) => wanting.push(loss)
+        :arrives(loss) => if taken.get(loss) is some(reference) {
+          Loss { up, first, .. } = losses[loss]
+          moves.get_or_insert(reference, Move { by: first, to: up }).to = up
+          loose.push(reference)
+        }
+      }
+    }
+
+    while not loose.is_empty() and wanting.pop() is some(loss) {
+      if losses[loss].up.turn() > together[0].0 { taken[loss] = loose.remove(loose.size - 1) }
+    }
+  }
+
+  moves
+}
