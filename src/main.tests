@@ -1086,3 +1086,34 @@ test "ignoring a maker doesn't hide its receiver's leak" with scenarios {
       """)
   })
 }
+
+test "a function that was handed a reference may release a stored one and then drop it"
+    with scenarios {
+  log = "call f; call make; new a Row m.c:1; handover a to caller; return; new b Box;"
+    + "retain a; store b item a; new s Str; store b name s; release b; release a b.c:4;"
+    + "release s b.c:5; free s; free b b.c:6; call make; new c Row m.c:1;"
+    + "handover c to caller; return; retain c; root g c; release c f.c:5; root g null f.c:6;"
+    + "checkpoint; release a f.c:8; free a; release c f.c:9; free c; return"
+  with_tool(() => {
+    expect run_log(log) == passed("""
+      Replayed 29 events on 4 objects: every count matches its references.
+      """)
+  })
+}
+
+test "any other release before a drop takes the handed reference" with scenarios {
+  log = "call main; call make; new a Row m.c:1; handover a to caller; return; retain a;"
+    + "root g a; release a main.c:4; call log; return; root g null main.c:6"
+  with_tool(() => {
+    expect run_log(log) == found("""
+      Missing release in main (main.c:6)
+        A stored reference is dropped here without a release.
+        1 call on 1 object: 1 Row
+        1 from main
+        1 began with the retain in main
+        First at line 11, on Row a, which ends with count 1 and 0 references
+
+      Replayed 11 events on 1 object: 1 unmatched call on 1 object.
+      """)
+  })
+}
