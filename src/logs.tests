@@ -2,6 +2,7 @@
 import ./batch { Batch }
 import ./calls { Calls }
 import ./findings { Findings, Holder }
+import ./ledger { Kind }
 import ./parser { Parser }
 import ./replay { Replay }
 import ./splitter { padding }
@@ -31,4 +32,13 @@ pub fn stored_line(holder: Holder) -> Int {
   match holder {
     :field(_, call) | :root(call) | :owner(call) | :function(call) => call.line
   }
+}
+
+// Returns the kind and the site of each call that's blamed, late, an origin or a suspect.
+pub fn named_sites(log: Str) -> List<(Kind, Word)> {
+  findings = findings_of(log)
+  blames = findings.mismatches.flat_map(m => m.blames) + findings.late_calls.map(call => call.blame)
+  blames.map(blame => (blame.call.kind, blame.call.site))
+    + blames.filter_map(blame => blame.origin).map(origin => (origin.kind, origin.site))
+    + findings.stale_uses.filter_map(stale => stale.suspect).map(call => (call.kind, call.site))
 }

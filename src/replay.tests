@@ -1,5 +1,5 @@
 import ./lives { short_lives }
-import ./logs { findings_of, stored_line }
+import ./logs { findings_of, named_sites, stored_line }
 import ./words { Words }
 
 // Returns the kind and the line of each call that's blamed.
@@ -292,15 +292,6 @@ test "a handed reference is found behind many other calls" {
   unmatched = "call f; retain a; return;".repeat(100)
   expect not blamed("{make}; {unmatched} root g a; retain a").has((:retain, 306))
   expect blamed("new a T; {unmatched} root g a; retain a").has((:retain, 303))
-}
-
-// Returns the kind and the site of each call that's blamed, late, an origin or a suspect.
-fn named_sites(log: Str) -> List<(Kind, Word)> {
-  findings = findings_of(log)
-  blames = findings.mismatches.flat_map(m => m.blames) + findings.late_calls.map(call => call.blame)
-  blames.map(blame => (blame.call.kind, blame.call.site))
-    + blames.filter_map(blame => blame.origin).map(origin => (origin.kind, origin.site))
-    + findings.stale_uses.filter_map(stale => stale.suspect).map(call => (call.kind, call.site))
 }
 
 test "with a handed reference, a store and its retain can come in either order" (seed: u64) {
