@@ -26,6 +26,8 @@ Should `--ignore` be able to set aside a *Freed while still referenced*? Its tic
 - A holder whose count has fallen to 0 doesn't make a free early. If it still has the pointer when the log ends, and has a count or can be reached from a root, an owner or an object that has one, it wasn't dying. The free is then reported, with its own line, but the call that caused it isn't blamed.
 - An object whose count is 0 and that's never freed, as on a free list, isn't a fault, and its fields still count as references. So a child that its destructor forgot to release isn't reported, and correctly releasing a child that lives on is called an extra release.
 - In a running function that was handed a reference, a store or a handover uses that one, unless a retain came first or is the very next event. So any later retain is blamed, if a checkpoint or the end of the log comes before its release.
+- One release moves for each reference that's dropped. Of the function's last eight that took a handed reference and its last eight others, it's the one with the oldest partner, which then counts as the newest of its kind. A release that comes once the handed references are all taken, and takes an older retain, doesn't move. Until the drop, a helper has one reference fewer to pass on.
+- A holder may get a count again between the release and its free. But if it has one when some function that holds a handed reference releases a stored object, the releases before that don't move.
 - A function holds a handed reference until a call cancels with it. A helper's call only does that at a checkpoint, the object's free or the function's return.
 - A function may release or store its caller's reference with no declaration. So a helper's extra release isn't seen until the caller's own release. If that's a use after free, the helper's is its suspect. If a checkpoint cancelled the helper's first, the caller's gets the blame.
 - An object's real references are the fields and roots that point to it, and those that were handed to an owner or to a function that's still running. The top level never returns.

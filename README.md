@@ -42,6 +42,12 @@ If you keep a free list, log a `free` when an object goes on it, and a `new` whe
 
 Log a retain before the store or the handover that it's for, or as the very next event after it. In a function that holds a handed reference to the object, a retain that's the very next event after its `store`, `root` or `handover OBJECT to ...` pairs as though it had come just before.
 
+A stored reference may be released before it's dropped. In a function that holds a handed reference to the object, the release pairs as though it came just after that function's drop, if:
+- the drop is the very next event, or
+- the drop is a holder's `free`, that holder's count was already 0 at the release, and no checkpoint came between.
+
+**Any other release takes the handed reference,** so the drop is blamed if a checkpoint or the end of the log comes before the function's own release.
+
 ## Declaring ownership
 Instead of logging a `handover` on every call, you can say once which functions make one. Here `handle` forgets to release a row. With no declarations, `make_row` would get the blame.
 
@@ -117,7 +123,7 @@ NAME matches as it does in a declaration, so quote a `*` for the shell. Only the
 **A *Freed while still referenced* can't be ignored.** It's printed, and makes the exit code 1, whichever function freed the object.
 
 ## How it works
-Every core reads pieces of the log and parses them into batches (src/pieces.stet, src/parser.stet). One core at a time replays the batches in order (src/replay.stet). It notes each call in a notebook, where nearly all of them cancel, and only passes the rest on to the ledger, which pairs calls in the general way (src/books.stet, src/ledger.stet). Where a store or a handover only cancels with its own drop or receive, the ledger remembers that as a loss, in case the reference is left over (src/losses.stet). With declarations, it also keeps the balances of the declared functions that are running (src/declared.stet, src/balances.stet). What to ignore is only worked out once the replay is over (src/ignored.stet). src/main.counts tells the compiler which branches are usual, and slow/train.sh makes it again.
+Every core reads pieces of the log and parses them into batches (src/pieces.stet, src/parser.stet). One core at a time replays the batches in order (src/replay.stet). It notes each call in a notebook, where nearly all of them cancel, and only passes the rest on to the ledger, which pairs calls in the general way (src/books.stet, src/ledger.stet). Where a store or a handover only cancels with its own drop or receive, the ledger remembers that as a loss, in case the reference is left over (src/losses.stet). A release that may be for a later drop pairs at once, and is moved if the drop comes (src/movable.stet). With declarations, it also keeps the balances of the declared functions that are running (src/declared.stet, src/balances.stet). What to ignore is only worked out once the replay is over (src/ignored.stet). src/main.counts tells the compiler which branches are usual, and slow/train.sh makes it again.
 
 ## What's checked
 ### Proved
@@ -154,6 +160,6 @@ The program panics if one of these is false, and the proofs rely on that.
 - **Against a plain model,** which traces the whole heap of generated logs and pairs no calls: each count, each gap, and each early free with its holders. No pointer to a freed object is left in reach and unreported. A checkpoint finds just the calls that the end of the log would there. No function is blamed for what it was handed while it runs, or for more than its own calls leave over when it returns, unless a checkpoint came while it ran. One that doesn't return in balance may also be blamed for another's reference that it dropped or took back.
 - **On generated programs:** A correct one gets no findings, a declared handover isn't blamed, and one forgotten call gets just its partner blamed. A cycle is reported just if counting can never free it.
 - **On generated walks,** which pass an object's only reference around the call tree, with and without checkpoints: the function that last had it is blamed, or still holds it. That isn't proved.
-- **In both orders:** in generated logs, swapping a store with the retain right after it, in a function that holds a handed reference, leaves the same calls named. That isn't proved, and NOTES.md has an exception for runs of stores or retains.
+- **In both orders:** in generated logs, swapping a store with the retain right after it, in a function that holds a handed reference, leaves the same calls named. So does writing such a function's releases after their drop. Neither is proved, and NOTES.md has exceptions for runs of stores, retains or releases.
 - **In simulations:** cores that finish in different orders, and a disk that fails.
 - **By examples:** the report's wording and grouping, each way of refusing a log, names whose hashes collide, logs of millions of events, the time that checkpoints and declared functions take in deep stacks, and the same report on one core and on several.

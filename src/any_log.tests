@@ -14,6 +14,7 @@ type Step =
   | retain_and_store
   | store_and_retain
   | clear
+  | release_and_clear
   | fill
   | free
   | to_caller
@@ -144,6 +145,13 @@ fn Writer.any_step(edit self, nesting: Int) {
       if step == :store_and_retain { @write_at_site("retain {object}") }
     }
     :clear => @write_at_site("{@place()} {@pick(["null", "(nil)", "0x0"])}")
+    :release_and_clear => {
+      place = @place()
+      for line in ["{place} {object}", "release {object}", "{place} null"] {
+        @write_at_site(line)
+        if @rng.below(3) == 0 { @some_steps(nesting) }
+      }
+    }
     :fill => for _ in 0..6 { @write_at_site("store {object} {@name(12)} {@object()}") }
     :free => {
       if @rng.below(4) > 0 { @write_at_site("release {object}") }

@@ -53,6 +53,8 @@ pub type Action =
 // Mistake. Otherwise it's a Word: a type, an owner, the site of a borrow's release, or the name of
 // a checkpoint or of a function that returns. A `before_store` has its store's line and object,
 // and the rest is its retain's. A return's `object` is a position in `results`, or `no_result`.
+// A release's `detail` is the position of the next event if that may drop a reference, or
+// `in_later_batch`, or else 0.
 pub data Event {
   action: Action,
   span: u8 = 0,  // How many lines later a borrow's release is.
@@ -64,6 +66,7 @@ pub data Event {
 }
 
 pub const no_result = u16.max_value()
+pub const in_later_batch = u32.max_value()
 
 pub inline fn place_detail(holder: u16, field: u16) -> u32 { u32(holder) << 16 | u32(field) }
 
@@ -72,7 +75,7 @@ pub inline fn Event.holder(self) -> u32 { @detail >> 16 }
 pub inline fn Event.field(self) -> u32 { @detail & 0xffff }
 
 // Returns a borrow's retain and release.
-pub fn Event.halves(self) -> (Event, Event) {
+pub inline fn Event.halves(self) -> (Event, Event) {
   retain = Event { action: :retain, run: @run, line: @line, object: @object, site: @site }
   (retain, Event { ..retain, action: :release, line: @line + @span, site: Word(@detail) })
 }
@@ -115,9 +118,11 @@ pub type Batch {
   pub blank_count: Line = 0,
   pub readonly run: RunId = base,            // The one that's running after the last line.
   pub readonly first_retained: u16? = none,  // The object, if the very first event is a retain.
+  pub readonly first_drop: Line? = none,     // Its line, if it may drop a reference.
   pub readonly shows_calls: Bool = false,
   depth: Int = 0,
   last_store: Line = 0,  // The line of the latest store or give, if blank lines aren't counted.
+  last_release: Line = 0,  // The same, for a release.
   pub text: ProofOnly<List<u8>> = proof_only([]),  // What it was parsed from.
 }
 
@@ -146,6 +151,7 @@ pub fn Batch.restart(edit self, shows_calls: Bool) {
   @runs.extend([unknown, unknown])
   (@line_count, @blank_count, @run, @depth) = (0, 0, base, 0)
   (@first_retained, @last_store, @shows_calls) = (none, 0, shows_calls)
+  (@first_drop, @last_release) = (none, 0)
 }
 
 pub inline fn Batch.caller(self) -> RunId { @runs[Int(@run)].caller }
@@ -168,8 +174,12 @@ pub inline fn Batch.add_retain(edit self, retain: Event) {
   @add(Event { ..retain, action: :after_store })
 }
 
-// If the last event is a store, its retain may be in a later batch.
+// If the last event is a store, its retain may be in a later batch, and so may a release's drop.
 pub fn Batch.end(edit self) {
+  if 0 < @last_release and @last_release == @line_count - @blank_count {
+    @tell_release(is_last: true)
+  }
+
   if 0 < @last_store and @last_store == @line_count - @blank_count { @announce_store(no_word, 0) }
 }
 
@@ -180,6 +190,7 @@ inline fn Batch.announce_store(edit self, site: Word, detail: u32) {
 }
 
 pub inline fn Batch.add_release(edit self, release: Event) {
+  @last_release = release.line - @blank_count
   if edit @events.last() is some(last)
       and last.action == :retain
       and last.object == release.object
@@ -189,6 +200,22 @@ pub inline fn Batch.add_release(edit self, release: Event) {
   } else {
     @add(release)
   }
+}
+
+// The event at this line may drop a reference.
+pub inline fn Batch.announce_drop(edit self, line: Line) {
+  if line - @blank_count != @last_release + 1 { return }
+  if @last_release == 0 { @first_drop = line } else { @tell_release(is_last: false) }
+}
+
+inline fn Batch.tell_release(edit self, is_last: Bool) {
+  if @events[@events.size - 1].action == :borrow {
+    (retain, release) = @events[@events.size - 1].halves()
+    @events[@events.size - 1] = retain
+    @add(release)
+  }
+
+  @events[@events.size - 1].detail = if is_last { in_later_batch } else { u32(@events.size) }
 }
 
 pub inline fn Batch.enter(edit self, function: Word, line: Line) {

@@ -2,18 +2,21 @@
 // ledger. An object only has an account there while it has unmatched calls from earlier.
 import ./addresses { Address, an_owner, null }
 import ./batch { Event, Line, Run, RunId }
+import ./dying { Dying, not_dying }
 import ./findings { LateCall, Subject }
 import ./heap { Heap, Slot, SlotId, no_slot }
 import ./ledger
-import ./ledger { Call, Kind, Ledger, Origin, Remainder }
+import ./ledger { Call, Kind, Ledger, Movable, Origin, Remainder }
+import ./losses { Step }
 import ./notebook { Note, Notebook, discard_notes, is_note, no_note }
 import ./partners { are_last_partners, are_partners, may_be_loss }
 import ./position { Position }
+import ./releases { Releases }
 import ./suspects { Suspect, Suspects, no_suspect }
 import ./tickets { NoteId, Source, Ticket }
 import ./words { Word, no_word }
 
-part proofs/books
+part movable, proofs/books
 
 pub type Books {
   pub readonly heap: Heap,
@@ -22,6 +25,8 @@ pub type Books {
   notebook: Notebook,
   ledger: Ledger,
   suspects: Suspects,
+  dying: Dying,
+  movables: Movables,
   taken: List<NoteId>,
   twin_tickets: Map<NoteId, ledger.Ticket>,  // For the ups whose twins have just been posted.
 }
@@ -67,6 +72,8 @@ pub fn Books.new() -> Books {
     notebook: Notebook.new(),
     ledger: Ledger.new(),
     suspects: Suspects.new(),
+    dying: Dying.new(),
+    movables: Movables {},
     taken: [],
     twin_tickets: Map(),
   }
@@ -129,19 +136,55 @@ pub inline fn Books.note_retain(edit self, object: Address, event: Event) {
   claim @is_balanced()
 
   @heap.object(object).count += 1
+  if @heap.object(object).count == 1 { @dying.revive(object, @heap.object(object)) }
   _ = @add_note(object, note_of(:retain, event))
 }
 
-pub inline fn Books.release(edit self, object: Address, event: Event, runs: [Run]) {
+// `drop_line` is that of the next event if it may drop the object, or else 0. It's none if that
+// event hasn't been read.
+pub inline fn Books.release(
+  edit self,
+  object: Address,
+  event: Event,
+  drop_line: Int?,
+  runs: [Run],
+) {
   proved require @is_balanced(), @is_alive(object)
   claim @is_balanced()
 
-  @heap.object(object).count -= 1
+  if @may_move(object, event, drop_line, runs) {
+    return @release_movably(object, event, drop_line, runs)
+  }
+
+  @lower_count(object, event)
   if @notebook.take_partner(edit @heap.object(object), event.run) is none {
     _ = @add_note(object, @note_for(object, :release, event))
   }
 
   @after_notes(object, runs)
+}
+
+inline fn Books.lower_count(edit self, address: Address, event: Event) {
+  line = @position.line(event.line)
+  edit object = @heap.object(address)
+  object.count -= 1
+  if object.count == 0 { @dying.add(edit object, line) }
+}
+
+// Finds a field that's being stored to, or adds it.
+pub inline fn Books.field(edit self, holder: Address, name: Word, event: Event) -> SlotId {
+  (slot, line) = (@heap.field(holder, name), @position.line(event.line))
+  edit object = @heap.object(holder)
+  if object.count <= 0 and holder != null and object.dying_line == not_dying {
+    @dying.add(edit object, line)
+  }
+
+  slot
+}
+
+// Returns the `dying_line` of an object that's being freed.
+pub inline fn Books.end_dying(edit self, object: Address) -> Int {
+  @dying.remove(edit @heap.object(object))
 }
 
 // Whether a run holds a handed reference. Returns none unless that's quick to tell, and the
@@ -161,6 +204,7 @@ pub fn Books.expect_retain(edit self, object: Address, store: Event, runs: [Run]
   proved require @is_balanced(), @is_alive(object)
   claim @is_balanced()
 
+  @post_movables(store.line, runs)
   @post_notes_of(object, store, runs)
   @ledger.expect_retain_after(@position.line(store.line))
 }
@@ -358,7 +402,7 @@ fn Books.take_notes(edit self, object: Address, now: Line, runs: [Run]) {
       after = if @taken.size > 2 { @notebook.note(@taken[@taken.size - 3]).line } else { now }
       (earlier, later) = (@notebook.note(first), @notebook.note(second))
       if not are_partners(earlier, later, before, after, runs) { break }
-      if may_be_loss(earlier, later, loose) { break }
+      if may_be_loss(earlier, later, loose, runs) { break }
 
       @pair(first, second, runs)
       @taken.truncate(@taken.size - 2)
@@ -411,11 +455,7 @@ fn Books.post_taken(edit self, object: Address, runs: [Run]) {
   claim @is_balanced(), @only_posts(old self, object)
 
   if @taken.is_empty() { return }
-  if not @heap.object(object).has_account() {
-    @heap.object(object).set_account(@ledger.open(object))
-  }
-
-  account = @heap.object(object).account()
+  account = @open_account(object)
   while @taken.pop() is some(id) {
     invariant @has_taken(object),
       @heap.object(object).has_account(),
@@ -438,6 +478,14 @@ fn Books.post_taken(edit self, object: Address, runs: [Run]) {
   }
 
   @after_posting(object)
+}
+
+inline fn Books.open_account(edit self, object: Address) -> ledger.AccountId {
+  if not @heap.object(object).has_account() {
+    @heap.object(object).set_account(@ledger.open(object))
+  }
+
+  @heap.object(object).account()
 }
 
 // Goes back to where a note was made, and returns its call.
@@ -488,6 +536,7 @@ pub fn Books.post_notes(edit self, now: Line, runs: [Run], is_checkpoint: Bool =
   proved require @is_balanced()
   claim @is_balanced(), @has_no_notes()
 
+  @post_movables(now, runs)
   for i in 0..@notebook.noted.size {
     invariant @is_balanced()
     invariant every done in 0..i {
@@ -514,6 +563,7 @@ pub fn Books.checkpoint(edit self, event: Event, runs: [Run]) {
   // Every pair that can cancel has, so each object has just the calls that make up its gap.
   claim @has_no_notes(), every account: ledger.AccountId { @ledger.is_settled(account) }
 
+  @forget_movables()
   @post_notes(event.line, runs, is_checkpoint: true)
   @position.go_to(runs, event.run)
   balanced = @ledger.checkpoint(@position.line(event.line), @position.calls)

@@ -15,8 +15,9 @@ const handovers: List<Text> = [
   "{getter};retain a #",
   "{getter};retain a #;checkpoint",
   "{getter};call h;release a #;return",
-  "call steal;handover a from caller #",
-  "handover a to pool #;handover a from pool #",
+  "retain a #;call steal;handover a from caller #",
+  "retain a #;call wrap;call steal;handover a from caller #",
+  "retain a #;handover a to pool #;handover a from pool #",
 ]
 
 // These may come between a dying holder's releases and its free.
@@ -26,7 +27,6 @@ const asides: List<Text> = [
   "retain b;release b",
   "call h;retain b;call log;return;release b;return",
   "call h;retain a #;return",
-  "call h;release a #;return",
   "call h;{getter};release a #;return",
 ]
 
@@ -46,7 +46,7 @@ pub fn dropping_log(seed: u64, order: Order) -> Text {
   var writer = Writer { rng: random.new(seed), order }
   writer.write("new a T;root first a")
   for _ in 0..=writer.rng.below(6) {
-    writer.write_any(handovers)
+    writer.receive()
     writer.let_go()
     for _ in 0..writer.rng.below(4) { writer.write_any(other_steps) }
   }
@@ -77,6 +77,18 @@ fn Writer.write_any(edit self, choices: [Text]) {
   @write(lines)
 }
 
+// A checkpoint would cancel the handed reference with an extra release, unless each has a retain.
+fn Writer.receive(edit self) {
+  lines = @pick(handovers)
+  if lines.ends_with("checkpoint") {
+    for _ in 0..@log.count(line => line.starts_with("release a")) {
+      @write("call h;retain a;return")
+    }
+  }
+
+  @write(lines)
+}
+
 fn Writer.let_go(edit self) {
   (fill, drop): (Text, Text) = match @rng.below(5) {
     0 => (
@@ -96,8 +108,11 @@ fn Writer.let_go(edit self) {
   @write("call log;return")
 }
 
+// This has a function of its own. Once releases have taken all that a function was handed, it holds
+// no more, so the next one would stay with some older retain.
 fn Writer.destroy_holder(edit self) {
-  @write("new b T")
+  @write("call f;new b T")
+  @receive()
   var releases = ""
   for field in 0..=@rng.below(3) {
     @write_any(["retain a #;store b {field} a #"])

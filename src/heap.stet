@@ -4,6 +4,7 @@
 // references and holders are what a trace of the whole heap would find, but finding them doesn't
 // take a trace.
 import ./addresses { Address, an_owner, null }
+import ./dying { not_dying }
 import ./ledger { AccountId }
 import ./referrers { Chains, xor_of, xor_of_few, xors_after_change }
 import ./suspects { SuspectId, no_suspect }
@@ -28,6 +29,7 @@ const first_account: i32 = 2
 pub type Object {
   pub count: Int = 0,  // Once the object is freed, this is the line of that.
   pub readonly created_line: Int = 0,
+  pub dying_line: Int = not_dying,  // Where a holder's count fell to 0.
   pub readonly type_name: Word = no_word,
   pub readonly references: u32 = 0,
   pub readonly newest_field: SlotId = no_slot,

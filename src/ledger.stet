@@ -99,6 +99,9 @@ pub type Ticket = distinct u32
 
 fn entry_of(ticket: Ticket) -> Id<Entry> { Id<Entry>(u32(ticket)) }
 
+// A release that has a partner for now. The ticket stands for that partner's reference.
+pub data Movable { call: Call, partner: Step, ticket: Ticket }
+
 // A frame's own calls are kept apart from those that the functions it called left unmatched. The
 // references that it was handed are apart too, since it really holds them for as long as it runs.
 table Shelf   | sign: Int {
@@ -159,6 +162,7 @@ pub type Ledger {
   late_pairs: List<LatePair> = [],
   losses: Map<Address, Losses> = Map(),  // Those since the last checkpoint.
   suspect: Call? = none,                 // This only has a meaning just after `reconcile`.
+  movable_count: Int = 0,                // How many releases may still give their partners back.
   waiting_line: Int = 0,                 // That of a store or a give that may wait for its retain.
   waiting: AccountId? = none,            // The account in which it does.
 }
@@ -386,6 +390,87 @@ pub fn Ledger.redeem(edit self, ticket: Ticket) -> Origin? {
   origin
 }
 
+// Records a release by the running function, which can be moved if that holds a handed reference.
+pub fn Ledger.record_movable(edit self, account: AccountId, call: Call, calls: Calls) -> Movable? {
+  proved require @object(account) != null, call.kind == :release
+  claim @adds(old self, account, -1)
+
+  @catch_up(account, calls)
+  if @has_handed(account, calls.frame()) != true {
+    @record(account, call, Origin.of(call, calls), calls)
+    return none
+  }
+
+  level = @account(account).levels.top
+  partner = @entries.at(@levels.at(level).pile(@latest_own(level)).top).step()
+  @movable_count += 1
+  Movable { call, partner, ticket: @deposit(account, call, calls) }
+}
+
+// Pairs a release with the drop that has just been recorded, and gives its first partner back.
+pub fn Ledger.move_release(edit self, account: AccountId, release: Movable, calls: Calls) {
+  require release.call.kind == :release, release.partner.call.kind.sign > 0
+  proved require @object(account) != null
+  claim @keeps_gaps(old self)
+
+  @record(account, release.call, Origin.of(release.call, calls), calls)
+  up = entry_of(release.ticket)
+  @use_up(release.ticket)
+  (@entries.at(up).call, @entries.at(up).account) = (release.partner.call, account)
+  @post(account, up, calls.frame(), calls)
+  @entries.at(up).loose = release.partner.loose
+  @movable_count -= 1
+}
+
+// Whether the running function has a down from after a line, and holds a handed reference.
+pub fn Ledger.can_retry(self, account: AccountId, line: Int) -> Bool {
+  level = @account(account).levels.top
+  @top_line(level, :own_downs) > line and @levels.at(level).has(:handed)
+}
+
+// Enters that down again. If it's a release, it can be moved in its turn.
+pub fn Ledger.retry(edit self, account: AccountId, calls: Calls) -> Movable? {
+  proved require @object(account) != null
+  claim @keeps_gaps(old self)
+
+  @mark_changed(account)
+  level = @account(account).levels.top
+  if level.is_none() { panic("there's no call to retry") }
+  proof top_of_pile(@levels, @account(account).levels, account)
+  down = @pop(level, :own_downs)
+  call = @entries.at(down).call
+  if call.kind == :release {
+    @entries.remove(down)
+    return @record_movable(account, call, calls)
+  }
+
+  @add_own(level, down)
+  @remove_empty_levels(account)
+  none
+}
+
+// Takes a movable release that cancelled with its partner before the ledger was told of either.
+pub fn Ledger.add_movable(edit self, call: Call, partner: Step, origin: Origin) -> Movable {
+  claim @keeps_gaps(old self)
+
+  id = @entries.add(Entry { call, origin, account: AccountId(0), is_ticket: true })
+  @movable_count += 1
+  Movable { call, partner, ticket: Ticket(u32(id)) }
+}
+
+// Leaves some releases with the partners that they have, and empties the list.
+pub fn Ledger.forget(edit self, edit releases: List<Movable>) {
+  claim @keeps_gaps(old self)
+
+  while releases.pop() is some(release) {
+    id = entry_of(release.ticket)
+    edit source = @entries.at(@entries.at(id).twin)
+    if source.twin == id { source.twin = 0 }
+    @discard(release.ticket)
+    @movable_count -= 1
+  }
+}
+
 // A function's stack is never the same as its caller's.
 fn maker(call: Call, calls: Calls) -> Frame {
   if call.stack == calls.stack() { calls.frame() } else { calls.caller_frame() }
@@ -437,8 +522,7 @@ fn Ledger.add_own(edit self, level: Id<Level>, entry: Id<Entry>) {
   kind = @entries.at(entry).call.kind
   if kind.sign > 0 { return @shelve(level, own_shelf(kind), entry) }
 
-  is_handed_later = @top_line(level, :handed) > @top_line(level, :own_ups)
-  latest: Shelf = if is_handed_later { :handed } else { :own_ups }
+  latest = @latest_own(level)
   if @should_wait(level, @entries.at(entry).call.line) {
     @waiting = @entries.at(entry).account
     @shelve(level, :own_downs, entry)
@@ -448,6 +532,10 @@ fn Ledger.add_own(edit self, level: Id<Level>, entry: Id<Entry>) {
   } else {
     @shelve(level, :own_downs, entry)
   }
+}
+
+inline fn Ledger.latest_own(self, level: Id<Level>) -> Shelf {
+  if @top_line(level, :handed) > @top_line(level, :own_ups) { :handed } else { :own_ups }
 }
 
 // A store that replaces its own object pairs with that drop, wherever its retain is.
@@ -517,6 +605,7 @@ pub fn Ledger.checkpoint(edit self, line: Int, calls: Calls) -> List<Address> {
   }
 
   @changed.clear()
+  if not @losses.is_empty() { @losses = Map() }
   @checkpoint_line = line
   @checkpoint_frames.update(calls)
   balanced
@@ -593,7 +682,10 @@ pub fn Ledger.close_if_empty(edit self, account: AccountId) -> Bool {
   if @account(account).ups > 0 or @account(account).downs > 0 { return false }
   @remove_empty_levels(account)
   proof no_calls_no_levels(self, account)
-  if not @losses.is_empty() { @losses.swap_remove(@account(account).object) }
+  if not @losses.is_empty() and @movable_count == 0 {
+    @losses.swap_remove(@account(account).object)
+  }
+
   @account(account).object = null
   @unused_accounts.push(account)
   true
@@ -857,10 +949,13 @@ fn Ledger.pair(edit self, up: Id<Entry>, down: Id<Entry>) {
 }
 
 // A handed reference was a real one at the checkpoint, if its function was running then.
-inline fn Ledger.note_if_late(edit self, entry: Entry, partner: Call) {
-  if entry.call.line > @checkpoint_line { return }
-  if entry.call.kind == :receive and @checkpoint_frames.has(entry.frame) { return }
+pub inline fn Ledger.is_late(self, step: Step) -> Bool {
+  step.call.line <= @checkpoint_line
+    and not (step.call.kind == :receive and @checkpoint_frames.has(step.frame))
+}
 
+inline fn Ledger.note_if_late(edit self, entry: Entry, partner: Call) {
+  if not @is_late(entry.step()) { return }
   object = @account(entry.account).object
   @late_pairs.push(LatePair { object, blame: entry.blame(), partner })
 }

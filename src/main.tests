@@ -1,6 +1,7 @@
 // These tests run the real main on a simulated machine.
 import server/scenarios { CommandResult, run_command }
 import ./any_log { any_declarations, any_ignored_names, any_log }
+import ./dropping { dropping_log }
 import ./lives { short_lives }
 import ./logs { lines }
 import ./plain/command { plain_result, written_in }
@@ -290,6 +291,12 @@ test "the output is the plain version's, for lives that span batches" (seed: u64
   scenarios.run(main_with_small_pieces, autostart: false, () => expect_plain_result(log))
 }
 
+test "the output is the plain version's, for releases before their drops" (seed: u64)
+    with scenarios {
+  log = dropping_log(seed, :release_first)
+  scenarios.run(main_with_small_pieces, autostart: false, () => expect_plain_result(log))
+}
+
 // One object's history, with nothing to send its calls to the ledger before the last has been made.
 const moves: List<Text> = [
   "call f",
@@ -334,6 +341,13 @@ test "a store's next event may be many batches later" with scenarios {
   next = each("retain a", "retain a; release a", "retain b", "call g; return; retain a", "")
   log = "call f; new b T; {make_row}; retain a; checkpoint; {store}; {blanks}{next}"
   with_tool(() => expect_plain_result(lines(log)))
+}
+
+test "a release's next event may be many batches later" with scenarios {
+  blanks = ";".repeat(100_000)
+  (between, exit_code) = each(("", 0), ("call g; return;", 1))
+  log = "{make_row}; retain a; root g a; release a; {blanks}{between}{blanks}root g null"
+  with_tool(() => { expect run_log(log).exit_code == exit_code })
 }
 
 // There's one for each way to be refused.

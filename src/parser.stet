@@ -259,6 +259,7 @@ inline fn add_line(edit batch: Batch, form: Form, named: Named, tail: Tail, line
   if not form.least <= tail.size <= most { return refuse(edit batch, form.mistake, line) }
   [first, second, third] = tail.words
   event = Event { action: :retain, run: batch.run, object: named.object, line, site: first }
+  if form is :free | :store | :root { batch.announce_drop(line) }
   match form {
     :call => batch.enter(first, line)
     :leave => batch.leave(first, line)

@@ -46,7 +46,10 @@ test "each form is read, however it's spaced" {
     ("new a f x;call f;return f x", "1 new a f at x;2 call f"),
     ("new a T x.c:1", "1 new a T at x.c:1"),
     ("retain a;release b x.c:1", "1 retain a;2 release b at x.c:1"),
-    ("retain a s;call f;return;release a t", "1 borrow a until 4 at t at s;2 call f"),
+    (
+      "retain a s;call f;return;release a t;call g",
+      "1 borrow a until 4 at t at s;2 call f;5 call g",
+    ),
     ("retain a;call f;release a", "1 retain a;2 call f;3 release a"),
     ("store a next b x.c:1", "1 before_store b then _;1 store a next b at x.c:1"),
     ("root g a;#;retain b s", "1 before_store a then 3 b at s;1 root g a;3 after_store b at s"),
@@ -86,8 +89,10 @@ test "more tails than are remembered" {
 test "an empty text has no lines" { expect batch_of("").line_count == 0 }
 
 test "a release that's far from its retain is an event of its own" {
-  expect parsed("retain a{"\n".repeat(255)}release a\n") == ["1 borrow a until 256 at _"]
-  expect parsed("retain a{"\n".repeat(256)}release a\n") == ["1 retain a", "257 release a"]
+  expect parsed("retain a{"\n".repeat(255)}release a\ncall f\n")
+    == ["1 borrow a until 256 at _", "257 call f"]
+  expect parsed("retain a{"\n".repeat(256)}release a\ncall f\n")
+    == ["1 retain a", "257 release a", "258 call f"]
 }
 
 test "null can be written as printf writes it" {
@@ -127,4 +132,9 @@ test "a line with too few or too many words is invalid" {
 
 test "a name can't send commands to the terminal" {
   expect Words.text(Words.number([27, 'c', 255])) == "\u{fffd}c\u{fffd}"
+}
+
+test "a release that a drop may follow is an event of its own" {
+  next = each("", "free b\n", "root g b\n", "\nstore b x b\n")
+  expect parsed("retain a\nrelease a\n{next}")[..2] == ["1 retain a", "2 release a"]
 }

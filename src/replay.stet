@@ -1,10 +1,11 @@
 // Applies events to the books, and collects what's wrong.
 import ./addresses { Address, Addresses, address_at, addresses_of, an_owner, is_object, null }
 import ./balances { Fit }
-import ./batch { Batch, Event, Line, Mistake, Run, RunId, base, no_result }
+import ./batch { Batch, Event, Line, Mistake, Run, RunId, base, in_later_batch, no_result }
 import ./books { Books }
 import ./cycles
 import ./declared { Declared, Direction }
+import ./dying { not_dying }
 import ./findings { Checkpoint, Cycle, EarlyFree, Findings, Holder, Mismatch, StaleUse, Subject }
 import ./heap { Heap, Slot, SlotId, no_slot }
 import ./ledger { Call, Kind, Remainder }
@@ -78,6 +79,7 @@ pub fn Replay.apply(edit self, batch: Batch) {
     (retained, line) = (batch.first_retained.map(at => objects[at]), replace(edit @store_line, 0))
     if retained is some(object) { @books.mark_retained(object, line) }
     @books.stop_waiting(retained)
+    @books.begin_events(batch.first_drop)
   }
 
   ahead = Lookahead.new(batch, objects)
@@ -85,7 +87,7 @@ pub fn Replay.apply(edit self, batch: Batch) {
   for step in 0..batch.events.size.ceil_div(step_size) {
     ahead.before_step(@books.heap, step)
     (start, end) = (step * step_size, min((step + 1) * step_size, batch.events.size))
-    @apply_events(batch.events[start..end], batch.runs, objects, batch.fields)
+    @apply_events(batch.events[start..end], batch, objects)
   }
 
   @rebase(batch.run, now: batch.line_count + 1, batch.runs)
@@ -94,18 +96,13 @@ pub fn Replay.apply(edit self, batch: Batch) {
   @findings.event_count += batch.line_count - batch.blank_count
 }
 
-fn Replay.apply_events(
-  edit self,
-  events: [Event],
-  runs: [Run],
-  objects: [Address],
-  fields: [Word],
-) {
+fn Replay.apply_events(edit self, events: [Event], batch: Batch, objects: [Address]) {
   claim if events.any(event => event.action == :malformed) { fails }
   claim if succeeds { Replay.apply_event.calls.size == events.size }
 
+  (runs, fields) = (batch.runs[..], batch.fields[..])
   for event in events {
-    @apply_event(event, runs, objects, fields) catch problem {
+    @apply_event(event, batch, runs, objects, fields) catch problem {
       @refused_line = @books.position.line(event.line)
       fail problem
     }
@@ -115,6 +112,7 @@ fn Replay.apply_events(
 inline fn Replay.apply_event(
   edit self,
   event: Event,
+  batch: Batch,
   runs: [Run],
   objects: [Address],
   fields: [Word],
@@ -123,8 +121,11 @@ inline fn Replay.apply_event(
 
   match event.action {
     :retain => @retain(objects[event.object], event, runs)
-    :release => @release(objects[event.object], event, runs)
-    :borrow => if not @books.heap.object(objects[event.object]).is_alive_without_account() {
+    :release => {
+      drop_line = @drop_line(event, batch, objects)
+      @release(objects[event.object], event, drop_line, runs)
+    }
+    :borrow => if not @books.can_skip_borrow(objects[event.object]) {
       @borrow(objects[event.object], event, runs)
     }
     :new => @create(objects[event.object], event)
@@ -296,17 +297,31 @@ inline fn Replay.retain(edit self, object: Address, event: Event, runs: [Run]) {
   @declared.balances.change(object, 1)
 }
 
-inline fn Replay.release(edit self, object: Address, event: Event, runs: [Run]) {
+// Returns the line of the event after a release, if it may drop that object, and otherwise 0.
+// Returns none if it's in a later batch.
+inline fn Replay.drop_line(edit self, release: Event, batch: Batch, objects: [Address]) -> Int? {
+  object = objects[release.object]
+  if release.detail == 0 or @books.heap.object(object).references == 0 { return 0 }
+  if release.detail == in_later_batch { return none }
+
+  next = batch.events[release.detail + u32(batch.events[release.detail].action == :before_store)]
+  if next.action == :free { return @books.position.line(next.line) }
+  holder = if next.action == :root { null } else { objects[next.holder()] }
+  if next.action == :store and not @books.heap.object(holder).is_alive() { return 0 }
+  slot = @books.edit_heap().field(holder, batch.fields[next.field()])
+  if @books.heap.slot(slot).target == object { @books.position.line(next.line) } else { 0 }
+}
+
+inline fn Replay.release(edit self, object: Address, event: Event, drop_line: Int?, runs: [Run]) {
   if not @may_use(object, :release, event, runs) { return }
-  @books.release(object, event, runs)
+  @books.release(object, event, drop_line, runs)
   @declared.balances.change(object, -1)
 }
 
-// For an object that's alive and has no account, this would change nothing.
 fn Replay.borrow(edit self, object: Address, event: Event, runs: [Run]) {
   (retain, release) = event.halves()
   @retain(object, retain, runs)
-  @release(object, release, runs)
+  @release(object, release, drop_line: 0, runs)
 }
 
 // Returns false, after noting the call, if the object has been freed.
@@ -364,6 +379,9 @@ inline fn Replay.before_store(edit self, event: Event, runs: [Run], objects: [Ad
   retain = event.next_retain() else return @books.expect_retain(object, event, runs)
   if objects[retain.object] != object { return }
 
+  // The store may drop the object first, and so get a handed reference back from a release.
+  if @books.follows_release(object, event) { return @books.expect_retain(object, event, runs) }
+
   @is_retain_noted = @books.holds_handed(object, event.run, runs)
     else return @books.expect_retain(object, event, runs)
   if @is_retain_noted { @books.note_retain(object, retain) }
@@ -385,18 +403,20 @@ inline fn Replay.store(
   event: Event,
   runs: [Run],
 ) {
-  slot = @books.edit_heap().field(holder, field)
-  @clear(slot, event, runs)
+  slot = @books.field(holder, field, event)
+  @clear(slot, not_dying, event, runs)
   if object != null and @may_use(object, :store, event, runs) {
     @books.fill(slot, object, :store, event, runs)
     @declared.balances.change(object, -1)
   }
 }
 
-inline fn Replay.clear(edit self, slot: SlotId, event: Event, runs: [Run]) {
-  if @books.heap.slot(slot).target != null {
-    @declared.balances.change(@books.heap.slot(slot).target, 1)
+inline fn Replay.clear(edit self, slot: SlotId, dying_line: Int, event: Event, runs: [Run]) {
+  target = @books.heap.slot(slot).target
+  if target != null {
+    @declared.balances.change(target, 1)
     @books.empty(slot, :drop, event, runs)
+    @books.after_drop(target, dying_line, event, runs)
   } else if not @excused.is_empty() {
     @excused.swap_remove(slot)
   }
@@ -502,6 +522,7 @@ inline fn Replay.drop_dying_references(edit self, object: Address, event: Event,
     if is_excusable(old @books.heap, object, id) { @excused.has(SlotId(id)) }
   }
 
+  dying_line = @books.end_dying(object)
   while @books.heap.object(object).newest_field != no_slot {
     invariant only_drops_dying(@books.heap, old @books.heap, object)
     invariant every id, target in @books.heap.targets {
@@ -509,7 +530,7 @@ inline fn Replay.drop_dying_references(edit self, object: Address, event: Event,
     }
 
     field = @books.edit_heap().pop_field(object)
-    @clear(field, event, runs)
+    @clear(field, dying_line, event, runs)
     @books.edit_heap().remove_slot(field)
   }
 
@@ -533,6 +554,7 @@ inline fn Replay.drop_dying_references(edit self, object: Address, event: Event,
       call = @call(:free, event, runs)
       @excused[slot] = Free { subject: @books.subject(object), call }
       @books.empty(slot, :drop, event, runs)
+      @books.after_drop(object, not_dying, event, runs)
     }
 
     slot = older

@@ -299,6 +299,30 @@ test "with a handed reference, a store and its retain can come in either order" 
     == named_sites(short_lives(seed, :retain_first))
 }
 
+const boxed = "{make}; new b T; retain a; store b x a"
+
+test "a release waits for the free of a holder whose count was already 0" {
+  calls = each(
+    "release b; release a; call log; return",
+    "release b; release a; retain b; call log; return; release b",
+    "release b; release a; root g a; retain a",
+    "release b; release a; root g a",
+    "release b; retain a; release a; release a; call log; return",
+  )
+  expect findings_of("{boxed}; {calls}; free b").is_clean()
+}
+
+test "a release doesn't wait for a holder that had a count, or past a checkpoint" {
+  calls = each(
+    "release a; release b; free b",
+    "release b; retain b; release a; release b; free b",
+    "release b; release a; checkpoint; free b",
+    "release b; release a; call log; return; store b x null; free b",
+    "release b; release a; call other; free b; return",
+  )
+  expect blamed("{boxed}; {calls}").map(((kind, _)) => kind) == [:drop]
+}
+
 // Returns the line of the store that closed each leaked cycle, and the cycle's size.
 fn leaked_cycles(log: Str) -> List<(Int, Int)> {
   findings_of(log).cycles.map(cycle => (cycle.store.line, cycle.size))

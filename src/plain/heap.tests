@@ -7,6 +7,8 @@ pub data Object {
   freed_line: Int? = none,
   suspect: Call? = none,
   count: Int = 1,
+  // It was a holder with no count at each movable release from this line on.
+  dying_since: Int? = none,
   fields: List<Name> = [],  // In the order that they were first stored to.
   account: Account = Account.new(),
 }

@@ -28,6 +28,7 @@ pub type Account {
   waiting: List<Waiting> = [],  // The top of a shelf comes last.
   losses: List<Loss> = [],
   checkpoint_line: Int = 0,
+  movable: List<EntryId> = [],  // The releases that may yet pair with a drop.
   pub late: List<EntryId> = [],
 }
 
@@ -59,6 +60,43 @@ fn Account.newest_own(self, depth: Int) -> EntryId? {
   [Shelf.own_ups, :handed]
     .filter_map(shelf => @on(depth, [shelf]).first())
     .max_by(id => @call(id).line)
+}
+
+// A function keeps eight more releases of each sort than there are references to drop.
+pub fn Account.keep_movable(edit self, release: EntryId, references: Int) {
+  @movable.push(release)
+  same = @movable_like(@entries[release].frames, @partner(release).kind == :receive)
+  if same.size > references + 8 { @movable.retain(id => id != same[0]) }
+}
+
+fn Account.movable_like(self, frames: [Int], took_handed: Bool) -> List<EntryId> {
+  @movable.filter(
+    id => @entries[id].frames == frames and (@partner(id).kind == :receive) == took_handed
+  )
+}
+
+// Pairs a drop with a release that its function made at a line or after it. Returns that release.
+pub fn Account.move_release(edit self, drop: EntryId, since: Int, references: Int) -> Call? {
+  frames = @entries[drop].frames
+  release = try [false, true]
+    .flat_map(took_handed => copy @movable_like(frames, took_handed).last_items(8))
+    .filter(id => @call(id).line >= since)
+    .min_by(id => @partner(id).line)
+  (up, depth) = (@partner_id(release), frames.size - 1)
+  @movable.retain(id => id != release)
+  @join(drop, release)
+  @entries[up].partner = none
+  later = @waiting.find_where(item => @call(item.id).line > @call(drop).line)  // A store's retain.
+  @waiting.insert(later else @waiting.size, @place(up, frames))
+
+  while @is_handed_to(depth) {
+    down = copy @on(depth, [:own_downs]).first() else break
+    if @call(down).line < @call(up).line { break }
+    @join(@newest_own(depth) else panic("it holds one"), down)
+    if @call(down).kind == :release { @keep_movable(down, references) }
+  }
+
+  @call(release)
 }
 
 // Returns what's on some shelves, each from its top down.
@@ -208,6 +246,7 @@ fn Account.place(self, id: EntryId, running: [Int]) -> Waiting {
 
 pub fn Account.after_checkpoint(edit self, line: Int) {
   @checkpoint_line = line
+  @movable.clear()
   for edit entry in @entries {
     entry.was_cancelled_at_checkpoint = entry.partner is not none
   }

@@ -33,6 +33,7 @@ pub type Replay {
   excused: List<Excused> = [],
   next_retain: (Name, Call)? = none,  // The event after this one, if that's a retain.
   moved_line: Int = 0,                // That of the last retain that was made before its store.
+  last_line: Int = 0,                 // That of the event before this one.
 
   // These two only decide the order of findings that tie.
   used: Set<Name> = Set(),           // The objects that have had a call since the last checkpoint.
@@ -72,6 +73,7 @@ pub fn Replay.apply(edit self, event: Event, later: [Event]) {
   }
 
   @findings.event_count += 1
+  @last_line = @line
 }
 
 fn Replay.first_retain(self, later: [Event]) -> (Name, Call)? {
@@ -220,7 +222,16 @@ fn Replay.collect_late_calls(edit self, address: Name) {
 fn Replay.change_count(edit self, object: Name, change: Int, call: Call) {
   if not @may_use(object, call) { return }
   @heap.objects[object].count += change
-  _ = @record(object, call)
+  references = @heap.references_to(object).size
+  is_handed = @heap.objects[object].account.is_handed_to(@stack.size)
+  entry = @record(object, call)
+  if call.kind != :release or not is_handed or references == 0 { return }
+
+  @heap.objects[object].account.keep_movable(entry, references)
+  for _, edit holder in @heap.objects {
+    is_dying = holder.count <= 0 and not holder.fields.is_empty()
+    holder.dying_since = if is_dying { holder.dying_since else @line } else { none }
+  }
 }
 
 fn Replay.refer(edit self, place: Place, target: Name, call: Call) {
@@ -232,15 +243,20 @@ fn Replay.refer(edit self, place: Place, target: Name, call: Call) {
   @heap.references.push(Reference { place, target, entry, was_only })
 }
 
-fn Replay.undo(edit self, reference: Reference, call: Call) {
+fn Replay.undo(edit self, reference: Reference, call: Call) -> EntryId {
   @heap.references.retain(other => other != reference)
-  _ = @record(reference.target, call, reference.entry, reference.was_only)
+  @record(reference.target, call, reference.entry, reference.was_only)
 }
 
-fn Replay.clear(edit self, place: Place, cause: Call) {
+fn Replay.clear(edit self, place: Place, cause: Call, dying_since: Int? = none) {
   @excused.retain(pointer => pointer.place != place)
   for reference in @heap.references.filter(reference => reference.place == place) {
-    @undo(reference, Call { ..cause, kind: :drop })
+    drop = @undo(reference, Call { ..cause, kind: :drop })
+    (target, since) = (reference.target, dying_since else @last_line)
+    references = @heap.references_to(target).size
+    release = @heap.objects[target].account.move_release(drop, since, references) else continue
+    @findings.calls.retain(found => found.fault != :late(release))
+    @collect_late_calls(target)
   }
 }
 
@@ -282,13 +298,15 @@ fn Replay.give_to_owner(edit self, object: Name, owner: Name, give: Call) {
 fn Replay.take_back(edit self, object: Name, owner: Name, receive: Call) {
   if not @may_use(object, receive) { return }
   held = @heap.references_to(object).filter(reference => reference.place == :owner(owner))
-  if held.last() is some(newest) { @undo(newest, receive) }
+  if held.last() is some(newest) { _ = @undo(newest, receive) }
   if held.size == 1 { @holds.swap_remove((object, owner)) }
 }
 
 fn Replay.free(edit self, object: Name, free: Call) {
   if not @may_use(object, free) { return }
-  for field in @heap.objects[object].fields.reversed() { @clear(:field(object, field), free) }
+  for field in @heap.objects[object].fields.reversed() {
+    @clear(:field(object, field), free, @heap.objects[object].dying_since)
+  }
 
   // A destructor releases its fields without clearing them, so a child is freed while its dying
   // parent still points to it. That's no fault.
