@@ -1131,3 +1131,41 @@ test "any other release before a drop takes the handed reference" with scenarios
       """)
   })
 }
+
+test "a use after free isn't ignored if other code is its suspect" with scenarios {
+  log = "call main; new a Row; call hash; release a h.c:3; free a; return; call zip_close;"
+    + "release a z.c:9; return; return"
+  with_tool(() => {
+    expect run_log(log, "--ignore zip_*") == found("""
+      Use after free in zip_close (z.c:9)
+        This release comes after the object was freed.
+        1 call on 1 object: 1 Row
+        1 from zip_close < main
+        1 after the release in hash (h.c:3) took a caller's reference
+        First at line 8, on Row a, which was freed at line 5
+
+      Replayed 10 events on 1 object: 1 use after free.
+      """)
+  })
+}
+
+test "a use after free is printed whole if any of its suspects isn't ignored" with scenarios {
+  log = "call main; new a Row; call zip_add; release a z.c:2; free a; return; call zip_close;"
+    + "release a z.c:9; return; new b Row; call hash; release b h.c:3; free b; return;"
+    + "call zip_close; release b z.c:9; return; call zip_seek; release a z.c:5; return;"
+    + "call zip_read; new c Buf; release c; free c; release c z.c:7; return; return"
+  with_tool(() => {
+    expect run_log(log, "--ignore zip_*") == found("""
+      Use after free in zip_close (z.c:9)
+        This release comes after the object was freed.
+        2 calls on 2 objects: 2 Row
+        2 from zip_close < main
+        1 after the release in zip_add (z.c:2) took a caller's reference
+        1 after the release in hash (h.c:3) took a caller's reference
+        First at line 8, on Row a, which was freed at line 5
+
+      Ignored: 1 in zip_seek, 1 in zip_read.
+      Replayed 27 events on 3 objects: 4 uses after free.
+      """)
+  })
+}
