@@ -915,12 +915,13 @@ test "an early free is printed even in an ignored function" with scenarios {
   })
 }
 
-test "a use after free is ignored by its own function, and not by its suspect's" with scenarios {
+test "a use after free is only ignored along with its suspect" with scenarios {
   log = "call main; call use; new a Row; call hash; release a; return; free a; release a"
   with_tool(() => {
     expect run_log(log).stdout.contains("after the release in hash")
     expect run_log(log, "--ignore hash --ignore main") == run_log(log)
-    expect run_log(log, "--ignore use")
+    expect run_log(log, "--ignore use") == run_log(log)
+    expect run_log(log, "--ignore use --ignore hash")
       == passed("Ignored: 1 in use.\nReplayed 8 events on 1 object: 1 use after free.")
   })
 }
@@ -1167,5 +1168,23 @@ test "a use after free is printed whole if any of its suspects isn't ignored" wi
       Ignored: 1 in zip_seek, 1 in zip_read.
       Replayed 27 events on 3 objects: 4 uses after free.
       """)
+  })
+}
+
+test "a use after free passes just if all of its suspects are ignored, shown or not" (
+  picks: List<u8>,
+) with scenarios {
+  helpers = ["zip_0"] + picks.map(pick => if pick % 8 == 0 { "hash" } else { "zip_{pick % 8}" })
+  log = helpers.map(helper => {
+    "new a T; call {helper}; release a; free a; return; call zip_close; release a; return"
+  })
+
+  with_tool(() => {
+    outcome = run_log(log.join(";"), "--ignore zip_*")
+    if helpers.has("hash") {
+      expect outcome == run_log(log.join(";"))
+    } else {
+      expect outcome.exit_code == 0
+    }
   })
 }

@@ -25,8 +25,18 @@ pub data Subject { name: Name, type_name: Name, created_line: Int }
 // or received.
 pub data Finding { subject: Subject, call: Call, origin: Call? = none, fault: Fault }
 
-pub fn Finding.is_ignored(self, names: [Text]) -> Bool {
-  not @call.stack.is_empty() and names.any(name => is_match(name, @call.stack[0]))
+fn Call.is_named(self, names: [Text]) -> Bool {
+  not @stack.is_empty() and names.any(name => is_match(name, @stack[0]))
+}
+
+// A use after free is printed with all those from its line of source, and with their suspects.
+pub fn Finding.is_ignored(self, names: [Text], all: [Finding]) -> Bool {
+  if not @call.is_named(names) { return false }
+  @fault is not :stale(_, _) or all.all(other => {
+    :stale(_, some(suspect)) = other.fault else return true
+    (other.call.kind, other.call.function(), other.call.site) != (@call.kind, @call.function(), @call.site)
+      or suspect.is_named(names)
+  })
 }
 
 pub type Fault =

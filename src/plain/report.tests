@@ -56,7 +56,7 @@ pub fn conclusion(findings: Findings, ignored: [Text]) -> Text {
       .group_by(found => source(found.call))
       .values()
     for group in groups.sorted_by(group => -group.size) {
-      if not group[0].is_ignored(ignored) { text.add(group_text(group, findings.checkpoints)) }
+      if not group[0].is_ignored(ignored, findings.calls) { text.add(group_text(group, findings.checkpoints)) }
     }
   }
 
@@ -70,7 +70,8 @@ pub fn conclusion(findings: Findings, ignored: [Text]) -> Text {
     text.add("Several objects fit, so no handover was added: {functions.join(", ")}.\n")
   }
 
-  text + ignored_line(findings.calls.filter(found => found.is_ignored(ignored))) + summary(findings)
+  left_out = findings.calls.filter(found => found.is_ignored(ignored, findings.calls))
+  text + ignored_line(left_out) + summary(findings)
 }
 
 // A call that's in several sections counts in the first.
