@@ -1,8 +1,5 @@
 # Notes
 
-## Open questions about the spec
-Should `--ignore` be able to set aside a *Freed while still referenced*? Its ticket leaves out any finding in a matching function, but doesn't name rule 3, which is also in SPEC.md. So the rule is kept: an early free is always printed and makes the exit code 1, even in vendored code that's ignored. Setting it aside would need an exception to that rule.
-
 ## Rules that must always hold
 1. For each object, the unmatched calls account exactly for the gap between its count and its real references.
 2. A declared handover is never blamed as a leak.
@@ -45,6 +42,6 @@ Should `--ignore` be able to set aside a *Freed while still referenced*? Its tic
 - A step is skipped if the function itself logged a handover that way with its caller, even of a freed object. A skipped step never counts as several objects fitting, and nor does one that has a RESULT.
 - An added handover has no site, has its return's line, and isn't counted as an event. Of two on one line, the one to the caller comes first in the report.
 - A RESULT is only looked at if it's to be handed over. A return under the wrong name is refused for that, whatever its RESULT is.
-- `--ignore` goes by the function in a finding's heading. A suspect's function doesn't count, and nor does a late call's partner's.
+- `--ignore` goes by the function in a finding's heading, and for a use after free by its suspects' too. A late call's partner doesn't count.
 - The `Ignored` line counts calls as the groups do, so a free that drops three references is three calls. A store that's both a late partner and the one that closes a cycle counts once.
 - A refused log gets no report, apart from the early frees before its bad line.

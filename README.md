@@ -118,7 +118,9 @@ To guard a build against new mistakes, name the functions whose findings you alr
 
 Once `export_rows` is mended, the exit code is 0. The summary still counts what was ignored.
 
-NAME matches as it does in a declaration, so quote a `*` for the shell. Only the function in a finding's heading counts: not its callers, its helpers, or the one where a handed reference began. The top level never matches.
+NAME matches as it does in a declaration, so quote a `*` for the shell. It's the function in a finding's heading that counts: not its callers, its helpers, or the one where a handed reference began. The top level never matches.
+
+A *Use after free* is only left out if the function of each of its suspects matches too, whether or not that suspect is shown. Otherwise the whole finding is printed, and none of its calls counts as ignored.
 
 **A *Freed while still referenced* can't be ignored.** It's printed, and makes the exit code 1, whichever function freed the object.
 
@@ -141,7 +143,7 @@ All of them share two gaps. It's only tested that each line is taken for the rig
 | **A declaration changes no count, and nothing that a field, a root or an owner holds.** The handovers that it adds aren't counted as events. It can still make a finding go away, since a result that's handed to the top level, or to a function that never returns, is still held and isn't blamed. | Which functions are declared, and which handovers are added. |
 | **No line is lost or repeated,** if the file doesn't change while it's read. The log is read in pieces, and their order is checked on every run. | That only blank lines and comments are passed over. |
 | **A refused log is never called clean.** If a line is refused or the log can't be read, there's no summary, and the exit code is 2. If the declarations are refused or can't be read, it's 2 and nothing is replayed. | Which lines of either file are refused, and the line that the message names. |
-| **For any other log, the exit code is 1 if a finding isn't ignored, and otherwise 0,** as long as the report can be written. Nothing is ignored without `--ignore`. An early free never is, and nor is a finding at the top level. | Finding uses after free, leaked cycles and late partners. Which functions the NAMEs match, and that just their findings are left out of the report. |
+| **For any other log, the exit code is 1 if a finding isn't ignored, and otherwise 0,** as long as the report can be written. Nothing is ignored without `--ignore`. An early free never is, and nor is a finding at the top level, or a use after free whose suspect isn't. | Finding uses after free, leaked cycles and late partners. Which functions the NAMEs match, and that just their findings are left out of the report. |
 
 The main claims are in src/replay.stet, src/books.stet, src/pieces.stet and src/main.stet, and on `Ledger.close`. src/proofs has lemmas, and terms that only the proofs use.
 

@@ -75,8 +75,9 @@ pub fn Findings.is_clean(self) -> Bool {
     and @cycles.is_empty()
 }
 
-// Returns the call of every finding but the early frees, each once, in the log's order.
-pub fn Findings.blamed_calls(self) -> List<Call> {
+// Returns the call of every finding but the early frees, each once, in the log's order. Of the uses
+// after free, it only has those that are wanted.
+pub fn Findings.blamed_calls(self, is_wanted: fn(StaleUse) -> Bool) -> List<Call> {
   var calls = @late_calls.map(late => late.blame.call)
 
   // Only a store can be under two headings, by being late and also closing a cycle.
@@ -85,7 +86,10 @@ pub fn Findings.blamed_calls(self) -> List<Call> {
     if not late_stores.has(cycle.store.line) { calls.push(cycle.store) }
   }
 
-  for stale in @stale_uses { calls.push(stale.call) }
+  for stale in @stale_uses {
+    if is_wanted(stale) { calls.push(stale.call) }
+  }
+
   for mismatch in @mismatches {
     for blame in mismatch.blames { calls.push(blame.call) }
   }

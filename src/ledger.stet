@@ -46,6 +46,11 @@ pub data Call {
 // The two handovers that a return may add share its line, and the one from the caller is second.
 pub fn Call.order(self) -> Int { 2 * @line + Int(@is_inward) }
 
+// The calls that one line of source made are reported together.
+pub fn Call.group(self, calls: Calls) -> (Kind, Word, Word) {
+  (@kind, calls.function(@stack), @site)
+}
+
 // The new or retain that made a reference, which may have been stored and dropped many times since.
 pub data Origin { kind: Kind, function: Word, site: Word }
 

@@ -70,11 +70,12 @@ pub fn Report.conclusion(self, findings: Findings, ignored: Ignored) -> Text {
 fn Report.stale_uses(self, findings: Findings, ignored: Ignored) -> Text {
   var items = List<Item>(), text = ""
   for index, stale in findings.stale_uses {
+    if ignored.has_stale_use(stale, @calls) { continue }
     blame = Blame.of(stale.call)
     items.push(Item { subject: stale.subject, blame, index, suspect: stale.suspect })
   }
 
-  for group in @groups(items, ignored) {
+  for group in @all_groups(items) {
     stale = findings.stale_uses[group[0].index]
     text.add("Use after free in {@place(stale.call)}\n")
     text.add("  This {event_name(stale.call.kind)} comes after the object was freed.\n")
@@ -174,15 +175,17 @@ fn Report.first_seen(self, findings: Findings, call: Call) -> Text {
   "  First seen by the checkpoint{name} at line {checkpoint.line}\n"
 }
 
-// Groups the calls that one line of source made, unless they're ignored. The largest group comes
-// first, and each is in the log's order.
 fn Report.groups(self, take items: List<Item>, ignored: Ignored) -> List<List<Item>> {
   items.retain(item => not ignored.has(item.blame.call, @calls))
+  @all_groups(items)
+}
+
+// The largest group comes first, and each is in the log's order.
+fn Report.all_groups(self, take items: List<Item>) -> List<List<Item>> {
   items.sort_by_int(item => item.blame.call.order())
   var groups = Map<(Kind, Word, Word), List<Item>>()
   for item in items {
-    call = item.blame.call
-    groups.get_or_insert((call.kind, @calls.function(call.stack), call.site), []).push(item)
+    groups.get_or_insert(item.blame.call.group(@calls), []).push(item)
   }
 
   groups.into_list().map(((_, group)) => group).sorted_by(group => -group.size)

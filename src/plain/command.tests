@@ -19,7 +19,8 @@ pub fn plain_result(log: [u8], declarations: [u8] = [], ignored: [Text] = []) ->
   if stderr.is_empty() { replay.finish() }
   stdout = replay.findings.early_frees.map(early_free_text).join("")
   if not stderr.is_empty() { return CommandResult { exit_code: 2, stdout, stderr } }
-  is_all_ignored = replay.findings.calls.all(found => found.is_ignored(ignored, replay.findings.calls))
+  is_all_ignored =
+    replay.findings.calls.all(found => found.is_ignored(ignored, replay.findings.calls))
   exit_code = if stdout.is_empty() and is_all_ignored { 0 } else { 1 }
   CommandResult { exit_code, stdout: stdout + conclusion(replay.findings, ignored) }
 }

@@ -34,7 +34,8 @@ pub fn Finding.is_ignored(self, names: [Text], all: [Finding]) -> Bool {
   if not @call.is_named(names) { return false }
   @fault is not :stale(_, _) or all.all(other => {
     :stale(_, some(suspect)) = other.fault else return true
-    (other.call.kind, other.call.function(), other.call.site) != (@call.kind, @call.function(), @call.site)
+    (other.call.kind, other.call.function(), other.call.site)
+        != (@call.kind, @call.function(), @call.site)
       or suspect.is_named(names)
   })
 }

@@ -56,7 +56,9 @@ pub fn conclusion(findings: Findings, ignored: [Text]) -> Text {
       .group_by(found => source(found.call))
       .values()
     for group in groups.sorted_by(group => -group.size) {
-      if not group[0].is_ignored(ignored, findings.calls) { text.add(group_text(group, findings.checkpoints)) }
+      if not group[0].is_ignored(ignored, findings.calls) {
+        text.add(group_text(group, findings.checkpoints))
+      }
     }
   }
 
