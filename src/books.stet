@@ -23,7 +23,7 @@ pub type Books {
   pub position: Position,
   pub late_calls: List<LateCall>,
   notebook: Notebook,
-  ledger: Ledger,
+  pub readonly ledger: Ledger,
   suspects: Suspects,
   dying: Dying,
   movables: Movables,

@@ -303,6 +303,9 @@ pub fn Ledger.open(edit self, object: Address) -> AccountId {
   id
 }
 
+// The most calls that it has had to keep at once, which is what its memory depends on.
+pub fn Ledger.most_calls(self) -> Size { @entries.nodes.size - 1 }
+
 pub fn Ledger.has_downs(self, account: AccountId) -> Bool { @account(account).downs > 0 }
 
 // Whether a running frame holds a handed reference. Returns none if later frames' levels hide that.
