@@ -1,16 +1,20 @@
 # Notes
 
+## Open questions about the spec
+Should a lost reference still be looked for once its object's oldest pairs have cancelled early? It is, so that a long loop can't hide a leak. But if the object has several references, and a function drops or receives one and doesn't release it, whether some other call makes up for that depends on the order in which they cancel. So on rare logs that function is only blamed past the limit in rule 4. Strictly keeping every such log clean would mean letting real leaks pass.
+
 ## Rules that must always hold
 1. For each object, the unmatched calls account exactly for the gap between its count and its real references.
 2. A declared handover is never blamed as a leak.
 3. An object that's freed while still referenced is reported at that event, along with its holder, whatever is ignored. If the holder seemed to be dying, that's printed when the log ends.
-4. A function that returns with its own calls on an object in balance is never blamed for it, unless a checkpoint or the object's free came while it ran.
+4. A function that returns with its own calls on an object in balance is never blamed for it, unless a checkpoint or the object's free came while it ran, or it had over 1,000 pairs open on that object. The oldest of those may cancel early. That may move the blame, but a clean log stays clean, apart from the question above.
 5. A log that can't be understood is refused with its line number, and is never called clean.
 6. A use after free names its object's suspect if it has one, and never a call on an earlier object at that address.
 7. In a function that holds a handed reference, swapping a store of that object with the retain right after it leaves the same calls blamed. This doesn't cover several stores or retains in a row, where a swap changes which event is the very next.
 8. With declarations, the same calls are blamed as in the log with those handovers written in.
 9. Ignoring a function never moves the blame: each finding that's still printed reads exactly as it does without `--ignore`, and they keep their order.
 10. When an object's only reference is handed on and its receiver loses it, that receiver is blamed, and the reference is never called still held. Rule 4 comes first: a function that hands it on, takes it back and returns has lost nothing.
+11. Memory doesn't grow with calls that cancel.
 
 ## Other rules
 - The log has a line of text for each event, in the format that README.md gives.
@@ -25,8 +29,9 @@
 - In a running function that was handed a reference, a store or a handover uses that one, unless a retain came first or is the very next event. So any later retain is blamed, if a checkpoint or the end of the log comes before its release.
 - One release moves for each reference that's dropped. Of the function's last eight that took a handed reference and its last eight others, it's the one with the oldest partner, which then counts as the newest of its kind. A release that comes once the handed references are all taken, and takes an older retain, doesn't move. Until the drop, a helper has one reference fewer to pass on.
 - A holder may get a count again between the release and its free. But if it has one when some function that holds a handed reference releases a stored object, the releases before that don't move.
-- A function holds a handed reference until a call cancels with it. A helper's call only does that at a checkpoint, the object's free or the function's return.
+- A function holds a handed reference until a call cancels with it. A helper's call only does that at a checkpoint, the object's free, the function's return or the limit in rule 4.
 - A function may release or store its caller's reference with no declaration. So a helper's extra release isn't seen until the caller's own release. If that's a use after free, the helper's is its suspect. If a checkpoint cancelled the helper's first, the caller's gets the blame.
+- A function's open pairs include those between its handovers with its caller and its other calls. If it hands over more than 1,000 references that it doesn't own, a checkpoint may then leave it holding one that it was handed, in place of its caller.
 - An object's real references are the fields and roots that point to it, and those that were handed to an owner or to a function that's still running. The top level never returns.
 - Handed references that are still held at the end are counted above the summary. They don't change the exit code.
 - An object is also judged when it's freed, and its address can then be used again.

@@ -103,6 +103,8 @@ A helper may use up its caller's reference without declaring it, and that alone 
 
 A call that a checkpoint has already cancelled is never a suspect. So a checkpoint between a helper's extra release and its caller's release moves the blame to the caller.
 
+A function's call and its helper's usually stay open until it returns, in case it makes the partner itself. **When a function has over 1,000 such pairs open on one object, the oldest may cancel early,** so that a long loop takes no more memory than a short one. That may move the blame, as a checkpoint does, but a clean log stays clean. NOTES.md has the rare exceptions.
+
 ## Setting known findings aside
 To guard a build against new mistakes, name the functions whose findings you already know of. Here `init_module` keeps a table on purpose, and the vendored `zip_open` leaks a buffer.
 
@@ -125,7 +127,7 @@ A *Use after free* is only left out if the function of each of its suspects matc
 **A *Freed while still referenced* can't be ignored.** It's printed, and makes the exit code 1, whichever function freed the object.
 
 ## How it works
-Every core reads pieces of the log and parses them into batches (src/pieces.stet, src/parser.stet). One core at a time replays the batches in order (src/replay.stet). It notes each call in a notebook, where nearly all of them cancel, and only passes the rest on to the ledger, which pairs calls in the general way (src/books.stet, src/ledger.stet). Where a store or a handover only cancels with its own drop or receive, the ledger remembers that as a loss, in case the reference is left over (src/losses.stet). A release that may be for a later drop pairs at once, and is moved if the drop comes (src/movable.stet). With declarations, it also keeps the balances of the declared functions that are running (src/declared.stet, src/balances.stet). What to ignore is only worked out once the replay is over (src/ignored.stet). src/main.counts tells the compiler which branches are usual, and slow/train.sh makes it again.
+Every core reads pieces of the log and parses them into batches (src/pieces.stet, src/parser.stet). One core at a time replays the batches in order (src/replay.stet). It notes each call in a notebook, where nearly all of them cancel, and only passes the rest on to the ledger, which pairs calls in the general way (src/books.stet, src/ledger.stet). Where a store or a handover only cancels with its own drop or receive, the ledger remembers that as a loss, in case the reference is left over (src/losses.stet). A release that may be for a later drop pairs at once, and is moved if the drop comes (src/movable.stet). A long loop's oldest pairs cancel early (src/early.stet). With declarations, it also keeps the balances of the declared functions that are running (src/declared.stet, src/balances.stet). What to ignore is only worked out once the replay is over (src/ignored.stet). src/main.counts tells the compiler which branches are usual, and slow/train.sh makes it again.
 
 ## What's checked
 ### Proved
@@ -163,5 +165,6 @@ The program panics if one of these is false, and the proofs rely on that.
 - **On generated programs:** A correct one gets no findings, a declared handover isn't blamed, and one forgotten call gets just its partner blamed. A cycle is reported just if counting can never free it.
 - **On generated walks,** which pass an object's only reference around the call tree, with and without checkpoints: the function that last had it is blamed, or still holds it. That isn't proved.
 - **In both orders:** in generated logs, swapping a store with the retain right after it, in a function that holds a handed reference, leaves the same calls named. So does writing such a function's releases after their drop. Neither is proved, and NOTES.md has exceptions for runs of stores, retains or releases.
+- **On generated loops:** the ledger doesn't grow with the turns if their calls cancel. With the limit of 1,000 lowered to 1, a clean log stays clean, if each function releases what it drops or takes. Neither is proved.
 - **In simulations:** cores that finish in different orders, and a disk that fails.
 - **By examples:** the report's wording and grouping, each way of refusing a log, names whose hashes collide, logs of millions of events, the time that checkpoints and declared functions take in deep stacks, and the same report on one core and on several.

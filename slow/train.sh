@@ -27,6 +27,15 @@ restyled '{ gsub(/0x/, "0x0000"); sub(/[a-z]+\.c:/, "src/extension/modules/cache
 restyled '$1 == "release" { print "call helper\n" $0 "\nreturn"; next } 1'
 restyled '1; $3 == "entry" { print "retain", $4, $5; print "release", $4, $5 }'
 
+# These have no checkpoints, and their calls stay open in main.
+awk 'BEGIN {
+  print "new a None\nroot none a\ncall main"
+  for (i = 0; i < 30000; i++) print "call get\nretain a\nreturn\nrelease a"
+  for (i = 0; i < 30000; i++) {
+    print "call get\nretain a\nhandover a to caller\nreturn\ncall done\nrelease a\nreturn"
+  }
+}' | "$program" > /dev/null
+
 printf 'returns *_new\nreturns cache_get\nreturns load_row\nsteals request_free\n' > "$folder/own"
 restyled '$1 != "handover"' --ownership "$folder/own"
 restyled '$1 == "call" { name[++depth] = $2; result = "null" } $1 == "handover" { result = $2; next }

@@ -62,7 +62,7 @@ spec fn Books.is_short(self, short: Address, amount: Int) -> Bool {
 
 pub fn Books.has_no_notes(self) -> Bool { @notebook.noted.is_empty() }
 
-pub fn Books.new() -> Books {
+pub fn Books.new(max_open_pairs: Size) -> Books {
   claim result.is_balanced()
 
   Books {
@@ -70,7 +70,7 @@ pub fn Books.new() -> Books {
     position: Position.new(),
     late_calls: [],
     notebook: Notebook.new(),
-    ledger: Ledger.new(),
+    ledger: Ledger.new(max_open_pairs),
     suspects: Suspects.new(),
     dying: Dying.new(),
     movables: Movables {},
@@ -216,7 +216,7 @@ pub fn Books.stop_waiting(edit self, retained_next: Address?) {
 
   object = @ledger.waiting_object() else return
   if retained_next == object { return }
-  @ledger.stop_waiting()
+  @ledger.stop_waiting(@position.calls)
   @after_posting(object)
 }
 

@@ -12,7 +12,7 @@ import ./losses { Losses, Pair, Place, Step }
 import ./pool { Home, Id, Pile, Pool, top_of_pile }
 import ./words { Word, no_word }
 
-part proofs/ledger
+part early, proofs/ledger
 
 // A reference that appears needs a retain, so it moves the gap as a release does. One that goes
 // away needs a release, so it moves the gap as a retain does. A handover is a give in one place
@@ -94,7 +94,8 @@ type Entry {
 }
 
 fn Entry.blame(self) -> Blame {
-  Blame { call: @call, origin: if @call.kind is :drop | :receive { @origin } else { none } }
+  has_origin = @call.kind is :drop | :receive and @origin.kind is :new | :retain
+  Blame { call: @call, origin: if has_origin { @origin } else { none } }
 }
 
 fn Entry.step(self) -> Step { Step { call: @call, frame: @frame, loose: @loose } }
@@ -157,6 +158,8 @@ type Spot { account: AccountId, level: Id<Level>, shelf: Shelf }
 pub data LatePair { object: Address, blame: Blame, partner: Call }
 
 pub type Ledger {
+  max_open_pairs: Size,
+  early_pairs: Map<AccountId, List<EarlyPairs>> = Map(),  // The innermost function's are last.
   accounts: List<Account>,
   unused_accounts: List<AccountId> = [],
   levels: Pool<Level, AccountId>,
@@ -278,12 +281,13 @@ pub spec fn Ledger.is_settled(self, account: AccountId) -> Bool {
   totals.ups == 0 or totals.downs == 0
 }
 
-pub fn Ledger.new() -> Ledger {
+pub fn Ledger.new(max_open_pairs: Size = usual_max_open_pairs) -> Ledger {
   claim every account: AccountId { result.object(account) == null }
 
   call = Call { kind: :new, line: 0, stack: Stack(0), site: no_word }
   origin = Origin { kind: :new, function: no_word, site: no_word }
   Ledger {
+    max_open_pairs,
     accounts: [],
     levels: Pool.new<Level, AccountId>(Level { frame: top_level }),
     entries: Pool.new<Entry, Spot>(Entry { call, origin, account: AccountId(0) }),
@@ -328,7 +332,7 @@ pub fn Ledger.record(edit self, account: AccountId, call: Call, origin: Origin, 
   claim if call.kind == :receive { @holds(call, calls) }
 
   @post(account, @entries.add(Entry { call, origin, account }), maker(call, calls), calls)
-  if call.kind == :retain and @waiting == account { @stop_waiting(is_retained: true) }
+  if call.kind == :retain and @waiting == account { @stop_waiting(calls, is_retained: true) }
 }
 
 // If the store or the give at this line is in a function that holds a handed reference, it isn't
@@ -338,7 +342,7 @@ pub fn Ledger.expect_retain_after(edit self, line: Int) { @waiting_line = line }
 pub fn Ledger.waiting_object(self) -> Address? { @account(try @waiting).object }
 
 // Enters the call that's waiting as though it had only just been made.
-pub fn Ledger.stop_waiting(edit self, is_retained: Bool = false) {
+pub fn Ledger.stop_waiting(edit self, calls: Calls, is_retained: Bool = false) {
   claim @keeps_gaps(old self)
 
   account = @waiting.take() else panic("no call is waiting")
@@ -351,8 +355,7 @@ pub fn Ledger.stop_waiting(edit self, is_retained: Bool = false) {
 
   // The retain counts as having come before the receive that goes with a give, too.
   if is_retained { @entries.at(@entries.at(down).twin).loose += 1 }
-  @add_own(level, down)
-  @remove_empty_levels(account)
+  @add_down(account, level, down, calls)
 }
 
 // Says that the store at this line, if it has no partner yet, is about to get its retain.
@@ -452,8 +455,7 @@ pub fn Ledger.retry(edit self, account: AccountId, calls: Calls) -> Movable? {
     return @record_movable(account, call, calls)
   }
 
-  @add_own(level, down)
-  @remove_empty_levels(account)
+  @add_down(account, level, down, calls)
   none
 }
 
@@ -514,21 +516,37 @@ fn Ledger.post(edit self, account: AccountId, entry: Id<Entry>, frame: Frame, ca
   @catch_up(account, calls)
   @mark_changed(account)
   level = @level_for(account, frame)
-  @add_own(level, entry)
+  if @entries.at(entry).call.kind.sign > 0 {
+    @shelve(level, own_shelf(@entries.at(entry).call.kind), entry)
+  } else {
+    @add_down(account, level, entry, calls)
+  }
+}
+
+fn Ledger.add_down(edit self, account: AccountId, level: Id<Level>, down: Id<Entry>, calls: Calls) {
+  proved require @is_changed(account), @has_level(account, level), @is_in_hand(down)
+  proved require @entries.at(down).account == account, @entries.at(down).call.kind.sign < 0
+  claim @adds(old self, account, -1)
+
+  downs = @account(account).downs
+  @pair_or_shelve(level, down)
+  if @account(account).downs == downs {
+    if not @early_pairs.is_empty() { @reopen_next(account, @levels.at(level).frame, calls) }
+  } else if @waiting is none {
+    @limit_open_pairs(account, level, :own_downs, calls)
+  }
+
   @remove_empty_levels(account)
 }
 
 // Calls pair up as brackets do. An up doesn't pair with an earlier down until the frame ends, or an
 // extra release would take the retain of a correct pair that follows it.
-fn Ledger.add_own(edit self, level: Id<Level>, entry: Id<Entry>) {
+fn Ledger.pair_or_shelve(edit self, level: Id<Level>, entry: Id<Entry>) {
   proved require @is_changed(@entries.at(entry).account)
   proved require @is_in_hand(entry),
     @has_level(@entries.at(entry).account, level),
-    @entries.at(entry).call.kind != :free
-  claim @adds(old self, old @entries.at(entry).account, old @entries.at(entry).call.kind.sign)
-
-  kind = @entries.at(entry).call.kind
-  if kind.sign > 0 { return @shelve(level, own_shelf(kind), entry) }
+    @entries.at(entry).call.kind.sign < 0
+  claim @adds(old self, old @entries.at(entry).account, -1), @levels.homes == old @levels.homes
 
   latest = @latest_own(level)
   if @should_wait(level, @entries.at(entry).call.line) {
@@ -586,9 +604,7 @@ inline fn Ledger.pop(edit self, level: Id<Level>, shelf: Shelf) -> Id<Entry> {
   entry
 }
 
-fn Ledger.size(self, level: Id<Level>, shelf: Shelf) -> Int {
-  @entries.count(@levels.at(level).pile(shelf))
-}
+fn Ledger.size(self, level: Id<Level>, shelf: Shelf) -> Int { @levels.at(level).pile(shelf).size }
 
 // An empty pile's top is the pool's filler, whose line is 0.
 fn Ledger.top_line(self, level: Id<Level>, shelf: Shelf) -> Int {
@@ -605,8 +621,7 @@ pub fn Ledger.checkpoint(edit self, line: Int, calls: Calls) -> List<Address> {
     invariant @keeps_gaps(old self)
 
     account = @changed[i]
-    @reconcile(account, calls)
-    @follow_losses(account, calls)
+    @audit(account, calls)
     @account(account).is_changed = false
     Account { object, ups, downs, .. } = @account(account)
     if object != null and ups == downs { balanced.push(object) }
@@ -628,8 +643,7 @@ pub fn Ledger.close(edit self, account: AccountId, calls: Calls) -> Remainder {
   proved require @object(account) != null
   claim result.accounts_for((old self).gap(account)), @keeps_others(old self, account)
 
-  @reconcile(account, calls)
-  @follow_losses(account, calls)
+  @audit(account, calls)
   @close_settled(account, calls)
 }
 
@@ -694,9 +708,20 @@ pub fn Ledger.close_if_empty(edit self, account: AccountId) -> Bool {
     @losses.swap_remove(@account(account).object)
   }
 
+  if not @early_pairs.is_empty() { @early_pairs.swap_remove(account) }
   @account(account).object = null
   @unused_accounts.push(account)
   true
+}
+
+// Leaves an account with just the calls that make up its gap.
+fn Ledger.audit(edit self, account: AccountId, calls: Calls) {
+  claim @keeps_gaps(old self), @is_settled(account)
+
+  @catch_up(account, calls)
+  @reopen_handed(account)
+  @reconcile(account, calls)
+  @follow_losses(account, calls)
 }
 
 // Pairs all that can be paired, in the frames that are still running too. What those frames were
@@ -704,7 +729,6 @@ pub fn Ledger.close_if_empty(edit self, account: AccountId) -> Bool {
 fn Ledger.reconcile(edit self, account: AccountId, calls: Calls) {
   claim @only_pairs(old self), @is_settled(account), @keeps_held(old self, calls)
 
-  @catch_up(account, calls)
   @suspect = none  // The pairs so far were in frames that have returned.
   @settle_across(account, [:own_ups, :inner_ups], other_ups: @account(account).handed)
   @settle_across(account, [:handed], other_ups: 0)
@@ -839,7 +863,13 @@ pub fn Ledger.catch_up(edit self, account: AccountId, calls: Calls) {
 
     @cancel(level, :own_ups, level, :own_downs, stage)
     @settle(level, [:handed, :own_ups, :inner_ups], level, stage)
+    has_downs = @levels.at(level).has(:own_downs) or @levels.at(level).has(:inner_downs)
     @pass_up(account, level, running)
+    caller = @account(account).levels.top
+    proof top_of_pile(@levels, @account(account).levels, account)
+    if has_downs and not caller.is_none() {
+      @limit_open_pairs(account, caller, :inner_downs, calls)
+    }
   }
 }
 
@@ -849,7 +879,7 @@ fn Ledger.pass_up(edit self, account: AccountId, level: Id<Level>, caller: Frame
   proved require @has_level(account, level)
   claim @only_pairs(old self), @only_moves(old self, level)
 
-  @account(account).handed -= @entries.count(@levels.at(level).pile(:handed))
+  @account(account).handed -= @levels.at(level).pile(:handed).size
   @move(level, :own_ups, level, :inner_ups)
   @move(level, :handed, level, :inner_ups)
   @move(level, :own_downs, level, :inner_downs)

@@ -9,7 +9,7 @@ pub type Id<T> = distinct u32
 pub fn Id.is_none(self) -> Bool { u32(self) == 0 }
 
 // `bottom` means nothing while the pile is empty.
-pub type Pile<T> { pub readonly top: Id<T> = 0, bottom: Id<T> = 0 }
+pub type Pile<T> { pub readonly top: Id<T> = 0, bottom: Id<T> = 0, pub readonly size: u32 = 0 }
 
 pub fn Pile.empty<T>() -> Pile<T> { Pile<T> {} }
 pub fn Pile.is_empty(self) -> Bool { @top.is_none() }
@@ -175,6 +175,7 @@ pub fn Pool.push(edit self, edit pile: Pile<T>, id: Id<T>, name: ProofOnly<N>) {
   if pile.is_empty() { pile.bottom = id }
   @nodes[Int(id)].below = pile.top
   pile.top = id
+  pile.size += 1
 }
 
 pub fn Pool.pop(edit self, edit pile: Pile<T>, name: ProofOnly<N>) -> Id<T> {
@@ -190,19 +191,9 @@ pub fn Pool.pop(edit self, edit pile: Pile<T>, name: ProofOnly<N>) -> Id<T> {
 
   id = pile.top
   pile.top = @below(id)
+  pile.size -= 1
   @homes = proof_only(@homes.with_item_at(Int(id), :loose))
   id
-}
-
-// This visits every node of the pile.
-pub fn Pool.count(self, pile: Pile<T>) -> u32 {
-  var count: u32 = 0, id = pile.top
-  while not id.is_none() {
-    count += 1
-    id = @below(id)
-  }
-
-  count
 }
 
 // Puts all of `upper` on top of `pile`, in the same order.
@@ -233,6 +224,7 @@ pub fn Pool.push_all(
   if pile.is_empty() { pile.bottom = upper.bottom }
   @nodes[Int(upper.bottom)].below = pile.top
   pile.top = upper.top
+  pile.size += upper.size
 }
 
 pub proof fn top_of_pile<T, N: Equal>(pool: Pool<T, N>, pile: Pile<T>, name: N) {

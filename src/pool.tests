@@ -32,7 +32,7 @@ test "piles behave as lists do, and reuse their nodes" (steps: List<Step>) {
     most_held = max(most_held, lists[0].size + lists[1].size)
     for i in 0..2 {
       expect piles[i].is_empty() == lists[i].is_empty()
-      expect Int(pool.count(piles[i])) == lists[i].size
+      expect Int(piles[i].size) == lists[i].size
     }
   }
 

@@ -8,7 +8,7 @@ import ./declared { Declared, Direction }
 import ./dying { not_dying }
 import ./findings { Checkpoint, Cycle, EarlyFree, Findings, Holder, Mismatch, StaleUse, Subject }
 import ./heap { Heap, Slot, SlotId, no_slot }
-import ./ledger { Call, Kind, Remainder }
+import ./ledger { Call, Kind, Remainder, usual_max_open_pairs }
 import ./lookahead { Lookahead, step_size }
 import ./names { Found }
 import ./notebook { is_note }
@@ -56,9 +56,12 @@ pub type Replay {
   }
 
 // If there are any declarations, the batches have to show their calls.
-pub fn Replay.new(take ownership: Ownership = Ownership.undeclared()) -> Replay {
+pub fn Replay.new(
+  take ownership: Ownership = Ownership.undeclared(),
+  max_open_pairs: Size = usual_max_open_pairs,
+) -> Replay {
   declared = Declared.new(ownership)
-  Replay { refused_line: 0, books: Books.new(), findings: Findings {}, declared }
+  Replay { refused_line: 0, books: Books.new(max_open_pairs), findings: Findings {}, declared }
 }
 
 // Takes the log's next lines.

@@ -1,6 +1,8 @@
 // Runs long loops in a function that never returns, with calls that all cancel.
 import random
-import ./logs { batch_of, lines }
+import ./any_log { any_log }
+import ./findings { Findings }
+import ./logs { batch_of, findings_of, lines }
 import ./replay { Replay }
 
 const start = "new a None; root none a; call main"
@@ -56,4 +58,73 @@ fn any_turn(edit rng: random.Rng) -> Text {
 test "memory doesn't grow in any loop whose calls cancel" (seed: u64) {
   var rng = random.new(seed)
   expect_steady_memory(any_turn(edit rng))
+}
+
+fn findings_with(max_open_pairs: Size, log: Str) -> Findings {
+  var replay = Replay.new(max_open_pairs: max_open_pairs)
+  replay.apply(batch_of(log))
+  replay.finish()
+  replay.findings
+}
+
+const getter = "call get;retain a;handover a to caller;return"
+
+// Whoever drops or takes a reference here releases it. NOTES.md has a question about the others.
+const steps: List<Text> = [
+  "retain a",
+  "release a",
+  "root # a",
+  "root # null;release a",
+  "handover a to pool",
+  "handover a from pool;release a",
+  "handover a from caller;release a",
+  "call get;handover a to caller;return;release a",
+]
+
+// A few short loops, whose turns needn't cancel.
+fn any_loops(edit rng: random.Rng) -> Text {
+  var log = "{start};"
+  for _ in 0..=rng.below(4) {
+    turn = List.filled_by(1 + rng.below(3), _ => {
+      step = steps[rng.below(steps.size)]
+      if rng.below(4) == 0 { getter } else { at_any_depth(edit rng, step) }
+    })
+
+    for number in 0..[1, 1, 3, 6][rng.below(4)] {
+      log.add("{turn.join(";").replace("#", "{number}")};")
+    }
+
+    if rng.below(8) == 0 { log.add("checkpoint;") }
+  }
+
+  lines(log)
+}
+
+test "a clean log stays clean, however early its pairs cancel" (seed: u64) {
+  var rng = random.new(seed)
+  for _ in 0..20 {
+    log = any_loops(edit rng)
+    expect findings_with(1, log).is_clean() or not findings_with(1_000, log).is_clean()
+  }
+}
+
+test "any log is replayed, however early its pairs cancel" (seed: u64, length: u8) {
+  log = any_log(seed, length)
+  expect findings_with(1, log).event_count == findings_with(1_000, log).event_count
+}
+
+test "a mistake before a long loop keeps its blame" {
+  (mistake, turn) = each(
+    ("call leak; retain a; return", "call get; retain a; return; release a"),
+    ("call extra; release a; return", "retain a; call consume; release a; return"),
+  )
+  found = findings_of("{start}; {mistake}; {"{turn};".repeat(5_000)}").mismatches
+  expect found.flat_map(mismatch => mismatch.blames.map(blame => blame.call.line)) == [5]
+}
+
+test "a function with a thousand pairs open isn't blamed if it returns in balance" {
+  turns = "retain a; call consume; release a; return;".repeat(1_000)
+  found = findings_of("{start}; {turns}{"release a;".repeat(1_000)} return").mismatches
+  expect found[0].blames.map(blame => blame.call.line)
+    == List.filled_by(1_000, turn => 6 + 4 * turn)
 }

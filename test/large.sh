@@ -100,3 +100,31 @@ awk 'BEGIN {
   print "store 999999 next 0 ring.c:8"
 }' | expect_report 1 'Leaked cycle in the top level (ring.c:8)' \
   'Replayed 2,000,000 events on 1,000,000 objects: 1 leaked cycle.'
+
+# Long loops, in which main and a helper each make one call of every pair.
+getter='call get\nretain a\nhandover a to caller\nreturn'
+for turn in 'call get\nretain a\nreturn\nrelease a' 'retain a\ncall consume\nrelease a\nreturn'; do
+  awk -v turn="$turn\n$getter\ncall done\nrelease a\nreturn" 'BEGIN {
+    print "new a None\nroot none a\ncall main"
+    for (i = 0; i < 500000; i++) print turn
+  }' | expect_report 0 'Replayed 5,500,003 events on 1 object: every count matches its references.'
+done
+
+# A helper loses a reference to one object before every checkpoint.
+awk -v getter="$getter" 'BEGIN {
+  print "new a None\nroot none a\ncall main"
+  for (i = 0; i < 300000; i++) {
+    print getter "\ncall wrap\ncall keep\nhandover a from caller\nreturn\nreturn\ncheckpoint"
+  }
+}' | expect_report 1 'Missing release in keep' \
+  'Replayed 3,000,003 events on 1 object: 300,000 unmatched calls on 1 object.'
+
+# A function that was handed an object destroys a list that's full of it, borrowing each item first.
+awk -v getter="$getter" 'BEGIN {
+  print "new a None\nroot none a\ncall main\n" getter "\nnew list List"
+  for (i = 0; i < 300000; i++) print "retain a\nstore list " i " a"
+  print "release list"
+  for (i = 0; i < 300000; i++) print "retain a\nrelease a\nrelease a"
+  print "free list"
+}' | expect_report 0 'Handed over and still held, so not blamed: 1 by main.' \
+  'Replayed 1,500,010 events on 2 objects: every count matches its references.'
