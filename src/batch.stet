@@ -39,6 +39,7 @@ pub type Action =
   | to_owner
   | from_owner
   | checkpoint
+  | before_drop   // A release. A store or a free is next, or the batch's end.
   | before_store  // A store or a give is next, and then a retain or the batch's end.
   | after_store   // That retain.
   | enter         // The event's run begins.
@@ -53,8 +54,7 @@ pub type Action =
 // Mistake. Otherwise it's a Word: a type, an owner, the site of a borrow's release, or the name of
 // a checkpoint or of a function that returns. A `before_store` has its store's line and object,
 // and the rest is its retain's. A return's `object` is a position in `results`, or `no_result`.
-// A release's `detail` is the position of the next event if that may drop a reference, or
-// `in_later_batch`, or else 0.
+// A `before_drop`'s detail is the position of the next event, or `in_later_batch`.
 pub data Event {
   action: Action,
   span: u8 = 0,  // How many lines later a borrow's release is.
@@ -215,6 +215,7 @@ inline fn Batch.tell_release(edit self, is_last: Bool) {
     @add(release)
   }
 
+  @events[@events.size - 1].action = :before_drop
   @events[@events.size - 1].detail = if is_last { in_later_batch } else { u32(@events.size) }
 }
 

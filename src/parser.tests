@@ -15,7 +15,8 @@ fn parsed(text: Str) -> List<Text> {
         "{names[event.holder()]} {spelled(batch.fields[event.field()])} {names[event.object]}"
       :root => "{spelled(batch.fields[event.field()])} {names[event.object]}"
       :new | :to_owner | :from_owner => "{names[event.object]} {spelled(Word(event.detail))}"
-      :retain | :after_store | :release | :free | :to_caller | :from_caller => names[event.object]
+      :retain | :after_store | :release | :before_drop | :free | :to_caller | :from_caller =>
+        names[event.object]
       :borrow =>
         "{names[event.object]} until {event.halves().1.line} at {spelled(event.halves().1.site)}"
       :before_store => {
@@ -45,12 +46,12 @@ test "each form is read, however it's spaced" {
     ("call f;return g a", "1 call f;2 wrong_return g"),
     ("new a f x;call f;return f x", "1 new a f at x;2 call f"),
     ("new a T x.c:1", "1 new a T at x.c:1"),
-    ("retain a;release b x.c:1", "1 retain a;2 release b at x.c:1"),
+    ("retain a;release b x.c:1;call f", "1 retain a;2 release b at x.c:1;3 call f"),
     (
       "retain a s;call f;return;release a t;call g",
       "1 borrow a until 4 at t at s;2 call f;5 call g",
     ),
-    ("retain a;call f;release a", "1 retain a;2 call f;3 release a"),
+    ("retain a;call f;release a;call g", "1 retain a;2 call f;3 release a;4 call g"),
     ("store a next b x.c:1", "1 before_store b then _;1 store a next b at x.c:1"),
     ("root g a;#;retain b s", "1 before_store a then 3 b at s;1 root g a;3 after_store b at s"),
     ("root g a;call f;return;retain a", "1 root g a;2 call f;4 retain a"),
@@ -136,5 +137,5 @@ test "a name can't send commands to the terminal" {
 
 test "a release that a drop may follow is an event of its own" {
   next = each("", "free b\n", "root g b\n", "\nstore b x b\n")
-  expect parsed("retain a\nrelease a\n{next}")[..2] == ["1 retain a", "2 release a"]
+  expect parsed("retain a\nrelease a\n{next}")[..2] == ["1 retain a", "2 before_drop a"]
 }

@@ -124,7 +124,8 @@ inline fn Replay.apply_event(
 
   match event.action {
     :retain => @retain(objects[event.object], event, runs)
-    :release => {
+    :release => @release(objects[event.object], event, drop_line: 0, runs)
+    :before_drop => {
       drop_line = @drop_line(event, batch, objects)
       @release(objects[event.object], event, drop_line, runs)
     }
@@ -304,7 +305,7 @@ inline fn Replay.retain(edit self, object: Address, event: Event, runs: [Run]) {
 // Returns none if it's in a later batch.
 inline fn Replay.drop_line(edit self, release: Event, batch: Batch, objects: [Address]) -> Int? {
   object = objects[release.object]
-  if release.detail == 0 or @books.heap.object(object).references == 0 { return 0 }
+  if @books.heap.object(object).references == 0 { return 0 }
   if release.detail == in_later_batch { return none }
 
   next = batch.events[release.detail + u32(batch.events[release.detail].action == :before_store)]
