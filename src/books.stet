@@ -481,6 +481,8 @@ fn Books.post_taken(edit self, object: Address, runs: [Run]) {
 }
 
 inline fn Books.open_account(edit self, object: Address) -> ledger.AccountId {
+  proved require @is_alive(object)
+
   if not @heap.object(object).has_account() {
     @heap.object(object).set_account(@ledger.open(object))
   }

@@ -166,12 +166,11 @@ fn Ledger.reopen_handed(edit self, account: AccountId) {
 }
 
 fn Ledger.reopen(edit self, account: AccountId, level: Id<Level>, edit pairs: EarlyPairs) {
-  require pairs.up.call.kind.sign > 0, pairs.down.call.kind.sign < 0
+  require @account(account).is_changed, pairs.up.call.kind.sign > 0, pairs.down.call.kind.sign < 0
   proved require @has_level(account, level)
   claim @keeps_gaps(old self), @levels.homes == old @levels.homes
 
   pairs.count -= 1
-  @mark_changed(account)
   @shelve(level, own_shelf(pairs.up.call.kind), @entries.add(stand_in(pairs.up, account)))
   @shelve(level, :inner_downs, @entries.add(stand_in(pairs.down, account)))
 }

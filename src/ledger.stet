@@ -348,9 +348,7 @@ pub fn Ledger.stop_waiting(edit self, calls: Calls, is_retained: Bool = false) {
   account = @waiting.take() else panic("no call is waiting")
   @waiting_line = 0
   @mark_changed(account)
-  level = @account(account).levels.top
-  if level.is_none() { panic("a call is waiting in an empty account") }
-  proof top_of_pile(@levels, @account(account).levels, account)
+  level = @innermost_level(account)
   down = @pop(level, :own_downs)
 
   // The retain counts as having come before the receive that goes with a give, too.
@@ -445,9 +443,7 @@ pub fn Ledger.retry(edit self, account: AccountId, calls: Calls) -> Movable? {
   claim @keeps_gaps(old self)
 
   @mark_changed(account)
-  level = @account(account).levels.top
-  if level.is_none() { panic("there's no call to retry") }
-  proof top_of_pile(@levels, @account(account).levels, account)
+  level = @innermost_level(account)
   down = @pop(level, :own_downs)
   call = @entries.at(down).call
   if call.kind == :release {
@@ -571,6 +567,7 @@ inline fn Ledger.should_wait(self, level: Id<Level>, line: Int) -> Bool {
 
 inline fn Ledger.shelve(edit self, level: Id<Level>, shelf: Shelf, entry: Id<Entry>) {
   proved require @is_changed(@entries.at(entry).account)
+    or (shelf.sign > 0 and @accounts.get(Int(@entries.at(entry).account))?.downs == 0)
   proved require shelf != :handed or @entries.at(entry).call.kind == :receive
   proved require @is_in_hand(entry),
     @has_level(@entries.at(entry).account, level),
@@ -602,6 +599,15 @@ inline fn Ledger.pop(edit self, level: Id<Level>, shelf: Shelf) -> Id<Entry> {
   if shelf.sign > 0 { totals.ups -= 1 } else { totals.downs -= 1 }
   if shelf == :handed { totals.handed -= 1 }
   entry
+}
+
+inline fn Ledger.innermost_level(self, account: AccountId) -> Id<Level> {
+  claim @has_level(account, result), result == @account(account).levels.top
+
+  level = @account(account).levels.top
+  if level.is_none() { panic("an account has no call to take") }
+  proof top_of_pile(@levels, @account(account).levels, account)
+  level
 }
 
 fn Ledger.size(self, level: Id<Level>, shelf: Shelf) -> Int { @levels.at(level).pile(shelf).size }
@@ -682,7 +688,7 @@ fn Ledger.close_settled(edit self, account: AccountId, calls: Calls) -> Remainde
       }
     }
 
-    @remove_top_level(account)
+    @remove_innermost_level(account)
   }
 
   proof no_levels_no_calls(self, account)
@@ -716,7 +722,10 @@ pub fn Ledger.close_if_empty(edit self, account: AccountId) -> Bool {
 
 // Leaves an account with just the calls that make up its gap.
 fn Ledger.audit(edit self, account: AccountId, calls: Calls) {
-  claim @keeps_gaps(old self), @is_settled(account)
+  claim @keeps_gaps(old self),
+    @is_settled(account),
+    @keeps_marks(old self),
+    @changed == old @changed
 
   @catch_up(account, calls)
   @reopen_handed(account)
@@ -739,13 +748,20 @@ fn Ledger.reconcile(edit self, account: AccountId, calls: Calls) {
 // it. Only those since the last checkpoint can have been taken, and one older for each loss.
 fn Ledger.follow_losses(edit self, account: AccountId, calls: Calls) {
   proved require Int(account) < @accounts.size, @is_settled(account)
-  claim @keeps_totals(old self)
+  claim @keeps_gaps(old self),
+    @is_settled(account),
+    @keeps_marks(old self),
+    @changed == old @changed
 
   object = @account(account).object
   if object == null or @losses.is_empty() { return }
   losses = @losses.swap_remove(object) else return
+  if @has_downs(account) { return }
+
   var left = List<Entry>(), checked = 0
   while @account(account).ups > 0 and checked < losses.size() {
+    invariant @has_out(old self, account, left.size)
+
     entry = @take_newest_up(account)
     checked += Int(entry.call.line < @checkpoint_line)
     left.push(entry)
@@ -764,12 +780,19 @@ fn Ledger.follow_losses(edit self, account: AccountId, calls: Calls) {
     (running, if running == entry.frame { entry.call.line } else { 0 })
   })
 
-  for entry in left { @put_back(account, entry, calls) }
+  for done, entry in left {
+    invariant @has_out(old self, account, left.size - done)
+
+    @put_back(account, entry, calls)
+  }
 }
 
 // Takes the newest of the ups that are on top of the innermost level's shelves.
 fn Ledger.take_newest_up(edit self, account: AccountId) -> Entry {
-  level = @account(account).levels.top
+  proved require @object(account) != null, not @has_downs(account)
+  claim @has_out(old self, account, 1)
+
+  level = @innermost_level(account)
   var newest = Shelf.handed
   for shelf in [Shelf.own_ups, :inner_ups] {
     if @top_line(level, shelf) > @top_line(level, newest) { newest = shelf }
@@ -783,6 +806,11 @@ fn Ledger.take_newest_up(edit self, account: AccountId) -> Entry {
 }
 
 fn Ledger.put_back(edit self, account: AccountId, up: Entry, calls: Calls) {
+  require up.call.kind.sign > 0
+  proved require @object(account) != null, not @has_downs(account)
+  claim @has_out(old self, account, -1)
+  claim if up.call.kind == :receive and calls.is_running(up.frame) { @holds(up.call, calls) }
+
   running = calls.nearest_running(up.frame)
   shelf: Shelf = if running == up.frame { own_shelf(up.call.kind) } else { :inner_ups }
   level = @level_for(account, running)
@@ -800,7 +828,7 @@ inline fn Ledger.remove_empty_levels(edit self, account: AccountId) {
     top = @account(account).levels.top
     if top.is_none() or not @levels.at(top).is_empty() { return }
     proof top_of_pile(@levels, @account(account).levels, account)
-    @remove_top_level(account)
+    @remove_innermost_level(account)
   }
 }
 
@@ -1054,7 +1082,7 @@ fn Ledger.level_for(edit self, account: AccountId, frame: Frame) -> Id<Level> {
   level
 }
 
-fn Ledger.remove_top_level(edit self, account: AccountId) {
+fn Ledger.remove_innermost_level(edit self, account: AccountId) {
   proved require Int(account) < @accounts.size,
     @has_level(account, @account(account).levels.top),
     @levels.at(@account(account).levels.top).is_empty()

@@ -153,7 +153,7 @@ fn Books.move_noted(edit self, object: Address, since: Int, event: Event) -> Boo
   drop = @notebook.partner(@heap.object(object), event.run) else return false
   partner = @notebook.note(last.partner)
   if last.object != object
-      or last.event.run != event.run
+      or partner.open_in != u32(event.run)
       or not @position.line(partner.line) < since <= @position.line(last.event.line)
       or @notebook.note(drop).older != partner.older
       or @heap.object(object).has_account() {

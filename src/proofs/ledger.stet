@@ -71,6 +71,11 @@ spec fn Ledger.is_closing(self, was: Ledger, account: AccountId, left: Remainder
     }
 }
 
+// Some ups have been taken out of an account that has no downs.
+spec fn Ledger.has_out(self, was: Ledger, account: AccountId, count: Int) -> Bool {
+  @adds(was, account, -count) and @keeps_marks(was) and @accounts.get(Int(account))?.downs == 0
+}
+
 // The account's top level isn't empty.
 spec fn Ledger.is_trimmed(self, account: AccountId) -> Bool {
   Int(account) < @accounts.size
