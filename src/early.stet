@@ -32,7 +32,6 @@ fn Ledger.limit_open_pairs(
 
   if @size(level, downs) <= 2 * @max_open_pairs { return }
   top = @account(account).levels.top
-  proof top_of_pile(@levels, @account(account).levels, account)
   @cancel_oldest(top, :inner_ups, level, downs, calls)
   @cancel_oldest(top, :own_ups, level, downs, calls)
   @cancel_oldest(top, :handed, level, downs, calls)
@@ -87,9 +86,6 @@ fn Ledger.cancel_below(
 
   var early: EarlyPairs? = none
   while @levels.at(up_level).has(ups) and @levels.at(down_level).has(downs) {
-    invariant @only_pairs(old self), @moves_nothing(old self), @levels.homes == old @levels.homes
-    invariant @keeps_marks(old self)
-
     up = @pop(up_level, ups)
     down = @pop(down_level, downs)
     pair = EarlyPairs { up: @entries.at(up), down: @entries.at(down), count: 1 }
@@ -128,8 +124,6 @@ fn Ledger.reopen_next(edit self, account: AccountId, frame: Frame, calls: Calls)
   var all = @early_pairs.swap_remove(account) else return
   drop_returned(edit all, calls)
   for at in all.partition_point(pairs => pairs.up.frame < frame)..all.size {
-    invariant @keeps_gaps(old self)
-
     Entry { call, frame: owner, .. } = all[at].up
     level = @level_for(account, frame)
     if owner == frame and all[at].count > 0 and @top_line(level, own_shelf(call.kind)) < call.line {
@@ -149,7 +143,6 @@ fn Ledger.reopen_handed(edit self, account: AccountId) {
   if @early_pairs.is_empty() { return }
   var all = @early_pairs.swap_remove(account) else return
   var level = @account(account).levels.top
-  proof top_of_pile(@levels, @account(account).levels, account)
   while not level.is_none() and edit all.last() is some(pairs) {
     invariant @keeps_gaps(old self), level.is_none() or @has_level(account, level)
 

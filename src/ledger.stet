@@ -606,7 +606,6 @@ inline fn Ledger.innermost_level(self, account: AccountId) -> Id<Level> {
 
   level = @account(account).levels.top
   if level.is_none() { panic("an account has no call to take") }
-  proof top_of_pile(@levels, @account(account).levels, account)
   level
 }
 
@@ -688,7 +687,7 @@ fn Ledger.close_settled(edit self, account: AccountId, calls: Calls) -> Remainde
       }
     }
 
-    @remove_innermost_level(account)
+    @remove_top_level(account)
   }
 
   proof no_levels_no_calls(self, account)
@@ -828,7 +827,7 @@ inline fn Ledger.remove_empty_levels(edit self, account: AccountId) {
     top = @account(account).levels.top
     if top.is_none() or not @levels.at(top).is_empty() { return }
     proof top_of_pile(@levels, @account(account).levels, account)
-    @remove_innermost_level(account)
+    @remove_top_level(account)
   }
 }
 
@@ -1082,7 +1081,7 @@ fn Ledger.level_for(edit self, account: AccountId, frame: Frame) -> Id<Level> {
   level
 }
 
-fn Ledger.remove_innermost_level(edit self, account: AccountId) {
+fn Ledger.remove_top_level(edit self, account: AccountId) {
   proved require Int(account) < @accounts.size,
     @has_level(account, @account(account).levels.top),
     @levels.at(@account(account).levels.top).is_empty()
