@@ -10,8 +10,9 @@ import ./ledger { Call }
 // object had just after an up, or just before a down.
 pub data Step { call: Call, frame: Frame, loose: Int }
 
-// A store drops what it replaces first, and a handover's give comes before its receive.
-fn Step.turn(self) -> Int { 2 * @call.order() + Int(@call.kind is :store | :receive) }
+// A store drops what it replaces first, and a handover's give comes before its receive. There's
+// room between any two turns.
+fn Step.turn(self) -> Int { 4 * @call.order() + 2 * Int(@call.kind is :store | :receive) }
 
 // `down` passed a reference on, and `up` is where it ended up. It has been released after all,
 // unless at least `rank` references from before `up` are left. `first` began a run of such losses.
@@ -46,10 +47,11 @@ pub fn Pair.loss(self) -> Loss? {
   Loss.of(@down, @up, rank)
 }
 
-// A receiver returned with a reference that wasn't retained for it, and other code then used one.
+// A function returned with a reference that wasn't retained for it, and other code then used one.
+// After a drop, a release is taken to be for it.
 fn Pair.loss_of_source(self) -> Loss? {
   source = try @source
-  if @up.call.kind != :receive or @place != :outside { return none }
+  if @place != :outside or (@up.call.kind == :drop and @down.call.kind == :release) { return none }
   Loss.of(source, @up, rank: max(source.loose, @up.loose))
 }
 
@@ -99,8 +101,17 @@ pub fn Losses.moves(self, left: [Step], older_count: Int) -> Map<Size, Move> {
 
   var story = List<(Int, Happening)>()
   for at, step in left { story.push((step.turn(), :appears(at))) }
+
+  // One down passes on one reference. Any later loss that's traced to it takes one as it arrives.
+  var first_arrival = Map<Int, Int>()
+  for loss in losses.sorted_by(loss => -loss.up.turn()) {
+    first_arrival[loss.down.turn()] = loss.up.turn()
+  }
+
   for at, loss in losses {
-    story.extend([(loss.down.turn(), :is_passed_on(at)), (loss.up.turn(), :arrives(at))])
+    (down, up) = (loss.down.turn(), loss.up.turn())
+    story.push((if first_arrival[down] == up { down } else { up - 1 }, :is_passed_on(at)))
+    story.push((up, :arrives(at)))
   }
 
   story.sort_by_int(((turn, _)) => turn)

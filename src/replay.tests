@@ -155,6 +155,14 @@ test "of several references, the newest that isn't stored is passed on" {
     == [(:drop, 18), (:drop, 18)]
 }
 
+test "a loop that loses a reference in each turn is blamed for each" {
+  (way_in, way_out) =
+    each(("root g a", "root g null"), ("handover a to pool", "handover a from pool"))
+  turn = "{getter}; call put; {way_in}; return; call take; {way_out}; return;"
+  expect blamed("new a T; root first a; {turn.repeat(5)}").map(((_, line)) => line)
+    == [11, 21, 31, 41, 51]
+}
+
 test "a reference from before a checkpoint is matched by the first call that passes it on" {
   expect late("new a T; checkpoint; {keep}; {keep}") == [(1, 5)]
 }

@@ -24,7 +24,8 @@ pub fn loss_of(up: Made, partner: Made, source: Made?, is_own: Bool, is_undone: 
   is_within = partner.frames.has(up.frames[up.frames.size - 1])
   is_unused = up.call.kind == :receive and not is_within
   if not is_earlier {
-    if not is_unused or down.time() > up.time() { return none }
+    is_released = up.call.kind == :drop and partner.call.kind == :release
+    if is_within or is_released or down.time() > up.time() { return none }
     return Loss { down, up, needs: max(down.gap, up.gap) }
   }
 
@@ -39,12 +40,25 @@ pub fn loss_of(up: Made, partner: Made, source: Made?, is_own: Bool, is_undone: 
   Loss { down, up, needs }
 }
 
+fn is_repeat(loss: Loss, losses: [Loss]) -> Bool {
+  losses.any(other => other.down == loss.down and other.up.time() < loss.up.time())
+}
+
 // Returns the losses that each of the references goes through, in order.
 pub fn journeys(references: [Made], losses: [Loss]) -> List<List<Loss>> {
-  var paths = references.map(_ => List<Loss>()), unserved = copy losses, loose = List<Size>()
+  var paths = references.map(_ => List<Loss>()), loose = List<Size>()
+  var unserved = losses.filter(loss => not is_repeat(loss, losses))
   var serves = Map<Loss, Size>()
   calls = references + losses.map(loss => loss.down) + losses.map(loss => loss.up)
   for now in Set.of(calls.map(made => made.time())).keys().sorted() {
+    // A loss whose down was an earlier one's too takes its reference just before it arrives.
+    for loss in losses.reversed() {
+      if loss.up.time() == now and is_repeat(loss, losses) and loose.pop() is some(at) {
+        serves[loss] = at
+        paths[at].push(loss)
+      }
+    }
+
     for at, reference in references {
       if reference.time() == now { loose.push(at) }
     }
