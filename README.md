@@ -15,7 +15,7 @@ Replays a log of reference counting, compares each object's count with the refer
 
 With no file, it reads standard input. It exits with 0 if it prints no finding, with 1 if it prints any, and with 2 if the log or the declarations can't be read or understood. If the report can't be written, the exit code isn't 0.
 
-On four cores it replays a typical log file at 100 to 200 million events a second, depending on the machine: slow/load.sh has 39 million, which take 0.2 to 0.4 s and 24 MB. One core takes three times as long, and a pipe is limited by its own speed. A log in which every object has a suspect takes up to half as long again. Memory grows with the names, distinct call stacks, references, checkpoints and findings, and not with the calls that cancel.
+On four cores it replays a typical log file at 60 million events a second or more, depending on the machine: slow/load.sh has 39 million, which take up to 0.6 s and 26 MB. One core takes three times as long, and a pipe is limited by its own speed. A log in which every object has a suspect takes up to half as long again. While a holder is left at count 0 and isn't freed, a long-running function's releases of handed references take about four times as long. Memory grows with the names, distinct call stacks, references, checkpoints and findings, and not with the calls that cancel.
 
 ## The log
 Have your program print a line for each event, from one thread. If it may crash, flush each line.
@@ -139,7 +139,7 @@ All of them share two gaps. It's only tested that each line is taken for the rig
 |-|-|
 | **The unmatched calls account exactly for the gap.** After every event, an object's unmatched calls add up to its count less its references. A checkpoint cancels all that can cancel. A gap that's left when the object is freed or the log ends is a finding, with just enough calls to explain it. | Which calls get the blame, and that a handed reference stops counting as a real one when its function returns. |
 | **An object's references are counted exactly:** every field, root and owner that holds it, even if no root reaches the holder. | The references that running functions hold. |
-| **A declared handover is never blamed as a leak.** Part of this is proved. Giving a reference away is never itself called a missing release. What an owner is handed counts as a real reference. What a function is handed is marked as held, and isn't blamed while it's so marked. | That the mark stays until the reference is used or the function returns, and that the handover cancels the giver's retain. |
+| **A declared handover is never blamed as a leak.** Part of this is proved. Giving a reference away is never itself called a missing release. What an owner is handed counts as a real reference. What a function is handed is marked as held, and isn't blamed while it's so marked. | That the mark stays until the reference is used or passed on, or the function returns, and that the handover cancels the giver's retain. |
 | **An object that's freed while a field, a root or an owner holds it is reported at that event,** with each of them and the line that stored it. That's printed without waiting for the end of the log. This leaves out the object's own fields, and holders whose count is 0 or less (see NOTES.md). | Reporting the free if such a holder survives, or if a running function holds the object. That no holder is named wrongly. |
 | **A use after free names its own object's suspect.** Part of this is proved. A new object has no suspect, each free replaces the suspect at its address, and a use after free takes the one that's there. | That the free picks the right suspect, and that nothing changes it before the use. |
 | **A declaration changes no count, and nothing that a field, a root or an owner holds.** The handovers that it adds aren't counted as events. It can still make a finding go away, since a result that's handed to the top level, or to a function that never returns, is still held and isn't blamed. | Which functions are declared, and which handovers are added. |
@@ -147,7 +147,7 @@ All of them share two gaps. It's only tested that each line is taken for the rig
 | **A refused log is never called clean.** If a line is refused or the log can't be read, there's no summary, and the exit code is 2. If the declarations are refused or can't be read, it's 2 and nothing is replayed. | Which lines of either file are refused, and the line that the message names. |
 | **For any other log, the exit code is 1 if a finding isn't ignored, and otherwise 0,** as long as the report can be written. Nothing is ignored without `--ignore`. An early free never is, and nor is a finding at the top level, or a use after free whose suspect isn't. | Finding uses after free, leaked cycles and late partners. Which functions the NAMEs match, and that just their findings are left out of the report. |
 
-The main claims are in src/replay.stet, src/books.stet, src/pieces.stet and src/main.stet, and on `Ledger.close`. src/proofs has lemmas, and terms that only the proofs use.
+The main claims are in src/replay.stet, src/books.stet, src/pieces.stet and src/main.stet, and on `Ledger.close` and `Ledger.close_settled`. src/proofs has lemmas, and terms that only the proofs use.
 
 ### Checked on every run
 The program panics if one of these is false, and the proofs rely on that.
@@ -155,9 +155,10 @@ The program panics if one of these is false, and the proofs rely on that.
 - The ledger's ticket for a stored reference is unused when it's handed in, and is for the same account.
 - Each field that a free empties as the object's own really is.
 - The account in which a store waits for its retain still has an unmatched call to pair when the wait ends.
+- A call that's put back in an account, when a release or a lost reference moves or an early pair is opened again, moves the gap the way that it did before.
 
 ### Tested
-- **Against a plain version** in src/plain, which shares no code with the command: all that's printed for generated logs, whether they're read whole or in small pieces, and with a bad line anywhere. Some give one address many lives, and use it after each free, to show each suspect. Some have generated declarations, for which the plain version takes each balance from a trace at the call and another at the return. Some have generated NAMEs to ignore.
+- **Against a plain version** in src/plain, which shares no code with the command: all that's printed for generated logs, whether they're read whole or in small pieces, and with a bad line anywhere. Some give one address many lives, and use it after each free, to show each suspect. Some have generated declarations, for which the plain version takes each balance from a trace at the call and another at the return. Some have generated NAMEs to ignore. None is long enough for pairs to cancel early, which the plain version never does.
 - **With and without `--ignore`:** for generated logs, the findings that are left read the same and keep their order, the lines below them only gain the `Ignored` line, and the exit code is 1 just if a finding is printed. That isn't proved.
 - **With the handovers written in:** for generated logs and declarations, the report is the one that the command prints without the option, once the plain version has written those handovers into the log. Only the line numbers, the number of events and the line about several objects may differ. That isn't proved.
 - **On every short history** of three or four calls, with six ways through the call tree from each to the next: the notebook pairs only what the ledger would. For longer ones, the plain version tests that. It isn't proved.
