@@ -221,13 +221,14 @@ pub fn Books.stop_waiting(edit self, retained_next: Address?) {
 }
 
 // Says that a retain is next after the event at this line, which may have stored the object.
-pub inline fn Books.mark_retained(edit self, object: Address, line: Int) {
+// `count` includes that retain.
+pub inline fn Books.mark_retained(edit self, object: Address, line: Int, count: Int) {
   proved require @is_balanced()
   claim @is_balanced()
 
-  if @heap.object(object).count == 1 and @heap.object(object).references == 1 {
+  if @heap.object(object).references == 1 {
     slot = @heap.newest_reference(object)
-    if @heap.slot(slot).ticket.line() == line { @heap.slot(slot).ticket.mark_retained() }
+    if @heap.slot(slot).ticket.line() == line { @heap.slot(slot).ticket.set_was_only(count == 1) }
   }
 
   edit note = @notebook.note(@heap.object(object).newest_note)

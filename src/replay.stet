@@ -80,7 +80,10 @@ pub fn Replay.apply(edit self, batch: Batch) {
   @books.position.begin_batch(batch.runs)
   if batch.line_count > batch.blank_count {
     (retained, line) = (batch.first_retained.map(at => objects[at]), replace(edit @store_line, 0))
-    if retained is some(object) { @books.mark_retained(object, line) }
+    if retained is some(object) {
+      @books.mark_retained(object, line, count: @books.heap.object(object).count + 1)
+    }
+
     @books.stop_waiting(retained)
     @books.begin_events(batch.first_drop)
   }
@@ -392,7 +395,8 @@ inline fn Replay.before_store(edit self, event: Event, runs: [Run], objects: [Ad
 }
 
 inline fn Replay.after_store(edit self, object: Address, event: Event, runs: [Run]) {
-  @books.mark_retained(object, replace(edit @store_line, 0))
+  count = @books.heap.object(object).count + Int(not @is_retain_noted)
+  @books.mark_retained(object, replace(edit @store_line, 0), count)
   if not @may_use(object, :retain, event, runs) { return }
   if not replace(edit @is_retain_noted, false) { @books.note_retain(object, event) }
   @books.after_notes(object, runs)

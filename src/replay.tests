@@ -292,6 +292,12 @@ test "a handed reference that was released after another function's call isn't h
   expect blamed(log) == [(:retain, 6), (:retain, 11)]
 }
 
+test "a store and its retain can come in either order, even if that's the only reference" {
+  start = "{make}; {helper}"
+  expect named_sites("{start}; root g a; retain a; {clear}")
+    == named_sites("{start}; retain a; root g a; {clear}")
+}
+
 test "a store that ends the log uses the handed reference" {
   expect blamed("new a T; {getter}; root g a") == [(:new, 1)]
 }

@@ -74,4 +74,6 @@ pub inline fn Ticket.set_source(edit self, source: Source) {
   self = Ticket.new(@line(), @stack, @site, source, @was_only())
 }
 
-pub fn Ticket.mark_retained(edit self) { self = Ticket.new(@line(), @stack, @site, @source()) }
+pub fn Ticket.set_was_only(edit self, was_only: Bool) {
+  self = Ticket.new(@line(), @stack, @site, @source(), was_only)
+}

@@ -19,7 +19,7 @@ pub fn Object.finding(self, entry: EntryId, fault: Fault) -> Finding {
 
 pub type Place = field(holder: Name, name: Name) | root(Name) | owner(Name)
 
-// `was_only` says that the object had no other reference when this was stored, and no retain next.
+// `was_only` says that the object had no other reference when this was stored and retained.
 pub data Reference { place: Place, target: Name, entry: EntryId, was_only: Bool }
 
 pub data Heap {

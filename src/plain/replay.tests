@@ -236,8 +236,8 @@ fn Replay.change_count(edit self, object: Name, change: Int, call: Call) {
 
 fn Replay.refer(edit self, place: Place, target: Name, call: Call) {
   is_retained = @next_retain is some((object, _)) and object == target
-  was_only =
-    not is_retained and @heap.objects[target].count == 1 and @heap.references_to(target).is_empty()
+  count = @heap.objects[target].count + Int(is_retained)
+  was_only = count == 1 and @heap.references_to(target).is_empty()
   @move_retain_up(target)
   entry = @record(target, Call { ..call, is_retained: is_retained and call.kind == :store })
   @heap.references.push(Reference { place, target, entry, was_only })
