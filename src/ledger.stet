@@ -451,6 +451,8 @@ pub fn Ledger.retry(edit self, account: AccountId, calls: Calls) -> Movable? {
     return @record_movable(account, call, calls)
   }
 
+  // The event after it has come already, so it mustn't wait for a retain now.
+  if call.line == @waiting_line { @waiting_line = 0 }
   @add_down(account, level, down, calls)
   none
 }

@@ -350,6 +350,13 @@ test "a release's next event may be many batches later" with scenarios {
   with_tool(() => { expect run_log(log).exit_code == exit_code })
 }
 
+test "a store between a release and its holder's free may end a batch" with scenarios {
+  log = "{make_row}; new b Box; retain a; store b x a; release b; release a; root g a"
+  with_tool(() => {
+    expect run_log("{log}{";".repeat(100_000)}free b").exit_code == 0
+  })
+}
+
 // There's one for each way to be refused.
 const bad_lines: List<Text> = [
   "oops",
