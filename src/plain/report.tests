@@ -76,7 +76,7 @@ pub fn conclusion(findings: Findings, ignored: [Text]) -> Text {
   text + ignored_line(left_out) + summary(findings)
 }
 
-// A call that's in several sections counts in the first.
+// A store that's in several sections counts in the first. The drops of one free only look alike.
 fn ignored_line(left_out: [Finding]) -> Text {
   if left_out.is_empty() { return "" }
   functions = left_out
@@ -87,7 +87,7 @@ fn ignored_line(left_out: [Finding]) -> Text {
 }
 
 fn is_repeat(found: Finding, other: Finding) -> Bool {
-  other.call == found.call and Int(section_of(other.fault)) < Int(section_of(found.fault))
+  found.call.kind == :store and other.call == found.call and Int(section_of(other.fault)) < Int(section_of(found.fault))
 }
 
 // Leaves only what all the calls from one line of source have in common.
