@@ -432,9 +432,9 @@ pub fn Ledger.move_release(edit self, account: AccountId, release: Movable, call
 }
 
 // Whether the running function has a down from after a line, and holds a handed reference.
-pub fn Ledger.can_retry(self, account: AccountId, line: Int) -> Bool {
+pub fn Ledger.can_retry(self, account: AccountId, line: Int, calls: Calls) -> Bool {
   level = @account(account).levels.top
-  @top_line(level, :own_downs) > line and @levels.at(level).has(:handed)
+  @top_line(level, :own_downs) > line and @has_handed(account, calls.frame()) == true
 }
 
 // Enters that down again. If it's a release, it can be moved in its turn.

@@ -182,7 +182,7 @@ fn Books.move_posted(edit self, object: Address, since: Int, event: Event, runs:
   }
 
   // Later calls may have gone without the partner that's now back.
-  while @ledger.can_retry(account, moved.partner.call.line) {
+  while @ledger.can_retry(account, moved.partner.call.line, @position.calls) {
     if @ledger.retry(account, @position.calls) is some(release) {
       @keep_movable(object, release, @heap.object(object).references)
     }

@@ -38,12 +38,13 @@ pub fn Releases.take_since(edit self, object: Address, line: Int, calls: Calls) 
   var choices = List<(Int, Bool, Int)>()
   for took_handed in [false, true] {
     same = own.by_object.get((object, took_handed)) else continue
-    for at in max(same.size - max_searched, 0)..same.size {
+    for at in reverse max(same.size - max_searched, 0)..same.size {
       if same[at].call.line >= line { choices.push((same[at].partner.call.line, took_handed, at)) }
     }
   }
 
-  (_, took_handed, chosen) = try choices.min()
+  // Of two drops on one line, the older went to the later release.
+  (_, took_handed, chosen) = try choices.min_by(choice => choice.0)
   edit same = own.by_object[(object, took_handed)]
   release = same[chosen]
   for at in chosen + 1..same.size { same[at - 1] = same[at] }

@@ -326,6 +326,11 @@ test "a release waits for the free of a holder whose count was already 0" {
   expect findings_of("{boxed}; {calls}; free b").is_clean()
 }
 
+test "a release that moves doesn't make its caller's calls pair" {
+  calls = "handover a from caller; release b; release a; release a; handover a to caller"
+  expect findings_of("call f; {boxed}; {calls}; free b; retain a").is_clean()
+}
+
 test "a release doesn't wait for a holder that had a count, or past a checkpoint" {
   calls = each(
     "release a; release b; free b",

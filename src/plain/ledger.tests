@@ -79,7 +79,7 @@ fn Account.movable_like(self, frames: [Int], took_handed: Bool) -> List<EntryId>
 pub fn Account.move_release(edit self, drop: EntryId, since: Int, references: Int) -> Call? {
   frames = @entries[drop].frames
   release = try [false, true]
-    .flat_map(took_handed => copy @movable_like(frames, took_handed).last_items(8))
+    .flat_map(took_handed => @movable_like(frames, took_handed).last_items(8).reversed())
     .filter(id => @call(id).line >= since)
     .min_by(id => @partner(id).line)
   (up, depth) = (@partner_id(release), frames.size - 1)

@@ -87,7 +87,9 @@ fn ignored_line(left_out: [Finding]) -> Text {
 }
 
 fn is_repeat(found: Finding, other: Finding) -> Bool {
-  found.call.kind == :store and other.call == found.call and Int(section_of(other.fault)) < Int(section_of(found.fault))
+  found.call.kind == :store
+    and other.call == found.call
+    and Int(section_of(other.fault)) < Int(section_of(found.fault))
 }
 
 // Leaves only what all the calls from one line of source have in common.
