@@ -15,7 +15,7 @@ Replays a log of reference counting, compares each object's count with the refer
 
 With no file, it reads standard input. It exits with 0 if it prints no finding, with 1 if it prints any, and with 2 if the log or the declarations can't be read or understood. If the report can't be written, the exit code isn't 0.
 
-On four cores it replays a typical log file at 60 million events a second or more, depending on the machine: slow/load.sh has 39 million, which take up to 0.6 s and 26 MB. One core takes three times as long, and a pipe is limited by its own speed. A log in which every object has a suspect takes up to half as long again. While a holder is left at count 0 and isn't freed, a long-running function's releases of handed references take about four times as long. Memory grows with the names, distinct call stacks, references, checkpoints and findings, and not with the calls that cancel.
+On four cores it replays a typical log file at 60 million events a second or more, depending on the machine: slow/load.sh has 39 million, which take up to about 0.6 s and 26 MB. One core takes three times as long, and a pipe is limited by its own speed. A log in which every object has a suspect takes up to half as long again. While a holder is left at count 0 and isn't freed, a long-running function's releases of handed references take about four times as long. Memory grows with the names, distinct call stacks, references, checkpoints and findings, and not with the calls that cancel.
 
 ## The log
 Have your program print a line for each event, from one thread. If it may crash, flush each line.
