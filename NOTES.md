@@ -1,14 +1,13 @@
 # Notes
 
-## Open questions about the spec
-Should a lost reference still be looked for once its object's oldest pairs have cancelled early? It is, so that a long loop can't hide a leak. But if the object has several references, and a function drops or receives one and doesn't release it, whether some other call makes up for that depends on the order in which they cancel. So on rare logs that function is only blamed past the limit in rule 4. Strictly keeping every such log clean would mean letting real leaks pass.
-
 ## Rules that must always hold
 1. For each object, the unmatched calls account exactly for the gap between its count and its real references.
-2. A declared handover is never blamed as a leak.
+2. A declared handover is never blamed as a leak. Its giver is only blamed for handing over a reference that it didn't own.
 3. An object that's freed while still referenced is reported at that event, along with its holder, whatever is ignored. If the holder seemed to be dying, that's printed when the log ends.
-4. A function that returns with its own calls on an object in balance is never blamed for it, unless a checkpoint or the object's free came while it ran, or it had over 1,000 pairs open on that object. The oldest of those may cancel early. That may move the blame, but a clean log stays clean, apart from the question above.
-5. A log that can't be understood is refused with its line number, and is never called clean.
+4. A function that returns with its own calls on an object in balance is never blamed for it, unless a checkpoint or the object's free came while it ran, or it had over 1,000 pairs open on that object. The oldest of those may cancel early. That may move the blame, but a clean log stays clean, with two limits:
+   - A lost reference is still looked for after pairs have cancelled early, since a long loop mustn't hide a leak. If the object has several references, and a function drops or receives one and doesn't release it, whether another call makes up for that depends on the order in which they cancel. So on rare logs that function is only blamed past the 1,000.
+   - A function's open pairs include those between its handovers with its caller and its other calls. If it hands over more than 1,000 references that it doesn't own, a checkpoint may then leave it holding one that it was handed, in place of its caller.
+5. A log that can't be understood is refused with its line number, and is never called clean. It gets no report, apart from the early frees before its bad line.
 6. A use after free names its object's suspect if it has one, and never a call on an earlier object at that address.
 7. In a function that holds a handed reference, swapping a store of that object with the retain right after it leaves the same calls blamed. This doesn't cover several stores or retains in a row, where a swap changes which event is the very next.
 8. With declarations, the same calls are blamed as in the log with those handovers written in.
@@ -17,36 +16,33 @@ Should a lost reference still be looked for once its object's oldest pairs have 
 11. Memory doesn't grow with calls that cancel.
 
 ## Other rules
-- The log has a line of text for each event, in the format that README.md gives.
-- The receiver of a handover is blamed if it returns without releasing it. If a checkpoint then comes before some other function's release, that's a late partner. The giver is never blamed for a leak, only for handing over a reference that it didn't own.
-- A reference that was passed on is judged lost at a checkpoint, the object's free or the log's end. So a function that's still running then is blamed for storing and dropping another's reference, and a later release is a late partner.
-- A store has its retain if the two cancel, or if that's the very next event. Any other later retain that cancels with a release isn't the store's, so the drop needs a release of its own.
+### Objects and their holders
+- Names are compared as they're spelled, so `0xAB` and `0xab` are two objects.
+- An object whose count is 0 and that's never freed, as on a free list, isn't a fault, and its fields still count as references. So a child that its destructor forgot to release isn't reported, and correctly releasing a child that lives on is called an extra release.
+- A holder whose count was 0 at its child's free is still in use when the log ends if it has a count, or can be reached from a root, an owner or an object that has one. The free is then reported with its own line, but the call that caused it isn't blamed.
+- A cycle is reported when the log ends. One that a leaked object or another cycle holds may not be reported until that one is fixed.
+- An owner that holds no reference hands nothing back, so the release that follows is blamed.
+
+### Handed and lost references
+- A function holds a handed reference until a call cancels with it. A helper's call only does that at a checkpoint, the object's free, the function's return or the limit in rule 4.
+- A reference is judged lost at a checkpoint, the object's free or the log's end, and a release after such a checkpoint is a late partner. A receiver has lost it if it has returned without releasing it. A function that stored and dropped another's reference has lost it even if it's still running.
 - A function that steals a reference may log that after it or its helpers have released or stored it.
 - Of several references from before the last checkpoint, those that a returned function left itself count as newer than its helpers'.
-- A reference counts until its holder is freed, even if no root reaches that holder. A cycle that no root reaches is reported by itself, when the log ends.
-- A holder whose count has fallen to 0 doesn't make a free early. If it still has the pointer when the log ends, and has a count or can be reached from a root, an owner or an object that has one, it wasn't dying. The free is then reported, with its own line, but the call that caused it isn't blamed.
-- An object whose count is 0 and that's never freed, as on a free list, isn't a fault, and its fields still count as references. So a child that its destructor forgot to release isn't reported, and correctly releasing a child that lives on is called an extra release.
+
+### Stores and drops
+- A store has its retain if the two cancel, or if that's the very next event. Any other later retain that cancels with a release isn't the store's, so the drop needs a release of its own.
 - In a running function that was handed a reference, a store or a handover uses that one, unless a retain came first or is the very next event. So any later retain is blamed, if a checkpoint or the end of the log comes before its release.
-- One release moves for each reference that's dropped. Of the function's last eight that took a handed reference and its last eight others, it's the one with the oldest partner, which then counts as the newest of its kind. A release that comes once the handed references are all taken, and takes an older retain, doesn't move. Until the drop, a helper has one reference fewer to pass on.
-- A holder may get a count again between the release and its free. But if it has one when some function that holds a handed reference releases a stored object, the releases before that don't move.
-- A function holds a handed reference until a call cancels with it. A helper's call only does that at a checkpoint, the object's free, the function's return or the limit in rule 4.
-- A function may release or store its caller's reference with no declaration. So a helper's extra release isn't seen until the caller's own release. If that's a use after free, the helper's is its suspect. If a checkpoint cancelled the helper's first, the caller's gets the blame.
-- A function's open pairs include those between its handovers with its caller and its other calls. If it hands over more than 1,000 references that it doesn't own, a checkpoint may then leave it holding one that it was handed, in place of its caller.
-- An object's real references are the fields and roots that point to it, and those that were handed to an owner or to a function that's still running. The top level never returns.
-- Handed references that are still held at the end are counted above the summary. They don't change the exit code.
-- An object is also judged when it's freed, and its address can then be used again.
-- A cycle that a leaked object or another cycle holds may not be reported until that one is fixed.
-- An owner that holds no reference hands nothing back, so the release that follows is blamed.
-- Names are compared as they're spelled, so `0xAB` and `0xab` are two objects.
-- Calls are grouped by their kind, function and site, with the largest group first. A group shows its three commonest types, stacks and suspects, with ties in the order of its calls, and a stack shows eight functions.
-- Suspects with the same kind, function and site share a line. A `root` is called a store.
-- A reference that a caller dropped from a field or a root makes no suspect. In `handover OBJECT from caller`, it's the caller that hands over, so that's the function that can be a suspect, with no site.
-- A declaration's NAME has no special character but `*`. For each function, the lines that match it apply in order, so `neither` may have a `*` too, and a later line may declare the function again.
-- A run's balance on a living object is the change in its count, less the change in the fields, roots and owners' holds that refer to it, helpers included. A new object starts from 0, even at an address that was used before. A handover to the run's own caller subtracts 1, one from that caller adds 1, and a checkpoint changes nothing.
-- Just before a declared function returns, `returns` hands its caller the RESULT, or with no RESULT the only object whose balance is above 0. `steals` then takes from the caller the only one whose balance is below 0.
-- A step is skipped if the function itself logged a handover that way with its caller, even of a freed object. A skipped step never counts as several objects fitting, and nor does one that has a RESULT.
-- An added handover has no site, has its return's line, and isn't counted as an event. Of two on one line, the one to the caller comes first in the report.
+- One release moves after its drop for each reference that's dropped. Of the function's last eight that took a handed reference and its last eight others, it's the one with the oldest partner, which then counts as the newest of its kind. A release that comes once the handed references are all taken, and takes an older retain, doesn't move. Until the drop, a helper has one reference fewer to pass on.
+- A holder may get a count again between such a release and its free. But if it has one when some function that holds a handed reference releases a stored object, the releases before that don't move.
+
+### Declarations
+- A NAME has no special character but `*`. For each function, the lines that match it apply in order, so `neither` may have a `*` too, and a later line may declare the function again.
+- In a balance, the references are the fields, roots and owners' holds. A new object starts from 0, even at an address that was used before. A handover to the function's own caller subtracts 1, one from that caller adds 1, and a checkpoint changes nothing.
+- A function's own handover with its caller stops one from being added in that direction, even if it was of a freed object. That never counts as several objects fitting, and nor does a `returns` that has a RESULT.
+- An added handover has no site, and has its return's line. Of two on one line, the one to the caller comes first in the report.
 - A RESULT is only looked at if it's to be handed over. A return under the wrong name is refused for that, whatever its RESULT is.
-- `--ignore` goes by the function in a finding's heading, and for a use after free by its suspects' too. A late call's partner doesn't count.
-- The `Ignored` line counts calls as the groups do, so a free that drops three references is three calls. A store that's both a late partner and the one that closes a cycle counts once.
-- A refused log gets no report, apart from the early frees before its bad line.
+
+### The report
+- Calls are grouped by their kind, function and site, with the largest group first, and so are a group's suspects. A group shows its three commonest types, stacks and suspects, with ties in the order of its calls, and a stack shows eight functions.
+- A suspect that's a `root` is called a store. In `handover OBJECT from caller`, it's the caller that hands over, so that's the function that can be a suspect, with no site. A reference that a caller dropped from a field or a root makes no suspect.
+- `--ignore` doesn't go by a late call's partner. The `Ignored` line counts calls as the groups do, so a free that drops three references is three calls. A store that's both a late partner and the one that closes a cycle counts once.

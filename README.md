@@ -13,6 +13,8 @@ Replays a log of reference counting, compares each object's count with the refer
 
     Replayed 30 events on 4 objects: 2 unmatched calls on 2 objects.
 
+An object's real references are the fields and roots that point to it, and those that were handed to an owner or to a function that's still running. A field counts until its holder is freed, even if no root reaches that holder. The top level, which is what's outside every call, never returns. An object is also judged when it's freed, and its address can then be used again. Handed references that are still held at the end are counted above the summary, and don't change the exit code.
+
 With no file, it reads standard input. It exits with 0 if it prints no finding, with 1 if it prints any, and with 2 if the log or the declarations can't be read or understood. If the report can't be written, the exit code isn't 0.
 
 On four cores it replays a typical log file at 60 million events a second or more, depending on the machine: slow/load.sh has 39 million, which take up to about 0.6 s and 26 MB. One core takes three times as long, and a pipe is limited by its own speed. A log in which every object has a suspect takes up to half as long again. While a holder is left at count 0 and isn't freed, a long-running function's releases of handed references take about four times as long. Memory grows with the names, distinct call stacks, references, checkpoints and findings, and not with the calls that cancel.

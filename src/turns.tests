@@ -69,7 +69,7 @@ fn findings_with(max_open_pairs: Size, log: Str) -> Findings {
 
 const getter = "call get;retain a;handover a to caller;return"
 
-// Whoever drops or takes a reference here releases it. NOTES.md has a question about the others.
+// Whoever drops or takes a reference here releases it. Rule 4 in NOTES.md has a limit for the rest.
 const steps: List<Text> = [
   "retain a",
   "release a",
