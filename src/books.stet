@@ -3,17 +3,16 @@
 import ./addresses { Address, an_owner, null }
 import ./batch { Event, Line, Run, RunId }
 import ./dying { Dying, not_dying }
+import ./fillings { Filling, NoteId, Source }
 import ./findings { LateCall, Subject }
 import ./heap { Heap, Slot, SlotId, no_slot }
-import ./ledger
-import ./ledger { Call, Kind, Ledger, Movable, Origin, Remainder }
+import ./ledger { AccountId, Call, Kind, Ledger, MovableRelease, Origin, Remainder, Ticket }
 import ./losses { Step }
 import ./notebook { Note, Notebook, discard_notes, is_note, no_note }
 import ./partners { are_last_partners, are_partners, may_be_loss }
 import ./position { Position }
 import ./releases { Releases }
 import ./suspects { Suspect, Suspects, no_suspect }
-import ./tickets { NoteId, Source, Ticket }
 import ./words { Word, no_word }
 
 part movable, proofs/books
@@ -28,7 +27,7 @@ pub type Books {
   dying: Dying,
   movables: Movables,
   taken: List<NoteId>,
-  twin_tickets: Map<NoteId, ledger.Ticket>,  // For the ups whose twins have just been posted.
+  twin_tickets: Map<NoteId, Ticket>,  // For the ups whose twins have just been posted.
 }
   // Only a living object has references or notes, and no two share an account.
   claim @heap.objects.size > 0, not @heap.objects[0].is_alive()
@@ -228,7 +227,7 @@ pub inline fn Books.mark_retained(edit self, object: Address, line: Int, count: 
 
   if @heap.object(object).references == 1 {
     slot = @heap.newest_reference(object)
-    if @heap.slot(slot).ticket.line() == line { @heap.slot(slot).ticket.set_was_only(count == 1) }
+    if @heap.slot(slot).filling.line() == line { @heap.slot(slot).filling.set_was_only(count == 1) }
   }
 
   edit note = @notebook.note(@heap.object(object).newest_note)
@@ -255,14 +254,14 @@ pub inline fn Books.fill(
 
   (line, stack) = (@position.line(event.line), @position.stack(runs, event.run))
   was_only = @heap.object(object).count == 1 and @heap.object(object).references == 0
-  ticket = if @notebook.take_partner(edit @heap.object(object), event.run) is some(up) {
-    Ticket.new(line, stack, event.site, :known(@origin(up, runs)), was_only)
+  filling = if @notebook.take_partner(edit @heap.object(object), event.run) is some(up) {
+    Filling.new(line, stack, event.site, :known(@origin(up, runs)), was_only)
   } else {
     down = @add_note(object, Note { ..@note_for(object, kind, event), slot })
-    Ticket.new(line, stack, event.site, :in_notes(down), was_only)
+    Filling.new(line, stack, event.site, :in_notes(down), was_only)
   }
 
-  @heap.fill(slot, object, ticket)
+  @heap.fill(slot, object, filling)
   @after_notes(object, runs)
 }
 
@@ -281,12 +280,12 @@ pub inline fn Books.empty(edit self, slot: SlotId, kind: Kind, event: Event, run
   }
 
   object = @heap.slot(slot).target
-  is_shared = @heap.object(object).references > 1 or not @heap.slot(slot).ticket.was_only()
+  is_shared = @heap.object(object).references > 1 or not @heap.slot(slot).filling.was_only()
   note = Note { ..note_of(kind, event), is_shared }
-  if @heap.slot(slot).ticket.source() is :known(origin) {
+  if @heap.slot(slot).filling.source() is :known(origin) {
     _ = @add_note(object, Note { ..note, origin })
   } else {
-    @note_unknown_origin(object, @heap.slot(slot).ticket.source(), note, runs)
+    @note_unknown_origin(object, @heap.slot(slot).filling.source(), note, runs)
   }
 
   @heap.clear(slot)
@@ -387,8 +386,9 @@ fn Books.take_notes(edit self, object: Address, now: Line, runs: [Run]) {
   proved require @is_balanced(), @is_alive(object)
   claim @has_taken(object), @only_posts(old self, object)
 
+  // `loose_count` is what it was before the notes in `taken`.
+  var loose_count = @heap.object(object).count - Int(@heap.object(object).references)
   var id = @heap.object(object).newest_note
-  var loose = @heap.object(object).count - Int(@heap.object(object).references)  // Before `taken`.
   discard_notes(edit @heap.object(object))
   loop {
     // Each note is taken, still in the list, or gone with one that went the other way.
@@ -403,7 +403,7 @@ fn Books.take_notes(edit self, object: Address, now: Line, runs: [Run]) {
       after = if @taken.size > 2 { @notebook.note(@taken[@taken.size - 3]).line } else { now }
       (earlier, later) = (@notebook.note(first), @notebook.note(second))
       if not are_partners(earlier, later, before, after, runs) { break }
-      if may_be_loss(earlier, later, loose, runs) { break }
+      if may_be_loss(earlier, later, loose_count, runs) { break }
 
       @pair(first, second, runs)
       @taken.truncate(@taken.size - 2)
@@ -411,7 +411,7 @@ fn Books.take_notes(edit self, object: Address, now: Line, runs: [Run]) {
 
     if not is_note(id) { return }
     @taken.push(id)
-    loose -= @notebook.note(id).kind.sign
+    loose_count -= @notebook.note(id).kind.sign
     id = @notebook.note(id).older
   }
 }
@@ -423,10 +423,10 @@ inline fn Books.pair(edit self, a: NoteId, b: NoteId, runs: [Run]) {
   Note { twin: last, slot, .. } = @notebook.note(down)
   if first != no_note {
     (@notebook.note(first).twin, @notebook.note(first).slot) = (last, slot)
-    if slot != no_slot { @heap.slot(slot).ticket.set_source(:in_notes(first)) }
+    if slot != no_slot { @heap.slot(slot).filling.set_source(:in_notes(first)) }
   } else if slot != no_slot {
     origin = @origin(up, runs)
-    @heap.slot(slot).ticket.set_source(:known(origin))
+    @heap.slot(slot).filling.set_source(:known(origin))
   }
 
   if last != no_note {
@@ -472,7 +472,7 @@ fn Books.post_taken(edit self, object: Address, runs: [Run]) {
       @twin_tickets[note.twin] = @ledger.deposit(account, call, @position.calls)
     } else if note.slot != no_slot {
       ticket = @ledger.deposit(account, call, @position.calls)
-      @heap.slot(note.slot).ticket.set_source(:in_ledger(ticket))
+      @heap.slot(note.slot).filling.set_source(:in_ledger(ticket))
     } else {
       @ledger.record(account, call, @origin(id, runs), @position.calls)
     }
@@ -481,7 +481,7 @@ fn Books.post_taken(edit self, object: Address, runs: [Run]) {
   @after_posting(object)
 }
 
-inline fn Books.open_account(edit self, object: Address) -> ledger.AccountId {
+inline fn Books.open_account(edit self, object: Address) -> AccountId {
   proved require @is_alive(object)
 
   if not @heap.object(object).has_account() {
@@ -564,7 +564,7 @@ pub fn Books.checkpoint(edit self, event: Event, runs: [Run]) {
   claim @is_balanced()
 
   // Every pair that can cancel has, so each object has just the calls that make up its gap.
-  claim @has_no_notes(), every account: ledger.AccountId { @ledger.is_settled(account) }
+  claim @has_no_notes(), every account: AccountId { @ledger.is_settled(account) }
 
   @forget_movables()
   @post_notes(event.line, runs, is_checkpoint: true)
@@ -572,7 +572,7 @@ pub fn Books.checkpoint(edit self, event: Event, runs: [Run]) {
   balanced = @ledger.checkpoint(@position.line(event.line), @position.calls)
   @collect_late_calls()
   for object in balanced {
-    invariant @is_balanced(), every account: ledger.AccountId { @ledger.is_settled(account) }
+    invariant @is_balanced(), every account: AccountId { @ledger.is_settled(account) }
 
     @after_posting(object)
   }
@@ -675,8 +675,8 @@ pub fn Books.discard(edit self, slot: SlotId) {
   proved require @is_balanced()
   claim @is_balanced()
 
-  Slot { holder, name, target, ticket, .. } = @heap.slot(slot)
-  if ticket.source() is :in_ledger(deposit) { @ledger.discard(deposit) }
+  Slot { holder, name, target, filling, .. } = @heap.slot(slot)
+  if filling.source() is :in_ledger(ticket) { @ledger.discard(ticket) }
   @heap.clear(slot)
   @heap.object(target).count -= 1
   if holder == an_owner {

@@ -5,10 +5,10 @@
 // take a trace.
 import ./addresses { Address, an_owner, null }
 import ./dying { not_dying }
+import ./fillings { Filling, NoteId, no_filling }
 import ./ledger { AccountId }
 import ./referrers { Chains, xor_of, xor_of_few, xors_after_change }
 import ./suspects { SuspectId, no_suspect }
-import ./tickets { NoteId, Ticket, no_ticket }
 import ./words { Word, no_word }
 
 // An object's fields are searched one by one, until it has more than this many.
@@ -68,7 +68,7 @@ pub inline fn Object.mark_freed(edit self, line: Int, suspect: SuspectId) {
 
 // A place that can hold a reference.
 pub type Slot {
-  pub ticket: Ticket = no_ticket,
+  pub filling: Filling = no_filling,
   pub readonly holder: Address,  // This is null for a root.
   pub readonly name: Word,
   pub readonly target: Address = null,
@@ -130,9 +130,9 @@ pub spec fn Object.is_like(self, was: Object) -> Bool {
 spec fn Slot.is_like(self, was: Slot) -> Bool {
   @holder == was.holder
     and @name == was.name
-    and @ticket.line() == was.ticket.line()
-    and @ticket.stack == was.ticket.stack
-    and @ticket.site == was.ticket.site
+    and @filling.line() == was.filling.line()
+    and @filling.stack == was.filling.stack
+    and @filling.site == was.filling.site
 }
 
 // Whether `older_reference` leads from one slot to another.
@@ -260,12 +260,12 @@ pub inline fn Heap.remove_slot(edit self, slot: SlotId) {
   @unused = slot
 }
 
-pub inline fn Heap.fill(edit self, slot: SlotId, target: Address, ticket: Ticket) {
+pub inline fn Heap.fill(edit self, slot: SlotId, target: Address, filling: Filling) {
   require @slot(slot).target == null, slot != no_slot, target != null
 
   proof xors_after_change(@targets, slot, target)
   edit filled = @slots[Int(slot)]
-  (filled.ticket, filled.target) = (ticket, target)
+  (filled.filling, filled.target) = (filling, target)
   @targets = proof_only(@targets.with_item_at(Int(slot), target))
   edit object = @objects[Int(target)]
   object.references += 1
@@ -307,7 +307,7 @@ fn Heap.link_all(edit self) {
     if slot.target != null { filled.push(SlotId(id)) }
   }
 
-  filled.sort_by_int(slot => @slot(slot).ticket.line())
+  filled.sort_by_int(slot => @slot(slot).filling.line())
   for edit object in @objects { object.referrers = u32(no_slot) }
   @chains = Chains.new(@slots.size)
   for done, slot in filled {

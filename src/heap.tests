@@ -6,7 +6,7 @@ type Step = store(Three, u8, Three) | fill(Three, Three) | remove_fields(Three)
 fn Heap.store(edit self, holder: Address, name: Word, target: Address) {
   slot = @field(holder, name)
   if @slot(slot).target != null { @clear(slot) }
-  if target != null { @fill(slot, target, no_ticket) }
+  if target != null { @fill(slot, target, no_filling) }
 }
 
 test "an object's references are those that a scan of every field finds" (

@@ -12,7 +12,7 @@ import ./losses { Losses, Pair, Place, Step }
 import ./pool { Home, Id, Pile, Pool, top_of_pile }
 import ./words { Word, no_word }
 
-part early, proofs/ledger
+part ledger/long_loops, proofs/ledger
 
 // A reference that appears needs a retain, so it moves the gap as a release does. One that goes
 // away needs a release, so it moves the gap as a retain does. A handover is a give in one place
@@ -88,7 +88,7 @@ type Entry {
   origin: Origin,
   account: AccountId,
   frame: Frame = top_level,  // The one that made the call, once that's posted.
-  loose: Int = 0,            // As in a Step.
+  loose_count: Int = 0,      // As in a Step.
   twin: Id<Entry> = 0,
   is_ticket: Bool = false,
 }
@@ -98,7 +98,9 @@ fn Entry.blame(self) -> Blame {
   Blame { call: @call, origin: if has_origin { @origin } else { none } }
 }
 
-fn Entry.step(self) -> Step { Step { call: @call, frame: @frame, loose: @loose } }
+fn Entry.step(self) -> Step {
+  Step { call: @call, frame: @frame, loose_count: @loose_count }
+}
 
 // Stands for a reference that's stored, until it's dropped.
 pub type Ticket = distinct u32
@@ -106,7 +108,7 @@ pub type Ticket = distinct u32
 fn entry_of(ticket: Ticket) -> Id<Entry> { Id<Entry>(u32(ticket)) }
 
 // A release that has a partner for now. The ticket stands for that partner's reference.
-pub data Movable { call: Call, partner: Step, ticket: Ticket }
+pub data MovableRelease { call: Call, partner: Step, ticket: Ticket }
 
 // A frame's own calls are kept apart from those that the functions it called left unmatched. The
 // references that it was handed are apart too, since it really holds them for as long as it runs.
@@ -125,7 +127,7 @@ fn own_shelf(up: Kind) -> Shelf {
 // One object's unmatched calls in one frame.
 //
 // The levels between this one and its `shortcut` have no ups but those that they were handed. That
-// stays true, since only the top level is given other ups, or is removed.
+// stays true, since only the innermost level is given other ups, or is removed.
 type Level {
   frame: Frame,
   shortcut: Id<Level> = 0,
@@ -138,7 +140,7 @@ fn Level.is_empty(self) -> Bool { @piles.all(pile => pile.is_empty()) }
 
 pub type AccountId = distinct u32
 
-// The levels were all on the stack when the object was last used, and the deepest is on top.
+// The levels were all on the stack when the object was last used, and the innermost is on top.
 type Account {
   object: Address = null,  // This is null while the account isn't in use.
   levels: Pile<Level> = Pile.empty<Level>(),
@@ -194,7 +196,7 @@ pub type Ledger {
   }
   claim every id, home in @entries.homes {
     entry = @entries.nodes[id].value
-    (home == :loose or not entry.is_ticket)
+    (home == :detached or not entry.is_ticket)
       and if home is :pile(spot) {
         @levels.is_in(spot.level, :pile(spot.account))
           and entry.account == spot.account
@@ -352,7 +354,7 @@ pub fn Ledger.stop_waiting(edit self, calls: Calls, is_retained: Bool = false) {
   down = @pop(level, :own_downs)
 
   // The retain counts as having come before the receive that goes with a give, too.
-  if is_retained { @entries.at(@entries.at(down).twin).loose += 1 }
+  if is_retained { @entries.at(@entries.at(down).twin).loose_count += 1 }
   @add_down(account, level, down, calls)
 }
 
@@ -400,7 +402,12 @@ pub fn Ledger.redeem(edit self, ticket: Ticket) -> Origin? {
 }
 
 // Records a release by the running function, which can be moved if that holds a handed reference.
-pub fn Ledger.record_movable(edit self, account: AccountId, call: Call, calls: Calls) -> Movable? {
+pub fn Ledger.record_movable(
+  edit self,
+  account: AccountId,
+  call: Call,
+  calls: Calls,
+) -> MovableRelease? {
   proved require @object(account) != null, call.kind == :release
   claim @adds(old self, account, -1)
 
@@ -413,11 +420,11 @@ pub fn Ledger.record_movable(edit self, account: AccountId, call: Call, calls: C
   level = @account(account).levels.top
   partner = @entries.at(@levels.at(level).pile(@latest_own(level)).top).step()
   @movable_count += 1
-  Movable { call, partner, ticket: @deposit(account, call, calls) }
+  MovableRelease { call, partner, ticket: @deposit(account, call, calls) }
 }
 
 // Pairs a release with the drop that has just been recorded, and gives its first partner back.
-pub fn Ledger.move_release(edit self, account: AccountId, release: Movable, calls: Calls) {
+pub fn Ledger.move_release(edit self, account: AccountId, release: MovableRelease, calls: Calls) {
   require release.call.kind == :release, release.partner.call.kind.sign > 0
   proved require @object(account) != null
   claim @keeps_gaps(old self)
@@ -427,7 +434,7 @@ pub fn Ledger.move_release(edit self, account: AccountId, release: Movable, call
   @use_up(release.ticket)
   (@entries.at(up).call, @entries.at(up).account) = (release.partner.call, account)
   @post(account, up, calls.frame(), calls)
-  @entries.at(up).loose = release.partner.loose
+  @entries.at(up).loose_count = release.partner.loose_count
   @movable_count -= 1
 }
 
@@ -438,7 +445,7 @@ pub fn Ledger.can_retry(self, account: AccountId, line: Int, calls: Calls) -> Bo
 }
 
 // Enters that down again. If it's a release, it can be moved in its turn.
-pub fn Ledger.retry(edit self, account: AccountId, calls: Calls) -> Movable? {
+pub fn Ledger.retry(edit self, account: AccountId, calls: Calls) -> MovableRelease? {
   proved require @object(account) != null
   claim @keeps_gaps(old self)
 
@@ -458,16 +465,16 @@ pub fn Ledger.retry(edit self, account: AccountId, calls: Calls) -> Movable? {
 }
 
 // Takes a movable release that cancelled with its partner before the ledger was told of either.
-pub fn Ledger.add_movable(edit self, call: Call, partner: Step, origin: Origin) -> Movable {
+pub fn Ledger.add_movable(edit self, call: Call, partner: Step, origin: Origin) -> MovableRelease {
   claim @keeps_gaps(old self)
 
   id = @entries.add(Entry { call, origin, account: AccountId(0), is_ticket: true })
   @movable_count += 1
-  Movable { call, partner, ticket: Ticket(u32(id)) }
+  MovableRelease { call, partner, ticket: Ticket(u32(id)) }
 }
 
 // Leaves some releases with the partners that they have, and empties the list.
-pub fn Ledger.forget(edit self, edit releases: List<Movable>) {
+pub fn Ledger.forget(edit self, edit releases: List<MovableRelease>) {
   claim @keeps_gaps(old self)
 
   while releases.pop() is some(release) {
@@ -510,7 +517,7 @@ fn Ledger.post(edit self, account: AccountId, entry: Id<Entry>, frame: Frame, ca
 
   @entries.at(entry).frame = frame
   gap = Int(@account(account).ups) - Int(@account(account).downs)
-  @entries.at(entry).loose = gap + Int(@entries.at(entry).call.kind.sign > 0)
+  @entries.at(entry).loose_count = gap + Int(@entries.at(entry).call.kind.sign > 0)
   @catch_up(account, calls)
   @mark_changed(account)
   level = @level_for(account, frame)
@@ -592,7 +599,7 @@ inline fn Ledger.pop(edit self, level: Id<Level>, shelf: Shelf) -> Id<Entry> {
   claim @account(account).ups <= old @account(account).ups,
     @account(account).downs <= old @account(account).downs
   claim @is_in_hand(result), (old @entries).is_in(result, :pile(Spot { account, level, shelf }))
-  claim @entries.homes == (old @entries.homes).with_item_at(Int(result), :loose),
+  claim @entries.homes == (old @entries.homes).with_item_at(Int(result), :detached),
     @keeps_marks(old self)
 
   spec spot = @spot(level, shelf)
@@ -689,7 +696,7 @@ fn Ledger.close_settled(edit self, account: AccountId, calls: Calls) -> Remainde
       }
     }
 
-    @remove_top_level(account)
+    @remove_innermost_level(account)
   }
 
   proof no_levels_no_calls(self, account)
@@ -769,10 +776,10 @@ fn Ledger.follow_losses(edit self, account: AccountId, calls: Calls) {
   }
 
   left.reverse()
-  moves = losses.moves(left.map(entry => entry.step()), older_count: @account(account).ups)
-  for at, move in moves {
-    @note_if_late(left[at], partner: move.by)
-    left[at] = Entry { ..left[at], call: move.to.call, frame: move.to.frame }
+  trails = losses.trails(left.map(entry => entry.step()), older_count: @account(account).ups)
+  for at, trail in trails {
+    @note_if_late(left[at], partner: trail.passed_by)
+    left[at] = Entry { ..left[at], call: trail.end.call, frame: trail.end.frame }
   }
 
   // A frame's own calls go back in the log's order, and the others as they were.
@@ -829,7 +836,7 @@ inline fn Ledger.remove_empty_levels(edit self, account: AccountId) {
     top = @account(account).levels.top
     if top.is_none() or not @levels.at(top).is_empty() { return }
     proof top_of_pile(@levels, @account(account).levels, account)
-    @remove_top_level(account)
+    @remove_innermost_level(account)
   }
 }
 
@@ -839,11 +846,11 @@ fn Ledger.settle_across(edit self, account: AccountId, shelves: [Shelf], other_u
   proved require Int(account) < @accounts.size, every shelf in shelves { shelf.sign > 0 }
   claim @only_pairs(old self)
   claim if other_ups == 0 { @is_settled(account) }
-  claim @moves_nothing(old self)
+  claim @reshelves_nothing(old self)
 
   var up = @account(account).levels.top, down = up
   while @account(account).ups > other_ups and @account(account).downs > 0 {
-    invariant @only_pairs(old self), @moves_nothing(old self)
+    invariant @only_pairs(old self), @reshelves_nothing(old self)
     invariant up.is_none() or @has_level(account, up), down.is_none() or @has_level(account, down)
 
     if up.is_none() or down.is_none() { panic("the totals count calls that no level has") }
@@ -902,35 +909,35 @@ pub fn Ledger.catch_up(edit self, account: AccountId, calls: Calls) {
   }
 }
 
-// Adds what the top level's function left unmatched, which is all ups or all downs, to its
+// Adds what the innermost level's function left unmatched, which is all ups or all downs, to its
 // caller's.
 fn Ledger.pass_up(edit self, account: AccountId, level: Id<Level>, caller: Frame) {
   proved require @has_level(account, level)
-  claim @only_pairs(old self), @only_moves(old self, level)
+  claim @only_pairs(old self), @only_reshelves(old self, level)
 
   @account(account).handed -= @levels.at(level).pile(:handed).size
-  @move(level, :own_ups, level, :inner_ups)
-  @move(level, :handed, level, :inner_ups)
-  @move(level, :own_downs, level, :inner_downs)
+  @reshelve(level, :own_ups, level, :inner_ups)
+  @reshelve(level, :handed, level, :inner_ups)
+  @reshelve(level, :own_downs, level, :inner_downs)
 
-  prove @only_moves(old self, level)
+  prove @only_reshelves(old self, level)
   below = @levels.below(level)
   if below.is_none() or @levels.at(below).frame < caller {
     @levels.at(level).frame = caller
   } else {
     // As with a frame's own calls, only the downs that come after an up are paired with it now.
     @cancel(below, :inner_ups, level, :inner_downs, :returned)
-    prove @only_moves(old self, level)
-    @move(level, :inner_ups, below, :inner_ups)
-    prove @only_moves(old self, level)
-    @move(level, :inner_downs, below, :inner_downs)
+    prove @only_reshelves(old self, level)
+    @reshelve(level, :inner_ups, below, :inner_ups)
+    prove @only_reshelves(old self, level)
+    @reshelve(level, :inner_downs, below, :inner_downs)
   }
 
   @remove_empty_levels(account)
 }
 
 // Puts all that's on one shelf on top of another.
-inline fn Ledger.move(
+inline fn Ledger.reshelve(
   edit self,
   from_level: Id<Level>,
   from: Shelf,
@@ -941,7 +948,9 @@ inline fn Ledger.move(
     from.sign == to.sign,
     to != :handed,
     from_level != to_level or from != to
-  claim @only_pairs(old self), @levels.homes == old @levels.homes, @only_moves(old self, from_level)
+  claim @only_pairs(old self),
+    @levels.homes == old @levels.homes,
+    @only_reshelves(old self, from_level)
 
   spec (source, target) = (@spot(from_level, from), @spot(to_level, to))
   moved = replace(edit @levels.at(from_level).pile(from), Pile.empty<Entry>())
@@ -962,10 +971,12 @@ inline fn Ledger.settle(
   stage: Stage,
 ) {
   proved require @are_levels(up_level, down_level), every shelf in shelves { shelf.sign > 0 }
-  claim @only_pairs(old self), @levels.homes == old @levels.homes, @moves_nothing(old self)
+  claim @only_pairs(old self), @levels.homes == old @levels.homes, @reshelves_nothing(old self)
 
   for ups in shelves {
-    invariant @only_pairs(old self), @moves_nothing(old self), @levels.homes == old @levels.homes
+    invariant @only_pairs(old self),
+      @reshelves_nothing(old self),
+      @levels.homes == old @levels.homes
 
     @cancel(up_level, ups, down_level, :own_downs, stage)
     @cancel(up_level, ups, down_level, :inner_downs, stage)
@@ -981,10 +992,12 @@ inline fn Ledger.cancel(
   stage: Stage,
 ) {
   proved require @are_levels(up_level, down_level), ups.sign > 0, downs.sign < 0
-  claim @only_pairs(old self), @levels.homes == old @levels.homes, @moves_nothing(old self)
+  claim @only_pairs(old self), @levels.homes == old @levels.homes, @reshelves_nothing(old self)
 
   while @levels.at(up_level).has(ups) and @levels.at(down_level).has(downs) {
-    invariant @only_pairs(old self), @moves_nothing(old self), @levels.homes == old @levels.homes
+    invariant @only_pairs(old self),
+      @reshelves_nothing(old self),
+      @levels.homes == old @levels.homes
 
     up = @pop(up_level, ups)
     down = @pop(down_level, downs)
@@ -1083,7 +1096,7 @@ fn Ledger.level_for(edit self, account: AccountId, frame: Frame) -> Id<Level> {
   level
 }
 
-fn Ledger.remove_top_level(edit self, account: AccountId) {
+fn Ledger.remove_innermost_level(edit self, account: AccountId) {
   proved require Int(account) < @accounts.size,
     @has_level(account, @account(account).levels.top),
     @levels.at(@account(account).levels.top).is_empty()

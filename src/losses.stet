@@ -6,9 +6,9 @@
 import ./calls { Frame }
 import ./ledger { Call }
 
-// A reference is loose while no field, root or owner has it. `loose` is how many of those the
+// A reference is loose while no field, root or owner has it. `loose_count` is how many of those the
 // object had just after an up, or just before a down.
-pub data Step { call: Call, frame: Frame, loose: Int }
+pub data Step { call: Call, frame: Frame, loose_count: Int }
 
 // A store drops what it replaces first, and a handover's give comes before its receive. There's
 // room between any two turns.
@@ -37,11 +37,11 @@ pub fn Pair.loss(self) -> Loss? {
 
   // Some other retain may have been for it. That doesn't excuse a steal that was never used.
   rank = if not is_too_early {
-    max(@down.loose, @up.loose)
+    max(@down.loose_count, @up.loose_count)
   } else if @up.call.is_stolen {
     1
   } else {
-    min(@down.loose, @up.loose)
+    min(@down.loose_count, @up.loose_count)
   }
 
   Loss.of(@down, @up, rank)
@@ -52,18 +52,20 @@ pub fn Pair.loss(self) -> Loss? {
 fn Pair.loss_of_source(self) -> Loss? {
   source = try @source
   if @place != :outside or (@up.call.kind == :drop and @down.call.kind == :release) { return none }
-  Loss.of(source, @up, rank: max(source.loose, @up.loose))
+  Loss.of(source, @up, rank: max(source.loose_count, @up.loose_count))
 }
 
 // An earlier down can't have used that up, apart from the release for a steal that's logged late.
 fn Pair.brings_only_reference(self) -> Bool {
-  if @up.loose != 1 or @up.call.is_shared or @down.call.is_shared { return false }
-  if @down.call.kind != :release { return @down.loose == 1 }
+  if @up.loose_count != 1 or @up.call.is_shared or @down.call.is_shared { return false }
+  if @down.call.kind != :release { return @down.loose_count == 1 }
   @place == :outside or not @up.call.is_stolen
 }
 
 fn Loss.of(down: Step, up: Step, rank: Int) -> Loss? {
-  if down.call.is_retained or min(down.loose, up.loose) <= 0 or up.turn() < down.turn() {
+  if down.call.is_retained
+      or min(down.loose_count, up.loose_count) <= 0
+      or up.turn() < down.turn() {
     return none
   }
 
@@ -79,25 +81,25 @@ pub fn Losses.new() -> Losses { Losses {} }
 pub fn Losses.size(self) -> Int { @latest.size }
 
 pub fn Losses.add(edit self, loss: Loss) {
-  edit kept = @latest.get_or_insert(loss.up.loose, loss)
+  edit kept = @latest.get_or_insert(loss.up.loose_count, loss)
   first = if loss.first.line < kept.first.line { loss.first } else { kept.first }
   if loss.up.turn() > kept.up.turn() { kept = loss }
   kept.first = first
 }
 
 // The call that took a reference from its holder, and where the reference ended up.
-pub data Move { by: Call, to: Step }
+pub data Trail { passed_by: Call, end: Step }
 
 // Each has a position in the references that are left, or in the losses.
 type Happening = appears(Size) | is_passed_on(Size) | arrives(Size)
 
 // Goes through the losses in the log's order. Each takes the newest of the references that are
-// left, or else the next one. Returns a move for the position of each that's taken.
-pub fn Losses.moves(self, left: [Step], older_count: Int) -> Map<Size, Move> {
+// left, or else the next one. Returns a trail for the position of each that's taken.
+pub fn Losses.trails(self, left: [Step], older_count: Int) -> Map<Size, Trail> {
   turns = left.map(step => step.turn()).sorted()
   losses = @latest.values()
     .filter(loss => loss.rank <= older_count + turns.partition_point(turn => turn < loss.up.turn()))
-    .sorted_by(loss => loss.up.loose)
+    .sorted_by(loss => loss.up.loose_count)
 
   var story = List<(Int, Happening)>()
   for at, step in left { story.push((step.turn(), :appears(at))) }
@@ -115,25 +117,27 @@ pub fn Losses.moves(self, left: [Step], older_count: Int) -> Map<Size, Move> {
   }
 
   story.sort_by_int(((turn, _)) => turn)
-  var loose = List<Size>(), wanting = List<Size>(), taken = Map<Size, Size>()
-  var moves = Map<Size, Move>()
+  var available = List<Size>(), wanting = List<Size>(), taken = Map<Size, Size>()
+  var trails = Map<Size, Trail>()
   for together in story.chunks_by(((turn, _)) => turn) {
     for (_, happening) in together {
       match happening {
-        :appears(reference) => loose.push(reference)
+        :appears(reference) => available.push(reference)
         :is_passed_on(loss) => wanting.push(loss)
         :arrives(loss) => if taken.get(loss) is some(reference) {
           Loss { up, first, .. } = losses[loss]
-          moves.get_or_insert(reference, Move { by: first, to: up }).to = up
-          loose.push(reference)
+          trails.get_or_insert(reference, Trail { passed_by: first, end: up }).end = up
+          available.push(reference)
         }
       }
     }
 
-    while not loose.is_empty() and wanting.pop() is some(loss) {
-      if losses[loss].up.turn() > together[0].0 { taken[loss] = loose.remove(loose.size - 1) }
+    while not available.is_empty() and wanting.pop() is some(loss) {
+      if losses[loss].up.turn() > together[0].0 {
+        taken[loss] = available.remove(available.size - 1)
+      }
     }
   }
 
-  moves
+  trails
 }

@@ -103,7 +103,12 @@ fn Books.post_movables(edit self, now: Line, runs: [Run]) {
 
     up = @call(@notebook.note(partner), runs)
     call = @call(Note { ..note_of(:release, event), is_shared: true }, runs)
-    step = Step { call: up, frame: @position.calls.frame(), loose: count + 1 - Int(references) }
+    step = Step {
+      call: up,
+      frame: @position.calls.frame(),
+      loose_count: count + 1 - Int(references),
+    }
+
     release = @ledger.add_movable(call, step, @origin(partner, runs))
     @keep_movable(object, release, references)
   }
@@ -111,7 +116,7 @@ fn Books.post_movables(edit self, now: Line, runs: [Run]) {
   @movables.noted.clear()
 }
 
-fn Books.keep_movable(edit self, object: Address, release: Movable, references: u32) {
+fn Books.keep_movable(edit self, object: Address, release: MovableRelease, references: u32) {
   claim @ledger.keeps_gaps(old @ledger)
 
   @movables.posted.add(object, release, references, @position.calls)

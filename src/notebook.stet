@@ -6,9 +6,9 @@
 // telling it about all.
 import ./addresses { Address }
 import ./batch { Line, Run, RunId, base }
+import ./fillings { NoteId }
 import ./heap { Object, SlotId, no_slot }
 import ./ledger { Kind, Origin }
-import ./tickets { NoteId }
 import ./words { Word, no_word }
 
 // A list ends in one of these. The second says that its object is in `noted` already.

@@ -38,11 +38,11 @@ pub inline fn are_last_partners(first: Note, second: Note, before: Line, runs: [
   before < runs[Int(shared)].first_line and first.kind != :receive and second.kind != :receive
 }
 
-// Whether the ledger has to see two partners, in case they're a loss. `loose` is the object's gap
-// just before them.
-pub inline fn may_be_loss(first: Note, second: Note, loose: Int, runs: [Run]) -> Bool {
+// Whether the ledger has to see two partners, in case they're a loss. `loose_count` is the object's
+// gap just before them.
+pub inline fn may_be_loss(first: Note, second: Note, loose_count: Int, runs: [Run]) -> Bool {
   if first.run == second.run { return false }
-  if second.is_up() { return second.kind is :drop | :receive and loose > 0 }
+  if second.is_up() { return second.kind is :drop | :receive and loose_count > 0 }
   is_outside = second.run < first.run or runs[Int(first.run)].last_line < second.line
   first.kind == :receive and first.twin != no_note and is_outside
 }

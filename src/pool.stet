@@ -16,7 +16,8 @@ pub fn Pile.is_empty(self) -> Bool { @top.is_none() }
 
 pub type Node<T> { pub readonly value: T, below: Id<T> }
 
-pub type Home<N> = nowhere | unused | loose | pile(N)
+// A `detached` node is in use, but isn't in any pile.
+pub type Home<N> = nowhere | unused | detached | pile(N)
 
 // How far a node is from the bottom of its stack, counting from 1.
 spec data Height { value: Int }
@@ -34,7 +35,7 @@ pub type Pool<T, N: Equal> {
   // The links go down a stack one node at a time, so they miss none of its nodes.
   claim every id in 1..@nodes.size {
     below = Int(@nodes[id].below)
-    if @homes[id] != :loose {
+    if @homes[id] != :detached {
       below < @nodes.size
         and (below == 0 or @homes[below] == @homes[id])
         and @heights[id].value == @heights[below].value + 1
@@ -43,7 +44,9 @@ pub type Pool<T, N: Equal> {
   }
   claim every a in 1..@nodes.size {
     every b in 1..@nodes.size {
-      if @homes[a] == @homes[b] and @homes[a] != :loose and @heights[a].value == @heights[b].value {
+      if @homes[a] == @homes[b]
+          and @homes[a] != :detached
+          and @heights[a].value == @heights[b].value {
         a == b
       }
     }
@@ -112,11 +115,12 @@ pub fn Pool.below(self, id: Id<T>) -> Id<T> { @nodes[Int(id)].below }
 
 // The new node is in no pile.
 pub inline fn Pool.add(edit self, take value: T) -> Id<T> {
-  claim @is_in(result, :loose), identical(@at(result), value)
+  claim @is_in(result, :detached), identical(@at(result), value)
   claim if Int(result) < old @homes.size {
-    (old self).is_in(result, :unused) and @homes == (old @homes).with_item_at(Int(result), :loose)
+    (old self).is_in(result, :unused)
+      and @homes == (old @homes).with_item_at(Int(result), :detached)
   } else {
-    @homes == old @homes + [:loose]
+    @homes == old @homes + [:detached]
   }
 
   claim every id, node in old @nodes {
@@ -132,19 +136,19 @@ pub inline fn Pool.add(edit self, take value: T) -> Id<T> {
   id = @unused
   if id.is_none() {
     @nodes.push(Node { value, below: id })
-    @homes = proof_only(@homes + [:loose])
+    @homes = proof_only(@homes + [:detached])
     @heights = proof_only(@heights + [Height { value: 0 }])
     return Id<T>(@nodes.size - 1)
   }
 
   @unused = @nodes[Int(id)].below
   @nodes[Int(id)].value = value
-  @homes = proof_only(@homes.with_item_at(Int(id), :loose))
+  @homes = proof_only(@homes.with_item_at(Int(id), :detached))
   id
 }
 
 pub fn Pool.remove(edit self, id: Id<T>) {
-  proved require @is_in(id, :loose)
+  proved require @is_in(id, :detached)
   claim @homes == (old @homes).with_item_at(Int(id), :unused), @keeps_values(old self)
   claim every pile: Pile<T> {
     every name: N {
@@ -160,7 +164,7 @@ pub fn Pool.remove(edit self, id: Id<T>) {
 }
 
 pub fn Pool.push(edit self, edit pile: Pile<T>, id: Id<T>, name: ProofOnly<N>) {
-  proved require @is_in(id, :loose), @is_pile(pile, name)
+  proved require @is_in(id, :detached), @is_pile(pile, name)
   claim @homes == (old @homes).with_item_at(Int(id), :pile(name)), @keeps_values(old self)
   claim @is_pile(pile, name), pile.top == id
   claim every other: Pile<T> {
@@ -182,7 +186,7 @@ pub fn Pool.pop(edit self, edit pile: Pile<T>, name: ProofOnly<N>) -> Id<T> {
   require not pile.is_empty()
   proved require @is_pile(pile, name)
   claim result == old pile.top, (old self).is_in(result, :pile(name)), @is_pile(pile, name)
-  claim @homes == (old @homes).with_item_at(Int(result), :loose), @keeps_values(old self)
+  claim @homes == (old @homes).with_item_at(Int(result), :detached), @keeps_values(old self)
   claim every other: Pile<T> {
     every its: N {
       if its != name and (old self).is_pile(other, its) { @is_pile(other, its) }
@@ -192,7 +196,7 @@ pub fn Pool.pop(edit self, edit pile: Pile<T>, name: ProofOnly<N>) -> Id<T> {
   id = pile.top
   pile.top = @below(id)
   pile.size -= 1
-  @homes = proof_only(@homes.with_item_at(Int(id), :loose))
+  @homes = proof_only(@homes.with_item_at(Int(id), :detached))
   id
 }
 

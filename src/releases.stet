@@ -1,24 +1,31 @@
 // The releases that may yet turn out to be for a stored reference that's about to be dropped.
 import ./addresses { Address }
 import ./calls { Calls, Frame }
-import ./ledger { Movable }
+import ./ledger { MovableRelease }
 
 // A drop chooses among this many, so that freeing a large holder doesn't take quadratic time.
 const max_searched = 8
 
 // One function's releases of each object, oldest first. Those that took a handed reference are kept
 // apart, so that no number of borrows can hide them.
-type Made { frame: Frame, by_object: Map<(Address, Bool), Deque<Movable>> = Map() }
+type Made { frame: Frame, by_object: Map<(Address, Bool), Deque<MovableRelease>> = Map() }
 
 pub type Releases {
-  made: List<Made> = [],            // The innermost function's are last.
-  pub expired: List<Movable> = [],  // These can't move any more, so the ledger may forget them.
+  made: List<Made> = [],  // The innermost function's are last.
+  // These can't move any more, so the ledger may forget them.
+  pub expired: List<MovableRelease> = [],
 }
 
 pub fn Releases.new() -> Releases { Releases {} }
 
 // Only one release can move for each reference that there is to drop.
-pub fn Releases.add(edit self, object: Address, release: Movable, references: Int, calls: Calls) {
+pub fn Releases.add(
+  edit self,
+  object: Address,
+  release: MovableRelease,
+  references: Int,
+  calls: Calls,
+) {
   @leave_returned(calls)
   if @made.last()?.frame != calls.frame() { @made.push(Made { frame: calls.frame() }) }
   key = (object, release.partner.call.kind == :receive)
@@ -31,7 +38,7 @@ pub fn Releases.add(edit self, object: Address, release: Movable, references: In
 
 // Of those that the running function made at a line or after it, takes the one with the oldest
 // partner. That's the partner that would be left if they had all come after the drop.
-pub fn Releases.take_since(edit self, object: Address, line: Int, calls: Calls) -> Movable? {
+pub fn Releases.take_since(edit self, object: Address, line: Int, calls: Calls) -> MovableRelease? {
   @leave_returned(calls)
   edit own = try @made.last()
   if own.frame != calls.frame() { return none }

@@ -198,7 +198,7 @@ fn Replay.report_surviving_holders(edit self) {
   if @excused.is_empty() { return }
   is_in_use = reached(@books.heap, object => object.count > 0)
   var slots = @excused.keys().filter(slot => is_in_use[Int(@books.heap.slot(slot).holder)])
-  slots.sort_by(slot => (@excused[slot].call.line, -@books.heap.slot(slot).ticket.line()))
+  slots.sort_by(slot => (@excused[slot].call.line, -@books.heap.slot(slot).filling.line()))
   for dangling in slots.chunks_by(slot => @excused[slot].call.line) {
     Free { subject, call } = @excused[dangling[0]]
     @findings.early_frees.push(EarlyFree { subject, free: call, holders: @holders(dangling) })
@@ -207,15 +207,15 @@ fn Replay.report_surviving_holders(edit self) {
 
 fn Replay.leaked_cycles(edit self) -> List<Cycle> {
   cycles.leaked(edit @books.edit_heap()).map(cycle => {
-    last = cycle.max_by(slot => slot.ticket.line()) else panic("an empty cycle")
+    last = cycle.max_by(slot => slot.filling.line()) else panic("an empty cycle")
     Cycle { subject: @books.subject(last.target), store: filled_by(last), size: cycle.size }
   })
 }
 
 fn filled_by(slot: Slot) -> Call {
   kind: Kind = if slot.holder == an_owner { :give } else { :store }
-  ticket = slot.ticket
-  Call { kind, line: ticket.line(), stack: ticket.stack, site: ticket.site, field: slot.name }
+  filling = slot.filling
+  Call { kind, line: filling.line(), stack: filling.stack, site: filling.site, field: slot.name }
 }
 
 fn Replay.call(edit self, kind: Kind, event: Event, runs: [Run]) -> Call {
@@ -520,7 +520,7 @@ spec fn names_slot(holder: Holder, slot: Slot) -> Bool {
     :function(_) => return false
   }
 
-  address == slot.holder and call.field == slot.name and call.line == slot.ticket.line()
+  address == slot.holder and call.field == slot.name and call.line == slot.filling.line()
 }
 
 // Empties an object's own fields, and those of the dying objects that point to it.

@@ -3,7 +3,7 @@ part of ledger
 
 // Whether an entry is on its way to a shelf, or to its partner.
 spec fn Ledger.is_in_hand(self, entry: Id<Entry>) -> Bool {
-  @entries.is_in(entry, :loose) and not @entries.at(entry).is_ticket
+  @entries.is_in(entry, :detached) and not @entries.at(entry).is_ticket
 }
 
 spec fn Ledger.has_level(self, account: AccountId, level: Id<Level>) -> Bool {
@@ -52,7 +52,7 @@ spec fn Ledger.keeps_totals(self, was: Ledger) -> Bool {
 // Entries that were on shelves may have been paired or passed up, and that's all.
 spec fn Ledger.only_pairs(self, was: Ledger) -> Bool {
   @keeps_gaps(was) and @keeps_calls(was) and every id, home in was.entries.homes {
-    if home == :loose { @entries.homes[id] == :loose }
+    if home == :detached { @entries.homes[id] == :detached }
   }
 }
 
@@ -76,7 +76,7 @@ spec fn Ledger.has_out(self, was: Ledger, account: AccountId, count: Int) -> Boo
   @adds(was, account, -count) and @keeps_marks(was) and @accounts.get(Int(account))?.downs == 0
 }
 
-// The account's top level isn't empty.
+// The account's innermost level isn't empty.
 spec fn Ledger.is_trimmed(self, account: AccountId) -> Bool {
   Int(account) < @accounts.size
     and (@accounts[Int(account)].levels.is_empty()
@@ -106,13 +106,13 @@ spec fn Ledger.keeps_frames(self, was: Ledger, except: Int) -> Bool {
 }
 
 // Each entry has been paired, or is where it was.
-spec fn Ledger.moves_nothing(self, was: Ledger) -> Bool {
+spec fn Ledger.reshelves_nothing(self, was: Ledger) -> Bool {
   @keeps_frames(was, except: 0)
     and @entries.homes.size == was.entries.homes.size
     and every id, home in @entries.homes { home == was.entries.homes[id] or home == :unused }
 }
 
-spec fn Ledger.only_moves(self, was: Ledger, level: Id<Level>) -> Bool {
+spec fn Ledger.only_reshelves(self, was: Ledger, level: Id<Level>) -> Bool {
   @keeps_frames(was, except: Int(level))
     and @entries.homes.size == was.entries.homes.size
     and every id, home in @entries.homes {

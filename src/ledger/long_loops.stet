@@ -28,7 +28,7 @@ fn Ledger.limit_open_pairs(
   calls: Calls,
 ) {
   proved require @has_level(account, level), downs.sign < 0
-  claim @only_pairs(old self), @levels.homes == old @levels.homes, @moves_nothing(old self)
+  claim @only_pairs(old self), @levels.homes == old @levels.homes, @reshelves_nothing(old self)
 
   if @size(level, downs) <= 2 * @max_open_pairs { return }
   top = @account(account).levels.top
@@ -53,7 +53,7 @@ fn Ledger.cancel_oldest(
   calls: Calls,
 ) {
   proved require @are_levels(up_level, down_level), ups.sign > 0, downs.sign < 0
-  claim @only_pairs(old self), @levels.homes == old @levels.homes, @moves_nothing(old self)
+  claim @only_pairs(old self), @levels.homes == old @levels.homes, @reshelves_nothing(old self)
 
   if min(@size(up_level, ups), @size(down_level, downs)) > 2 * @max_open_pairs {
     @cancel_below(@max_open_pairs, up_level, ups, down_level, downs, calls)
@@ -72,7 +72,7 @@ fn Ledger.cancel_below(
 ) {
   proved require @are_levels(up_level, down_level), ups.sign > 0, downs.sign < 0
   decreases spared
-  claim @only_pairs(old self), @levels.homes == old @levels.homes, @moves_nothing(old self)
+  claim @only_pairs(old self), @levels.homes == old @levels.homes, @reshelves_nothing(old self)
   claim @keeps_marks(old self)
 
   if spared > 0 {
