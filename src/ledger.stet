@@ -6,13 +6,18 @@
 //
 // A return does no work here. An object's calls are only passed up when it's next used, and then
 // they go straight to the nearest frame that's still running.
+//
+// This file has the accounts, and pairs a function's own calls as they're recorded. Each other job
+// has a part of its own.
 import ./addresses { Address, null }
 import ./calls { Calls, Frame, Snapshot, Stack, top_level }
 import ./losses { Losses, Pair, Place, Step }
 import ./pool { Home, Id, Pile, Pool, top_of_pile }
 import ./words { Word, no_word }
 
-part ledger/long_loops, proofs/ledger
+part ledger/settling, ledger/auditing, ledger/lost_references, ledger/long_loops
+part next_event/store_in_ledger, next_event/release_in_ledger
+part proofs/ledger
 
 // A reference that appears needs a retain, so it moves the gap as a release does. One that goes
 // away needs a release, so it moves the gap as a retain does. A handover is a give in one place
@@ -57,22 +62,6 @@ pub data Origin { kind: Kind, function: Word, site: Word }
 // A call that has no partner. Only a drop or a receive has an origin.
 pub data Blame { call: Call, origin: Origin? = none }
 
-// What's left in an account. `held` has the references that were handed to a frame that's still
-// running. They're real, so they aren't blamed. `suspect` is the last call that closing the account
-// paired with a reference of a caller that's still running.
-pub data Remainder { blames: List<Blame> = [], held: List<Call> = [], suspect: Call? = none }
-
-// Whether there's just one call for each step of a gap, and all of them go its way.
-pub spec fn Remainder.accounts_for(self, gap: Int) -> Bool {
-  @blames.size + @held.size == gap.abs() and @goes_with(gap)
-}
-
-spec fn Remainder.goes_with(self, gap: Int) -> Bool {
-  (every call in @held { gap > 0 and call.kind == :receive }) and every blame in @blames {
-    blame.call.kind.sign == if gap > 0 { 1 } else { -1 }
-  }
-}
-
 pub fn Blame.of(call: Call) -> Blame { Blame { call } }
 
 pub fn Origin.of(call: Call, calls: Calls) -> Origin {
@@ -106,9 +95,6 @@ fn Entry.step(self) -> Step {
 pub type Ticket = distinct u32
 
 fn entry_of(ticket: Ticket) -> Id<Entry> { Id<Entry>(u32(ticket)) }
-
-// A release that has a partner for now. The ticket stands for that partner's reference.
-pub data MovableRelease { call: Call, partner: Step, ticket: Ticket }
 
 // A frame's own calls are kept apart from those that the functions it called left unmatched. The
 // references that it was handed are apart too, since it really holds them for as long as it runs.
@@ -150,14 +136,8 @@ type Account {
   is_changed: Bool = false,
 }
 
-// How things stand with the function whose calls are being paired.
-type Stage = running | returned | returned_in_balance
-
 // Where an entry waits for its partner.
 type Spot { account: AccountId, level: Id<Level>, shelf: Shelf }
-
-// A call that had no partner at a checkpoint, and got one afterward.
-pub data LatePair { object: Address, blame: Blame, partner: Call }
 
 pub type Ledger {
   max_open_pairs: Size,
@@ -337,34 +317,6 @@ pub fn Ledger.record(edit self, account: AccountId, call: Call, origin: Origin, 
   if call.kind == :retain and @waiting == account { @stop_waiting(calls, is_retained: true) }
 }
 
-// If the store or the give at this line is in a function that holds a handed reference, it isn't
-// paired until its retain has been recorded. Any other event has to `stop_waiting` first.
-pub fn Ledger.expect_retain_after(edit self, line: Int) { @waiting_line = line }
-
-pub fn Ledger.waiting_object(self) -> Address? { @account(try @waiting).object }
-
-// Enters the call that's waiting as though it had only just been made.
-pub fn Ledger.stop_waiting(edit self, calls: Calls, is_retained: Bool = false) {
-  claim @keeps_gaps(old self)
-
-  account = @waiting.take() else panic("no call is waiting")
-  @waiting_line = 0
-  @mark_changed(account)
-  level = @innermost_level(account)
-  down = @pop(level, :own_downs)
-
-  // The retain counts as having come before the receive that goes with a give, too.
-  if is_retained { @entries.at(@entries.at(down).twin).loose_count += 1 }
-  @add_down(account, level, down, calls)
-}
-
-// Says that the store at this line, if it has no partner yet, is about to get its retain.
-pub fn Ledger.mark_retained(edit self, account: AccountId, line: Int) {
-  newest = @levels.at(@account(account).levels.top).pile(:own_downs).top
-  edit call = @entries.at(newest).call
-  if call.line == line and call.kind == :store { call.is_retained = true }
-}
-
 // Records a store or a give, which the running function or its caller makes.
 pub fn Ledger.deposit(edit self, account: AccountId, call: Call, calls: Calls) -> Ticket {
   proved require @object(account) != null, call.kind != :free
@@ -399,91 +351,6 @@ pub fn Ledger.redeem(edit self, ticket: Ticket) -> Origin? {
   if not twin.is_none() { return none }
   @discard(ticket)
   origin
-}
-
-// Records a release by the running function, which can be moved if that holds a handed reference.
-pub fn Ledger.record_movable(
-  edit self,
-  account: AccountId,
-  call: Call,
-  calls: Calls,
-) -> MovableRelease? {
-  proved require @object(account) != null, call.kind == :release
-  claim @adds(old self, account, -1)
-
-  @catch_up(account, calls)
-  if @has_handed(account, calls.frame()) != true {
-    @record(account, call, Origin.of(call, calls), calls)
-    return none
-  }
-
-  level = @account(account).levels.top
-  partner = @entries.at(@levels.at(level).pile(@latest_own(level)).top).step()
-  @movable_count += 1
-  MovableRelease { call, partner, ticket: @deposit(account, call, calls) }
-}
-
-// Pairs a release with the drop that has just been recorded, and gives its first partner back.
-pub fn Ledger.move_release(edit self, account: AccountId, release: MovableRelease, calls: Calls) {
-  require release.call.kind == :release, release.partner.call.kind.sign > 0
-  proved require @object(account) != null
-  claim @keeps_gaps(old self)
-
-  @record(account, release.call, Origin.of(release.call, calls), calls)
-  up = entry_of(release.ticket)
-  @use_up(release.ticket)
-  (@entries.at(up).call, @entries.at(up).account) = (release.partner.call, account)
-  @post(account, up, calls.frame(), calls)
-  @entries.at(up).loose_count = release.partner.loose_count
-  @movable_count -= 1
-}
-
-// Whether the running function has a down from after a line, and holds a handed reference.
-pub fn Ledger.can_retry(self, account: AccountId, line: Int, calls: Calls) -> Bool {
-  level = @account(account).levels.top
-  @top_line(level, :own_downs) > line and @has_handed(account, calls.frame()) == true
-}
-
-// Enters that down again. If it's a release, it can be moved in its turn.
-pub fn Ledger.retry(edit self, account: AccountId, calls: Calls) -> MovableRelease? {
-  proved require @object(account) != null
-  claim @keeps_gaps(old self)
-
-  @mark_changed(account)
-  level = @innermost_level(account)
-  down = @pop(level, :own_downs)
-  call = @entries.at(down).call
-  if call.kind == :release {
-    @entries.remove(down)
-    return @record_movable(account, call, calls)
-  }
-
-  // The event after it has come already, so it mustn't wait for a retain now.
-  if call.line == @waiting_line { @waiting_line = 0 }
-  @add_down(account, level, down, calls)
-  none
-}
-
-// Takes a movable release that cancelled with its partner before the ledger was told of either.
-pub fn Ledger.add_movable(edit self, call: Call, partner: Step, origin: Origin) -> MovableRelease {
-  claim @keeps_gaps(old self)
-
-  id = @entries.add(Entry { call, origin, account: AccountId(0), is_ticket: true })
-  @movable_count += 1
-  MovableRelease { call, partner, ticket: Ticket(u32(id)) }
-}
-
-// Leaves some releases with the partners that they have, and empties the list.
-pub fn Ledger.forget(edit self, edit releases: List<MovableRelease>) {
-  claim @keeps_gaps(old self)
-
-  while releases.pop() is some(release) {
-    id = entry_of(release.ticket)
-    edit source = @entries.at(@entries.at(id).twin)
-    if source.twin == id { source.twin = 0 }
-    @discard(release.ticket)
-    @movable_count -= 1
-  }
 }
 
 // A function's stack is never the same as its caller's.
@@ -569,11 +436,6 @@ inline fn Ledger.latest_own(self, level: Id<Level>) -> Shelf {
   if @top_line(level, :handed) > @top_line(level, :own_ups) { :handed } else { :own_ups }
 }
 
-// A store that replaces its own object pairs with that drop, wherever its retain is.
-inline fn Ledger.should_wait(self, level: Id<Level>, line: Int) -> Bool {
-  line == @waiting_line and @levels.at(level).has(:handed) and @top_line(level, :own_ups) != line
-}
-
 inline fn Ledger.shelve(edit self, level: Id<Level>, shelf: Shelf, entry: Id<Entry>) {
   proved require @is_changed(@entries.at(entry).account)
     or (shelf.sign > 0 and @accounts.get(Int(@entries.at(entry).account))?.downs == 0)
@@ -625,206 +487,6 @@ fn Ledger.top_line(self, level: Id<Level>, shelf: Shelf) -> Int {
   @entries.at(@levels.at(level).pile(shelf).top).call.line
 }
 
-// Leaves each account with only the calls that make up its gap, and returns the objects that have
-// none left. The accounts that haven't changed are like that already.
-pub fn Ledger.checkpoint(edit self, line: Int, calls: Calls) -> List<Address> {
-  claim @keeps_gaps(old self), every account: AccountId { @is_settled(account) }
-
-  var balanced = List<Address>()
-  for i in 0..@changed.size {
-    invariant @keeps_gaps(old self)
-
-    account = @changed[i]
-    @audit(account, calls)
-    @account(account).is_changed = false
-    Account { object, ups, downs, .. } = @account(account)
-    if object != null and ups == downs { balanced.push(object) }
-  }
-
-  @changed.clear()
-  if not @losses.is_empty() { @losses = Map() }
-  @checkpoint_line = line
-  @checkpoint_frames.update(calls)
-  balanced
-}
-
-pub fn Ledger.has_late_pairs(self) -> Bool { not @late_pairs.is_empty() }
-pub fn Ledger.take_late_pairs(edit self) -> List<LatePair> { @late_pairs.take() }
-
-// Ends an account, and returns the calls that are left, in the log's order. Its tickets
-// can't be withdrawn after this.
-pub fn Ledger.close(edit self, account: AccountId, calls: Calls) -> Remainder {
-  proved require @object(account) != null
-  claim result.accounts_for((old self).gap(account)), @keeps_others(old self, account)
-
-  @audit(account, calls)
-  @close_settled(account, calls)
-}
-
-fn Ledger.close_settled(edit self, account: AccountId, calls: Calls) -> Remainder {
-  proved require @object(account) != null, @is_settled(account)
-  claim result.accounts_for((old self).gap(account)), @keeps_others(old self, account)
-
-  // A reference that was handed to a function isn't blamed while that function runs.
-  claim every blame in result.blames { (old self).may_blame(blame.call, calls) }
-
-  var left = Remainder { suspect: @suspect }
-  while not @account(account).levels.is_empty() {
-    invariant @is_closing(old self, account, left), @spares_held(old self, left, calls)
-
-    level = @account(account).levels.top
-    proof top_of_pile(@levels, @account(account).levels, account)
-    for done, shelf in Shelf.all {
-      invariant @is_closing(old self, account, left),
-        @spares_held(old self, left, calls),
-        @has_level(account, level),
-        level == @account(account).levels.top
-      invariant every at in 0..done { @levels.at(level).piles[at].is_empty() }
-
-      while @levels.at(level).has(shelf) {
-        invariant @is_closing(old self, account, left),
-          @spares_held(old self, left, calls),
-          @has_level(account, level),
-          level == @account(account).levels.top
-        invariant every at in 0..done { @levels.at(level).piles[at].is_empty() }
-
-        id = @pop(level, shelf)
-        entry = @entries.at(id)
-        if shelf == :handed { left.held.push(entry.call) } else { left.blames.push(entry.blame()) }
-
-        @entries.remove(id)
-      }
-    }
-
-    @remove_innermost_level(account)
-  }
-
-  proof no_levels_no_calls(self, account)
-  prove left.accounts_for((old self).gap(account))
-  _ = @close_if_empty(account)
-  left.blames.sort_by_int(blame => blame.call.line)
-  left
-}
-
-// Ends an account that has no calls left. Its tickets can still be redeemed.
-pub fn Ledger.close_if_empty(edit self, account: AccountId) -> Bool {
-  proved require @object(account) != null
-  claim if result {
-    (old self).gap(account) == 0 and @keeps_others(old self, account)
-  } else {
-    @keeps_gaps(old self)
-  }
-
-  if @account(account).ups > 0 or @account(account).downs > 0 { return false }
-  @remove_empty_levels(account)
-  proof no_calls_no_levels(self, account)
-  if not @losses.is_empty() and @movable_count == 0 {
-    @losses.swap_remove(@account(account).object)
-  }
-
-  if not @early_pairs.is_empty() { @early_pairs.swap_remove(account) }
-  @account(account).object = null
-  @unused_accounts.push(account)
-  true
-}
-
-// Leaves an account with just the calls that make up its gap.
-fn Ledger.audit(edit self, account: AccountId, calls: Calls) {
-  claim @keeps_gaps(old self),
-    @is_settled(account),
-    @keeps_marks(old self),
-    @changed == old @changed
-
-  @catch_up(account, calls)
-  @reopen_handed(account)
-  @reconcile(account, calls)
-  @follow_losses(account, calls)
-}
-
-// Pairs all that can be paired, in the frames that are still running too. What those frames were
-// handed goes last, as they may still hold it.
-fn Ledger.reconcile(edit self, account: AccountId, calls: Calls) {
-  claim @only_pairs(old self), @is_settled(account), @keeps_held(old self, calls)
-
-  @suspect = none  // The pairs so far were in frames that have returned.
-  @settle_across(account, [:own_ups, :inner_ups], other_ups: @account(account).handed)
-  @settle_across(account, [:handed], other_ups: 0)
-  @remove_empty_levels(account)
-}
-
-// Moves each reference that was passed on and lost to the function that last received or dropped
-// it. Only those since the last checkpoint can have been taken, and one older for each loss.
-fn Ledger.follow_losses(edit self, account: AccountId, calls: Calls) {
-  proved require Int(account) < @accounts.size, @is_settled(account)
-  claim @keeps_gaps(old self),
-    @is_settled(account),
-    @keeps_marks(old self),
-    @changed == old @changed
-
-  object = @account(account).object
-  if object == null or @losses.is_empty() { return }
-  losses = @losses.swap_remove(object) else return
-  if @has_downs(account) { return }
-
-  var left = List<Entry>(), checked = 0
-  while @account(account).ups > 0 and checked < losses.size() {
-    invariant @has_out(old self, account, left.size)
-
-    entry = @take_newest_up(account)
-    checked += Int(entry.call.line < @checkpoint_line)
-    left.push(entry)
-  }
-
-  left.reverse()
-  trails = losses.trails(left.map(entry => entry.step()), older_count: @account(account).ups)
-  for at, trail in trails {
-    @note_if_late(left[at], partner: trail.passed_by)
-    left[at] = Entry { ..left[at], call: trail.end.call, frame: trail.end.frame }
-  }
-
-  // A frame's own calls go back in the log's order, and the others as they were.
-  left.sort_by(entry => {
-    running = calls.nearest_running(entry.frame)
-    (running, if running == entry.frame { entry.call.line } else { 0 })
-  })
-
-  for done, entry in left {
-    invariant @has_out(old self, account, left.size - done)
-
-    @put_back(account, entry, calls)
-  }
-}
-
-// Takes the newest of the ups that are on top of the innermost level's shelves.
-fn Ledger.take_newest_up(edit self, account: AccountId) -> Entry {
-  proved require @object(account) != null, not @has_downs(account)
-  claim @has_out(old self, account, 1)
-
-  level = @innermost_level(account)
-  var newest = Shelf.handed
-  for shelf in [Shelf.own_ups, :inner_ups] {
-    if @top_line(level, shelf) > @top_line(level, newest) { newest = shelf }
-  }
-
-  id = @pop(level, newest)
-  entry = @entries.at(id)
-  @entries.remove(id)
-  @remove_empty_levels(account)
-  entry
-}
-
-fn Ledger.put_back(edit self, account: AccountId, up: Entry, calls: Calls) {
-  require up.call.kind.sign > 0
-  proved require @object(account) != null, not @has_downs(account)
-  claim @has_out(old self, account, -1)
-  claim if up.call.kind == :receive and calls.is_running(up.frame) { @holds(up.call, calls) }
-
-  running = calls.nearest_running(up.frame)
-  shelf: Shelf = if running == up.frame { own_shelf(up.call.kind) } else { :inner_ups }
-  level = @level_for(account, running)
-  @shelve(level, shelf, @entries.add(Entry { ..up, account, is_ticket: false }))
-}
-
 // Those that are below a level with calls have to wait.
 inline fn Ledger.remove_empty_levels(edit self, account: AccountId) {
   claim @keeps_totals(old self),
@@ -837,173 +499,6 @@ inline fn Ledger.remove_empty_levels(edit self, account: AccountId) {
     if top.is_none() or not @levels.at(top).is_empty() { return }
     proof top_of_pile(@levels, @account(account).levels, account)
     @remove_innermost_level(account)
-  }
-}
-
-// Pairs the ups on some shelves with any downs, first within a level and then between levels. It
-// works outward and stops as soon as either runs out, so that a deep stack costs nothing extra.
-fn Ledger.settle_across(edit self, account: AccountId, shelves: [Shelf], other_ups: u32) {
-  proved require Int(account) < @accounts.size, every shelf in shelves { shelf.sign > 0 }
-  claim @only_pairs(old self)
-  claim if other_ups == 0 { @is_settled(account) }
-  claim @reshelves_nothing(old self)
-
-  var up = @account(account).levels.top, down = up
-  while @account(account).ups > other_ups and @account(account).downs > 0 {
-    invariant @only_pairs(old self), @reshelves_nothing(old self)
-    invariant up.is_none() or @has_level(account, up), down.is_none() or @has_level(account, down)
-
-    if up.is_none() or down.is_none() { panic("the totals count calls that no level has") }
-    @settle(up, shelves, up, :running)
-    @settle(down, shelves, down, :running)
-    @settle(up, shelves, down, :running)
-    if shelves.any(shelf => @levels.at(up).has(shelf)) {
-      down = @levels.below(down)
-    } else if shelves.has(:handed) {
-      up = @levels.below(up)
-    } else {
-      up = @take_shortcut(up)
-    }
-  }
-}
-
-// Levels that only have handed references outlast a checkpoint, so each search that passes them
-// halves the way for the next.
-fn Ledger.take_shortcut(edit self, from: Id<Level>) -> Id<Level> {
-  to = @levels.at(from).shortcut
-  if not to.is_none() and not @levels.at(to).has(:own_ups) and not @levels.at(to).has(:inner_ups) {
-    @levels.at(from).shortcut = @levels.at(to).shortcut
-  }
-
-  to
-}
-
-// Passes up what's left in the frames that have returned since the object was last used.
-pub fn Ledger.catch_up(edit self, account: AccountId, calls: Calls) {
-  claim @only_pairs(old self), @keeps_held(old self, calls)
-
-  while not @account(account).levels.is_empty() {
-    invariant @only_pairs(old self), @keeps_held(old self, calls)
-
-    proof top_of_pile(@levels, @account(account).levels, account)
-    level = @account(account).levels.top
-    running = calls.nearest_running(@levels.at(level).frame)
-    if running == @levels.at(level).frame { return }
-
-    own_ups = @size(level, :handed) + @size(level, :own_ups)
-    stage: Stage = if own_ups == @size(level, :own_downs) {
-      :returned_in_balance
-    } else {
-      :returned
-    }
-
-    @cancel(level, :own_ups, level, :own_downs, stage)
-    @settle(level, [:handed, :own_ups, :inner_ups], level, stage)
-    has_downs = @levels.at(level).has(:own_downs) or @levels.at(level).has(:inner_downs)
-    @pass_up(account, level, running)
-    caller = @account(account).levels.top
-    proof top_of_pile(@levels, @account(account).levels, account)
-    if has_downs and not caller.is_none() {
-      @limit_open_pairs(account, caller, :inner_downs, calls)
-    }
-  }
-}
-
-// Adds what the innermost level's function left unmatched, which is all ups or all downs, to its
-// caller's.
-fn Ledger.pass_up(edit self, account: AccountId, level: Id<Level>, caller: Frame) {
-  proved require @has_level(account, level)
-  claim @only_pairs(old self), @only_reshelves(old self, level)
-
-  @account(account).handed -= @levels.at(level).pile(:handed).size
-  @reshelve(level, :own_ups, level, :inner_ups)
-  @reshelve(level, :handed, level, :inner_ups)
-  @reshelve(level, :own_downs, level, :inner_downs)
-
-  prove @only_reshelves(old self, level)
-  below = @levels.below(level)
-  if below.is_none() or @levels.at(below).frame < caller {
-    @levels.at(level).frame = caller
-  } else {
-    // As with a frame's own calls, only the downs that come after an up are paired with it now.
-    @cancel(below, :inner_ups, level, :inner_downs, :returned)
-    prove @only_reshelves(old self, level)
-    @reshelve(level, :inner_ups, below, :inner_ups)
-    prove @only_reshelves(old self, level)
-    @reshelve(level, :inner_downs, below, :inner_downs)
-  }
-
-  @remove_empty_levels(account)
-}
-
-// Puts all that's on one shelf on top of another.
-inline fn Ledger.reshelve(
-  edit self,
-  from_level: Id<Level>,
-  from: Shelf,
-  to_level: Id<Level>,
-  to: Shelf,
-) {
-  proved require @are_levels(from_level, to_level),
-    from.sign == to.sign,
-    to != :handed,
-    from_level != to_level or from != to
-  claim @only_pairs(old self),
-    @levels.homes == old @levels.homes,
-    @only_reshelves(old self, from_level)
-
-  spec (source, target) = (@spot(from_level, from), @spot(to_level, to))
-  moved = replace(edit @levels.at(from_level).pile(from), Pile.empty<Entry>())
-  @entries.push_all(
-    edit @levels.at(to_level).pile(to),
-    moved,
-    proof_only(target),
-    proof_only(source),
-  )
-}
-
-// Pairs the ups on some shelves of one level with the downs of another, until either runs out.
-inline fn Ledger.settle(
-  edit self,
-  up_level: Id<Level>,
-  shelves: [Shelf],
-  down_level: Id<Level>,
-  stage: Stage,
-) {
-  proved require @are_levels(up_level, down_level), every shelf in shelves { shelf.sign > 0 }
-  claim @only_pairs(old self), @levels.homes == old @levels.homes, @reshelves_nothing(old self)
-
-  for ups in shelves {
-    invariant @only_pairs(old self),
-      @reshelves_nothing(old self),
-      @levels.homes == old @levels.homes
-
-    @cancel(up_level, ups, down_level, :own_downs, stage)
-    @cancel(up_level, ups, down_level, :inner_downs, stage)
-  }
-}
-
-inline fn Ledger.cancel(
-  edit self,
-  up_level: Id<Level>,
-  ups: Shelf,
-  down_level: Id<Level>,
-  downs: Shelf,
-  stage: Stage,
-) {
-  proved require @are_levels(up_level, down_level), ups.sign > 0, downs.sign < 0
-  claim @only_pairs(old self), @levels.homes == old @levels.homes, @reshelves_nothing(old self)
-
-  while @levels.at(up_level).has(ups) and @levels.at(down_level).has(downs) {
-    invariant @only_pairs(old self),
-      @reshelves_nothing(old self),
-      @levels.homes == old @levels.homes
-
-    up = @pop(up_level, ups)
-    down = @pop(down_level, downs)
-    if ups != :inner_ups { @note_if_suspect(down, partner: up) }
-    if @entries.at(up).call.kind is :drop | :receive { @note_if_lost(up, ups, down, stage) }
-    @pair(up, down)
   }
 }
 
@@ -1026,49 +521,6 @@ fn Ledger.pair(edit self, up: Id<Entry>, down: Id<Entry>) {
 
   @entries.remove(up)
   @entries.remove(down)
-}
-
-// A handed reference was a real one at the checkpoint, if its function was running then.
-pub inline fn Ledger.is_late(self, step: Step) -> Bool {
-  step.call.line <= @checkpoint_line
-    and not (step.call.kind == :receive and @checkpoint_frames.has(step.frame))
-}
-
-inline fn Ledger.note_if_late(edit self, entry: Entry, partner: Call) {
-  if not @is_late(entry.step()) { return }
-  object = @account(entry.account).object
-  @late_pairs.push(LatePair { object, blame: entry.blame(), partner })
-}
-
-fn Ledger.note_if_lost(edit self, id: Id<Entry>, shelf: Shelf, partner: Id<Entry>, stage: Stage) {
-  (up, down) = (@entries.at(id), @entries.at(partner))
-  place: Place = if shelf == :inner_ups or down.frame < up.frame {
-    :outside
-  } else if down.frame > up.frame or stage == :running {
-    :inside
-  } else {
-    :own
-  }
-
-  // A function that returns in balance has lost nothing (rule 4 in NOTES.md).
-  if place == :own and stage == :returned_in_balance { return }
-  (source, sequel) = (@twin_step(up), @twin_step(down))
-  loss = Pair { up: up.step(), down: down.step(), place, source, sequel }.loss() else return
-  if loss.down.call.line < @checkpoint_line { return }
-  @losses.get_or_insert(@account(up.account).object, Losses.new()).add(loss)
-}
-
-fn Ledger.twin_step(self, entry: Entry) -> Step? {
-  twin = @entries.at(entry.twin)
-  if entry.twin.is_none() or twin.is_ticket { none } else { twin.step() }
-}
-
-// If a frame is still running, it's a caller of every frame that began after it.
-inline fn Ledger.note_if_suspect(edit self, id: Id<Entry>, partner: Id<Entry>) {
-  (down, up) = (@entries.at(id), @entries.at(partner))
-  if up.call.kind != :drop and up.frame < down.frame and down.call.line > (@suspect?.line else 0) {
-    @suspect = down.call
-  }
 }
 
 // Finds or adds the level of the running function or of its caller. The caller's is below the
