@@ -151,7 +151,6 @@ pub type Ledger {
   checkpoint_frames: Snapshot = Snapshot.new(),
   late_pairs: List<LatePair> = [],
   losses: Map<Address, Losses> = Map(),  // Those since the last checkpoint.
-  suspect: Call? = none,                 // This only has a meaning just after `reconcile`.
   movable_count: Int = 0,                // How many releases may still give their partners back.
   waiting_line: Int = 0,                 // That of a store or a give that may wait for its retain.
   waiting: AccountId? = none,            // The account in which it does.

@@ -30,7 +30,7 @@ pub fn Ledger.checkpoint(edit self, line: Int, calls: Calls) -> List<Address> {
     invariant @keeps_gaps(old self)
 
     account = @changed[i]
-    @audit(account, calls)
+    _ = @audit(account, calls)
     @account(account).is_changed = false
     Account { object, ups, downs, .. } = @account(account)
     if object != null and ups == downs { balanced.push(object) }
@@ -65,8 +65,8 @@ pub fn Ledger.close(edit self, account: AccountId, calls: Calls) -> Remainder {
   proved require @object(account) != null
   claim result.accounts_for((old self).gap(account)), @keeps_others(old self, account)
 
-  @audit(account, calls)
-  @close_settled(account, calls)
+  suspect = @audit(account, calls)
+  Remainder { ..@close_settled(account, calls), suspect }
 }
 
 fn Ledger.close_settled(edit self, account: AccountId, calls: Calls) -> Remainder {
@@ -76,7 +76,7 @@ fn Ledger.close_settled(edit self, account: AccountId, calls: Calls) -> Remainde
   // A reference that was handed to a function isn't blamed while that function runs.
   claim every blame in result.blames { (old self).may_blame(blame.call, calls) }
 
-  var left = Remainder { suspect: @suspect }
+  var left = Remainder {}
   while not @account(account).levels.is_empty() {
     invariant @is_closing(old self, account, left), @spares_held(old self, left, calls)
 
@@ -136,8 +136,8 @@ pub fn Ledger.close_if_empty(edit self, account: AccountId) -> Bool {
   true
 }
 
-// Leaves an account with just the calls that make up its gap.
-fn Ledger.audit(edit self, account: AccountId, calls: Calls) {
+// Leaves an account with just the calls that make up its gap, and returns its suspect.
+fn Ledger.audit(edit self, account: AccountId, calls: Calls) -> Call? {
   claim @keeps_gaps(old self),
     @is_settled(account),
     @keeps_marks(old self),
@@ -145,6 +145,7 @@ fn Ledger.audit(edit self, account: AccountId, calls: Calls) {
 
   @catch_up(account, calls)
   @reopen_handed(account)
-  @reconcile(account, calls)
+  suspect = @reconcile(account, calls)
   @follow_losses(account, calls)
+  suspect
 }

@@ -26,8 +26,9 @@ pub fn Ledger.catch_up(edit self, account: AccountId, calls: Calls) {
       :returned
     }
 
-    @cancel(level, :own_ups, level, :own_downs, stage)
-    @settle(level, [:handed, :own_ups, :inner_ups], level, stage)
+    // A function that has returned makes no suspect of its helpers.
+    _ = @cancel(level, :own_ups, level, :own_downs, stage)
+    _ = @settle(level, [:handed, :own_ups, :inner_ups], level, stage)
     has_downs = @levels.at(level).has(:own_downs) or @levels.at(level).has(:inner_downs)
     @pass_up(account, level, running)
     caller = @account(account).levels.top
@@ -55,7 +56,7 @@ fn Ledger.pass_up(edit self, account: AccountId, level: Id<Level>, caller: Frame
     @levels.at(level).frame = caller
   } else {
     // As with a frame's own calls, only the downs that come after an up are paired with it now.
-    @cancel(below, :inner_ups, level, :inner_downs, :returned)
+    _ = @cancel(below, :inner_ups, level, :inner_downs, :returned)
     prove @only_reshelves(old self, level)
     @reshelve(level, :inner_ups, below, :inner_ups)
     prove @only_reshelves(old self, level)
@@ -92,33 +93,36 @@ inline fn Ledger.reshelve(
 }
 
 // Pairs all that can be paired, in the frames that are still running too. What those frames were
-// handed goes last, as they may still hold it.
-fn Ledger.reconcile(edit self, account: AccountId, calls: Calls) {
+// handed goes last, as they may still hold it. Returns the suspect, which is the last call that
+// took a reference of one of its function's callers.
+fn Ledger.reconcile(edit self, account: AccountId, calls: Calls) -> Call? {
   claim @only_pairs(old self), @is_settled(account), @keeps_held(old self, calls)
 
-  @suspect = none  // The pairs so far were in frames that have returned.
-  @settle_across(account, [:own_ups, :inner_ups], other_ups: @account(account).handed)
-  @settle_across(account, [:handed], other_ups: 0)
+  first = @settle_across(account, [:own_ups, :inner_ups], other_ups: @account(account).handed)
+  second = @settle_across(account, [:handed], other_ups: 0)
   @remove_empty_levels(account)
+  later(first, second)
 }
 
 // Pairs the ups on some shelves with any downs, first within a level and then between levels. It
 // works outward and stops as soon as either runs out, so that a deep stack costs nothing extra.
-fn Ledger.settle_across(edit self, account: AccountId, shelves: [Shelf], other_ups: u32) {
+// Like `settle` and `cancel`, it returns the last suspect among its pairs.
+fn Ledger.settle_across(edit self, account: AccountId, shelves: [Shelf], other_ups: u32) -> Call? {
   proved require Int(account) < @accounts.size, every shelf in shelves { shelf.sign > 0 }
   claim @only_pairs(old self)
   claim if other_ups == 0 { @is_settled(account) }
   claim @reshelves_nothing(old self)
 
   var up = @account(account).levels.top, down = up
+  var suspect: Call? = none
   while @account(account).ups > other_ups and @account(account).downs > 0 {
     invariant @only_pairs(old self), @reshelves_nothing(old self)
     invariant up.is_none() or @has_level(account, up), down.is_none() or @has_level(account, down)
 
     if up.is_none() or down.is_none() { panic("the totals count calls that no level has") }
-    @settle(up, shelves, up, :running)
-    @settle(down, shelves, down, :running)
-    @settle(up, shelves, down, :running)
+    suspect = later(suspect, @settle(up, shelves, up, :running))
+    suspect = later(suspect, @settle(down, shelves, down, :running))
+    suspect = later(suspect, @settle(up, shelves, down, :running))
     if shelves.any(shelf => @levels.at(up).has(shelf)) {
       down = @levels.below(down)
     } else if shelves.has(:handed) {
@@ -127,6 +131,8 @@ fn Ledger.settle_across(edit self, account: AccountId, shelves: [Shelf], other_u
       up = @take_shortcut(up)
     }
   }
+
+  suspect
 }
 
 // Levels that only have handed references outlast a checkpoint, so each search that passes them
@@ -147,18 +153,21 @@ inline fn Ledger.settle(
   shelves: [Shelf],
   down_level: Id<Level>,
   stage: Stage,
-) {
+) -> Call? {
   proved require @are_levels(up_level, down_level), every shelf in shelves { shelf.sign > 0 }
   claim @only_pairs(old self), @levels.homes == old @levels.homes, @reshelves_nothing(old self)
 
+  var suspect: Call? = none
   for ups in shelves {
     invariant @only_pairs(old self),
       @reshelves_nothing(old self),
       @levels.homes == old @levels.homes
 
-    @cancel(up_level, ups, down_level, :own_downs, stage)
-    @cancel(up_level, ups, down_level, :inner_downs, stage)
+    suspect = later(suspect, @cancel(up_level, ups, down_level, :own_downs, stage))
+    suspect = later(suspect, @cancel(up_level, ups, down_level, :inner_downs, stage))
   }
+
+  suspect
 }
 
 inline fn Ledger.cancel(
@@ -168,10 +177,11 @@ inline fn Ledger.cancel(
   down_level: Id<Level>,
   downs: Shelf,
   stage: Stage,
-) {
+) -> Call? {
   proved require @are_levels(up_level, down_level), ups.sign > 0, downs.sign < 0
   claim @only_pairs(old self), @levels.homes == old @levels.homes, @reshelves_nothing(old self)
 
+  var suspect: Call? = none
   while @levels.at(up_level).has(ups) and @levels.at(down_level).has(downs) {
     invariant @only_pairs(old self),
       @reshelves_nothing(old self),
@@ -179,16 +189,20 @@ inline fn Ledger.cancel(
 
     up = @pop(up_level, ups)
     down = @pop(down_level, downs)
-    if ups != :inner_ups { @note_if_suspect(down, partner: up) }
+    if ups != :inner_ups { suspect = later(suspect, @suspect(down, partner: up)) }
     if @entries.at(up).call.kind is :drop | :receive { @note_if_lost(up, ups, down, stage) }
     @pair(up, down)
   }
+
+  suspect
 }
 
 // If a frame is still running, it's a caller of every frame that began after it.
-inline fn Ledger.note_if_suspect(edit self, id: Id<Entry>, partner: Id<Entry>) {
+inline fn Ledger.suspect(self, id: Id<Entry>, partner: Id<Entry>) -> Call? {
   (down, up) = (@entries.at(id), @entries.at(partner))
-  if up.call.kind != :drop and up.frame < down.frame and down.call.line > (@suspect?.line else 0) {
-    @suspect = down.call
-  }
+  if up.call.kind != :drop and up.frame < down.frame { down.call } else { none }
+}
+
+inline fn later(first: Call?, second: Call?) -> Call? {
+  if (second?.line else 0) > (first?.line else 0) { second } else { first }
 }
