@@ -3,6 +3,8 @@ import ./names { Found }
 import ./spellings { Spellings }
 import ./words { Word, no_word }
 
+part next_event/announcing
+
 // A line has at most two objects, so every position in a batch fits in 16 bits.
 pub const max_lines = 32_000
 
@@ -52,9 +54,8 @@ pub type Action =
 // `object` is a position in the batch's `objects`. For a store or a root, `detail` has positions
 // too, and for a handover with the caller it's the caller's run. For a malformed line it's the
 // Mistake. Otherwise it's a Word: a type, an owner, the site of a borrow's release, or the name of
-// a checkpoint or of a function that returns. A `before_store` has its store's line and object,
-// and the rest is its retain's. A return's `object` is a position in `results`, or `no_result`.
-// A `before_drop`'s detail is the position of the next event, or `in_later_batch`.
+// a checkpoint or of a function that returns. A return's `object` is a position in `results`, or
+// `no_result`. src/next_event/announcing.stet fills in and reads the events that it marks.
 pub data Event {
   action: Action,
   span: u8 = 0,  // How many lines later a borrow's release is.
@@ -66,28 +67,20 @@ pub data Event {
 }
 
 pub const no_result = u16.max_value()
-pub const in_later_batch = u32.max_value()
 
-pub inline fn place_detail(holder: u16, field: u16) -> u32 { u32(holder) << 16 | u32(field) }
+inline fn pack(high: u16, low: u16) -> u32 { u32(high) << 16 | u32(low) }
+inline fn unpack(detail: u32) -> (u16, u16) { (u16(detail >> 16), u16(detail & 0xffff)) }
+
+pub inline fn place_detail(holder: u16, field: u16) -> u32 { pack(holder, field) }
 
 // These are positions in the batch's `objects` and `fields`.
-pub inline fn Event.holder(self) -> u32 { @detail >> 16 }
-pub inline fn Event.field(self) -> u32 { @detail & 0xffff }
+pub inline fn Event.holder(self) -> u16 { unpack(@detail).0 }
+pub inline fn Event.field(self) -> u16 { unpack(@detail).1 }
 
 // Returns a borrow's retain and release.
 pub inline fn Event.halves(self) -> (Event, Event) {
   retain = Event { action: :retain, run: @run, line: @line, object: @object, site: @site }
   (retain, Event { ..retain, action: :release, line: @line + @span, site: Word(@detail) })
-}
-
-// For a `before_store`, returns the retain that follows the store, unless the batch ends there.
-pub inline fn Event.next_retain(self) -> Event? {
-  (object, line) = (u16(@detail >> 16), Line(@detail & 0xffff))
-  if line == 0 {
-    none
-  } else {
-    Event { action: :retain, run: @run, line, object, site: @site }
-  }
 }
 
 pub inline fn Event.caller(self) -> RunId { RunId(@detail) }
@@ -121,7 +114,7 @@ pub type Batch {
   pub readonly first_drop: Line? = none,     // Its line, if it may drop a reference.
   pub readonly shows_calls: Bool = false,
   depth: Int = 0,
-  last_store: Line = 0,  // The line of the latest store or give, if blank lines aren't counted.
+  last_store: Line = 0,  // The `event_number` of the latest store or give, or 0.
   last_release: Line = 0,  // The same, for a release.
   pub text: ProofOnly<List<u8>> = proof_only([]),  // What it was parsed from.
 }
@@ -158,39 +151,8 @@ pub inline fn Batch.caller(self) -> RunId { @runs[Int(@run)].caller }
 
 pub inline fn Batch.add(edit self, event: Event) { @events.push(event) }
 
-pub inline fn Batch.add_store(edit self, store: Event) {
-  @add(store)
-  @last_store = store.line - @blank_count
-}
-
-pub inline fn Batch.add_retain(edit self, retain: Event) {
-  if retain.line - @blank_count != @last_store + 1 { return @add(retain) }
-  if @last_store == 0 {
-    @first_retained = retain.object
-    return @add(retain)
-  }
-
-  @announce_store(retain.site, u32(retain.object) << 16 | u32(retain.line))
-  @add(Event { ..retain, action: :after_store })
-}
-
-// If the last event is a store, its retain may be in a later batch, and so may a release's drop.
-pub fn Batch.end(edit self) {
-  if 0 < @last_release and @last_release == @line_count - @blank_count {
-    @tell_release(is_last: true)
-  }
-
-  if 0 < @last_store and @last_store == @line_count - @blank_count { @announce_store(no_word, 0) }
-}
-
-inline fn Batch.announce_store(edit self, site: Word, detail: u32) {
-  store = @events[@events.size - 1]
-  @events[@events.size - 1] = Event { ..store, action: :before_store, site, detail }
-  @add(store)
-}
-
 pub inline fn Batch.add_release(edit self, release: Event) {
-  @last_release = release.line - @blank_count
+  @last_release = @event_number(release.line)
   if edit @events.last() is some(last)
       and last.action == :retain
       and last.object == release.object
@@ -200,23 +162,6 @@ pub inline fn Batch.add_release(edit self, release: Event) {
   } else {
     @add(release)
   }
-}
-
-// The event at this line may drop a reference.
-pub inline fn Batch.announce_drop(edit self, line: Line) {
-  if line - @blank_count != @last_release + 1 { return }
-  if @last_release == 0 { @first_drop = line } else { @tell_release(is_last: false) }
-}
-
-inline fn Batch.tell_release(edit self, is_last: Bool) {
-  if @events[@events.size - 1].action == :borrow {
-    (retain, release) = @events[@events.size - 1].halves()
-    @events[@events.size - 1] = retain
-    @add(release)
-  }
-
-  @events[@events.size - 1].action = :before_drop
-  @events[@events.size - 1].detail = if is_last { in_later_batch } else { u32(@events.size) }
 }
 
 pub inline fn Batch.enter(edit self, function: Word, line: Line) {

@@ -15,7 +15,7 @@ import ./releases { Releases }
 import ./suspects { Suspect, Suspects, no_suspect }
 import ./words { Word, no_word }
 
-part movable, proofs/books
+part next_event/store_then_retain, movable, proofs/books
 
 pub type Books {
   pub readonly heap: Heap,
@@ -25,6 +25,7 @@ pub type Books {
   pub readonly ledger: Ledger,
   suspects: Suspects,
   dying: Dying,
+  next_retain: NextRetain,
   movables: Movables,
   taken: List<NoteId>,
   twin_tickets: Map<NoteId, Ticket>,  // For the ups whose twins have just been posted.
@@ -72,6 +73,7 @@ pub fn Books.new(max_open_pairs: Size) -> Books {
     ledger: Ledger.new(max_open_pairs),
     suspects: Suspects.new(),
     dying: Dying.new(),
+    next_retain: :usual,
     movables: Movables {},
     taken: [],
     twin_tickets: Map(),
@@ -105,7 +107,7 @@ inline fn Books.add_note(edit self, object: Address, note: Note) -> NoteId {
 }
 
 // Every change to an object's notes ends with this, unless it can't have an account yet.
-pub inline fn Books.after_notes(edit self, object: Address, runs: [Run]) {
+inline fn Books.after_notes(edit self, object: Address, runs: [Run]) {
   proved require @is_balanced(), @is_alive(object)
   claim @is_balanced(), @only_posts(old self, object)
 
@@ -130,7 +132,7 @@ pub inline fn Books.retain(edit self, object: Address, event: Event, runs: [Run]
 }
 
 // If the object's account has downs, `after_notes` has to come next.
-pub inline fn Books.note_retain(edit self, object: Address, event: Event) {
+inline fn Books.note_retain(edit self, object: Address, event: Event) {
   proved require @is_balanced(), @is_alive(object)
   claim @is_balanced()
 
@@ -188,7 +190,7 @@ pub inline fn Books.end_dying(edit self, object: Address) -> Int {
 
 // Whether a run holds a handed reference. Returns none unless that's quick to tell, and the
 // object's notes can be held back.
-pub inline fn Books.holds_handed(edit self, object: Address, run: RunId, runs: [Run]) -> Bool? {
+inline fn Books.holds_handed(edit self, object: Address, run: RunId, runs: [Run]) -> Bool? {
   is_noted = try @notebook.has_handed(@heap.object(object), run, runs)
   if is_noted or not @heap.object(object).has_account() { return is_noted }
 
@@ -196,46 +198,6 @@ pub inline fn Books.holds_handed(edit self, object: Address, run: RunId, runs: [
   if @ledger.has_downs(account) { return none }
   @position.go_to(runs, run)
   @ledger.has_handed(account, @position.calls.frame())
-}
-
-// Sends the store or the give that comes next to the ledger, where it can wait for its retain.
-pub fn Books.expect_retain(edit self, object: Address, store: Event, runs: [Run]) {
-  proved require @is_balanced(), @is_alive(object)
-  claim @is_balanced()
-
-  @post_movables(store.line, runs)
-  @post_notes_of(object, store, runs)
-  @ledger.expect_retain_after(@position.line(store.line))
-}
-
-// If a store is waiting, this pairs it, unless the next event is a retain of its object.
-pub fn Books.stop_waiting(edit self, retained_next: Address?) {
-  proved require @is_balanced()
-  claim @is_balanced()
-
-  object = @ledger.waiting_object() else return
-  if retained_next == object { return }
-  @ledger.stop_waiting(@position.calls)
-  @after_posting(object)
-}
-
-// Says that a retain is next after the event at this line, which may have stored the object.
-// `count` includes that retain.
-pub inline fn Books.mark_retained(edit self, object: Address, line: Int, count: Int) {
-  proved require @is_balanced()
-  claim @is_balanced()
-
-  if @heap.object(object).references == 1 {
-    slot = @heap.newest_reference(object)
-    if @heap.slot(slot).filling.line() == line { @heap.slot(slot).filling.set_was_only(count == 1) }
-  }
-
-  edit note = @notebook.note(@heap.object(object).newest_note)
-  if note.kind == :store and @position.line(note.line) == line {
-    note.is_retained = true
-  } else if @heap.object(object).has_account() {
-    @ledger.mark_retained(@heap.object(object).account(), line)
-  }
 }
 
 // Fills an empty slot, by a store or a give.

@@ -152,8 +152,7 @@ pub type Ledger {
   late_pairs: List<LatePair> = [],
   losses: Map<Address, Losses> = Map(),  // Those since the last checkpoint.
   movable_count: Int = 0,                // How many releases may still give their partners back.
-  waiting_line: Int = 0,                 // That of a store or a give that may wait for its retain.
-  waiting: AccountId? = none,            // The account in which it does.
+  wait: Wait = :no_store,
 }
   // The totals count the entries that are on the account's shelves.
   claim every id, account in @accounts {
@@ -313,7 +312,7 @@ pub fn Ledger.record(edit self, account: AccountId, call: Call, origin: Origin, 
   claim if call.kind == :receive { @holds(call, calls) }
 
   @post(account, @entries.add(Entry { call, origin, account }), maker(call, calls), calls)
-  if call.kind == :retain and @waiting == account { @stop_waiting(calls, is_retained: true) }
+  if call.kind == :retain and @wait == :in_account(account) { @end_wait(calls, is_retained: true) }
 }
 
 // Records a store or a give, which the running function or its caller makes.
@@ -403,7 +402,7 @@ fn Ledger.add_down(edit self, account: AccountId, level: Id<Level>, down: Id<Ent
   @pair_or_shelve(level, down)
   if @account(account).downs == downs {
     if not @early_pairs.is_empty() { @reopen_next(account, @levels.at(level).frame, calls) }
-  } else if @waiting is none {
+  } else if @wait is not :in_account(_) {
     @limit_open_pairs(account, level, :own_downs, calls)
   }
 
@@ -421,7 +420,7 @@ fn Ledger.pair_or_shelve(edit self, level: Id<Level>, entry: Id<Entry>) {
 
   latest = @latest_own(level)
   if @should_wait(level, @entries.at(entry).call.line) {
-    @waiting = @entries.at(entry).account
+    @wait = :in_account(@entries.at(entry).account)
     @shelve(level, :own_downs, entry)
   } else if @levels.at(level).has(latest) {
     up = @pop(level, latest)

@@ -35,7 +35,7 @@ pub inline fn Books.can_skip_borrow(self, address: Address) -> Bool {
 }
 
 // Whether an event is the very next one after a movable release of an object.
-pub inline fn Books.follows_release(self, object: Address, event: Event) -> Bool {
+inline fn Books.follows_release(self, object: Address, event: Event) -> Bool {
   @movables.drop_line == @position.line(event.line) and @movables.newest_object == object
 }
 

@@ -267,12 +267,12 @@ inline fn add_line(edit batch: Batch, form: Form, named: Named, tail: Tail, line
     :release => batch.add_release(Event { ..event, action: :release })
     :free => batch.add(Event { ..event, action: :free })
     :new => batch.add(Event { ..event, action: :new, site: second, detail: u32(first) })
-    :store => batch.add_store(Event {
+    :store => batch.add_store_or_give(Event {
       ..event,
       action: :store,
       detail: place_detail(named.holder, named.field),
     })
-    :root => batch.add_store(Event { ..event, action: :root, detail: named.field })
+    :root => batch.add_store_or_give(Event { ..event, action: :root, detail: named.field })
     :checkpoint =>
       batch.add(Event { ..event, action: :checkpoint, site: no_word, detail: u32(first) })
     :handover => {
@@ -280,7 +280,7 @@ inline fn add_line(edit batch: Batch, form: Form, named: Named, tail: Tail, line
       is_caller = second == caller_word
       detail = if is_caller { u32(batch.caller()) } else { u32(second) }
       handed = Event { ..event, action: handover(first == to_word, is_caller), site: third, detail }
-      if first == to_word { batch.add_store(handed) } else { batch.add(handed) }
+      if first == to_word { batch.add_store_or_give(handed) } else { batch.add(handed) }
     }
   }
 }

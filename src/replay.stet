@@ -36,9 +36,6 @@ pub type Replay {
 
   // The fields that still point to an object which was freed while their holder was dying.
   excused: Map<SlotId, Free> = Map(),
-  // Whether the next `after_store` has been noted ahead of its store.
-  is_retain_noted: Bool = false,
-  store_line: Int = 0,  // That of the latest `before_store`, until the event after its store.
   declared: Declared,
   results: Found = Found.nothing(),  // Those of the latest batch that had any.
 }
@@ -79,12 +76,7 @@ pub fn Replay.apply(edit self, batch: Batch) {
   if not batch.results.keys.is_empty() { @results = Addresses.find_each(batch.results) }
   @books.position.begin_batch(batch.runs)
   if batch.line_count > batch.blank_count {
-    (retained, line) = (batch.first_retained.map(at => objects[at]), replace(edit @store_line, 0))
-    if retained is some(object) {
-      @books.mark_retained(object, line, count: @books.heap.object(object).count + 1)
-    }
-
-    @books.stop_waiting(retained)
+    @books.resume_store(retained: batch.first_retained.map(at => objects[at]))
     @books.begin_events(batch.first_drop)
   }
 
@@ -147,7 +139,7 @@ inline fn Replay.apply_event(
     :from_caller => @hand_over(objects[event.object], :from_caller, event, runs)
     :to_owner => @give_to_owner(objects[event.object], event, runs)
     :from_owner => @take_back(objects[event.object], event, runs)
-    :before_store => @before_store(event, runs, objects)
+    :before_store => @books.before_store(event, runs, objects)
     :after_store => @after_store(objects[event.object], event, runs)
     :checkpoint => @checkpoint(event, runs)
     :enter => @declared.enter(runs[Int(event.run)].function)
@@ -167,7 +159,7 @@ pub fn Replay.finish(edit self) {
     not object.is_alive() or object.count == object.references
   }
 
-  @books.stop_waiting(retained_next: none)
+  @books.resume_store(retained: none)
 
   // These come first, since judging an object makes its count match.
   @report_surviving_holders()
@@ -377,29 +369,9 @@ inline fn Replay.hand_over(
   }
 }
 
-// In a function that holds a handed reference, a retain that's the very next event after a store or
-// a give of its object pairs as though it had come first.
-inline fn Replay.before_store(edit self, event: Event, runs: [Run], objects: [Address]) {
-  @store_line = @books.position.line(event.line)
-  object = objects[event.object]
-  if not @books.heap.object(object).is_alive() { return }
-  retain = event.next_retain() else return @books.expect_retain(object, event, runs)
-  if objects[retain.object] != object { return }
-
-  // The store may drop the object first, and so get a handed reference back from a release.
-  if @books.follows_release(object, event) { return @books.expect_retain(object, event, runs) }
-
-  @is_retain_noted = @books.holds_handed(object, event.run, runs)
-    else return @books.expect_retain(object, event, runs)
-  if @is_retain_noted { @books.note_retain(object, retain) }
-}
-
 inline fn Replay.after_store(edit self, object: Address, event: Event, runs: [Run]) {
-  count = @books.heap.object(object).count + Int(not @is_retain_noted)
-  @books.mark_retained(object, replace(edit @store_line, 0), count)
   if not @may_use(object, :retain, event, runs) { return }
-  if not replace(edit @is_retain_noted, false) { @books.note_retain(object, event) }
-  @books.after_notes(object, runs)
+  @books.after_store(object, event, runs)
   @declared.balances.change(object, 1)
 }
 

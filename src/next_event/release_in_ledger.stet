@@ -71,7 +71,7 @@ pub fn Ledger.retry(edit self, account: AccountId, calls: Calls) -> MovableRelea
   }
 
   // The event after it has come already, so it mustn't wait for a retain now.
-  if call.line == @waiting_line { @waiting_line = 0 }
+  if @wait == :may_begin(call.line) { @wait = :no_store }
   @add_down(account, level, down, calls)
   none
 }

@@ -1,23 +1,29 @@
-// Keeps a store or a give from pairing until its retain has been recorded.
+// The ledger's share of store_then_retain.stet. In a function that holds a handed reference, a
+// store or a give is shelved with no partner, and is entered again once the next event is known.
 part of ledger
 
-// If the store or the give at this line is in a function that holds a handed reference, it isn't
-// paired until its retain has been recorded. Any other event has to `stop_waiting` first.
-pub fn Ledger.expect_retain_after(edit self, line: Int) { @waiting_line = line }
+// At most one store waits at a time. Recording its retain ends the wait, and any other event has to
+// call `end_wait` first.
+type Wait = no_store | may_begin(store_line: Int) | in_account(AccountId)
+
+pub fn Ledger.let_store_wait(edit self, line: Int) { @wait = :may_begin(store_line: line) }
 
 // A store that replaces its own object pairs with that drop, wherever its retain is.
 inline fn Ledger.should_wait(self, level: Id<Level>, line: Int) -> Bool {
-  line == @waiting_line and @levels.at(level).has(:handed) and @top_line(level, :own_ups) != line
+  @wait == :may_begin(line)
+    and @levels.at(level).has(:handed)
+    and @top_line(level, :own_ups) != line
 }
 
-pub fn Ledger.waiting_object(self) -> Address? { @account(try @waiting).object }
+pub fn Ledger.waiting_object(self) -> Address? {
+  if @wait is :in_account(account) { @account(account).object } else { none }
+}
 
-// Enters the call that's waiting as though it had only just been made.
-pub fn Ledger.stop_waiting(edit self, calls: Calls, is_retained: Bool = false) {
+// Enters the store that's waiting as though it had only just been made.
+pub fn Ledger.end_wait(edit self, calls: Calls, is_retained: Bool = false) {
   claim @keeps_gaps(old self)
 
-  account = @waiting.take() else panic("no call is waiting")
-  @waiting_line = 0
+  :in_account(account) = replace(edit @wait, :no_store) else panic("no store is waiting")
   @mark_changed(account)
   level = @innermost_level(account)
   down = @pop(level, :own_downs)
@@ -27,7 +33,7 @@ pub fn Ledger.stop_waiting(edit self, calls: Calls, is_retained: Bool = false) {
   @add_down(account, level, down, calls)
 }
 
-// Says that the store at this line, if it has no partner yet, is about to get its retain.
+// Sets `is_retained` on the store at this line, if that's on a shelf. It needn't be waiting.
 pub fn Ledger.mark_retained(edit self, account: AccountId, line: Int) {
   newest = @levels.at(@account(account).levels.top).pile(:own_downs).top
   edit call = @entries.at(newest).call

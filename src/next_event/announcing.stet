@@ -1,0 +1,76 @@
+// Two rules depend on which event is the very next: store_then_retain.stet has one, and
+// release_then_drop.stet has the other. The parser marks where they may apply, so that the replay
+// needn't look ahead at every event. A call or a return counts as an event, and a blank line
+// doesn't.
+//
+// The next event may be in a later batch. So a batch also marks its last event, and says what its
+// first one is.
+part of batch
+
+pub inline fn Batch.add_store_or_give(edit self, event: Event) {
+  @add(event)
+  @last_store = @event_number(event.line)
+}
+
+pub inline fn Batch.add_retain(edit self, retain: Event) {
+  if @event_number(retain.line) != @last_store + 1 { return @add(retain) }
+  if @last_store == 0 {
+    @first_retained = retain.object
+    return @add(retain)
+  }
+
+  store_line = @events[@events.size - 1].line
+  @announce_store(retain)
+  @add(Event { ..retain, action: :after_store, detail: u32(store_line) })
+}
+
+// Puts a `before_store` in front of the last event. It has that event's line and object, and the
+// rest is its retain's. With no retain, its `detail` is `in_later_batch`.
+inline fn Batch.announce_store(edit self, retain: Event?) {
+  store = @events[@events.size - 1]
+  detail = if retain is some(next) { pack(next.object, next.line) } else { in_later_batch }
+  site = retain?.site else no_word
+  @events[@events.size - 1] = Event { ..store, action: :before_store, site, detail }
+  @add(store)
+}
+
+// For a `before_store`, returns the retain that follows the store, unless the batch ends there.
+pub inline fn Event.next_retain(self) -> Event? {
+  if @detail == in_later_batch { return none }
+  (object, line) = unpack(@detail)
+  Event { action: :retain, run: @run, line, object, site: @site }
+}
+
+// For an `after_store`, returns the line of its store.
+pub inline fn Event.store_line(self) -> Line { Line(@detail) }
+
+pub const in_later_batch = u32.max_value()
+
+// The event at this line may drop a reference.
+pub inline fn Batch.announce_drop(edit self, line: Line) {
+  if @event_number(line) != @last_release + 1 { return }
+  if @last_release == 0 { @first_drop = line } else { @tell_release(is_last: false) }
+}
+
+inline fn Batch.tell_release(edit self, is_last: Bool) {
+  if @events[@events.size - 1].action == :borrow {
+    (retain, release) = @events[@events.size - 1].halves()
+    @events[@events.size - 1] = retain
+    @add(release)
+  }
+
+  @events[@events.size - 1].action = :before_drop
+  @events[@events.size - 1].detail = if is_last { in_later_batch } else { u32(@events.size) }
+}
+
+// If the last event is a store, its retain may be in a later batch, and so may a release's drop.
+pub fn Batch.end(edit self) {
+  if 0 < @last_release and @last_release == @event_number(@line_count) {
+    @tell_release(is_last: true)
+  }
+
+  if 0 < @last_store and @last_store == @event_number(@line_count) { @announce_store(retain: none) }
+}
+
+// The number that the latest line would have if there were no blank ones.
+inline fn Batch.event_number(self, latest: Line) -> Line { latest - @blank_count }
