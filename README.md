@@ -129,7 +129,7 @@ A *Use after free* is only left out if the function of each of its suspects matc
 **A *Freed while still referenced* can't be ignored.** It's printed, and makes the exit code 1, whichever function freed the object.
 
 ## How it works
-Every core reads pieces of the log and parses them into batches (src/pieces.stet, src/parser.stet). One core at a time replays the batches in order (src/replay.stet). It notes each call in a notebook, where nearly all of them cancel, and only passes the rest on to the ledger, which pairs calls in the general way (src/books.stet, src/ledger.stet). Where a store or a handover only cancels with its own drop or receive, the ledger remembers that as a loss, in case the reference is left over (src/losses.stet). A release that may be for a later drop pairs at once, and is moved if the drop comes (src/movable.stet). A long loop's oldest pairs cancel early (src/ledger/long_loops.stet). With declarations, it also keeps the balances of the declared functions that are running (src/declared.stet, src/balances.stet). What to ignore is only worked out once the replay is over (src/ignored.stet). src/main.counts tells the compiler which branches are usual, and slow/train.sh makes it again.
+Every core reads pieces of the log and parses them into batches (src/pieces.stet, src/parser.stet). One core at a time replays the batches in order (src/replay.stet). It notes each call in a notebook, where nearly all of them cancel, and only passes the rest on to the ledger, which pairs calls in the general way (src/books.stet, src/ledger.stet). Where a store or a handover only cancels with its own drop or receive, the ledger remembers that as a loss, in case the reference is left over (src/losses.stet). A release that may be for a later drop pairs at once, and is moved if the drop comes (src/next_event/release_then_drop.stet). A long loop's oldest pairs cancel early (src/ledger/long_loops.stet). With declarations, it also keeps the balances of the declared functions that are running (src/declared.stet, src/balances.stet). What to ignore is only worked out once the replay is over (src/ignored.stet). src/main.counts tells the compiler which branches are usual, and slow/train.sh makes it again.
 
 ## What's checked
 ### Proved

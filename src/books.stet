@@ -1,7 +1,7 @@
 // Enters each call in the heap and the notebook, and passes the notes that don't cancel on to the
 // ledger. An object only has an account there while it has unmatched calls from earlier.
 import ./addresses { Address, an_owner, null }
-import ./batch { Event, Line, Run, RunId }
+import ./batch { Batch, Event, Line, Run, RunId }
 import ./dying { Dying, not_dying }
 import ./fillings { Filling, NoteId, Source }
 import ./findings { LateCall, Subject }
@@ -11,11 +11,11 @@ import ./losses { Step }
 import ./notebook { Note, Notebook, discard_notes, is_note, no_note }
 import ./partners { are_last_partners, are_partners, may_be_loss }
 import ./position { Position }
-import ./releases { Releases }
 import ./suspects { Suspect, Suspects, no_suspect }
 import ./words { Word, no_word }
+import ./next_event/release_candidates { Candidates }
 
-part next_event/store_then_retain, movable, proofs/books
+part next_event/store_then_retain, next_event/release_then_drop, proofs/books
 
 pub type Books {
   pub readonly heap: Heap,
@@ -141,20 +141,18 @@ inline fn Books.note_retain(edit self, object: Address, event: Event) {
   _ = @add_note(object, note_of(:retain, event))
 }
 
-// `drop_line` is that of the next event if it may drop the object, or else 0. It's none if that
-// event hasn't been read.
 pub inline fn Books.release(
   edit self,
   object: Address,
   event: Event,
-  drop_line: Int?,
+  next_drop: NextDrop,
   runs: [Run],
 ) {
   proved require @is_balanced(), @is_alive(object)
   claim @is_balanced()
 
-  if @may_move(object, event, drop_line, runs) {
-    return @release_movably(object, event, drop_line, runs)
+  if @may_move(object, event, next_drop, runs) {
+    return @release_movably(object, event, next_drop, runs)
   }
 
   @lower_count(object, event)

@@ -1,8 +1,8 @@
 // Applies events to the books, and collects what's wrong.
 import ./addresses { Address, Addresses, address_at, addresses_of, an_owner, is_object, null }
 import ./balances { Fit }
-import ./batch { Batch, Event, Line, Mistake, Run, RunId, base, in_later_batch, no_result }
-import ./books { Books }
+import ./batch { Batch, Event, Line, Mistake, Run, RunId, base, no_result }
+import ./books { Books, NextDrop }
 import ./cycles
 import ./declared { Declared, Direction }
 import ./dying { not_dying }
@@ -77,7 +77,7 @@ pub fn Replay.apply(edit self, batch: Batch) {
   @books.position.begin_batch(batch.runs)
   if batch.line_count > batch.blank_count {
     @books.resume_store(retained: batch.first_retained.map(at => objects[at]))
-    @books.begin_events(batch.first_drop)
+    @books.resume_release(batch.first_drop)
   }
 
   ahead = Lookahead.new(batch, objects)
@@ -119,10 +119,10 @@ inline fn Replay.apply_event(
 
   match event.action {
     :retain => @retain(objects[event.object], event, runs)
-    :release => @release(objects[event.object], event, drop_line: 0, runs)
+    :release => @release(objects[event.object], event, next_drop: :no_drop, runs)
     :before_drop => {
-      drop_line = @drop_line(event, batch, objects)
-      @release(objects[event.object], event, drop_line, runs)
+      next_drop = @books.next_drop(event, batch, objects)
+      @release(objects[event.object], event, next_drop, runs)
     }
     :borrow => if not @books.can_skip_borrow(objects[event.object]) {
       @borrow(objects[event.object], event, runs)
@@ -296,31 +296,22 @@ inline fn Replay.retain(edit self, object: Address, event: Event, runs: [Run]) {
   @declared.balances.change(object, 1)
 }
 
-// Returns the line of the event after a release, if it may drop that object, and otherwise 0.
-// Returns none if it's in a later batch.
-inline fn Replay.drop_line(edit self, release: Event, batch: Batch, objects: [Address]) -> Int? {
-  object = objects[release.object]
-  if @books.heap.object(object).references == 0 { return 0 }
-  if release.detail == in_later_batch { return none }
-
-  next = batch.events[release.detail + u32(batch.events[release.detail].action == :before_store)]
-  if next.action == :free { return @books.position.line(next.line) }
-  holder = if next.action == :root { null } else { objects[next.holder()] }
-  if next.action == :store and not @books.heap.object(holder).is_alive() { return 0 }
-  slot = @books.edit_heap().field(holder, batch.fields[next.field()])
-  if @books.heap.slot(slot).target == object { @books.position.line(next.line) } else { 0 }
-}
-
-inline fn Replay.release(edit self, object: Address, event: Event, drop_line: Int?, runs: [Run]) {
+inline fn Replay.release(
+  edit self,
+  object: Address,
+  event: Event,
+  next_drop: NextDrop,
+  runs: [Run],
+) {
   if not @may_use(object, :release, event, runs) { return }
-  @books.release(object, event, drop_line, runs)
+  @books.release(object, event, next_drop, runs)
   @declared.balances.change(object, -1)
 }
 
 fn Replay.borrow(edit self, object: Address, event: Event, runs: [Run]) {
   (retain, release) = event.halves()
   @retain(object, retain, runs)
-  @release(object, release, drop_line: 0, runs)
+  @release(object, release, next_drop: :no_drop, runs)
 }
 
 // Returns false, after noting the call, if the object has been freed.

@@ -7,6 +7,12 @@
 // first one is.
 part of batch
 
+// The `detail` of a marked event that ends its batch.
+const in_later_batch = u32.max_value()
+
+// The number that the latest line would have if there were no blank ones.
+inline fn Batch.event_number(self, latest: Line) -> Line { latest - @blank_count }
+
 pub inline fn Batch.add_store_or_give(edit self, event: Event) {
   @add(event)
   @last_store = @event_number(event.line)
@@ -44,15 +50,14 @@ pub inline fn Event.next_retain(self) -> Event? {
 // For an `after_store`, returns the line of its store.
 pub inline fn Event.store_line(self) -> Line { Line(@detail) }
 
-pub const in_later_batch = u32.max_value()
-
-// The event at this line may drop a reference.
+// The event at this line is about to be added, and may drop a reference.
 pub inline fn Batch.announce_drop(edit self, line: Line) {
   if @event_number(line) != @last_release + 1 { return }
-  if @last_release == 0 { @first_drop = line } else { @tell_release(is_last: false) }
+  if @last_release == 0 { @first_drop = line } else { @mark_release(is_last: false) }
 }
 
-inline fn Batch.tell_release(edit self, is_last: Bool) {
+// Makes the last event a `before_drop`, whose `detail` is the position of the event after it.
+inline fn Batch.mark_release(edit self, is_last: Bool) {
   if @events[@events.size - 1].action == :borrow {
     (retain, release) = @events[@events.size - 1].halves()
     @events[@events.size - 1] = retain
@@ -63,14 +68,17 @@ inline fn Batch.tell_release(edit self, is_last: Bool) {
   @events[@events.size - 1].detail = if is_last { in_later_batch } else { u32(@events.size) }
 }
 
-// If the last event is a store, its retain may be in a later batch, and so may a release's drop.
-pub fn Batch.end(edit self) {
-  if 0 < @last_release and @last_release == @event_number(@line_count) {
-    @tell_release(is_last: true)
-  }
-
-  if 0 < @last_store and @last_store == @event_number(@line_count) { @announce_store(retain: none) }
+// Returns the store, the root or the free that follows a `before_drop`, unless the batch ends
+// there.
+pub inline fn Batch.event_after(self, release: Event) -> Event? {
+  if release.detail == in_later_batch { return none }
+  @events[release.detail + u32(@events[release.detail].action == :before_store)]
 }
 
-// The number that the latest line would have if there were no blank ones.
-inline fn Batch.event_number(self, latest: Line) -> Line { latest - @blank_count }
+// If the last event is a store, its retain may be in a later batch, and so may a release's drop.
+pub fn Batch.end(edit self) {
+  last = @event_number(@line_count)
+  if last == 0 { return }
+  if @last_release == last { @mark_release(is_last: true) }
+  if @last_store == last { @announce_store(retain: none) }
+}

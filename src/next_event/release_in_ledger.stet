@@ -1,4 +1,5 @@
-// Undoes a release's first pairing, so that it can pair with the drop that came after it.
+// The ledger's share of release_then_drop.stet. It undoes a release's first pairing, so that the
+// release can pair with the drop that came after it.
 part of ledger
 
 // A release that has a partner for now. The ticket stands for that partner's reference.

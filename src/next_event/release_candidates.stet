@@ -1,7 +1,8 @@
-// The releases that may yet turn out to be for a stored reference that's about to be dropped.
-import ./addresses { Address }
-import ./calls { Calls, Frame }
-import ./ledger { MovableRelease }
+// Keeps the releases that may yet turn out to be for a drop, and chooses the one that a drop moves.
+// release_then_drop.stet has the rule.
+import ../addresses { Address }
+import ../calls { Calls, Frame }
+import ../ledger { MovableRelease }
 
 // A drop chooses among this many, so that freeing a large holder doesn't take quadratic time.
 const max_searched = 8
@@ -10,16 +11,16 @@ const max_searched = 8
 // apart, so that no number of borrows can hide them.
 type Made { frame: Frame, by_object: Map<(Address, Bool), Deque<MovableRelease>> = Map() }
 
-pub type Releases {
+pub type Candidates {
   made: List<Made> = [],  // The innermost function's are last.
   // These can't move any more, so the ledger may forget them.
   pub expired: List<MovableRelease> = [],
 }
 
-pub fn Releases.new() -> Releases { Releases {} }
+pub fn Candidates.new() -> Candidates { Candidates {} }
 
 // Only one release can move for each reference that there is to drop.
-pub fn Releases.add(
+pub fn Candidates.add(
   edit self,
   object: Address,
   release: MovableRelease,
@@ -38,7 +39,12 @@ pub fn Releases.add(
 
 // Of those that the running function made at a line or after it, takes the one with the oldest
 // partner. That's the partner that would be left if they had all come after the drop.
-pub fn Releases.take_since(edit self, object: Address, line: Int, calls: Calls) -> MovableRelease? {
+pub fn Candidates.take_since(
+  edit self,
+  object: Address,
+  line: Int,
+  calls: Calls,
+) -> MovableRelease? {
   @leave_returned(calls)
   edit own = try @made.last()
   if own.frame != calls.frame() { return none }
@@ -59,15 +65,15 @@ pub fn Releases.take_since(edit self, object: Address, line: Int, calls: Calls) 
   release
 }
 
-pub fn Releases.clear(edit self) {
+pub fn Candidates.clear(edit self) {
   while not @made.is_empty() { @leave() }
 }
 
-fn Releases.leave_returned(edit self, calls: Calls) {
+fn Candidates.leave_returned(edit self, calls: Calls) {
   while @made.last() is some(last) and calls.nearest_running(last.frame) != last.frame { @leave() }
 }
 
-fn Releases.leave(edit self) {
+fn Candidates.leave(edit self) {
   for _, same in @made.remove(@made.size - 1).by_object {
     for release in same { @expired.push(release) }
   }

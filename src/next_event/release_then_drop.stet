@@ -1,29 +1,70 @@
+// A release that comes before the drop that it's for.
+//
 // In a function that holds a handed reference, a release pairs as though it came just after that
 // function's drop, if that's the very next event or the free of a holder that was already dying.
+// That can't be known at the release, so it takes three steps:
 //
-// That can't be known at the release. So it pairs as usual, and the drop moves it and gives its
-// first partner back.
+// 1. The parser calls a release a `before_drop` if a store or a free is next, or the batch's end
+//    (announcing.stet). `next_drop` works out whether that event may drop the same object.
+// 2. If it may, or any holder is dying, `release_movably` pairs the release as usual, and remembers
+//    its partner. It's kept in `noted` until the notebook is emptied, and then among the candidates
+//    (release_candidates.stet).
+// 3. `after_drop` moves the release to the drop, and gives its first partner back. That's done in
+//    the notebook if it can be, and otherwise in the ledger (release_in_ledger.stet).
 part of books
+
+// Whether the very next event after a release may drop its object.
+pub type NextDrop = no_drop | at_line(Int) | not_read_yet
 
 // A movable release whose partner was in the notebook, with its object's numbers just after it.
 type NotedRelease { object: Address, event: Event, partner: NoteId, count: Int, references: u32 }
 
 type Movables {
   noted: List<NotedRelease> = [],  // These are newer than all that are posted.
-  posted: Releases = Releases.new(),
+  posted: Candidates = Candidates.new(),
   newest_object: Address = null,
   newest_line: Int = 0,
-  drop_line: Int? = 0,  // The newest one's.
+  next_drop: NextDrop = :no_drop,  // The newest one's.
+}
+
+pub inline fn Books.next_drop(
+  edit self,
+  release: Event,
+  batch: Batch,
+  objects: [Address],
+) -> NextDrop {
+  object = objects[release.object]
+  if @heap.object(object).references == 0 { return :no_drop }
+  next = batch.event_after(release) else return :not_read_yet
+  if next.action != :free {
+    holder = if next.action == :root { null } else { objects[next.holder()] }
+    if next.action == :store and not @heap.object(holder).is_alive() { return :no_drop }
+    slot = @heap.field(holder, batch.fields[next.field()])
+    if @heap.slot(slot).target != object { return :no_drop }
+  }
+
+  :at_line(@position.line(next.line))
+}
+
+// Deals with a release that ended a batch, now that the next event is known. That event's line is
+// given if it may drop a reference.
+pub fn Books.resume_release(edit self, first_drop: Line?) {
+  if @movables.next_drop != :not_read_yet { return }
+  @movables.next_drop = if first_drop is some(line) {
+    :at_line(@position.line(line))
+  } else {
+    :no_drop
+  }
 }
 
 inline fn Books.may_move(
   edit self,
   object: Address,
   release: Event,
-  drop_line: Int?,
+  next_drop: NextDrop,
   runs: [Run],
 ) -> Bool {
-  (drop_line != 0 or @dying.has_any())
+  (next_drop != :no_drop or @dying.has_any())
     and @heap.object(object).references > 0
     and @holds_handed(object, release.run, runs) != false
 }
@@ -36,15 +77,16 @@ pub inline fn Books.can_skip_borrow(self, address: Address) -> Bool {
 
 // Whether an event is the very next one after a movable release of an object.
 inline fn Books.follows_release(self, object: Address, event: Event) -> Bool {
-  @movables.drop_line == @position.line(event.line) and @movables.newest_object == object
+  @movables.next_drop == :at_line(@position.line(event.line)) and @movables.newest_object == object
 }
 
-// A batch begins with an event, whose line is given if it may drop a reference.
-pub fn Books.begin_events(edit self, first_drop: Line?) {
-  if @movables.drop_line is none { @movables.drop_line = @position.line(first_drop else 0) }
-}
-
-fn Books.release_movably(edit self, object: Address, event: Event, drop_line: Int?, runs: [Run]) {
+fn Books.release_movably(
+  edit self,
+  object: Address,
+  event: Event,
+  next_drop: NextDrop,
+  runs: [Run],
+) {
   proved require @is_balanced(), @is_alive(object)
   claim @is_balanced()
 
@@ -55,7 +97,7 @@ fn Books.release_movably(edit self, object: Address, event: Event, drop_line: In
     (count, references) = (@heap.object(object).count, @heap.object(object).references)
     if not @dying.has_any() { @movables.noted.clear() }
     @movables.noted.push(NotedRelease { object, event, partner, count, references })
-    @after_movable(object, event, drop_line)
+    @after_movable(object, event, next_drop)
     return @after_notes(object, runs)
   }
 
@@ -66,7 +108,7 @@ fn Books.release_movably(edit self, object: Address, event: Event, drop_line: In
   @lower_count(object, event)
   if @ledger.record_movable(account, call, @position.calls) is some(release) {
     @keep_movable(object, release, @heap.object(object).references)
-    @after_movable(object, event, drop_line)
+    @after_movable(object, event, next_drop)
   }
 
   @after_posting(object)
@@ -83,9 +125,9 @@ fn Books.tidy_notes(edit self, object: Address, event: Event, runs: [Run]) {
   @taken.clear()
 }
 
-inline fn Books.after_movable(edit self, object: Address, release: Event, drop_line: Int?) {
+inline fn Books.after_movable(edit self, object: Address, release: Event, next_drop: NextDrop) {
   @movables.newest_line = @position.line(release.line)
-  (@movables.newest_object, @movables.drop_line) = (object, drop_line)
+  (@movables.newest_object, @movables.next_drop) = (object, next_drop)
   if @dying.revived.is_empty() { return }
   for holder in replace(edit @dying.revived, Set()) {
     if @heap.object(holder).count > 0 { @heap.object(holder).dying_line = not_dying }
