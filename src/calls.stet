@@ -6,6 +6,8 @@ import ./words { Word, no_word }
 // the deeper one is the greater.
 pub type Frame = distinct Int
 
+pub fn Frame.began_before(self, line: Int) -> Bool { Int(self) < line }
+
 // What's outside every logged call. It never returns.
 pub const top_level = Frame(0)
 

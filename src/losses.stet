@@ -3,6 +3,9 @@
 // A store or a give often cancels with the drop or the receive that undoes it, since the two are
 // close in the call tree. That would leave the reference with whoever had it before. So such a pair
 // is remembered as a loss, and takes that reference's place if it's never released.
+//
+// The logs in these comments are all about one object, and `f(...)` is a call that returns.
+// Each says whether its last drop or receive is blamed, and losses.tests has it in full.
 import ./calls { Frame }
 import ./ledger { Call }
 
@@ -10,12 +13,20 @@ import ./ledger { Call }
 // object had just after an up, or just before a down.
 pub data Step { call: Call, frame: Frame, loose_count: Int }
 
-// A store drops what it replaces first, and a handover's give comes before its receive. There's
-// room between any two turns.
-fn Step.turn(self) -> Int { 4 * @call.order() + 2 * Int(@call.kind is :store | :receive) }
+// Turns put the steps in order, and are this far apart to leave room for `just_before`.
+const turn_spacing = 2
+
+// A store drops what it replaces first, and a handover's give comes before its receive.
+fn Step.turn(self) -> Int {
+  turn_spacing * (2 * @call.order() + Int(@call.kind is :store | :receive))
+}
+
+// This is later than the turn of every earlier step.
+fn Step.just_before(self) -> Int { @turn() - turn_spacing / 2 }
 
 // `down` passed a reference on, and `up` is where it ended up. It has been released after all,
-// unless at least `rank` references from before `up` are left. `first` began a run of such losses.
+// unless at least `rank` references from before `up` are left. So the higher the rank, the more
+// benefit of the doubt `up` gets. `first` began a run of such losses.
 pub data Loss { down: Step, up: Step, rank: Int, first: Call }
 
 // Where the partner of an up was made, as seen from the up's function. An `own` call is one of a
@@ -28,27 +39,42 @@ pub data Pair { up: Step, down: Step, place: Place, source: Step?, sequel: Step?
 
 pub fn Pair.loss(self) -> Loss? {
   if @up.turn() < @down.turn() { return @loss_of_source() }
-  if @brings_only_reference() { return Loss.of(@down, @up, rank: 1) }
+  Loss.of(@down, @up, rank: try @rank())
+}
+
+// For an up that cancels with an earlier down. Returns none if that down may really be for it.
+fn Pair.rank(self) -> Int? {
+  // The drop cancels with the release, but nothing else can be what's left:
+  //   Blamed:     new; retain; call f; release; put(store); drop
+  if @brings_only_reference() { return 1 }
+  if @place == :own { return none }
 
   // A stored reference may be used up before it's dropped, but a handed one needs its receiver.
-  is_too_early = @up.call.kind == :receive and @place == :outside
-  has_come_back = @sequel is some(sequel) and sequel.turn() <= @up.turn()
-  if @place == :own or not (is_too_early or has_come_back) { return none }
+  if @up.call.kind == :receive and @place == :outside {
+    // `keep` never used what it stole, so it doesn't matter that another reference was used:
+    //   Blamed:     new; retain; wrap(keep(from caller)); store
+    if @up.call.is_stolen { return 1 }
 
-  // Some other retain may have been for it. That doesn't excuse a steal that was never used.
-  rank = if not is_too_early {
-    max(@down.loose_count, @up.loose_count)
-  } else if @up.call.is_stolen {
-    1
-  } else {
-    min(@down.loose_count, @up.loose_count)
+    // Here the retain may have been for the pool, and the store may use what `take` got back:
+    //   Not blamed: new; retain; f(to pool; take(from pool)); store
+    // One that was stored while the pool had its reference is no such excuse, hence the `min`:
+    //   Blamed:     new; retain; f(to pool; put(store); take(from pool))
+    return min(@down.loose_count, @up.loose_count)
   }
 
-  Loss.of(@down, @up, rank)
+  // The up only undoes the down, which is usual between a retain and its release. So it's lost if
+  // every reference that was loose at either end is left:
+  //   Blamed:     new; retain; put(store); drop
+  //   Not blamed: new; retain; put(store); to pool; drop
+  has_come_back = @sequel is some(sequel) and sequel.turn() <= @up.turn()
+  if has_come_back { max(@down.loose_count, @up.loose_count) } else { none }
 }
 
 // A function returned with a reference that wasn't retained for it, and other code then used one.
-// After a drop, a release is taken to be for it.
+// After a drop, a release is taken to be for it. That other code may well be using this reference,
+// so it's only lost if every one that was loose is left:
+//   Blamed:     new; f(keep(from caller); release); retain
+//   Not blamed: new; call f; keep(retain; from caller); store
 fn Pair.loss_of_source(self) -> Loss? {
   source = try @source
   if @place != :outside or (@up.call.kind == :drop and @down.call.kind == :release) { return none }
@@ -90,17 +116,26 @@ pub fn Losses.add(edit self, loss: Loss) {
 // The call that took a reference from its holder, and where the reference ended up.
 pub data Trail { passed_by: Call, end: Step }
 
+// Goes through the losses in the log's order. Each takes the newest of the references that are
+// left, or else the next one. Returns a trail for the position of each that's taken. The object has
+// `older_count` more references left, from before these.
+pub fn Losses.trails(self, left: [Step], older_count: Int) -> Map<Size, Trail> {
+  losses = @unreleased(left, older_count)
+  play(story_of(left, losses), losses)
+}
+
+fn Losses.unreleased(self, left: [Step], older_count: Int) -> List<Loss> {
+  turns = left.map(step => step.turn()).sorted()
+  @latest.values()
+    .filter(loss => loss.rank <= older_count + turns.partition_point(turn => turn < loss.up.turn()))
+    .sorted_by(loss => loss.up.loose_count)
+}
+
 // Each has a position in the references that are left, or in the losses.
 type Happening = appears(Size) | is_passed_on(Size) | arrives(Size)
 
-// Goes through the losses in the log's order. Each takes the newest of the references that are
-// left, or else the next one. Returns a trail for the position of each that's taken.
-pub fn Losses.trails(self, left: [Step], older_count: Int) -> Map<Size, Trail> {
-  turns = left.map(step => step.turn()).sorted()
-  losses = @latest.values()
-    .filter(loss => loss.rank <= older_count + turns.partition_point(turn => turn < loss.up.turn()))
-    .sorted_by(loss => loss.up.loose_count)
-
+// Returns what happens at each turn, in order.
+fn story_of(left: [Step], losses: [Loss]) -> List<(Int, Happening)> {
   var story = List<(Int, Happening)>()
   for at, step in left { story.push((step.turn(), :appears(at))) }
 
@@ -112,11 +147,19 @@ pub fn Losses.trails(self, left: [Step], older_count: Int) -> Map<Size, Trail> {
 
   for at, loss in losses {
     (down, up) = (loss.down.turn(), loss.up.turn())
-    story.push((if first_arrival[down] == up { down } else { up - 1 }, :is_passed_on(at)))
+    story.push(
+      (if first_arrival[down] == up { down } else { loss.up.just_before() }, :is_passed_on(at))
+    )
     story.push((up, :arrives(at)))
   }
 
   story.sort_by_int(((turn, _)) => turn)
+  story
+}
+
+// A loss is `wanting` from when it's passed on until a reference is `available` for it. It goes
+// without if it has arrived by then.
+fn play(story: [(Int, Happening)], losses: [Loss]) -> Map<Size, Trail> {
   var available = List<Size>(), wanting = List<Size>(), taken = Map<Size, Size>()
   var trails = Map<Size, Trail>()
   for together in story.chunks_by(((turn, _)) => turn) {

@@ -1,5 +1,5 @@
 // Passes an object's only reference from place to place, all over the call tree, and expects the
-// report to say where it ended up.
+// report to say where it ended up. The logs from the comments in losses.stet are at the end.
 import random
 import ./ledger { Kind }
 import ./logs { findings_of }
@@ -131,4 +131,38 @@ test "an only reference is held or lost by the function that last had it" (
   has_checkpoints: Bool,
 ) {
   for turn in 0..20 { expect_last_holder(seed +% u64(turn), has_checkpoints) }
+}
+
+// Returns the lines of the calls that are blamed, once an object has been created on line 1.
+fn blamed_lines(log: Str) -> List<Int> {
+  findings_of("new a T; {log}").mismatches.flat_map(m => m.blames.map(blame => blame.call.line))
+}
+
+const put = "call put; root g a; return"
+const keep = "call keep; handover a from caller; return"
+const take_back = "call take; handover a from pool; return"
+
+test "an only reference is lost where it arrives, whatever that call cancels with" {
+  expect blamed_lines("retain a; call f; release a; {put}; root g null") == [8]
+}
+
+test "a steal that's never used is lost, though another reference was used" {
+  expect blamed_lines("retain a; call wrap; {keep}; return; root g a") == [5]
+}
+
+test "what's taken back from an owner is lost, unless a later call may have used it" {
+  lend = "retain a; call f; handover a to pool"
+  expect blamed_lines("{lend}; {take_back}; return; root g a") == [1]
+  expect blamed_lines("{lend}; {put}; {take_back}; return") == [9]
+}
+
+test "a reference that's stored and dropped is only lost if every loose one is left" {
+  expect blamed_lines("retain a; {put}; root g null") == [1, 6]
+  expect blamed_lines("retain a; {put}; handover a to pool; root g null") == [1]
+}
+
+test "a receive that cancels with a later call is only lost if every loose one is left" {
+  expect blamed_lines("call f; {keep}; release a; return; retain a") == [4]
+  expect blamed_lines("call f; call keep; retain a; handover a from caller; return; root g a")
+    == [1]
 }

@@ -36,9 +36,10 @@ fn Ledger.limit_open_pairs(
   @cancel_oldest(top, :own_ups, level, downs, calls)
   @cancel_oldest(top, :handed, level, downs, calls)
 
-  // A function may also keep handing references to its caller.
+  // A function may also keep handing references to its caller. If the caller was handed one after
+  // this function began, then this function gave it.
   caller = @levels.below(top)
-  if not caller.is_none() and Frame(@top_line(caller, :handed)) > @levels.at(top).frame {
+  if not caller.is_none() and @levels.at(top).frame.began_before(@top_line(caller, :handed)) {
     @cancel_oldest(caller, :handed, level, downs, calls)
   }
 }
