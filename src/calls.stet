@@ -97,10 +97,16 @@ pub fn Calls.leave(edit self) {
 // Returns the frame itself if it's still running, and otherwise its nearest caller that is. A
 // running frame that began earlier was on the stack all the while, so it's one of the callers.
 pub fn Calls.nearest_running(self, frame: Frame) -> Frame {
-  claim if @is_running(frame) { result == frame }
+  claim @is_running(result), if @is_running(frame) { result == frame }
 
   if @frame() <= frame { return @frame() }
   @running[@running.partition_point(running => running.frame <= frame) - 1].frame
+}
+
+pub fn Calls.has_returned(self, frame: Frame) -> Bool {
+  claim result == not @is_running(frame)
+
+  @nearest_running(frame) != frame
 }
 
 // Returns the innermost function, or no_word at the top level.

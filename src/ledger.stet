@@ -182,6 +182,12 @@ pub type Ledger {
           and (spot.shelf != :handed or entry.call.kind == :receive)
       }
   }
+  // A handed reference is only on that shelf in its receiver's own level.
+  claim every id, home in @entries.homes {
+    if home is :pile(spot) and spot.shelf == :handed {
+      @levels.nodes.get(Int(spot.level))?.value.frame == @entries.nodes[id].value.frame
+    }
+  }
   // A shortcut never outlasts the level that it leads to.
   claim every level: Id<Level> {
     if @levels.homes.get(Int(level)) is some(:pile(_)) {
@@ -441,6 +447,7 @@ inline fn Ledger.shelve(edit self, level: Id<Level>, shelf: Shelf, entry: Id<Ent
   proved require @is_in_hand(entry),
     @has_level(@entries.at(entry).account, level),
     @entries.at(entry).call.kind.sign == shelf.sign
+  proved require shelf != :handed or @entries.at(entry).frame == @levels.at(level).frame
   claim @adds(old self, old @entries.at(entry).account, shelf.sign)
 
   spec spot = @spot(level, shelf)
@@ -454,7 +461,7 @@ inline fn Ledger.pop(edit self, level: Id<Level>, shelf: Shelf) -> Id<Entry> {
   spec account = (old self).account_of(level)
   proved require @has_level(account, level)
   claim @adds(old self, account, -shelf.sign),
-    @keeps_calls(old self),
+    @keeps_entries(old self),
     @levels.homes == old @levels.homes
   claim @account(account).ups <= old @account(account).ups,
     @account(account).downs <= old @account(account).downs
@@ -502,7 +509,7 @@ inline fn Ledger.remove_empty_levels(edit self, account: AccountId) {
 
 fn Ledger.pair(edit self, up: Id<Entry>, down: Id<Entry>) {
   proved require @is_in_hand(up), @is_in_hand(down), up != down
-  claim @keeps_calls(old self), @accounts == old @accounts
+  claim @keeps_entries(old self), @accounts == old @accounts
   claim @entries.homes
     == (old @entries.homes).with_item_at(Int(up), :unused).with_item_at(Int(down), :unused)
 

@@ -4,7 +4,13 @@ part of ledger
 // What's left in an account. `held` has the references that were handed to a frame that's still
 // running. They're real, so they aren't blamed. `suspect` is the last call that closing the account
 // paired with a reference of a caller that's still running.
-pub data Remainder { blames: List<Blame> = [], held: List<Call> = [], suspect: Call? = none }
+// `passed_on` has the drops and receives where the references that were passed on ended up.
+pub data Remainder {
+  blames: List<Blame> = [],
+  held: List<Call> = [],
+  suspect: Call? = none,
+  passed_on: ProofOnly<List<Step>> = proof_only([]),
+}
 
 // Whether there's just one call for each step of a gap, and all of them go its way.
 pub spec fn Remainder.accounts_for(self, gap: Int) -> Bool {
@@ -65,8 +71,14 @@ pub fn Ledger.close(edit self, account: AccountId, calls: Calls) -> Remainder {
   proved require @object(account) != null
   claim result.accounts_for((old self).gap(account)), @keeps_others(old self, account)
 
-  suspect = @audit(account, calls)
-  Remainder { ..@close_settled(account, calls), suspect }
+  // A reference that was handed to a function isn't blamed while that function runs, unless it was
+  // passed on. Then it's blamed where it ended up, and never on a receiver that's still running.
+  claim every blame in result.blames {
+    (old self).may_blame(blame.call, calls) or is_lost_at(blame.call, result.passed_on, calls)
+  }
+
+  Audit { suspect, passed_on } = @audit(account, calls)
+  Remainder { ..@close_settled(account, calls), suspect, passed_on }
 }
 
 fn Ledger.close_settled(edit self, account: AccountId, calls: Calls) -> Remainder {
@@ -136,16 +148,25 @@ pub fn Ledger.close_if_empty(edit self, account: AccountId) -> Bool {
   true
 }
 
-// Leaves an account with just the calls that make up its gap, and returns its suspect.
-fn Ledger.audit(edit self, account: AccountId, calls: Calls) -> Call? {
+// These are as in a Remainder.
+type Audit { suspect: Call?, passed_on: ProofOnly<List<Step>> }
+
+// Leaves an account with just the calls that make up its gap.
+fn Ledger.audit(edit self, account: AccountId, calls: Calls) -> Audit {
   claim @keeps_gaps(old self),
     @is_settled(account),
     @keeps_marks(old self),
     @changed == old @changed
+  claim every call: Call {
+    if @may_blame(call, calls) {
+      (old self).may_blame(call, calls)
+        or is_lost_at(call, result.passed_on, calls)
+        or @must_cancel(account, call)
+    }
+  }
 
   @catch_up(account, calls)
-  @reopen_handed(account)
+  @reopen_handed(account, calls)
   suspect = @reconcile(account, calls)
-  @follow_losses(account, calls)
-  suspect
+  Audit { suspect, passed_on: @follow_losses(account, calls) }
 }

@@ -11,6 +11,11 @@ pub const usual_max_open_pairs = 1_000
 type EarlyPairs { up: Entry, down: Entry, count: Int }
 
 fn EarlyPairs.is_handed(self) -> Bool { @up.call.kind == :receive }
+
+fn EarlyPairs.is_held(self, calls: Calls) -> Bool {
+  @is_handed() and not calls.has_returned(@up.frame)
+}
+
 fn EarlyPairs.place(self) -> (Frame, Bool) { (@up.frame, @is_handed()) }
 
 // The oldest stands for handed references, and the newest for others, so a down takes those first.
@@ -112,9 +117,7 @@ fn Ledger.count_early(edit self, pairs: EarlyPairs, calls: Calls) {
 }
 
 fn drop_returned(edit all: List<EarlyPairs>, calls: Calls) {
-  while all.last() is some(pairs) and calls.nearest_running(pairs.up.frame) != pairs.up.frame {
-    all.pop()
-  }
+  while all.last() is some(pairs) and calls.has_returned(pairs.up.frame) { all.pop() }
 }
 
 // A function's down has taken one of its ups. If the next had cancelled early, this brings it back.
@@ -137,21 +140,24 @@ fn Ledger.reopen_next(edit self, account: AccountId, frame: Frame, calls: Calls)
 
 // A handed reference is the last to cancel, so it's still held if its down can take some other up.
 // Any other early pairs would have cancelled by now.
-fn Ledger.reopen_handed(edit self, account: AccountId) {
+fn Ledger.reopen_handed(edit self, account: AccountId, calls: Calls) {
   proved require Int(account) < @accounts.size
-  claim @keeps_gaps(old self)
+  claim @keeps_gaps(old self), @only_adds_downs(old self, account, calls)
 
   if @early_pairs.is_empty() { return }
   var all = @early_pairs.swap_remove(account) else return
   var level = @account(account).levels.top
   while not level.is_none() and edit all.last() is some(pairs) {
     invariant @keeps_gaps(old self), level.is_none() or @has_level(account, level)
+    invariant @only_adds_downs(old self, account, calls)
 
     Account { ups, downs, handed, .. } = @account(account)
     if ups - handed <= downs { return }
     if @levels.at(level).frame > pairs.up.frame {
       level = @levels.below(level)
-    } else if @levels.at(level).frame == pairs.up.frame and pairs.is_handed() and pairs.count > 0 {
+    } else if @levels.at(level).frame == pairs.up.frame
+        and pairs.is_held(calls)
+        and pairs.count > 0 {
       @reopen(account, level, edit pairs)
     } else {
       all.pop()
@@ -161,8 +167,15 @@ fn Ledger.reopen_handed(edit self, account: AccountId) {
 
 fn Ledger.reopen(edit self, account: AccountId, level: Id<Level>, edit pairs: EarlyPairs) {
   require @account(account).is_changed, pairs.up.call.kind.sign > 0, pairs.down.call.kind.sign < 0
-  proved require @has_level(account, level)
+  proved require @has_level(account, level), @levels.at(level).frame == pairs.up.frame
   claim @keeps_gaps(old self), @levels.homes == old @levels.homes
+  claim every calls: Calls {
+    every call: Call {
+      if is_running_receiver(pairs.up.call, pairs.up.frame, calls) and @may_blame(call, calls) {
+        (old self).may_blame(call, calls) or call.kind.sign < 0
+      }
+    }
+  }
 
   pairs.count -= 1
   @shelve(level, own_shelf(pairs.up.call.kind), @entries.add(stand_in(pairs.up, account)))

@@ -2,6 +2,17 @@
 // src/losses.stet decides which pairs those are, and which references they take.
 part of ledger
 
+// Whether a reference ended up at a call, which isn't the receive of a function that's running.
+pub spec fn is_lost_at(call: Call, passed_on: [Step], calls: Calls) -> Bool {
+  any end in passed_on {
+    end.call == call and not is_running_receiver(call, end.frame, calls)
+  }
+}
+
+spec fn is_running_receiver(call: Call, frame: Frame, calls: Calls) -> Bool {
+  call.kind == :receive and calls.is_running(frame)
+}
+
 fn Ledger.note_if_lost(edit self, id: Id<Entry>, shelf: Shelf, partner: Id<Entry>, stage: Stage) {
   (up, down) = (@entries.at(id), @entries.at(partner))
   place: Place = if shelf == :inner_ups or down.frame < up.frame {
@@ -27,21 +38,28 @@ fn Ledger.twin_step(self, entry: Entry) -> Step? {
 
 // Moves each reference that was passed on and lost to the function that last received or dropped
 // it. Only those since the last checkpoint can have been taken, and one older for each loss.
-fn Ledger.follow_losses(edit self, account: AccountId, calls: Calls) {
+// Returns where they ended up.
+fn Ledger.follow_losses(edit self, account: AccountId, calls: Calls) -> ProofOnly<List<Step>> {
   proved require Int(account) < @accounts.size, @is_settled(account)
   claim @keeps_gaps(old self),
     @is_settled(account),
     @keeps_marks(old self),
     @changed == old @changed
+  claim every call: Call {
+    if @may_blame(call, calls) {
+      (old self).may_blame(call, calls) or is_lost_at(call, result, calls)
+    }
+  }
 
   object = @account(account).object
-  if object == null or @losses.is_empty() { return }
-  losses = @losses.swap_remove(object) else return
-  if @has_downs(account) { return }
+  if object == null or @losses.is_empty() { return proof_only([]) }
+  losses = @losses.swap_remove(object) else return proof_only([])
+  if @has_downs(account) { return proof_only([]) }
 
   var left = List<Entry>(), checked = 0
   while @account(account).ups > 0 and checked < losses.size() {
-    invariant @has_out(old self, account, left.size)
+    invariant @has_out(old self, account, left.size), @adds_no_blame(old self, calls)
+    invariant every taken in left { (old self).may_put_back(taken, [], calls) }
 
     entry = @take_newest_up(account)
     checked += Int(entry.call.line < @checkpoint_line)
@@ -50,7 +68,11 @@ fn Ledger.follow_losses(edit self, account: AccountId, calls: Calls) {
 
   left.reverse()
   trails = losses.trails(left.map(entry => entry.step()), older_count: @account(account).ups)
+  spec var passed_on = List<Step>()
   for at, trail in trails {
+    invariant every taken in left { (old self).may_put_back(taken, passed_on, calls) }
+
+    spec passed_on += [trail.end]
     @note_if_late(left[at], partner: trail.passed_by)
     left[at] = Entry { ..left[at], call: trail.end.call, frame: trail.end.frame }
   }
@@ -63,15 +85,25 @@ fn Ledger.follow_losses(edit self, account: AccountId, calls: Calls) {
 
   for done, entry in left {
     invariant @has_out(old self, account, left.size - done)
+    invariant every call: Call {
+      if @may_blame(call, calls) {
+        (old self).may_blame(call, calls) or is_lost_at(call, passed_on, calls)
+      }
+    }
 
     @put_back(account, entry, calls)
   }
+
+  proof_only(passed_on)
 }
 
 // Takes the newest of the ups that are on top of the innermost level's shelves.
 fn Ledger.take_newest_up(edit self, account: AccountId) -> Entry {
   proved require @object(account) != null, not @has_downs(account)
   claim @has_out(old self, account, 1)
+  claim every calls: Calls {
+    @adds_no_blame(old self, calls) and (old self).may_put_back(result, [], calls)
+  }
 
   level = @innermost_level(account)
   var newest = Shelf.handed
@@ -91,6 +123,12 @@ fn Ledger.put_back(edit self, account: AccountId, up: Entry, calls: Calls) {
   proved require @object(account) != null, not @has_downs(account)
   claim @has_out(old self, account, -1)
   claim if up.call.kind == :receive and calls.is_running(up.frame) { @holds(up.call, calls) }
+  claim every call: Call {
+    if @may_blame(call, calls) {
+      (old self).may_blame(call, calls)
+        or (call == up.call and not is_running_receiver(call, up.frame, calls))
+    }
+  }
 
   running = calls.nearest_running(up.frame)
   shelf: Shelf = if running == up.frame { own_shelf(up.call.kind) } else { :inner_ups }

@@ -70,7 +70,7 @@ pub fn Candidates.clear(edit self) {
 }
 
 fn Candidates.leave_returned(edit self, calls: Calls) {
-  while @made.last() is some(last) and calls.nearest_running(last.frame) != last.frame { @leave() }
+  while @made.last() is some(last) and calls.has_returned(last.frame) { @leave() }
 }
 
 fn Candidates.leave(edit self) {

@@ -32,6 +32,12 @@ spec fn Ledger.keeps_calls(self, was: Ledger) -> Bool {
   }
 }
 
+// The same, and each call is still that of the same frame.
+spec fn Ledger.keeps_entries(self, was: Ledger) -> Bool {
+  @keeps_calls(was)
+    and every id, node in was.entries.nodes { @entries.nodes[id].value.frame == node.value.frame }
+}
+
 spec fn Ledger.is_changed(self, account: AccountId) -> Bool {
   @accounts.get(Int(account))?.is_changed else false
 }
@@ -51,7 +57,7 @@ spec fn Ledger.keeps_totals(self, was: Ledger) -> Bool {
 
 // Entries that were on shelves may have been paired or passed up, and that's all.
 spec fn Ledger.only_pairs(self, was: Ledger) -> Bool {
-  @keeps_gaps(was) and @keeps_calls(was) and every id, home in was.entries.homes {
+  @keeps_gaps(was) and @keeps_entries(was) and every id, home in was.entries.homes {
     if home == :detached { @entries.homes[id] == :detached }
   }
 }
@@ -129,6 +135,32 @@ spec fn Ledger.keeps_held(self, was: Ledger, calls: Calls) -> Bool {
       was.entries.homes.get(id) is some(:pile(_)) and not was.is_held(id, calls)
     }
   }
+}
+
+// No call has become one that could be blamed.
+spec fn Ledger.adds_no_blame(self, was: Ledger, calls: Calls) -> Bool {
+  every call: Call {
+    if @may_blame(call, calls) { was.may_blame(call, calls) }
+  }
+}
+
+// The same, apart from downs that are sure to cancel.
+spec fn Ledger.only_adds_downs(self, was: Ledger, account: AccountId, calls: Calls) -> Bool {
+  every call: Call {
+    if @may_blame(call, calls) { was.may_blame(call, calls) or @must_cancel(account, call) }
+  }
+}
+
+// An account that has more ups than downs is left with no downs.
+spec fn Ledger.must_cancel(self, account: AccountId, call: Call) -> Bool {
+  call.kind.sign < 0 and @gap(account) > 0
+}
+
+// Whether an up that has been taken out will be held again, or else can rightly be blamed.
+spec fn Ledger.may_put_back(self, up: Entry, passed_on: [Step], calls: Calls) -> Bool {
+  is_running_receiver(up.call, up.frame, calls)
+    or @may_blame(up.call, calls)
+    or is_lost_at(up.call, passed_on, calls)
 }
 
 spec fn Ledger.spares_held(self, was: Ledger, left: Remainder, calls: Calls) -> Bool {
