@@ -127,11 +127,7 @@ pub inline fn Pool.add(edit self, take value: T) -> Id<T> {
     id == Int(result) or identical(@nodes[id].value, node.value)
   }
 
-  claim every pile: Pile<T> {
-    every name: N {
-      if (old self).is_pile(pile, name) { @is_pile(pile, name) }
-    }
-  }
+  claim @keeps_piles(old self, except: [])
 
   id = @unused
   if id.is_none() {
@@ -150,11 +146,7 @@ pub inline fn Pool.add(edit self, take value: T) -> Id<T> {
 pub fn Pool.remove(edit self, id: Id<T>) {
   proved require @is_in(id, :detached)
   claim @homes == (old @homes).with_item_at(Int(id), :unused), @keeps_values(old self)
-  claim every pile: Pile<T> {
-    every name: N {
-      if (old self).is_pile(pile, name) { @is_pile(pile, name) }
-    }
-  }
+  claim @keeps_piles(old self, except: [])
 
   @homes = proof_only(@homes.with_item_at(Int(id), :unused))
   @heights =
@@ -167,11 +159,7 @@ pub fn Pool.push(edit self, edit pile: Pile<T>, id: Id<T>, name: ProofOnly<N>) {
   proved require @is_in(id, :detached), @is_pile(pile, name)
   claim @homes == (old @homes).with_item_at(Int(id), :pile(name)), @keeps_values(old self)
   claim @is_pile(pile, name), pile.top == id
-  claim every other: Pile<T> {
-    every its: N {
-      if its != name and (old self).is_pile(other, its) { @is_pile(other, its) }
-    }
-  }
+  claim @keeps_piles(old self, except: [name])
 
   @homes = proof_only(@homes.with_item_at(Int(id), :pile(name)))
   @heights =
@@ -187,11 +175,7 @@ pub fn Pool.pop(edit self, edit pile: Pile<T>, name: ProofOnly<N>) -> Id<T> {
   proved require @is_pile(pile, name)
   claim result == old pile.top, (old self).is_in(result, :pile(name)), @is_pile(pile, name)
   claim @homes == (old @homes).with_item_at(Int(result), :detached), @keeps_values(old self)
-  claim every other: Pile<T> {
-    every its: N {
-      if its != name and (old self).is_pile(other, its) { @is_pile(other, its) }
-    }
-  }
+  claim @keeps_piles(old self, except: [name])
 
   id = pile.top
   pile.top = @below(id)
@@ -211,11 +195,7 @@ pub fn Pool.push_all(
   proved require @is_pile(pile, name), @is_pile(upper, uppers), name != uppers
   claim @homes == (old @homes).map(home => if home == :pile(uppers) { :pile(name) } else { home })
   claim @is_pile(pile, name), @is_pile(Pile.empty<T>(), uppers), @keeps_values(old self)
-  claim every other: Pile<T> {
-    every its: N {
-      if its != name and its != uppers and (old self).is_pile(other, its) { @is_pile(other, its) }
-    }
-  }
+  claim @keeps_piles(old self, except: [name, uppers])
 
   if upper.is_empty() { return }
   spec rise = @heights[Int(pile.top)].value
