@@ -1,12 +1,9 @@
 // Writes logs in which functions that hold a handed reference let go of stored ones, among other
 // calls and mistakes. It mustn't matter whether each release comes before its drop or after it.
 import random
-import ./logs { named_sites }
+import ./logs { getter, named_sites }
 
 pub type Order = release_first | drop_first
-
-// A # stands for a site.
-const getter = "call get;retain a #;handover a to caller #;return"
 
 // After any of these, the running function holds a handed reference.
 const handovers: List<Text> = [

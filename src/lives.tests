@@ -1,6 +1,7 @@
 // Writes logs in which one address has many short lives. Nearly all end with a free at the right
 // count, which any_log seldom gets to, and each free is followed by a use at a site of its own.
 import random
+import ./logs { getter }
 
 // A # stands for a site.
 const stores: List<Text> = [
@@ -10,8 +11,6 @@ const stores: List<Text> = [
   "handover a to caller #",
   "handover a to pool #",
 ]
-
-const getter = "call get;retain a #;handover a to caller #;return"
 
 const other_steps: List<Text> = [
   "call f",

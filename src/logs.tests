@@ -2,11 +2,14 @@
 import ./batch { Batch }
 import ./calls { Calls }
 import ./findings { Findings, Holder }
-import ./ledger { Kind }
+import ./ledger { Kind, usual_max_open_pairs }
 import ./parser { Parser }
 import ./replay { Replay }
 import ./splitter { padding }
 import ./words { Word }
+
+// This hands its caller a new reference to `a`. A # is a site, which a Writer numbers.
+pub const getter = "call get;retain a #;handover a to caller #;return"
 
 pub fn lines(log: Str) -> Text { log.replace(";", "\n") + "\n" }
 
@@ -15,15 +18,25 @@ pub fn call_function(edit calls: Calls, function: Word, line: Int) {
   calls.enter(stack, line)
 }
 
+fn Parser.read(edit self, text: [u8], edit batch: Batch) {
+  expect @parse(concat([text, [u8('\n'); padding]]), edit batch) == text.size
+}
+
 pub fn batch_of(text: [u8]) -> Batch {
   var parser = Parser.new(), batch = Batch.new()
-  expect parser.parse(concat([text, [u8('\n'); padding]]), edit batch) == text.size
+  parser.read(text, edit batch)
   batch
 }
 
-pub fn findings_of(log: Str) -> Findings {
-  var replay = Replay.new()
-  replay.apply(batch_of(lines(log)))
+// A | ends a line as a semicolon does, and also ends its batch.
+pub fn findings_of(log: Str, max_open_pairs: Size = usual_max_open_pairs) -> Findings {
+  var replay = Replay.new(max_open_pairs: max_open_pairs)
+  var parser = Parser.new(), batch = Batch.new()
+  for piece in log.split('|') {
+    parser.read(lines(piece), edit batch)
+    replay.apply(batch)
+  }
+
   replay.finish()
   replay.findings
 }

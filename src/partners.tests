@@ -1,10 +1,6 @@
 // Tries every short history of one object. With a batch for each line, every call reaches the
 // ledger by itself. So the findings only match if the notebook pairs what the ledger would.
-import ./batch { Batch }
-import ./findings { Findings }
-import ./parser { Parser }
-import ./replay { Replay }
-import ./splitter { padding }
+import ./logs { findings_of }
 
 // The ways to get from one call on the object to the next.
 const paths: List<Text> = [
@@ -16,17 +12,6 @@ const paths: List<Text> = [
   "return;call f;call f;",
 ]
 
-fn findings_in(batches: [Text], edit parser: Parser) -> Findings {
-  var replay = Replay.new(), batch = Batch.new()
-  for text in batches {
-    expect parser.parse(concat([text, [u8('\n'); padding]]), edit batch) == text.size
-    replay.apply(batch)
-  }
-
-  replay.finish()
-  replay.findings
-}
-
 fn histories(calls: [Str], length: Int) -> List<Text> {
   if length == 1 { return calls.map(call => "{call};") }
   histories(calls, length - 1)
@@ -34,22 +19,20 @@ fn histories(calls: [Str], length: Int) -> List<Text> {
 }
 
 fn expect_same_pairs(calls: [Str], length: Int) {
-  var parser = Parser.new()
-  start = "new a T\nroot first a\n" + "call f\n".repeat(length + 2)
+  start = "new a T;root first a" + ";call f".repeat(length + 2)
   returns = "return;".repeat(each(0..3))
   for history in histories(calls, length).map(calls_made => calls_made + returns) {
     lines = history.trim_suffix(";").split(';').list()
 
     // A site shows which retain a dropped reference began with.
     sited = List.filled_by(lines.size, at => if lines[at] == "retain a" {
-      "retain a {at}\n"
+      "retain a {at}"
     } else {
-      "{lines[at]}\n"
+      "{lines[at]}"
     })
 
-    end = "root g null\n"
-    whole = findings_in([start, sited.join(""), end], edit parser)
-    expect (history, whole) == (history, findings_in([start] + sited + [end], edit parser))
+    whole = findings_of("{start}|{sited.join(";")}|root g null")
+    expect (history, whole) == (history, findings_of("{start}|{sited.join("|")}|root g null"))
   }
 }
 

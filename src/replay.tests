@@ -1,5 +1,5 @@
 import ./lives { short_lives }
-import ./logs { findings_of, named_sites, stored_line }
+import ./logs { findings_of, getter, named_sites, stored_line }
 import ./words { Words }
 
 // Returns the kind and the line of each call that's blamed.
@@ -224,8 +224,6 @@ test "a call that took some other reference isn't a suspect" {
   )
   expect suspect(log) is none
 }
-
-const getter = "call get; retain a; handover a to caller; return"
 
 test "a free pairs a handed reference last, however near it is" {
   inner = "call f; release a; call g"

@@ -1,8 +1,7 @@
 // Runs long loops in a function that never returns, with calls that all cancel.
 import random
 import ./any_log { any_log }
-import ./findings { Findings }
-import ./logs { batch_of, findings_of, lines }
+import ./logs { batch_of, findings_of, getter, lines }
 import ./replay { Replay }
 
 const start = "new a None; root none a; call main"
@@ -60,15 +59,6 @@ test "memory doesn't grow in any loop whose calls cancel" (seed: u64) {
   expect_steady_memory(any_turn(edit rng))
 }
 
-fn findings_with(max_open_pairs: Size, log: Str) -> Findings {
-  var replay = Replay.new(max_open_pairs: max_open_pairs)
-  replay.apply(batch_of(log))
-  replay.finish()
-  replay.findings
-}
-
-const getter = "call get;retain a;handover a to caller;return"
-
 // Whoever drops or takes a reference here releases it. Rule 4 in NOTES.md has a limit for the rest.
 const steps: List<Text> = [
   "retain a",
@@ -97,20 +87,20 @@ fn any_loops(edit rng: random.Rng) -> Text {
     if rng.below(8) == 0 { log.add("checkpoint;") }
   }
 
-  lines(log)
+  log
 }
 
 test "a clean log stays clean, however early its pairs cancel" (seed: u64) {
   var rng = random.new(seed)
   for _ in 0..20 {
     log = any_loops(edit rng)
-    expect findings_with(1, log).is_clean() or not findings_with(1_000, log).is_clean()
+    expect findings_of(log, max_open_pairs: 1).is_clean() or not findings_of(log).is_clean()
   }
 }
 
 test "any log is replayed, however early its pairs cancel" (seed: u64, length: u8) {
   log = any_log(seed, length)
-  expect findings_with(1, log).event_count == findings_with(1_000, log).event_count
+  expect findings_of(log, max_open_pairs: 1).event_count == findings_of(log).event_count
 }
 
 test "a mistake before a long loop keeps its blame" {
