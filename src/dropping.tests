@@ -1,7 +1,7 @@
 // Writes logs in which functions that hold a handed reference let go of stored ones, among other
 // calls and mistakes. It mustn't matter whether each release comes before its drop or after it.
-import random
 import ./logs { getter, named_sites }
+import ./writer { Writer }
 
 pub type Order = release_first | drop_first
 
@@ -37,41 +37,16 @@ const other_steps: List<Text> = [
   "call h;retain a #;return",
 ]
 
-type Writer { rng: random.Rng, order: Order, log: List<Text> = [], depth: Int = 0, sites: Int = 0 }
-
 pub fn dropping_log(seed: u64, order: Order) -> Text {
-  var writer = Writer { rng: random.new(seed), order }
+  var writer = Writer.new(seed)
   writer.write("new a T;root first a")
   for _ in 0..=writer.rng.below(6) {
     writer.receive()
-    writer.let_go()
+    writer.let_go(order)
     for _ in 0..writer.rng.below(4) { writer.write_any(other_steps) }
   }
 
-  writer.log.join("\n") + "\n"
-}
-
-fn Writer.pick(edit self, choices: [Text]) -> Text {
-  var lines = List<Text>()
-  for line in choices[@rng.below(choices.size)].split(';') {
-    @sites += 1
-    lines.push(line.replace("#", "a.c:{@sites}"))
-  }
-
-  lines.join(";")
-}
-
-fn Writer.write(edit self, lines: Str) {
-  for line in lines.split(';') {
-    if @depth == 0 and line == "return" { continue }
-    @depth += Int(line.starts_with("call")) - Int(line == "return")
-    @log.push(line)
-  }
-}
-
-fn Writer.write_any(edit self, choices: [Text]) {
-  lines = @pick(choices)
-  @write(lines)
+  writer.text()
 }
 
 // A checkpoint would cancel the handed reference with an extra release, unless each has a retain.
@@ -86,7 +61,7 @@ fn Writer.receive(edit self) {
   @write(lines)
 }
 
-fn Writer.let_go(edit self) {
+fn Writer.let_go(edit self, order: Order) {
   (fill, drop): (Text, Text) = match @rng.below(5) {
     0 => (
       "retain a #;root g a #",
@@ -96,28 +71,30 @@ fn Writer.let_go(edit self) {
       "new b T;retain a #;store b x a #",
       @pick(["store b x null #;release b;free b", "free b #"]),
     )
-    else => return @destroy_holder()
+    else => return @destroy_holder(order)
   }
 
-  @write_any([fill])
-  release = @pick(["release a #"])
-  @write(if @order == :release_first { "{release};{drop}" } else { "{drop};{release}" })
+  @write(fill)
+  @write_in_order(order, "release a #", drop)
   @write("call log;return")
+}
+
+fn Writer.write_in_order(edit self, order: Order, releases: Str, drop: Str) {
+  var both: List<Text> = [@with_sites(releases), @with_sites(drop)]
+  if order == :drop_first { both.reverse() }
+  @write(both.join(";"))
 }
 
 // This has a function of its own. Once releases have taken all that a function was handed, it holds
 // no more, so the next one would stay with some older retain.
-fn Writer.destroy_holder(edit self) {
+fn Writer.destroy_holder(edit self, order: Order) {
   @write("call f;new b T")
   @receive()
-  var releases = ""
-  for field in 0..=@rng.below(3) {
-    @write_any(["retain a #;store b {field} a #"])
-    releases += @pick(["release a #;"])
-  }
-
-  drop = @pick(asides) + @pick([";free b #;"])
-  @write("release b;" + if @order == :release_first { releases + drop } else { drop + releases })
+  fields = 1 + @rng.below(3)
+  for field in 0..fields { @write("retain a #;store b {field} a #") }
+  aside = @pick(asides)
+  @write("release b")
+  @write_in_order(order, "release a #;".repeat(fields), "{aside};free b #")
 }
 
 test "with a handed reference, a release and its drop can come in either order" (seed: u64) {
