@@ -1,22 +1,12 @@
 #!/bin/sh
 # Runs the built program, $PROGRAM, with declarations on logs of millions of events.
 set -eu
-
-# Replays standard input with the declarations in own.txt, and checks the exit code, the headings
-# and the summary.
-expect_report() {
-  code=0
-  timeout 60 "$PROGRAM" --ownership own.txt > out || code=$?
-  [ "$code" = "$1" ] || { echo "expected exit code $1, but got $code"; exit 1; }
-  shift
-  printf '%s\n' "$@" > expected
-  grep '^[A-Z]' out | diff expected -
-}
+. "$(dirname "$0")/report.sh"
 
 examples=$(dirname "$0")/../examples
 cp "$examples/ownership.txt" own.txt
-expect_report 1 'Missing release in handle' \
-  'Replayed 10 events on 2 objects: 1 unmatched call on 1 object.' < "$examples/handle.log"
+replay --ownership own.txt < "$examples/handle.log" | expect_report 1 'Missing release in handle' \
+  'Replayed 10 events on 2 objects: 1 unmatched call on 1 object.'
 
 # Three declarations take the place of all of a typical log's handovers, with or without results.
 awk -v requests=50000 -v keys=2000 -f "$(dirname "$0")/requests.awk" > requests.log
@@ -39,14 +29,15 @@ awk 'BEGIN {
   print "return"
   for (i = 499999; i > 0; i--) print "store " i - 1 " next " i "\nreturn"
   print "root list 0"
-}' | expect_report 0 \
+}' | replay --ownership own.txt | expect_report 0 \
   'Replayed 2,000,000 events on 500,000 objects: every count matches its references.'
 
 # Each frame leaks an object of its own, so all but the innermost have several to choose from.
 awk 'BEGIN {
   for (i = 0; i < 500000; i++) print "call build\nnew " i " Link"
   for (i = 0; i < 500000; i++) print "return"
-}' | expect_report 1 'Missing release in build' 'Missing release in build' \
+}' | replay --ownership own.txt | expect_report 1 \
+  'Missing release in build' 'Missing release in build' \
   'Several objects fit, so no handover was added: 499,999 in build.' \
   'Replayed 1,500,000 events on 500,000 objects: 500,000 unmatched calls on 500,000 objects.'
 
@@ -59,11 +50,12 @@ awk 'BEGIN {
   for (i = 0; i < 500000; i++) print "release " i "\nfree " i
   print "root g kept"
   for (i = 0; i <= 500000; i++) print "return"
-}' | expect_report 0 \
+}' | replay --ownership own.txt | expect_report 0 \
   'Replayed 2,500,004 events on 500,001 objects: every count matches its references.'
 
 # A long list of names, and as many functions.
 awk 'BEGIN { for (i = 0; i < 200000; i++) print "returns make" i }' > own.txt
 awk 'BEGIN { for (i = 0; i < 200000; i++) print "call make" i "\nnew " i " Row\nreturn" }' |
+  replay --ownership own.txt |
   expect_report 0 'Handed over and still held, so not blamed: 200,000 by the top level.' \
     'Replayed 600,000 events on 200,000 objects: every count matches its references.'

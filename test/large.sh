@@ -1,16 +1,7 @@
 #!/bin/sh
 # Runs the built program, $PROGRAM, on logs of millions of events. It runs in an empty folder.
 set -eu
-
-# Replays standard input, and checks the exit code, the headings and the summary.
-expect_report() {
-  code=0
-  timeout 60 "$PROGRAM" > out || code=$?
-  [ "$code" = "$1" ] || { echo "expected exit code $1, but got $code"; exit 1; }
-  shift
-  printf '%s\n' "$@" > expected
-  grep '^[A-Z]' out | diff expected -
-}
+. "$(dirname "$0")/report.sh"
 
 # Rows pass through a cache of 50,000. One row in 100,000 takes a path that forgets a release.
 awk -v rows=500000 -v size=50000 '
@@ -32,8 +23,8 @@ BEGIN {
     if (i % 100 == 99) print "checkpoint batch"
   }
 }' > rows.log
-expect_report 1 'Missing release in row_check (row.c:41)' \
-  'Replayed 8,404,993 events on 500,001 objects: 5 unmatched calls on 5 objects.' < rows.log
+replay < rows.log | expect_report 1 'Missing release in row_check (row.c:41)' \
+  'Replayed 8,404,993 events on 500,001 objects: 5 unmatched calls on 5 objects.'
 
 # Each of the other logs would take minutes if an event's cost grew with what came before it.
 
@@ -42,13 +33,13 @@ awk 'BEGIN {
   print "new none None\nroot none none"
   for (i = 0; i < 1000000; i++) print "new " i " Box\nretain none\nstore " i " value none"
   for (i = 0; i < 1000000; i++) print "release " i "\nrelease none\nfree " i
-}' | expect_report 0 \
+}' | replay | expect_report 0 \
   'Replayed 6,000,002 events on 1,000,001 objects: every count matches its references.'
 
 # A million leaks, with a checkpoint after each.
 awk 'BEGIN {
   for (i = 0; i < 1000000; i++) print "call make\nnew " i " Row make.c:3\nreturn\ncheckpoint"
-}' | expect_report 1 'Missing release in make (make.c:3)' \
+}' | replay | expect_report 1 'Missing release in make (make.c:3)' \
   'Replayed 4,000,000 events on 1,000,000 objects: 1,000,000 unmatched calls on 1,000,000 objects.'
 
 # A recursion half a million deep, which leaks the same object in every frame.
@@ -56,7 +47,7 @@ awk 'BEGIN {
   print "new a Tree\nroot tree a"
   for (i = 0; i < 500000; i++) print "call walk\nretain a walk.c:9"
   for (i = 0; i < 500000; i++) print "retain a\nrelease a\nreturn\ncheckpoint"
-}' | expect_report 1 'Missing release in walk (walk.c:9)' \
+}' | replay | expect_report 1 'Missing release in walk (walk.c:9)' \
   'Replayed 3,000,002 events on 1 object: 500,000 unmatched calls on 1 object.'
 
 # Every frame of a deep recursion is handed the object, and the innermost one stores them all.
@@ -64,7 +55,8 @@ awk 'BEGIN {
   print "new a Tree\nroot tree a"
   for (i = 0; i < 200000; i++) print "retain a\ncall walk\nhandover a from caller"
   for (i = 0; i < 200000; i++) print "call keep\nroot " i " a\nreturn\ncheckpoint"
-}' | expect_report 0 'Replayed 1,400,002 events on 1 object: every count matches its references.'
+}' | replay | expect_report 0 \
+  'Replayed 1,400,002 events on 1 object: every count matches its references.'
 
 # The same recursion, whose innermost frame releases what the top level retained.
 awk 'BEGIN {
@@ -72,7 +64,7 @@ awk 'BEGIN {
   for (i = 0; i < 200000; i++) print "retain a main.c:5"
   for (i = 0; i < 200000; i++) print "retain a\ncall walk\nhandover a from caller"
   for (i = 0; i < 200000; i++) print "checkpoint\ncall done\nrelease a\nreturn"
-}' | expect_report 1 'Late partner in the top level (main.c:5)' \
+}' | replay | expect_report 1 'Late partner in the top level (main.c:5)' \
   'Handed over and still held, so not blamed: 200,000 by walk.' \
   'Replayed 1,600,002 events on 1 object: 200,000 calls matched only after a checkpoint.'
 
@@ -82,14 +74,14 @@ awk 'BEGIN {
   for (i = 0; i < 300000; i++) print "call walk\nretain a walk.c:9"
   for (i = 0; i < 300000; i++) print "return"
   for (i = 0; i < 300000; i++) print "root " i " a\nretain a"
-}' | expect_report 1 'Missing release in walk (walk.c:9)' \
+}' | replay | expect_report 1 'Missing release in walk (walk.c:9)' \
   'Handed over and still held, so not blamed: 1 by the top level.' \
   'Replayed 1,500,004 events on 1 object: 300,000 unmatched calls on 1 object.'
 
 # Half a million objects at one address, each used after a helper has released it.
 awk 'BEGIN {
   for (i = 0; i < 500000; i++) print "new a Row\ncall hash\nrelease a\nfree a\nreturn\nrelease a"
-}' | expect_report 1 'Use after free in the top level' \
+}' | replay | expect_report 1 'Use after free in the top level' \
   'Replayed 3,000,000 events on 500,000 objects: 500,000 uses after free.'
 grep -qx "  500,000 after the release in hash took a caller's reference" out
 
@@ -98,7 +90,7 @@ awk 'BEGIN {
   print "new 0 Link"
   for (i = 1; i < 1000000; i++) print "new " i " Link\nstore " i - 1 " next " i
   print "store 999999 next 0 ring.c:8"
-}' | expect_report 1 'Leaked cycle in the top level (ring.c:8)' \
+}' | replay | expect_report 1 'Leaked cycle in the top level (ring.c:8)' \
   'Replayed 2,000,000 events on 1,000,000 objects: 1 leaked cycle.'
 
 # Long loops, in which main and a helper each make one call of every pair.
@@ -107,7 +99,8 @@ for turn in 'call get\nretain a\nreturn\nrelease a' 'retain a\ncall consume\nrel
   awk -v turn="$turn\n$getter\ncall done\nrelease a\nreturn" 'BEGIN {
     print "new a None\nroot none a\ncall main"
     for (i = 0; i < 500000; i++) print turn
-  }' | expect_report 0 'Replayed 5,500,003 events on 1 object: every count matches its references.'
+  }' | replay | expect_report 0 \
+    'Replayed 5,500,003 events on 1 object: every count matches its references.'
 done
 
 # A helper loses a reference to one object before every checkpoint.
@@ -116,7 +109,7 @@ awk -v getter="$getter" 'BEGIN {
   for (i = 0; i < 300000; i++) {
     print getter "\ncall wrap\ncall keep\nhandover a from caller\nreturn\nreturn\ncheckpoint"
   }
-}' | expect_report 1 'Missing release in keep' \
+}' | replay | expect_report 1 'Missing release in keep' \
   'Replayed 3,000,003 events on 1 object: 300,000 unmatched calls on 1 object.'
 
 # A function that was handed an object destroys a list that's full of it, borrowing each item first.
@@ -126,5 +119,5 @@ awk -v getter="$getter" 'BEGIN {
   print "release list"
   for (i = 0; i < 300000; i++) print "retain a\nrelease a\nrelease a"
   print "free list"
-}' | expect_report 0 'Handed over and still held, so not blamed: 1 by main.' \
+}' | replay | expect_report 0 'Handed over and still held, so not blamed: 1 by main.' \
   'Replayed 1,500,010 events on 2 objects: every count matches its references.'
