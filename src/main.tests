@@ -6,11 +6,36 @@ import ./lives { short_lives }
 import ./logs { lines }
 import ./plain/command { plain_result, written_in }
 
+const make_row = "call make; new a Row; handover a to caller; return"
+
 fn with_tool(scene: fn()) {
   scenarios.run(main, autostart: false, files: [("clean.log", "new a T\r\nroot g a")], scene)
 }
 
+fn main_with_tiny_pieces() -> u8 { run(piece_size: 5) }
+fn main_with_small_pieces() -> u8 { run(piece_size: 200) }
+
+fn with_tiny_pieces(scene: fn()) {
+  scenarios.run(main_with_tiny_pieces, autostart: false, scene)
+}
+
+fn with_small_pieces(scene: fn()) {
+  scenarios.run(main_with_small_pieces, autostart: false, scene)
+}
+
 fn run_log(log: Str, options: Str = "") -> CommandResult { run_command(options, input: lines(log)) }
+
+fn run_declared(declarations: Str, log: Str) -> CommandResult {
+  scenarios.write_file("own.txt", lines(declarations))
+  run_log(log, "--ownership own.txt")
+}
+
+fn run_ignoring(names: [Text], declarations: Str, log: Str) -> CommandResult {
+  scenarios.write_file("own.txt", declarations)
+  run_command("--ownership own.txt" + names.map(name => " --ignore {name}").join(""), input: log)
+}
+
+fn passed(report: Str) -> CommandResult { CommandResult { stdout: "{report}\n" } }
 
 fn found(report: Str) -> CommandResult { CommandResult { exit_code: 1, stdout: "{report}\n" } }
 
@@ -18,11 +43,21 @@ fn refused(message: Str) -> CommandResult {
   CommandResult { exit_code: 2, stderr: "missing-release: {message}\n" }
 }
 
+// Runs the command on a file and on standard input. With no declarations, it has no --ownership.
+fn expect_plain_result(log: Str, declarations: Str? = none) {
+  scenarios.write_file("any.log", log)
+  if declarations is some(text) { scenarios.write_file("own.txt", text) }
+  options = if declarations is none { "" } else { "--ownership own.txt" }
+  expected = plain_result(log, declarations else "")
+  expect run_command("{options} any.log") == expected
+  expect run_command(options, input: log) == expected
+}
+
 test "a clean log, whose last line has no newline" with scenarios {
   with_tool(() => {
-    stdout = "Replayed 2 events on 1 object: every count matches its references.\n"
-    expect run_command("clean.log") == CommandResult { stdout }
-    expect run_log("new a T; root g a", "-") == CommandResult { stdout }
+    clean = passed("Replayed 2 events on 1 object: every count matches its references.")
+    expect run_command("clean.log") == clean
+    expect run_log("new a T; root g a", "-") == clean
   })
 }
 
@@ -215,9 +250,10 @@ test "references that were handed over and are still held are counted, and aren'
   log = "call loop; call make; new a T; handover a to caller; retain a; handover a to pool;"
     + "retain a; handover a to pool; new b T; handover b to pool; return"
   with_tool(() => {
-    stdout = "Handed over and still held, so not blamed: 3 by pool, 1 by loop.\n"
-      + "Replayed 11 events on 2 objects: every count matches its references.\n"
-    expect run_log(log) == CommandResult { stdout }
+    expect run_log(log) == passed("""
+      Handed over and still held, so not blamed: 3 by pool, 1 by loop.
+      Replayed 11 events on 2 objects: every count matches its references.
+      """)
   })
 }
 
@@ -258,28 +294,18 @@ test "any log gets a verdict or is refused" (picks: List<u8>, junk: List<u8>) wi
   })
 }
 
-fn expect_plain_result(log: Str) {
-  expected = plain_result(log)
-  scenarios.write_file("any.log", log)
-  expect run_command("any.log") == expected
-  expect run_command("", input: log) == expected
-}
-
 test "the output is the plain version's" (seed: u64, length: u8) with scenarios {
   with_tool(() => expect_plain_result(any_log(seed, length)))
 }
 
-fn main_with_tiny_pieces() -> u8 { run(piece_size: 5) }
-fn main_with_small_pieces() -> u8 { run(piece_size: 200) }
-
 test "the output is the plain version's, with most lines cut in two" (seed: u64) with scenarios {
   log = any_log(seed, length: 12).trim_end()
-  scenarios.run(main_with_tiny_pieces, autostart: false, () => expect_plain_result(log))
+  with_tiny_pieces(() => expect_plain_result(log))
 }
 
 test "the output is the plain version's, in many batches" (seed: u64, length: u8) with scenarios {
   log = any_log(seed, length)
-  scenarios.run(main_with_small_pieces, autostart: false, () => expect_plain_result(log))
+  with_small_pieces(() => expect_plain_result(log))
 }
 
 test "the output is the plain version's, for many lives at one address" (seed: u64) with scenarios {
@@ -288,13 +314,13 @@ test "the output is the plain version's, for many lives at one address" (seed: u
 
 test "the output is the plain version's, for lives that span batches" (seed: u64) with scenarios {
   log = short_lives(seed)
-  scenarios.run(main_with_small_pieces, autostart: false, () => expect_plain_result(log))
+  with_small_pieces(() => expect_plain_result(log))
 }
 
 test "the output is the plain version's, for releases before their drops" (seed: u64)
     with scenarios {
   log = dropping_log(seed, :release_first)
-  scenarios.run(main_with_small_pieces, autostart: false, () => expect_plain_result(log))
+  with_small_pieces(() => expect_plain_result(log))
 }
 
 // One object's history, with nothing to send its calls to the ledger before the last has been made.
@@ -375,7 +401,7 @@ test "a bad line is refused with its own number, in whichever piece it is" (seed
   log.insert(at % (log.size + 1), bad_lines[seed % u64(bad_lines.size)])
   text = lines(log.join(";"))
   expect plain_result(text).exit_code == 2
-  scenarios.run(main_with_small_pieces, autostart: false, () => expect_plain_result(text))
+  with_small_pieces(() => expect_plain_result(text))
 }
 
 test "any one kind of finding makes the exit code 1" with scenarios {
@@ -391,8 +417,6 @@ test "any one kind of finding makes the exit code 1" with scenarios {
     expect outcome.exit_code == 1 and outcome.stdout.ends_with(": {verdict}.\n")
   })
 }
-
-const make_row = "call make; new a Row; handover a to caller; return"
 
 test "a use after free names the call that took a caller's reference" with scenarios {
   (calls, use, suspect, (freed_line, used_line)) = each(
@@ -487,8 +511,9 @@ test "a function that was handed a reference may store it and then retain it" wi
       "Handed over and still held, so not blamed: 1 by pool, 1 by f.\nReplayed 7 events on 1 object",
     ),
   )
-  stdout = "{summary}: every count matches its references.\n"
-  with_tool(() => { expect run_log(log) == CommandResult { stdout } })
+  with_tool(() => {
+    expect run_log(log) == passed("{summary}: every count matches its references.")
+  })
 }
 
 test "only the very next event counts as a store's retain" with scenarios {
@@ -524,11 +549,6 @@ test "with no declarations, a result is ignored" with scenarios {
     expect run_log("call f; return f {returned} x.c:1")
       == refused("line 2: expected return [FUNCTION [RESULT]]")
   })
-}
-
-fn run_declared(declarations: Str, log: Str) -> CommandResult {
-  scenarios.write_file("own.txt", lines(declarations))
-  run_log(log, "--ownership own.txt")
 }
 
 test "bad declarations are refused before any replay" with scenarios {
@@ -618,11 +638,12 @@ test "no handover is added if several objects fit" with scenarios {
 test "a function may both return and steal, and several fits aren't a fault" with scenarios {
   log = "call main; new v Int; call wrap; new b Box; store b item v; return;"
     + "call pair; new x Int; new y Int; return; root gx x; root gy y; checkpoint"
-  stdout = "Handed over and still held, so not blamed: 1 by main.\n"
-    + "Several objects fit, so no handover was added: 1 in pair.\n"
-    + "Replayed 13 events on 4 objects: every count matches its references.\n"
   with_tool(() => {
-    expect run_declared("steals wrap; returns wrap; returns pair", log) == CommandResult { stdout }
+    expect run_declared("steals wrap; returns wrap; returns pair", log) == passed("""
+      Handed over and still held, so not blamed: 1 by main.
+      Several objects fit, so no handover was added: 1 in pair.
+      Replayed 13 events on 4 objects: every count matches its references.
+      """)
   })
 }
 
@@ -633,10 +654,11 @@ test "each return with several fits counts once, and the three commonest are sho
     log.add("release a; release b; retain c; retain d;")
   }
 
-  stdout = "Several objects fit, so no handover was added: 2 in w, 1 in z, 1 in y, 2 in others.\n"
-    + "Replayed 68 events on 4 objects: every count matches its references.\n"
   with_tool(() => {
-    expect run_declared("returns *; steals *", log) == CommandResult { stdout }
+    expect run_declared("returns *; steals *", log) == passed("""
+      Several objects fit, so no handover was added: 2 in w, 1 in z, 1 in y, 2 in others.
+      Replayed 68 events on 4 objects: every count matches its references.
+      """)
   })
 }
 
@@ -732,31 +754,23 @@ test "an ignored result doesn't change the order of findings that tie" with scen
 
 test "a result between a retain and its release is handed over there" with scenarios {
   log = "new a T; root g a; call f; retain a; call get; return get a; release a; return"
-  with_tool(() => expect_plain_declared_result("returns get", lines(log)))
-}
-
-fn expect_plain_declared_result(declarations: Str, log: Str) {
-  scenarios.write_file("own.txt", declarations)
-  scenarios.write_file("any.log", log)
-  expected = plain_result(log, declarations)
-  expect run_command("--ownership own.txt any.log") == expected
-  expect run_command("--ownership own.txt", input: log) == expected
+  with_tool(() => expect_plain_result(lines(log), "returns get"))
 }
 
 test "with declarations, the output is the plain version's" (seed: u64, length: u8) with scenarios {
-  with_tool(() => expect_plain_declared_result(any_declarations(seed), any_log(seed, length)))
+  with_tool(() => expect_plain_result(any_log(seed, length), any_declarations(seed)))
 }
 
 test "with declarations, the output is the plain version's, in many batches" (seed: u64, length: u8)
     with scenarios {
-  scenarios.run(main_with_small_pieces, autostart: false, () => {
-    expect_plain_declared_result(any_declarations(seed), any_log(seed, length))
+  with_small_pieces(() => {
+    expect_plain_result(any_log(seed, length), any_declarations(seed))
   })
 }
 
 test "with declarations, the output is the plain version's, for many lives" (seed: u64)
     with scenarios {
-  with_tool(() => expect_plain_declared_result(any_declarations(seed), short_lives(seed)))
+  with_tool(() => expect_plain_result(short_lives(seed), any_declarations(seed)))
 }
 
 // Leaves out what an added handover may change, and divides each line number by `spacing`.
@@ -800,8 +814,6 @@ test "of two handovers at one return, the one to the caller is reported first" w
   )
   with_tool(() => expect_same_as_written_in("returns wrap\nsteals wrap\n", lines(log)))
 }
-
-fn passed(report: Str) -> CommandResult { CommandResult { stdout: "{report}\n" } }
 
 test "an ignored finding is still counted, and the exit code is 0" with scenarios {
   log = "call main; call init_module; new t Table i.c:4; return; return"
@@ -979,11 +991,6 @@ test "bad input is refused whatever is ignored" with scenarios {
       == refused("line 3: b was never created by a new")
     expect run_command("clean.log --ignore").exit_code == 2
   })
-}
-
-fn run_ignoring(names: [Text], declarations: Str, log: Str) -> CommandResult {
-  scenarios.write_file("own.txt", declarations)
-  run_command("--ownership own.txt" + names.map(name => " --ignore {name}").join(""), input: log)
 }
 
 test "with ignored names, the output is the plain version's" (
