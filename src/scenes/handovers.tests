@@ -108,3 +108,26 @@ test "a reference that a helper steals or stores is no longer held by main" with
       """)
   })
 }
+
+test "of two references, the one that was stolen is blamed on the thief" with scenarios {
+  log = "call main; new a Row main.c:2; call get; retain a g.c:1; handover a to caller; return;"
+    + "call wrap; call keep; handover a from caller k.c:2; return; return; return"
+  with_tool(() => {
+    expect run_log(log) == found("""
+      Missing release in main (main.c:2)
+        The object is created here, and never released.
+        1 call on 1 object: 1 Row
+        1 from main
+        First at line 2, on Row a, which ends with count 2 and 0 references
+
+      Missing release in keep (k.c:2)
+        This function is handed a reference, and doesn't release it.
+        1 call on 1 object: 1 Row
+        1 from keep < wrap < main
+        1 began with the retain in get (g.c:1)
+        First at line 9, on Row a, which ends with count 2 and 0 references
+
+      Replayed 12 events on 1 object: 2 unmatched calls on 1 object.
+      """)
+  })
+}

@@ -1,5 +1,5 @@
 // A store and the retain after it, and a release and the drop after it.
-import server/scenarios
+import server/scenarios { run_command }
 import ../logs { lines }
 import ../main { expect_plain_result, found, make_row, passed, run_log, with_tool }
 
@@ -98,5 +98,17 @@ test "a store between a release and its holder's free may end a batch" with scen
   log = "{make_row}; new b Box; retain a; store b x a; release b; release a; root g a"
   with_tool(() => {
     expect run_log("{log}{";".repeat(100_000)}free b").exit_code == 0
+  })
+}
+
+test "comments and blank lines don't come between an event and the very next" with scenarios {
+  log = "call f;\tcall make;\t\tnew 0xa0 Row;\t\thandover 0xa0 to caller;\treturn make;"
+    + "\troot g 0xa0;;\t# its retain;\tretain 0xa0;\tcheckpoint;"
+    + "\trelease 0xa0;\t# its drop;\troot g (nil);\tcheckpoint"
+  with_tool(() => {
+    expect run_command("", input: log.replace(";", "\r\n")) == passed("""
+      Handed over and still held, so not blamed: 1 by f.
+      Replayed 11 events on 1 object: every count matches its references.
+      """)
   })
 }

@@ -107,3 +107,51 @@ test "a leaked cycle" with scenarios {
         """)
   })
 }
+
+test "unmatched calls come first, then cycles and then late partners" with scenarios {
+  log = "new r Row; root row r; new s Str; root name s; call borrow; retain r b.c:1; return;"
+    + "call link; new a Node; new b Node; store a next b l.c:3; store b next a l.c:4; return;"
+    + "call put; root alias s p.c:2; return; checkpoint idle; call finish; release r f.c:2;"
+    + "return"
+  with_tool(() => {
+    expect run_log(log) == found("""
+      Missing retain in put (p.c:2)
+        A reference is stored here without a retain.
+        1 call on 1 object: 1 Str
+        1 from put
+        First at line 15, on Str s, which ends with count 1 and 2 references
+        First seen by the checkpoint idle at line 17
+
+      Leaked cycle in link (l.c:4)
+        This store closes a cycle that no root reaches, so its counts never fall to 0.
+        1 call on 1 object: 1 Node
+        1 from link
+        First at line 12, on Node a, in a cycle of 2 objects
+
+      Late partner in borrow (b.c:1)
+        This retain is still unmatched at a checkpoint.
+        1 call on 1 object: 1 Row
+        1 from borrow
+        First at line 6, on Row r, and only matched in finish (f.c:2) at line 19
+        First seen by the checkpoint idle at line 17
+
+      Replayed 20 events on 4 objects: 1 unmatched call on 1 object, 1 leaked cycle, 1 call matched only after a checkpoint.
+      """)
+  })
+}
+
+test "a stack shows eight functions" with scenarios {
+  log = "new a Tree; root tree a; call f1; call f2; call f3; call f4; call f5; call f6; call f7;"
+    + "call f8; call f9; retain a w.c:9"
+  with_tool(() => {
+    expect run_log(log) == found("""
+      Missing release in f9 (w.c:9)
+        This retain has no release.
+        1 call on 1 object: 1 Tree
+        1 from f9 < f8 < f7 < f6 < f5 < f4 < f3 < f2 < ...
+        First at line 12, on Tree a, which ends with count 2 and 1 reference
+
+      Replayed 12 events on 1 object: 1 unmatched call on 1 object.
+      """)
+  })
+}
