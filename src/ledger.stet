@@ -122,6 +122,7 @@ type Level {
 
 fn Level.pile(self, shelf: Shelf) -> edit Pile<Entry> { @piles[Int(shelf)] }
 fn Level.has(self, shelf: Shelf) -> Bool { not @pile(shelf).is_empty() }
+fn Level.has_downs(self) -> Bool { @has(:own_downs) or @has(:inner_downs) }
 fn Level.is_empty(self) -> Bool { @piles.all(pile => pile.is_empty()) }
 
 pub type AccountId = distinct u32

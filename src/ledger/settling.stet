@@ -27,9 +27,13 @@ pub fn Ledger.catch_up(edit self, account: AccountId, calls: Calls) {
     }
 
     // A function that has returned makes no suspect of its helpers.
-    _ = @cancel(level, :own_ups, level, :own_downs, stage)
-    _ = @settle(level, [:handed, :own_ups, :inner_ups], level, stage)
-    has_downs = @levels.at(level).has(:own_downs) or @levels.at(level).has(:inner_downs)
+    var discarded: Call? = none
+    @cancel(level, :own_ups, level, :own_downs, stage, edit discarded)
+    if @levels.at(level).has_downs() {
+      @settle(level, [:handed, :own_ups, :inner_ups], level, stage, edit discarded)
+    }
+
+    has_downs = @levels.at(level).has_downs()
     @pass_up(account, level, running)
     caller = @account(account).levels.top
     proof top_of_pile(@levels, @account(account).levels, account)
@@ -56,7 +60,8 @@ fn Ledger.pass_up(edit self, account: AccountId, level: Id<Level>, caller: Frame
     @levels.at(level).frame = caller
   } else {
     // As with a frame's own calls, only the downs that come after an up are paired with it now.
-    _ = @cancel(below, :inner_ups, level, :inner_downs, :returned)
+    var discarded: Call? = none
+    @cancel(below, :inner_ups, level, :inner_downs, :returned, edit discarded)
     prove @only_reshelves(old self, level)
     @reshelve(level, :inner_ups, below, :inner_ups)
     prove @only_reshelves(old self, level)
@@ -98,31 +103,36 @@ inline fn Ledger.reshelve(
 fn Ledger.reconcile(edit self, account: AccountId, calls: Calls) -> Call? {
   claim @only_pairs(old self), @is_settled(account), @keeps_held(old self, calls)
 
-  first = @settle_across(account, [:own_ups, :inner_ups], other_ups: @account(account).handed)
-  second = @settle_across(account, [:handed], other_ups: 0)
+  var suspect: Call? = none
+  @settle_across(account, [:own_ups, :inner_ups], other_ups: @account(account).handed, edit suspect)
+  @settle_across(account, [:handed], other_ups: 0, edit suspect)
   @remove_empty_levels(account)
-  later(first, second)
+  suspect
 }
 
 // Pairs the ups on some shelves with any downs, first within a level and then between levels. It
 // works outward and stops as soon as either runs out, so that a deep stack costs nothing extra.
-// Like `settle` and `cancel`, it returns the last suspect among its pairs.
-fn Ledger.settle_across(edit self, account: AccountId, shelves: [Shelf], other_ups: u32) -> Call? {
+fn Ledger.settle_across(
+  edit self,
+  account: AccountId,
+  shelves: [Shelf],
+  other_ups: u32,
+  edit suspect: Call?,
+) {
   proved require Int(account) < @accounts.size, every shelf in shelves { shelf.sign > 0 }
   claim @only_pairs(old self)
   claim if other_ups == 0 { @is_settled(account) }
   claim @reshelves_nothing(old self)
 
   var up = @account(account).levels.top, down = up
-  var suspect: Call? = none
   while @account(account).ups > other_ups and @account(account).downs > 0 {
     invariant @only_pairs(old self), @reshelves_nothing(old self)
     invariant up.is_none() or @has_level(account, up), down.is_none() or @has_level(account, down)
 
     if up.is_none() or down.is_none() { panic("the totals count calls that no level has") }
-    suspect = later(suspect, @settle(up, shelves, up, :running))
-    suspect = later(suspect, @settle(down, shelves, down, :running))
-    suspect = later(suspect, @settle(up, shelves, down, :running))
+    @settle(up, shelves, up, :running, edit suspect)
+    @settle(down, shelves, down, :running, edit suspect)
+    @settle(up, shelves, down, :running, edit suspect)
     if shelves.any(shelf => @levels.at(up).has(shelf)) {
       down = @levels.below(down)
     } else if shelves.has(:handed) {
@@ -131,8 +141,6 @@ fn Ledger.settle_across(edit self, account: AccountId, shelves: [Shelf], other_u
       up = @take_shortcut(up)
     }
   }
-
-  suspect
 }
 
 // Levels that only have handed references outlast a checkpoint, so each search that passes them
@@ -153,21 +161,19 @@ inline fn Ledger.settle(
   shelves: [Shelf],
   down_level: Id<Level>,
   stage: Stage,
-) -> Call? {
+  edit suspect: Call?,
+) {
   proved require @are_levels(up_level, down_level), every shelf in shelves { shelf.sign > 0 }
   claim @only_pairs(old self), @levels.homes == old @levels.homes, @reshelves_nothing(old self)
 
-  var suspect: Call? = none
   for ups in shelves {
     invariant @only_pairs(old self),
       @reshelves_nothing(old self),
       @levels.homes == old @levels.homes
 
-    suspect = later(suspect, @cancel(up_level, ups, down_level, :own_downs, stage))
-    suspect = later(suspect, @cancel(up_level, ups, down_level, :inner_downs, stage))
+    @cancel(up_level, ups, down_level, :own_downs, stage, edit suspect)
+    @cancel(up_level, ups, down_level, :inner_downs, stage, edit suspect)
   }
-
-  suspect
 }
 
 inline fn Ledger.cancel(
@@ -177,11 +183,11 @@ inline fn Ledger.cancel(
   down_level: Id<Level>,
   downs: Shelf,
   stage: Stage,
-) -> Call? {
+  edit suspect: Call?,
+) {
   proved require @are_levels(up_level, down_level), ups.sign > 0, downs.sign < 0
   claim @only_pairs(old self), @levels.homes == old @levels.homes, @reshelves_nothing(old self)
 
-  var suspect: Call? = none
   while @levels.at(up_level).has(ups) and @levels.at(down_level).has(downs) {
     invariant @only_pairs(old self),
       @reshelves_nothing(old self),
@@ -189,20 +195,17 @@ inline fn Ledger.cancel(
 
     up = @pop(up_level, ups)
     down = @pop(down_level, downs)
-    if ups != :inner_ups { suspect = later(suspect, @suspect(down, partner: up)) }
+    if stage == :running and ups != :inner_ups { @note_if_suspect(down, partner: up, edit suspect) }
     if @entries.at(up).call.kind is :drop | :receive { @note_if_lost(up, ups, down, stage) }
     @pair(up, down)
   }
-
-  suspect
 }
 
-// If a frame is still running, it's a caller of every frame that began after it.
-inline fn Ledger.suspect(self, id: Id<Entry>, partner: Id<Entry>) -> Call? {
+// Keeps the last down that took a caller's reference. If a frame is still running, it's a caller of
+// every frame that began after it.
+inline fn Ledger.note_if_suspect(self, id: Id<Entry>, partner: Id<Entry>, edit suspect: Call?) {
   (down, up) = (@entries.at(id), @entries.at(partner))
-  if up.call.kind != :drop and up.frame < down.frame { down.call } else { none }
-}
-
-inline fn later(first: Call?, second: Call?) -> Call? {
-  if (second?.line else 0) > (first?.line else 0) { second } else { first }
+  if up.call.kind != :drop and up.frame < down.frame and down.call.line > (suspect?.line else 0) {
+    suspect = down.call
+  }
 }
