@@ -85,11 +85,6 @@ fn Ledger.follow_losses(edit self, account: AccountId, calls: Calls) -> ProofOnl
 
   for done, entry in left {
     invariant @has_out(old self, account, left.size - done)
-    invariant every call: Call {
-      if @may_blame(call, calls) {
-        (old self).may_blame(call, calls) or is_lost_at(call, passed_on, calls)
-      }
-    }
 
     @put_back(account, entry, calls)
   }

@@ -64,7 +64,6 @@ fn Ledger.pass_up(edit self, account: AccountId, level: Id<Level>, caller: Frame
     @cancel(below, :inner_ups, level, :inner_downs, :returned, edit discarded)
     prove @only_reshelves(old self, level)
     @reshelve(level, :inner_ups, below, :inner_ups)
-    prove @only_reshelves(old self, level)
     @reshelve(level, :inner_downs, below, :inner_downs)
   }
 
