@@ -48,7 +48,7 @@ Have your program print a line for each event, from one thread. If it may crash,
 
 A name is any word without spaces, so an OBJECT can be what `%p` prints, and a SITE can be `row.c:41`. `(nil)` and `0x0` mean `null`. Indentation, blank lines and lines that begin with `#` are ignored. Don't log weak pointers. For an object that the interpreter made, log a `new` and a `handover OBJECT to interpreter` when you first see it.
 
-If you keep a free list, log a `free` when an object goes on it, and a `new` when it comes off. NOTES.md says what happens otherwise.
+Log a retain before the store or the handover that it's for, or as the very next event after it. If you keep a free list, log a `free` when an object goes on it, and a `new` when it comes off. NOTES.md says what happens otherwise.
 
 ## Reading the report
 An object's *real references* are the fields and roots that point to it, and those that were handed to an owner or to a function that's still running. A field counts until its holder is freed, even if no root reaches that holder. The *top level* is what's outside every call, and it never returns.
@@ -61,7 +61,7 @@ The count should match those references at each checkpoint, when the object is f
 | Extra release | A release has no retain. |
 | Missing retain | A reference was stored or handed over by code that didn't own it. |
 | Freed while still referenced | An object was freed while something held it. This names every holder, and is printed as soon as the free is read. A holder whose count was 0 is taken to be in its destructor, and is only named if it's still in use with that pointer when the log ends. |
-| Use after free | An event names an object that has been freed. That call is often correct, so the report also names the earlier call that it suspects, if there is one. |
+| Use after free | An event names an object that has been freed. That call is often correct, so the report also names the object's *suspect*, which is an earlier call that may be at fault, if it has one. |
 | Leaked cycle | The counts match, but the objects are only held by each other. |
 | Late partner | A call was unmatched at a checkpoint, and its partner came afterward. |
 
@@ -196,7 +196,7 @@ A call that a checkpoint has already cancelled is never a suspect. So a checkpoi
 A function's call and its helper's usually stay open until it returns, in case it makes the partner itself. **When a function has over 1,000 such pairs open on one object, the oldest may cancel early,** so that a long loop takes no more memory than a short one. That may move the blame, as a checkpoint does, but a clean log stays clean. Rule 4 in NOTES.md has the rare exceptions.
 
 ### The order of events
-Log a retain before the store or the handover that it's for, or as the very next event after it. In a function that holds a handed reference to the object, a retain that's the very next event after its `store`, `root` or `handover OBJECT to ...` pairs as though it had come just before.
+In a function that holds a handed reference to the object, a retain that's the very next event after its `store`, `root` or `handover OBJECT to ...` pairs as though it had come just before.
 
 A stored reference may be released before it's dropped. In a function that holds a handed reference to the object, the release pairs as though it came just after that function's drop, if:
 - the drop is the very next event, or
@@ -212,7 +212,7 @@ When a declared function returns, its *balance* on each living object says what 
 If the log says `return FUNCTION RESULT`, then `returns` hands over RESULT whatever the balances are, or nothing if it's null. **With no RESULT, the one object that a failing function leaks is taken for its result, and its caller is blamed.**
 
 ## Speed and memory
-On four cores the command replays a typical log file at about 50 million events a second, depending on the machine. slow/load.sh has 39 million, which take 0.6 to 0.9 s and 26 MB. One core takes three times as long, and a pipe is limited by its own speed. Memory grows with the names, distinct call stacks, references, checkpoints and findings, and not with the calls that cancel.
+On four cores the command replays a typical log file at 40 to 60 million events a second, depending on the machine. slow/load.sh has 39 million, which take 0.6 to 1 s and 26 MB. One core takes three times as long, and a pipe is limited by its own speed. Memory grows with the names, distinct call stacks, references, checkpoints and findings, and not with the calls that cancel.
 
 Some logs take longer:
 - A log in which every object has a suspect takes up to half as long again.
