@@ -1,8 +1,6 @@
 // Works out which calls an object has left, at a checkpoint and when its account ends.
 part of ledger
 
-import hint
-
 // What's left in an account. `held` has the references that were handed to a frame that's still
 // running. They're real, so they aren't blamed. `suspect` is the last call that closing the account
 // paired with a reference of a caller that's still running.
@@ -61,8 +59,8 @@ inline fn Ledger.note_if_late(edit self, entry: Entry, partner: Call) {
   if @is_late(entry.step()) { @add_late_pair(entry, partner) }
 }
 
+// This is rare, so it's kept out of the loops that pair calls.
 fn Ledger.add_late_pair(edit self, entry: Entry, partner: Call) {
-  hint.no_inline()  // This is rare, and inlining it slows the loops that pair calls.
   object = @account(entry.account).object
   @late_pairs.push(LatePair { object, blame: entry.blame(), partner })
 }
