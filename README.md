@@ -212,7 +212,7 @@ When a declared function returns, its *balance* on each living object says what 
 If the log says `return FUNCTION RESULT`, then `returns` hands over RESULT whatever the balances are, or nothing if it's null. **With no RESULT, the one object that a failing function leaks is taken for its result, and its caller is blamed.**
 
 ## Speed and memory
-On four cores the command replays a typical log file at 40 to 60 million events a second, depending on the machine. slow/load.sh has 39 million, which take 0.6 to 1 s and 26 MB. One core takes three times as long, and a pipe is limited by its own speed. Memory grows with the names, distinct call stacks, references, checkpoints and findings, and not with the calls that cancel.
+On four cores the command replays a typical log file at 30 to 60 million events a second, depending on the machine. slow/load.sh has 39 million, which take 0.6 to 1.3 s and 26 MB. One core takes three times as long, and a pipe is limited by its own speed. Memory grows with the names, distinct call stacks, references, checkpoints and findings, and not with the calls that cancel.
 
 Some logs take longer:
 - A log in which every object has a suspect takes up to half as long again.
